@@ -1,0 +1,96 @@
+// Finds the quotations in a paragraph, in double marks, single marks or guillemets.
+import unicode
+import ./span { Span }
+
+// `span` includes the quotation marks, and `words` is what lies between them.
+pub data Quotation { span: Span, words: Span }
+
+// A speech that goes on into the next paragraph has no closing mark.
+pub fn Quotation.is_closed(self) -> Bool { @words.end < @span.end }
+
+const elisions = ["em", "til", "till", "tis", "twas", "cause", "bout", "round", "n"]
+
+// A quotation inside another is part of the outer one.
+pub fn find(paragraph: Str) -> List<Quotation> {
+  var found = List<Quotation>()
+  for (at, mark) in unicode.char_indices(paragraph) {
+    if found.last() is some(last) and at < last.span.end { continue }
+    if opened_at(paragraph, at, mark) is some(quotation) { found.push(quotation) }
+  }
+
+  found
+}
+
+fn opened_at(paragraph: Str, at: Int, mark: Char) -> Quotation? {
+  if mark is not '“' | '"' | '«' | '‘' | '\'' { return none }
+  start = at + "{mark}".size
+  (before, rest) = (paragraph[..at], paragraph[start..])
+  if not can_open(mark, before, rest) { return none }
+
+  closing = match closing_mark(mark, rest) {
+    some(found) => found.moved_by(start)
+    // In the middle of a paragraph, a lone single mark is likelier to be an apostrophe.
+    none if is_single(mark) and not before.is_blank() => return none
+    none => Span { start: paragraph.size, end: paragraph.size }
+  }
+
+  Quotation {
+    span: Span { start: at, end: closing.end },
+    words: Span { start, end: closing.start },
+  }
+}
+
+fn is_single(mark: Char) -> Bool { mark is '‘' | '\'' }
+
+// A straight mark may also stand for inches or an apostrophe, as in 6" or 'em.
+fn can_open(mark: Char, before: Str, rest: Str) -> Bool {
+  if mark is '“' | '«' { return true }
+  if is_in_word(last_char(before)) { return false }
+  if not is_single(mark) { return true }
+
+  (word, _) = unicode.split_prefix_where(rest, unicode.is_letter)
+  is_decade = rest.get(0) is some('0'..='9') and rest.get(2) is some('s')
+  not is_decade and not elisions.has(word)
+}
+
+fn closing_mark(opening: Char, rest: Str) -> Span? {
+  if is_single(opening) { return closing_single_mark(rest) }
+
+  for (at, mark) in unicode.char_indices(rest) {
+    closes = if opening == '«' { mark == '»' } else { mark is '”' | '"' }
+    if closes { return Span { start: at, end: at + "{mark}".size } }
+  }
+
+  none
+}
+
+// The mark in "the boys’ coats" looks just like a closing one. So a mark that follows punctuation
+// is preferred, if there's one before the next quotation opens.
+fn closing_single_mark(rest: Str) -> Span? {
+  var after_word: Span? = none
+  for (at, mark) in unicode.char_indices(rest) {
+    if mark is not '‘' | '’' | '\'' { continue }
+    here = Span { start: at, end: at + "{mark}".size }
+    (before, after) = (rest[..at], rest[here.end..])
+    if mark == '‘' or before.ends_with(" ") {
+      if after_word is not none and mark != '’' and can_open(mark, before, after) { break }
+    } else if not is_in_word(first_char(after)) {
+      if not is_in_word(last_char(before)) { return here }
+      if after_word is none { after_word = here }
+    }
+  }
+
+  after_word
+}
+
+fn is_in_word(char: Char?) -> Bool { char is some(c) and (unicode.is_letter(c) or c.is_digit()) }
+
+fn first_char(text: Str) -> Char? {
+  var rest = text
+  rest.next_char()
+}
+
+fn last_char(text: Str) -> Char? {
+  var rest = text
+  rest.next_back()
+}

@@ -1,0 +1,52 @@
+fn quoted(paragraph: Str) -> List<Text> {
+  find(paragraph).map(quotation => "{quotation.words.cut_from(paragraph)}")
+}
+
+test "each kind of quotation mark is found" {
+  expect quoted("“No,” said Ruth. “Never.”") == ["No,", "Never."]
+  expect quoted(`"No," said Ruth. "Never."`) == ["No,", "Never."]
+  expect quoted("‘No,’ said Ruth. 'Never.'") == ["No,", "Never."]
+  expect quoted("«Non», said Ruth.") == ["Non"]
+  expect quoted(`“Mixed," said Ruth.`) == ["Mixed,"]
+}
+
+test "apostrophes and inches open nothing" {
+  expect quoted(`Ruth's 6" nails, the boys' coats, and all of 'em from the '90s.`) == []
+}
+
+test "apostrophes close nothing" {
+  expect quoted("‘Don’t take the boys’ coats,’ she said.") == ["Don’t take the boys’ coats,"]
+  expect quoted("'I'm goin' to get 'em,' he said.") == ["I'm goin' to get 'em,"]
+  expect quoted("The ‘cure’ failed. ‘Pity,’ he said.") == ["cure", "Pity,"]
+}
+
+test "a quotation inside another belongs to the outer one" {
+  expect quoted("“He said ‘go,’ so I went.”") == ["He said ‘go,’ so I went."]
+  expect quoted("‘He said “go,” so I went.’") == ["He said “go,” so I went."]
+}
+
+test "a quotation that isn't closed runs to the end of its paragraph" {
+  expect quoted("“It began in May.") == ["It began in May."]
+  expect find("“One.” “Two.").map(quotation => quotation.is_closed()) == [true, false]
+}
+
+table Scrap    | text: Str {
+  left         | "“"
+  right        | "”"
+  straight     | "\""
+  left_single  | "‘"
+  right_single | "’"
+  apostrophe   | "'"
+  word         | "né"
+  space        | " "
+  comma        | ","
+}
+
+test "quotations never overlap, and no opening double mark is left out" (scraps: List<Scrap>) {
+  paragraph = scraps.map(scrap => scrap.text).join("")
+  found = find(paragraph)
+  for i in 1..found.size { expect found[i - 1].span.end <= found[i].span.start }
+  for (at, mark) in unicode.char_indices(paragraph) {
+    if mark == '“' { expect found.any(quotation => quotation.span.has(at)) }
+  }
+}
