@@ -1,0 +1,120 @@
+// Recognizes the cast by their names, and by the parts of a name that only one of them has.
+import ../story/cast { Character, CharacterId, Pronoun }
+import ./tokens { Token, tokenize_all }
+
+// Each list of names is filed under its first word, with the longest first.
+pub type Names { by_first_word: Map<Text, List<Name>>, cast: List<Character> }
+
+type Name { words: List<Token>, owner: CharacterId }
+
+pub fn Names.new(cast: [Character]) -> Names {
+  whole = cast.flat_map(whole_names)
+  parts = whole.flat_map(parts_of)
+  unshared = parts.filter(part => not is_shared(part, whole) and not is_shared(part, parts))
+
+  var by_first_word = Map<Text, List<Name>>()
+  for name in (whole + unshared).sorted_by(name => -name.words.size) {
+    first = name.words.first() else continue
+    by_first_word.get_or_insert(first.word, []).push(name)
+  }
+
+  Names { by_first_word, cast }
+}
+
+// Everyone whom a pronoun could stand for.
+pub fn Names.going_by(self, pronoun: Pronoun) -> List<CharacterId> {
+  @cast.filter(character => character.pronoun == pronoun).map(character => character.id)
+}
+
+// Joins the words of each name into one token that says whose it is. A title and a name that are
+// nobody's, as "Mr. Pell" is when only Mrs. Pell is listed, are left as they are.
+pub fn Names.mark(self, tokens: [Token]) -> List<Token> {
+  var marked = List<Token>(), at = 0
+  while at < tokens.size {
+    follows_title =
+      marked.last() is some(last) and last.shape == :capitalized and is_title(last.word)
+    if not follows_title and @leading_name(tokens[at..]) is some((owner, size)) {
+      span = tokens[at].span.through(tokens[at + size - 1].span)
+      marked.push(Token { span, word: "", shape: :capitalized, character: owner })
+      at += size
+    } else {
+      marked.push(tokens[at])
+      at += 1
+    }
+  }
+
+  marked
+}
+
+// Whose name the tokens begin with, and how many of them it takes.
+fn Names.leading_name(self, tokens: [Token]) -> (CharacterId, Int)? {
+  if tokens[0].shape == :capitalized and is_title(tokens[0].word) {
+    if @listed_name(tokens) is some((owner, size)) and size > 1 { return (owner, size) }
+    if @listed_name(tokens[1..]) is some((owner, size)) and @suits(tokens[0].word, owner) {
+      return (owner, size + 1)
+    }
+  }
+
+  @listed_name(tokens)
+}
+
+fn Names.listed_name(self, tokens: [Token]) -> (CharacterId, Int)? {
+  first = try tokens.first()
+  names = try @by_first_word.get(first.word)
+  name = try names.first_where(name => name.begins(tokens))
+  (name.owner, name.words.size)
+}
+
+fn Names.suits(self, title: Str, owner: CharacterId) -> Bool {
+  if mens_titles.has(title) { return not @going_by(:she).has(owner) }
+  not (womens_titles.has(title) and @going_by(:he).has(owner))
+}
+
+// A capital in a name has to be in the text too, so that Will isn't found in "I will".
+fn Name.begins(self, tokens: [Token]) -> Bool {
+  if tokens.size < @words.size { return false }
+  for at, own in @words {
+    needs_capital = own.shape == :capitalized and own.word != "the"
+    if tokens[at].word != own.word or (needs_capital and tokens[at].shape == :lower) {
+      return false
+    }
+  }
+
+  true
+}
+
+fn whole_names(character: Character) -> List<Name> {
+  character.names()
+    .map(name => Name { words: tokenize_all(name.trim_suffix(".")), owner: character.id })
+}
+
+// "Ruth Avery" is also "Ruth" and "Avery", but "the Old Man" and "Tom’s mother" have no parts.
+fn parts_of(name: Name) -> List<Name> {
+  if name.words.any(token => token.word is "the" | "'s") { return [] }
+  name.words
+    .filter(
+      token => token.shape == :capitalized and token.word.size > 1 and not is_title(token.word)
+    )
+    .map(token => Name { words: [token], owner: name.owner })
+}
+
+fn is_shared(part: Name, names: [Name]) -> Bool {
+  names.any(
+    name => name.owner != part.owner
+      and name.words.size == 1
+      and name.words[0].word == part.words[0].word
+  )
+}
+
+const mens_titles = ["mr", "sir", "lord", "uncle", "father", "brother", "king"]
+const womens_titles = ["mrs", "ms", "miss", "lady", "aunt", "mother", "sister", "madame", "queen"]
+
+const other_titles = [
+  "mx", "dr", "doctor", "prof", "professor", "capt", "captain", "sgt", "sergeant", "lt",
+  "lieutenant", "col", "colonel", "rev", "inspector", "detective", "officer", "old", "young",
+  "little",
+]
+
+fn is_title(word: Str) -> Bool {
+  mens_titles.has(word) or womens_titles.has(word) or other_titles.has(word)
+}

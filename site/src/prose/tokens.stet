@@ -1,0 +1,105 @@
+// Cuts prose into words and punctuation.
+import unicode
+import ./span { Span }
+
+// `word` is in lower case, with straight apostrophes. It's a mark's own text for punctuation.
+// `character` is who the token names, which ./names fills in.
+pub data Token { span: Span, word: Text, shape: Shape, character: Int? = none }
+pub type Shape = lower | capitalized | mark
+
+pub const possessive = "'s"
+
+const abbreviations = [
+  "mr", "mrs", "ms", "mx", "dr", "st", "prof", "capt", "sgt", "lt", "col", "rev",
+]
+
+pub fn Token.is_mark(self) -> Bool { @shape == :mark }
+pub fn Token.ends_sentence(self) -> Bool { @word is "." | "!" | "?" | "…" }
+
+// The word at a position, or "" beyond either end.
+pub fn word_at(tokens: [Token], at: Int) -> Str {
+  if 0 <= at < tokens.size { tokens[at].word } else { "" }
+}
+
+// Whether a position has punctuation, or is beyond either end.
+pub fn is_pause_at(tokens: [Token], at: Int) -> Bool {
+  not (0 <= at < tokens.size) or tokens[at].is_mark()
+}
+
+// The "’s" of "Ruth’s" is a token of its own. The stars and underscores of italics are skipped.
+pub fn tokenize(text: Str, within: Span) -> List<Token> {
+  var tokens = List<Token>(), at = within.start
+  while at < within.end {
+    var rest = text[at..within.end]
+    char = rest.next_char() else break
+    end = if is_word_char(char) { word_end(text[..within.end], at) } else { within.end - rest.size }
+    span = Span { start: at, end }
+    if is_word_char(char) {
+      push_word(edit tokens, text, span, if unicode.is_lower(char) { :lower } else { :capitalized })
+    } else if char == '.' and edit tokens.last() is some(last) and is_abbreviated(last, at) {
+      last.span.end = end
+    } else if char is not ' ' | '\t' | '\u{a0}' | '\u{202f}' | '*' | '_' {
+      tokens.push(Token { span, word: span.cut_from(text), shape: :mark })
+    }
+
+    at = end
+  }
+
+  tokens
+}
+
+pub fn tokenize_all(text: Str) -> List<Token> { tokenize(text, Span { start: 0, end: text.size }) }
+
+// Each sentence keeps its last mark.
+pub fn sentences(tokens: [Token]) -> List<[Token]> {
+  var found = List<[Token]>(), start = 0
+  for at, token in tokens {
+    if at + 1 == tokens.size or (token.ends_sentence() and not tokens[at + 1].ends_sentence()) {
+      found.push(tokens[start..at + 1])
+      start = at + 1
+    }
+  }
+
+  found
+}
+
+fn is_word_char(char: Char) -> Bool { char != '_' and unicode.is_word_char(char) }
+
+// A word runs on through one apostrophe or hyphen at a time, as in "didn’t" or "Mary-Jo".
+fn word_end(text: Str, start: Int) -> Int {
+  var end = start, rest = text[start..], can_join = false
+  while rest.next_char() is some(char) {
+    if is_word_char(char) {
+      end = text.size - rest.size
+      can_join = true
+    } else if can_join and char is '\'' | '’' | '-' {
+      can_join = false
+    } else {
+      break
+    }
+  }
+
+  end
+}
+
+fn push_word(edit tokens: List<Token>, text: Str, span: Span, shape: Shape) {
+  written = span.cut_from(text)
+  stem = written.strip_suffix("’s") else written.trim_suffix("'s")
+  end = span.start + stem.size
+  tokens.push(Token {
+    span: Span { ..span, end },
+    word: unicode.lower(stem).replace("’", "'"),
+    shape,
+  })
+
+  if end < span.end {
+    tokens.push(Token { span: Span { ..span, start: end }, word: possessive, shape: :lower })
+  }
+}
+
+// Whether a period at this position belongs to a title or an initial, and so ends no sentence.
+fn is_abbreviated(token: Token, period_at: Int) -> Bool {
+  if token.shape != :capitalized or token.span.end != period_at { return false }
+  is_initial = token.word.size == 1 and token.word[0] is 'a'..='z' and token.word != "i"
+  is_initial or abbreviations.has(token.word)
+}

@@ -1,0 +1,10 @@
+fn words(text: Str) -> Text { tokenize_all(text).map(token => token.word).join("|") }
+
+expect words("Ruth’s _well-worn_ coat didn't fit--at all.")
+  == "ruth|'s|well-worn|coat|didn't|fit|-|-|at|all|."
+
+expect words("Mrs. J. Pell, said I.") == "mrs|j|pell|,|said|i|."
+expect words("") == ""
+
+expect sentences(tokenize_all("Dr. Watt sat... Why? Well,")).map(sentence => sentence.size)
+  == [6, 2, 2]
