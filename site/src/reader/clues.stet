@@ -1,0 +1,32 @@
+// All that the reader is told about a quotation. What the novelist meant isn't among it.
+import ../story/cast { CharacterId }
+
+// Whom a tag or a sentence is about.
+pub type Subject =
+  | named(CharacterId)
+  | pronoun(fits: List<CharacterId>)
+  | stranger(Text)  // Someone who isn't in the cast.
+  | several
+
+pub type Place =
+  | new_turn
+  | same_paragraph  // After another quotation in its paragraph.
+  | runs_on         // After a paragraph whose speech wasn't closed.
+  | phrase          // Inside a sentence of narration, as in: the so-called “cure”.
+
+pub data Clues {
+  place: Place = :new_turn,
+  tag: Subject? = none,
+  // The tag of a later quotation in the same paragraph.
+  later_tag: Subject? = none,
+  // Who acts nearest to it in its own paragraph.
+  action: Subject? = none,
+  // Who acts, or keeps silent, at the end of the narration just before its paragraph.
+  lead_in: Subject? = none,
+  silent: Subject? = none,
+  // Whom the speaker calls by name.
+  addressed: List<CharacterId> = [],
+  // Whom the narration has named, and who has left, since the quotation before.
+  mentioned: List<CharacterId> = [],
+  departed: List<CharacterId> = [],
+}

@@ -1,0 +1,195 @@
+// What a reader keeps in mind during one scene, and how that decides the next quotation.
+import ../story/cast { CharacterId }
+import ./clues { Clues, Subject }
+import ./verdict { Reason, Verdict, Voice }
+
+// Someone is no longer talking once others have taken this many turns without them.
+const turns_to_drop_out = 4
+
+pub data Memory {
+  // How often the speaker has changed, and what that count was at each voice's latest line.
+  turns: Size = 0,
+  heard_at: Map<Voice, Size> = Map(),
+  // This is none at first, and after a line that the reader couldn't place.
+  last: Voice? = none,
+  asked: CharacterId? = none,
+  present: Set<CharacterId> = Set(),
+}
+
+// Takes in the narration that comes before a quotation.
+pub fn Memory.notice(edit self, clues: Clues) {
+  claim @turns == old @turns and @last == old @last and (@asked is none or @asked == old @asked)
+  claim every voice: Voice {
+    @heard_at.get(voice)
+      == if is_among(voice, clues.departed) { none } else { (old @heard_at).get(voice) }
+  }
+
+  for character in clues.mentioned { @present.add(character) }
+  for character in clues.departed { _ = @present.swap_remove(character) }
+  @heard_at.retain((voice, _) => not is_among(voice, clues.departed))
+  if @asked is some(asked) and clues.departed.has(asked) { @asked = none }
+}
+
+pub fn Memory.remember(edit self, clues: Clues, verdict: Verdict) {
+  claim if verdict.voice() is some(speaking) {
+    @last == speaking
+      and @asked == clues.addressed.last()
+      and @turns <= old @turns + 1
+      and @heard_at.get(speaking) == @turns
+  } else {
+    @turns == old @turns
+  }
+
+  claim every other: Voice {
+    verdict.voice() == other or @heard_at.get(other) == (old @heard_at).get(other)
+  }
+
+  if verdict is :unclear(:phrase) { return }
+
+  @last = verdict.voice()
+  @asked = clues.addressed.last()
+  for character in clues.addressed { @present.add(character) }
+  if verdict.speaker() is some(speaker) { @present.add(speaker) }
+
+  voice = verdict.voice() else return
+  if @heard_at.get(voice) != @turns { @turns += 1 }
+  @heard_at[voice] = @turns
+}
+
+pub fn Memory.judge(self, clues: Clues) -> Verdict {
+  claim if result is :heard(speaker, :turn_taking(partner)) {
+    @are_only_talkers(:member(speaker), partner)
+  }
+
+  claim every next: CharacterId {
+    if clues == Clues {}
+        and @asked is none
+        and @last is some(last)
+        and @are_only_talkers(:member(next), last) {
+      result == :heard(next, :turn_taking(last))
+    }
+  }
+
+  if clues.tag is some(subject) { return @by_tag(subject, :tag, clues) }
+  if clues.later_tag is some(subject) { return @by_tag(subject, :same_paragraph, clues) }
+  @guess(clues)
+}
+
+fn Memory.by_tag(self, subject: Subject, reason: Reason, clues: Clues) -> Verdict {
+  match subject {
+    :named(speaker) => :heard(speaker, reason)
+    :stranger(name) => :unclear(:stranger(name))
+    :several => :unclear(:several)
+    :pronoun(fits) => @by_pronoun(fits, clues)
+  }
+}
+
+// A guess may choose among the people whom "she" could be, and no others.
+fn Memory.by_pronoun(self, fits: [CharacterId], clues: Clues) -> Verdict {
+  if @only_fit(fits, clues) is some(speaker) { return :heard(speaker, :pronoun) }
+
+  guess = @guess(clues)
+  match guess {
+    :heard(speaker, _) if fits.has(speaker) => guess
+    :unclear(:stranger(_)) | :unclear(:follows_unclear) => guess
+    else => :unclear(:pronoun)
+  }
+}
+
+fn Memory.only_fit(self, fits: [CharacterId], clues: Clues) -> CharacterId? {
+  // Nothing says what a stranger's pronoun is, so it could be this one.
+  if @talkers().any(voice => voice is :stranger(_)) { return none }
+
+  possible = fits.filter(character => not clues.addressed.has(character))
+  here = possible.filter(character => @present.has(character))
+  if here.size == 1 { here[0] } else if possible.size == 1 { possible[0] } else { none }
+}
+
+// The guesses, from the strongest to the weakest.
+fn Memory.guess(self, clues: Clues) -> Verdict {
+  match clues.place {
+    :phrase => return :unclear(:phrase)
+    :same_paragraph => return @same_speaker(:same_paragraph)
+    :runs_on => return @same_speaker(:runs_on)
+    :new_turn => {}
+  }
+
+  if @identify(clues.action, clues) is some(actor) { return actor.because(:action) }
+  if @is_unanswered(clues) { return @same_speaker(:presses_on) }
+
+  expected = @by_conversation(clues)
+  actor = @identify(clues.lead_in, clues) else return expected
+  if expected.voice() is some(other) and other != actor { return :unclear(:torn(actor, other)) }
+  actor.because(:lead_in)
+}
+
+fn Memory.same_speaker(self, reason: Reason) -> Verdict {
+  last = @last else return :unclear(:follows_unclear)
+  last.because(reason)
+}
+
+// Who a sentence's subject is, if they could be the speaker. Nobody calls themselves by name.
+fn Memory.identify(self, subject: Subject?, clues: Clues) -> Voice? {
+  match try subject {
+    :named(character) => if clues.addressed.has(character) { none } else { :member(character) }
+    :pronoun(fits) => :member(try @only_fit(fits, clues))
+    :stranger(name) => :stranger(name)
+    :several => none
+  }
+}
+
+// Whether the only person who might have answered the last line has kept silent.
+fn Memory.is_unanswered(self, clues: Clues) -> Bool {
+  silent = @identify(clues.silent, Clues {}) else return false
+  last = @last else return false
+  if silent == last or is_among(last, clues.addressed) { return false }
+  @talkers().all(voice => voice == last or voice == silent)
+}
+
+fn Memory.by_conversation(self, clues: Clues) -> Verdict {
+  // Whoever has just kept silent has let their turn go by.
+  if clues.silent is not none { return :unclear(:open_floor) }
+  if @asked is some(asked) and not clues.addressed.has(asked) { return :heard(asked, :answer) }
+
+  talkers = @talkers()
+  match talkers.size {
+    0 => :unclear(:no_one_yet)
+    1 => :unclear(:alone(talkers[0]))
+    2 => @between(talkers[0], talkers[1], clues)
+    else => :unclear(:crowd(talkers))
+  }
+}
+
+fn Memory.between(self, one: Voice, other: Voice, clues: Clues) -> Verdict {
+  if @last == one { return take_turn(other, one, clues) }
+  if @last == other { return take_turn(one, other, clues) }
+
+  // A reader who has lost the count gets it back when one of the two names the other.
+  match (is_among(one, clues.addressed), is_among(other, clues.addressed)) {
+    (true, false) => other.because(:address)
+    (false, true) => one.because(:address)
+    else => :unclear(if @last is none { :follows_unclear } else { :open_floor })
+  }
+}
+
+fn take_turn(next: Voice, last: Voice, clues: Clues) -> Verdict {
+  if next is :member(character) and clues.addressed.has(character) {
+    return :unclear(:out_of_turn(character))
+  }
+
+  next.because(:turn_taking(last))
+}
+
+fn Memory.talkers(self) -> List<Voice> { @heard_at.keys().filter(voice => @is_talking(voice)) }
+
+fn Memory.is_talking(self, voice: Voice) -> Bool {
+  @heard_at.get(voice) is some(turn) and @turns - turn < turns_to_drop_out
+}
+
+pub spec fn Memory.are_only_talkers(self, one: Voice, other: Voice) -> Bool {
+  one != other and every voice: Voice { @is_talking(voice) == (voice == one or voice == other) }
+}
+
+fn is_among(voice: Voice, characters: [CharacterId]) -> Bool {
+  voice is :member(character) and characters.has(character)
+}

@@ -1,0 +1,79 @@
+const ruth = 1
+const tom = 2
+const ida = 3
+const bare = Clues {}
+const she_said = Clues { tag: :pronoun([ruth, ida]) }
+
+fn said(speaker: Int) -> Clues { Clues { tag: :named(speaker) } }
+
+// An unclear line is 0.
+fn speakers(scene: [Clues]) -> List<Int> { read(scene).map(verdict => verdict.speaker() else 0) }
+fn last_of(scene: [Clues]) -> Verdict { read(scene)[scene.size - 1] }
+
+test "two people take turns, once both have spoken" {
+  expect speakers([said(ruth), said(tom), bare, bare, bare]) == [ruth, tom, ruth, tom, ruth]
+  expect last_of([bare]) == :unclear(:no_one_yet)
+  expect last_of([said(ruth), bare]) == :unclear(:alone(:member(ruth)))
+}
+
+test "a tag outranks the turn, an action and a name in address" {
+  against = Clues { tag: :named(tom), action: :named(ruth), addressed: [tom] }
+  expect speakers([said(ruth), said(tom), against]) == [ruth, tom, tom]
+}
+
+test "a third voice stops turn-taking until four turns have passed without it" {
+  three = [said(ida), said(ruth), said(tom), said(ruth)]
+  expect last_of(three + [bare]) == :unclear(:crowd([:member(ida), :member(ruth), :member(tom)]))
+  expect last_of(three + [said(ruth), bare]) is :unclear(:crowd(_))
+  expect last_of(three + [said(tom), bare]).speaker() == ruth
+}
+
+test "turn-taking resumes when the third person leaves" {
+  after_ida = Clues { departed: [ida] }
+  expect last_of([said(ruth), said(ida), said(tom), after_ida]).speaker() == ruth
+  expect last_of([said(ruth), said(tom), said(ida), after_ida]) == :unclear(:open_floor)
+}
+
+test "a stranger counts as someone talking" {
+  porter = Clues { tag: :stranger("the porter") }
+  expect speakers([said(ruth), porter, bare, bare]) == [ruth, 0, ruth, 0]
+  expect last_of([said(ruth), porter, said(tom), bare]) is :unclear(:crowd(_))
+  expect last_of([porter, said(tom), Clues { tag: :pronoun([tom]) }])
+    == :unclear(:stranger("the porter"))
+}
+
+test "whoever is called by name answers, even in a crowd" {
+  asks_ida = Clues { ..said(tom), addressed: [ida] }
+  expect last_of([said(ida), said(ruth), asks_ida, bare]) == :heard(ida, :answer)
+}
+
+test "a line that's addressed to the one whose turn it is loses the count, until a name restores it" {
+  (to_ruth, to_tom) = (Clues { addressed: [ruth] }, Clues { addressed: [tom] })
+  expect last_of([said(ruth), said(tom), to_ruth]) == :unclear(:out_of_turn(ruth))
+
+  lost = [said(ruth), said(tom), Clues { tag: :several }]
+  expect last_of(lost + [bare]) == :unclear(:follows_unclear)
+  expect last_of(lost + [bare, to_tom]) == :heard(ruth, :address)
+}
+
+test "a pronoun names the only one there whom it fits, and otherwise limits the guess" {
+  expect last_of([said(tom), said(ruth), she_said]) == :heard(ruth, :pronoun)
+  expect last_of([said(ida), said(ruth), she_said]).speaker() == ida
+  expect last_of([said(tom), said(ruth), Clues { ..she_said, mentioned: [ida] }])
+    == :unclear(:pronoun)
+}
+
+test "an action in the paragraph outranks the turn, and one before it only casts doubt" {
+  talk = [said(ruth), said(tom)]
+  expect last_of(talk + [Clues { action: :named(tom) }]) == :heard(tom, :action)
+  expect last_of(talk + [Clues { lead_in: :named(tom) }])
+    == :unclear(:torn(:member(tom), :member(ruth)))
+  expect last_of([Clues { lead_in: :named(tom) }]) == :heard(tom, :lead_in)
+}
+
+test "a speaker who gets no answer goes on, unless someone else might have spoken up" {
+  unanswered = Clues { silent: :named(tom) }
+  expect last_of([said(tom), said(ruth), unanswered]) == :heard(ruth, :presses_on)
+  expect last_of([said(ruth), Clues { ..unanswered, addressed: [ruth] }]) is :unclear(_)
+  expect last_of([said(ida), said(ruth), unanswered]) == :unclear(:open_floor)
+}

@@ -1,0 +1,52 @@
+// What the reader makes of a quotation.
+import ../story/cast { CharacterId }
+
+// There's no third case, so a quotation has one speaker or is unclear.
+pub type Verdict = heard(speaker: CharacterId, reason: Reason) | unclear(Doubt)
+
+// Someone who's talking. A stranger takes turns as anyone does, but can't be given a line.
+pub type Voice = member(CharacterId) | stranger(Text)
+
+pub type Reason =
+  | tag
+  | pronoun
+  | same_paragraph
+  | runs_on
+  | action
+  | lead_in
+  | presses_on
+  | answer
+  | address
+  | turn_taking(partner: Voice)
+
+pub type Doubt =
+  | stranger(Text)
+  | several
+  | pronoun
+  | no_one_yet
+  | alone(Voice)
+  | crowd(List<Voice>)
+  | open_floor
+  | follows_unclear
+  | out_of_turn(CharacterId)
+  | torn(actor: Voice, expected: Voice)
+  | phrase
+
+pub fn Verdict.speaker(self) -> CharacterId? {
+  if self is :heard(speaker, _) { speaker } else { none }
+}
+
+pub fn Verdict.voice(self) -> Voice? {
+  match self {
+    :heard(speaker, _) => :member(speaker)
+    :unclear(:stranger(name)) => :stranger(name)
+    :unclear(_) => none
+  }
+}
+
+pub fn Voice.because(self, reason: Reason) -> Verdict {
+  match self {
+    :member(speaker) => :heard(speaker, reason)
+    :stranger(name) => :unclear(:stranger(name))
+  }
+}
