@@ -1,0 +1,132 @@
+// Works out whom some words of narration are about.
+import ../reader/clues { Subject }
+import ../story/cast { Pronoun }
+import ./names { Names }
+import ./span { Span }
+import ./tokens { Token, is_pause_at, possessive, word_at }
+import ./vocabulary {
+  body_words, conjunctions, determiners, is_adverb, is_link, prepositions, speech_verbs,
+  subordinators,
+}
+
+// A sentence of narration, with the paragraph that it's from and the names that it may use.
+pub data Sentence { tokens: [Token], paragraph: Str, names: read Names }
+
+// `next` is the position of the token after it.
+pub data Mention { subject: Subject, span: Span, next: Int }
+
+pub fn Sentence.word(self, at: Int) -> Str { word_at(@tokens, at) }
+pub fn Sentence.pauses_at(self, at: Int) -> Bool { is_pause_at(@tokens, at) }
+
+pub fn Sentence.first_word_at(self) -> Int {
+  @tokens.find_where(token => not token.is_mark()) else @tokens.size
+}
+
+// Reads a subject such as "Ruth", "her hands", "Ruth and Tom", "Mr. Voss" or "the night porter".
+pub fn Sentence.mention_at(self, at: Int) -> Mention? {
+  if @pauses_at(at) { return none }
+
+  if @tokens[at].character is some(character) {
+    if @word(at + 1) == "and" and @tokens.get(at + 2)?.character is not none {
+      return @mention(:several, at, at + 3)
+    }
+
+    if @word(at + 1) != possessive { return @mention(:named(character), at, at + 1) }
+    if @body_part_end(at + 2) is some(end) { return @mention(:named(character), at, end) }
+    return @stranger(at, @noun_end(at + 2))
+  }
+
+  for pronoun in Pronoun.all {
+    if @word(at) == pronoun.word { return @mention(@by_pronoun(pronoun), at, at + 1) }
+    if @word(at) == pronoun.possessive and @body_part_end(at + 1) is some(end) {
+      return @mention(@by_pronoun(pronoun), at, end)
+    }
+  }
+
+  @stranger(at, try @stranger_end(at))
+}
+
+// Who does what the sentence says, if that may be someone in the cast.
+pub fn Sentence.actor(self) -> Mention? {
+  first = @first_word_at()
+  comma = @tokens.find_where(token => token.word == ",")
+
+  // In "When Tom came in, Ruth stood", the actor is in the second clause.
+  start = if subordinators.has(@word(first)) and comma is some(at) { at + 1 } else { first }
+  for at in start..@tokens.size {
+    if not @may_start_clause(at) { continue }
+    mention = @mention_at(at) else continue
+    if mention.subject is not :stranger(_) and (at == first or not @pauses_at(mention.next)) {
+      return mention
+    }
+  }
+
+  none
+}
+
+// A clause starts after a pause, a conjunction, or an opening such as "At last" or "Slowly".
+pub fn Sentence.may_start_clause(self, at: Int) -> Bool {
+  (opening, previous) = (@word(@first_word_at()), @word(at - 1))
+  if @pauses_at(at - 1) or conjunctions.has(previous) { return true }
+
+  takes_object = prepositions.has(previous) or previous.ends_with("ed") or previous.ends_with("ing")
+  at <= longest_opening and (is_link(opening) or is_adverb(opening)) and not takes_object
+}
+
+const longest_opening = 4
+const longest_noun = 3
+
+fn Sentence.mention(self, subject: Subject, at: Int, next: Int) -> Mention {
+  Mention { subject, span: @tokens[at].span.through(@tokens[next - 1].span), next }
+}
+
+// "The porter said" and "said the porter" have to be the same stranger.
+fn Sentence.stranger(self, at: Int, next: Int) -> Mention {
+  written = @tokens[at].span.through(@tokens[next - 1].span).cut_from(@paragraph)
+  first = @word(at)
+  is_common = determiners.has(first) or is_nameless(first)
+  @mention(:stranger(if is_common { first + written[first.size..] } else { written }), at, next)
+}
+
+fn is_nameless(word: Str) -> Bool { word is "someone" | "somebody" | "you" }
+
+fn Sentence.by_pronoun(self, pronoun: Pronoun) -> Subject {
+  fits = @names.going_by(pronoun)
+  if pronoun != :narrator { return :pronoun(fits) }
+  if fits.size == 1 { :named(fits[0]) } else { :stranger("I") }
+}
+
+fn Sentence.body_part_end(self, at: Int) -> Int? {
+  if body_words.has(@word(at)) { return at + 1 }
+  if @noun_end(at) > at + 1 and body_words.has(@word(at + 1)) { at + 2 } else { none }
+}
+
+fn Sentence.stranger_end(self, at: Int) -> Int? {
+  if is_nameless(@word(at)) { return at + 1 }
+  if @word(at) is "nobody" | "no" | "none" | "neither" | "it" | "this" { return none }
+  if determiners.has(@word(at)) {
+    end = @noun_end(at + 1)
+    return if end > at + 1 { end } else { none }
+  }
+
+  var end = at
+  while @tokens.get(end) is some(token) and is_unknown_name(token) { end += 1 }
+  if end > at { end } else { none }
+}
+
+fn is_unknown_name(token: Token) -> Bool {
+  token.shape == :capitalized and token.character is none and not is_link(token.word)
+}
+
+fn Sentence.noun_end(self, start: Int) -> Int {
+  for at in start..start + longest_noun {
+    word = @word(at)
+    if @pauses_at(at) or is_link(word) or speech_verbs.has(word) or word is "had" | "went" {
+      return at
+    }
+
+    if at > start and is_adverb(word) { return at }
+  }
+
+  start + longest_noun
+}

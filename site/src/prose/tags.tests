@@ -1,0 +1,78 @@
+import ../fixtures { describe, players }
+import ./names { Names }
+import ./tokens { tokenize_all }
+
+fn following(ending: Ending, narration: Str) -> Text {
+  names = Names(players)
+  tokens = names.mark(tokenize_all(narration))
+  describe(after(Sentence { tokens, paragraph: narration, names }, ending)?.subject)
+}
+
+fn leading(narration: Str) -> Text {
+  names = Names(players)
+  tokens = names.mark(tokenize_all(narration))
+  describe(before(Sentence { tokens, paragraph: narration, names })?.subject)
+}
+
+test "a tag names its speaker, and not whoever else is in it" {
+  narration = each(
+    "said Ruth.",
+    "Ruth said.",
+    "Ruth says to Tom.",
+    "Ruth told Tom.",
+    "Ruth had finally asked.",
+    "Ruth went on.",
+    "said Ruth and Tom laughed.",
+    "came Ruth’s voice.",
+    "wheezed Miss Avery.",
+    "Ruth asked the cat.",
+  )
+  expect following(each(Ending.comma, Ending.open), narration) == "Ruth"
+}
+
+test "after a comma any verb makes a tag, but a new sentence needs a verb of speech" {
+  expect following(:comma, "Ruth wheezed.") == "Ruth"
+  narration = each(
+    "Tom laughed.",
+    "Tom said nothing.",
+    "Tom added sugar.",
+    "Tom began to pack.",
+    "Nobody answered.",
+  )
+  expect following(:open, narration) == "-"
+}
+
+test "after a period only a bare tag counts" {
+  expect following(:period, "Ruth said.") == "Ruth"
+  expect following(:period, "Ruth said that it was late.") == "-"
+}
+
+test "a tag may have a pronoun, the narrator, a stranger or two people" {
+  expect following(:comma, "she said.") == "Ruth or Ida?"
+  expect following(:open, "I asked.") == "Nick"
+  expect following(:comma, "said Mr. Voss sadly.") == "<Mr. Voss>"
+  expect following(:open, "The night porter asked.") == "<the night porter>"
+  expect following(:comma, "said the night porter sadly.") == "<the night porter>"
+  expect following(:comma, "said Ruth’s mother.") == "<Ruth’s mother>"
+  expect following(:comma, "said Ruth and Tom together.") == "several"
+}
+
+test "a tag may lead into its quotation" {
+  narration = each(
+    "Ruth said,",
+    "Ruth turned to Tom and said:",
+    "When Tom came in, Ruth said,",
+    "said Ruth, rising,",
+    "said Tom, and Ruth replied,",
+    "Ruth, looking at Tom, said",
+    "Ruth looked at Tom then said,",
+  )
+  expect leading(narration) == "Ruth"
+}
+
+test "speech that didn't happen, or is over, leads into nothing" {
+  expect leading(each("Ruth said.", "Ruth never said", "Ruth wanted to say,", "Ruth sat,")) == "-"
+}
+
+expect ["No,", "No.", "No?", "No...", "He said ‘no.’"].map(ending_of)
+  == [:comma, :period, :open, :open, :period]
