@@ -1,0 +1,118 @@
+// What the narration between two quotations tells a reader about who might speak.
+import ../reader/clues { Subject }
+import ../story/cast { CharacterId }
+import ./subjects { Mention, Sentence }
+import ./vocabulary { is_adverb, speech_verbs }
+
+pub data Narration {
+  mentioned: List<CharacterId> = [],
+  departed: List<CharacterId> = [],
+  first_actor: Subject? = none,
+  // Who was the last to act or to keep silent. At most one of these is set.
+  last_actor: Subject? = none,
+  silent: Subject? = none,
+  // The last subject who had a name, and so whom a "she" that follows would mean.
+  antecedent: CharacterId? = none,
+}
+
+const silences = [
+  "said nothing",
+  "says nothing",
+  "did not answer",
+  "did not reply",
+  "didn't answer",
+  "didn't reply",
+  "doesn't answer",
+  "doesn't reply",
+  "made no answer",
+  "made no reply",
+  "was silent",
+  "is silent",
+  "kept silent",
+  "stayed silent",
+  "didn't say anything",
+]
+
+const exits = [
+  "left .", "leaves .", "left the room", "leaves the room", "left the house", "went out",
+  "goes out", "walked out", "walks out", "stormed out", "walked away", "walks away",
+  "went upstairs", "went downstairs", "went to bed", "went home", "was gone", "is gone",
+  "hung up .", "hangs up .",
+]
+
+pub fn Narration.of(sentences: [Sentence], antecedent: CharacterId?) -> Narration {
+  var narration = Narration { antecedent }
+  for sentence in sentences { narration.add(sentence) }
+  narration
+}
+
+// What's known after this narration and then another.
+pub fn Narration.then(self, next: Narration) -> Narration {
+  Narration {
+    ..next,
+    mentioned: @mentioned + next.mentioned.filter(id => not @mentioned.has(id)),
+    departed: @departed + next.departed,
+  }
+}
+
+fn Narration.add(edit self, sentence: Sentence) {
+  @mentioned += sentence.tokens.filter_map(token => token.character)
+  mention = subject_of(sentence) else return
+  actor = @resolve(mention.subject)
+  if actor is :named(character) { @antecedent = character }
+
+  if does_any(sentence, mention, silences) {
+    (@last_actor, @silent) = (none, actor)
+    return
+  }
+
+  if @first_actor is none { @first_actor = actor }
+  (@last_actor, @silent) = (actor, none)
+
+  // "Her voice was gone" takes more words to name its subject, and nobody leaves in it.
+  is_whole_person = sentence.tokens[mention.next - 1].span == mention.span
+  if is_whole_person and does_any(sentence, mention, exits) {
+    @last_actor = none
+    if actor is :named(character) { @departed.push(character) }
+  }
+}
+
+fn Narration.resolve(self, subject: Subject) -> Subject {
+  :pronoun(fits) = subject else return subject
+  if @antecedent is some(character) and fits.has(character) { :named(character) } else { subject }
+}
+
+// The subject follows the verb in "said Ida, and went out."
+fn subject_of(sentence: Sentence) -> Mention? {
+  first = sentence.first_word_at()
+  if speech_verbs.has(sentence.word(first)) {
+    sentence.mention_at(first + 1)
+  } else {
+    sentence.actor()
+  }
+}
+
+// Whether one of the phrases comes straight after the subject, or after a later "and" or "then".
+fn does_any(sentence: Sentence, subject: Mention, phrases: [Str]) -> Bool {
+  var is_verb_due = true
+  for at in subject.next..sentence.tokens.size {
+    word = sentence.word(at)
+    if is_verb_due and phrases.any(phrase => has_phrase(sentence, at, phrase)) { return true }
+    is_verb_due =
+      word is "and" | "then" | "but" or (is_verb_due and (is_adverb(word) or word == "had"))
+  }
+
+  false
+}
+
+fn has_phrase(sentence: Sentence, start: Int, phrase: Str) -> Bool {
+  if not phrase.starts_with(sentence.word(start)) { return false }
+
+  var at = start
+  for word in phrase.words() {
+    if sentence.word(at) != word { return false }
+    at += 1
+  }
+
+  true
+}

@@ -1,0 +1,106 @@
+// Gathers the clues that one paragraph holds, without looking at any other.
+import unicode
+import ../reader/clues { Clues, Subject }
+import ./address
+import ./names { Names }
+import ./narration { Narration }
+import ./quotations { Quotation }
+import ./span { Span }
+import ./subjects { Sentence }
+import ./tags { Tag }
+import ./tokens
+
+// `ending` is the narration after the last quotation, which is all of it if there's none.
+pub data Paragraph { text: Text, quotes: List<Quote>, ending: Narration }
+pub data Quote { quotation: Quotation, tag: Tag?, clues: Clues }
+
+pub fn Paragraph.has_speech(self) -> Bool { @quotes.any(quote => quote.clues.place != :phrase) }
+
+pub fn Paragraph.new(text: Str, names: Names) -> Paragraph {
+  found = quotations.find(text)
+  gaps = gaps_around(found, text.size).map(gap => names.mark(tokens.tokenize(text, gap)))
+
+  var quotes = List<Quote>()
+  var before = sentences_of(gaps[0], text, names)
+  var narration = Narration.of(before, none)
+  for index, quotation in found {
+    after = sentences_of(gaps[index + 1], text, names)
+    next_narration = Narration.of(after, narration.antecedent)
+    words = quotation.words.cut_from(text)
+    tag = tag_between(before, words, after)
+    is_phrase = (tag?.is_loose else true) and is_embedded(before, words, after)
+
+    var clues = Clues { mentioned: narration.mentioned, departed: narration.departed }
+    if is_phrase {
+      clues.place = :phrase
+    } else {
+      clues.tag = tag?.subject
+      clues.action = if narration.last_actor is none {
+        next_narration.first_actor
+      } else {
+        narration.last_actor
+      }
+
+      clues.addressed = address.addressed(names.mark(tokens.tokenize(text, quotation.words)))
+    }
+
+    quotes.push(Quote { quotation, tag: if is_phrase { none } else { tag }, clues })
+    (before, narration) = (after, next_narration)
+  }
+
+  share_clues(edit quotes)
+  Paragraph { text, quotes, ending: narration }
+}
+
+// There's a gap before each quotation and one after the last, though any may be empty.
+fn gaps_around(found: [Quotation], size: Int) -> List<Span> {
+  List.filled_by(found.size + 1, index => Span {
+    start: if index == 0 { 0 } else { found[index - 1].span.end },
+    end: if index == found.size { size } else { found[index].span.start },
+  })
+}
+
+fn sentences_of(gap: [tokens.Token], paragraph: Str, names: Names) -> List<Sentence> {
+  tokens.sentences(gap).map(words => Sentence { tokens: words, paragraph, names })
+}
+
+// A quotation can lie between two tags. A comma ties it to the one after, as in
+// “No,” said Ruth, “Yes,” said Tom. Otherwise the one before has already claimed it.
+fn tag_between(before: [Sentence], words: Str, after: [Sentence]) -> Tag? {
+  ending = tags.ending_of(words)
+  following = if after.first() is some(sentence) { tags.after(sentence, ending) } else { none }
+  if ending == :comma and following is some(tag) and not tag.is_loose { return tag }
+  if before.last() is some(sentence) and tags.before(sentence) is some(tag) { return tag }
+  following
+}
+
+// Whether quoted words are part of the narrator's own sentence, as a title or a sneer is.
+fn is_embedded(before: [Sentence], words: Str, after: [Sentence]) -> Bool {
+  var rest = words
+  starts_lower = rest.next_char() is some(first) and unicode.is_lower(first)
+  ends_bare = rest.next_back() is some(last) and unicode.is_letter(last)
+  follows_word =
+    before.last() is some(sentence) and not sentence.pauses_at(sentence.tokens.size - 1)
+  leads_on = after.first() is some(sentence) and sentence.tokens[0].shape == :lower
+  (follows_word and (starts_lower or ends_bare)) or (ends_bare and leads_on)
+}
+
+// By convention a paragraph is one person's turn, unless its tags say otherwise.
+fn share_clues(edit quotes: List<Quote>) {
+  subjects = quotes.filter_map(quote => quote.clues.tag)
+  is_one_turn = subjects.all(subject => subject == subjects[0])
+  addressed = quotes.flat_map(quote => quote.clues.addressed)
+
+  var has_begun = false
+  for edit quote in quotes {
+    if quote.clues.place == :phrase { continue }
+    if is_one_turn { quote.clues.addressed = addressed }
+    if has_begun {
+      quote.clues.place = :same_paragraph
+    } else if quote.clues.tag is none {
+      quote.clues.later_tag = subjects.first()
+    }
+
+    has_begun = true
+  }
+}
