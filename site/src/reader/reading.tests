@@ -1,0 +1,74 @@
+import ../fixtures { Beat, first_name, players, story_of }
+
+fn verdicts(text: Str) -> List<Verdict> { Reading(text, players).lines.map(line => line.verdict) }
+
+fn speakers(text: Str) -> Text {
+  verdicts(text).map(verdict => verdict.speaker().map(first_name) else "?").join(" ")
+}
+
+test "a conversation is followed through its tags, actions, names and turns" {
+  text = """
+    Ruth put down the kettle.
+
+    “Where were you, Tom?”
+
+    “Out.”
+
+    “Out where?”
+
+    Tom said nothing.
+
+    “I waited.”
+
+    Ida came in. “Tea?”
+
+    “Please.”
+    """
+  expect speakers(text) == "Ruth Tom Ruth Ruth Ida ?"
+}
+
+test "a speech that isn't closed goes on in the next paragraph" {
+  expect speakers("“Go on,” said Ruth.\nTom said, “It was May.\n\n  “It rained.”\n“And?”")
+    == "Ruth Tom Tom Ruth"
+}
+
+test "a quoted phrase takes no turn" {
+  expect speakers(story_of([:tagged(1), :tagged(2), :phrase, :bare])) == "Ruth Tom ? Ruth"
+}
+
+test "an action after a speech doesn't lead into the next" {
+  expect speakers("“Hi,” said Tom.\n“No,” said Ruth. She sat.\n“Why?”") == "Tom Ruth Tom"
+}
+
+test "turn-taking starts over at a scene break" {
+  expect speakers("“A,” said Ruth.\n“B,” said Tom.\n“C.”\n* * *\n“D.”\n“E.”") == "Ruth Tom Ruth ? ?"
+}
+
+test "a scene reads the same whatever came before it" (first: List<Beat>, second: List<Beat>) {
+  (one, other) = (story_of(first), story_of(second))
+  expect verdicts("{one}\n* * *\n{other}") == verdicts(one) + verdicts(other)
+}
+
+test "a written tag decides its line in any story" (beats: List<Beat>) {
+  reading = Reading(story_of(beats), players)
+  for at, beat in beats {
+    if beat is :tagged(who) | :tagged_first(who) | :split(who) | :upstaged(who, _) {
+      expect reading.lines[reading.passages[at].first_line].verdict == :heard(who, :tag)
+    }
+  }
+}
+
+test "the passages of any text cover all of it" (text: Text) {
+  expect Reading(text, players).passages.map(passage => passage.span.cut_from(text)).join("\n")
+    == text
+}
+
+test "counted turns add up until a clue names someone" {
+  text = story_of([:tagged(1), :tagged(2), :bare, :bare, :tagged(1), :bare])
+  expect Reading(text, players).lines.map(line => line.counted_turns) == [0, 0, 1, 2, 0, 1]
+}
+
+test "the caret is near a quotation of its own paragraph, or none" {
+  reading = Reading("So: \"A.\" x \"B.\"\nRain.", players)
+  expect [0, 9, 11, 15, 16, 99].map(at => reading.line_near(at) else -1) == [0, 0, 1, 1, -1, -1]
+}
