@@ -46,13 +46,11 @@ pub fn Narration.of(sentences: [Sentence], antecedent: CharacterId?) -> Narratio
   narration
 }
 
-// What's known after this narration and then another.
-pub fn Narration.then(self, next: Narration) -> Narration {
-  Narration {
-    ..next,
-    mentioned: @mentioned + next.mentioned.filter(id => not @mentioned.has(id)),
-    departed: @departed + next.departed,
-  }
+// Goes on into the next paragraph. Comings and goings add up, but only the latest action is near.
+pub fn Narration.continue_with(edit self, next: Narration) {
+  @mentioned += next.mentioned
+  @departed += next.departed
+  (@last_actor, @silent) = (next.last_actor, next.silent)
 }
 
 fn Narration.add(edit self, sentence: Sentence) {

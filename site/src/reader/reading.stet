@@ -99,11 +99,8 @@ type Context { narration: Narration = Narration {}, is_speech_open: Bool = false
 
 fn Context.pass(edit self, paragraph: Paragraph) {
   @is_speech_open = paragraph.quotes.last() is some(last) and not last.quotation.is_closed()
-  @narration = if paragraph.quotes.is_empty() {
-    @narration.then(paragraph.ending)
-  } else {
-    paragraph.ending
-  }
+  if not paragraph.quotes.is_empty() { @narration = Narration {} }
+  @narration.continue_with(paragraph.ending)
 
   // An action in a speaker's own paragraph says nothing about who speaks in the next.
   if paragraph.has_speech() { @narration.last_actor = none }
