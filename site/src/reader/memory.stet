@@ -119,7 +119,13 @@ fn Memory.guess(self, clues: Clues) -> Verdict {
 
   expected = @by_conversation(clues)
   actor = @identify(clues.lead_in, clues) else return expected
-  if expected.voice() is some(other) and other != actor { return :unclear(:torn(actor, other)) }
+
+  // A newcomer's entrance takes the floor. Anyone else may only be reacting to the last line.
+  is_entrance = not @is_talking(actor) and @asked is none
+  if not is_entrance and expected.voice() is some(other) and other != actor {
+    return :unclear(:torn(actor, other))
+  }
+
   actor.because(:lead_in)
 }
 

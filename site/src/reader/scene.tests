@@ -68,6 +68,7 @@ test "an action in the paragraph outranks the turn, and one before it only casts
   expect last_of(talk + [Clues { action: :named(tom) }]) == :heard(tom, :action)
   expect last_of(talk + [Clues { lead_in: :named(tom) }])
     == :unclear(:torn(:member(tom), :member(ruth)))
+  expect last_of(talk + [Clues { lead_in: :named(ida) }]) == :heard(ida, :lead_in)
   expect last_of([Clues { lead_in: :named(tom) }]) == :heard(tom, :lead_in)
 }
 

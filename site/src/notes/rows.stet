@@ -1,0 +1,52 @@
+// Cuts the manuscript into the pieces that the page tints.
+import ../reader/reading { Line, Passage }
+import ../story/cast { Character, CharacterId }
+import ./review { Note, Standing }
+
+// A paragraph. Its pieces have to spell it exactly, since they're drawn under the field's own text.
+pub data Row { is_break: Bool, pieces: List<Piece> }
+pub data Piece { text: Text, mark: Mark? = none }
+
+// `fade` grows from 0 as the reader gets further from being told who speaks.
+pub data Mark {
+  key number: Int,
+  speaker: Character?,
+  owner: CharacterId?,
+  standing: Standing,
+  fade: Int,
+}
+
+const palest = 5
+
+pub fn rows_of(text: Str, passages: [Passage], notes: [Note], cast: [Character]) -> List<Row> {
+  passages.map(passage => {
+    var pieces = List<Piece>(), at = passage.span.start
+    for note in notes[passage.first_line..passage.end_line] {
+      span = note.line.span
+      if at < span.start { pieces.push(Piece { text: text[at..span.start] }) }
+      pieces.push(Piece { text: span.cut_from(text), mark: mark_of(note, cast) })
+      at = span.end
+    }
+
+    if at < passage.span.end { pieces.push(Piece { text: text[at..passage.span.end] }) }
+    Row { is_break: passage.is_break, pieces }
+  })
+}
+
+// The mark that the margin shows, which is the first in trouble, or else the first with a speaker.
+pub fn Row.headline(self) -> Mark? {
+  marks = @pieces.filter_map(piece => piece.mark)
+  marks.min_by(mark => (not mark.standing.is_trouble, mark.speaker is none))
+}
+
+pub fn mark_of(note: Note, cast: [Character]) -> Mark {
+  Mark {
+    number: note.number,
+    speaker: cast.first_where(character => character.id == note.line.verdict.speaker()),
+    owner: note.owner(),
+    standing: note.standing,
+    fade: fade_of(note.line),
+  }
+}
+
+fn fade_of(line: Line) -> Int { min(line.counted_turns, palest) }

@@ -1,0 +1,50 @@
+// The sheet that the novelist writes on. A transparent textarea lies over a tinted copy of its
+// text, so typing, selecting and spelling are all the browser's own.
+import ../desk
+import ../notes/rows { Mark, Row }
+import ./marks { Flag, tint_of }
+
+live drawn = rows.rows_of(desk.text, desk.reading.passages, desk.notes, desk.cast)
+
+pub view Editor() {
+  <div class="sheet">
+    <div class="prose">
+      <div class="tinted" aria-hidden="true">
+        for index, row in @drawn key index { <Paragraph row={row}/> }
+      </div>
+      <textarea
+        id="manuscript"
+        aria-label="Manuscript"
+        placeholder="Write here, or paste a chapter."
+        value={desk.text}
+        on.input={desk.write(value, event.selection?.1 else 0)}
+      ></textarea>
+    </div>
+  </div>
+}
+
+view Paragraph(row: Row) {
+  <div class="paragraph" class.scene-break={row.is_break}>
+    if row.headline() is some(mark) { <Cue mark={mark}/> }
+    for index, piece in row.pieces key index {
+      if piece.mark is some(mark) {
+        <span
+          id="line-{mark.number}"
+          class="quote tint-{tint_of(mark.speaker)} fade-{mark.fade} is-{mark.standing.name}"
+        >
+          {piece.text}
+        </span>
+      } else {
+        {piece.text}
+      }
+    }
+  </div>
+}
+
+// The name in the margin, as in a play.
+view Cue(mark: Mark) {
+  <span class="cue tint-{tint_of(mark.speaker)}">
+    if mark.standing.is_trouble { <Flag standing={mark.standing}/> }
+    <span>{mark.speaker?.name else "Unclear"}</span>
+  </span>
+}

@@ -1,0 +1,22 @@
+import test_tabs { css, open_tab }
+
+with test_tabs
+
+test "each quotation is tinted for its speaker, or marked as unclear" {
+  tab = open_tab("/")
+  tab.type("Manuscript", "“A,” said Ruth.\nTom sat. “B.”\n“C.”\n***\n“D.”")
+  expect tab.texts(css(".cue")) == ["Ruth", "Tom", "Ruth", "Unclear"]
+  expect tab.texts(css(".quote.tint-rose")) == ["“A,”", "“C.”"]
+  expect tab.texts(css(".quote.tint-sky")) == ["“B.”"]
+  expect tab.texts(css(".quote.fade-1")) == ["“C.”"]
+  expect tab.texts(css(".quote.is-unclear")) == ["“D.”"]
+}
+
+test "the sample has one of each kind of trouble" {
+  tab = open_tab("/")
+  expect tab.texts(css(".quote.is-unclear"))
+    == ["“Tuesday was the funeral.”", "“It was the only day they had.”", "“Are you awake?”"]
+  expect tab.texts(css(".quote.is-misread")) == ["“You never even rang on Sundays.”"]
+  expect tab.texts(css(".quote.is-losing_count"))
+    == ["“No. I suppose it isn’t.”", "“She hated the chapel.”"]
+}
