@@ -1,6 +1,8 @@
 // The little English that the page knows. Every word is in lower case.
 
-pub fn word_set(words: Str) -> Set<Text> { Set.of(words.words().list().map(word => "{word}")) }
+pub fn word_set(words: Str) -> Set<Text> { Set.of(list_of(words)) }
+
+fn list_of(words: Str) -> List<Text> { words.words().list().map(word => "{word}") }
 
 // Verbs such as "laughed" are left out, since they're more often an action than a tag.
 const regular_speech_verbs = """
@@ -11,18 +13,26 @@ const regular_speech_verbs = """
   scream shout shriek snarl stammer suggest tease urge venture warn whisper wonder yell
   """
 
-const other_speech_verbs = """
-  say says said tell tells told begin begins began snap snaps snapped admit admits admitted
-  beg begs begged
-  """
+const irregular_speech_verbs = "say tell begin snap admit beg"
+const irregular_past = "said told began snapped admitted begged"
 
-pub const speech_verbs = word_set(
-  regular_speech_verbs.words().list().map(with_endings).join(" ") + " " + other_speech_verbs
+// Each verb of speech as it follows "I" and as it follows a name.
+pub const present_forms = list_of("{regular_speech_verbs} {irregular_speech_verbs}")
+  .map(verb => (copy verb, third_person(verb)))
+
+pub const speech_verbs = Set.of(
+  present_forms.flat_map(forms => [copy forms.0, copy forms.1])
+    + list_of(regular_speech_verbs).map(verb => past_tense(verb))
+    + list_of(irregular_past)
 )
 
-fn with_endings(verb: Str) -> Text {
-  if verb.strip_suffix("y") is some(stem) { return "{verb} {stem}ies {stem}ied" }
-  "{verb} {verb}s {verb}es {verb.trim_suffix("e")}ed"
+fn third_person(verb: Str) -> Text {
+  if verb != "say" and verb.strip_suffix("y") is some(stem) { return "{stem}ies" }
+  if verb.ends_with("s") or verb.ends_with("o") { "{verb}es" } else { "{verb}s" }
+}
+
+fn past_tense(verb: Str) -> Text {
+  if verb.strip_suffix("y") is some(stem) { "{stem}ied" } else { "{verb.trim_suffix("e")}ed" }
 }
 
 pub const determiners = word_set("the a an his her my their our your another one")
@@ -49,7 +59,9 @@ pub const body_words = word_set("""
 const plain_adverbs =
   word_set("again aloud also always back instead just later now only still then")
 
-pub fn is_adverb(word: Str) -> Bool { word.ends_with("ly") or plain_adverbs.has(word) }
+pub fn is_adverb(word: Str) -> Bool {
+  (word.ends_with("ly") and word != "reply") or plain_adverbs.has(word)
+}
 
 // Whether a word joins the parts of a sentence, and so can't be part of a name.
 pub fn is_link(word: Str) -> Bool {

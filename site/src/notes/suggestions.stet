@@ -1,0 +1,147 @@
+// Ways to tag a line so that a reader hears the right person.
+import unicode
+import ../prose/names { Names }
+import ../prose/paragraph { Paragraph }
+import ../prose/quotations { Quotation }
+import ../prose/span { Span }
+import ../prose/tags { Tag }
+import ../prose/tokens
+import ../story/cast { Character }
+import ./wording { Tense, Wording }
+
+// A change to one paragraph.
+pub data Suggestion { replaced: Span, text: Text }
+
+pub fn Suggestion.applied_to(self, paragraph: Str) -> Text {
+  paragraph[..@replaced.start] + @text + paragraph[@replaced.end..]
+}
+
+const most_suggestions = 3
+
+// A reader shouldn't get further than this many bytes into a speech before learning whose it is.
+const long_speech = 60
+
+// `index` says which of the paragraph's quotations is to be tagged. Each draft is read back, and is
+// offered only if its tag is then found to name the speaker.
+pub fn suggest(
+  paragraph: Str,
+  index: Int,
+  speaker: Character,
+  names: Names,
+  tense: Tense,
+) -> List<Suggestion> {
+  quotes = Paragraph(paragraph, names).quotes
+  phrasing = Wording(speaker, names, tense)
+  drafts: List<Suggestion> = match quotes[index].tag {
+    some(tag) => [renamed(paragraph, tag, phrasing)]
+    none => new_tags(paragraph, quotes[index].quotation, phrasing)
+  }
+
+  var sound = drafts.filter(draft => {
+    revised = Paragraph(draft.applied_to(paragraph), names)
+    revised.quotes.get(index) is some(quote) and quote.clues.tag == :named(speaker.id)
+  })
+
+  sound.truncate(most_suggestions)
+  sound
+}
+
+// Keeps the novelist's own verb, and changes whom it's about.
+fn renamed(paragraph: Str, tag: Tag, phrasing: Wording) -> Suggestion {
+  (subject, verb) = (tag.subject_span, tag.verb_span)
+  agreeing = phrasing.agreeing(verb.cut_from(paragraph))
+  if verb.start < subject.start {
+    whole_verb = agreeing + paragraph[verb.end..subject.start].trim_end()
+    return Suggestion { replaced: verb.through(subject), text: phrasing.verb_first(whole_verb) }
+  }
+
+  name = if is_between_sentences(paragraph[..subject.start]) {
+    phrasing.capitalized()
+  } else {
+    phrasing.name
+  }
+
+  Suggestion {
+    replaced: subject.through(verb),
+    text: name + paragraph[subject.end..verb.start] + agreeing,
+  }
+}
+
+fn new_tags(paragraph: Str, quotation: Quotation, phrasing: Wording) -> List<Suggestion> {
+  verb = phrasing.verb_for(quotation.words.cut_from(paragraph))
+  var drafts = List<Suggestion>()
+  if tag_inside(paragraph, quotation, phrasing) is some(draft) { drafts.push(draft) }
+  if quotation.is_closed() {
+    for tag in phrasing.tags(verb) { drafts.push(tag_after(paragraph, quotation, tag)) }
+  }
+
+  start = quotation.span.start
+  if drafts.is_empty() or is_between_sentences(paragraph[..start]) {
+    drafts.push(Suggestion {
+      replaced: Span { start, end: start },
+      text: "{phrasing.capitalized()} {verb}, ",
+    })
+  }
+
+  drafts
+}
+
+fn tag_after(paragraph: Str, quotation: Quotation, tag: Str) -> Suggestion {
+  words = quotation.words.cut_from(paragraph)
+  closing = paragraph[quotation.words.end..quotation.span.end]
+  next = tokens.tokenize_all(paragraph[quotation.span.end..]).first()
+  has_mark_outside = next?.word is some("," | "." | ";" | "—")
+  sentence_goes_on = next is some(token) and (token.shape == :lower or words.ends_with(","))
+
+  kept = without_period(words)
+  comma = if kept.size < words.size or (ends_in_word(words) and not has_mark_outside) {
+    ","
+  } else {
+    ""
+  }
+
+  stop = if has_mark_outside { "" } else if sentence_goes_on { "," } else { "." }
+  Suggestion {
+    replaced: Span { start: quotation.words.start + kept.size, end: quotation.span.end },
+    text: "{comma}{closing} {tag}{stop}",
+  }
+}
+
+// Breaks a long speech after its first sentence.
+fn tag_inside(paragraph: Str, quotation: Quotation, phrasing: Wording) -> Suggestion? {
+  if quotation.words.end - quotation.words.start < long_speech { return none }
+  words = tokens.tokenize(paragraph, quotation.words)
+  [first, _, ..] = tokens.sentences(words) else return none
+  end = first[first.size - 1].span.end
+  if not paragraph[end..].starts_with(" ") { return none }
+
+  sentence = paragraph[quotation.words.start..end]
+  kept = without_period(sentence)
+  comma = if kept.size < sentence.size { "," } else { "" }
+  opening = paragraph[quotation.span.start..quotation.words.start]
+  tag = phrasing.verb_first(phrasing.verb_for(sentence))
+  Suggestion {
+    replaced: Span { start: quotation.words.start + kept.size, end: end + 1 },
+    text: "{comma}{closing_for(opening)} {tag}. {opening}",
+  }
+}
+
+table closing_for(opening: Str) -> Str {
+  "“"  => "”"
+  "‘"  => "’"
+  "«"  => "»"
+  "'"  => "'"
+  else => "\""
+}
+
+fn without_period(words: Str) -> Str {
+  if tags.ending_of(words) == :period { words.trim_suffix(".") } else { words }
+}
+
+fn ends_in_word(text: Str) -> Bool {
+  not unicode.split_suffix_where(text, unicode.is_word_char).1.is_empty()
+}
+
+fn is_between_sentences(before: Str) -> Bool {
+  before.trim_end().bytes.last() is none | some('.' | '!' | '?')
+}

@@ -1,0 +1,63 @@
+import ../fixtures { Beat, ida, nick, players, ruth, tom }
+import ../reader/reading { Reading }
+
+fn tagged(paragraph: Str, speaker: Character = ruth, tense: Tense = :past) -> List<Text> {
+  suggest(paragraph, 0, speaker, Names(players), tense)
+    .map(suggestion => suggestion.applied_to(paragraph))
+}
+
+test "a bare line can be tagged in three ways" {
+  expect tagged("“No.”") == ["“No,” said Ruth.", "“No,” Ruth said.", "Ruth said, “No.”"]
+}
+
+test "the punctuation suits the line" {
+  expect tagged("“Why?”")[0] == "“Why?” asked Ruth."
+  expect tagged("'Well...' Tom sat.")[0] == "'Well...' said Ruth. Tom sat."
+  expect tagged("“No”")[0] == "“No,” said Ruth."
+  expect tagged("‘No’.")[0] == "‘No’ said Ruth."
+  expect tagged("“Here,” and a key fell.")[0] == "“Here,” said Ruth, and a key fell."
+  expect tagged("“It was May.") == ["Ruth said, “It was May."]
+}
+
+test "a long speech is tagged after its first sentence" {
+  expect tagged("“Ask Dr. Watt. He was there the whole evening, and he saw it all.”")[0]
+    == "“Ask Dr. Watt,” said Ruth. “He was there the whole evening, and he saw it all.”"
+}
+
+test "a wrong or vague tag is changed, and no second one is added" {
+  expect tagged("“No,” whispered Tom sadly.") == ["“No,” whispered Ruth sadly."]
+  expect tagged("“No,” she had said.") == ["“No,” Ruth had said."]
+  expect tagged("“No,” came Tom’s voice.") == ["“No,” said Ruth."]
+}
+
+test "a tag follows the story's tense and its narrator" {
+  expect tagged("“No.”", tense: :present)[0] == "“No,” says Ruth."
+  expect tagged("“No.”", speaker: nick, tense: :present) == ["“No,” I say.", "I say, “No.”"]
+  expect tagged("“No,” replies Tom.", speaker: nick) == ["“No,” I reply."]
+  expect tagged("“No,” I hiss.") == ["“No,” Ruth hisses."]
+  expect wording.tense_of("“Who said so?” Tom says. “You,” I say.") == :present
+}
+
+fn words_spoken(text: Str) -> List<Text> {
+  speech = Reading(text, players).lines.map(line => line.words).join(" ")
+  tokens.tokenize_all(speech).filter(token => not token.is_mark()).map(token => token.word)
+}
+
+test "any line can be given to anyone, and no spoken word changes" (
+  first: Beat,
+  second: Beat,
+  third: Beat,
+) {
+  paragraph = "{first.text()} {second.text()} {third.text()}"
+  for index in 0..Reading(paragraph, players).lines.size {
+    for speaker in [ruth, tom, ida, nick] {
+      suggestions = suggest(paragraph, index, speaker, Names(players), :past)
+      expect not suggestions.is_empty()
+      for suggestion in suggestions {
+        revised = suggestion.applied_to(paragraph)
+        expect Reading(revised, players).lines[index].verdict == :heard(speaker.id, :tag)
+        expect words_spoken(revised) == words_spoken(paragraph)
+      }
+    }
+  }
+}
