@@ -1,18 +1,48 @@
 // The manuscript that's open, and all that follows from it.
-import ./notes/review
+import storage
+import ./notes/review { Attention, Note }
+import ./notes/suggestions { Suggestion }
+import ./notes/wording
+import ./prose/names { Names }
 import ./reader/reading { Reading }
-import ./story/intents { Cutting }
+import ./story/cast { Character, CharacterId }
+import ./story/intents { Cutting, Meant }
 import ./story/sample
 import ./story/splice { Splice }
 
 pub var manuscript = sample.chapter()
 var cuttings = List<Cutting>()
 
+live reader = storage.slot("attention", Attention.typical)
+pub live attention = @reader.value
+
 pub live text = @manuscript.text
 pub live cast = @manuscript.cast
 pub live reading = Reading(@text, @cast)
-pub live notes = review.notes_on(@reading.lines, @manuscript.intents, :typical)
+pub live notes = review.notes_on(@reading.lines, @manuscript.intents, @attention)
+pub live spots = review.spots_in(@notes)
 
 pub fn write(written: Str, caret: Int) {
   @manuscript.rewrite(written, Splice.between(@text, written, caret), edit @cuttings)
+}
+
+pub fn set_attention(chosen: Attention) { @reader.set(chosen) }
+
+pub fn character(id: CharacterId?) -> Character? { @manuscript.character(try id) }
+
+pub fn declare(at: Int, meant: Meant?) { @manuscript.declare(at, meant) }
+
+pub fn paragraph_of(note: Note) -> Text {
+  @reading.passages[note.line.passage].span.cut_from(@text)
+}
+
+pub fn suggestions_for(note: Note, speaker: Character) -> List<Suggestion> {
+  index = note.number - @reading.passages[note.line.passage].first_line
+  suggestions.suggest(paragraph_of(note), index, speaker, Names(@cast), wording.tense_of(@text))
+}
+
+pub fn accept(note: Note, suggestion: Suggestion) {
+  removed = suggestion.replaced.moved_by(@reading.passages[note.line.passage].span.start)
+  written = Suggestion { ..suggestion, replaced: removed }.applied_to(@text)
+  write(written, removed.start + suggestion.text.size)
 }

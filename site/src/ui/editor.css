@@ -67,6 +67,7 @@ textarea::selection { background: #6b8cd950 }
   text-decoration-skip-ink: none;
 }
 
+.quote.current { box-shadow: 0 0 0 1.5px var(--ink) }
 .quote.is-unclear, .quote.is-left_open { background: var(--hatching) }
 .quote.is-unclear { text-decoration: underline dashed var(--muted-foreground) 1.5px }
 .quote.is-misread { text-decoration: underline wavy var(--misread) 1.5px }

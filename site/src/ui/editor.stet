@@ -1,10 +1,26 @@
 // The sheet that the novelist writes on. A transparent textarea lies over a tinted copy of its
 // text, so typing, selecting and spelling are all the browser's own.
+import browser
 import ../desk
+import ../focus
 import ../notes/rows { Mark, Row }
 import ./marks { Flag, tint_of }
 
 live drawn = rows.rows_of(desk.text, desk.reading.passages, desk.notes, desk.cast)
+
+fn write(text: Str, caret: Int) {
+  desk.write(text, caret)
+  focus.move_caret(caret)
+}
+
+// The browser counts in UTF-16 units, and the manuscript in bytes.
+fn follow_caret(field: HTMLTextAreaElement) {
+  document.on_selectionchange(_ => {
+    if field.matches(":focus") {
+      focus.move_caret(String.slice(field.value, 0, field.selection_start).size)
+    }
+  })
+}
 
 pub view Editor() {
   <div class="sheet">
@@ -17,7 +33,8 @@ pub view Editor() {
         aria-label="Manuscript"
         placeholder="Write here, or paste a chapter."
         value={desk.text}
-        on.input={desk.write(value, event.selection?.1 else 0)}
+        on.input={write(value, event.selection?.1 else 0)}
+        on.mount={follow_caret(element)}
       ></textarea>
     </div>
   </div>
@@ -31,6 +48,7 @@ view Paragraph(row: Row) {
         <span
           id="line-{mark.number}"
           class="quote tint-{tint_of(mark.speaker)} fade-{mark.fade} is-{mark.standing.name}"
+          class.current={focus.number == mark.number}
         >
           {piece.text}
         </span>

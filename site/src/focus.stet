@@ -1,0 +1,27 @@
+// What the novelist is looking at.
+import ./desk
+import ./notes/review { Note }
+
+var caret: Int? = none
+
+// Until she has put the caret anywhere, the first trouble spot stands in.
+pub live number: Int? = match @caret {
+  some(at) => desk.reading.line_near(at)
+  none => desk.spots.first()?.number
+}
+
+pub live note: Note? = if @number is some(at) { desk.notes.get(at) } else { none }
+
+pub fn move_caret(at: Int) { @caret = at }
+
+pub fn show_line(line: Int) {
+  @caret = (desk.notes.get(line) else return).line.span.start
+  Window.scroll_into_view("line-{line}")
+}
+
+// This goes round to the first spot after the last.
+pub fn show_next_spot() {
+  first = desk.spots.first() else return
+  current = @number else -1
+  show_line((desk.spots.first_where(spot => spot.number > current) else first).number)
+}

@@ -1,0 +1,2 @@
+.segmented button { flex: 1 }
+.excerpt { overflow: hidden; text-overflow: ellipsis; white-space: nowrap }
