@@ -18,6 +18,7 @@ pub live attention = @reader.value
 
 pub live text = @manuscript.text
 pub live cast = @manuscript.cast
+pub live names = Names(@cast)
 pub live reading = Reading(@text, @cast)
 pub live notes = review.notes_on(@reading.lines, @manuscript.intents, @attention)
 pub live spots = review.spots_in(@notes)
@@ -38,7 +39,7 @@ pub fn paragraph_of(note: Note) -> Text {
 
 pub fn suggestions_for(note: Note, speaker: Character) -> List<Suggestion> {
   index = note.number - @reading.passages[note.line.passage].first_line
-  suggestions.suggest(paragraph_of(note), index, speaker, Names(@cast), wording.tense_of(@text))
+  suggestions.suggest(paragraph_of(note), index, speaker, @names, wording.tense_of(@text))
 }
 
 pub fn accept(note: Note, suggestion: Suggestion) {

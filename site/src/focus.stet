@@ -1,8 +1,12 @@
 // What the novelist is looking at.
 import ./desk
 import ./notes/review { Note }
+import ./story/cast { CharacterId }
 
 var caret: Int? = none
+var selected: CharacterId? = none
+
+pub live character = desk.character(@selected)
 
 // Until she has put the caret anywhere, the first trouble spot stands in.
 pub live number: Int? = match @caret {
@@ -14,7 +18,14 @@ pub live note: Note? = if @number is some(at) { desk.notes.get(at) } else { none
 
 pub fn move_caret(at: Int) { @caret = at }
 
+pub fn show_character(id: CharacterId?) { @selected = id }
+
 pub fn show_line(line: Int) {
+  @selected = none
+  scroll_to_line(line)
+}
+
+pub fn scroll_to_line(line: Int) {
   @caret = (desk.notes.get(line) else return).line.span.start
   Window.scroll_into_view("line-{line}")
 }

@@ -49,6 +49,7 @@ view Paragraph(row: Row) {
           id="line-{mark.number}"
           class="quote tint-{tint_of(mark.speaker)} fade-{mark.fade} is-{mark.standing.name}"
           class.current={focus.number == mark.number}
+          class.dimmed={focus.character is some(shown) and shown.id != mark.owner}
         >
           {piece.text}
         </span>
