@@ -48,7 +48,7 @@
 .panel > header { display: flex; align-items: center; justify-content: space-between; gap: 0.5rem; min-height: 1.75rem }
 .panel :is(h2, h3, p, ul) { margin: 0 }
 .panel ul { padding: 0; list-style: none }
-.panel h2 { color: var(--muted-foreground); font-size: 0.6875rem; letter-spacing: 0.08em; text-transform: uppercase }
+.panel > header h2 { color: var(--muted-foreground); font-size: 0.6875rem; letter-spacing: 0.08em; text-transform: uppercase }
 :where(.panel) h3 { font-size: 0.875rem }
 .hint { color: var(--muted-foreground) }
 

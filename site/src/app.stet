@@ -1,3 +1,4 @@
+import widgets/toasts
 import widgets/tooltips
 import ./focus
 import ./ui/cast_list { CastList }
@@ -17,6 +18,7 @@ view Page() {
         <LineCard/>
       }
     </aside>
+    <toasts.ToastList/>
     <tooltips.Tooltips/>
   </div>
 }

@@ -5,7 +5,7 @@ import ./notes/suggestions { Suggestion }
 import ./notes/wording
 import ./prose/names { Names }
 import ./reader/reading { Reading }
-import ./story/cast { Character, CharacterId }
+import ./story/cast { Character, CharacterId, Objection, objection }
 import ./story/intents { Cutting, Meant }
 import ./story/sample
 import ./story/splice { Splice }
@@ -46,4 +46,18 @@ pub fn accept(note: Note, suggestion: Suggestion) {
   removed = suggestion.replaced.moved_by(@reading.passages[note.line.passage].span.start)
   written = Suggestion { ..suggestion, replaced: removed }.applied_to(@text)
   write(written, removed.start + suggestion.text.size)
+}
+
+// Adds or changes a character, or else says what's wrong.
+pub fn put_character(changed: Character) -> Objection? {
+  if objection(@cast, changed) is some(found) { return found }
+  @manuscript.put_character(changed)
+  none
+}
+
+pub fn remove_character(id: CharacterId) {
+  @manuscript.remove_character(id)
+
+  // The id may be given to someone else, who mustn't inherit a line that's pasted later.
+  @cuttings.retain(cutting => cutting.meant != :character(id))
 }

@@ -29,6 +29,15 @@ pub fn Character.names(self) -> List<Text> { [@name] + @other_names }
 
 pub type Objection = not_a_name(Text) | taken(name: Text, owner: Text) | second_narrator(Text)
 
+pub fn Objection.message(self) -> Text {
+  match self {
+    :not_a_name(name) if name.is_blank() => "A character needs a name."
+    :not_a_name(name) => "“{name}” wouldn’t read as a name in a speech tag."
+    :taken(name, owner) => "{owner} is already called “{name}”."
+    :second_narrator(narrator) => "{narrator} is already the narrator."
+  }
+}
+
 // Says why a new or changed character can't be in the cast. A tag has to mean just one person, so
 // no two may share a name, and only one may be "I".
 pub fn objection(cast: [Character], character: Character) -> Objection? {

@@ -1,6 +1,6 @@
 // All that the novelist has written and said, which is what gets saved.
 import json { Json }
-import ./cast { Character, CharacterId }
+import ./cast { Character, CharacterId, Pronoun, spare_tint }
 import ./intents { Cutting, Intents, Meant }
 import ./splice { Splice }
 
@@ -29,8 +29,10 @@ pub fn Manuscript.character(self, id: CharacterId) -> read Character? {
   @cast.first_where(character => character.id == id)
 }
 
-pub fn Manuscript.spare_id(self) -> CharacterId {
-  (@cast.map(character => character.id).max() else 0) + 1
+// A character who isn't in the cast yet, with an id and a tint to spare.
+pub fn Manuscript.newcomer(self, name: Str, pronoun: Pronoun) -> Character {
+  id = (@cast.map(character => character.id).max() else 0) + 1
+  Character { id, name, pronoun, tint: spare_tint(@cast) }
 }
 
 pub fn Manuscript.retitle(edit self, title: Str) { @title = title }

@@ -15,3 +15,5 @@
 .member .initials { background: var(--wash); color: var(--ink) }
 .name { flex: 1; overflow: hidden; font-weight: 600; text-overflow: ellipsis; white-space: nowrap }
 small { color: var(--muted-foreground); white-space: nowrap }
+
+.add { display: grid; grid-template-columns: minmax(0, 1fr) 4.75rem auto; gap: 0.25rem }

@@ -7,10 +7,11 @@ import ../notes/review { Note }
 import ../notes/suggestions { Suggestion }
 import ../story/cast { Character }
 import ../story/intents { Meant }
+import ./cast_list { Stranger }
 import ./marks { Flag, tint_of }
 
 pub view LineCard() {
-  <section class="panel" aria-label="This line" id="line-card" tabindex="-1">
+  <section class="panel" aria-label="This line" tabindex="-1">
     <header>
       <h2>"This line"</h2>
       <button
@@ -23,6 +24,7 @@ pub view LineCard() {
     </header>
     if focus.note is some(note) {
       <Verdict note={note}/>
+      if note.line.verdict is :unclear(:stranger(name)) { <div><Stranger name={name}/></div> }
       if not desk.cast.is_empty() { <Intent note={note}/> }
       if note.standing.is_trouble and desk.character(note.owner()) is some(owner) {
         <Suggestions note={note} owner={owner}/>
