@@ -1,6 +1,9 @@
 .app {
   display: grid;
-  grid-template: "lists sheet details" minmax(0, 1fr) / 16.5rem minmax(0, 1fr) 19.5rem;
+  grid-template:
+    "bar bar bar" auto
+    "lists sheet details" minmax(0, 1fr)
+    / 16.5rem minmax(0, 1fr) 19.5rem;
   height: 100dvh;
   background: var(--panel);
 }

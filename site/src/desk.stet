@@ -5,17 +5,18 @@ import ./notes/suggestions { Suggestion }
 import ./notes/wording
 import ./prose/names { Names }
 import ./reader/reading { Reading }
+import ./shelf
 import ./story/cast { Character, CharacterId, Objection, objection }
 import ./story/intents { Cutting, Meant }
-import ./story/sample
+import ./story/manuscript { Manuscript }
 import ./story/splice { Splice }
 
-pub var manuscript = sample.chapter()
 var cuttings = List<Cutting>()
 
 live reader = storage.slot("attention", Attention.typical)
 pub live attention = @reader.value
 
+pub live manuscript = shelf.manuscript
 pub live text = @manuscript.text
 pub live cast = @manuscript.cast
 pub live names = Names(@cast)
@@ -23,15 +24,26 @@ pub live reading = Reading(@text, @cast)
 pub live notes = review.notes_on(@reading.lines, @manuscript.intents, @attention)
 pub live spots = review.spots_in(@notes)
 
+fn change(make: fn(edit Manuscript)) {
+  var changed = copy @manuscript
+  make(edit changed)
+  shelf.save(changed)
+}
+
+pub fn retitle(title: Str) { change(it => it.retitle(title)) }
+
 pub fn write(written: Str, caret: Int) {
-  @manuscript.rewrite(written, Splice.between(@text, written, caret), edit @cuttings)
+  splice = Splice.between(@text, written, caret)
+  var cut = copy @cuttings
+  change(it => it.rewrite(written, splice, edit cut))
+  @cuttings = cut
 }
 
 pub fn set_attention(chosen: Attention) { @reader.set(chosen) }
 
 pub fn character(id: CharacterId?) -> Character? { @manuscript.character(try id) }
 
-pub fn declare(at: Int, meant: Meant?) { @manuscript.declare(at, meant) }
+pub fn declare(at: Int, meant: Meant?) { change(it => it.declare(at, meant)) }
 
 pub fn paragraph_of(note: Note) -> Text {
   @reading.passages[note.line.passage].span.cut_from(@text)
@@ -51,12 +63,12 @@ pub fn accept(note: Note, suggestion: Suggestion) {
 // Adds or changes a character, or else says what's wrong.
 pub fn put_character(changed: Character) -> Objection? {
   if objection(@cast, changed) is some(found) { return found }
-  @manuscript.put_character(changed)
+  change(it => it.put_character(changed))
   none
 }
 
 pub fn remove_character(id: CharacterId) {
-  @manuscript.remove_character(id)
+  change(it => it.remove_character(id))
 
   // The id may be given to someone else, who mustn't inherit a line that's pasted later.
   @cuttings.retain(cutting => cutting.meant != :character(id))

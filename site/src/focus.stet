@@ -1,6 +1,7 @@
 // What the novelist is looking at.
 import ./desk
 import ./notes/review { Note }
+import ./shelf
 import ./story/cast { CharacterId }
 
 var caret: Int? = none
@@ -15,6 +16,12 @@ pub live number: Int? = match @caret {
 }
 
 pub live note: Note? = if @number is some(at) { desk.notes.get(at) } else { none }
+
+task start_over {
+  restart on shelf.open_key
+
+  (@caret, @selected) = (none, none)
+}
 
 pub fn move_caret(at: Int) { @caret = at }
 

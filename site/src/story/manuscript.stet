@@ -35,6 +35,10 @@ pub fn Manuscript.newcomer(self, name: Str, pronoun: Pronoun) -> Character {
   Character { id, name, pronoun, tint: spare_tint(@cast) }
 }
 
+pub fn Manuscript.shown_title(self) -> Text {
+  if @title.is_blank() { "Untitled" } else { @title.trim() }
+}
+
 pub fn Manuscript.retitle(edit self, title: Str) { @title = title }
 
 pub fn Manuscript.rewrite(edit self, text: Str, splice: Splice, edit cuttings: List<Cutting>) {

@@ -1,0 +1,56 @@
+import test_tabs { BrowserTab, becomes_true, css, open_tab, role }
+
+with test_tabs
+
+fn choose(tab: BrowserTab, item: Str) {
+  tab.click("Manuscripts")
+  tab.click(item)
+}
+
+test "the text, the cast and what was meant all outlast a reload" {
+  tab = open_tab("/")
+  choose(tab, "New manuscript")
+  expect tab.is_focused("Manuscript") and tab.is_visible("There’s no dialogue yet.")
+  tab.type("Title", "Fog")
+  tab.type("New character", "Bo")
+  tab.press("enter")
+  tab.type("Manuscript", "“Hello?”")
+  tab.click("I meant Bo")
+
+  tab.reload()
+  expect tab.value("Title") == "Fog" and tab.value("Manuscript") == "“Hello?”"
+  expect tab.attribute("I meant Bo", "aria-pressed") == "true"
+}
+
+test "each manuscript keeps its own text, and deleting one asks first" {
+  tab = open_tab("/")
+  choose(tab, "New with the same cast")
+  tab.type("Manuscript", "“Ten,” said Ida.")
+  choose(tab, "The Piano")
+  expect tab.value("Manuscript").starts_with("Chapter Nine")
+  choose(tab, "Untitled")
+
+  choose(tab, "Delete this manuscript")
+  tab.click("Cancel")
+  expect tab.texts(css(".cue")) == ["Ida"]
+  choose(tab, "Delete this manuscript")
+  tab.click("Delete")
+  tab.click("Manuscripts")
+  expect tab.texts(role(:menuitemradio)) == ["The Piano"]
+}
+
+test "two tabs that take turns on one manuscript lose nothing" {
+  (one, other) = (open_tab("/"), open_tab("/"))
+  one.type("Manuscript", "Rain.")
+  expect becomes_true(2s, () => other.value("Manuscript") == "Rain.")
+  other.type("Title", "Wet")
+  expect becomes_true(2s, () => one.value("Title") == "Wet")
+  expect one.value("Manuscript") == "Rain."
+}
+
+test "a save that fails is shown, and the text stays on the page" {
+  tab = open_tab("/")
+  tab.set_storage_full(true)
+  tab.type("Manuscript", "Rain.")
+  expect tab.is_visible("Not saved") and tab.value("Manuscript") == "Rain."
+}

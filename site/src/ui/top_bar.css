@@ -1,0 +1,24 @@
+.top-bar {
+  display: flex;
+  grid-area: bar;
+  align-items: center;
+  gap: 0.25rem;
+  padding: 0.5rem 1rem;
+  border-bottom: 1px solid var(--border);
+}
+
+h1 { flex: none; width: 16rem; margin: 0; font: 600 1.3rem var(--font-prose); letter-spacing: normal }
+h1 span { padding: 0.05em 0.12em; border-radius: 3px; background: var(--wash) }
+
+.title {
+  flex: 1;
+  width: 0;
+  min-width: 0;
+  border-color: transparent;
+  box-shadow: none;
+  background: none;
+  font: italic 1.1875rem var(--font-prose);
+  text-overflow: ellipsis;
+}
+
+.title:hover { border-color: var(--border) }

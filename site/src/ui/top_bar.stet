@@ -1,0 +1,66 @@
+// The manuscript's title, and what can be done with it as a whole.
+import icons { Icon }
+import widgets/dialog
+import widgets/menus
+import ../desk
+import ../shelf
+import ../story/cast { Character }
+import ../story/manuscript { Manuscript }
+
+pub view TopBar() {
+  <header class="top-bar">
+    <h1>
+      <span class="tint-rose">"“Who is"</span>" "
+      <span class="tint-sky">"speaking"</span>" "
+      <span class="tint-amber">"here?”"</span>
+    </h1>
+    <input
+      class="title"
+      key={shelf.open_key}
+      aria-label="Title"
+      placeholder="Untitled"
+      autocomplete="off"
+      value={desk.manuscript.title}
+      on.input={desk.retitle(value)}
+    />
+    if shelf.is_failing { <span class="badge danger">"Not saved"</span> }
+    <ShelfMenu/>
+  </header>
+}
+
+view ShelfMenu() {
+  <menus.Menu aria-label="Manuscripts">
+    view label() {
+      <Icon name={icons.library_big}/><span class="wide-only">"Manuscripts"</span>
+    }
+    for spine in shelf.spines {
+      <menus.RadioItem checked={spine.id == shelf.open_key} on.click={shelf.open(spine.id)}>
+        {spine.title}
+      </menus.RadioItem>
+    }
+    <hr/>
+    <menus.MenuItem on.click={begin([])}>"New manuscript"</menus.MenuItem>
+    <menus.MenuItem on.click={begin(desk.cast)}>"New with the same cast"</menus.MenuItem>
+    <hr/>
+    <menus.MenuItem on.click={discard()}>
+      if shelf.is_sample { "Reset the sample" } else { "Delete this manuscript" }
+    </menus.MenuItem>
+  </menus.Menu>
+}
+
+fn begin(characters: [Character]) {
+  shelf.add(Manuscript("", "", characters))
+  Window.focus("manuscript")
+}
+
+action discard() {
+  skip if running
+
+  key = copy shelf.open_key
+  verb = if shelf.is_sample { "Reset" } else { "Delete" }
+  question = "{verb} “{desk.manuscript.shown_title()}”?"
+  detail = "What you’ve written in it will be gone for good."
+  if await dialog.confirm(question, detail: detail, accept: verb, is_destructive: true) {
+    shelf.remove(key)
+  }
+}
