@@ -2,6 +2,7 @@ import site
 import widgets/dialog
 import widgets/toasts
 import widgets/tooltips
+import ./commands
 import ./focus
 import ./shelf
 import ./ui/cast_list { CastList }
@@ -14,7 +15,7 @@ import ./ui/voice_card { VoiceCard }
 const config = site.Config { base: "./", render: :in_browser }
 
 view Page() {
-  <div class="app">
+  <div class="app" on.keydown={if not event.in_text_field { commands.press(event) }}>
     // Nothing can be typed until the shelf has been read, or it could replace what's saved.
     if not shelf.is_loading {
       <TopBar/>

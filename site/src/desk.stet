@@ -5,10 +5,10 @@ import ./notes/suggestions { Suggestion }
 import ./notes/wording
 import ./prose/names { Names }
 import ./reader/reading { Reading }
+import ./revisions { change }
 import ./shelf
 import ./story/cast { Character, CharacterId, Objection, objection }
 import ./story/intents { Cutting, Meant }
-import ./story/manuscript { Manuscript }
 import ./story/splice { Splice }
 
 var cuttings = List<Cutting>()
@@ -24,19 +24,39 @@ pub live reading = Reading(@text, @cast)
 pub live notes = review.notes_on(@reading.lines, @manuscript.intents, @attention)
 pub live spots = review.spots_in(@notes)
 
-fn change(make: fn(edit Manuscript)) {
-  var changed = copy @manuscript
-  make(edit changed)
-  shelf.save(changed)
+pub fn retitle(title: Str) {
+  change(it => it.retitle(title), joins_last: typing.running_for(:title))
+  typing(:title)
 }
-
-pub fn retitle(title: Str) { change(it => it.retitle(title)) }
 
 pub fn write(written: Str, caret: Int) {
   splice = Splice.between(@text, written, caret)
+  is_one_key = splice.inserted.cut_from(written).char_count()
+      + splice.removed.cut_from(@text).char_count()
+    == 1
+
   var cut = copy @cuttings
-  change(it => it.rewrite(written, splice, edit cut))
+  change(
+    it => it.rewrite(written, splice, edit cut),
+    joins_last: is_one_key and typing.running_for(:text),
+  )
   @cuttings = cut
+
+  // Each paragraph is a step of its own, however fast it's typed.
+  if is_one_key and splice.inserted.cut_from(written) != "\n" {
+    typing(:text)
+  } else {
+    typing.stop()
+  }
+}
+
+type Field = title | text
+
+// This runs until she pauses, and what she types meanwhile is undone as one step.
+action typing(field: Field) {
+  restart if running for field
+
+  await sleep(1s)
 }
 
 pub fn set_attention(chosen: Attention) { @reader.set(chosen) }

@@ -25,6 +25,13 @@ task start_over {
 
 pub fn move_caret(at: Int) { @caret = at }
 
+// Moves the field's own caret, so that she can go on typing there.
+pub fn write_at(at: Int) {
+  @caret = at
+  Window.place_caret("manuscript", desk.text[..at])
+  Window.scroll_into_view("passage-{desk.reading.passage_at(at)}")
+}
+
 pub fn show_character(id: CharacterId?) { @selected = id }
 
 pub fn show_line(line: Int) {

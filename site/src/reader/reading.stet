@@ -87,9 +87,13 @@ fn Reading.add_scene(edit self, take unread: List<Unread>) {
   }
 }
 
+pub fn Reading.passage_at(self, at: Int) -> Int {
+  @passages.partition_point(passage => passage.span.end < at)
+}
+
 // The quotation that a position is in or after, or else the first in its paragraph.
 pub fn Reading.line_near(self, at: Int) -> Int? {
-  passage = try @passages.get(@passages.partition_point(passage => passage.span.end < at))
+  passage = try @passages.get(@passage_at(at))
   if passage.first_line == passage.end_line { return none }
   max(passage.first_line, @lines.partition_point(line => line.span.start <= at) - 1)
 }

@@ -1,6 +1,7 @@
 // The sheet that the novelist writes on. A transparent textarea lies over a tinted copy of its
 // text, so typing, selecting and spelling are all the browser's own.
 import browser
+import ../commands
 import ../desk
 import ../focus
 import ../notes/rows { Mark, Row }
@@ -11,6 +12,13 @@ live drawn = rows.rows_of(desk.text, desk.reading.passages, desk.notes, desk.cas
 fn write(text: Str, caret: Int) {
   desk.write(text, caret)
   focus.move_caret(caret)
+}
+
+// The browser's Edit menu sends no key.
+fn take_over_undo(event: TextEvent) {
+  if event.input_type is not "historyUndo" | "historyRedo" { return }
+  event.prevent_default()
+  commands.run(if event.input_type == "historyUndo" { :undo } else { :redo })
 }
 
 // The browser counts in UTF-16 units, and the manuscript in bytes.
@@ -26,7 +34,7 @@ pub view Editor() {
   <div class="sheet">
     <div class="prose">
       <div class="tinted" aria-hidden="true">
-        for index, row in @drawn key index { <Paragraph row={row}/> }
+        for index, row in @drawn key index { <Paragraph number={index} row={row}/> }
       </div>
       <textarea
         id="manuscript"
@@ -34,14 +42,16 @@ pub view Editor() {
         placeholder="Write here, or paste a chapter."
         value={desk.text}
         on.input={write(value, event.selection?.1 else 0)}
+        on.keydown={commands.press(event)}
+        on.beforeinput={take_over_undo(event)}
         on.mount={follow_caret(element)}
       ></textarea>
     </div>
   </div>
 }
 
-view Paragraph(row: Row) {
-  <div class="paragraph" class.scene-break={row.is_break}>
+view Paragraph(number: Int, row: Row) {
+  <div id="passage-{number}" class="paragraph" class.scene-break={row.is_break}>
     if row.headline() is some(mark) { <Cue mark={mark}/> }
     for index, piece in row.pieces key index {
       if piece.mark is some(mark) {

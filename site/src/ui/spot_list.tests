@@ -24,6 +24,6 @@ test "a spot opens in the card, and Next goes round from the last to the first" 
   expect tab.texts(css("blockquote")) == ["“Are you awake?”"]
   tab.click("Next spot")
   expect tab.texts(css("blockquote")) == ["“She hated the chapel.”"]
-  tab.click("Next spot")
+  tab.press("ctrl+.")
   expect tab.texts(css(".quote.current")) == ["“Tuesday was the funeral.”"]
 }

@@ -2,7 +2,9 @@
 import icons { Icon }
 import widgets/dialog
 import widgets/menus
+import ../commands
 import ../desk
+import ../revisions
 import ../shelf
 import ../story/cast { Character }
 import ../story/manuscript { Manuscript }
@@ -24,6 +26,24 @@ pub view TopBar() {
       on.input={desk.retitle(value)}
     />
     if shelf.is_failing { <span class="badge danger">"Not saved"</span> }
+    <button
+      class="ghost icon"
+      aria-label="Undo"
+      data-tip="Undo"
+      disabled={not revisions.can_undo}
+      on.click={commands.run(:undo)}
+    >
+      <Icon name={icons.undo_2}/>
+    </button>
+    <button
+      class="ghost icon"
+      aria-label="Redo"
+      data-tip="Redo"
+      disabled={not revisions.can_redo}
+      on.click={commands.run(:redo)}
+    >
+      <Icon name={icons.redo_2}/>
+    </button>
     <ShelfMenu/>
   </header>
 }

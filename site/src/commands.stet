@@ -1,0 +1,36 @@
+// What the keyboard can do from anywhere on the page.
+import widgets/shortcuts { Command }
+import ./desk
+import ./focus
+import ./revisions
+import ./story/splice { Splice }
+
+pub type Action = undo | redo | next_spot
+
+pub const all: List<Command<Action>> = [
+  Command { id: Action.next_spot, label: "Go to the next spot", keys: "mod+." },
+  Command { id: Action.undo, label: "Undo", keys: "mod+z" },
+  Command { id: Action.redo, label: "Redo", keys: "mod+shift+z" },
+  Command { id: Action.redo, label: "Redo", keys: "mod+y" },
+]
+
+// A shortcuts.Listener leaves mod+z to text fields, and the manuscript needs it most.
+pub fn press(key: KeyEvent) {
+  keys = shortcuts.keys_of(key) else return
+  command = all.first_where(command => command.keys == keys) else return
+  key.prevent_default()
+  run(command.id)
+}
+
+pub fn run(chosen: Action) {
+  before = copy desk.text
+  match chosen {
+    :undo => revisions.undo()
+    :redo => revisions.redo()
+    :next_spot => focus.show_next_spot()
+  }
+
+  if desk.text != before {
+    focus.write_at(Splice.between(before, desk.text, 0).inserted.end)
+  }
+}
