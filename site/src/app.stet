@@ -1,10 +1,12 @@
 import site
+import uploads
 import widgets/dialog
 import widgets/toasts
 import widgets/tooltips
 import ./commands
 import ./focus
 import ./shelf
+import ./transfers
 import ./ui/cast_list { CastList }
 import ./ui/editor { Editor }
 import ./ui/line_card { LineCard }
@@ -29,7 +31,9 @@ view Page() {
 
 view Workspace() {
   <aside class="lists" aria-label="Cast and trouble spots"><CastList/><SpotList/></aside>
-  <main><Editor/></main>
+  <main>
+    <uploads.DropZone class="desk" on.files={transfers.open(value)}><Editor/></uploads.DropZone>
+  </main>
   <aside class="details" aria-label="Details">
     if focus.character is some(character) {
       <VoiceCard key={character.id} character={character}/>

@@ -54,3 +54,33 @@ test "a save that fails is shown, and the text stays on the page" {
   tab.type("Manuscript", "Rain.")
   expect tab.is_visible("Not saved") and tab.value("Manuscript") == "Rain."
 }
+
+test "a text file opens as a new manuscript, and downloads as it is" {
+  tab = open_tab("/")
+  tab.add_file("Fog.txt", "text/plain", "“Hello?” said Bo.".bytes)
+  tab.drop_files("Manuscript", ["Fog.txt"])
+  expect becomes_true(2s, () => tab.value("Title") == "Fog")
+  choose(tab, "Download the text")
+  expect tab.downloads().map(file => "{file.name}: {file.text()}") == ["Fog.txt: “Hello?” said Bo."]
+}
+
+test "a backup brings back the cast and what was meant" {
+  tab = open_tab("/")
+  tab.click("I meant Ida")
+  choose(tab, "Download a backup")
+  choose(tab, "Reset the sample")
+  tab.click("Reset")
+  expect tab.attribute("I meant Ida", "aria-pressed") == "false"
+
+  tab.add_file("backup.json", "application/json", tab.downloads()[0].body)
+  tab.drop_files("Manuscript", ["backup.json"])
+  expect becomes_true(2s, () => tab.attribute("I meant Ida", "aria-pressed") == "true")
+}
+
+test "a file that isn't text is turned away" {
+  tab = open_tab("/")
+  tab.add_file("novel.docx", "application/zip", [80, 75, 255, 0])
+  tab.drop_files("Manuscript", ["novel.docx"])
+  expect becomes_true(2s, () => tab.has_text(css(".toast"), "“novel.docx” isn’t plain text"))
+  expect tab.value("Title") == "The Piano"
+}

@@ -21,6 +21,11 @@ fn take_over_undo(event: TextEvent) {
   commands.run(if event.input_type == "historyUndo" { :undo } else { :redo })
 }
 
+// A word processor copies a picture along with its text, which the drop zone would take for a file.
+fn keep_pasted_text(event: TextEvent) {
+  if not event.text.is_empty() { event.stop_propagation() }
+}
+
 // The browser counts in UTF-16 units, and the manuscript in bytes.
 fn follow_caret(field: HTMLTextAreaElement) {
   document.on_selectionchange(_ => {
@@ -44,6 +49,7 @@ pub view Editor() {
         on.input={write(value, event.selection?.1 else 0)}
         on.keydown={commands.press(event)}
         on.beforeinput={take_over_undo(event)}
+        on.paste={keep_pasted_text(event)}
         on.mount={follow_caret(element)}
       ></textarea>
     </div>

@@ -1,5 +1,6 @@
 // The manuscript's title, and what can be done with it as a whole.
 import icons { Icon }
+import uploads
 import widgets/dialog
 import widgets/menus
 import ../commands
@@ -8,6 +9,7 @@ import ../revisions
 import ../shelf
 import ../story/cast { Character }
 import ../story/manuscript { Manuscript }
+import ../transfers
 
 pub view TopBar() {
   <header class="top-bar">
@@ -44,6 +46,15 @@ pub view TopBar() {
     >
       <Icon name={icons.redo_2}/>
     </button>
+    <uploads.FileButton
+      class="ghost icon"
+      aria-label="Open a file"
+      data-tip="Open a text file or a backup"
+      accept=".txt,.md,.json,text/plain"
+      on.files={transfers.open(value)}
+    >
+      <Icon name={icons.folder_open}/>
+    </uploads.FileButton>
     <ShelfMenu/>
   </header>
 }
@@ -61,6 +72,9 @@ view ShelfMenu() {
     <hr/>
     <menus.MenuItem on.click={begin([])}>"New manuscript"</menus.MenuItem>
     <menus.MenuItem on.click={begin(desk.cast)}>"New with the same cast"</menus.MenuItem>
+    <hr/>
+    <menus.MenuItem on.click={transfers.download_text()}>"Download the text"</menus.MenuItem>
+    <menus.MenuItem on.click={transfers.download_backup()}>"Download a backup"</menus.MenuItem>
     <hr/>
     <menus.MenuItem on.click={discard()}>
       if shelf.is_sample { "Reset the sample" } else { "Delete this manuscript" }

@@ -1,0 +1,21 @@
+import ./sample
+
+const long = "“It is a truth, my dear, that nobody in this house can ever"
+
+expect read("a.txt", "{long}\r\nhear me.”\r\n\r\n“What?”")?.text == "{long} hear me.”\n\n“What?”"
+
+test "dialogue with a paragraph on each line isn't run together" {
+  text = "One\n\n{long} hear.”\n{long} see.”\n“No.”"
+  expect read("a.txt", text)?.text == text
+}
+
+test "a backup reads back whole" {
+  expect read("a.json", backup_of(sample.chapter())) == sample.chapter()
+}
+
+test "a backup whose cast has been tampered with is refused" {
+  backup = backup_of(sample.chapter())
+  expect read("a.json", backup.replace(`"id":2`, `"id":7`)) is none
+  expect read("a.json", backup.replace(`"id":3`, `"id":1`)) is none
+  expect read("a.json", backup.replace(`"name":"Ida"`, `"name":"Tom"`)) is none
+}
