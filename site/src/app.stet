@@ -11,6 +11,7 @@ import ./ui/cast_list { CastList }
 import ./ui/editor { Editor }
 import ./ui/line_card { LineCard }
 import ./ui/spot_list { SpotList }
+import ./ui/thread_strip { ThreadStrip }
 import ./ui/top_bar { TopBar }
 import ./ui/voice_card { VoiceCard }
 
@@ -33,6 +34,7 @@ view Workspace() {
   <aside class="lists" aria-label="Cast and trouble spots"><CastList/><SpotList/></aside>
   <main>
     <uploads.DropZone class="desk" on.files={transfers.open(value)}><Editor/></uploads.DropZone>
+    if focus.scene is some(scene) { <ThreadStrip scene={scene}/> }
   </main>
   <aside class="details" aria-label="Details">
     if focus.character is some(character) {

@@ -17,6 +17,8 @@ pub live number: Int? = match @caret {
 
 pub live note: Note? = if @number is some(at) { desk.notes.get(at) } else { none }
 
+pub live scene: Int? = desk.reading.scene_near(@note?.line.span.start else (@caret else 0))
+
 task start_over {
   restart on shelf.open_key
 
@@ -42,6 +44,10 @@ pub fn show_line(line: Int) {
 pub fn scroll_to_line(line: Int) {
   @caret = (desk.notes.get(line) else return).line.span.start
   Window.scroll_into_view("line-{line}")
+}
+
+pub fn show_scene(wanted: Int) {
+  scroll_to_line(desk.notes.partition_point(it => it.line.scene < wanted))
 }
 
 // This goes round to the first spot after the last.

@@ -66,7 +66,7 @@ pub fn Reading.new(text: Str, cast: [Character]) -> Reading {
 }
 
 fn Reading.add_scene(edit self, take unread: List<Unread>) {
-  number = if @lines.last() is some(last) { last.scene + 1 } else { 0 }
+  number = @scene_count()
   var counted_turns = 0
   for index, verdict in scene.read(unread.map(line => line.clues)) {
     counted_turns = match verdict {
@@ -96,6 +96,19 @@ pub fn Reading.line_near(self, at: Int) -> Int? {
   passage = try @passages.get(@passage_at(at))
   if passage.first_line == passage.end_line { return none }
   max(passage.first_line, @lines.partition_point(line => line.span.start <= at) - 1)
+}
+
+pub fn Reading.scene_count(self) -> Int {
+  if @lines.last() is some(last) { last.scene + 1 } else { 0 }
+}
+
+// The scene that a position is in. If that one has no dialogue, a neighbor stands in.
+pub fn Reading.scene_near(self, at: Int) -> Int? {
+  here = @passage_at(at)
+  next =
+    @lines.get(@lines.partition_point(line => line.passage < here)) else return @lines.last()?.scene
+  is_past_break = @passages[here + 1..next.passage + 1].any(passage => passage.is_break)
+  if is_past_break { max(next.scene - 1, 0) } else { next.scene }
 }
 
 // What the paragraphs since the last quotation leave for the next one.

@@ -72,3 +72,9 @@ test "the caret is near a quotation of its own paragraph, or none" {
   reading = Reading("So: \"A.\" x \"B.\"\nRain.", players)
   expect [0, 9, 11, 15, 16, 99].map(at => reading.line_near(at) else -1) == [0, 0, 1, 1, -1, -1]
 }
+
+test "narration belongs to the scene on its own side of a break" {
+  reading = Reading("\"A.\"\nRain.\n***\nSnow.\n\"B.\"", players)
+  expect [6, 16].map(at => reading.scene_near(at) else -1) == [0, 1]
+  expect Reading("Rain.", players).scene_near(0) is none
+}
