@@ -10,6 +10,6 @@
 
 main { display: grid; grid-area: sheet; grid-template: minmax(0, 1fr) auto / minmax(0, 1fr) }
 .desk { display: block; padding: 1rem; border: 0; border-radius: 0; overflow-y: auto; background: var(--desk) }
-aside { overflow-y: auto }
+aside { display: flex; flex-direction: column; overflow-y: auto }
 .lists { grid-area: lists; border-right: 1px solid var(--border) }
 .details { grid-area: details; border-left: 1px solid var(--border) }

@@ -9,6 +9,7 @@ import ./shelf
 import ./transfers
 import ./ui/cast_list { CastList }
 import ./ui/editor { Editor }
+import ./ui/guide { Legend }
 import ./ui/line_card { LineCard }
 import ./ui/spot_list { SpotList }
 import ./ui/thread_strip { ThreadStrip }
@@ -42,5 +43,6 @@ view Workspace() {
     } else {
       <LineCard/>
     }
+    <Legend/>
   </aside>
 }

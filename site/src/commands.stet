@@ -11,12 +11,14 @@ pub const all: List<Command<Action>> = [
   Command { id: Action.next_spot, label: "Go to the next spot", keys: "mod+." },
   Command { id: Action.undo, label: "Undo", keys: "mod+z" },
   Command { id: Action.redo, label: "Redo", keys: "mod+shift+z" },
-  Command { id: Action.redo, label: "Redo", keys: "mod+y" },
 ]
 
 // A shortcuts.Listener leaves mod+z to text fields, and the manuscript needs it most.
 pub fn press(key: KeyEvent) {
-  keys = shortcuts.keys_of(key) else return
+  pressed = shortcuts.keys_of(key) else return
+
+  // Windows has its own key for Redo.
+  keys: Text = if pressed == "mod+y" { "mod+shift+z" } else { pressed }
   command = all.first_where(command => command.keys == keys) else return
   key.prevent_default()
   run(command.id)
