@@ -4,6 +4,10 @@ import ./notes/review { Note }
 import ./shelf
 import ./story/cast { CharacterId }
 
+// A small screen has room for one of these at a time.
+pub type Pane = details | spots | cast
+
+pub var pane = Pane.details
 var caret: Int? = none
 var selected: CharacterId? = none
 
@@ -23,6 +27,7 @@ task start_over {
   restart on shelf.open_key
 
   (@caret, @selected) = (none, none)
+  @pane = if desk.cast.is_empty() { :cast } else { :details }
 }
 
 pub fn move_caret(at: Int) { @caret = at }
@@ -34,10 +39,15 @@ pub fn write_at(at: Int) {
   Window.scroll_into_view("passage-{desk.reading.passage_at(at)}")
 }
 
-pub fn show_character(id: CharacterId?) { @selected = id }
+pub fn show_pane(chosen: Pane) { @pane = chosen }
+
+pub fn show_character(id: CharacterId?) {
+  @selected = id
+  @pane = if id is none { :cast } else { :details }
+}
 
 pub fn show_line(line: Int) {
-  @selected = none
+  (@selected, @pane) = (none, :details)
   scroll_to_line(line)
 }
 

@@ -94,3 +94,10 @@ textarea::selection { background: #6b8cd950 }
   text-transform: uppercase;
   white-space: nowrap;
 }
+
+@media (width < 40rem) {
+  .sheet { --margin: 4.5rem; padding: 1rem 0.75rem 3rem var(--margin) }
+  .prose { font-size: 1rem }
+  .cue { right: calc(100% + 0.5rem); gap: 0.125rem; max-width: 3.875rem }
+  .cue > span:last-child { letter-spacing: normal; text-transform: none }
+}

@@ -1,6 +1,5 @@
 .top-bar {
   display: flex;
-  grid-area: bar;
   align-items: center;
   gap: 0.25rem;
   padding: 0.5rem 1rem;
@@ -22,3 +21,8 @@ h1 span { padding: 0.05em 0.12em; border-radius: 3px; background: var(--wash) }
 }
 
 .title:hover { border-color: var(--border) }
+
+@media (width < 40rem) {
+  .top-bar { flex-wrap: wrap; gap: 0 0.125rem; padding: 0.375rem 0.5rem 0.25rem }
+  h1 { width: 100%; padding-left: 0.5rem; font-size: 0.9375rem }
+}
