@@ -53,7 +53,7 @@ pub fn Wording.tags(self, verb: Str) -> List<Text> {
 
 // Makes someone else's verb fit this speaker, as in "I reply" and "Ruth replies".
 pub fn Wording.agreeing(self, verb: Str) -> Text {
-  if verb == "came" { return "said" }
+  if verb is "came" | "was" { return "said" }
   for (mine, theirs) in present_forms {
     if verb == mine or verb == theirs {
       return if @is_narrator { mine } else { theirs }

@@ -34,6 +34,13 @@ test "someone who is only looked at, related to or silent isn't acting" {
   expect actor_in(text) == "-"
 }
 
+test "a stranger's gesture is an action, and a thing that happens to someone isn't" {
+  expect actor_in("The waiter shrugged. “No.”") == "<the waiter>"
+  expect actor_in(
+    each("The door creaked. “No.”", "The dog bit Tom. “No.”", "The ball hit Tom hard. “No.”")
+  ) == "-"
+}
+
 test "a name is in address when it's set off from the sentence" {
   expect called_in(
     each("“Tom, wait.”", "“Wait, Tom.”", "“Oh Tom!”", "“Tom?”", "“No.” She rose. “Go, Tom.”")

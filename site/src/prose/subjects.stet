@@ -5,8 +5,8 @@ import ./names { Names }
 import ./span { Span }
 import ./tokens { Token, is_pause_at, possessive, word_at }
 import ./vocabulary {
-  body_words, conjunctions, determiners, is_adverb, is_link, prepositions, speech_verbs,
-  subordinators,
+  body_words, conjunctions, determiners, epithets, gestures, is_adverb, is_link, prepositions,
+  speech_verbs, subordinators,
 }
 
 // A sentence of narration, with the paragraph that it's from and the names that it may use.
@@ -36,6 +36,7 @@ pub fn Sentence.mention_at(self, at: Int) -> Mention? {
     return @stranger(at, @noun_end(at + 2))
   }
 
+  if @word(at) is "we" | "everyone" | "everybody" { return @mention(:several, at, at + 1) }
   for pronoun in Pronoun.all {
     if @word(at) == pronoun.word { return @mention(@by_pronoun(pronoun), at, at + 1) }
     if @word(at) == pronoun.possessive and @body_part_end(at + 1) is some(end) {
@@ -43,10 +44,21 @@ pub fn Sentence.mention_at(self, at: Int) -> Mention? {
     }
   }
 
-  @stranger(at, try @stranger_end(at))
+  @description_at(at)
 }
 
-// Who does what the sentence says, if that may be someone in the cast.
+// In a tag, "her brother Tom" is Tom. Elsewhere that shape may be "the dog bit Tom".
+fn Sentence.description_at(self, at: Int) -> Mention? {
+  has_epithet = epithets.has(@word(at)) and not @pauses_at(at + 1)
+  end = if has_epithet { at + 2 } else { try @stranger_end(at) }
+  is_in_tag = speech_verbs.has(@word(at - 1)) or speech_verbs.has(@word(end))
+  match @tokens[end - 1].character {
+    some(character) if has_epithet or is_in_tag => @mention(:named(character), at, end)
+    else => @stranger(at, end)
+  }
+}
+
+// Who does what the sentence says, if that's a person.
 pub fn Sentence.actor(self) -> Mention? {
   first = @first_word_at()
   comma = @tokens.find_where(token => token.word == ",")
@@ -56,9 +68,8 @@ pub fn Sentence.actor(self) -> Mention? {
   for at in start..@tokens.size {
     if not @may_start_clause(at) { continue }
     mention = @mention_at(at) else continue
-    if mention.subject is not :stranger(_) and (at == first or not @pauses_at(mention.next)) {
-      return mention
-    }
+    is_person = mention.subject is not :stranger(_) or gestures.has(@word(mention.next))
+    if is_person and (at == first or not @pauses_at(mention.next)) { return mention }
   }
 
   none
@@ -125,7 +136,7 @@ fn Sentence.noun_end(self, start: Int) -> Int {
       return at
     }
 
-    if at > start and is_adverb(word) { return at }
+    if at > start and (is_adverb(word) or word.ends_with("ed") or gestures.has(word)) { return at }
   }
 
   start + longest_noun

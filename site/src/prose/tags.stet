@@ -2,7 +2,10 @@
 import ../reader/clues { Subject }
 import ./span { Span }
 import ./subjects { Mention, Sentence }
-import ./vocabulary { determiners, is_adverb, is_link, negations, objects, speech_verbs }
+import ./tokens { possessive }
+import ./vocabulary {
+  determiners, is_adverb, is_link, negations, objects, speech_verbs, has_other_sense, word_set,
+}
 
 // A tag is loose if only its punctuation makes it one, as in: “No,” Ruth wheezed.
 pub data Tag { subject: Subject, subject_span: Span, verb_span: Span, is_loose: Bool = false }
@@ -36,7 +39,14 @@ pub fn after(sentence: Sentence, ending: Ending) -> Tag? {
     }
   }
 
-  if not is_joined or mention.subject is :stranger(_) or sentence.pauses_at(verb) { return none }
+  // Anything may pass for a stranger, so one needs a word that at least looks like a verb.
+  has_verb = if mention.subject is :stranger(_) {
+    sentence.word(verb).ends_with("ed")
+  } else {
+    not sentence.pauses_at(verb)
+  }
+
+  if not is_joined or not has_verb { return none }
   Tag { ..tag_of(sentence, mention, verb), is_loose: true }
 }
 
@@ -64,10 +74,10 @@ fn verb_first(sentence: Sentence, verb: Int) -> Tag? {
   }
 
   word = sentence.word(verb)
-  if sentence.tokens[verb].shape != :lower or not (word.ends_with("ed") or word == "came") {
-    return none
-  }
-
+  is_verb = word.ends_with("ed")
+    or word == "came"
+    or (word == "was" and sentence.word(verb + 2) == possessive)
+  if sentence.tokens[verb].shape != :lower or not is_verb { return none }
   Tag { ..tag_of(sentence, try subject_after_verb(sentence, verb + 1), verb), is_loose: true }
 }
 
@@ -94,12 +104,19 @@ fn speaker_of(sentence: Sentence, verb: Int) -> Mention? {
   }
 
   if sentence.actor() is some(actor) and actor.next <= verb { return actor }
-  none
+  opening = sentence.first_word_at()
+  if sentence.word(verb - 1) == "and" { sentence.mention_at(opening) } else { none }
 }
 
-// Skips what may stand between a subject and its verb, as in "Ruth had finally said".
+// Skips what may stand between a subject and its verb, as in "Ruth had finally said" or
+// "Ruth, who was tired, said".
 fn verb_position(sentence: Sentence, after_subject: Int) -> Int {
   var at = after_subject
+  if sentence.word(at) == ","
+      and sentence.tokens[at + 1..].find_where(token => token.word == ",") is some(aside) {
+    if speech_verbs.has(sentence.word(at + aside + 2)) { return at + aside + 2 }
+  }
+
   while is_adverb(sentence.word(at)) or sentence.word(at) is "had" | "would" { at += 1 }
   at
 }
@@ -119,17 +136,14 @@ fn is_only_speech(sentence: Sentence, after_verb: Int, ending: Ending) -> Bool {
   word = sentence.word(at)
 
   if ending == :period { return at == sentence.tokens.size or word == "." }
-  if word == "to" {
-    return is_listener(sentence, at + 1) or determiners.has(sentence.word(at + 1))
-  }
-
-  if sentence.word(after_verb - 1) is "asked" | "asks" | "told" | "tells"
-      and determiners.has(word) {
-    return true
-  }
-
+  if other_speech.has(word) { return false }
+  if not has_other_sense(sentence.word(after_verb - 1)) { return true }
+  if word == "to" { return is_listener(sentence, at + 1) }
   sentence.pauses_at(at) or is_link(word) or is_listener(sentence, at)
 }
+
+// After one of these, the verb is about something other than the quotation.
+const other_speech = word_set("nothing no that he she they i it if whether")
 
 fn is_listener(sentence: Sentence, at: Int) -> Bool {
   objects.has(sentence.word(at)) or sentence.tokens.get(at)?.shape == :capitalized

@@ -26,6 +26,11 @@ test "a tag names its speaker, and not whoever else is in it" {
     "came Ruth’s voice.",
     "wheezed Miss Avery.",
     "Ruth asked the cat.",
+    "Ruth said a little too loudly.",
+    "said poor Ruth.",
+    "said his sister Ruth.",
+    "Ruth, who was tired, said.",
+    "was Ruth’s reply.",
   )
   expect following(each(Ending.comma, Ending.open), narration) == "Ruth"
 }
@@ -38,6 +43,7 @@ test "after a comma any verb makes a tag, but a new sentence needs a verb of spe
     "Tom added sugar.",
     "Tom began to pack.",
     "Nobody answered.",
+    "Tom replied that he had not.",
   )
   expect following(:open, narration) == "-"
 }
@@ -54,6 +60,9 @@ test "a tag may have a pronoun, the narrator, a stranger or two people" {
   expect following(:open, "The night porter asked.") == "<the night porter>"
   expect following(:comma, "said the night porter sadly.") == "<the night porter>"
   expect following(:comma, "said Ruth’s mother.") == "<Ruth’s mother>"
+  expect following(:comma, "the waiter laughed.") == "<the waiter>"
+  expect leading("The porter looked at Tom and said,") == "<the porter>"
+  expect following(:comma, "we said.") == "several"
   expect following(:comma, "said Ruth and Tom together.") == "several"
 }
 

@@ -35,6 +35,21 @@ fn past_tense(verb: Str) -> Text {
   if verb.strip_suffix("y") is some(stem) { "{stem}ied" } else { "{verb.trim_suffix("e")}ed" }
 }
 
+const two_sense_stems = list_of("""
+  add admit agree answer began begin call continue lie note observe offer order resume return snap
+  venture
+  """)
+
+// Whether a verb of speech is as often something else, as in "Tom called the dog".
+pub fn has_other_sense(verb: Str) -> Bool { two_sense_stems.any(stem => verb.starts_with(stem)) }
+
+// Only a person does these, so they show that "the waiter" is one, and "the door" isn't.
+pub const gestures = word_set("""
+  shrugged shrugs nodded nods smiled smiles frowned frowns laughed laughs grinned grins chuckled
+  scowled hesitated blushed winced
+  """)
+
+pub const epithets = word_set("poor dear old young little")
 pub const determiners = word_set("the a an his her my their our your another one")
 pub const objects = word_set("him her me them us you herself himself myself themselves")
 pub const negations = word_set("not never didn't doesn't couldn't wouldn't almost nearly")
@@ -53,7 +68,7 @@ pub const prepositions = word_set("""
 // A sentence about "Ruth’s hands" is about Ruth, but one about "Ruth’s mother" isn't.
 pub const body_words = word_set("""
   arm arms breath brow cheeks chin expression eye eyebrows eyes face fingers fist gaze hand hands
-  head heart jaw lip lips mouth shoulders smile stomach throat tone voice
+  head heart jaw lip lips mouth reply shoulders smile stomach throat tone voice
   """)
 
 const plain_adverbs =
