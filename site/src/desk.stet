@@ -4,6 +4,7 @@ import ./notes/review { Attention, Note }
 import ./notes/suggestions { Suggestion }
 import ./notes/wording
 import ./prose/names { Names }
+import ./prose/parsed { Parsed }
 import ./reader/reading { Reading }
 import ./revisions { change }
 import ./shelf
@@ -11,6 +12,7 @@ import ./story/cast { Character, CharacterId, Objection, objection }
 import ./story/intents { Cutting, Meant }
 import ./story/splice { Splice }
 
+var parsed_before = Parsed()
 var cuttings = List<Cutting>()
 
 live reader = storage.slot("attention", Attention.typical)
@@ -20,7 +22,8 @@ pub live manuscript = shelf.manuscript
 pub live text = @manuscript.text
 pub live cast = @manuscript.cast
 pub live names = Names(@cast)
-pub live reading = Reading(@text, @cast)
+live parsed = @parsed_before.revised(@text, @cast)
+pub live reading = Reading.of(@parsed)
 pub live notes = review.notes_on(@reading.lines, @manuscript.intents, @attention)
 pub live spots = review.spots_in(@notes)
 
@@ -30,6 +33,7 @@ pub fn retitle(title: Str) {
 }
 
 pub fn write(written: Str, caret: Int) {
+  @parsed_before = @parsed
   splice = Splice.between(@text, written, caret)
   is_one_key = splice.inserted.cut_from(written).char_count()
       + splice.removed.cut_from(@text).char_count()

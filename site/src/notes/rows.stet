@@ -1,10 +1,11 @@
 // Cuts the manuscript into the pieces that the page tints.
-import ../reader/reading { Line, Passage }
+import ../reader/reading { Passage }
 import ../story/cast { Character, CharacterId }
 import ./review { Note, Standing }
 
 // A paragraph. Its pieces have to spell it exactly, since they're drawn under the field's own text.
-pub data Row { is_break: Bool, pieces: List<Piece> }
+// `id` comes from its words, so that adding a paragraph doesn't redraw all those after it.
+pub data Row { key id: Text, is_break: Bool, pieces: List<Piece> }
 pub data Piece { text: Text, mark: Mark? = none }
 
 // `fade` grows from 0 as the reader gets further from being told who speaks.
@@ -19,18 +20,31 @@ pub data Mark {
 const palest = 5
 
 pub fn rows_of(text: Str, passages: [Passage], notes: [Note], cast: [Character]) -> List<Row> {
-  passages.map(passage => {
-    var pieces = List<Piece>(), at = passage.span.start
-    for note in notes[passage.first_line..passage.end_line] {
-      span = note.line.span
-      if at < span.start { pieces.push(Piece { text: text[at..span.start] }) }
-      pieces.push(Piece { text: span.cut_from(text), mark: mark_of(note, cast) })
-      at = span.end
-    }
+  var rows = List<Row>(), seen = Map<Str, Int>()
+  for passage in passages {
+    written = passage.span.cut_from(text)
+    seen.get_or_insert(written, 0) += 1
+    rows.push(Row {
+      id: "{seen[written]} {written}",
+      is_break: passage.is_break,
+      pieces: pieces_of(text, passage, notes, cast),
+    })
+  }
 
-    if at < passage.span.end { pieces.push(Piece { text: text[at..passage.span.end] }) }
-    Row { is_break: passage.is_break, pieces }
-  })
+  rows
+}
+
+fn pieces_of(text: Str, passage: Passage, notes: [Note], cast: [Character]) -> List<Piece> {
+  var pieces = List<Piece>(), at = passage.span.start
+  for note in notes[passage.first_line..passage.end_line] {
+    span = note.line.span
+    if at < span.start { pieces.push(Piece { text: text[at..span.start] }) }
+    pieces.push(Piece { text: span.cut_from(text), mark: mark_of(note, cast) })
+    at = span.end
+  }
+
+  if at < passage.span.end { pieces.push(Piece { text: text[at..passage.span.end] }) }
+  pieces
 }
 
 // The mark that the margin shows, which is the first in trouble, or else the first with a speaker.
@@ -39,14 +53,12 @@ pub fn Row.headline(self) -> Mark? {
   marks.min_by(mark => (not mark.standing.is_trouble, mark.speaker is none))
 }
 
-pub fn mark_of(note: Note, cast: [Character]) -> Mark {
+fn mark_of(note: Note, cast: [Character]) -> Mark {
   Mark {
     number: note.number,
     speaker: cast.first_where(character => character.id == note.line.verdict.speaker()),
     owner: note.owner(),
     standing: note.standing,
-    fade: fade_of(note.line),
+    fade: min(note.line.counted_turns, palest),
   }
 }
-
-fn fade_of(line: Line) -> Int { min(line.counted_turns, palest) }

@@ -1,8 +1,8 @@
 // A whole manuscript, as a reader would take it. It's worked out from the text and the cast alone.
 import ../prose/breaks { is_scene_break }
-import ../prose/names { Names }
 import ../prose/narration { Narration }
 import ../prose/paragraph { Paragraph, Quote }
+import ../prose/parsed { Parsed }
 import ../prose/span { Span }
 import ../story/cast { Character }
 import ./clues { Clues }
@@ -29,9 +29,13 @@ pub data Line {
 type Unread { span: Span, words: Text, passage: Int, clues: Clues }
 
 pub fn Reading.new(text: Str, cast: [Character]) -> Reading {
-  names = Names(cast)
+  Reading.of(Parsed().revised(text, cast))
+}
+
+pub fn Reading.of(parsed: Parsed) -> Reading {
   var reading = Reading {}, unread = List<Unread>(), context = Context {}, start = 0
-  for written in text.split('\n') {
+  for paragraph in parsed.paragraphs {
+    written = paragraph.text
     first_line = reading.lines.size + unread.size
     is_break = is_scene_break(written)
     if is_break {
@@ -39,7 +43,6 @@ pub fn Reading.new(text: Str, cast: [Character]) -> Reading {
       context = Context {}
     }
 
-    paragraph = Paragraph(written, names)
     for index, quote in paragraph.quotes {
       unread.push(Unread {
         span: quote.quotation.span.moved_by(start),

@@ -39,7 +39,7 @@ pub view Editor() {
   <div class="sheet">
     <div class="prose">
       <div class="tinted" aria-hidden="true">
-        for index, row in @drawn key index { <Paragraph number={index} row={row}/> }
+        for index, row in @drawn { <Paragraph number={index} row={row}/> }
       </div>
       <textarea
         id="manuscript"

@@ -1,4 +1,5 @@
 import test_tabs { css, open_tab }
+import ../story/sample
 
 with test_tabs
 
@@ -19,4 +20,15 @@ test "the sample has one of each kind of trouble" {
   expect tab.texts(css(".quote.is-misread")) == ["“You never even rang on Sundays.”"]
   expect tab.texts(css(".quote.is-losing_count"))
     == ["“No. I suppose it isn’t.”", "“She hated the chapel.”"]
+}
+
+test "a long manuscript is read to its end, and can be typed in" {
+  set_time_limit(120s)
+  tab = open_tab("/")
+  tab.type("Manuscript", "")
+  tab.paste("Manuscript", sample.chapter().text.repeat(100))
+  for key in ["\"", "a", "enter"] { tab.press(key) }
+
+  // Each copy has 4 spots in 5 lines. The one misread line and the new line add a spot each.
+  expect tab.texts(css(".tally")) == ["402 spots, in 502 of 3,301 lines"]
 }

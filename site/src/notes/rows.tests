@@ -1,0 +1,16 @@
+import ../fixtures { Beat, players, story_of }
+import ../reader/reading { Reading }
+
+test "the rows spell the text exactly, and mark each quotation once" (
+  beats: List<Beat>,
+  noise: Text,
+) {
+  text = story_of(beats) + noise + story_of(beats)
+  read = Reading(text, players)
+  rows = rows_of(text, read.passages, review.notes_on(read.lines, Map(), :typical), players)
+
+  expect rows.map(row => row.pieces.map(piece => piece.text).join("")).join("\n") == text
+  expect rows.flat_map(row => row.pieces.filter_map(piece => piece.mark?.number))
+    == List.filled_by(read.lines.size, number => number)
+  expect Set.of(rows.map(row => row.id)).size == rows.size
+}
