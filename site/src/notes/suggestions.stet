@@ -51,18 +51,20 @@ pub fn suggest(
 ) -> List<Suggestion> {
   quotes = Paragraph(paragraph, names).quotes
   phrasing = Wording(speaker, names, tense)
-  drafts: List<Suggestion> = match quotes[index].tag {
-    some(tag) => [renamed(paragraph, tag, phrasing)]
-    none => new_tags(paragraph, quotes[index].quotation, phrasing)
+  if quotes[index].tag is some(tag) {
+    draft = renamed(paragraph, tag, phrasing)
+    if is_tagged(draft.applied_to(paragraph), index, speaker, names) { return [draft] }
   }
 
-  var sound = drafts.filter(draft => {
-    revised = Paragraph(draft.applied_to(paragraph), names)
-    revised.quotes.get(index) is some(quote) and quote.clues.tag == :named(speaker.id)
-  })
-
+  var sound = new_tags(paragraph, quotes[index].quotation, phrasing)
+    .filter(draft => is_tagged(draft.applied_to(paragraph), index, speaker, names))
   sound.truncate(most_suggestions)
   sound
+}
+
+fn is_tagged(paragraph: Str, index: Int, speaker: Character, names: Names) -> Bool {
+  Paragraph(paragraph, names).quotes.get(index) is some(quote)
+    and quote.clues.tag == :named(speaker.id)
 }
 
 // Keeps the novelist's own verb, and changes whom it's about.
@@ -94,15 +96,20 @@ fn new_tags(paragraph: Str, quotation: Quotation, phrasing: Wording) -> List<Sug
     for tag in phrasing.tags(verb) { drafts.push(tag_after(paragraph, quotation, tag)) }
   }
 
-  start = quotation.span.start
-  if drafts.is_empty() or is_between_sentences(paragraph[..start]) {
-    drafts.push(Suggestion {
-      replaced: Span { start, end: start },
-      text: "{phrasing.capitalized()} {verb}, ",
-    })
-  }
-
+  before = paragraph[..quotation.span.start]
+  drafts.push(tag_before(before, phrasing, verb))
   drafts
+}
+
+fn tag_before(before: Str, phrasing: Wording, verb: Str) -> Suggestion {
+  kept = before.trim_end()
+  follows_word = tokens.tokenize_all(kept).last() is some(token) and not token.is_mark()
+  joint = if follows_word { ", and " } else if kept.is_empty() { before } else { " " }
+  name = if is_between_sentences(kept) { phrasing.capitalized() } else { phrasing.name }
+  Suggestion {
+    replaced: Span { start: kept.size, end: before.size },
+    text: "{joint}{name} {verb}, ",
+  }
 }
 
 fn tag_after(paragraph: Str, quotation: Quotation, tag: Str) -> Suggestion {

@@ -16,6 +16,9 @@ test "the punctuation suits the line" {
   expect tagged("“No”")[0] == "“No,” said Ruth."
   expect tagged("‘No’.")[0] == "‘No’ said Ruth."
   expect tagged("“Here,” and a key fell.")[0] == "“Here,” said Ruth, and a key fell."
+  expect tagged("‘It was May.") == ["Ruth said, ‘It was May."]
+  expect tagged("Tom sat“No.") == ["Tom sat, and Ruth said, “No."]
+  expect tagged("Ask the Dr. “No.") == ["Ask the Dr., and Ruth said, “No."]
   expect tagged("“It was May.") == ["Ruth said, “It was May."]
 }
 
@@ -60,4 +63,16 @@ test "any line can be given to anyone, and no spoken word changes" (
       }
     }
   }
+}
+
+const scraps =
+  "“ ” \" ‘ ’ , . ? — ’s Ruth Tom Mr. she I the her and said says went on poor é".split(' ').list()
+
+test "any jumble of words can be read, and its first line tagged" (picks: List<(u8, Bool)>) {
+  paragraph = picks
+    .map(
+      ((pick, is_spaced)) => scraps[Int(pick) % scraps.size] + (if is_spaced { " " } else { "" })
+    )
+    .join("")
+  expect Reading(paragraph, players).lines.is_empty() or not tagged(paragraph).is_empty()
 }

@@ -29,8 +29,8 @@ fn opened_at(paragraph: Str, at: Int, mark: Char) -> Quotation? {
 
   closing = match closing_mark(mark, rest) {
     some(found) => found.moved_by(start)
-    // In the middle of a paragraph, a lone single mark is likelier to be an apostrophe.
-    none if is_single(mark) and not before.is_blank() => return none
+    // In the middle of a clause, a lone single mark is likelier to be an apostrophe.
+    none if is_single(mark) and is_in_word(last_char(before.trim_end())) => return none
     none => Span { start: paragraph.size, end: paragraph.size }
   }
 

@@ -27,6 +27,7 @@ test "a quotation inside another belongs to the outer one" {
 
 test "a quotation that isn't closed runs to the end of its paragraph" {
   expect quoted("“It began in May.") == ["It began in May."]
+  expect quoted("Tom said, ‘It began in May.") == ["It began in May."]
   expect find("“One.” “Two.").map(quotation => quotation.is_closed()) == [true, false]
 }
 

@@ -69,15 +69,18 @@ pub fn before(sentence: Sentence) -> Tag? {
 
 // Reads "said Ruth", "came Ruth’s voice" or "wheezed Ruth".
 fn verb_first(sentence: Sentence, verb: Int) -> Tag? {
+  // With a capital, it's more likely an order, as in "Ask Tom."
+  word = sentence.word(verb)
+  if sentence.tokens[verb].shape != :lower and word is not "said" | "asked" { return none }
+
   if speech_verb_end(sentence, verb) is some(end) {
     return tag_of(sentence, try subject_after_verb(sentence, end), verb)
   }
 
-  word = sentence.word(verb)
   is_verb = word.ends_with("ed")
     or word == "came"
     or (word == "was" and sentence.word(verb + 2) == possessive)
-  if sentence.tokens[verb].shape != :lower or not is_verb { return none }
+  if not is_verb { return none }
   Tag { ..tag_of(sentence, try subject_after_verb(sentence, verb + 1), verb), is_loose: true }
 }
 

@@ -43,6 +43,7 @@ test "after a comma any verb makes a tag, but a new sentence needs a verb of spe
     "Tom added sugar.",
     "Tom began to pack.",
     "Nobody answered.",
+    "Ask Tom.",
     "Tom replied that he had not.",
   )
   expect following(:open, narration) == "-"
