@@ -43,12 +43,34 @@
 .flag.is-losing_count { color: var(--losing-count) }
 
 /* The parts that the side panels share. */
-.panel { display: grid; grid-template-columns: minmax(0, 1fr); gap: 0.75rem; padding: 0.875rem 1rem; outline: 0 }
+.panel {
+  display: grid;
+  grid-template-columns: minmax(0, 1fr);
+  gap: 0.75rem;
+  padding: 0.875rem 1rem;
+  outline: 0;
+}
+
 .panel + .panel { border-top: 1px solid var(--border) }
-.panel > header { display: flex; align-items: center; justify-content: space-between; gap: 0.5rem; min-height: 1.75rem }
+
+.panel > header {
+  display: flex;
+  align-items: center;
+  justify-content: space-between;
+  gap: 0.5rem;
+  min-height: 1.75rem;
+}
+
 .panel :is(h2, h3, p, ul) { margin: 0 }
 .panel ul { padding: 0; list-style: none }
-.panel > header h2 { color: var(--muted-foreground); font-size: 0.6875rem; letter-spacing: 0.08em; text-transform: uppercase }
+
+.panel > header h2 {
+  color: var(--muted-foreground);
+  font-size: 0.6875rem;
+  letter-spacing: 0.08em;
+  text-transform: uppercase;
+}
+
 :where(.panel) h3 { font-size: 0.875rem }
 .hint { color: var(--muted-foreground) }
 

@@ -22,6 +22,11 @@ pub fn press(key: KeyEvent) {
   command = all.first_where(command => command.keys == keys) else return
   key.prevent_default()
   run(command.id)
+
+  // If she was typing, her next key has to land where she's now looking.
+  if command.id == :next_spot and key.in_text_field and focus.note is some(note) {
+    focus.write_at(note.line.span.start)
+  }
 }
 
 pub fn run(chosen: Action) {

@@ -62,7 +62,6 @@ textarea::selection { background: #6b8cd950 }
   border-radius: 3px;
   background: color-mix(in oklab, var(--wash) var(--strength), transparent);
   box-decoration-break: clone;
-  scroll-margin-block: 5rem;
   text-underline-offset: 0.3em;
   text-decoration-skip-ink: none;
 }

@@ -32,3 +32,29 @@ test "a long manuscript is read to its end, and can be typed in" {
   // Each copy has 4 spots in 5 lines. The one misread line and the new line add a spot each.
   expect tab.texts(css(".tally")) == ["402 spots, in 502 of 3,301 lines"]
 }
+
+test "a click on a tinted word puts the caret in that word, however the text wraps" {
+  tab = open_tab("/")
+  tab.resize(each(360, 700, 1280), 4000)
+  tab.press_in("Manuscript", "ctrl+end")
+  tab.paste("Manuscript", "The office staff waffled. ".repeat(12) + "\"ww\"")
+
+  (field, word) = (tab.bounding_box("Manuscript"), tab.bounding_box(css("#line-33")))
+  tab.point_at(
+    "Manuscript",
+    word.x + word.width / 2.0 - field.x,
+    word.y + word.height / 2.0 - field.y,
+  )
+  tab.pointer_down()
+  tab.pointer_up()
+  tab.press("o")
+  expect tab.value("Manuscript").ends_with("\"wow\"")
+}
+
+test "going to the next spot by its key takes the caret along" {
+  tab = open_tab("/")
+  tab.type("Manuscript", "Café.\n“Hm.”\nRain.")
+  tab.press("ctrl+.")
+  tab.press("x")
+  expect tab.value("Manuscript") == "Café.\nx“Hm.”\nRain."
+}

@@ -1,4 +1,4 @@
-.verdict { display: grid; gap: 0.25rem }
+.verdict { display: grid; gap: 0.25rem; overflow-wrap: anywhere }
 .verdict h3 { color: var(--ink); font: 600 1.25rem var(--font-prose) }
 .reason { color: var(--muted-foreground) }
 

@@ -1,12 +1,43 @@
 .strip { display: flex; gap: 0.75rem; padding: 0.5rem 1rem; border-top: 1px solid var(--border) }
 
-header { display: grid; flex: none; grid-template-columns: auto auto; place-content: center; justify-items: center }
-h2 { grid-column: 1 / -1; margin: 0; color: var(--muted-foreground); font-size: 0.75rem; letter-spacing: normal }
+header {
+  display: grid;
+  flex: none;
+  grid-template-columns: auto auto;
+  place-content: center;
+  justify-items: center;
+}
 
-.chart { display: flex; flex: 1; min-width: 0; max-height: 8.75rem; margin-block: auto; overflow: auto; scroll-padding-left: 6rem }
+h2 {
+  grid-column: 1 / -1;
+  margin: 0;
+  color: var(--muted-foreground);
+  font-size: 0.75rem;
+  letter-spacing: normal;
+}
+
+.chart {
+  display: flex;
+  flex: 1;
+  min-width: 0;
+  max-height: 8.75rem;
+  margin-block: auto;
+  overflow: auto;
+  scroll-padding-left: 6rem;
+}
+
 svg { flex: 1 }
 
-.lanes { position: sticky; left: 0; flex: none; max-width: 6rem; margin: 0; padding: 0 0.5rem 0 0; background: var(--panel); list-style: none }
+.lanes {
+  position: sticky;
+  left: 0;
+  flex: none;
+  max-width: 6rem;
+  margin: 0;
+  padding: 0 0.5rem 0 0;
+  background: var(--panel);
+  list-style: none;
+}
 
 .lanes li {
   margin: 0;

@@ -81,10 +81,12 @@ view Drawing(drawn: Thread) {
   </svg>
 }
 
+// A bead is only a shortcut for the pointer. The keyboard reaches each line with the caret.
 view Knot(bead: Bead, x: F64, tint: Text) {
   if bead.meant_lane is some(lane) { <circle class="meant" cx="{x}%" cy={down(lane)} r="5"/> }
   <circle
     id="bead-{bead.number}"
+    role="presentation"
     class="bead tint-{tint} is-{bead.standing.name}"
     class.current={focus.number == bead.number}
     cx="{x}%"

@@ -6,7 +6,14 @@
   border-bottom: 1px solid var(--border);
 }
 
-h1 { flex: none; width: 16rem; margin: 0; font: 600 1.3rem var(--font-prose); letter-spacing: normal }
+h1 {
+  flex: none;
+  width: 16rem;
+  margin: 0;
+  font: 600 1.3rem var(--font-prose);
+  letter-spacing: normal;
+}
+
 h1 span { padding: 0.05em 0.12em; border-radius: 3px; background: var(--wash) }
 
 .title {

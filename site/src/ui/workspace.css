@@ -5,7 +5,14 @@ main { display: grid; grid-template: minmax(0, 1fr) auto / minmax(0, 1fr) }
 .three-columns main { border-inline: 1px solid var(--border) }
 aside { display: flex; flex-direction: column; overflow-y: auto }
 
-.desk { padding: 1rem; border-radius: 0; overflow-y: auto; background: var(--desk) }
+.desk {
+  padding: 1rem;
+  border-radius: 0;
+  overflow-y: auto;
+  background: var(--desk);
+  scroll-padding-block: 4rem;
+}
+
 .desk.dropping { outline: 2px dashed var(--primary); outline-offset: -0.5rem }
 
 .drawer {
