@@ -58,3 +58,10 @@ test "going to the next spot by its key takes the caret along" {
   tab.press("x")
   expect tab.value("Manuscript") == "Café.\nx“Hm.”\nRain."
 }
+
+test "the margin flags a paragraph for any of its quotations" {
+  tab = open_tab("/")
+  tab.type("Manuscript", "“A,” said Ruth.\n“B,” said Tom. “C,” said Bo.")
+  expect tab.texts(css(".cue")) == ["Ruth", "Unclear"]
+  expect tab.count(css(".cue .flag")) == 1
+}

@@ -37,3 +37,10 @@ test "the list follows the text, even when the picked word is edited away" {
   tab.type("Manuscript", "")
   expect tab.is_visible("Ida has no lines yet.")
 }
+
+test "a favorite says how often the others use it" {
+  tab = open_tab("/")
+  tab.type("Manuscript", "“Tea, tea,” said Ida.\n“No more tea,” said Tom.")
+  tab.click(css(".member", showing: "Ida"))
+  expect tab.attribute("tea ×2", "data-tip") == "Everyone else says it 1 time"
+}

@@ -1,0 +1,26 @@
+import ../fixtures { Beat, players, story_of }
+import ../reader/reading { Reading }
+
+// Why the last line is read as it is, after Ruth and then Tom have spoken.
+fn why(beats: List<Beat>) -> Text {
+  opening: List<Beat> = [:tagged(1), :tagged(2)]
+  notes = review.notes_on(Reading(story_of(opening + beats), players).lines, Map(), :typical)
+  explain(notes[notes.size - 1], players)
+}
+
+test "a reason names the right people" {
+  expect why([:bare, :bare])
+    == "It’s Tom’s turn after Ruth Avery, but a reader has to count 2 turns to know it."
+  expect why([:calls(3), :bare]) == "The line before calls Ida by name."
+  expect why([:narrated(3), :bare]) == "The narration just before is about Ida."
+  expect why([:silent(1), :bare]) == "Nobody answered, so Tom goes on."
+}
+
+test "so does a doubt" {
+  expect why([:tagged(3), :bare])
+    == "Ruth Avery, Tom and Ida are all talking, so a reader can’t go by turns."
+  expect why([:narrated(2), :bare])
+    == "A reader expects Ruth Avery next, but the narration points to Tom."
+  expect why([:bare, :calls(2)]) == "It’s Tom’s turn, yet the line is addressed to Tom."
+  expect why([:stranger]) == "It seems to be “the porter”, who isn’t in your cast."
+}
