@@ -1,4 +1,4 @@
-import ../fixtures { Beat, first_name, players, story_of }
+import ../fixtures { Beat, first_name, nick, players, ruth, story_of, tom }
 
 fn verdicts(text: Str) -> List<Verdict> { Reading(text, players).lines.map(line => line.verdict) }
 
@@ -77,4 +77,29 @@ test "narration belongs to the scene on its own side of a break" {
   reading = Reading("\"A.\"\nRain.\n***\nSnow.\n\"B.\"", players)
   expect [6, 16].map(at => reading.scene_near(at) else -1) == [0, 1]
   expect Reading("Rain.", players).scene_near(0) is none
+}
+
+// The verdicts on a text that comes when it's Ruth's turn.
+fn on_ruths_turn(text: Str) -> List<Verdict> {
+  verdicts("“A,” said Ruth.\n“B,” said Tom.\n{text}")[2..]
+}
+
+test "a tag is the speaker's, and not the listener's" {
+  text = each(
+    "“No,” Ruth heard Tom say.",
+    "“No,” I heard Tom say.",
+    "Ruth looked at Tom, who said, “No.”",
+    "Ruth waited until Tom said, “No.”",
+    "When Ruth turned round Tom said, “No.”",
+  )
+  expect on_ruths_turn(text) == [:heard(tom.id, :tag)]
+  expect on_ruths_turn("“No,” she heard him say.") == [:heard(tom.id, :pronoun)]
+}
+
+test "whoever opens the sentence keeps the line if nobody else says it" {
+  text = each("Ruth turned to Tom and said, “No.”", "Ruth, who had been watching Tom, said, “No.”")
+  expect on_ruths_turn(text) == [:heard(ruth.id, :tag)]
+  expect on_ruths_turn("“No.” Ruth heard Tom say something to the dog.")
+    == [:heard(ruth.id, :action)]
+  expect on_ruths_turn("“No,” I heard myself say.") == [:heard(nick.id, :tag)]
 }
