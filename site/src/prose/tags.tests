@@ -84,5 +84,73 @@ test "speech that didn't happen, or is over, leads into nothing" {
   expect leading(each("Ruth said.", "Ruth never said", "Ruth wanted to say,", "Ruth sat,")) == "-"
 }
 
+// In these frames <S> is the speaker and <L> is the listener.
+fn staged(frame: Str, speaker: Str, listener: Str) -> Text {
+  frame.replace("<S>", speaker).replace("<L>", listener)
+}
+
+// Each way to name a speaker, and whom it stands for.
+const speakers = [
+  ("Tom", "Tom"),
+  ("Mrs. Pell", "Ida"),
+  ("poor Tom", "Tom"),
+  ("Mr. Voss", "<Mr. Voss>"),
+  ("the night porter", "<the night porter>"),
+  ("Tom’s mother", "<Tom’s mother>"),
+]
+
+const listeners = ["Ruth", "she", "I", "the waiter"]
+
+test "a tag after a quotation is for whoever does the saying, whoever else it has" {
+  frame = each(
+    "<L> heard <S> say.",
+    "<L> hears <S> whisper to the dog.",
+    "<L> could hear <S> saying.",
+    "<L> had once overheard <S> quietly ask, in the hall.",
+    "<L> listened to <S> explain.",
+    "<L> watched <S> say.",
+    "<L> remembered <S> saying.",
+    "<S> said, hearing <L> call.",
+    "<S> said as <L> heard Ida shout.",
+    "<S> told <L> to say.",
+  )
+  (speaker, expected) = speakers[each(0..speakers.size)]
+  for listener in listeners {
+    expect following(:comma, staged(frame, speaker, listener)) == expected
+    expect following(:open, staged(frame, speaker, listener)) == expected
+  }
+}
+
+test "so is a tag before one" {
+  frame = each(
+    "<L> heard <S> say,",
+    "<L> turned and heard <S> saying to her,",
+    "<L> looked at <S>, who said,",
+    "<L> looked at <S> who finally asked:",
+    "<L> looked at <S>, who, after a pause, said,",
+    "<L> looked at <S>, who shrugged and said,",
+    "<L> waited until <S> said,",
+    "<L> waited till <S>, who was tired, said,",
+    "<L> was at the door when <S> said,",
+    "<L> flinched as <S> said,",
+    "<L> sat down, and <S> turned to her and said,",
+    "<L> sat down; <S> sighed, then said,",
+    "When <L> turned round <S> said,",
+    "As soon as <L> stopped crying <S> said,",
+    "When <L> came in <S> turned and said,",
+    "<S> looked at <L> and said,",
+    "<S> looked at <L>, who was asleep, and said,",
+    "<S> looked at Ida and <L> and said,",
+    "<S>, who had been watching <L>, said,",
+    "<S> heard <L> shout and said,",
+    "<S> waited until <L> had gone and said,",
+    "<S> waited until <L> nodded, and said,",
+    "<S> behaved as <L> wanted and said,",
+    "<S> accepted the cup <L> poured and said,",
+  )
+  (speaker, expected) = speakers[each(0..speakers.size)]
+  for listener in listeners { expect leading(staged(frame, speaker, listener)) == expected }
+}
+
 expect ["No,", "No.", "No?", "No...", "He said ‘no.’"].map(ending_of)
   == [:comma, :period, :open, :open, :period]
