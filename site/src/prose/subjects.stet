@@ -6,7 +6,7 @@ import ./span { Span }
 import ./tokens { Token, is_pause_at, possessive, word_at }
 import ./vocabulary {
   body_words, conjunctions, determiners, epithets, gestures, is_adverb, is_link, prepositions,
-  speech_verbs, subordinators,
+  hearing_verbs, may_be_verb, opens_clause, speech_verbs, subordinators,
 }
 
 // A sentence of narration, with the paragraph that it's from and the names that it may use.
@@ -20,6 +20,38 @@ pub fn Sentence.pauses_at(self, at: Int) -> Bool { is_pause_at(@tokens, at) }
 
 pub fn Sentence.first_word_at(self) -> Int {
   @tokens.find_where(token => not token.is_mark()) else @tokens.size
+}
+
+pub fn Sentence.pauses_in(self, start: Int, end: Int) -> Bool {
+  @tokens[start..end].any(token => token.is_mark())
+}
+
+pub fn Sentence.past_adverbs(self, start: Int) -> Int {
+  var at = start
+  while is_adverb(@word(at)) { at += 1 }
+  at
+}
+
+// A phrase is a run of words with no punctuation in it, and no word such as "and" or "when".
+pub fn Sentence.phrase_start(self, within: Int) -> Int {
+  var at = within
+  while not @parts_phrases(at - 1) { at -= 1 }
+  at
+}
+
+pub fn Sentence.phrase_end(self, within: Int) -> Int {
+  var at = within
+  while not @parts_phrases(at) { at += 1 }
+  at
+}
+
+fn Sentence.parts_phrases(self, at: Int) -> Bool {
+  @pauses_at(at) or conjunctions.has(@word(at)) or opens_clause(@word(at))
+}
+
+// Whether a word could be a subject's verb, which a participle such as "watching" can't.
+pub fn Sentence.may_have_verb_at(self, at: Int) -> Bool {
+  @tokens.get(at)?.shape == :lower and may_be_verb(@word(at)) and not @word(at).ends_with("ing")
 }
 
 // Reads a subject such as "Ruth", "her hands", "Ruth and Tom", "Mr. Voss" or "the night porter".
@@ -47,6 +79,18 @@ pub fn Sentence.mention_at(self, at: Int) -> Mention? {
   @description_at(at)
 }
 
+// Reads an object, such as "him", "me" or anything that could be a subject.
+pub fn Sentence.object_at(self, at: Int) -> Mention? {
+  as_subject = @mention_at(at)
+  pronoun = Pronoun.all.first_where(it => it.object == @word(at)) else return as_subject
+
+  // It's a possessive in "her brother say", but not in "her spit" or "her quietly say".
+  is_possessive = as_subject is some(owned)
+    and not is_adverb(@word(at + 1))
+    and may_be_verb(@word(@past_adverbs(owned.next)))
+  if is_possessive { as_subject } else { @mention(@by_pronoun(pronoun), at, at + 1) }
+}
+
 // In a tag, "her brother Tom" is Tom. Elsewhere that shape may be "the dog bit Tom".
 fn Sentence.description_at(self, at: Int) -> Mention? {
   has_epithet = epithets.has(@word(at)) and not @pauses_at(at + 1)
@@ -69,7 +113,7 @@ pub fn Sentence.actor(self) -> Mention? {
     if not @may_start_clause(at) { continue }
     mention = @mention_at(at) else continue
     is_person = mention.subject is not :stranger(_) or gestures.has(@word(mention.next))
-    if is_person and (at == first or not @pauses_at(mention.next)) { return mention }
+    if is_person and (at == first or not @parts_phrases(mention.next)) { return mention }
   }
 
   none
@@ -87,7 +131,7 @@ pub fn Sentence.may_start_clause(self, at: Int) -> Bool {
 const longest_opening = 4
 const longest_noun = 3
 
-fn Sentence.mention(self, subject: Subject, at: Int, next: Int) -> Mention {
+pub fn Sentence.mention(self, subject: Subject, at: Int, next: Int) -> Mention {
   Mention { subject, span: @tokens[at].span.through(@tokens[next - 1].span), next }
 }
 
@@ -136,6 +180,7 @@ fn Sentence.noun_end(self, start: Int) -> Int {
       return at
     }
 
+    if at > start and (hearing_verbs.has(word) or word == "saying") { return at }
     if at > start and (is_adverb(word) or word.ends_with("ed") or gestures.has(word)) { return at }
   }
 

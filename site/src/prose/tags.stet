@@ -1,10 +1,12 @@
 // Finds the speech tag that follows a quotation or leads into it.
 import ../reader/clues { Subject }
 import ./span { Span }
+import ./speakers { Overheard, is_listening, overheard, speaker_of, verb_position }
 import ./subjects { Mention, Sentence }
 import ./tokens { possessive }
 import ./vocabulary {
-  determiners, is_adverb, is_link, negations, objects, speech_verbs, has_other_sense, word_set,
+  determiners, is_adverb, is_link, negations, objects, speech_participles, speech_verbs,
+  subordinators, has_other_sense, word_set,
 }
 
 // A tag is loose if only its punctuation makes it one, as in: “No,” Ruth wheezed.
@@ -28,6 +30,16 @@ pub fn after(sentence: Sentence, ending: Ending) -> Tag? {
   first = try sentence.tokens.get(at)
   is_joined = ending == :comma or sentence.word(0) == "," or first.shape == :lower
   if verb_first(sentence, at) is some(tag) { return tag }
+
+  for next in at..sentence.phrase_end(at) {
+    if speech_verb_end(sentence, next) is not none { break }
+    if overheard(sentence, next) is some(heard) {
+      return overheard_tag(sentence, heard, if is_joined { :comma } else { ending })
+    }
+
+    // Whoever was heard, it wasn't the one who listens.
+    if is_listening(sentence, next) { return none }
+  }
 
   mention = try sentence.mention_at(at)
   verb = verb_position(sentence, mention.next)
@@ -54,17 +66,62 @@ pub fn before(sentence: Sentence) -> Tag? {
   last = try sentence.tokens.last()
   if last.is_mark() and last.word is not "," | ":" | "—" | "-" { return none }
 
-  for verb in reverse 0..sentence.tokens.size {
-    end = speech_verb_end(sentence, verb) else continue
-    if verb == sentence.first_word_at() { return verb_first(sentence, verb) }
+  var last_heard: Overheard? = none
+  for at in 0..sentence.tokens.size { last_heard = overheard(sentence, at) else continue }
 
-    previous = sentence.word(verb - 1)
-    if negations.has(previous) or determiners.has(previous) or previous == "to" { continue }
-    if not is_only_speech(sentence, end, :open) { continue }
-    return tag_of(sentence, try speaker_of(sentence, verb), verb)
+  var in_passing: Tag? = none
+  for verb in reverse 0..sentence.tokens.size {
+    tag = if last_heard is some(heard) and heard.includes(sentence, verb) {
+      ending: Ending = if verb + 2 == sentence.tokens.size and last.is_mark() {
+        :comma
+      } else {
+        :open
+      }
+
+      overheard_tag(sentence, Overheard { ..heard, verb }, ending) else continue
+    } else {
+      if not leads_into_speech(sentence, verb) { continue }
+      leading_tag(sentence, verb) else break
+    }
+
+    if not is_in_passing(sentence, verb) { return tag }
+    if in_passing is none { in_passing = tag }
   }
 
-  none
+  in_passing
+}
+
+fn leads_into_speech(sentence: Sentence, verb: Int) -> Bool {
+  end = speech_verb_end(sentence, verb) else return false
+  if verb == sentence.first_word_at() { return true }
+
+  previous = sentence.word(verb - 1)
+  if negations.has(previous) or determiners.has(previous) or previous == "to" { return false }
+  is_only_speech(sentence, end, :open)
+}
+
+fn leading_tag(sentence: Sentence, verb: Int) -> Tag? {
+  if verb == sentence.first_word_at() { return verb_first(sentence, verb) }
+  tag_of(sentence, try speaker_of(sentence, verb), verb)
+}
+
+// Whether a verb gives way to any earlier one, as "asked" does in "Ruth said, when Tom asked,".
+fn is_in_passing(sentence: Sentence, verb: Int) -> Bool {
+  start = sentence.phrase_start(verb)
+  sentence.word(verb) is not "said" | "says" | "say"
+    and (subordinators.has(sentence.word(start - 1)) or sentence.word(start) == "hearing")
+}
+
+// With a comma any verb will do. Otherwise it takes a verb of speech that's about the quotation.
+fn overheard_tag(sentence: Sentence, heard: Overheard, ending: Ending) -> Tag? {
+  is_participle = speech_participles.has(sentence.word(heard.verb))
+  end: Int? = if is_participle { heard.verb + 1 } else { speech_verb_end(sentence, heard.verb) }
+  tag = Tag { ..tag_of(sentence, heard.speaker, heard.verb), is_loose: end is none }
+  if ending == :comma { return tag }
+
+  after_verb = try end
+  if sentence.word(after_verb) is "something" | "anything" { return none }
+  if is_only_speech(sentence, after_verb, ending) { tag } else { none }
 }
 
 // Reads "said Ruth", "came Ruth’s voice" or "wheezed Ruth".
@@ -98,32 +155,6 @@ fn subject_after_verb(sentence: Sentence, at: Int) -> Mention? {
   Sentence { ..sentence, tokens: sentence.tokens[..at + 1] }.mention_at(at)
 }
 
-// The subject just before a verb, or else the sentence's, as in "Ruth turned to Tom and said".
-fn speaker_of(sentence: Sentence, verb: Int) -> Mention? {
-  for at in 0..verb {
-    if not sentence.may_start_clause(at) { continue }
-    mention = sentence.mention_at(at) else continue
-    if verb_position(sentence, mention.next) == verb { return mention }
-  }
-
-  if sentence.actor() is some(actor) and actor.next <= verb { return actor }
-  opening = sentence.first_word_at()
-  if sentence.word(verb - 1) == "and" { sentence.mention_at(opening) } else { none }
-}
-
-// Skips what may stand between a subject and its verb, as in "Ruth had finally said" or
-// "Ruth, who was tired, said".
-fn verb_position(sentence: Sentence, after_subject: Int) -> Int {
-  var at = after_subject
-  if sentence.word(at) == ","
-      and sentence.tokens[at + 1..].find_where(token => token.word == ",") is some(aside) {
-    if speech_verbs.has(sentence.word(at + aside + 2)) { return at + aside + 2 }
-  }
-
-  while is_adverb(sentence.word(at)) or sentence.word(at) is "had" | "would" { at += 1 }
-  at
-}
-
 fn speech_verb_end(sentence: Sentence, at: Int) -> Int? {
   match (sentence.word(at), sentence.word(at + 1)) {
     ("went" | "goes", "on") | ("put" | "puts" | "cut" | "cuts" | "broke" | "chimed", "in") => at + 2
@@ -134,8 +165,7 @@ fn speech_verb_end(sentence: Sentence, at: Int) -> Int? {
 // Tells "Tom added quickly" from "Tom added sugar", by what follows the verb. After a period, a
 // tag is a slip of punctuation, so it only counts if it's the whole sentence.
 fn is_only_speech(sentence: Sentence, after_verb: Int, ending: Ending) -> Bool {
-  var at = after_verb
-  while is_adverb(sentence.word(at)) { at += 1 }
+  at = sentence.past_adverbs(after_verb)
   word = sentence.word(at)
 
   if ending == :period { return at == sentence.tokens.size or word == "." }

@@ -84,13 +84,13 @@ test "speech that didn't happen, or is over, leads into nothing" {
   expect leading(each("Ruth said.", "Ruth never said", "Ruth wanted to say,", "Ruth sat,")) == "-"
 }
 
-// In these frames <S> is the speaker and <L> is the listener.
-fn staged(frame: Str, speaker: Str, listener: Str) -> Text {
-  frame.replace("<S>", speaker).replace("<L>", listener)
+// In these frames <S> is the speaker. The listener is <L> as a subject, and <O> as an object.
+fn staged(frame: Str, speaker: Str, listener: (Str, Str)) -> Text {
+  frame.replace("<S>", speaker).replace("<L>", listener.0).replace("<O>", listener.1)
 }
 
 // Each way to name a speaker, and whom it stands for.
-const speakers = [
+const namings = [
   ("Tom", "Tom"),
   ("Mrs. Pell", "Ida"),
   ("poor Tom", "Tom"),
@@ -99,7 +99,7 @@ const speakers = [
   ("Tom’s mother", "<Tom’s mother>"),
 ]
 
-const listeners = ["Ruth", "she", "I", "the waiter"]
+const listeners = [("Ruth", "Ruth"), ("she", "her"), ("I", "me"), ("the waiter", "the waiter")]
 
 test "a tag after a quotation is for whoever does the saying, whoever else it has" {
   frame = each(
@@ -110,11 +110,11 @@ test "a tag after a quotation is for whoever does the saying, whoever else it ha
     "<L> listened to <S> explain.",
     "<L> watched <S> say.",
     "<L> remembered <S> saying.",
-    "<S> said, hearing <L> call.",
+    "<S> said, hearing <O> call.",
     "<S> said as <L> heard Ida shout.",
-    "<S> told <L> to say.",
+    "<S> told <O> to say.",
   )
-  (speaker, expected) = speakers[each(0..speakers.size)]
+  (speaker, expected) = namings[each(0..namings.size)]
   for listener in listeners {
     expect following(:comma, staged(frame, speaker, listener)) == expected
     expect following(:open, staged(frame, speaker, listener)) == expected
@@ -138,18 +138,50 @@ test "so is a tag before one" {
     "When <L> turned round <S> said,",
     "As soon as <L> stopped crying <S> said,",
     "When <L> came in <S> turned and said,",
-    "<S> looked at <L> and said,",
-    "<S> looked at <L>, who was asleep, and said,",
-    "<S> looked at Ida and <L> and said,",
-    "<S>, who had been watching <L>, said,",
-    "<S> heard <L> shout and said,",
+    "<S> looked at <O> and said,",
+    "<S> looked at <O>, who was asleep, and said,",
+    "<S> looked at Ida and <O> and said,",
+    "<S>, who had been watching <O>, said,",
+    "<S> heard <O> shout and said,",
     "<S> waited until <L> had gone and said,",
     "<S> waited until <L> nodded, and said,",
     "<S> behaved as <L> wanted and said,",
     "<S> accepted the cup <L> poured and said,",
   )
-  (speaker, expected) = speakers[each(0..speakers.size)]
+  (speaker, expected) = namings[each(0..namings.size)]
   for listener in listeners { expect leading(staged(frame, speaker, listener)) == expected }
+}
+
+test "someone who's heard may be a pronoun, which isn't the listener unless it says so" {
+  expect following(:comma, "Ruth heard her say.") == "Ida?"
+  expect following(:comma, each("Tom heard her spit.", "Tom heard her quietly say."))
+    == "Ruth or Ida?"
+  expect following(:comma, "Ruth heard her own voice say.") == "Ruth or Ida?"
+  expect following(:comma, "Ruth heard her brother say.") == "<her brother>"
+  expect following(:comma, "Ruth could hear herself saying.") == "Ruth"
+  expect leading(each("Ruth heard me say, softly,", "Ruth heard me get up and say,")) == "Nick"
+}
+
+test "a listener has no tag, even if nobody else does" {
+  expect following(:comma, each("Ruth heard.", "Ruth heard from the hall.")) == "-"
+  expect following(:open, each("Ruth heard Tom say something.", "Ruth heard Tom leave.")) == "-"
+  expect following(:comma, each("Ruth was heard to say.", "Ruth watched him return.")) == "Ruth"
+}
+
+test "a name just before a verb of speech isn't always the speaker's" {
+  narration = each(
+    "Ruth said, when Tom asked,",
+    "said Ruth as Tom returned,",
+    "Ruth whispered, hearing Tom shout,",
+    "Ruth ran after Tom then said,",
+    "Ruth looked at Tom, smiled, said,",
+    "Ruth watched Ida and Tom go and said,",
+    "Ruth waved to the porter and Tom too and said,",
+    "Ruth saw that it was late and Tom was gone, and said,",
+    "As the train left Ruth saw Tom wave and said,",
+  )
+  expect leading(narration) == "Ruth"
+  expect leading(each("The man beside Tom said,", "The man who had followed Tom said,")) == "-"
 }
 
 expect ["No,", "No.", "No?", "No...", "He said ‘no.’"].map(ending_of)

@@ -26,6 +26,9 @@ pub const speech_verbs = Set.of(
     + list_of(irregular_past)
 )
 
+pub const speech_participles =
+  Set.of(list_of("{regular_speech_verbs} say tell").map(verb => "{verb.trim_suffix("e")}ing"))
+
 fn third_person(verb: Str) -> Text {
   if verb != "say" and verb.strip_suffix("y") is some(stem) { return "{stem}ies" }
   if verb.ends_with("s") or verb.ends_with("o") { "{verb}es" } else { "{verb}s" }
@@ -43,6 +46,15 @@ const two_sense_stems = list_of("""
 // Whether a verb of speech is as often something else, as in "Tom called the dog".
 pub fn has_other_sense(verb: Str) -> Bool { two_sense_stems.any(stem => verb.starts_with(stem)) }
 
+// The subject of one of these is listening, as in "Ruth heard Tom say".
+pub const hearing_verbs = word_set("hear hears heard hearing overhear overhears overheard")
+
+// These can report speech too, as in "Ruth watched Tom say", but more often don't.
+pub const witness_verbs = word_set("""
+  see sees saw watch watches watched imagine imagines imagined remember remembers remembered
+  listen listens listened
+  """)
+
 // Only a person does these, so they show that "the waiter" is one, and "the door" isn't.
 pub const gestures = word_set("""
   shrugged shrugs nodded nods smiled smiles frowned frowns laughed laughs grinned grins chuckled
@@ -52,10 +64,17 @@ pub const gestures = word_set("""
 pub const epithets = word_set("poor dear old young little")
 pub const determiners = word_set("the a an his her my their our your another one")
 pub const objects = word_set("him her me them us you herself himself myself themselves")
+pub const reflexives = word_set("herself himself myself themself themselves")
 pub const negations = word_set("not never didn't doesn't couldn't wouldn't almost nearly")
 
 pub const subordinators =
   word_set("when as while after before although though if because since once")
+
+// "Once" is more often an adverb.
+pub fn opens_clause(word: Str) -> Bool {
+  (subordinators.has(word) and word != "once")
+    or word is "until" | "till" | "unless" | "whereupon" | "whilst"
+}
 
 pub const conjunctions = word_set("and but or so yet then")
 
@@ -85,3 +104,13 @@ pub fn is_link(word: Str) -> Bool {
     or subordinators.has(word)
     or word is "who" | "that"
 }
+
+// No list holds every verb, but few words are surely something else.
+pub fn may_be_verb(word: Str) -> Bool {
+  word.get(0) is some('a'..='z')
+    and not (is_link(word) or opens_clause(word) or is_adverb(word) or negations.has(word))
+    and not (determiners.has(word) or epithets.has(word) or objects.has(word))
+    and not other_words.has(word)
+}
+
+const other_words = word_set("alone both too together")

@@ -1,0 +1,157 @@
+// Works out who does the saying, in a sentence that may have other people in it.
+import ./subjects { Mention, Sentence }
+import ./vocabulary {
+  conjunctions, has_other_sense, hearing_verbs, is_adverb, may_be_verb, opens_clause, prepositions,
+  reflexives, speech_participles, speech_verbs, witness_verbs,
+}
+
+// Skips what may stand between a subject and its verb, as in "Ruth had finally said" or
+// "Ruth, who was tired, said".
+pub fn verb_position(sentence: Sentence, after_subject: Int) -> Int {
+  var at = after_subject
+  if sentence.word(at) == ","
+      and sentence.tokens[at + 1..].find_where(token => token.word == ",") is some(aside) {
+    if speech_verbs.has(sentence.word(at + aside + 2)) { return at + aside + 2 }
+  }
+
+  while is_adverb(sentence.word(at)) or sentence.word(at) is "had" | "would" { at += 1 }
+  at
+}
+
+// The verb's own subject, or else the one that it shares, as in "Ruth turned to Tom and said".
+pub fn speaker_of(sentence: Sentence, verb: Int) -> Mention? {
+  for at in 0..verb {
+    mention = sentence.mention_at(at) else continue
+    if mention.subject is :stranger(_) and ends_in_name(sentence, at, mention) { continue }
+    if is_subject_of(sentence, at, mention, verb) { return mention }
+  }
+
+  var speaker = opening_subject(sentence, verb)
+  for at in 0..verb {
+    if speaker is some(earlier) and at < earlier.next { continue }
+    mention = sentence.mention_at(at) else continue
+    if takes_over(sentence, at, mention, verb) { speaker = mention }
+  }
+
+  speaker
+}
+
+fn is_subject_of(sentence: Sentence, at: Int, mention: Mention, verb: Int) -> Bool {
+  if after_who(sentence, mention) is some(next) and verb_position(sentence, next) == verb {
+    return true
+  }
+
+  if verb_position(sentence, mention.next) != verb { return false }
+  if sentence.may_start_clause(at) { return true }
+
+  // Tom is only an object in "Ruth ran after Tom then said".
+  if sentence.word(mention.next) == "then" { return false }
+  opens_clause(sentence.word(at - 1)) or follows_whole_clause(sentence, at, mention)
+}
+
+fn opening_subject(sentence: Sentence, verb: Int) -> Mention? {
+  if sentence.actor() is some(actor) and actor.next <= verb { return actor }
+  if sentence.word(verb - 1) == "and" {
+    sentence.mention_at(sentence.first_word_at())
+  } else {
+    none
+  }
+}
+
+// Whether someone begins a clause that a later "and said" belongs to, as Tom does in
+// "Ruth sat, and Tom rose and said" and in "Ruth looked at Tom, who rose and said".
+fn takes_over(sentence: Sentence, at: Int, mention: Mention, verb: Int) -> Bool {
+  if after_who(sentence, mention) is some(next) {
+    return next < verb and sentence.pauses_at(mention.next) and not sentence.pauses_in(next, verb)
+  }
+
+  own_verb = verb_position(sentence, mention.next)
+  if own_verb >= verb or not sentence.may_have_verb_at(own_verb) { return false }
+  if sentence.word(at - 1) == ";" { return true }
+
+  if conjunctions.has(sentence.word(at - 1)) {
+    if sentence.pauses_at(at - 2) { return true }
+
+    // With no comma, an "and" may only join two objects, as in "Ruth watched Ida and Tom go".
+    is_alone = mention.next == at + 1 and sentence.mention_at(at - 2)?.subject != :several
+    return is_alone and not sentence.pauses_in(at, verb)
+  }
+
+  // A sentence that opens with "When" has its main clause still to come.
+  first = sentence.first_word_at()
+  opens_clause(sentence.word(first))
+    and not prepositions.has(sentence.word(first))
+    and not sentence.pauses_in(first, at)
+    and not (is_listening(sentence, at - 1) or witness_verbs.has(sentence.word(at - 1)))
+    and follows_whole_clause(sentence, at, mention)
+}
+
+fn ends_in_name(sentence: Sentence, at: Int, mention: Mention) -> Bool {
+  mention.next > at + 1 and sentence.tokens[mention.next - 1].character is not none
+}
+
+fn after_who(sentence: Sentence, mention: Mention) -> Int? {
+  at = if sentence.word(mention.next) == "," { mention.next + 1 } else { mention.next }
+  if sentence.word(at) == "who" { at + 1 } else { none }
+}
+
+// Tells "When Ruth turned round Tom said" from "The man beside Tom said", by whether the words
+// before Tom are a clause already.
+fn follows_whole_clause(sentence: Sentence, at: Int, mention: Mention) -> Bool {
+  // In "shut the door Tom said", only the name is the subject.
+  if ends_in_name(sentence, at, mention) or sentence.pauses_at(mention.next) { return false }
+
+  for earlier in reverse 0..at {
+    if sentence.pauses_at(earlier) or sentence.word(earlier) == "who" { return false }
+    if opens_clause(sentence.word(earlier)) { return true }
+    other = sentence.mention_at(earlier) else continue
+    if other.subject is :stranger(_) { continue }
+    own_verb = verb_position(sentence, other.next)
+    if own_verb < at and sentence.may_have_verb_at(own_verb) { return true }
+  }
+
+  false
+}
+
+// `verb` is the position of the "say" in "Ruth heard Tom say".
+pub data Overheard { speaker: Mention, verb: Int }
+
+// Tom is heard to do both things in "heard Tom get up and say".
+pub fn Overheard.includes(self, sentence: Sentence, verb: Int) -> Bool {
+  verb == @verb
+    or (verb > @verb and sentence.word(verb - 1) == "and" and sentence.word(verb) == "say")
+}
+
+// Tom is the one who speaks in "Tom was heard to say", so nobody is listening there.
+pub fn is_listening(sentence: Sentence, at: Int) -> Bool {
+  hearing_verbs.has(sentence.word(at)) and sentence.word(at - 1) is not "was" | "is" | "be" | "been"
+}
+
+// Reads "heard Tom say" or "watched him whisper", starting at its first verb.
+pub fn overheard(sentence: Sentence, at: Int) -> Overheard? {
+  is_heard = is_listening(sentence, at)
+  if not is_heard and not witness_verbs.has(sentence.word(at)) { return none }
+
+  speaker = try object_of(sentence, at)
+  if sentence.pauses_at(speaker.next) or sentence.word(speaker.next) == "then" { return none }
+  verb = verb_position(sentence, speaker.next)
+  word = sentence.word(verb)
+  is_speech = (speech_verbs.has(word) or speech_participles.has(word)) and not has_other_sense(word)
+  if is_speech or (is_heard and may_be_verb(word)) { Overheard { speaker, verb } } else { none }
+}
+
+// In "Ruth heard herself" that's Ruth, and in "Ruth heard her" it's any other woman.
+fn object_of(sentence: Sentence, verb: Int) -> Mention? {
+  at = if sentence.word(verb + 1) == "to" { verb + 2 } else { verb + 1 }
+  listener = speaker_of(sentence, verb)?.subject
+  if reflexives.has(sentence.word(at)) { return sentence.mention(try listener, at, at + 1) }
+
+  object = try sentence.object_at(at)
+  match object.subject {
+    :pronoun(fits) if object.next == at + 1 => Mention {
+      ..object,
+      subject: :pronoun(fits.filter(id => listener != :named(id))),
+    }
+    else => object
+  }
+}
