@@ -103,3 +103,17 @@ test "whoever opens the sentence keeps the line if nobody else says it" {
     == [:heard(ruth.id, :action)]
   expect on_ruths_turn("“No,” I heard myself say.") == [:heard(nick.id, :tag)]
 }
+
+test "a verb that's in no list still makes a tag" {
+  text = each(
+    "“Never,” spat Tom.",
+    "“Never,” sighs Tom.",
+    "“Never!” cried out Tom.",
+    "“Never,” shot back Tom.",
+  )
+  expect on_ruths_turn(text) == [:heard(tom.id, :tag)]
+}
+
+test "a line whose tag can't be read doesn't go by turn" {
+  expect on_ruths_turn(each("“No,” the waiter spat.", "“No,” spat the waiter.")) is [:unclear(_)]
+}
