@@ -42,6 +42,8 @@ fn why_unclear(doubt: Doubt, cast: [Character]) -> Text {
     :stranger(name) => "It seems to be “{name}”, who isn’t in your cast."
     :several => "The tag names more than one person."
     :pronoun => "The tag’s pronoun doesn’t single out anyone in your cast."
+    :unread_tag =>
+      "The page couldn’t read the tag, and nothing else in this paragraph shows who speaks."
     :no_one_yet => "Nothing points to a speaker, and nobody has been heard in this scene yet."
     :alone(voice) => "Only {called(voice, cast)} is talking so far, so there are no turns to count."
     :crowd(voices) => "{listed(voices.map(voice => called(voice, cast)))} are all talking, so a reader can’t go by turns."

@@ -1,4 +1,4 @@
-import ../fixtures { Beat, first_name, nick, players, ruth, story_of, tom }
+import ../fixtures { Beat, Player, first_name, nick, players, ruth, story_of, tom }
 
 fn verdicts(text: Str) -> List<Verdict> { Reading(text, players).lines.map(line => line.verdict) }
 
@@ -116,4 +116,34 @@ test "a verb that's in no list still makes a tag" {
 
 test "a line whose tag can't be read doesn't go by turn" {
   expect on_ruths_turn(each("“No,” the waiter spat.", "“No,” spat the waiter.")) is [:unclear(_)]
+}
+
+// No list could have this word, and its ending says nothing about it.
+fn made_up_verb(letters: [u8]) -> Text {
+  "zq{letters.map(letter => "{Char('a' + letter % 26)}").join("")}t"
+}
+
+test "any verb and then a name is a tag" (letters: List<u8>, who: Player) {
+  for mark in [",", "?", "!"] {
+    for particle in ["", " out", " back", " in", " on", " up"] {
+      text = "“No{mark}” {made_up_verb(letters)}{particle} {first_name(who)}."
+      expect on_ruths_turn(text) == [:heard(who, :tag)]
+    }
+  }
+}
+
+test "nothing in an earlier paragraph decides a line whose tag can't be read" (
+  beats: List<Beat>,
+  letters: List<u8>,
+) {
+  verb = made_up_verb(letters)
+  for unread in [
+    "the waiter {verb}",
+    "{verb} the waiter",
+    "someone {verb}",
+    "it {verb}",
+    "{verb}",
+  ] {
+    expect verdicts("{story_of(beats)}\n“No,” {unread}.").last() == :unclear(:unread_tag)
+  }
 }

@@ -11,6 +11,9 @@ pub fn read(scene: [Clues]) -> List<Verdict> {
   // A speech tag outranks every guess.
   claim every at in 0..scene.size { obeys_tag(scene[at], result[at]) }
 
+  // Where a tag couldn't be read, only the line's own paragraph can give it a speaker.
+  claim every at in 0..scene.size { heeds_unread_tag(scene[at], result[at]) }
+
   // Turn-taking is assumed only while exactly two people are talking.
   claim every at in 0..scene.size {
     if result[at] is :heard(speaker, :turn_taking(partner)) {
@@ -28,6 +31,7 @@ pub fn read(scene: [Clues]) -> List<Verdict> {
   for at, clues in scene {
     invariant verdicts.size == at
     invariant every done in 0..at { obeys_tag(scene[done], verdicts[done]) }
+    invariant every done in 0..at { heeds_unread_tag(scene[done], verdicts[done]) }
     invariant every done in 0..at { not addresses_itself(scene[done], verdicts[done]) }
     invariant every done in 0..at {
       if verdicts[done] is :heard(speaker, :turn_taking(partner)) {
@@ -75,6 +79,18 @@ spec fn obeys_tag(clues: Clues, verdict: Verdict) -> Bool {
     some(:stranger(_)) | some(:several) => verdict is :unclear(_)
     none => verdict is not :heard(_, :tag)
   }
+}
+
+spec fn heeds_unread_tag(clues: Clues, verdict: Verdict) -> Bool {
+  if not clues.has_unread_tag { return verdict != :unclear(:unread_tag) }
+  if clues.tag is none
+      and clues.later_tag is none
+      and clues.action is none
+      and clues.place is :new_turn | :runs_on {
+    return verdict == :unclear(:unread_tag)
+  }
+
+  verdict is :unclear(_) | :heard(_, :tag | :pronoun | :same_paragraph | :action)
 }
 
 spec fn addresses_itself(clues: Clues, verdict: Verdict) -> Bool {

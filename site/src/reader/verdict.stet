@@ -23,6 +23,7 @@ pub type Doubt =
   | stranger(Text)
   | several
   | pronoun
+  | unread_tag
   | no_one_yet
   | alone(Voice)
   | crowd(List<Voice>)
