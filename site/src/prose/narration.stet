@@ -2,6 +2,7 @@
 import ../reader/clues { Subject }
 import ../story/cast { CharacterId }
 import ./subjects { Mention, Sentence }
+import ./tags { Tag }
 import ./vocabulary { is_adverb, speech_verbs }
 
 pub data Narration {
@@ -40,9 +41,10 @@ const exits = [
   "hung up .", "hangs up .",
 ]
 
-pub fn Narration.of(sentences: [Sentence], antecedent: CharacterId?) -> Narration {
+// `tag` is that of the quotation just before these sentences.
+pub fn Narration.of(sentences: [Sentence], antecedent: CharacterId?, tag: Tag?) -> Narration {
   var narration = Narration { antecedent }
-  for sentence in sentences { narration.add(sentence) }
+  for sentence in sentences { narration.add(sentence, tag) }
   narration
 }
 
@@ -53,9 +55,9 @@ pub fn Narration.continue_with(edit self, next: Narration) {
   (@last_actor, @silent) = (next.last_actor, next.silent)
 }
 
-fn Narration.add(edit self, sentence: Sentence) {
+fn Narration.add(edit self, sentence: Sentence, tag: Tag?) {
   @mentioned += sentence.tokens.filter_map(token => token.character)
-  mention = subject_of(sentence) else return
+  mention = subject_of(sentence, tag) else return
   actor = @resolve(mention.subject)
   if actor is :named(character) { @antecedent = character }
 
@@ -81,7 +83,13 @@ fn Narration.resolve(self, subject: Subject) -> Subject {
 }
 
 // The subject follows the verb in "said Ida, and went out."
-fn subject_of(sentence: Sentence) -> Mention? {
+fn subject_of(sentence: Sentence, tag: Tag?) -> Mention? {
+  if tag is some(it)
+      and it.has_verb_first()
+      and sentence.token_at(it.subject_span.start) is some(at) {
+    return sentence.mention_at(at)
+  }
+
   first = sentence.first_word_at()
   if speech_verbs.has(sentence.word(first)) {
     sentence.mention_at(first + 1)

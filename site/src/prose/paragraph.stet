@@ -22,13 +22,14 @@ pub fn Paragraph.new(text: Str, names: Names) -> Paragraph {
 
   var quotes = List<Quote>()
   var before = sentences_of(gaps[0], text, names)
-  var narration = Narration.of(before, none)
+  var narration = Narration.of(before, none, none)
   for index, quotation in found {
     after = sentences_of(gaps[index + 1], text, names)
-    next_narration = Narration.of(after, narration.antecedent)
     words = quotation.words.cut_from(text)
-    tag = tag_between(before, words, after)
-    is_phrase = (tag?.is_loose else true) and is_embedded(before, words, after)
+    nearby = tag_between(before, words, after, quotes.last()?.tag)
+    is_phrase = (nearby?.is_loose else true) and is_embedded(before, words, after)
+    tag = if is_phrase { none } else { nearby }
+    next_narration = Narration.of(after, narration.antecedent, tag)
 
     var clues = Clues { mentioned: narration.mentioned, departed: narration.departed }
     if is_phrase {
@@ -44,7 +45,7 @@ pub fn Paragraph.new(text: Str, names: Names) -> Paragraph {
       clues.addressed = address.addressed(names.mark(tokens.tokenize(text, quotation.words)))
     }
 
-    quotes.push(Quote { quotation, tag: if is_phrase { none } else { tag }, clues })
+    quotes.push(Quote { quotation, tag, clues })
     (before, narration) = (after, next_narration)
   }
 
@@ -65,13 +66,18 @@ fn sentences_of(gap: [tokens.Token], paragraph: Str, names: Names) -> List<Sente
 }
 
 // A quotation can lie between two tags. A comma ties it to the one after, as in
-// “No,” said Ruth, “Yes,” said Tom. Otherwise the one before has already claimed it.
-fn tag_between(before: [Sentence], words: Str, after: [Sentence]) -> Tag? {
+// “No,” said Ruth, “Yes,” spat Tom. Otherwise the one before has already claimed it, as in
+// Ruth said, “No,” kissed Tom, and left.
+fn tag_between(before: [Sentence], words: Str, after: [Sentence], previous: Tag?) -> Tag? {
   ending = tags.ending_of(words)
   following = if after.first() is some(sentence) { tags.after(sentence, ending) } else { none }
   if ending == :comma and following is some(tag) and not tag.is_loose { return tag }
-  if before.last() is some(sentence) and tags.before(sentence) is some(tag) { return tag }
-  following
+
+  leading = (if before.last() is some(sentence) { tags.before(sentence) } else { none })
+    else return following
+  is_outbid =
+    leading == previous and ending == :comma and following is some(tag) and tag.has_verb_first()
+  if is_outbid { following } else { leading }
 }
 
 // Whether quoted words are part of the narrator's own sentence, as a title or a sneer is.

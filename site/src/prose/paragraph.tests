@@ -10,6 +10,8 @@ fn leavers_in(text: Str) -> List<Text> { parse(text).ending.departed.map(first_n
 test "each quotation in a paragraph gets its own tag" {
   expect tags_in("“Well,” said Ruth, “go.”") == ["Ruth", "Ruth"]
   expect tags_in("“No,” said Ruth, “Yes,” said Tom.") == ["Ruth", "Tom"]
+  expect tags_in("“No,” said Ruth, “Yes,” spat Tom.") == ["Ruth", "Tom"]
+  expect tags_in("Ruth said, “No,” kissed Tom, and left.") == ["Ruth"]
   expect tags_in("Ruth asked, “Why?” Tom answered, “Because.”") == ["Ruth", "Tom"]
   expect describe(clues_in("“No.” Tom flinched. “Never,” said Ruth.")[0].later_tag) == "Ruth"
 }
@@ -61,6 +63,7 @@ test "the narration says who leaves" {
     "Ida left.",
     "Ida rose and quietly left the room.",
     "“Bye,” said Ida, and went out.",
+    "“Bye,” shot back Ida, and went out.",
     "“Bye,” said Ida. She went to bed.",
   )
   expect leavers_in(text) == ["Ida"]
@@ -80,6 +83,7 @@ test "quoted words inside the narrator's sentence are a phrase" {
   text = each(
     "Tom called it a “cure.”",
     "“Cure” was too strong.",
+    "The word “cure” made Tom laugh.",
     "The “cure,” Tom thought, had failed.",
   )
   expect clues_in(text)[0].place == :phrase

@@ -22,6 +22,11 @@ pub fn Sentence.first_word_at(self) -> Int {
   @tokens.find_where(token => not token.is_mark()) else @tokens.size
 }
 
+// The token that has this byte of the paragraph, if it's one of this sentence's.
+pub fn Sentence.token_at(self, byte: Int) -> Int? {
+  @tokens.find_where(token => token.span.has(byte))
+}
+
 pub fn Sentence.pauses_in(self, start: Int, end: Int) -> Bool {
   @tokens[start..end].any(token => token.is_mark())
 }

@@ -12,6 +12,8 @@ import ./vocabulary {
 // A tag is loose if only its punctuation makes it one, as in: “No,” Ruth wheezed.
 pub data Tag { subject: Subject, subject_span: Span, verb_span: Span, is_loose: Bool = false }
 
+pub fn Tag.has_verb_first(self) -> Bool { @verb_span.start < @subject_span.start }
+
 // How a quotation's words end, which says how likely it is that a tag comes next.
 pub type Ending = comma | period | open
 
@@ -29,7 +31,7 @@ pub fn after(sentence: Sentence, ending: Ending) -> Tag? {
   at = sentence.first_word_at()
   first = try sentence.tokens.get(at)
   is_joined = ending == :comma or sentence.word(0) == "," or first.shape == :lower
-  if verb_first(sentence, at) is some(tag) { return tag }
+  if verb_first(sentence, at, ending) is some(tag) { return tag }
 
   for next in at..sentence.phrase_end(at) {
     if speech_verb_end(sentence, next) is not none { break }
@@ -101,7 +103,7 @@ fn leads_into_speech(sentence: Sentence, verb: Int) -> Bool {
 }
 
 fn leading_tag(sentence: Sentence, verb: Int) -> Tag? {
-  if verb == sentence.first_word_at() { return verb_first(sentence, verb) }
+  if verb == sentence.first_word_at() { return verb_first(sentence, verb, :open) }
   tag_of(sentence, try speaker_of(sentence, verb), verb)
 }
 
@@ -124,22 +126,40 @@ fn overheard_tag(sentence: Sentence, heard: Overheard, ending: Ending) -> Tag? {
   if is_only_speech(sentence, after_verb, ending) { tag } else { none }
 }
 
-// Reads "said Ruth", "came Ruth’s voice" or "wheezed Ruth".
-fn verb_first(sentence: Sentence, verb: Int) -> Tag? {
+// Reads "said Ruth", "came Ruth’s voice", "wheezed the porter" or "shot back Ruth".
+fn verb_first(sentence: Sentence, verb: Int, ending: Ending) -> Tag? {
   // With a capital, it's more likely an order, as in "Ask Tom."
   word = sentence.word(verb)
   if sentence.tokens[verb].shape != :lower and word is not "said" | "asked" { return none }
 
-  if speech_verb_end(sentence, verb) is some(end) {
-    return tag_of(sentence, try subject_after_verb(sentence, end), verb)
+  if speech_verb_end(sentence, verb) is some(end)
+      and subject_after_verb(sentence, end) is some(subject) {
+    return tag_of(sentence, subject, verb)
   }
 
   is_verb = word.ends_with("ed")
     or word == "came"
     or (word == "was" and sentence.word(verb + 2) == possessive)
-  if not is_verb { return none }
-  Tag { ..tag_of(sentence, try subject_after_verb(sentence, verb + 1), verb), is_loose: true }
+  if is_verb and subject_after_verb(sentence, verb + 1) is some(subject) {
+    return Tag { ..tag_of(sentence, subject, verb), is_loose: true }
+  }
+
+  if ending == :period or not sentence.may_have_verb_at(verb) { return none }
+  Tag { ..tag_of(sentence, try name_after_verb(sentence, verb), verb), is_loose: true }
 }
+
+// A word that only may be a verb needs a name after it, since anything can pass for a stranger.
+fn name_after_verb(sentence: Sentence, verb: Int) -> Mention? {
+  at = if particles.has(sentence.word(verb + 1)) { verb + 2 } else { verb + 1 }
+  mention = try subject_after_verb(sentence, at)
+  if sentence.tokens[at].shape == :capitalized or mention.subject is :named(_) {
+    mention
+  } else {
+    none
+  }
+}
+
+const particles = word_set("out back in on up")
 
 // Two people speak in "said Ruth and Tom together", but one in "said Ruth and Tom laughed".
 fn subject_after_verb(sentence: Sentence, at: Int) -> Mention? {

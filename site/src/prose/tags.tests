@@ -49,6 +49,28 @@ test "after a comma any verb makes a tag, but a new sentence needs a verb of spe
   expect following(:open, narration) == "-"
 }
 
+test "a word before a name isn't a verb if it's surely something else" {
+  narration = each(
+    "and Tom left.",
+    "but Tom sat.",
+    "to Tom.",
+    "then Tom sat.",
+    "till Tom sat.",
+    "which Tom ignored.",
+    "perhaps Tom knew.",
+    "ignoring Tom.",
+    "eyes on Tom.",
+    "back in Paris.",
+  )
+  expect following(each(Ending.comma, Ending.open), narration) == "-"
+}
+
+test "any verb may have a name from outside the cast, or two names" {
+  expect following(:comma, "spat Mr. Voss.") == "<Mr. Voss>"
+  expect following(:open, "piped up Tom’s mother.") == "<Tom’s mother>"
+  expect following(:comma, "sang out Ruth and Tom.") == "several"
+}
+
 test "after a period only a bare tag counts" {
   expect following(:period, "Ruth said.") == "Ruth"
   expect following(:period, "Ruth said that it was late.") == "-"

@@ -110,7 +110,13 @@ pub fn may_be_verb(word: Str) -> Bool {
   word.get(0) is some('a'..='z')
     and not (is_link(word) or opens_clause(word) or is_adverb(word) or negations.has(word))
     and not (determiners.has(word) or epithets.has(word) or objects.has(word))
-    and not other_words.has(word)
+    and not (other_words.has(word) or (body_words.has(word) and word != "reply"))
 }
 
-const other_words = word_set("alone both too together")
+const other_words = word_set("""
+  all alone already amid anyone anyway beneath besides beyond both despite during each either even
+  everybody everyone except he here how however i it maybe meanwhile neither no nobody none nor
+  nothing once opposite perhaps she some somebody somehow someone something sometimes soon than there
+  these they this those thus together too we what whatever whenever where whereas whether which whom
+  whose why within you
+  """)
