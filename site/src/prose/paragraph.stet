@@ -7,7 +7,7 @@ import ./narration { Narration }
 import ./quotations { Quotation }
 import ./span { Span }
 import ./subjects { Sentence }
-import ./tags { Tag }
+import ./tags { Ending, Tag }
 import ./tokens
 
 // `ending` is the narration after the last quotation, which is all of it if there's none.
@@ -26,7 +26,9 @@ pub fn Paragraph.new(text: Str, names: Names) -> Paragraph {
   for index, quotation in found {
     after = sentences_of(gaps[index + 1], text, names)
     words = quotation.words.cut_from(text)
-    nearby = tag_between(before, words, after, quotes.last()?.tag)
+    ending = tags.ending_of(words)
+    following = if after.first() is some(sentence) { tags.after(sentence, ending) } else { none }
+    nearby = tag_between(before, ending, following, quotes.last()?.tag)
     is_phrase = (nearby?.is_loose else true) and is_embedded(before, words, after)
     tag = if is_phrase { none } else { nearby }
     next_narration = Narration.of(after, narration.antecedent, tag)
@@ -36,10 +38,16 @@ pub fn Paragraph.new(text: Str, names: Names) -> Paragraph {
       clues.place = :phrase
     } else {
       clues.tag = tag?.subject
-      clues.action = if narration.last_actor is none {
-        next_narration.first_actor
-      } else {
+      clues.has_unread_tag = following is none
+        and after.first() is some(sentence)
+        and tags.follows_comma(sentence, ending)
+      clues.action = if narration.last_actor is not none {
         narration.last_actor
+      } else if clues.has_unread_tag and tags.passes_for_tag(after[0], ending) {
+        // Tom isn't the speaker in: “No,” the waiter spat, and Tom flinched.
+        Narration.of(after[1..], narration.antecedent, none).first_actor
+      } else {
+        next_narration.first_actor
       }
 
       clues.addressed = address.addressed(names.mark(tokens.tokenize(text, quotation.words)))
@@ -68,9 +76,7 @@ fn sentences_of(gap: [tokens.Token], paragraph: Str, names: Names) -> List<Sente
 // A quotation can lie between two tags. A comma ties it to the one after, as in
 // “No,” said Ruth, “Yes,” spat Tom. Otherwise the one before has already claimed it, as in
 // Ruth said, “No,” kissed Tom, and left.
-fn tag_between(before: [Sentence], words: Str, after: [Sentence], previous: Tag?) -> Tag? {
-  ending = tags.ending_of(words)
-  following = if after.first() is some(sentence) { tags.after(sentence, ending) } else { none }
+fn tag_between(before: [Sentence], ending: Ending, following: Tag?, previous: Tag?) -> Tag? {
   if ending == :comma and following is some(tag) and not tag.is_loose { return tag }
 
   leading = (if before.last() is some(sentence) { tags.before(sentence) } else { none })
@@ -96,11 +102,13 @@ fn share_clues(edit quotes: List<Quote>) {
   subjects = quotes.filter_map(quote => quote.clues.tag)
   is_one_turn = subjects.all(subject => subject == subjects[0])
   addressed = quotes.flat_map(quote => quote.clues.addressed)
+  has_unread_tag = quotes.any(quote => quote.clues.has_unread_tag)
 
   var has_begun = false
   for edit quote in quotes {
     if quote.clues.place == :phrase { continue }
     if is_one_turn { quote.clues.addressed = addressed }
+    quote.clues.has_unread_tag = has_unread_tag
     if has_begun {
       quote.clues.place = :same_paragraph
     } else if quote.clues.tag is none {

@@ -27,10 +27,30 @@ pub fn ending_of(words: Str) -> Ending {
   }
 }
 
+// Whether a comma, inside the closing mark or outside it, ties these words to the quotation.
+pub fn follows_comma(sentence: Sentence, ending: Ending) -> Bool {
+  (ending == :comma or sentence.word(0) == ",") and sentence.first_word_at() < sentence.tokens.size
+}
+
+// Whether these words are the rest of the quotation's own sentence.
+fn goes_on(sentence: Sentence, ending: Ending) -> Bool {
+  follows_comma(sentence, ending) or sentence.tokens.get(sentence.first_word_at())?.shape == :lower
+}
+
+// Whether words that `after` couldn't read were likely meant as a tag. "The waiter spat" was, but
+// "and a key fell" and "turning away" weren't.
+pub fn passes_for_tag(sentence: Sentence, ending: Ending) -> Bool {
+  first = sentence.first_word_at()
+  phrase = sentence.tokens[first..sentence.phrase_end(first)]
+  if phrase.is_empty() or not goes_on(sentence, ending) { return false }
+  phrase.any(token => speech_verbs.has(token.word))
+    or not (is_link(phrase[0].word) or phrase[0].word.ends_with("ing"))
+}
+
 pub fn after(sentence: Sentence, ending: Ending) -> Tag? {
   at = sentence.first_word_at()
-  first = try sentence.tokens.get(at)
-  is_joined = ending == :comma or sentence.word(0) == "," or first.shape == :lower
+  if at == sentence.tokens.size { return none }
+  is_joined = goes_on(sentence, ending)
   if verb_first(sentence, at, ending) is some(tag) { return tag }
 
   for next in at..sentence.phrase_end(at) {

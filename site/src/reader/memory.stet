@@ -91,7 +91,7 @@ fn Memory.by_pronoun(self, fits: [CharacterId], clues: Clues) -> Verdict {
   guess = @guess(clues)
   match guess {
     :heard(speaker, _) if fits.has(speaker) => guess
-    :unclear(:stranger(_)) | :unclear(:follows_unclear) => guess
+    :unclear(:stranger(_)) | :unclear(:follows_unclear) | :unclear(:unread_tag) => guess
     else => :unclear(:pronoun)
   }
 }
@@ -109,12 +109,16 @@ fn Memory.only_fit(self, fits: [CharacterId], clues: Clues) -> CharacterId? {
 fn Memory.guess(self, clues: Clues) -> Verdict {
   match clues.place {
     :phrase => return :unclear(:phrase)
+    :same_paragraph if clues.has_unread_tag and @last is none => return :unclear(:unread_tag)
     :same_paragraph => return @same_speaker(:same_paragraph)
-    :runs_on => return @same_speaker(:runs_on)
-    :new_turn => {}
+    :runs_on if not clues.has_unread_tag => return @same_speaker(:runs_on)
+    :runs_on | :new_turn => {}
   }
 
   if @identify(clues.action, clues) is some(actor) { return actor.because(:action) }
+
+  // The rest look outside the paragraph, and the tag that wasn't read may well say otherwise.
+  if clues.has_unread_tag { return :unclear(:unread_tag) }
   if @is_unanswered(clues) { return @same_speaker(:presses_on) }
 
   expected = @by_conversation(clues)

@@ -147,3 +147,31 @@ test "nothing in an earlier paragraph decides a line whose tag can't be read" (
     expect verdicts("{story_of(beats)}\n“No,” {unread}.").last() == :unclear(:unread_tag)
   }
 }
+
+test "the rest of its paragraph can still show who has a line with an unread tag" {
+  text = each(
+    "Tom stood. “No,” was all that came out.",
+    "“No,” was all that came out. Tom stood.",
+    "“Here,” and Tom threw the key.",
+  )
+  expect on_ruths_turn(text) == [:heard(tom.id, :action)]
+  expect speakers("“Well,” said Tom. “No,” it seemed.") == "Tom Tom"
+  expect speakers("“No,” and then, “never,” said Tom.") == "Tom Tom"
+}
+
+test "a bystander doesn't show it, and nor does a line that has only its turn" {
+  text = each(
+    "“No,” the waiter spat, and Tom flinched.",
+    "“No,” Ruth heard from the hall.",
+    "“No”, the waiter spat.",
+    "“Here,” and a key fell.",
+    "“Well.” A pause. “No,” the waiter spat.",
+    "“No,” the waiter spat, “never.”",
+  )
+  expect on_ruths_turn(text).all(verdict => verdict == :unclear(:unread_tag))
+}
+
+test "a line keeps its turn if no comma ties it to the words after it" {
+  text = each("“No,”", "“No.” A door slammed.", "“No!” It was late.")
+  expect on_ruths_turn(text) == [:heard(ruth.id, :turn_taking(:member(tom.id)))]
+}
