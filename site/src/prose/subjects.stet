@@ -87,13 +87,21 @@ pub fn Sentence.mention_at(self, at: Int) -> Mention? {
 // Reads an object, such as "him", "me" or anything that could be a subject.
 pub fn Sentence.object_at(self, at: Int) -> Mention? {
   as_subject = @mention_at(at)
-  pronoun = Pronoun.all.first_where(it => it.object == @word(at)) else return as_subject
+  pronoun = object_pronoun(@word(at)) else return as_subject
 
   // It's a possessive in "her brother say", but not in "her spit" or "her quietly say".
   is_possessive = as_subject is some(owned)
     and not is_adverb(@word(at + 1))
     and may_be_verb(@word(@past_adverbs(owned.next)))
   if is_possessive { as_subject } else { @mention(@by_pronoun(pronoun), at, at + 1) }
+}
+
+table object_pronoun(word: Str) -> Pronoun? {
+  "her"  => :she
+  "him"  => :he
+  "them" => :they
+  "me"   => :narrator
+  else   => none
 }
 
 // In a tag, "her brother Tom" is Tom. Elsewhere that shape may be "the dog bit Tom".

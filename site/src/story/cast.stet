@@ -4,11 +4,11 @@ import unicode
 
 pub type CharacterId = Int
 
-pub table Pronoun | word: Str | object: Str | possessive: Str | label: Str {
-  she             | "she"     | "her"       | "her"           | "she"
-  he              | "he"      | "him"       | "his"           | "he"
-  they            | "they"    | "them"      | "their"         | "they"
-  narrator        | "i"       | "me"        | "my"            | "I (narrator)"
+pub table Pronoun | word: Str | possessive: Str | label: Str {
+  she             | "she"     | "her"           | "she"
+  he              | "he"      | "his"           | "he"
+  they            | "they"    | "their"         | "they"
+  narrator        | "i"       | "my"            | "I (narrator)"
 }
 
 pub type Tint = rose | sky | amber | fern | violet | teal | clay | olive | orchid | indigo
