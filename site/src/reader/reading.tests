@@ -1,4 +1,4 @@
-import ../fixtures { Beat, Player, first_name, nick, players, ruth, story_of, tom }
+import ../fixtures { Beat, Player, first_name, ida, nick, players, ruth, story_of, tom }
 
 fn verdicts(text: Str) -> List<Verdict> { Reading(text, players).lines.map(line => line.verdict) }
 
@@ -80,8 +80,8 @@ test "narration belongs to the scene on its own side of a break" {
 }
 
 // The verdicts on a text that comes when it's Ruth's turn.
-fn on_ruths_turn(text: Str) -> List<Verdict> {
-  verdicts("“A,” said Ruth.\n“B,” said Tom.\n{text}")[2..]
+fn on_ruths_turn(text: Str, cast: [Character] = players) -> List<Verdict> {
+  Reading("“A,” said Ruth.\n“B,” said Tom.\n{text}", cast).lines[2..].map(line => line.verdict)
 }
 
 test "a tag is the speaker's, and not the listener's" {
@@ -174,4 +174,23 @@ test "a bystander doesn't show it, and nor does a line that has only its turn" {
 test "a line keeps its turn if no comma ties it to the words after it" {
   text = each("“No,”", "“No.” A door slammed.", "“No!” It was late.")
   expect on_ruths_turn(text) == [:heard(ruth.id, :turn_taking(:member(tom.id)))]
+}
+
+test "turn-taking doesn't run on into a numbered chapter" {
+  heading = each(
+    "12",
+    "XII.",
+    "TWO",
+    "Twenty-One",
+    "Chapter 2: Who Goes There?",
+    "Chapter 2. The Van.",
+    "*\t*\t*",
+  )
+  expect on_ruths_turn("“C.”\n{heading}\n“D.”").map(verdict => verdict.speaker())
+    == [some(ruth.id), none]
+}
+
+test "it does run on past a sentence that looks like a heading" {
+  sentence = each("Two.", "I", "Part of her knew.", "Chapter 2 had bored her.")
+  expect on_ruths_turn("“C.”\n{sentence}\n“D.”", cast: [ruth, tom, ida])[1].speaker() == tom.id
 }
