@@ -66,3 +66,29 @@ test "an ornament is a break however it's spaced" {
   gap = each(" ", "\t", "\u{a0}", "\u{202f}", "\u{2007}") + each("", " ", "\t", "\u{a0}")
   expect is_scene_break("{gap}*{gap}*{gap}*{gap}") and not is_scene_break(gap)
 }
+
+test "a chapter may have any number, and a title of any length" {
+  expect is_scene_break(
+    each("Chapter 135: Why?", "Chapter CXXXV. Why?", "Chapter One Hundred and One: Why?")
+  )
+  expect is_scene_break("Chapter\u{a0}2: In which {"a very ".repeat(20)}long van arrives.")
+}
+
+test "what only looks like a number isn't a break" {
+  expect not is_scene_break(
+    each(
+      "IIII",
+      "IL",
+      "LIVID",
+      "xii",
+      "12?",
+      "12..",
+      "1.5",
+      ".",
+      "Twenty-Ten",
+      "Chapter 2.5 had bored her.",
+      "Part-time, she thought.",
+      "Partly. Not all.",
+    )
+  )
+}

@@ -48,7 +48,8 @@ view Guide(on.close) {
       </ol>
       <p>
         "With none of those, the line is unclear. It all starts over at a scene break, which is a "
-        "line such as "<code>"* * *"</code>", "<code>"#"</code>" or "<code>"Chapter 2"</code>"."
+        "line such as "<code>"* * *"</code>", "<code>"#"</code>", "<code>"12"</code>" or "
+        <code>"Chapter 2"</code>"."
       </p>
       <shortcuts.Sheet commands={commands.all}/>
       <p class="hint">
