@@ -76,3 +76,13 @@ test "any jumble of words can be read, and its first line tagged" (picks: List<(
     .join("")
   expect Reading(paragraph, players).lines.is_empty() or not tagged(paragraph).is_empty()
 }
+
+test "someone who's spoken to gets a plain tag, and doesn't talk to himself" {
+  paragraph = each("“No,” Ruth told Tom.", "“No,” Ruth said to Tom.")
+  expect tagged(paragraph, speaker: tom) == ["“No,” said Tom."]
+}
+
+test "a tag that can't be read is replaced, and not left beside the new one" {
+  paragraph = each("“No,” the waiter spat.", "“No,” spat the waiter.")
+  expect tagged(paragraph, speaker: tom) == ["“No,” said Tom."]
+}
