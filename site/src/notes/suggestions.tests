@@ -86,3 +86,50 @@ test "a tag that can't be read is replaced, and not left beside the new one" {
   paragraph = each("“No,” the waiter spat.", "“No,” spat the waiter.")
   expect tagged(paragraph, speaker: tom) == ["“No,” said Tom."]
 }
+
+// The words outside the quotation marks, cut at each "and".
+fn clauses_in(paragraph: Str) -> List<List<Text>> {
+  narration = paragraph.split_text("”").map(part => part.cut_text("“").0).join(" ")
+  narration.split_text(" and ").map(clause => tokens.tokenize_all(clause).map(token => token.word))
+}
+
+const verbs_in_frames = ["said", "say", "told", "asked", "whispered", "spat", "shot"]
+
+test "whoever is meant, a tagged line is left with one tag, and nobody is their own listener" {
+  frame = each(
+    "“No,” <S> told <O>.",
+    "“No?” <S> had quietly asked <O>, smiling.",
+    "“No,” said <S> to <O>, “never.”",
+    "“No,” <S> whispered, turning to <O>.",
+    "“No!” shot back <S> at <O>.",
+    "“No,” spat <S> at <O>, “never.”",
+    "“No,” <S> spat at <O>, “never.”",
+    "“No,” <S> heard <O> say.",
+    "<S> told <O>, “No.”",
+    "<S> turned to <O> and said, “No.”",
+    "<S> turned and said to <O>: “No.”",
+    "Turning to <O>, <S> said, “No.”",
+    "<S> turned and heard <O> say, “No.”",
+    "<S> looked at Ida, who said, “No.”",
+    "Ida waited until <S> said, “No.”",
+  )
+  for (subject, object) in [
+    ("Ruth", "Tom"), ("Tom", "me"), ("I", "Ruth"), ("she", "Tom"), ("the waiter", "Tom"),
+  ] {
+    paragraph = frame.replace("<S>", subject).replace("<O>", object)
+    for index in 0..paragraph.count("“") {
+      for (speaker, called) in [(ruth, "ruth"), (tom, "tom"), (ida, "ida"), (nick, "i me")] {
+        suggestions = suggest(paragraph, index, speaker, Names(players), :past)
+        expect not suggestions.is_empty()
+        for suggestion in suggestions {
+          revised = suggestion.applied_to(paragraph)
+          clauses = clauses_in(revised)
+          expect Reading(revised, players).lines[index].verdict == :heard(speaker.id, :tag)
+          expect words_spoken(revised) == words_spoken(paragraph)
+          expect clauses.sum(words => words.count(word => verbs_in_frames.has(word))) == 1
+          expect clauses.all(words => words.count(word => called.words().list().has(word)) <= 1)
+        }
+      }
+    }
+  }
+}
