@@ -1,12 +1,13 @@
 // Ways to tag a line so that a reader hears the right person.
 import unicode
 import ../prose/names { Names }
-import ../prose/paragraph { Paragraph }
+import ../prose/paragraph { Paragraph, Quote, gaps_around, sentences_of }
 import ../prose/quotations { Quotation }
 import ../prose/span { Span }
-import ../prose/tags { Tag }
+import ../prose/tags { Ending }
 import ../prose/tokens
 import ../story/cast { Character }
+import ./retagging { Retagging }
 import ./wording { Tense, Wording }
 
 // A change to one paragraph.
@@ -51,9 +52,10 @@ pub fn suggest(
 ) -> List<Suggestion> {
   quotes = Paragraph(paragraph, names).quotes
   phrasing = Wording(speaker, names, tense)
-  if quotes[index].tag is some(tag) {
-    draft = renamed(paragraph, tag, phrasing)
-    if is_tagged(draft.applied_to(paragraph), index, speaker, names) { return [draft] }
+  changes = changed_tags(paragraph, quotes, index, speaker, names, phrasing)
+  if changes.first_where(draft => is_tagged(draft.applied_to(paragraph), index, speaker, names))
+      is some(change) {
+    return [change]
   }
 
   var sound = new_tags(paragraph, quotes[index].quotation, phrasing)
@@ -67,25 +69,49 @@ fn is_tagged(paragraph: Str, index: Int, speaker: Character, names: Names) -> Bo
     and quote.clues.tag == :named(speaker.id)
 }
 
-// Keeps the novelist's own verb, and changes whom it's about.
-fn renamed(paragraph: Str, tag: Tag, phrasing: Wording) -> Suggestion {
-  (subject, verb) = (tag.subject_span, tag.verb_span)
-  agreeing = phrasing.agreeing(verb.cut_from(paragraph))
-  if verb.start < subject.start {
-    whole_verb = agreeing + paragraph[verb.end..subject.start].trim_end()
-    return Suggestion { replaced: verb.through(subject), text: phrasing.verb_first(whole_verb) }
+// Drafts that change what the novelist wrote as a line's tag, whether or not it could be read.
+fn changed_tags(
+  paragraph: Str,
+  quotes: [Quote],
+  index: Int,
+  speaker: Character,
+  names: Names,
+  phrasing: Wording,
+) -> List<Suggestion> {
+  quote = quotes[index]
+  if quote.clues.place == :phrase { return [] }
+
+  verb = phrasing.verb_for(quote.quotation.words.cut_from(paragraph))
+  gaps = gaps_around(quotes.map(it => it.quotation), paragraph.size)
+  for gap in [index + 1, index] {
+    words = names.mark(tokens.tokenize(paragraph, gaps[gap]))
+    sentences = sentences_of(words, paragraph, names)
+    if sentences.is_empty() { continue }
+
+    nearest = if gap > index { 0 } else { sentences.size - 1 }
+    follows: Ending? = if nearest == 0 and gap > 0 and quotes[gap - 1].clues.place != :phrase {
+      tags.ending_of(quotes[gap - 1].quotation.words.cut_from(paragraph))
+    } else {
+      none
+    }
+
+    change = Retagging {
+      sentence: sentences[nearest],
+      follows,
+      speaker: speaker.id,
+      phrasing,
+      verb,
+    }
+
+    drafts = match quote.tag {
+      some(tag) => change.of_tag(tag)
+      none => if gap > index { change.of_words_after() } else { change.of_words_before() }
+    }
+
+    if not drafts.is_empty() { return drafts }
   }
 
-  name = if is_between_sentences(paragraph[..subject.start]) {
-    phrasing.capitalized()
-  } else {
-    phrasing.name
-  }
-
-  Suggestion {
-    replaced: subject.through(verb),
-    text: name + paragraph[subject.end..verb.start] + agreeing,
-  }
+  []
 }
 
 fn new_tags(paragraph: Str, quotation: Quotation, phrasing: Wording) -> List<Suggestion> {
@@ -105,10 +131,9 @@ fn tag_before(before: Str, phrasing: Wording, verb: Str) -> Suggestion {
   kept = before.trim_end()
   follows_word = tokens.tokenize_all(kept).last() is some(token) and not token.is_mark()
   joint = if follows_word { ", and " } else if kept.is_empty() { before } else { " " }
-  name = if is_between_sentences(kept) { phrasing.capitalized() } else { phrasing.name }
   Suggestion {
     replaced: Span { start: kept.size, end: before.size },
-    text: "{joint}{name} {verb}, ",
+    text: "{joint}{phrasing.name_after(kept)} {verb}, ",
   }
 }
 
@@ -166,8 +191,4 @@ fn without_period(words: Str) -> Str {
 
 fn ends_in_word(text: Str) -> Bool {
   not unicode.split_suffix_where(text, unicode.is_word_char).1.is_empty()
-}
-
-fn is_between_sentences(before: Str) -> Bool {
-  before.trim_end().bytes.last() is none | some('.' | '!' | '?')
 }

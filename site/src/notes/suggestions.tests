@@ -65,8 +65,11 @@ test "any line can be given to anyone, and no spoken word changes" (
   }
 }
 
-const scraps =
-  "“ ” \" ‘ ’ , . ? — ’s Ruth Tom Mr. she I the her and said says went on poor é".split(' ').list()
+const scraps = """
+  “ ” " ‘ ’ , . ? — ’s Ruth Tom Mr. she I the her and said says went on poor é
+  : ; heard say herself who when until then told to spat out
+  """.words()
+  .list()
 
 test "any jumble of words can be read, and its first line tagged" (picks: List<(u8, Bool)>) {
   paragraph = picks
@@ -132,4 +135,31 @@ test "whoever is meant, a tagged line is left with one tag, and nobody is their 
       }
     }
   }
+}
+
+test "a plain tag takes the place of no more than the old one" {
+  (paragraph, expected) = each(
+    ("“No,” Ruth told him, putting down the cup.", "“No,” said Tom, putting down the cup."),
+    ("“No?” Ruth asked Ida and Tom. “Why?”", "“No?” asked Tom. “Why?”"),
+    ("“No,” Ruth turned to Tom and said.", "“No,” said Tom."),
+    ("“No,” said Ruth, and gave Tom the key.", "“No,” said Tom, and Ruth gave Tom the key."),
+    ("“No,” the waiter, who was tired, spat, and left.", "“No,” said Tom, and left."),
+    ("Ruth turned to Tom and said, “No.”", "Ruth turned to Tom, who said, “No.”"),
+    ("Ruth looked at Ida, who said, “No.”", "Ruth looked at Ida, and Tom said, “No.”"),
+    ("Tom looked at Ida, who said, “No.”", "Tom looked at Ida, and said, “No.”"),
+    ("When Tom came in, Ruth said, “No.”", "When Tom came in, Tom said, “No.”"),
+    ("“No,” turning to Tom.", "“No,” said Tom."),
+    ("The waiter spat, “No.”", "The waiter spat, and Tom said, “No.”"),
+    ("Ruth spat, “No.”", "Ruth spat, and Tom said, “No.”"),
+  )
+  expect tagged(paragraph, speaker: tom) == [expected]
+}
+
+test "a tag keeps its own words if the one who's meant isn't its listener" {
+  expect tagged("“No,” Ida told Tom.") == ["“No,” Ruth told Tom."]
+  expect tagged("“No,” she told her.") == ["“No,” Ruth told her."]
+  expect tagged("“No,” shot back Tom, taking her cup.") == ["“No,” shot back Ruth, taking her cup."]
+  expect tagged("It was Tom who said, “No.”") == ["It was Ruth who said, “No.”"]
+  expect tagged("Ida waited until Tom said, “No.”") == ["Ida waited until Ruth said, “No.”"]
+  expect tagged("“No,” sighs Tom.", speaker: nick, tense: :present) == ["“No,” I say."]
 }

@@ -28,7 +28,9 @@ fn short_name(speaker: Character, names: Names) -> Text {
   }
 }
 
-pub fn Wording.capitalized(self) -> Text {
+// The name has a capital if it begins a sentence.
+pub fn Wording.name_after(self, before: Str) -> Text {
+  if before.trim_end().bytes.last() is not none | some('.' | '!' | '?') { return @name }
   initial = @name.first_chars(1)
   unicode.upper(initial) + @name[initial.size..]
 }
@@ -49,6 +51,11 @@ pub fn Wording.verb_first(self, verb: Str) -> Text {
 
 pub fn Wording.tags(self, verb: Str) -> List<Text> {
   if @is_narrator { ["I {verb}"] } else { ["{verb} {@name}", "{@name} {verb}"] }
+}
+
+// The page can't be sure how to turn a verb such as "sighs", which it doesn't know, into "I sigh".
+pub fn Wording.can_use(self, verb: Str) -> Bool {
+  not (@is_narrator and verb.ends_with("s") and @agreeing(verb) == verb)
 }
 
 // Makes someone else's verb fit this speaker, as in "I reply" and "Ruth replies".

@@ -62,14 +62,14 @@ pub fn Paragraph.new(text: Str, names: Names) -> Paragraph {
 }
 
 // There's a gap before each quotation and one after the last, though any may be empty.
-fn gaps_around(found: [Quotation], size: Int) -> List<Span> {
+pub fn gaps_around(found: [Quotation], size: Int) -> List<Span> {
   List.filled_by(found.size + 1, index => Span {
     start: if index == 0 { 0 } else { found[index - 1].span.end },
     end: if index == found.size { size } else { found[index].span.start },
   })
 }
 
-fn sentences_of(gap: [tokens.Token], paragraph: Str, names: Names) -> List<Sentence> {
+pub fn sentences_of(gap: [tokens.Token], paragraph: Str, names: Names) -> List<Sentence> {
   tokens.sentences(gap).map(words => Sentence { tokens: words, paragraph, names })
 }
 

@@ -37,7 +37,7 @@ pub fn speaker_of(sentence: Sentence, verb: Int) -> Mention? {
 }
 
 fn is_subject_of(sentence: Sentence, at: Int, mention: Mention, verb: Int) -> Bool {
-  if after_who(sentence, mention) is some(next) and verb_position(sentence, next) == verb {
+  if after_who(sentence, mention.next) is some(next) and verb_position(sentence, next) == verb {
     return true
   }
 
@@ -61,7 +61,7 @@ fn opening_subject(sentence: Sentence, verb: Int) -> Mention? {
 // Whether someone begins a clause that a later "and said" belongs to, as Tom does in
 // "Ruth sat, and Tom rose and said" and in "Ruth looked at Tom, who rose and said".
 fn takes_over(sentence: Sentence, at: Int, mention: Mention, verb: Int) -> Bool {
-  if after_who(sentence, mention) is some(next) {
+  if after_who(sentence, mention.next) is some(next) {
     return next < verb and sentence.pauses_at(mention.next) and not sentence.pauses_in(next, verb)
   }
 
@@ -90,8 +90,9 @@ fn ends_in_name(sentence: Sentence, at: Int, mention: Mention) -> Bool {
   mention.next > at + 1 and sentence.tokens[mention.next - 1].character is not none
 }
 
-fn after_who(sentence: Sentence, mention: Mention) -> Int? {
-  at = if sentence.word(mention.next) == "," { mention.next + 1 } else { mention.next }
+// Skips the ", who" of "Tom, who said", if it's there.
+pub fn after_who(sentence: Sentence, after_subject: Int) -> Int? {
+  at = if sentence.word(after_subject) == "," { after_subject + 1 } else { after_subject }
   if sentence.word(at) == "who" { at + 1 } else { none }
 }
 
@@ -113,8 +114,9 @@ fn follows_whole_clause(sentence: Sentence, at: Int, mention: Mention) -> Bool {
   false
 }
 
-// `verb` is the position of the "say" in "Ruth heard Tom say".
-pub data Overheard { speaker: Mention, verb: Int }
+// `verb` is the position of the "say" in "Ruth heard Tom say", and `listener_start` is the byte
+// where those words begin.
+pub data Overheard { speaker: Mention, verb: Int, listener_start: Int }
 
 // Tom is heard to do both things in "heard Tom get up and say".
 pub fn Overheard.includes(self, sentence: Sentence, verb: Int) -> Bool {
@@ -132,25 +134,30 @@ pub fn overheard(sentence: Sentence, at: Int) -> Overheard? {
   is_heard = is_listening(sentence, at)
   if not is_heard and not witness_verbs.has(sentence.word(at)) { return none }
 
-  speaker = try object_of(sentence, at)
+  listener = speaker_of(sentence, at)
+  speaker = try object_of(sentence, at, listener)
   if sentence.pauses_at(speaker.next) or sentence.word(speaker.next) == "then" { return none }
   verb = verb_position(sentence, speaker.next)
   word = sentence.word(verb)
   is_speech = (speech_verbs.has(word) or speech_participles.has(word)) and not has_other_sense(word)
-  if is_speech or (is_heard and may_be_verb(word)) { Overheard { speaker, verb } } else { none }
+  if not is_speech and not (is_heard and may_be_verb(word)) { return none }
+
+  phrase = sentence.tokens[sentence.phrase_start(at)].span.start
+  Overheard { speaker, verb, listener_start: max(phrase, listener?.span.start else phrase) }
 }
 
 // In "Ruth heard herself" that's Ruth, and in "Ruth heard her" it's any other woman.
-fn object_of(sentence: Sentence, verb: Int) -> Mention? {
+fn object_of(sentence: Sentence, verb: Int, listener: Mention?) -> Mention? {
   at = if sentence.word(verb + 1) == "to" { verb + 2 } else { verb + 1 }
-  listener = speaker_of(sentence, verb)?.subject
-  if reflexives.has(sentence.word(at)) { return sentence.mention(try listener, at, at + 1) }
+  if reflexives.has(sentence.word(at)) {
+    return sentence.mention((try listener).subject, at, at + 1)
+  }
 
   object = try sentence.object_at(at)
   match object.subject {
     :pronoun(fits) if object.next == at + 1 => Mention {
       ..object,
-      subject: :pronoun(fits.filter(id => listener != :named(id))),
+      subject: :pronoun(fits.filter(id => listener?.subject != :named(id))),
     }
     else => object
   }

@@ -5,12 +5,19 @@ import ./speakers { Overheard, is_listening, overheard, speaker_of, verb_positio
 import ./subjects { Mention, Sentence }
 import ./tokens { possessive }
 import ./vocabulary {
-  determiners, is_adverb, is_link, negations, objects, speech_participles, speech_verbs,
-  subordinators, has_other_sense, word_set,
+  determiners, has_other_sense, is_link, negations, objects, speech_participles, speech_verbs,
+  subordinators, word_set,
 }
 
 // A tag is loose if only its punctuation makes it one, as in: “No,” Ruth wheezed.
-pub data Tag { subject: Subject, subject_span: Span, verb_span: Span, is_loose: Bool = false }
+// `listener_start` is where the "Ruth heard" of "Ruth heard Tom say" begins.
+pub data Tag {
+  subject: Subject,
+  subject_span: Span,
+  verb_span: Span,
+  is_loose: Bool = false,
+  listener_start: Int? = none,
+}
 
 pub fn Tag.has_verb_first(self) -> Bool { @verb_span.start < @subject_span.start }
 
@@ -138,7 +145,12 @@ fn is_in_passing(sentence: Sentence, verb: Int) -> Bool {
 fn overheard_tag(sentence: Sentence, heard: Overheard, ending: Ending) -> Tag? {
   is_participle = speech_participles.has(sentence.word(heard.verb))
   end: Int? = if is_participle { heard.verb + 1 } else { speech_verb_end(sentence, heard.verb) }
-  tag = Tag { ..tag_of(sentence, heard.speaker, heard.verb), is_loose: end is none }
+  tag = Tag {
+    ..tag_of(sentence, heard.speaker, heard.verb),
+    is_loose: end is none,
+    listener_start: heard.listener_start,
+  }
+
   if ending == :comma { return tag }
 
   after_verb = try end
