@@ -1,8 +1,8 @@
 // Works out who does the saying, in a sentence that may have other people in it.
 import ./subjects { Mention, Sentence }
 import ./vocabulary {
-  conjunctions, has_other_sense, hearing_verbs, is_adverb, may_be_verb, opens_clause, prepositions,
-  reflexives, speech_participles, speech_verbs, witness_verbs,
+  conjunctions, determiners, has_other_sense, hearing_verbs, is_adverb, may_be_verb, opens_clause,
+  prepositions, reflexives, speech_participles, speech_verbs, witness_verbs,
 }
 
 // Skips what may stand between a subject and its verb, as in "Ruth had finally said" or
@@ -124,9 +124,13 @@ pub fn Overheard.includes(self, sentence: Sentence, verb: Int) -> Bool {
     or (verb > @verb and sentence.word(verb - 1) == "and" and sentence.word(verb) == "say")
 }
 
-// Tom is the one who speaks in "Tom was heard to say", so nobody is listening there.
+// Tom isn't listening to anyone in "Tom was heard to say", "Tom tapped his hearing aid" or
+// "Tom wouldn’t hear of it".
 pub fn is_listening(sentence: Sentence, at: Int) -> Bool {
-  hearing_verbs.has(sentence.word(at)) and sentence.word(at - 1) is not "was" | "is" | "be" | "been"
+  hearing_verbs.has(sentence.word(at))
+    and sentence.word(at - 1) is not "was" | "is" | "be" | "been"
+    and not (sentence.word(at) == "hearing" and determiners.has(sentence.word(at - 1)))
+    and sentence.word(at + 1) is not "of" | "enough"
 }
 
 // Reads "heard Tom say" or "watched him whisper", starting at its first verb.

@@ -187,7 +187,17 @@ test "someone who's heard may be a pronoun, which isn't the listener unless it s
 test "a listener has no tag, even if nobody else does" {
   expect following(:comma, each("Ruth heard.", "Ruth heard from the hall.")) == "-"
   expect following(:open, each("Ruth heard Tom say something.", "Ruth heard Tom leave.")) == "-"
-  expect following(:comma, each("Ruth was heard to say.", "Ruth watched him return.")) == "Ruth"
+}
+
+test "a word for hearing or watching doesn't always make a listener" {
+  narration = each(
+    "Ruth was heard to say.",
+    "Ruth watched him return.",
+    "Ruth tapped her hearing aid.",
+    "Ruth wouldn’t hear of it.",
+    "Ruth had heard enough.",
+  )
+  expect following(:comma, narration) == "Ruth"
 }
 
 test "a name just before a verb of speech isn't always the speaker's" {
