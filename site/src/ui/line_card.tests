@@ -2,7 +2,8 @@ import test_tabs { becomes_true, css, open_tab }
 
 with test_tabs
 
-const talk = "“A,” said Ruth.\n“B,” said Tom.\n“Café.”"
+const opening = "“A,” said Ruth.\n“B,” said Tom."
+const talk = "{opening}\n“Café.”"
 
 test "a mismatch gets a tag, which mends it" {
   tab = open_tab("/")
@@ -47,4 +48,33 @@ test "the card follows the caret" {
   expect becomes_true(1s, () => tab.is_visible("A reader hears Tom"))
   tab.press("ctrl+home")
   expect becomes_true(1s, () => tab.count(css(".verdict")) == 0)
+}
+
+test "an overheard line needs no mending" {
+  tab = open_tab("/")
+  tab.type("Manuscript", "{opening}\n“No,” she heard him say.")
+  tab.click("I meant Tom")
+  expect tab.is_visible("That’s who a reader hears.")
+  expect tab.count(css(".suggestion")) == 0 and tab.count(css(".spots li")) == 0
+}
+
+test "the card says when it couldn't read a tag, and offers one in its place" {
+  tab = open_tab("/")
+  tab.type("Manuscript", "{opening}\n“No,” the waiter spat.")
+  expect tab.texts(css(".verdict > *")) == [
+    "“No,”",
+    "A reader can’t tell",
+    "The page couldn’t read the tag, and nothing else in this paragraph shows who speaks.",
+  ]
+
+  tab.click("I meant Tom")
+  tab.click(css(".suggestion"))
+  expect tab.value("Manuscript") == "{opening}\n“No,” said Tom."
+  expect tab.is_visible("That’s who a reader hears.")
+}
+
+test "a bare number is drawn as a break, and the count starts over there" {
+  tab = open_tab("/")
+  tab.type("Manuscript", "{opening}\n“C.”\n12\n“D.”")
+  expect tab.texts(css(".scene-break")) == ["12"] and tab.is_visible("A reader can’t tell")
 }
