@@ -138,31 +138,28 @@ pub fn overheard(sentence: Sentence, at: Int) -> Overheard? {
   is_heard = is_listening(sentence, at)
   if not is_heard and not witness_verbs.has(sentence.word(at)) { return none }
 
-  listener = speaker_of(sentence, at)
-  speaker = try object_of(sentence, at, listener)
-  if sentence.pauses_at(speaker.next) or sentence.word(speaker.next) == "then" { return none }
-  verb = verb_position(sentence, speaker.next)
+  start = if sentence.word(at + 1) == "to" { at + 2 } else { at + 1 }
+  object = sentence.object_at(start)
+  next = if reflexives.has(sentence.word(start)) { start + 1 } else { try object?.next }
+  if sentence.pauses_at(next) or sentence.word(next) == "then" { return none }
+
+  verb = verb_position(sentence, next)
   word = sentence.word(verb)
   is_speech = (speech_verbs.has(word) or speech_participles.has(word)) and not has_other_sense(word)
   if not is_speech and not (is_heard and may_be_verb(word)) { return none }
+
+  listener = speaker_of(sentence, at)
+  speaker = match object {
+    some(other) => if next == start + 1 { apart_from(listener, other) } else { other }
+    none => sentence.mention((try listener).subject, start, next)
+  }
 
   phrase = sentence.tokens[sentence.phrase_start(at)].span.start
   Overheard { speaker, verb, listener_start: max(phrase, listener?.span.start else phrase) }
 }
 
-// In "Ruth heard herself" that's Ruth, and in "Ruth heard her" it's any other woman.
-fn object_of(sentence: Sentence, verb: Int, listener: Mention?) -> Mention? {
-  at = if sentence.word(verb + 1) == "to" { verb + 2 } else { verb + 1 }
-  if reflexives.has(sentence.word(at)) {
-    return sentence.mention((try listener).subject, at, at + 1)
-  }
-
-  object = try sentence.object_at(at)
-  match object.subject {
-    :pronoun(fits) if object.next == at + 1 => Mention {
-      ..object,
-      subject: :pronoun(fits.filter(id => listener?.subject != :named(id))),
-    }
-    else => object
-  }
+// The "her" of "Ruth heard her" is any woman but Ruth.
+fn apart_from(listener: Mention?, object: Mention) -> Mention {
+  :pronoun(fits) = object.subject else return object
+  Mention { ..object, subject: :pronoun(fits.filter(id => listener?.subject != :named(id))) }
 }

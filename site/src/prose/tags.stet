@@ -95,9 +95,7 @@ pub fn before(sentence: Sentence) -> Tag? {
   last = try sentence.tokens.last()
   if last.is_mark() and last.word is not "," | ":" | "—" | "-" { return none }
 
-  var last_heard: Overheard? = none
-  for at in 0..sentence.tokens.size { last_heard = overheard(sentence, at) else continue }
-
+  last_heard = last_overheard(sentence)
   var in_passing: Tag? = none
   for verb in reverse 0..sentence.tokens.size {
     tag = if last_heard is some(heard) and heard.includes(sentence, verb) {
@@ -118,6 +116,14 @@ pub fn before(sentence: Sentence) -> Tag? {
   }
 
   in_passing
+}
+
+fn last_overheard(sentence: Sentence) -> Overheard? {
+  for at in reverse 0..sentence.tokens.size {
+    if overheard(sentence, at) is some(heard) { return heard }
+  }
+
+  none
 }
 
 fn leads_into_speech(sentence: Sentence, verb: Int) -> Bool {
