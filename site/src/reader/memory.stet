@@ -10,6 +10,7 @@ pub data Memory {
   // How often the speaker has changed, and what that count was at each voice's latest line.
   turns: Size = 0,
   heard_at: Map<Voice, Size> = Map(),
+  last_placed: Voice? = none,
   // This is none at first, and after a line that the reader couldn't place.
   last: Voice? = none,
   asked: CharacterId? = none,
@@ -18,7 +19,8 @@ pub data Memory {
 
 // Takes in the narration that comes before a quotation.
 pub fn Memory.notice(edit self, clues: Clues) {
-  claim @turns == old @turns and @last == old @last and (@asked is none or @asked == old @asked)
+  claim @turns == old @turns and @last_placed == old @last_placed
+  claim @last == old @last and (@asked is none or @asked == old @asked)
   claim every voice: Voice {
     @heard_at.get(voice)
       == if is_among(voice, clues.departed) { none } else { (old @heard_at).get(voice) }
@@ -34,10 +36,11 @@ pub fn Memory.remember(edit self, clues: Clues, verdict: Verdict) {
   claim if verdict.voice() is some(speaking) {
     @last == speaking
       and @asked == clues.addressed.last()
-      and @turns <= old @turns + 1
+      and @last_placed == speaking
+      and @turns == old @turns + (if old @last_placed == speaking { 0 } else { 1 })
       and @heard_at.get(speaking) == @turns
   } else {
-    @turns == old @turns
+    @turns == old @turns and @last_placed == old @last_placed
   }
 
   claim every other: Voice {
@@ -52,13 +55,18 @@ pub fn Memory.remember(edit self, clues: Clues, verdict: Verdict) {
   if verdict.speaker() is some(speaker) { @present.add(speaker) }
 
   voice = verdict.voice() else return
-  if @heard_at.get(voice) != @turns { @turns += 1 }
+  if @last_placed != voice { @turns += 1 }
+  @last_placed = voice
   @heard_at[voice] = @turns
 }
 
 pub fn Memory.judge(self, clues: Clues) -> Verdict {
   claim if result is :heard(speaker, :turn_taking(partner)) {
     @are_only_talkers(:member(speaker), partner)
+  }
+
+  claim if result is :heard(speaker, :address) {
+    any partner: Voice { @are_only_talkers(:member(speaker), partner) }
   }
 
   claim every next: CharacterId {
@@ -157,6 +165,10 @@ fn Memory.is_unanswered(self, clues: Clues) -> Bool {
 }
 
 fn Memory.by_conversation(self, clues: Clues) -> Verdict {
+  claim if result is :heard(speaker, :address) {
+    any partner: Voice { @are_only_talkers(:member(speaker), partner) }
+  }
+
   // Whoever has just kept silent has let their turn go by.
   if clues.silent is not none { return :unclear(:open_floor) }
   if @asked is some(asked) and not clues.addressed.has(asked) { return :heard(asked, :answer) }
@@ -190,9 +202,22 @@ fn take_turn(next: Voice, last: Voice, clues: Clues) -> Verdict {
   next.because(:turn_taking(last))
 }
 
-fn Memory.talkers(self) -> List<Voice> { @heard_at.keys().filter(voice => @is_talking(voice)) }
+fn Memory.talkers(self) -> List<Voice> {
+  claim every voice: Voice { result.has(voice) == @is_talking(voice) }
+  claim if result is [one, other] {
+    @are_only_talkers(one, other) and @are_only_talkers(other, one)
+  }
 
-fn Memory.is_talking(self, voice: Voice) -> Bool {
+  claim every one: Voice {
+    every other: Voice {
+      if @are_only_talkers(one, other) { result.size == 2 }
+    }
+  }
+
+  @heard_at.keys().filter(voice => @is_talking(voice))
+}
+
+pub fn Memory.is_talking(self, voice: Voice) -> Bool {
   @heard_at.get(voice) is some(turn) and @turns - turn < turns_to_drop_out
 }
 

@@ -1,7 +1,9 @@
 // The rules of the brief, as claims about a whole scene.
 import ./clues { Clues }
 import ./memory { Memory }
+import ./talking { are_only_talkers, is_talking, latest_turn, latest_voice, turns_in }
 import ./verdict { Verdict, Voice }
+import ../story/cast { CharacterId }
 
 // Each scene is read by a call of its own, with an empty memory, so nothing crosses a break.
 pub fn read(scene: [Clues]) -> List<Verdict> {
@@ -15,61 +17,71 @@ pub fn read(scene: [Clues]) -> List<Verdict> {
   claim every at in 0..scene.size { heeds_unread_tag(scene[at], result[at]) }
 
   // Turn-taking is assumed only while exactly two people are talking.
-  claim every at in 0..scene.size {
-    if result[at] is :heard(speaker, :turn_taking(partner)) {
-      are_alone_together(scene, result, at, :member(speaker), partner)
-    }
-  }
+  claim every at in 0..scene.size { takes_turn_only_of_two(scene, result[..at], result[at]) }
 
-  // When just two people have talked, and have just traded lines, a bare line does take its turn.
-  claim every at in 0..scene.size { takes_turn_if_due(scene, result, at) }
+  // While just two are talking, a bare line does take its turn.
+  claim every at in 0..scene.size { takes_turn_if_due(scene, result[..at], result[at]) }
 
   // No guess at a new turn has the speaker calling themselves by name.
   claim every at in 0..scene.size { not addresses_itself(scene[at], result[at]) }
 
   var memory = Memory {}, verdicts = List<Verdict>()
-  for at, clues in scene {
-    invariant verdicts.size == at
+  for at in 0..scene.size {
+    invariant verdicts.size == at and recalls(memory, scene, verdicts)
     invariant every done in 0..at { obeys_tag(scene[done], verdicts[done]) }
     invariant every done in 0..at { heeds_unread_tag(scene[done], verdicts[done]) }
     invariant every done in 0..at { not addresses_itself(scene[done], verdicts[done]) }
     invariant every done in 0..at {
-      if verdicts[done] is :heard(speaker, :turn_taking(partner)) {
-        are_alone_together(scene, verdicts, done, :member(speaker), partner)
-      }
+      takes_turn_only_of_two(scene, verdicts[..done], verdicts[done])
     }
 
-    invariant every done in 0..at { takes_turn_if_due(scene, verdicts, done) }
+    invariant every done in 0..at { takes_turn_if_due(scene, verdicts[..done], verdicts[done]) }
 
-    // The memory holds only voices that were heard, and loses none that hasn't left.
-    invariant every voice, _ in memory.heard_at {
-      any done in 0..at { verdicts[done].voice() == voice }
-    }
-
-    invariant every done in 0..at {
-      if verdicts[done].voice() is some(voice) and not has_left(scene, voice, done, at - 1) {
-        memory.heard_at.get(voice) is some(turn) and memory.turns - turn < at - done
-      }
-    }
-
-    invariant if at > 0 and verdicts[at - 1].voice() is some(voice) {
-      memory.last == voice and memory.asked == scene[at - 1].addressed.last()
-    }
-
-    memory.notice(clues)
-    prove if is_turn_due(scene, verdicts, at)
-        and verdicts[at - 2].voice() is some(next)
-        and verdicts[at - 1].voice() is some(last) {
-      memory.are_only_talkers(next, last)
-    }
-
-    verdict = memory.judge(clues)
-    memory.remember(clues, verdict)
+    verdict = read_next(edit memory, scene, verdicts)
     verdicts.push(verdict)
-    prove takes_turn_if_due(scene, verdicts, at)
   }
 
   verdicts
+}
+
+fn read_next(edit memory: Memory, scene: [Clues], earlier: [Verdict]) -> Verdict {
+  proved require earlier.size < scene.size and recalls(memory, scene, earlier)
+  claim recalls(memory, scene, earlier + [result])
+  claim obeys_tag(scene[earlier.size], result)
+  claim heeds_unread_tag(scene[earlier.size], result)
+  claim not addresses_itself(scene[earlier.size], result)
+  claim takes_turn_only_of_two(scene, earlier, result)
+  claim takes_turn_if_due(scene, earlier, result)
+
+  clues = scene[earlier.size]
+  memory.notice(clues)
+  prove every voice: Voice {
+    memory.is_talking(voice) == is_talking(scene, earlier, voice)
+  }
+
+  verdict = memory.judge(clues)
+  memory.remember(clues, verdict)
+  prove (earlier + [verdict])[..earlier.size] == earlier
+  verdict
+}
+
+// The memory is a true summary of the lines so far.
+spec fn recalls(memory: Memory, scene: [Clues], earlier: [Verdict]) -> Bool {
+  memory.turns == turns_in(earlier)
+    and memory.last_placed == latest_voice(earlier)
+    and (every voice: Voice {
+      match memory.heard_at.get(voice) {
+        some(turn) => turn > 0 and turn == latest_turn(scene, earlier, voice)
+        none => latest_turn(scene, earlier, voice) == 0
+      }
+    })
+    and if earlier.last() is some(last) and last.voice() is some(voice) {
+      memory.last == voice
+        and scene.get(earlier.size - 1) is some(clues)
+        and memory.asked == clues.addressed.last()
+    } else {
+      true
+    }
 }
 
 spec fn obeys_tag(clues: Clues, verdict: Verdict) -> Bool {
@@ -99,42 +111,31 @@ spec fn addresses_itself(clues: Clues, verdict: Verdict) -> Bool {
     and clues.addressed.has(speaker)
 }
 
-// Both have spoken in this scene, and anyone else who has is gone or has been quiet for four lines.
-spec fn are_alone_together(
-  scene: [Clues],
-  verdicts: [Verdict],
-  at: Int,
-  one: Voice,
-  other: Voice,
-) -> Bool {
-  one != other
-    and (any earlier in 0..at { verdicts[earlier].voice() == one })
-    and (any earlier in 0..at { verdicts[earlier].voice() == other })
-    and every earlier in 0..at {
-      if verdicts[earlier].voice() is some(voice) and voice != one and voice != other {
-        at - earlier > 4 or has_left(scene, voice, earlier, at)
-      }
+// The speaker and their partner are both still talking, and nobody else is. That also goes for a
+// line that's given to someone because it names the other.
+spec fn takes_turn_only_of_two(scene: [Clues], earlier: [Verdict], verdict: Verdict) -> Bool {
+  opaque
+  match verdict {
+    :heard(speaker, :turn_taking(partner)) =>
+      are_only_talkers(scene, earlier, :member(speaker), partner)
+    :heard(speaker, :address) => any partner: Voice {
+      are_only_talkers(scene, earlier, :member(speaker), partner)
     }
+    else => true
+  }
 }
 
-// Two people have just traded lines, nobody else has spoken, and this line has no clue at all.
-spec fn is_turn_due(scene: [Clues], verdicts: [Verdict], at: Int) -> Bool {
-  if at < 2 { return false }
-  next = verdicts[at - 2].speaker() else return false
-  last = verdicts[at - 1].voice() else return false
-  last != :member(next)
-    and scene[at] == Clues {}
-    and scene[at - 1].addressed.is_empty()
-    and scene[at - 1].departed.is_empty()
-    and every earlier in 0..at {
-      if verdicts[earlier].voice() is some(voice) { voice == :member(next) or voice == last }
+// A turn is due when one of the two has just spoken and named nobody, and this line has no clue.
+spec fn takes_turn_if_due(scene: [Clues], earlier: [Verdict], verdict: Verdict) -> Bool {
+  opaque
+  at = earlier.size
+  if not (0 < at < scene.size) { return true }
+  last = earlier[at - 1].voice() else return true
+  every next: CharacterId {
+    if scene[at] == Clues {}
+        and scene[at - 1].addressed.is_empty()
+        and are_only_talkers(scene, earlier, :member(next), last) {
+      verdict == :heard(next, :turn_taking(last))
     }
-}
-
-spec fn takes_turn_if_due(scene: [Clues], verdicts: [Verdict], at: Int) -> Bool {
-  not is_turn_due(scene, verdicts, at) or verdicts[at].speaker() == verdicts[at - 2].speaker()
-}
-
-spec fn has_left(scene: [Clues], voice: Voice, spoke_at: Int, now: Int) -> Bool {
-  voice is :member(character) and any at in spoke_at + 1..=now { scene[at].departed.has(character) }
+  }
 }

@@ -28,6 +28,12 @@ test "a third voice stops turn-taking until four turns have passed without it" {
   expect last_of(three + [said(tom), bare]).speaker() == ruth
 }
 
+test "someone who leaves and calls back hasn't taken a second turn" {
+  calls_back = Clues { ..said(ruth), departed: [ruth] }
+  expect last_of([said(ida), said(ruth), said(tom), said(ruth), calls_back, bare])
+    is :unclear(:crowd(_))
+}
+
 test "turn-taking resumes when the third person leaves" {
   after_ida = Clues { departed: [ida] }
   expect last_of([said(ruth), said(ida), said(tom), after_ida]).speaker() == ruth

@@ -1,0 +1,46 @@
+// Who is talking, as the rules define it. This looks back over the scene and knows nothing of the
+// reader's memory, so that the claims in scene.stet can hold the one to the other.
+import ./clues { Clues }
+import ./verdict { Verdict, Voice }
+
+// Throughout, `earlier` has the verdicts on the scene's first lines, and the question is about the
+// line that comes next.
+pub spec fn are_only_talkers(scene: [Clues], earlier: [Verdict], one: Voice, other: Voice) -> Bool {
+  one != other and every voice: Voice {
+    is_talking(scene, earlier, voice) == (voice == one or voice == other)
+  }
+}
+
+// Someone is talking from their first line until they leave, or others have taken four turns.
+pub spec fn is_talking(scene: [Clues], earlier: [Verdict], voice: Voice) -> Bool {
+  latest_turn(scene, earlier, voice) > 0
+    and turns_in(earlier) - latest_turn(scene, earlier, voice) < 4
+    and not leaves_before(scene, earlier.size, voice)
+}
+
+// Which turn was a voice's latest, counting from 1. It's 0 if they've had none, or have left since.
+pub spec fn latest_turn(scene: [Clues], earlier: [Verdict], voice: Voice) -> Int {
+  last = earlier.last() else return 0
+  if last.voice() == voice { return turns_in(earlier) }
+  if leaves_before(scene, earlier.size - 1, voice) { return 0 }
+  latest_turn(scene, earlier[..earlier.size - 1], voice)
+}
+
+// A turn is a run of one voice's lines. A line that the reader couldn't place is nobody's turn.
+pub spec fn turns_in(earlier: [Verdict]) -> Int {
+  claim result >= if latest_voice(earlier) is none { 0 } else { 1 }
+
+  last = earlier.last() else return 0
+  before = earlier[..earlier.size - 1]
+  is_new_turn = last.voice() is some(voice) and latest_voice(before) != voice
+  turns_in(before) + if is_new_turn { 1 } else { 0 }
+}
+
+pub spec fn latest_voice(earlier: [Verdict]) -> Voice? {
+  last = try earlier.last()
+  if last.voice() is none { latest_voice(earlier[..earlier.size - 1]) } else { last.voice() }
+}
+
+pub spec fn leaves_before(scene: [Clues], at: Int, voice: Voice) -> Bool {
+  voice is :member(character) and scene.get(at) is some(clues) and clues.departed.has(character)
+}
