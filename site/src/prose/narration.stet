@@ -1,5 +1,6 @@
 // What the narration between two quotations tells a reader about who might speak.
 import ../reader/clues { Subject }
+import ../reader/verdict { Voice }
 import ../story/cast { CharacterId }
 import ./subjects { Mention, Sentence }
 import ./tags { Tag }
@@ -8,6 +9,7 @@ import ./vocabulary { is_adverb, speech_verbs }
 pub data Narration {
   mentioned: List<CharacterId> = [],
   departed: List<CharacterId> = [],
+  may_have_left: List<Voice> = [],
   first_actor: Subject? = none,
   // Who was the last to act or to keep silent. At most one of these is set.
   last_actor: Subject? = none,
@@ -52,12 +54,22 @@ pub fn Narration.of(sentences: [Sentence], antecedent: CharacterId?, tag: Tag?) 
 pub fn Narration.continue_with(edit self, next: Narration) {
   @mentioned += next.mentioned
   @departed += next.departed
+  @may_have_left += next.may_have_left
   (@last_actor, @silent) = (next.last_actor, next.silent)
 }
 
 fn Narration.add(edit self, sentence: Sentence, tag: Tag?) {
   @mentioned += sentence.tokens.filter_map(token => token.character)
-  mention = subject_of(sentence, tag) else return
+  mention = subject_of(sentence, tag) else {
+    // Nothing shows that "the porter" is a person, but that's no matter unless he has spoken.
+    if sentence.mention_at(sentence.first_word_at()) is some(opening)
+        and does_any(sentence, opening, exits) {
+      @may_have_left += voices_of(opening, sentence)
+    }
+
+    return
+  }
+
   actor = @resolve(mention.subject)
   if actor is :named(character) { @antecedent = character }
 
@@ -70,10 +82,25 @@ fn Narration.add(edit self, sentence: Sentence, tag: Tag?) {
   (@last_actor, @silent) = (actor, none)
 
   // "Her voice was gone" takes more words to name its subject, and nobody leaves in it.
-  is_whole_person = sentence.tokens[mention.next - 1].span == mention.span
-  if is_whole_person and does_any(sentence, mention, exits) {
-    @last_actor = none
-    if actor is :named(character) { @departed.push(character) }
+  is_one_word = sentence.tokens[mention.next - 1].span == mention.span
+  if not is_one_word and actor is :named(_) | :pronoun(_) { return }
+  if not does_any(sentence, mention, exits) { return }
+
+  @last_actor = none
+  match actor {
+    :named(character) => @departed.push(character)
+    else => @may_have_left += voices_of(mention, sentence)
+  }
+}
+
+fn voices_of(mention: Mention, sentence: Sentence) -> List<Voice> {
+  match mention.subject {
+    :named(character) => [:member(character)]
+    :pronoun(fits) => fits.map(character => Voice.member(character))
+    :stranger(name) => [:stranger(name)]
+    :several => sentence.tokens
+      .filter(token => mention.span.has(token.span.start))
+      .filter_map(token => Voice.member(try token.character))
   }
 }
 

@@ -33,7 +33,12 @@ pub fn Paragraph.new(text: Str, names: Names) -> Paragraph {
     tag = if is_phrase { none } else { nearby }
     next_narration = Narration.of(after, narration.antecedent, tag)
 
-    var clues = Clues { mentioned: narration.mentioned, departed: narration.departed }
+    var clues = Clues {
+      mentioned: narration.mentioned,
+      departed: narration.departed,
+      may_have_left: narration.may_have_left,
+    }
+
     if is_phrase {
       clues.place = :phrase
     } else {

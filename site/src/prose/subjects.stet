@@ -194,6 +194,7 @@ fn Sentence.noun_end(self, start: Int) -> Int {
     }
 
     if at > start and (hearing_verbs.has(word) or word == "saying") { return at }
+    if at > start and word == "left" and @word(at + 1) is "." | "the" { return at }
     if at > start and (is_adverb(word) or word.ends_with("ed") or gestures.has(word)) { return at }
   }
 

@@ -1,5 +1,6 @@
 // All that the reader is told about a quotation. What the novelist meant isn't among it.
 import ../story/cast { CharacterId }
+import ./verdict { Voice }
 
 // Whom a tag or a sentence is about.
 pub type Subject =
@@ -32,4 +33,6 @@ pub data Clues {
   // Whom the narration has named, and who has left, since the quotation before.
   mentioned: List<CharacterId> = [],
   departed: List<CharacterId> = [],
+  // Everyone whom another exit could be about, as in "she left" or "the porter left".
+  may_have_left: List<Voice> = [],
 }

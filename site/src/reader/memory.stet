@@ -15,6 +15,8 @@ pub data Memory {
   last: Voice? = none,
   asked: CharacterId? = none,
   present: Set<CharacterId> = Set(),
+  // Those who may have left since they last spoke. They take no turn, but still make a crowd.
+  missing: Set<Voice> = Set(),
 }
 
 // Takes in the narration that comes before a quotation.
@@ -26,10 +28,18 @@ pub fn Memory.notice(edit self, clues: Clues) {
       == if is_among(voice, clues.departed) { none } else { (old @heard_at).get(voice) }
   }
 
+  claim every voice: Voice {
+    @missing.has(voice) == ((old @missing).has(voice) or clues.may_have_left.has(voice))
+  }
+
+  for voice in clues.may_have_left { @missing.add(voice) }
   for character in clues.mentioned { @present.add(character) }
   for character in clues.departed { _ = @present.swap_remove(character) }
   @heard_at.retain((voice, _) => not is_among(voice, clues.departed))
-  if @asked is some(asked) and clues.departed.has(asked) { @asked = none }
+  if @asked is some(asked)
+      and (clues.departed.has(asked) or clues.may_have_left.has(:member(asked))) {
+    @asked = none
+  }
 }
 
 pub fn Memory.remember(edit self, clues: Clues, verdict: Verdict) {
@@ -47,6 +57,10 @@ pub fn Memory.remember(edit self, clues: Clues, verdict: Verdict) {
     verdict.voice() == other or @heard_at.get(other) == (old @heard_at).get(other)
   }
 
+  claim every voice: Voice {
+    @missing.has(voice) == ((old @missing).has(voice) and verdict.voice() != voice)
+  }
+
   if verdict is :unclear(:phrase) { return }
 
   @last = verdict.voice()
@@ -58,6 +72,7 @@ pub fn Memory.remember(edit self, clues: Clues, verdict: Verdict) {
   if @last_placed != voice { @turns += 1 }
   @last_placed = voice
   @heard_at[voice] = @turns
+  _ = @missing.swap_remove(voice)
 }
 
 pub fn Memory.judge(self, clues: Clues) -> Verdict {
@@ -73,7 +88,8 @@ pub fn Memory.judge(self, clues: Clues) -> Verdict {
     if clues == Clues {}
         and @asked is none
         and @last is some(last)
-        and @are_only_talkers(:member(next), last) {
+        and @are_only_talkers(:member(next), last)
+        and not (@missing.has(:member(next)) or @missing.has(last)) {
       result == :heard(next, :turn_taking(last))
     }
   }
@@ -160,6 +176,7 @@ fn Memory.identify(self, subject: Subject?, clues: Clues) -> Voice? {
 fn Memory.is_unanswered(self, clues: Clues) -> Bool {
   silent = @identify(clues.silent, Clues {}) else return false
   last = @last else return false
+  if not @is_talking(last) or @missing.has(last) { return false }
   if silent == last or is_among(last, clues.addressed) { return false }
   @talkers().all(voice => voice == last or voice == silent)
 }
@@ -183,6 +200,7 @@ fn Memory.by_conversation(self, clues: Clues) -> Verdict {
 }
 
 fn Memory.between(self, one: Voice, other: Voice, clues: Clues) -> Verdict {
+  if @missing.has(one) or @missing.has(other) { return :unclear(:open_floor) }
   if @last == one { return take_turn(other, one, clues) }
   if @last == other { return take_turn(one, other, clues) }
 

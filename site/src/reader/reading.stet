@@ -136,5 +136,6 @@ fn Context.lead_into(self, quote: Quote, paragraph: Str) -> Clues {
     silent: @narration.silent,
     mentioned: @narration.mentioned + quote.clues.mentioned,
     departed: @narration.departed + quote.clues.departed,
+    may_have_left: @narration.may_have_left + quote.clues.may_have_left,
   }
 }

@@ -194,3 +194,38 @@ test "it does run on past a sentence that looks like a heading" {
   sentence = each("Two.", "I", "Part of her knew.", "Chapter 2 had bored her.")
   expect on_ruths_turn("“C.”\n{sentence}\n“D.”", cast: [ruth, tom, ida])[1].speaker() == tom.id
 }
+
+test "nobody takes a turn after leaving, however the exit names them" {
+  exit = each(
+    "Ruth left the room.",
+    "She left the room.",
+    "Ida and Ruth went upstairs.",
+    "“C,” she said, and left.\n“D,” said Tom.",
+  )
+  expect on_ruths_turn("{exit}\n“E.”").last() is some(:unclear(_))
+}
+
+test "a stranger who has left is nobody's partner" {
+  exit = each("“A,” said the porter, and left.", "“A,” said the porter.\nThe porter left the room.")
+  expect verdicts("{exit}\n“B,” said Ruth.\n“C.”\n“D.”")[2..]
+    == [:unclear(:open_floor), :unclear(:open_floor)]
+  expect on_ruths_turn("The last man left said, “C.”") == [:unclear(:stranger("the last man left"))]
+}
+
+test "turn-taking goes on past someone else's exit, or once the one who may have left speaks" {
+  between = each(
+    "The light went out.",
+    "Her voice was gone.\nIt was late.",
+    "She left the room.\n“C,” said Ruth.\n“D,” said Tom.",
+  )
+  expect on_ruths_turn("{between}\n“E.”").last() == :heard(ruth.id, :turn_taking(:member(tom.id)))
+}
+
+test "someone who has left doesn't go on, or answer what was asked before" {
+  text = each(
+    "“C,” said Ruth, and left the room.\nTom said nothing.\n“D.”",
+    "“C,” she said, and left the room.\nTom said nothing.\n“D.”",
+    "“Go, Tom.”\nHe left the room.\n“D.”",
+  )
+  expect on_ruths_turn(text)[1] == :unclear(:open_floor)
+}

@@ -1,7 +1,9 @@
 // The rules of the brief, as claims about a whole scene.
 import ./clues { Clues }
 import ./memory { Memory }
-import ./talking { are_only_talkers, is_talking, latest_turn, latest_voice, turns_in }
+import ./talking {
+  are_only_talkers, is_talking, latest_turn, latest_voice, may_be_gone, turns_in, was_missing,
+}
 import ./verdict { Verdict, Voice }
 import ../story/cast { CharacterId }
 
@@ -75,6 +77,9 @@ spec fn recalls(memory: Memory, scene: [Clues], earlier: [Verdict]) -> Bool {
         none => latest_turn(scene, earlier, voice) == 0
       }
     })
+    and (every voice: Voice {
+      memory.missing.has(voice) == was_missing(scene, earlier, voice)
+    })
     and if earlier.last() is some(last) and last.voice() is some(voice) {
       memory.last == voice
         and scene.get(earlier.size - 1) is some(clues)
@@ -112,7 +117,8 @@ spec fn addresses_itself(clues: Clues, verdict: Verdict) -> Bool {
 }
 
 // The speaker and their partner are both still talking, and nobody else is. That also goes for a
-// line that's given to someone because it names the other.
+// line that's given to someone because it names the other. One who goes on after getting no answer
+// has to be still talking too.
 spec fn takes_turn_only_of_two(scene: [Clues], earlier: [Verdict], verdict: Verdict) -> Bool {
   opaque
   match verdict {
@@ -121,6 +127,8 @@ spec fn takes_turn_only_of_two(scene: [Clues], earlier: [Verdict], verdict: Verd
     :heard(speaker, :address) => any partner: Voice {
       are_only_talkers(scene, earlier, :member(speaker), partner)
     }
+    :heard(speaker, :presses_on) => is_talking(scene, earlier, :member(speaker))
+      and not may_be_gone(scene, earlier, :member(speaker))
     else => true
   }
 }

@@ -6,9 +6,12 @@ import ./verdict { Verdict, Voice }
 // Throughout, `earlier` has the verdicts on the scene's first lines, and the question is about the
 // line that comes next.
 pub spec fn are_only_talkers(scene: [Clues], earlier: [Verdict], one: Voice, other: Voice) -> Bool {
-  one != other and every voice: Voice {
-    is_talking(scene, earlier, voice) == (voice == one or voice == other)
-  }
+  one != other
+    and not may_be_gone(scene, earlier, one)
+    and not may_be_gone(scene, earlier, other)
+    and every voice: Voice {
+      is_talking(scene, earlier, voice) == (voice == one or voice == other)
+    }
 }
 
 // Someone is talking from their first line until they leave, or others have taken four turns.
@@ -16,6 +19,18 @@ pub spec fn is_talking(scene: [Clues], earlier: [Verdict], voice: Voice) -> Bool
   latest_turn(scene, earlier, voice) > 0
     and turns_in(earlier) - latest_turn(scene, earlier, voice) < 4
     and not leaves_before(scene, earlier.size, voice)
+}
+
+// Whether an exit since a voice's latest line could have been theirs.
+pub spec fn may_be_gone(scene: [Clues], earlier: [Verdict], voice: Voice) -> Bool {
+  was_missing(scene, earlier, voice) or may_leave_before(scene, earlier.size, voice)
+}
+
+pub spec fn was_missing(scene: [Clues], earlier: [Verdict], voice: Voice) -> Bool {
+  last = earlier.last() else return false
+  before = earlier[..earlier.size - 1]
+  last.voice() != voice
+    and (was_missing(scene, before, voice) or may_leave_before(scene, before.size, voice))
 }
 
 // Which turn was a voice's latest, counting from 1. It's 0 if they've had none, or have left since.
@@ -41,6 +56,10 @@ pub spec fn latest_voice(earlier: [Verdict]) -> Voice? {
   if last.voice() is none { latest_voice(earlier[..earlier.size - 1]) } else { last.voice() }
 }
 
-pub spec fn leaves_before(scene: [Clues], at: Int, voice: Voice) -> Bool {
+spec fn leaves_before(scene: [Clues], at: Int, voice: Voice) -> Bool {
   voice is :member(character) and scene.get(at) is some(clues) and clues.departed.has(character)
+}
+
+spec fn may_leave_before(scene: [Clues], at: Int, voice: Voice) -> Bool {
+  scene.get(at) is some(clues) and clues.may_have_left.has(voice)
 }
