@@ -17,6 +17,14 @@ pub data Quote { quotation: Quotation, tag: Tag?, clues: Clues }
 pub fn Paragraph.has_speech(self) -> Bool { @quotes.any(quote => quote.clues.place != :phrase) }
 
 pub fn Paragraph.new(text: Str, names: Names) -> Paragraph {
+  // Every quotation that's found is kept, once and in order.
+  claim result.text == text
+  claim result.quotes.map(quote => quote.quotation) == quotations.find(text)
+
+  // The reader is told of every tag that's found, for its own line and for the one that it follows.
+  claim every quote in result.quotes { quote.clues.tag == quote.tag?.subject }
+  claim every at, quote in result.quotes { is_shared_with(result.quotes, at, quote.clues) }
+
   found = quotations.find(text)
   gaps = gaps_around(found, text.size).map(gap => names.mark(tokens.tokenize(text, gap)))
 
@@ -24,6 +32,11 @@ pub fn Paragraph.new(text: Str, names: Names) -> Paragraph {
   var before = sentences_of(gaps[0], text, names)
   var narration = Narration.of(before, none, none)
   for index, quotation in found {
+    invariant quotes.size == index
+    invariant every at, quote in quotes {
+      quote.quotation == found[at] and quote.clues.tag == quote.tag?.subject
+    }
+
     after = sentences_of(gaps[index + 1], text, names)
     words = quotation.words.cut_from(text)
     ending = tags.ending_of(words)
@@ -104,13 +117,23 @@ fn is_embedded(before: [Sentence], words: Str, after: [Sentence]) -> Bool {
 
 // By convention a paragraph is one person's turn, unless its tags say otherwise.
 fn share_clues(edit quotes: List<Quote>) {
+  claim quotes.size == (old quotes).size
+  claim every at, quote in quotes { is_same_quote(quote, (old quotes)[at]) }
+  claim every at, quote in quotes { is_shared_with(old quotes, at, quote.clues) }
+
   subjects = quotes.filter_map(quote => quote.clues.tag)
   is_one_turn = subjects.all(subject => subject == subjects[0])
   addressed = quotes.flat_map(quote => quote.clues.addressed)
   has_unread_tag = quotes.any(quote => quote.clues.has_unread_tag)
 
   var has_begun = false
-  for edit quote in quotes {
+  for at in 0..quotes.size {
+    invariant quotes.size == (old quotes).size and quotes[at..] == (old quotes)[at..]
+    invariant has_begun == any done in 0..at { (old quotes)[done].clues.place != :phrase }
+    invariant every done in 0..at { is_same_quote(quotes[done], (old quotes)[done]) }
+    invariant every done in 0..at { is_shared_with(old quotes, done, quotes[done].clues) }
+
+    edit quote = quotes[at]
     if quote.clues.place == :phrase { continue }
     if is_one_turn { quote.clues.addressed = addressed }
     quote.clues.has_unread_tag = has_unread_tag
@@ -122,4 +145,29 @@ fn share_clues(edit quotes: List<Quote>) {
 
     has_begun = true
   }
+}
+
+// A paragraph's first speech goes by the paragraph's first tag, if it has none of its own. The rest
+// are marked as going on from it.
+spec fn is_shared_with(quotes: [Quote], at: Int, clues: Clues) -> Bool {
+  require 0 <= at < quotes.size
+
+  if clues.place == :phrase { return true }
+  if any earlier in 0..at { quotes[earlier].clues.place != :phrase } {
+    return clues.place == :same_paragraph
+  }
+
+  clues.tag is not none or every first, quote in quotes {
+    if quote.clues.tag is not none
+        and every earlier in 0..first { quotes[earlier].clues.tag is none } {
+      clues.later_tag == quote.clues.tag
+    }
+  }
+}
+
+spec fn is_same_quote(one: Quote, other: Quote) -> Bool {
+  one.quotation == other.quotation
+    and one.tag == other.tag
+    and one.clues.tag == other.clues.tag
+    and (one.clues.place == :phrase) == (other.clues.place == :phrase)
 }

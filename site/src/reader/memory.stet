@@ -1,6 +1,7 @@
 // What a reader keeps in mind during one scene, and how that decides the next quotation.
 import ../story/cast { CharacterId }
 import ./clues { Clues, Subject }
+import ./scene { obeys_tag }
 import ./verdict { Reason, Verdict, Voice }
 
 // Someone is no longer talking once others have taken this many turns without them.
@@ -76,6 +77,7 @@ pub fn Memory.remember(edit self, clues: Clues, verdict: Verdict) {
 }
 
 pub fn Memory.judge(self, clues: Clues) -> Verdict {
+  claim obeys_tag(clues, result)
   claim if result is :heard(speaker, :turn_taking(partner)) {
     @are_only_talkers(:member(speaker), partner)
   }

@@ -32,7 +32,17 @@ test "a speech that isn't closed goes on in the next paragraph" {
     == "Ruth Tom Tom Ruth"
 }
 
+test "a tag later in the paragraph outranks the turn and an action" {
+  expect on_ruths_turn("Ruth sat. “Well.” It was late. “No,” said Tom.")[0]
+    == :heard(tom.id, :same_paragraph)
+  expect on_ruths_turn("Ruth sat. “Well.” It was late. “No,” he said.")[0]
+    == :heard(tom.id, :pronoun)
+  expect on_ruths_turn("Ruth sat. “Well.” It was late. “No,” said Bo.")[0]
+    == :unclear(:stranger("Bo"))
+}
+
 test "a quoted phrase takes no turn" {
+  expect speakers("“No,” said Tom. It was a “cure” of sorts. “Never.”") == "Tom ? Tom"
   expect speakers(story_of([:tagged(1), :tagged(2), :phrase, :bare])) == "Ruth Tom ? Ruth"
 }
 

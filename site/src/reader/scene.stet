@@ -1,5 +1,5 @@
 // The rules of the brief, as claims about a whole scene.
-import ./clues { Clues }
+import ./clues { Clues, Subject }
 import ./memory { Memory }
 import ./talking {
   are_only_talkers, is_talking, latest_turn, latest_voice, may_be_gone, turns_in, was_missing,
@@ -14,6 +14,12 @@ pub fn read(scene: [Clues]) -> List<Verdict> {
 
   // A speech tag outranks every guess.
   claim every at in 0..scene.size { obeys_tag(scene[at], result[at]) }
+
+  // A pronoun that fits just one person is as good as their name.
+  claim every at in 0..scene.size { settles_pronoun(scene, result[..at], result[at]) }
+
+  // A paragraph is one person's turn, unless its tags say otherwise.
+  claim every at in 0..scene.size { stays_in_turn(scene, result[..at], result[at]) }
 
   // Where a tag couldn't be read, only the line's own paragraph can give it a speaker.
   claim every at in 0..scene.size { heeds_unread_tag(scene[at], result[at]) }
@@ -31,6 +37,8 @@ pub fn read(scene: [Clues]) -> List<Verdict> {
   for at in 0..scene.size {
     invariant verdicts.size == at and recalls(memory, scene, verdicts)
     invariant every done in 0..at { obeys_tag(scene[done], verdicts[done]) }
+    invariant every done in 0..at { settles_pronoun(scene, verdicts[..done], verdicts[done]) }
+    invariant every done in 0..at { stays_in_turn(scene, verdicts[..done], verdicts[done]) }
     invariant every done in 0..at { heeds_unread_tag(scene[done], verdicts[done]) }
     invariant every done in 0..at { not addresses_itself(scene[done], verdicts[done]) }
     invariant every done in 0..at {
@@ -50,6 +58,8 @@ fn read_next(edit memory: Memory, scene: [Clues], earlier: [Verdict]) -> Verdict
   proved require earlier.size < scene.size and recalls(memory, scene, earlier)
   claim recalls(memory, scene, earlier + [result])
   claim obeys_tag(scene[earlier.size], result)
+  claim settles_pronoun(scene, earlier, result)
+  claim stays_in_turn(scene, earlier, result)
   claim heeds_unread_tag(scene[earlier.size], result)
   claim not addresses_itself(scene[earlier.size], result)
   claim takes_turn_only_of_two(scene, earlier, result)
@@ -89,13 +99,43 @@ spec fn recalls(memory: Memory, scene: [Clues], earlier: [Verdict]) -> Bool {
     }
 }
 
-spec fn obeys_tag(clues: Clues, verdict: Verdict) -> Bool {
-  match clues.tag {
-    some(:named(speaker)) => verdict == :heard(speaker, :tag)
+// A line's own tag comes first, and then one that's later in its paragraph.
+pub spec fn obeys_tag(clues: Clues, verdict: Verdict) -> Bool {
+  if clues.tag is none and verdict is :heard(_, :tag) { return false }
+  match ruling_tag(clues) {
+    some(:named(speaker)) =>
+      verdict == :heard(speaker, if clues.tag is none { :same_paragraph } else { :tag })
     some(:pronoun(fits)) => if verdict is :heard(speaker, _) { fits.has(speaker) } else { true }
-    some(:stranger(_)) | some(:several) => verdict is :unclear(_)
-    none => verdict is not :heard(_, :tag)
+    some(:stranger(name)) => verdict == :unclear(:stranger(name))
+    some(:several) => verdict == :unclear(:several)
+    none => true
   }
+}
+
+spec fn ruling_tag(clues: Clues) -> Subject? {
+  if clues.tag is none { clues.later_tag } else { clues.tag }
+}
+
+// "He said" is Tom's if it fits nobody else, apart from those whom the line calls by name. That's
+// unless a stranger is talking, since any pronoun may be a stranger's.
+spec fn settles_pronoun(scene: [Clues], earlier: [Verdict], verdict: Verdict) -> Bool {
+  opaque
+  clues = scene.get(earlier.size) else return true
+  some(:pronoun(fits)) = ruling_tag(clues) else return true
+  [only] = fits.filter(character => not clues.addressed.has(character)) else return true
+  verdict == :heard(only, :pronoun)
+    or any voice: Voice { voice is :stranger(_) and is_talking(scene, earlier, voice) }
+}
+
+// With no tag of its own, a line goes on from the one before it in its paragraph.
+spec fn stays_in_turn(scene: [Clues], earlier: [Verdict], verdict: Verdict) -> Bool {
+  opaque
+  clues = scene.get(earlier.size) else return true
+  previous = earlier.last() else return true
+  clues.place != :same_paragraph
+    or ruling_tag(clues) is not none
+    or previous.voice() is none
+    or verdict.voice() == previous.voice()
 }
 
 spec fn heeds_unread_tag(clues: Clues, verdict: Verdict) -> Bool {
