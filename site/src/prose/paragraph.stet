@@ -2,6 +2,7 @@
 import unicode
 import ../reader/clues { Clues, Subject }
 import ./address
+import ./breaks { is_scene_break }
 import ./names { Names }
 import ./narration { Narration }
 import ./quotations { Quotation }
@@ -11,14 +12,15 @@ import ./tags { Ending, Tag }
 import ./tokens
 
 // `ending` is the narration after the last quotation, which is all of it if there's none.
-pub data Paragraph { text: Text, quotes: List<Quote>, ending: Narration }
+pub data Paragraph { text: Text, is_break: Bool, quotes: List<Quote>, ending: Narration }
 pub data Quote { quotation: Quotation, tag: Tag?, clues: Clues }
 
 pub fn Paragraph.has_speech(self) -> Bool { @quotes.any(quote => quote.clues.place != :phrase) }
 
 pub fn Paragraph.new(text: Str, names: Names) -> Paragraph {
+  claim result.text == text and result.is_break == is_scene_break(text)
+
   // Every quotation that's found is kept, once and in order.
-  claim result.text == text
   claim result.quotes.map(quote => quote.quotation) == quotations.find(text)
 
   // The reader is told of every tag that's found, for its own line and for the one that it follows.
@@ -76,7 +78,7 @@ pub fn Paragraph.new(text: Str, names: Names) -> Paragraph {
   }
 
   share_clues(edit quotes)
-  Paragraph { text, quotes, ending: narration }
+  Paragraph { text, is_break: is_scene_break(text), quotes, ending: narration }
 }
 
 // There's a gap before each quotation and one after the last, though any may be empty.

@@ -1,12 +1,10 @@
 // A whole manuscript, as a reader would take it. It's worked out from the text and the cast alone.
-import ../prose/breaks { is_scene_break }
-import ../prose/narration { Narration }
 import ../prose/paragraph { Paragraph, Quote }
 import ../prose/parsed { Parsed }
 import ../prose/span { Span }
 import ../story/cast { Character }
-import ./clues { Clues }
-import ./scene
+import ./context { quotes_before }
+import ./scenes { are_read_apart, verdicts_on }
 import ./verdict { Verdict }
 
 pub data Reading { passages: List<Passage> = [], lines: List<Line> = [] }
@@ -25,68 +23,143 @@ pub data Line {
   counted_turns: Int,
 }
 
-// A quotation that's waiting for the rest of its scene.
-type Unread { span: Span, words: Text, passage: Int, clues: Clues }
-
 pub fn Reading.new(text: Str, cast: [Character]) -> Reading {
   Reading.of(Parsed().revised(text, cast))
 }
 
 pub fn Reading.of(parsed: Parsed) -> Reading {
-  var reading = Reading {}, unread = List<Unread>(), context = Context {}, start = 0
-  for paragraph in parsed.paragraphs {
-    written = paragraph.text
-    first_line = reading.lines.size + unread.size
-    is_break = is_scene_break(written)
-    if is_break {
-      reading.add_scene(replace(edit unread, []))
-      context = Context {}
-    }
-
-    for index, quote in paragraph.quotes {
-      unread.push(Unread {
-        span: quote.quotation.span.moved_by(start),
-        words: quote.quotation.words.cut_from(written),
-        passage: reading.passages.size,
-        clues: if index == 0 { context.lead_into(quote, written) } else { quote.clues },
-      })
-    }
-
-    if not written.is_blank() and not is_break { context.pass(paragraph) }
-    span = Span { start, end: start + written.size }
-    reading.passages.push(Passage {
-      span,
-      is_break,
-      first_line,
-      end_line: first_line + paragraph.quotes.size,
-    })
-
-    start = span.end + 1
+  // Each paragraph is one passage, each of its quotations is one line, and there's no other line.
+  claim result.passages.size == parsed.paragraphs.size
+  claim result.lines.size == quotes_before(parsed.paragraphs, parsed.paragraphs.size)
+  claim every number, passage in result.passages {
+    is_passage_of(parsed.paragraphs, number, passage)
+      and has_lines(parsed.paragraphs[number], number, passage, result.lines)
   }
 
-  reading.add_scene(unread)
-  reading
+  // Nothing carries over a scene break.
+  claim are_read_apart(parsed.paragraphs, result.lines.map(line => line.verdict))
+
+  passages = passages_of(parsed.paragraphs)
+  lines = lines_of(parsed.paragraphs, passages, verdicts_on(parsed.paragraphs))
+  Reading { passages, lines }
 }
 
-fn Reading.add_scene(edit self, take unread: List<Unread>) {
-  number = @scene_count()
-  var counted_turns = 0
-  for index, verdict in scene.read(unread.map(line => line.clues)) {
-    counted_turns = match verdict {
-      :heard(_, :turn_taking(_)) => counted_turns + 1
-      :heard(_, :same_paragraph | :runs_on) | :unclear(:phrase) => counted_turns
-      else => 0
-    }
+fn passages_of(paragraphs: [Frozen<Paragraph>]) -> List<Passage> {
+  claim result.size == paragraphs.size
+  claim every number, passage in result { is_passage_of(paragraphs, number, passage) }
 
-    line = unread[index]
-    @lines.push(Line {
-      span: line.span,
-      words: line.words,
-      passage: line.passage,
-      scene: number,
-      verdict,
-      counted_turns,
-    })
+  var passages = List<Passage>(), start = 0, first_line = 0
+  for number, paragraph in paragraphs {
+    invariant passages.size == number
+    invariant start == bytes_before(paragraphs, number)
+      and first_line == quotes_before(paragraphs, number)
+    invariant every done, passage in passages { is_passage_of(paragraphs, done, passage) }
+
+    span = Span { start, end: start + paragraph.text.size }
+    end_line = first_line + paragraph.quotes.size
+    passages.push(Passage { span, is_break: paragraph.is_break, first_line, end_line })
+    (start, first_line) = (span.end + 1, end_line)
+  }
+
+  passages
+}
+
+spec fn is_passage_of(paragraphs: [Frozen<Paragraph>], number: Int, passage: Passage) -> Bool {
+  paragraph = paragraphs.get(number) else return false
+  passage.is_break == paragraph.is_break
+    and passage.span.start == bytes_before(paragraphs, number)
+    and passage.span.end == passage.span.start + paragraph.text.size
+    and passage.first_line == quotes_before(paragraphs, number)
+    and passage.end_line == passage.first_line + paragraph.quotes.size
+}
+
+spec fn bytes_before(paragraphs: [Frozen<Paragraph>], number: Int) -> Int {
+  require 0 <= number <= paragraphs.size
+
+  paragraphs[..number].sum(paragraph => paragraph.text.size + 1)
+}
+
+fn lines_of(
+  paragraphs: [Frozen<Paragraph>],
+  passages: [Passage],
+  verdicts: [Verdict],
+) -> List<Line> {
+  proved require passages.size == paragraphs.size
+    and verdicts.size == quotes_before(paragraphs, paragraphs.size)
+  proved require every number, passage in passages { is_passage_of(paragraphs, number, passage) }
+  claim result.map(line => line.verdict) == verdicts
+  claim every number, passage in passages { has_lines(paragraphs[number], number, passage, result) }
+
+  var lines = List<Line>(), scene_number = 0
+  for number, paragraph in paragraphs {
+    invariant lines.size == quotes_before(paragraphs, number) and lines.size <= verdicts.size
+    invariant every at, line in lines { line.verdict == verdicts[at] }
+    invariant every done in 0..number { has_lines(paragraphs[done], done, passages[done], lines) }
+
+    if paragraph.is_break and lines.last() is some(last) { scene_number = last.scene + 1 }
+    for index, quote in paragraph.quotes {
+      invariant lines.size == quotes_before(paragraphs, number) + index
+        and lines.size <= verdicts.size
+      invariant every at, line in lines { line.verdict == verdicts[at] }
+      invariant every done in 0..number { has_lines(paragraphs[done], done, passages[done], lines) }
+      invariant every done in 0..index {
+        is_line_of(
+          paragraph,
+          paragraph.quotes[done],
+          number,
+          passages[number],
+          lines[passages[number].first_line + done],
+        )
+      }
+
+      verdict = verdicts[lines.size]
+      counted = if lines.last() is some(last) and last.scene == scene_number {
+        last.counted_turns
+      } else {
+        0
+      }
+
+      lines.push(Line {
+        span: quote.quotation.span.moved_by(passages[number].span.start),
+        words: quote.quotation.words.cut_from(paragraph.text),
+        passage: number,
+        scene: scene_number,
+        verdict,
+        counted_turns: counted_after(counted, verdict),
+      })
+    }
+  }
+
+  lines
+}
+
+spec fn has_lines(paragraph: Paragraph, number: Int, passage: Passage, lines: [Line]) -> Bool {
+  0 <= passage.first_line
+    and passage.first_line + paragraph.quotes.size <= lines.size
+    and every index, quote in paragraph.quotes {
+      is_line_of(paragraph, quote, number, passage, lines[passage.first_line + index])
+    }
+}
+
+spec fn is_line_of(
+  paragraph: Paragraph,
+  quote: Quote,
+  number: Int,
+  passage: Passage,
+  line: Line,
+) -> Bool {
+  line.passage == number
+    and line.span.start == passage.span.start + quote.quotation.span.start
+    and line.span.end == passage.span.start + quote.quotation.span.end
+    and appears_at(paragraph.text, line.words, quote.quotation.words.start)
+    and line.words.size == quote.quotation.words.end - quote.quotation.words.start
+}
+
+fn counted_after(counted: Int, verdict: Verdict) -> Int {
+  match verdict {
+    :heard(_, :turn_taking(_)) => counted + 1
+    :heard(_, :same_paragraph | :runs_on) | :unclear(:phrase) => counted
+    else => 0
   }
 }
 
@@ -112,30 +185,4 @@ pub fn Reading.scene_near(self, at: Int) -> Int? {
     @lines.get(@lines.partition_point(line => line.passage < here)) else return @lines.last()?.scene
   is_past_break = @passages[here + 1..next.passage + 1].any(passage => passage.is_break)
   if is_past_break { max(next.scene - 1, 0) } else { next.scene }
-}
-
-// What the paragraphs since the last quotation leave for the next one.
-type Context { narration: Narration = Narration {}, is_speech_open: Bool = false }
-
-fn Context.pass(edit self, paragraph: Paragraph) {
-  @is_speech_open = paragraph.quotes.last() is some(last) and not last.quotation.is_closed()
-  if not paragraph.quotes.is_empty() { @narration = Narration {} }
-  @narration.continue_with(paragraph.ending)
-
-  // An action in a speaker's own paragraph says nothing about who speaks in the next.
-  if paragraph.has_speech() { @narration.last_actor = none }
-}
-
-fn Context.lead_into(self, quote: Quote, paragraph: Str) -> Clues {
-  opens_paragraph = paragraph[..quote.quotation.span.start].is_blank()
-  runs_on = @is_speech_open and opens_paragraph and quote.clues.place == :new_turn
-  Clues {
-    ..quote.clues,
-    place: if runs_on { :runs_on } else { quote.clues.place },
-    lead_in: @narration.last_actor,
-    silent: @narration.silent,
-    mentioned: @narration.mentioned + quote.clues.mentioned,
-    departed: @narration.departed + quote.clues.departed,
-    may_have_left: @narration.may_have_left + quote.clues.may_have_left,
-  }
 }

@@ -1,0 +1,78 @@
+// Adds to each paragraph's clues what the paragraphs before it, in its own scene, leave for it.
+import ../prose/narration { Narration }
+import ../prose/paragraph { Paragraph, Quote }
+import ./clues { Clues }
+
+pub fn clues_in(scene: [Frozen<Paragraph>]) -> List<Clues> {
+  claim result.size == quotes_before(scene, scene.size)
+  claim every number in 0..scene.size {
+    are_passed_on(scene[number].quotes, result, quotes_before(scene, number))
+  }
+
+  var found = List<Clues>(), context = Context {}
+  for number, paragraph in scene {
+    invariant found.size == quotes_before(scene, number)
+    invariant every done in 0..number {
+      are_passed_on(scene[done].quotes, found, quotes_before(scene, done))
+    }
+
+    found.append(context.clues_of(paragraph))
+    if not paragraph.text.is_blank() and not paragraph.is_break { context.pass(paragraph) }
+  }
+
+  found
+}
+
+pub spec fn quotes_before(paragraphs: [Frozen<Paragraph>], number: Int) -> Int {
+  require 0 <= number <= paragraphs.size
+  claim result >= 0
+
+  paragraphs[..number].sum(paragraph => paragraph.quotes.size)
+}
+
+spec fn are_passed_on(quotes: [Quote], found: [Clues], first: Int) -> Bool {
+  0 <= first
+    and first + quotes.size <= found.size
+    and every index, quote in quotes { has_same_tags(quote.clues, found[first + index]) }
+}
+
+spec fn has_same_tags(own: Clues, given: Clues) -> Bool {
+  given.tag == own.tag
+    and given.later_tag == own.later_tag
+    and given.has_unread_tag == own.has_unread_tag
+}
+
+// What the paragraphs since the last quotation leave for the next one.
+type Context { narration: Narration = Narration {}, is_speech_open: Bool = false }
+
+fn Context.pass(edit self, paragraph: Paragraph) {
+  @is_speech_open = paragraph.quotes.last() is some(last) and not last.quotation.is_closed()
+  if not paragraph.quotes.is_empty() { @narration = Narration {} }
+  @narration.continue_with(paragraph.ending)
+
+  // An action in a speaker's own paragraph says nothing about who speaks in the next.
+  if paragraph.has_speech() { @narration.last_actor = none }
+}
+
+fn Context.clues_of(self, paragraph: Paragraph) -> List<Clues> {
+  claim result.size == paragraph.quotes.size and are_passed_on(paragraph.quotes, result, 0)
+
+  List.filled_by(paragraph.quotes.size, index => {
+    quote = paragraph.quotes[index]
+    if index == 0 { @lead_into(quote, paragraph.text) } else { quote.clues }
+  })
+}
+
+fn Context.lead_into(self, quote: Quote, paragraph: Str) -> Clues {
+  opens_paragraph = paragraph[..quote.quotation.span.start].is_blank()
+  runs_on = @is_speech_open and opens_paragraph and quote.clues.place == :new_turn
+  Clues {
+    ..quote.clues,
+    place: if runs_on { :runs_on } else { quote.clues.place },
+    lead_in: @narration.last_actor,
+    silent: @narration.silent,
+    mentioned: @narration.mentioned + quote.clues.mentioned,
+    departed: @narration.departed + quote.clues.departed,
+    may_have_left: @narration.may_have_left + quote.clues.may_have_left,
+  }
+}
