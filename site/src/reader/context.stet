@@ -1,7 +1,9 @@
 // Adds to each paragraph's clues what the paragraphs before it, in its own scene, leave for it.
 import ../prose/narration { Narration }
 import ../prose/paragraph { Paragraph, Quote }
+import ../story/cast { CharacterId }
 import ./clues { Clues }
+import ./verdict { Voice }
 
 pub fn clues_in(scene: [Frozen<Paragraph>]) -> List<Clues> {
   claim result.size == quotes_before(scene, scene.size)
@@ -9,11 +11,28 @@ pub fn clues_in(scene: [Frozen<Paragraph>]) -> List<Clues> {
     are_passed_on(scene[number].quotes, result, quotes_before(scene, number))
   }
 
+  // An exit in the narration reaches the next quotation, however many paragraphs lie between.
+  claim every number in 0..scene.size {
+    if result.get(quotes_before(scene, number + 1)) is some(next) {
+      has_exits_of(scene[number], next.departed, next.may_have_left)
+    }
+  }
+
   var found = List<Clues>(), context = Context {}
   for number, paragraph in scene {
     invariant found.size == quotes_before(scene, number)
     invariant every done in 0..number {
       are_passed_on(scene[done].quotes, found, quotes_before(scene, done))
+    }
+
+    invariant every done in 0..number {
+      next = quotes_before(scene, done + 1)
+      if next < found.size {
+        has_exits_of(scene[done], found[next].departed, found[next].may_have_left)
+      } else {
+        next == found.size
+          and has_exits_of(scene[done], context.narration.departed, context.narration.may_have_left)
+      }
     }
 
     found.append(context.clues_of(paragraph))
@@ -33,13 +52,28 @@ pub spec fn quotes_before(paragraphs: [Frozen<Paragraph>], number: Int) -> Int {
 spec fn are_passed_on(quotes: [Quote], found: [Clues], first: Int) -> Bool {
   0 <= first
     and first + quotes.size <= found.size
-    and every index, quote in quotes { has_same_tags(quote.clues, found[first + index]) }
+    and every index, quote in quotes { keeps_clues(quote.clues, found[first + index]) }
 }
 
-spec fn has_same_tags(own: Clues, given: Clues) -> Bool {
+spec fn keeps_clues(own: Clues, given: Clues) -> Bool {
   given.tag == own.tag
     and given.later_tag == own.later_tag
     and given.has_unread_tag == own.has_unread_tag
+    and given.action == own.action
+    and given.addressed == own.addressed
+    and (given.place == own.place or (given.place == :runs_on and own.place == :new_turn))
+    and (every character in own.departed { given.departed.has(character) })
+    and every voice in own.may_have_left { given.may_have_left.has(voice) }
+}
+
+spec fn has_exits_of(
+  paragraph: Paragraph,
+  departed: [CharacterId],
+  may_have_left: [Voice],
+) -> Bool {
+  if paragraph.is_break or paragraph.text.is_blank() { return true }
+  (every character in paragraph.ending.departed { departed.has(character) })
+    and every voice in paragraph.ending.may_have_left { may_have_left.has(voice) }
 }
 
 // What the paragraphs since the last quotation leave for the next one.

@@ -4,7 +4,7 @@ import ../prose/parsed { Parsed }
 import ../prose/span { Span }
 import ../story/cast { Character }
 import ./context { quotes_before }
-import ./scenes { are_read_apart, verdicts_on }
+import ./scenes { are_read_apart, obey_tags, starts_over, verdicts_on }
 import ./verdict { Verdict }
 
 pub data Reading { passages: List<Passage> = [], lines: List<Line> = [] }
@@ -38,6 +38,22 @@ pub fn Reading.of(parsed: Parsed) -> Reading {
 
   // Nothing carries over a scene break.
   claim are_read_apart(parsed.paragraphs, result.lines.map(line => line.verdict))
+
+  // So nobody is given a line by turn until both of the two have been heard since the last break.
+  claim every passage in result.passages {
+    if passage.is_break {
+      starts_over(result.lines.map(line => line.verdict), passage.first_line)
+    }
+  }
+
+  // Each line's verdict is its own, in that it obeys the tags of that very quotation.
+  claim every number, passage in result.passages {
+    obey_tags(
+      parsed.paragraphs[number].quotes,
+      result.lines.map(line => line.verdict),
+      passage.first_line,
+    )
+  }
 
   passages = passages_of(parsed.paragraphs)
   lines = lines_of(parsed.paragraphs, passages, verdicts_on(parsed.paragraphs))

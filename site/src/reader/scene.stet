@@ -2,7 +2,8 @@
 import ./clues { Clues, Subject }
 import ./memory { Memory }
 import ./talking {
-  are_only_talkers, is_talking, latest_turn, latest_voice, may_be_gone, turns_in, was_missing,
+  are_only_talkers, has_spoken_and_stayed, is_talking, latest_turn, latest_voice, may_be_gone,
+  turns_in, was_missing,
 }
 import ./verdict { Verdict, Voice }
 import ../story/cast { CharacterId }
@@ -27,6 +28,9 @@ pub fn read(scene: [Clues]) -> List<Verdict> {
   // Turn-taking is assumed only while exactly two people are talking.
   claim every at in 0..scene.size { takes_turn_only_of_two(scene, result[..at], result[at]) }
 
+  // Whatever talking may mean, neither of the two is yet to speak or has been seen to leave.
+  claim every at in 0..scene.size { takes_turn_only_if_here(scene, result[..at], result[at]) }
+
   // While just two are talking, a bare line does take its turn.
   claim every at in 0..scene.size { takes_turn_if_due(scene, result[..at], result[at]) }
 
@@ -43,6 +47,10 @@ pub fn read(scene: [Clues]) -> List<Verdict> {
     invariant every done in 0..at { not addresses_itself(scene[done], verdicts[done]) }
     invariant every done in 0..at {
       takes_turn_only_of_two(scene, verdicts[..done], verdicts[done])
+    }
+
+    invariant every done in 0..at {
+      takes_turn_only_if_here(scene, verdicts[..done], verdicts[done])
     }
 
     invariant every done in 0..at { takes_turn_if_due(scene, verdicts[..done], verdicts[done]) }
@@ -63,6 +71,7 @@ fn read_next(edit memory: Memory, scene: [Clues], earlier: [Verdict]) -> Verdict
   claim heeds_unread_tag(scene[earlier.size], result)
   claim not addresses_itself(scene[earlier.size], result)
   claim takes_turn_only_of_two(scene, earlier, result)
+  claim takes_turn_only_if_here(scene, earlier, result)
   claim takes_turn_if_due(scene, earlier, result)
 
   clues = scene[earlier.size]
@@ -171,6 +180,12 @@ spec fn takes_turn_only_of_two(scene: [Clues], earlier: [Verdict], verdict: Verd
       and not may_be_gone(scene, earlier, :member(speaker))
     else => true
   }
+}
+
+spec fn takes_turn_only_if_here(scene: [Clues], earlier: [Verdict], verdict: Verdict) -> Bool {
+  :heard(speaker, :turn_taking(partner)) = verdict else return true
+  has_spoken_and_stayed(scene, earlier, :member(speaker))
+    and has_spoken_and_stayed(scene, earlier, partner)
 }
 
 // A turn is due when one of the two has just spoken and named nobody, and this line has no clue.

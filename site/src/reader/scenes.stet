@@ -1,13 +1,20 @@
 // Cuts a manuscript at its scene breaks, and reads each scene by itself.
-import ../prose/paragraph { Paragraph }
+import ../prose/paragraph { Paragraph, Quote }
 import ./context { clues_in, quotes_before }
-import ./scene
+import ./scene { obeys_tag }
 import ./verdict { Verdict }
 
 // A break opens the scene that follows it, so a quotation in a chapter's title is in that chapter.
 pub fn verdicts_on(paragraphs: [Frozen<Paragraph>]) -> List<Verdict> {
   claim result.size == quotes_before(paragraphs, paragraphs.size)
   claim are_read_apart(paragraphs, result)
+  claim every number in 0..paragraphs.size {
+    if paragraphs[number].is_break { starts_over(result, quotes_before(paragraphs, number)) }
+  }
+
+  claim every number in 0..paragraphs.size {
+    obey_tags(paragraphs[number].quotes, result, quotes_before(paragraphs, number))
+  }
 
   var verdicts = List<Verdict>(), start = 0
   for at in 0..paragraphs.size {
@@ -20,14 +27,48 @@ pub fn verdicts_on(paragraphs: [Frozen<Paragraph>]) -> List<Verdict> {
       }
     }
 
+    invariant every done in 0..start {
+      if paragraphs[done].is_break { starts_over(verdicts, quotes_before(paragraphs, done)) }
+    }
+
+    invariant every done in 0..start {
+      obey_tags(paragraphs[done].quotes, verdicts, quotes_before(paragraphs, done))
+    }
+
     end = at + 1
     if end == paragraphs.size or paragraphs[end].is_break {
-      verdicts.append(scene.read(clues_in(paragraphs[start..end])))
+      verdicts.append(read_alone(paragraphs[start..end]))
       start = end
     }
   }
 
   verdicts
+}
+
+fn read_alone(paragraphs: [Frozen<Paragraph>]) -> List<Verdict> {
+  claim result == scene.read(clues_in(paragraphs))
+  claim result.size == quotes_before(paragraphs, paragraphs.size) and starts_over(result, 0)
+  claim every number in 0..paragraphs.size {
+    obey_tags(paragraphs[number].quotes, result, quotes_before(paragraphs, number))
+  }
+
+  scene.read(clues_in(paragraphs))
+}
+
+// From the line `first` on, a turn is only taken between two who have been heard since then.
+pub spec fn starts_over(verdicts: [Verdict], first: Int) -> Bool {
+  0 <= first <= verdicts.size and every at in first..verdicts.size {
+    if verdicts[at] is :heard(speaker, :turn_taking(partner)) {
+      (any earlier in first..at { verdicts[earlier].voice() == :member(speaker) })
+        and any earlier in first..at { verdicts[earlier].voice() == partner }
+    }
+  }
+}
+
+pub spec fn obey_tags(quotes: [Quote], verdicts: [Verdict], first: Int) -> Bool {
+  0 <= first
+    and first + quotes.size <= verdicts.size
+    and every index, quote in quotes { obeys_tag(quote.clues, verdicts[first + index]) }
 }
 
 // Each scene gets just the verdicts that it would get if it were the whole manuscript.

@@ -21,6 +21,13 @@ pub spec fn is_talking(scene: [Clues], earlier: [Verdict], voice: Voice) -> Bool
     and not leaves_before(scene, earlier.size, voice)
 }
 
+pub spec fn has_spoken_and_stayed(scene: [Clues], earlier: [Verdict], voice: Voice) -> Bool {
+  any spoke in 0..earlier.size {
+    earlier[spoke].voice() == voice
+      and every at in spoke + 1..=earlier.size { not leaves_before(scene, at, voice) }
+  }
+}
+
 // Whether an exit since a voice's latest line could have been theirs.
 pub spec fn may_be_gone(scene: [Clues], earlier: [Verdict], voice: Voice) -> Bool {
   was_missing(scene, earlier, voice) or may_leave_before(scene, earlier.size, voice)
@@ -35,6 +42,11 @@ pub spec fn was_missing(scene: [Clues], earlier: [Verdict], voice: Voice) -> Boo
 
 // Which turn was a voice's latest, counting from 1. It's 0 if they've had none, or have left since.
 pub spec fn latest_turn(scene: [Clues], earlier: [Verdict], voice: Voice) -> Int {
+  claim result == 0 or any spoke in 0..earlier.size {
+    earlier[spoke].voice() == voice
+      and every at in spoke + 1..earlier.size { not leaves_before(scene, at, voice) }
+  }
+
   last = earlier.last() else return 0
   if last.voice() == voice { return turns_in(earlier) }
   if leaves_before(scene, earlier.size - 1, voice) { return 0 }
