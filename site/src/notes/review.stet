@@ -36,12 +36,23 @@ pub fn Note.owner(self) -> CharacterId? {
 
 pub fn notes_on(lines: [Line], intents: Intents, attention: Attention) -> List<Note> {
   claim result.size == lines.size and every at, note in result { note.line == lines[at] }
+  claim every at, note in result {
+    note.number == at and note.meant == intents.get(lines[at].span.start)
+  }
 
   // A line that's meant for someone is flagged whenever the reader doesn't hear that person.
   claim every at, line in lines {
     if intents.get(line.span.start) is some(:character(id)) and line.verdict.speaker() != id {
       result[at].standing.is_trouble
     }
+  }
+
+  // It's called misread just when the reader hears someone else.
+  claim every note in result {
+    (note.standing == :misread)
+      == (note.meant is some(:character(id))
+        and note.line.verdict is :heard(speaker, _)
+        and speaker != id)
   }
 
   // Whatever she declares, a line with no speaker stays marked as unclear, and no other line is.

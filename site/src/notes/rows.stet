@@ -20,8 +20,18 @@ pub data Mark {
 const palest = 5
 
 pub fn rows_of(text: Str, passages: [Passage], notes: [Note], cast: [Character]) -> List<Row> {
+  claim result.size == passages.size
+  claim every number, passage in passages {
+    draws(result[number].pieces, text, passage, notes, cast)
+  }
+
   var rows = List<Row>(), seen = Map<Str, Int>()
-  for passage in passages {
+  for number, passage in passages {
+    invariant rows.size == number
+    invariant every done in 0..number {
+      draws(rows[done].pieces, text, passages[done], notes, cast)
+    }
+
     written = passage.span.cut_from(text)
     seen.get_or_insert(written, 0) += 1
     rows.push(Row {
@@ -35,8 +45,15 @@ pub fn rows_of(text: Str, passages: [Passage], notes: [Note], cast: [Character])
 }
 
 fn pieces_of(text: Str, passage: Passage, notes: [Note], cast: [Character]) -> List<Piece> {
+  claim draws(result, text, passage, notes, cast)
+
   var pieces = List<Piece>(), at = passage.span.start
-  for note in notes[passage.first_line..passage.end_line] {
+  for index, note in notes[passage.first_line..passage.end_line] {
+    invariant marked(pieces).size == index
+    invariant every done, piece in marked(pieces) {
+      shows(piece, text, notes[passage.first_line + done], cast)
+    }
+
     span = note.line.span
     if at < span.start { pieces.push(Piece { text: text[at..span.start] }) }
     pieces.push(Piece { text: span.cut_from(text), mark: mark_of(note, cast) })
@@ -45,6 +62,36 @@ fn pieces_of(text: Str, passage: Passage, notes: [Note], cast: [Character]) -> L
 
   if at < passage.span.end { pieces.push(Piece { text: text[at..passage.span.end] }) }
   pieces
+}
+
+// Each of a passage's lines is one marked piece, in order, and nothing else is marked.
+spec fn draws(
+  pieces: [Piece],
+  text: Str,
+  passage: Passage,
+  notes: [Note],
+  cast: [Character],
+) -> Bool {
+  marked(pieces).size == passage.end_line - passage.first_line
+    and every index, piece in marked(pieces) {
+      notes.get(passage.first_line + index) is some(note) and shows(piece, text, note, cast)
+    }
+}
+
+pub spec fn marked(pieces: [Piece]) -> [Piece] { pieces.filter(piece => piece.mark is not none) }
+
+// A piece is tinted for whom the reader hears, and never for whom the novelist meant.
+spec fn shows(piece: Piece, text: Str, note: Note, cast: [Character]) -> Bool {
+  mark = piece.mark else return false
+  (span, heard) = (note.line.span, note.line.verdict.speaker())
+  appears_at(text, piece.text, span.start)
+    and piece.text.size == span.end - span.start
+    and mark.number == note.number
+    and mark.standing == note.standing
+    and match mark.speaker {
+      some(speaker) => heard == speaker.id and cast.has(speaker)
+      none => every character in cast { heard != character.id }
+    }
 }
 
 // The mark that the margin shows, which is the first in trouble, or else the first with a speaker.

@@ -1,4 +1,4 @@
-import ../fixtures { Beat, players, story_of }
+import ../fixtures { Beat, Player, players, story_of }
 import ../reader/reading { Reading }
 
 test "the rows spell the text exactly, and mark each quotation once" (
@@ -13,4 +13,18 @@ test "the rows spell the text exactly, and mark each quotation once" (
   expect rows.flat_map(row => row.pieces.filter_map(piece => piece.mark?.number))
     == List.filled_by(read.lines.size, number => number)
   expect Set.of(rows.map(row => row.id)).size == rows.size
+}
+
+test "whoever is in the cast, a quotation has one of their tints or is marked as unclear" (
+  beats: List<Beat>,
+  left_out: List<Player>,
+) {
+  (text, cast) =
+    (story_of(beats), players.filter(player => not left_out.any(id => id == player.id)))
+  read = Reading(text, cast)
+  for row in rows_of(text, read.passages, review.notes_on(read.lines, Map(), :typical), cast) {
+    for mark in row.pieces.filter_map(piece => piece.mark) {
+      expect (mark.speaker is none) == (mark.standing is :unclear | :left_open)
+    }
+  }
 }

@@ -19,12 +19,7 @@ pub fn Paragraph.has_speech(self) -> Bool { @quotes.any(quote => quote.clues.pla
 
 pub fn Paragraph.new(text: Str, names: Names) -> Paragraph {
   claim result.text == text and result.is_break == is_scene_break(text)
-
-  // Every quotation that's found is kept, once and in order.
-  claim result.quotes.map(quote => quote.quotation) == quotations.find(text)
-
-  // The reader is told of every tag that's found, for its own line and for the one that it follows.
-  claim every quote in result.quotes { quote.clues.tag == quote.tag?.subject }
+  claim result.has_what_was_found()
   claim every at, quote in result.quotes { is_shared_with(result.quotes, at, quote.clues) }
 
   found = quotations.find(text)
@@ -79,6 +74,12 @@ pub fn Paragraph.new(text: Str, names: Names) -> Paragraph {
 
   share_clues(edit quotes)
   Paragraph { text, is_break: is_scene_break(text), quotes, ending: narration }
+}
+
+// Every quotation that's found is kept, once and in order, and the reader is told of its tag.
+pub spec fn Paragraph.has_what_was_found(self) -> Bool {
+  @quotes.map(quote => quote.quotation) == quotations.find(@text)
+    and every quote in @quotes { quote.clues.tag == quote.tag?.subject }
 }
 
 // There's a gap before each quotation and one after the last, though any may be empty.

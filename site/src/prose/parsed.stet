@@ -5,13 +5,26 @@ import ./names { Names }
 import ./paragraph { Paragraph }
 
 pub type Parsed { cast: List<Character>, pub readonly paragraphs: List<Frozen<Paragraph>> }
+  // A paragraph that's kept is never out of date.
+  claim every paragraph in @paragraphs {
+    paragraph.value == Paragraph(paragraph.text, Names(@cast))
+  }
+  claim every paragraph in @paragraphs { paragraph.value.has_what_was_found() }
 
 pub fn Parsed.new() -> Parsed { Parsed { cast: [], paragraphs: [] } }
 
 pub fn Parsed.revised(self, text: Str, cast: [Character]) -> Parsed {
+  claim result.cast == cast
+  claim result.paragraphs.size == text.parts('\n').size
+  claim every number, paragraph in result.paragraphs { paragraph.text == text.parts('\n')[number] }
+
   var known = Map<Str, Int>()
   if cast == @cast {
-    for index, earlier in @paragraphs { known[earlier.text] = index }
+    for index, earlier in @paragraphs {
+      invariant every written, at in known { 0 <= at < index and @paragraphs[at].text == written }
+
+      known[earlier.text] = index
+    }
   }
 
   names = Names(cast)
