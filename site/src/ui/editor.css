@@ -67,11 +67,11 @@ textarea::selection { background: #6b8cd950 }
 }
 
 .quote.current { box-shadow: 0 0 0 1.5px var(--ink) }
+.quote.dimmed { background: none; color: var(--muted-foreground) }
 .quote.is-unclear, .quote.is-left_open { background: var(--hatching) }
 .quote.is-unclear { text-decoration: underline dashed var(--muted-foreground) 1.5px }
 .quote.is-misread { text-decoration: underline wavy var(--misread) 1.5px }
 .quote.is-losing_count { text-decoration: underline dotted var(--losing-count) 2.5px }
-.quote.dimmed { background: none; color: var(--muted-foreground) }
 
 .cue {
   position: absolute;

@@ -1,4 +1,6 @@
 import test_tabs { css, open_tab }
+import ../notes/review { Standing }
+import ../story/cast { Tint }
 import ../story/sample
 
 with test_tabs
@@ -64,4 +66,33 @@ test "the margin flags a paragraph for any of its quotations" {
   tab.type("Manuscript", "“A,” said Ruth.\n“B,” said Tom. “C,” said Bo.")
   expect tab.texts(css(".cue")) == ["Ruth", "Unclear"]
   expect tab.count(css(".cue .flag")) == 1
+}
+
+test "an unclear line keeps its mark, whatever is meant and whoever is selected" {
+  tab = open_tab("/")
+  tab.type("Manuscript", "It was a “cure” of sorts. “A,” said Ruth. “B,” said Tom.\n***\n“C.”")
+  tab.click("I meant Ruth")
+  tab.click(css(".member", showing: "Ruth"))
+  expect tab.texts(css(".quote")) == ["“cure”", "“A,”", "“B,”", "“C.”"]
+  expect tab.texts(css(".quote.tint-rose")) == ["“A,”"]
+  expect tab.texts(css(".quote.tint-none.is-left_open")) == ["“cure”"]
+  expect tab.texts(css(".quote.tint-none.is-unclear")) == ["“C.”"]
+  expect tab.texts(css(".quote.dimmed")) == ["“cure”", "“B,”"]
+}
+
+const editor_styles: Str = embed "editor.css"
+const page_styles: Str = embed "../../style.css"
+
+// A page test sees classes but not colors, so it would miss a class that has lost its style.
+test "every flag and tint has a style, and dimming a line doesn't hide its hatching" {
+  for standing in Standing.all {
+    expect standing == :clear or editor_styles.contains(".quote.is-{standing.name} \{")
+  }
+
+  for tint in Tint.all { expect page_styles.contains(".tint-{tint.name} \{") }
+
+  after_dimming = editor_styles.cut_text(".quote.dimmed").1 else ""
+  expect after_dimming.contains(
+    ".quote.is-unclear, .quote.is-left_open \{ background: var(--hatching)"
+  )
 }
