@@ -16,7 +16,8 @@ pub type Intents = Map<Int, Meant>
 // A quotation that an edit removed. If it's pasted back, its intent comes with it.
 pub data Cutting { words: Text, meant: Meant? }
 
-type Quoted { at: Int, words: Text }
+// A stub is an opening mark with no words of its own, though it may have run into the next line.
+type Quoted { at: Int, words: Text, is_stub: Bool }
 
 // An intent follows its opening mark. Within the edit itself it follows its words, so that it
 // survives a whole revised chapter being pasted over the old one.
@@ -30,26 +31,44 @@ pub fn follow(
   old_quotes = quotations_touching(before, splice.removed)
   new_quotes = quotations_touching(after, splice.inserted)
 
-  var unmatched = copy intents, matched = Map<Int, Meant?>()
-  var cut = List<Cutting>(), pasted = List<Quoted>()
-  for change in diff.items(words_of(old_quotes), words_of(new_quotes)) {
-    match change {
-      :same(from, to) => matched[new_quotes[to].at] = unmatched.swap_remove(old_quotes[from].at)
-      :removed(from) => if splice.removed.has(old_quotes[from].at) {
-        cut.push(Cutting { words: old_quotes[from].words, meant: intents.get(old_quotes[from].at) })
-      }
-      :added(to) => if splice.inserted.has(new_quotes[to].at) { pasted.push(new_quotes[to]) }
-    }
-  }
+  origins = origins_of(old_quotes, new_quotes)
+  matched = Set.of(origins.values())
 
+  // Every new line begins as a stub, so a stub's cutting would be restored to them all.
+  cut = old_quotes
+    .filter(quote => splice.removed.has(quote.at) and not matched.has(quote.at) and not quote.is_stub)
+    .map(quote => Cutting { words: quote.words, meant: intents.get(quote.at) })
   if not cut.is_empty() { cuttings = cut }
+
+  pasted = new_quotes.filter(quote => splice.inserted.has(quote.at) and not origins.has(quote.at))
   var followed = restore(cuttings, pasted)
-  for at, meant in unmatched {
-    if splice.follow(at) is some(moved) and not matched.has(moved) { followed[moved] = meant }
+  for at, meant in intents {
+    if not matched.has(at) and splice.follow(at) is some(moved) and not origins.has(moved) { followed[moved] = meant }
   }
 
-  for at, meant in matched { followed[at] = meant else continue }
+  for at, origin in origins { followed[at] = intents.get(origin) else continue }
   followed
+}
+
+// For each new quotation that has an old one's words, where that one was.
+fn origins_of(old_quotes: [Quoted], new_quotes: [Quoted]) -> Map<Int, Int> {
+  var origins = Map<Int, Int>()
+  for change in diff.items(words_of(old_quotes), words_of(new_quotes)) {
+    if change is :same(from, to) { origins[new_quotes[to].at] = old_quotes[from].at }
+  }
+
+  // A diff finds only those that kept their order.
+  in_order = Set.of(origins.values())
+  var spare = Map<Text, Int>()
+  for quote in old_quotes {
+    if not in_order.has(quote.at) and not spare.has(quote.words) { spare[quote.words] = quote.at }
+  }
+
+  for quote in new_quotes {
+    if not origins.has(quote.at) and spare.swap_remove(quote.words) is some(origin) { origins[quote.at] = origin }
+  }
+
+  origins
 }
 
 fn restore(cuttings: [Cutting], pasted: [Quoted]) -> Intents {
@@ -75,7 +94,10 @@ fn quotations_touching(text: Str, edited: Span) -> List<Quoted> {
     for quotation in quotations.find(paragraph) {
       span = quotation.span.moved_by(start)
       if span.start < edited.end and edited.start < span.end {
-        found.push(Quoted { at: span.start, words: quotation.words.cut_from(paragraph) })
+        words = quotation.words.cut_from(paragraph)
+        mark = paragraph[quotation.span.start..quotation.words.start]
+        is_stub = words.is_blank() or words.trim().starts_with(mark)
+        found.push(Quoted { at: span.start, words, is_stub })
       }
     }
 

@@ -1,4 +1,4 @@
-import ../fixtures { Beat, players, story_of }
+import ../fixtures { Beat, Player, players, story_of }
 import ../reader/reading { Reading }
 
 type Draft { manuscript: Manuscript, cuttings: List<Cutting> = [] }
@@ -68,4 +68,98 @@ test "writing above and below a line never moves its intent" (
   lines_above = draft.write("{story_of(above)}\n|“Yes.”").size - 1
   meant = draft.write("{story_of(above)}\n“Yes.”\n{story_of(below)}|")
   expect meant[lines_above] == 2 and meant.sum() == 2
+}
+
+test "a line that's erased key by key leaves its intent to no new line" {
+  var draft = Draft("“Y”", [2])
+  for text in ["“Y|", "“|", "|", "Rain.\n|"] { _ = draft.write(text) }
+  expect draft.write("Rain.\n“|") == [0]
+}
+
+test "nor does one that's erased from just before another line" {
+  var draft = Draft("“Y”“No.”", [2, 1])
+  for text in ["“Y|“No.”", "“|“No.”", "|“No.”", "“|“No.”"] { _ = draft.write(text) }
+  expect draft.write("“Hi.”|“No.”") == [0, 1]
+}
+
+test "a first line keeps its intent when a pasted revision moves it" {
+  var draft = Draft("“A”\n“B”\n“C”", [1, 2, 3])
+  expect draft.write("“N”\n“B”\n“C”\n“A”|") == [0, 2, 3, 1]
+}
+
+// The model is a list of lines, each with words of its own and whom it's meant for.
+data Speech { words: Text, speaker: Int = 0 }
+
+type Edit =
+  | declare(at: u8, speaker: Player)
+  | type_in(at: u8)
+  | erase(at: u8)
+  | reword(at: u8)
+  | cut_and_paste(from: u8, to: u8)
+  | paste_over(from: u8, to: u8)
+
+type Edits = List<Edit> where it.size <= 12
+
+table Marks | opening: Str | closing: Str {
+  curly     | "“"          | "”"
+  straight  | "\""         | "\""
+  single    | "‘"          | "’"
+}
+
+fn Marks.typed(self, speeches: [Speech]) -> Text {
+  speeches.map(speech => "{@opening}{speech.words}.{@closing}\n").join("")
+}
+
+test "each line keeps its own intent through any run of edits" (edits: Edits, marks: Marks) {
+  var model = List.filled_by(3, index => Speech { words: "Old {index}", speaker: index + 1 })
+  var draft = Draft(marks.typed(model), [1, 2, 3])
+  for step, change in edits {
+    if model.is_empty() { break }
+    at = match change {
+      :declare(pick, _)
+        | :type_in(pick)
+        | :erase(pick)
+        | :reword(pick)
+        | :cut_and_paste(pick, _)
+        | :paste_over(pick, _) => Int(pick) % model.size
+    }
+
+    (above, line, below) =
+      (marks.typed(model[..at]), marks.typed([model[at]]), marks.typed(model[at + 1..]))
+    match change {
+      :declare(_, speaker) => {
+        model[at].speaker = speaker
+        draft.manuscript.declare(above.size, :character(speaker))
+      }
+      :type_in(_) => {
+        model.insert(at, Speech { words: "New {step}" })
+        added = marks.typed([model[at]])
+        for count in 1..=added.char_count() {
+          _ = draft.write("{above}{added.first_chars(count)}|{line}{below}")
+        }
+      }
+      :erase(_) => {
+        _ = model.remove(at)
+        for count in reverse 0..line.char_count() {
+          _ = draft.write("{above}{line.first_chars(count)}|{below}")
+        }
+      }
+      :reword(_) => {
+        model[at].words = "Déjà {step}"
+        _ = draft.write("{above}{marks.opening}{model[at].words}|.{marks.closing}\n{below}")
+      }
+      :cut_and_paste(_, pick) | :paste_over(_, pick) => {
+        to = Int(pick) % model.size
+        moved = model.remove(at)
+        model.insert(to, moved)
+        if change is :cut_and_paste(_, _) {
+          _ = draft.write("{above}|{below}")
+          _ = draft.write("{marks.typed(model[..to + 1])}|{marks.typed(model[to + 1..])}")
+        }
+      }
+    }
+
+    // This changes nothing, unless it's the paste over everything.
+    expect draft.write("{marks.typed(model)}|") == model.map(speech => speech.speaker)
+  }
 }
