@@ -15,6 +15,10 @@ import ./story/splice { Splice }
 var parsed_before = Parsed()
 var cuttings = List<Cutting>()
 
+// Whom the cuttings' ids stand for. An id is someone else's in another manuscript, or once its
+// owner has been removed, and they mustn't inherit a line that's pasted later.
+var cuttings_cast = List<Character>()
+
 live reader = storage.slot("attention", Attention.typical)
 pub live attention = @reader.value
 
@@ -39,12 +43,12 @@ pub fn write(written: Str, caret: Int) {
       + splice.removed.cut_from(@text).char_count()
     == 1
 
-  var cut = copy @cuttings
+  var cut = @cuttings.filter(cutting => is_same_speaker(cutting.meant))
   change(
     it => it.rewrite(written, splice, edit cut),
     joins_last: is_one_key and typing.running_for(:text),
   )
-  @cuttings = cut
+  (@cuttings, @cuttings_cast) = (cut, @cast)
 
   // Each paragraph is a step of its own, however fast it's typed.
   if is_one_key and splice.inserted.cut_from(written) != "\n" {
@@ -52,6 +56,11 @@ pub fn write(written: Str, caret: Int) {
   } else {
     typing.stop()
   }
+}
+
+fn is_same_speaker(meant: Meant?) -> Bool {
+  some(:character(id)) = meant else return true
+  @cuttings_cast.any(known => known.id == id and known.name == character(id)?.name)
 }
 
 type Field = title | text
@@ -87,13 +96,12 @@ pub fn accept(note: Note, suggestion: Suggestion) {
 // Adds or changes a character, or else says what's wrong.
 pub fn put_character(changed: Character) -> Objection? {
   if objection(@cast, changed) is some(found) { return found }
+  if is_same_speaker(:character(changed.id)) {
+    @cuttings_cast = @cuttings_cast.filter(known => known.id != changed.id) + [changed]
+  }
+
   change(it => it.put_character(changed))
   none
 }
 
-pub fn remove_character(id: CharacterId) {
-  change(it => it.remove_character(id))
-
-  // The id may be given to someone else, who mustn't inherit a line that's pasted later.
-  @cuttings.retain(cutting => cutting.meant != :character(id))
-}
+pub fn remove_character(id: CharacterId) { change(it => it.remove_character(id)) }

@@ -84,3 +84,43 @@ test "a file that isn't text is turned away" {
   expect becomes_true(2s, () => tab.has_text(css(".toast"), "“novel.docx” isn’t plain text"))
   expect tab.value("Title") == "The Piano"
 }
+
+fn cut_a_line_of_ruths(tab: BrowserTab) {
+  tab.type("Manuscript", "“Hello?”")
+  tab.click("I meant Ruth")
+  tab.type("Manuscript", "")
+}
+
+test "a line that's pasted into another manuscript isn't meant for whoever has the same id there" {
+  tab = open_tab("/")
+  cut_a_line_of_ruths(tab)
+  choose(tab, "New manuscript")
+  tab.type("New character", "Bo")
+  tab.press("enter")
+  tab.paste("Manuscript", "“Hello?”")
+  expect tab.attribute("I meant Bo", "aria-pressed") == "false"
+}
+
+test "it's still meant for the same person, in another manuscript or under a new name" {
+  tab = open_tab("/")
+  cut_a_line_of_ruths(tab)
+  choose(tab, "New with the same cast")
+  tab.click("Edit Ruth")
+  tab.type("Name", "Rue")
+  tab.click("Save")
+  tab.paste("Manuscript", "“Hello?”")
+  expect tab.attribute("I meant Rue", "aria-pressed") == "true"
+}
+
+test "a newcomer doesn't inherit a cut line from someone who was removed" {
+  tab = open_tab("/")
+  tab.type("Manuscript", "“Hello?”")
+  tab.click("I meant Ida")
+  tab.type("Manuscript", "")
+  tab.click("Edit Ida")
+  tab.click("Remove")
+  tab.type("New character", "Bo")
+  tab.press("enter")
+  tab.paste("Manuscript", "“Hello?”")
+  expect tab.attribute("I meant Bo", "aria-pressed") == "false"
+}
