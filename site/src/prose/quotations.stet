@@ -12,6 +12,10 @@ const elisions = ["em", "til", "till", "tis", "twas", "cause", "bout", "round", 
 
 // A quotation inside another is part of the outer one.
 pub fn find(paragraph: Str) -> List<Quotation> {
+  // They're in order, and none overlaps another.
+  claim every quotation in result { 0 <= quotation.span.start }
+  claim every at in 1..result.size { result[at - 1].span.end <= result[at].span.start }
+
   var found = List<Quotation>()
   for (at, mark) in unicode.char_indices(paragraph) {
     if found.last() is some(last) and at < last.span.end { continue }

@@ -18,6 +18,7 @@ pub fn backup_of(kept: Manuscript) -> Text { json.encode(kept) }
 fn read_backup(contents: Str) -> Manuscript? {
   found = try json.try_decode<Manuscript>(contents)
   is_sound = not found.text.has('\r')
+    and found.intents.all((at, _) => 0 <= at < found.text.size)
     and Set.of(found.cast.map(character => character.id)).size == found.cast.size
     and found.cast.all(character => objection(found.cast, character) is none)
   if is_sound { found } else { none }

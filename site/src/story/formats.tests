@@ -19,3 +19,9 @@ test "a backup whose cast has been tampered with is refused" {
   expect read("a.json", backup.replace(`"id":3`, `"id":1`)) is none
   expect read("a.json", backup.replace(`"name":"Ida"`, `"name":"Tom"`)) is none
 }
+
+test "so is one with a declaration outside its text, which typing could make overflow" {
+  at = sample.chapter().intents.keys()[0]
+  backup = backup_of(sample.chapter()).replace("{at}", "{each(-1, Int.max_value())}")
+  expect read("a.json", backup) is none
+}

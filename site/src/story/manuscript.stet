@@ -43,6 +43,11 @@ pub fn Manuscript.retitle(edit self, title: Str) { @title = title }
 
 pub fn Manuscript.rewrite(edit self, text: Str, splice: Splice, edit cuttings: List<Cutting>) {
   claim @text == text and @cast == old @cast
+  claim every at, meant in old @intents {
+    if intents.place_if_untouched(old @text, text, splice, at) is some(moved) {
+      @intents.get(moved) == meant
+    }
+  }
 
   var followed = intents.follow(@intents, @text, text, splice, edit cuttings)
 
@@ -56,6 +61,17 @@ pub fn Manuscript.rewrite(edit self, text: Str, splice: Splice, edit cuttings: L
 pub fn Manuscript.declare(edit self, at: Int, meant: Meant?) {
   // A reading is made from the text and the cast, so saying what she meant can't sway the reader.
   claim @text == old @text and @cast == old @cast
+
+  // It's that line's, and no other line's changes.
+  claim if meant is some(chosen) and not is_possible(chosen, @cast) {
+    @intents == old @intents
+  } else {
+    @intents.get(at) == meant
+  }
+
+  claim every other: Int {
+    other == at or @intents.get(other) == (old @intents).get(other)
+  }
 
   match meant {
     some(chosen) => if is_possible(chosen, @cast) { @intents[at] = chosen }

@@ -1,11 +1,19 @@
 // One edit of a text, as what it took out and what it put in at the same place.
 import ../prose/span { Span }
 
-pub data Splice { removed: Span, inserted: Span }
+pub type Splice { pub readonly removed: Span, pub readonly inserted: Span }
+  claim @removed.start == @inserted.start
+    and 0 <= @removed.start <= min(@removed.end, @inserted.end)
+  claim Size.of(@inserted.end) is not none
 
 // Typing “ just before another “ could have added either of them. What was typed ends at the caret,
 // which settles it. Pass 0 if the caret isn't known.
 pub fn Splice.between(before: Str, after: Str, caret: Int) -> Splice {
+  // All that's outside it is unchanged.
+  claim result.removed.end <= before.size and result.inserted.end <= after.size
+  claim before.bytes[..result.removed.start] == after.bytes[..result.inserted.start]
+  claim before.bytes[result.removed.end..] == after.bytes[result.inserted.end..]
+
   kept_end = before.common_suffix(after.last_bytes(after.size - caret)).size
   (removed_end, inserted_end) = (before.size - kept_end, after.size - kept_end)
   start = before[..removed_end].common_prefix(after[..inserted_end]).size
