@@ -53,19 +53,24 @@ pub fn suggest(
   quotes = Paragraph(paragraph, names).quotes
   phrasing = Wording(speaker, names, tense)
   changes = changed_tags(paragraph, quotes, index, speaker, names, phrasing)
-  if changes.first_where(draft => is_tagged(draft.applied_to(paragraph), index, speaker, names))
-      is some(change) {
+  if changes.first_where(
+    draft => is_tagged(draft.applied_to(paragraph), quotes.size, index, speaker, names)
+  ) is some(change) {
     return [change]
   }
 
   var sound = new_tags(paragraph, quotes[index].quotation, phrasing)
-    .filter(draft => is_tagged(draft.applied_to(paragraph), index, speaker, names))
+    .filter(draft => is_tagged(draft.applied_to(paragraph), quotes.size, index, speaker, names))
   sound.truncate(most_suggestions)
   sound
 }
 
-fn is_tagged(paragraph: Str, index: Int, speaker: Character, names: Names) -> Bool {
-  Paragraph(paragraph, names).quotes.get(index) is some(quote)
+// A tag that ran into the next opening mark would make it an apostrophe, and leave fewer
+// quotations.
+fn is_tagged(revised: Str, count: Int, index: Int, speaker: Character, names: Names) -> Bool {
+  quotes = Paragraph(revised, names).quotes
+  quotes.size >= count
+    and quotes.get(index) is some(quote)
     and quote.clues.tag == :named(speaker.id)
 }
 

@@ -1,5 +1,10 @@
-import ../fixtures { Beat, ida, nick, players, ruth, tom }
+import ../fixtures { Beat, Player, ida, nick, players, ruth, tom }
 import ../reader/reading { Reading }
+import ../story/cast { Pronoun, objection }
+import ../story/intents { Cutting }
+import ../story/manuscript { Manuscript }
+import ../story/splice { Splice }
+import ./review { notes_on }
 
 fn tagged(paragraph: Str, speaker: Character = ruth, tense: Tense = :past) -> List<Text> {
   suggest(paragraph, 0, speaker, Names(players), tense)
@@ -162,4 +167,81 @@ test "a tag keeps its own words if the one who's meant isn't its listener" {
   expect tagged("It was Tom who said, “No.”") == ["It was Ruth who said, “No.”"]
   expect tagged("Ida waited until Tom said, “No.”") == ["Ida waited until Ruth said, “No.”"]
   expect tagged("“No,” sighs Tom.", speaker: nick, tense: :present) == ["“No,” I say."]
+}
+
+fn can_tag_everyone(cast: [Character]) -> Bool {
+  names = Names(cast)
+  ["“No.”", "“It was May.", "“No,” said Bo.", "It was a “cure” of sorts."].all(
+    paragraph => cast.all(
+      speaker => Tense.all.all(tense => not suggest(paragraph, 0, speaker, names, tense).is_empty())
+    )
+  )
+}
+
+test "a name that ends in a full stop can be given a line" {
+  expect can_tag_everyone(
+    players + [Character { id: 5, name: each("Tom Jr.", "Bo.."), pronoun: :he }]
+  )
+}
+
+const name_parts = """
+  Ruth Tom Avery Pell Ann Mr. Mrs. Dr. St. Jr. J. I Old the old woman de Will It You Tom’s Mary-Jo
+  O’Neil 007 Élise 李 and to heard Said said said. says ask
+  """.words()
+  .list()
+
+type NameParts = List<u8> where 1 <= it.size <= 3
+
+test "whatever names the cast accepts, anyone in it can be given a line" (
+  parts: NameParts,
+  pronoun: Pronoun,
+) {
+  name = parts.map(part => name_parts[Int(part) % name_parts.size]).join(" ")
+  newcomer = Character { id: 5, name, pronoun }
+  expect objection(players, newcomer) is not none or can_tag_everyone(players + [newcomer])
+}
+
+test "taking a suggestion mends the mismatch, and every declaration stays on its line" (
+  above: Beat,
+  first: Beat,
+  second: Beat,
+  below: Beat,
+  who: Player,
+) {
+  paragraph = "{first.text()} {second.text()}"
+  text = "{above.text()}\n{paragraph}\n{below.text()}"
+  read = Reading(text, players)
+  speakers = List.filled_by(read.lines.size, number => players[(who + number) % players.size])
+  var declared = Manuscript("", text, players)
+  for number, line in read.lines {
+    declared.declare(line.span.start, :character(speakers[number].id))
+  }
+
+  passage = read.passages[1]
+  for number in passage.first_line..passage.end_line {
+    for suggestion in suggest(
+      paragraph,
+      number - passage.first_line,
+      speakers[number],
+      Names(players),
+      :past,
+    ) {
+      revised = "{above.text()}\n{suggestion.applied_to(paragraph)}\n{below.text()}"
+      caret = passage.span.start + suggestion.replaced.start + suggestion.text.size
+      var taken = copy declared, cuttings = List<Cutting>()
+      taken.rewrite(revised, Splice.between(text, revised, caret), edit cuttings)
+
+      notes = notes_on(Reading(revised, players).lines, taken.intents, :typical)
+      expect notes[number].standing == :clear and notes[number].meant is not none
+      expect notes.filter(note => note.meant is not none).filter_map(note => note.owner())
+        == speakers.map(speaker => speaker.id)
+    }
+  }
+}
+
+test "a suggestion doesn't run into the next quotation's opening mark" {
+  paragraph = "“No.”, Mr.‘Yes.’"
+  revisions = tagged(paragraph)
+  expect not revisions.is_empty()
+    and revisions.all(revised => words_spoken(revised) == ["no", "yes"])
 }

@@ -21,10 +21,13 @@ pub fn Wording.new(speaker: Character, names: Names, tense: Tense) -> Wording {
 // "Ruth Avery" is "Ruth", if that's enough to tell her from the others.
 fn short_name(speaker: Character, names: Names) -> Text {
   first = speaker.name.cut(' ').0
-  if names.mark(tokenize_all(first)) is [only] and only.character == speaker.id {
+  if not first.ends_with(".")
+      and names.mark(tokenize_all(first)) is [only]
+      and only.character == speaker.id {
     first
   } else {
-    speaker.name
+    // The full stop of "Tom Jr." would end the tag's sentence.
+    speaker.name.trim_suffix(".")
   }
 }
 

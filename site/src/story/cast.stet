@@ -27,7 +27,11 @@ pub Character is Json
 
 pub fn Character.names(self) -> List<Text> { [@name] + @other_names }
 
-pub type Objection = not_a_name(Text) | taken(name: Text, owner: Text) | second_narrator(Text)
+pub type Objection =
+  | not_a_name(Text)
+  | taken(name: Text, owner: Text)
+  | second_narrator(Text)
+  | has_verb(Text)
 
 pub fn Objection.message(self) -> Text {
   match self {
@@ -35,6 +39,7 @@ pub fn Objection.message(self) -> Text {
     :not_a_name(name) => "“{name}” wouldn’t read as a name in a speech tag."
     :taken(name, owner) => "{owner} is already called “{name}”."
     :second_narrator(narrator) => "{narrator} is already the narrator."
+    :has_verb(name) => "“{name}” would read as the verb of a speech tag."
   }
 }
 
@@ -49,9 +54,16 @@ pub fn objection(cast: [Character], character: Character) -> Objection? {
     }
   }
 
-  if character.pronoun != :narrator { return none }
-  narrator = try others.first_where(other => other.pronoun == :narrator)
-  :second_narrator(narrator.name)
+  if character.pronoun == :narrator
+      and others.first_where(other => other.pronoun == :narrator) is some(narrator) {
+    return :second_narrator(narrator.name)
+  }
+
+  :has_verb(
+    try character.names().first_where(
+      name => name.trim_suffix(".").words().list().any(word => word is "said" | "says" | "say")
+    )
+  )
 }
 
 // The first of the tints that the fewest characters have.

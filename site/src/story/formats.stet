@@ -15,12 +15,13 @@ pub fn read(file_name: Str, contents: Str) -> Manuscript? {
 
 pub fn backup_of(kept: Manuscript) -> Text { json.encode(kept) }
 
+// An older backup may have a name with a verb in it, which is no reason to lose the manuscript.
 fn read_backup(contents: Str) -> Manuscript? {
   found = try json.try_decode<Manuscript>(contents)
   is_sound = not found.text.has('\r')
     and found.intents.all((at, _) => 0 <= at < found.text.size)
     and Set.of(found.cast.map(character => character.id)).size == found.cast.size
-    and found.cast.all(character => objection(found.cast, character) is none)
+    and found.cast.all(character => objection(found.cast, character) is none | some(:has_verb(_)))
   if is_sound { found } else { none }
 }
 

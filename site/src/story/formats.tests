@@ -11,6 +11,8 @@ test "dialogue with a paragraph on each line isn't run together" {
 
 test "a backup reads back whole" {
   expect read("a.json", backup_of(sample.chapter())) == sample.chapter()
+  expect read("a.json", backup_of(sample.chapter()).replace(`"name":"Ida"`, `"name":"said"`))
+    is not none
 }
 
 test "a backup whose cast has been tampered with is refused" {
