@@ -34,16 +34,22 @@ pub fn Note.owner(self) -> CharacterId? {
   }
 }
 
+// Whom the page offers to tag the line for.
+pub fn Note.needs_tag_for(self) -> CharacterId? {
+  if @standing.is_trouble { @owner() } else { none }
+}
+
 pub fn notes_on(lines: [Line], intents: Intents, attention: Attention) -> List<Note> {
   claim result.size == lines.size and every at, note in result { note.line == lines[at] }
   claim every at, note in result {
     note.number == at and note.meant == intents.get(lines[at].span.start)
   }
 
-  // A line that's meant for someone is flagged whenever the reader doesn't hear that person.
+  // A line that's meant for someone is flagged whenever the reader doesn't hear that person, and
+  // it's that person whom a tag is sought for.
   claim every at, line in lines {
     if intents.get(line.span.start) is some(:character(id)) and line.verdict.speaker() != id {
-      result[at].standing.is_trouble
+      result[at].standing.is_trouble and result[at].needs_tag_for() == id
     }
   }
 
@@ -84,8 +90,13 @@ fn standing_of(line: Line, meant: Meant?, attention: Attention) -> Standing {
 pub data Spot { key number: Int, knock_on: Int = 0 }
 
 pub fn spots_in(notes: [Note]) -> List<Spot> {
+  // A mismatch is never hidden in another line's spot.
+  claim every note in notes { is_listed_if_declared(note, result) }
+
   var spots = List<Spot>()
   for at, note in notes {
+    invariant every done in 0..at { is_listed_if_declared(notes[done], spots) }
+
     if not note.standing.is_trouble { continue }
     if at > 0 and is_knock_on(notes[at - 1], note) and edit spots.last() is some(spot) {
       spot.knock_on += 1
@@ -95,6 +106,12 @@ pub fn spots_in(notes: [Note]) -> List<Spot> {
   }
 
   spots
+}
+
+spec fn is_listed_if_declared(note: Note, spots: [Spot]) -> Bool {
+  not note.standing.is_trouble
+    or note.meant is none
+    or spots.map(spot => spot.number).has(note.number)
 }
 
 fn is_knock_on(before: Note, note: Note) -> Bool {

@@ -50,6 +50,16 @@ pub fn suggest(
   names: Names,
   tense: Tense,
 ) -> List<Suggestion> {
+  claim every offered in result {
+    names_speaker(offered.applied_to(paragraph), index, speaker, names)
+  }
+
+  // There's a suggestion whenever a plain "Ruth said," before the line reads back. That it always
+  // does rests on the parser, and is only tested.
+  claim if can_open_with_tag(paragraph, index, speaker, names, tense) returns true {
+    not result.is_empty()
+  }
+
   quotes = Paragraph(paragraph, names).quotes
   phrasing = Wording(speaker, names, tense)
   changes = changed_tags(paragraph, quotes, index, speaker, names, phrasing)
@@ -63,6 +73,22 @@ pub fn suggest(
     .filter(draft => is_tagged(draft.applied_to(paragraph), quotes.size, index, speaker, names))
   sound.truncate(most_suggestions)
   sound
+}
+
+fn names_speaker(revised: Str, index: Int, speaker: Character, names: Names) -> Bool {
+  Paragraph(revised, names).quotes.get(index)?.tag?.subject == :named(speaker.id)
+}
+
+fn can_open_with_tag(
+  paragraph: Str,
+  index: Int,
+  speaker: Character,
+  names: Names,
+  tense: Tense,
+) -> Bool {
+  (quotes, phrasing) = (Paragraph(paragraph, names).quotes, Wording(speaker, names, tense))
+  draft = tag_before(paragraph, quotes[index].quotation, phrasing)
+  is_tagged(draft.applied_to(paragraph), quotes.size, index, speaker, names)
 }
 
 // A tag that ran into the next opening mark would make it an apostrophe, and leave fewer
@@ -120,6 +146,8 @@ fn changed_tags(
 }
 
 fn new_tags(paragraph: Str, quotation: Quotation, phrasing: Wording) -> List<Suggestion> {
+  claim result.has(tag_before(paragraph, quotation, phrasing))
+
   verb = phrasing.verb_for(quotation.words.cut_from(paragraph))
   var drafts = List<Suggestion>()
   if tag_inside(paragraph, quotation, phrasing) is some(draft) { drafts.push(draft) }
@@ -127,12 +155,13 @@ fn new_tags(paragraph: Str, quotation: Quotation, phrasing: Wording) -> List<Sug
     for tag in phrasing.tags(verb) { drafts.push(tag_after(paragraph, quotation, tag)) }
   }
 
-  before = paragraph[..quotation.span.start]
-  drafts.push(tag_before(before, phrasing, verb))
+  drafts.push(tag_before(paragraph, quotation, phrasing))
   drafts
 }
 
-fn tag_before(before: Str, phrasing: Wording, verb: Str) -> Suggestion {
+fn tag_before(paragraph: Str, quotation: Quotation, phrasing: Wording) -> Suggestion {
+  verb = phrasing.verb_for(quotation.words.cut_from(paragraph))
+  before = paragraph[..quotation.span.start]
   kept = before.trim_end()
   follows_word = tokens.tokenize_all(kept).last() is some(token) and not token.is_mark()
   joint = if follows_word { ", and " } else if kept.is_empty() { before } else { " " }

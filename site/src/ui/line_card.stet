@@ -26,7 +26,7 @@ pub view LineCard() {
       <Verdict note={note}/>
       if note.line.verdict is :unclear(:stranger(name)) { <div><Stranger name={name}/></div> }
       if not desk.cast.is_empty() { <Intent note={note}/> }
-      if note.standing.is_trouble and desk.character(note.owner()) is some(owner) {
+      if desk.character(note.needs_tag_for()) is some(owner) {
         <Suggestions note={note} owner={owner}/>
       }
     } else {
