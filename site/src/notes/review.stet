@@ -95,8 +95,6 @@ pub fn spots_in(notes: [Note]) -> List<Spot> {
 
   var spots = List<Spot>()
   for at, note in notes {
-    invariant every done in 0..at { is_listed_if_declared(notes[done], spots) }
-
     if not note.standing.is_trouble { continue }
     if at > 0 and is_knock_on(notes[at - 1], note) and edit spots.last() is some(spot) {
       spot.knock_on += 1

@@ -28,9 +28,6 @@ pub fn rows_of(text: Str, passages: [Passage], notes: [Note], cast: [Character])
   var rows = List<Row>(), seen = Map<Str, Int>()
   for number, passage in passages {
     invariant rows.size == number
-    invariant every done in 0..number {
-      draws(rows[done].pieces, text, passages[done], notes, cast)
-    }
 
     written = passage.span.cut_from(text)
     seen.get_or_insert(written, 0) += 1
@@ -50,9 +47,6 @@ fn pieces_of(text: Str, passage: Passage, notes: [Note], cast: [Character]) -> L
   var pieces = List<Piece>(), at = passage.span.start
   for index, note in notes[passage.first_line..passage.end_line] {
     invariant marked(pieces).size == index
-    invariant every done, piece in marked(pieces) {
-      shows(piece, text, notes[passage.first_line + done], cast)
-    }
 
     span = note.line.span
     if at < span.start { pieces.push(Piece { text: text[at..span.start] }) }

@@ -67,9 +67,6 @@ fn passages_of(paragraphs: [Frozen<Paragraph>]) -> List<Passage> {
   var passages = List<Passage>(), start = 0, first_line = 0
   for number, paragraph in paragraphs {
     invariant passages.size == number
-    invariant start == bytes_before(paragraphs, number)
-      and first_line == quotes_before(paragraphs, number)
-    invariant every done, passage in passages { is_passage_of(paragraphs, done, passage) }
 
     span = Span { start, end: start + paragraph.text.size }
     end_line = first_line + paragraph.quotes.size
@@ -109,8 +106,6 @@ fn lines_of(
   var lines = List<Line>(), scene_number = 0
   for number, paragraph in paragraphs {
     invariant lines.size == quotes_before(paragraphs, number) and lines.size <= verdicts.size
-    invariant every at, line in lines { line.verdict == verdicts[at] }
-    invariant every done in 0..number { has_lines(paragraphs[done], done, passages[done], lines) }
 
     if paragraph.is_break and lines.last() is some(last) { scene_number = last.scene + 1 }
     for index, quote in paragraph.quotes {

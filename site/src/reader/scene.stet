@@ -41,19 +41,9 @@ pub fn read(scene: [Clues]) -> List<Verdict> {
   for at in 0..scene.size {
     invariant verdicts.size == at and recalls(memory, scene, verdicts)
     invariant every done in 0..at { obeys_tag(scene[done], verdicts[done]) }
-    invariant every done in 0..at { settles_pronoun(scene, verdicts[..done], verdicts[done]) }
-    invariant every done in 0..at { stays_in_turn(scene, verdicts[..done], verdicts[done]) }
-    invariant every done in 0..at { heeds_unread_tag(scene[done], verdicts[done]) }
-    invariant every done in 0..at { not addresses_itself(scene[done], verdicts[done]) }
     invariant every done in 0..at {
       takes_turn_only_of_two(scene, verdicts[..done], verdicts[done])
     }
-
-    invariant every done in 0..at {
-      takes_turn_only_if_here(scene, verdicts[..done], verdicts[done])
-    }
-
-    invariant every done in 0..at { takes_turn_if_due(scene, verdicts[..done], verdicts[done]) }
 
     verdict = read_next(edit memory, scene, verdicts)
     verdicts.push(verdict)

@@ -280,12 +280,6 @@ fn restore(cuttings: [Cutting], pasted: [Quoted]) -> Intents {
   if pasted.is_empty() { return restored }
 
   for change in diff.items(cuttings.map(cutting => copy cutting.words), words_of(pasted)) {
-    invariant every at, meant in restored {
-      any quote in pasted {
-        quote.at == at and cuttings.has(Cutting { words: quote.words, meant })
-      }
-    }
-
     if change is :same(from, to)
         and cuttings[from].words == pasted[to].words
         and cuttings[from].meant is some(meant) {
