@@ -87,7 +87,7 @@ pub fn Memory.judge(self, clues: Clues) -> Verdict {
   }
 
   claim every next: CharacterId {
-    if clues == Clues {}
+    if clues == Clues { mentioned: clues.mentioned }
         and @asked is none
         and @last is some(last)
         and @are_only_talkers(:member(next), last)

@@ -179,13 +179,14 @@ spec fn takes_turn_only_if_here(scene: [Clues], earlier: [Verdict], verdict: Ver
 }
 
 // A turn is due when one of the two has just spoken and named nobody, and this line has no clue.
+// A mention isn't one, since even the "said Tom" of the line before mentions Tom.
 spec fn takes_turn_if_due(scene: [Clues], earlier: [Verdict], verdict: Verdict) -> Bool {
   opaque
   at = earlier.size
   if not (0 < at < scene.size) { return true }
   last = earlier[at - 1].voice() else return true
   every next: CharacterId {
-    if scene[at] == Clues {}
+    if scene[at] == Clues { mentioned: scene[at].mentioned }
         and scene[at - 1].addressed.is_empty()
         and are_only_talkers(scene, earlier, :member(next), last) {
       verdict == :heard(next, :turn_taking(last))
