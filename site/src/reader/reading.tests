@@ -239,3 +239,34 @@ test "someone who has left doesn't go on, or answer what was asked before" {
   )
   expect on_ruths_turn(text)[1] == :unclear(:open_floor)
 }
+
+test "an exit counts in the middle of a paragraph of speech too" {
+  exit = each("Ruth left the room.", "She left the room.")
+  expect on_ruths_turn("“C,” said Tom. {exit} “D,” said Tom.\n“E.”")[2] is :unclear(_)
+}
+
+test "someone who's asked and then leaves by name doesn't answer" {
+  expect on_ruths_turn("“Go, Tom.”\nTom left the room.\n“D.”")[1]
+    == :unclear(:alone(:member(ruth.id)))
+}
+
+test "a pronoun could be anyone who has been named or called to, until they leave" {
+  expect speakers("“A,” said Ruth.\n“B,” she said.") == "Ruth Ruth"
+  expect speakers("It was Ida’s room.\n“A,” said Ruth.\n“B,” she said.") == "Ruth ?"
+  expect speakers("“Tea, Ida?” said Ruth.\n“B,” she said.") == "Ruth Ida"
+  expect speakers("Ida left the room.\n“A,” said Ruth.\n“B,” she said.") == "Ruth Ruth"
+}
+
+test "an open speech runs on only into a paragraph that begins with a quotation" {
+  expect speakers("Tom said, “It was May.\nRuth sat. “No.”") == "Tom Ruth"
+}
+
+test "a name in a chapter's title doesn't lead into its first line" {
+  expect verdicts("# Ruth\n“A.”") == [:unclear(:no_one_yet)]
+}
+
+test "the count of turns starts over at a break, and a scene with no dialogue has no number" {
+  text = "“A,” said Ruth.\n“B,” said Tom.\n“C.”\n***\nRain.\n***\n“D.” It was late. “E,” said Ruth."
+  expect Reading(text, players).lines[2..].map(line => (line.scene, line.counted_turns))
+    == [(0, 1), (1, 0), (1, 0)]
+}
