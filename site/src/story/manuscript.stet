@@ -42,6 +42,8 @@ pub fn Manuscript.shown_title(self) -> Text {
 pub fn Manuscript.retitle(edit self, title: Str) { @title = title }
 
 pub fn Manuscript.rewrite(edit self, text: Str, splice: Splice, edit cuttings: List<Cutting>) {
+  require splice.removed.end <= @text.size and splice.inserted.end <= text.size
+
   claim @text == text and @cast == old @cast
   claim every at, meant in old @intents {
     if intents.place_if_untouched(old @text, text, splice, at) is some(moved) {
