@@ -84,6 +84,8 @@ pub fn Manuscript.declare(edit self, at: Int, meant: Meant?) {
 // Adds a character, or replaces the one with the same id.
 pub fn Manuscript.put_character(edit self, character: Character) {
   claim @text == old @text and @intents == old @intents
+  claim @cast.has(character)
+  claim every other in old @cast { other.id == character.id or @cast.has(other) }
 
   match @cast.find_where(other => other.id == character.id) {
     some(index) => @cast[index] = character
@@ -93,6 +95,7 @@ pub fn Manuscript.put_character(edit self, character: Character) {
 
 pub fn Manuscript.remove_character(edit self, id: CharacterId) {
   claim @text == old @text
+  claim every character in old @cast { @cast.has(character) == (character.id != id) }
   claim every at, meant in old @intents { meant == :character(id) or @intents.get(at) == meant }
 
   @intents.retain((_, meant) => meant != :character(id))
