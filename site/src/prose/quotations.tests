@@ -51,3 +51,16 @@ test "quotations never overlap, and no opening double mark is left out" (scraps:
     if mark == '“' { expect found.any(quotation => quotation.span.has(at)) }
   }
 }
+
+test "a speech may begin with a word that could have lost a letter" {
+  expect quoted("‘Wait,’ said Tom, ‘till I come back.’") == ["Wait,", "till I come back."]
+}
+
+test "a mark that a word processor turned the wrong way after a dash still counts" {
+  expect quoted("“Wait—“ said Tom.") == ["Wait—"]
+  expect quoted("“I think”—she paused—”it’s late.”") == ["I think", "it’s late."]
+}
+
+test "double marks inside double marks don't end the speech" {
+  expect quoted(`“He said "go" to me,” said Tom.`) == [`He said "go" to me,`]
+}
