@@ -64,3 +64,38 @@ test "a mark that a word processor turned the wrong way after a dash still count
 test "double marks inside double marks don't end the speech" {
   expect quoted(`“He said "go" to me,” said Tom.`) == [`He said "go" to me,`]
 }
+
+// As a word processor does, this curls each mark by what comes before it, and may misjudge a dash.
+fn curled(typed: Str, opens_after_dash: Bool) -> Text {
+  var written = ""
+  for char in typed.chars {
+    opens =
+      written.is_empty() or written.ends_with(" ") or (opens_after_dash and written.ends_with("—"))
+    written.push_char(match char {
+      '"' => if opens { '“' } else { '”' }
+      '\'' => if opens { '‘' } else { '’' }
+      else => char
+    })
+  }
+
+  written
+}
+
+fn straightened(text: Str) -> Text {
+  text.replace("“", "\"").replace("”", "\"").replace("‘", "'").replace("’", "'")
+}
+
+test "two speeches are found whole, whatever they say and however their marks are curled" {
+  speeches = ["No,", "Wait—", "Don't get 'em.", "80s music?", `He said "go" to me.`]
+    + elisions.map(word => "{word} it is.")
+  mark = each("\"", "'")
+  between = each(" said Tom, ", "—she paused—", " He got 'em, 'cause he could. ")
+  for first in speeches {
+    for second in speeches {
+      typed = "{mark}{first}{mark}{between}{mark}{second}{mark}"
+      for paragraph in [copy typed, curled(typed, true), curled(typed, false)] {
+        expect quoted(paragraph).map(straightened) == [first, second]
+      }
+    }
+  }
+}
