@@ -26,7 +26,7 @@ pub fn find(paragraph: Str) -> List<Quotation> {
 }
 
 fn opened_at(paragraph: Str, at: Int, mark: Char) -> Quotation? {
-  if mark is not '“' | '"' | '«' | '‘' | '\'' { return none }
+  if mark is not '“' | '”' | '"' | '«' | '‘' | '’' | '\'' { return none }
   start = at + "{mark}".size
   (before, rest) = (paragraph[..at], paragraph[start..])
   if not can_open(mark, before, rest) { return none }
@@ -34,7 +34,7 @@ fn opened_at(paragraph: Str, at: Int, mark: Char) -> Quotation? {
   closing = match closing_mark(mark, rest) {
     some(found) => found.moved_by(start)
     // In the middle of a clause, a lone single mark is likelier to be an apostrophe.
-    none if is_single(mark) and is_in_word(last_char(before.trim_end())) => return none
+    none if is_single(mark) and is_mid_clause(before) => return none
     none => Span { start: paragraph.size, end: paragraph.size }
   }
 
@@ -44,28 +44,65 @@ fn opened_at(paragraph: Str, at: Int, mark: Char) -> Quotation? {
   }
 }
 
-fn is_single(mark: Char) -> Bool { mark is '‘' | '\'' }
+fn is_single(mark: Char) -> Bool { mark is '‘' | '’' | '\'' }
 
-// A straight mark may also stand for inches or an apostrophe, as in 6" or 'em.
+// A straight mark may also stand for inches or an apostrophe, as in 6" or 'em. And a word processor
+// may curl a mark the wrong way, as it often does after a dash.
 fn can_open(mark: Char, before: Str, rest: Str) -> Bool {
   if mark is '“' | '«' { return true }
   if is_in_word(last_char(before)) { return false }
+  if mark is '”' | '’' and not is_in_word(first_char(rest)) { return false }
   if not is_single(mark) { return true }
 
   (word, _) = unicode.split_prefix_where(rest, unicode.is_letter)
   is_decade = rest.get(0) is some('0'..='9') and rest.get(2) is some('s')
-  not is_decade and not elisions.has(word)
+  may_be_apostrophe = mark == '’' or is_decade or elisions.has(word)
+  not may_be_apostrophe or (not is_mid_clause(before) and is_closed_next(rest))
+}
+
+// Whether the next single mark that can't be an apostrophe closes a quotation.
+fn is_closed_next(rest: Str) -> Bool {
+  for (at, mark) in unicode.char_indices(rest) {
+    if is_single(mark) and not is_mid_clause(rest[..at]) {
+      return stands_at_end(rest[..at], rest[at + "{mark}".size..])
+    }
+  }
+
+  false
+}
+
+// Whether a mark between these two texts is where a closing one would be, however it's curled.
+fn stands_at_end(before: Str, after: Str) -> Bool {
+  not before.is_empty() and not before.ends_with(" ") and not is_in_word(first_char(after))
 }
 
 fn closing_mark(opening: Char, rest: Str) -> Span? {
   if is_single(opening) { return closing_single_mark(rest) }
+  if opening != '«' { return closing_double_mark(rest) }
 
+  start = try rest.bytes.find_bytes("»")
+  Span { start, end: start + "»".size }
+}
+
+// If the marks don't pair off, one has been left out, and the first that could close it does.
+fn closing_double_mark(rest: Str) -> Span? {
+  var first: Span? = none, depth = 0
   for (at, mark) in unicode.char_indices(rest) {
-    closes = if opening == '«' { mark == '»' } else { mark is '”' | '"' }
-    if closes { return Span { start: at, end: at + "{mark}".size } }
+    if mark is not '“' | '”' | '"' { continue }
+    here = Span { start: at, end: at + "{mark}".size }
+    (before, after) = (rest[..at], rest[here.end..])
+    could_close = mark != '“' or stands_at_end(before, after)
+    if could_close and first is none { first = here }
+
+    if mark != '”' and before.ends_with(" ") and is_in_word(first_char(after)) {
+      depth += 1
+    } else if could_close {
+      if depth == 0 { return here }
+      depth -= 1
+    }
   }
 
-  none
+  first
 }
 
 // The mark in "the boys’ coats" looks just like a closing one. So a mark that follows punctuation
@@ -73,10 +110,10 @@ fn closing_mark(opening: Char, rest: Str) -> Span? {
 fn closing_single_mark(rest: Str) -> Span? {
   var after_word: Span? = none
   for (at, mark) in unicode.char_indices(rest) {
-    if mark is not '‘' | '’' | '\'' { continue }
+    if not is_single(mark) { continue }
     here = Span { start: at, end: at + "{mark}".size }
     (before, after) = (rest[..at], rest[here.end..])
-    if mark == '‘' or before.ends_with(" ") {
+    if (mark == '‘' and not stands_at_end(before, after)) or before.ends_with(" ") {
       if after_word is not none and mark != '’' and can_open(mark, before, after) { break }
     } else if not is_in_word(first_char(after)) {
       if not is_in_word(last_char(before)) { return here }
@@ -86,6 +123,8 @@ fn closing_single_mark(rest: Str) -> Span? {
 
   after_word
 }
+
+fn is_mid_clause(before: Str) -> Bool { is_in_word(last_char(before.trim_end())) }
 
 fn is_in_word(char: Char?) -> Bool { char is some(c) and (unicode.is_letter(c) or c.is_digit()) }
 
