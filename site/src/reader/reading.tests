@@ -270,3 +270,18 @@ test "the count of turns starts over at a break, and a scene with no dialogue ha
   expect Reading(text, players).lines[2..].map(line => (line.scene, line.counted_turns))
     == [(0, 1), (1, 0), (1, 0)]
 }
+
+test "a tag outranks the turn, though no comma comes before it or its subject is long" {
+  text = each(
+    "“Why?” the man in the hat asked.",
+    "“Why?” asked one of the men.",
+    "“No!” the waiter spat.",
+    "A voice behind Tom said, “No.”",
+  )
+  expect on_ruths_turn(text) is [:unclear(_)]
+}
+
+test "a tag outranks the turn, though it's contracted or begins with the time" {
+  text = each("“Why?” he’d asked.", "A few minutes later Tom said, “No.”")
+  expect on_ruths_turn(text)[0].speaker() == tom.id
+}
