@@ -154,7 +154,9 @@ test "nothing in an earlier paragraph decides a line whose tag can't be read" (
     "it {verb}",
     "{verb}",
   ] {
-    expect verdicts("{story_of(beats)}\n“No,” {unread}.").last() == :unclear(:unread_tag)
+    for mark in [",", "?", "!", "—", "…"] {
+      expect verdicts("{story_of(beats)}\n“No{mark}” {unread}.").last() == :unclear(:unread_tag)
+    }
   }
 }
 
@@ -284,4 +286,37 @@ test "a tag outranks the turn, though no comma comes before it or its subject is
 test "a tag outranks the turn, though it's contracted or begins with the time" {
   text = each("“Why?” he’d asked.", "A few minutes later Tom said, “No.”")
   expect on_ruths_turn(text)[0].speaker() == tom.id
+}
+
+// Each way to put a subject, and whom in the cast it stands for.
+const subjects: List<(Text, Int?)> = [
+  ("Tom", tom.id), ("he", tom.id), ("he’d", tom.id), ("I’d", nick.id), ("her brother Tom", tom.id),
+  ("the man in the hat", none), ("one of the men", none), ("a voice behind Tom", none),
+  ("the tall young French waiter", none), ("Mr. van Dyke", none), ("Sam Avery", none),
+]
+
+test "a tag with a known verb gives a line to nobody but its subject, whatever leads up to it" (
+  beats: List<Beat>,
+  pick: u8,
+) {
+  (subject, speaker) = subjects[Int(pick) % subjects.size]
+  opening = subject[..1].upper_ascii() + subject[1..]
+  for lead in ["", "Ruth sat. "] {
+    for tagged in [
+      "“No,” {subject} said.",
+      "“Why?” {subject} asked.",
+      "“I—” {subject} finally said.",
+      "{opening} said, “No.”",
+      "The bell rang, and {subject} whispered, “No.”",
+      "A few minutes later {subject} said, “No.”",
+      "The next day at breakfast {subject} asked, “Why?”",
+    ] {
+      verdict = verdicts("{story_of(beats)}\n{lead}{tagged}").last() else panic("there's a line")
+
+      // "He" may be a stranger who's talking.
+      may_be_unclear = subject is "he" | "he’d" and beats.has(:stranger)
+      expect (tagged, verdict.speaker()) == (tagged, speaker)
+        or (may_be_unclear and verdict is :unclear(_))
+    }
+  }
 }
