@@ -1,8 +1,8 @@
 // Works out who does the saying, in a sentence that may have other people in it.
 import ./subjects { Mention, Sentence }
 import ./vocabulary {
-  conjunctions, determiners, has_other_sense, hearing_verbs, is_adverb, may_be_verb, opens_clause,
-  prepositions, reflexives, speech_participles, speech_verbs, witness_verbs,
+  conjunctions, determiners, has_other_sense, hearing_verbs, is_adverb, is_surely_speech, may_be_verb, negations, opens_clause,
+  prepositions, reflexives, speech_participles, speech_verbs, takes_object, witness_verbs,
 }
 
 // Skips what may stand between a subject and its verb, as in "Ruth had finally said" or
@@ -27,6 +27,10 @@ pub fn speaker_of(sentence: Sentence, verb: Int) -> Mention? {
   }
 
   var speaker = opening_subject(sentence, verb)
+  if speaker is none or determiners.has(sentence.word(sentence.phrase_start(verb))) {
+    if subject_in_phrase(sentence, verb) is some(own) { return own }
+  }
+
   for at in 0..verb {
     if speaker is some(earlier) and at < earlier.next { continue }
     mention = sentence.mention_at(at) else continue
@@ -47,6 +51,38 @@ fn is_subject_of(sentence: Sentence, at: Int, mention: Mention, verb: Int) -> Bo
   // Tom is only an object in "Ruth ran after Tom then said".
   if sentence.word(mention.next) == "then" { return false }
   opens_clause(sentence.word(at - 1)) or follows_whole_clause(sentence, at, mention)
+}
+
+// A verb such as "said" has a subject, even where nothing shows which word that begins at. It's the
+// end of "a little later Tom", but all of "the man beside Tom".
+pub fn subject_in_phrase(sentence: Sentence, verb: Int) -> Mention? {
+  start = sentence.phrase_start(verb)
+  if not is_surely_speech(sentence.word(verb))
+      or sentence.tokens[start..verb].any(token => negations.has(token.word))
+      or sentence.word(start) is "nobody" | "no" | "none" | "neither" | "nothing" {
+    return none
+  }
+
+  var end = verb
+  while end > start and verb_position(sentence, end - 1) == verb { end -= 1 }
+  if end == start or determiners.has(sentence.word(end - 1)) { return none }
+
+  for at in start..end {
+    if sentence.word(at) == "who" { break }
+    mention = sentence.mention_at(at) else continue
+    if mention.next == end and (at == start or not may_hang_on_last_word(sentence, at)) {
+      return mention
+    }
+  }
+
+  sentence.stranger(start, end)
+}
+
+// As the name does in "beside Tom", "facing Tom" and "Sam Avery".
+fn may_hang_on_last_word(sentence: Sentence, at: Int) -> Bool {
+  if sentence.word(at) is "he" | "she" | "they" | "i" { return false }
+  previous = sentence.tokens[at - 1]
+  takes_object(previous.word) or (previous.shape == :capitalized and may_be_verb(previous.word))
 }
 
 fn opening_subject(sentence: Sentence, verb: Int) -> Mention? {

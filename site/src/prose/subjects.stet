@@ -5,8 +5,8 @@ import ./names { Names }
 import ./span { Span }
 import ./tokens { Token, is_pause_at, possessive, word_at }
 import ./vocabulary {
-  body_words, conjunctions, determiners, epithets, gestures, is_adverb, is_link, prepositions,
-  hearing_verbs, may_be_verb, opens_clause, speech_verbs, subordinators,
+  body_words, conjunctions, determiners, epithets, gestures, is_adverb, is_link,
+  hearing_verbs, may_be_verb, opens_clause, speech_verbs, subordinators, takes_object,
 }
 
 // A sentence of narration, with the paragraph that it's from and the names that it may use.
@@ -75,7 +75,7 @@ pub fn Sentence.mention_at(self, at: Int) -> Mention? {
 
   if @word(at) is "we" | "everyone" | "everybody" { return @mention(:several, at, at + 1) }
   for pronoun in Pronoun.all {
-    if @word(at) == pronoun.word { return @mention(@by_pronoun(pronoun), at, at + 1) }
+    if @word(at).trim_suffix("'d") == pronoun.word { return @mention(@by_pronoun(pronoun), at, at + 1) }
     if @word(at) == pronoun.possessive and @body_part_end(at + 1) is some(end) {
       return @mention(@by_pronoun(pronoun), at, end)
     }
@@ -108,7 +108,7 @@ table object_pronoun(word: Str) -> Pronoun? {
 fn Sentence.description_at(self, at: Int) -> Mention? {
   has_epithet = epithets.has(@word(at)) and not @pauses_at(at + 1)
   end = if has_epithet { at + 2 } else { try @stranger_end(at) }
-  is_in_tag = speech_verbs.has(@word(at - 1)) or speech_verbs.has(@word(end))
+  is_in_tag = speech_verbs.has(@word(at - 1)) or speech_verbs.has(@word(@past_adverbs(end)))
   match @tokens[end - 1].character {
     some(character) if has_epithet or is_in_tag => @mention(:named(character), at, end)
     else => @stranger(at, end)
@@ -137,8 +137,7 @@ pub fn Sentence.may_start_clause(self, at: Int) -> Bool {
   (opening, previous) = (@word(@first_word_at()), @word(at - 1))
   if @pauses_at(at - 1) or conjunctions.has(previous) { return true }
 
-  takes_object = prepositions.has(previous) or previous.ends_with("ed") or previous.ends_with("ing")
-  at <= longest_opening and (is_link(opening) or is_adverb(opening)) and not takes_object
+  at <= longest_opening and (is_link(opening) or is_adverb(opening)) and not takes_object(previous)
 }
 
 const longest_opening = 4
@@ -149,7 +148,7 @@ pub fn Sentence.mention(self, subject: Subject, at: Int, next: Int) -> Mention {
 }
 
 // "The porter said" and "said the porter" have to be the same stranger.
-fn Sentence.stranger(self, at: Int, next: Int) -> Mention {
+pub fn Sentence.stranger(self, at: Int, next: Int) -> Mention {
   written = @tokens[at].span.through(@tokens[next - 1].span).cut_from(@paragraph)
   first = @word(at)
   is_common = determiners.has(first) or is_nameless(first)
@@ -172,6 +171,10 @@ fn Sentence.body_part_end(self, at: Int) -> Int? {
 fn Sentence.stranger_end(self, at: Int) -> Int? {
   if is_nameless(@word(at)) { return at + 1 }
   if @word(at) is "nobody" | "no" | "none" | "neither" | "it" | "this" { return none }
+  if @word(at) == "one" and @word(at + 1) == "of" and determiners.has(@word(at + 2)) {
+    return @noun_end(at + 3)
+  }
+
   if determiners.has(@word(at)) {
     end = @noun_end(at + 1)
     return if end > at + 1 { end } else { none }

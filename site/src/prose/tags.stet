@@ -1,7 +1,9 @@
 // Finds the speech tag that follows a quotation or leads into it.
 import ../reader/clues { Subject }
 import ./span { Span }
-import ./speakers { Overheard, is_listening, overheard, speaker_of, verb_position }
+import ./speakers {
+  Overheard, is_listening, overheard, speaker_of, subject_in_phrase, verb_position,
+}
 import ./subjects { Mention, Sentence }
 import ./tokens { possessive }
 import ./vocabulary {
@@ -87,8 +89,25 @@ pub fn after(sentence: Sentence, ending: Ending) -> Tag? {
     not sentence.pauses_at(verb)
   }
 
-  if not is_joined or not has_verb { return none }
-  Tag { ..tag_of(sentence, mention, verb), is_loose: true }
+  if is_joined and has_verb {
+    return Tag { ..tag_of(sentence, mention, verb), is_loose: true }
+  }
+
+  if mention.subject is :stranger(_) { with_long_subject(sentence, ending) } else { none }
+}
+
+// Reads "the man in the hat asked" or "Mr. van Dyke asked".
+fn with_long_subject(sentence: Sentence, ending: Ending) -> Tag? {
+  at = sentence.first_word_at()
+  may_be_name = ending == :open and not determiners.has(sentence.word(at))
+  for verb in at + 1..sentence.phrase_end(at) {
+    subject = subject_in_phrase(sentence, verb) else continue
+    if goes_on(sentence, ending) or (may_be_name and is_only_speech(sentence, verb + 1, :period)) {
+      return tag_of(sentence, subject, verb)
+    }
+  }
+
+  none
 }
 
 pub fn before(sentence: Sentence) -> Tag? {

@@ -213,7 +213,8 @@ test "a name just before a verb of speech isn't always the speaker's" {
     "As the train left Ruth saw Tom wave and said,",
   )
   expect leading(narration) == "Ruth"
-  expect leading(each("The man beside Tom said,", "The man who had followed Tom said,")) == "-"
+  described = each("man beside Tom", "man who had followed Tom", "man who hit Tom")
+  expect leading("The {described} said,") == "<the {described}>"
 }
 
 expect ["No,", "No.", "No?", "No...", "He said ‘no.’"].map(ending_of)

@@ -46,6 +46,12 @@ const two_sense_stems = list_of("""
 // Whether a verb of speech is as often something else, as in "Tom called the dog".
 pub fn has_other_sense(verb: Str) -> Bool { two_sense_stems.any(stem => verb.starts_with(stem)) }
 
+// Whether a word can only be a verb of speech, which "whisper" and "called" needn't be.
+pub fn is_surely_speech(word: Str) -> Bool {
+  word is "said" | "says" | "asks" | "told" | "tells"
+    or (word.ends_with("ed") and speech_verbs.has(word) and not has_other_sense(word))
+}
+
 // The subject of one of these is listening, as in "Ruth heard Tom say".
 pub const hearing_verbs = word_set("hear hears heard hearing overhear overhears overheard")
 
@@ -83,6 +89,12 @@ pub const prepositions = word_set("""
   for from in inside into like near of off on onto out outside over past round through to toward
   towards under until up upon with without
   """)
+
+pub fn takes_object(word: Str) -> Bool {
+  prepositions.has(word)
+    or word.ends_with("ed")
+    or (word.ends_with("ing") and word is not "morning" | "evening")
+}
 
 // A sentence about "Ruth’s hands" is about Ruth, but one about "Ruth’s mother" isn't.
 pub const body_words = word_set("""

@@ -20,8 +20,8 @@ pub data Clues {
   tag: Subject? = none,
   // The tag of a later quotation in the same paragraph.
   later_tag: Subject? = none,
-  // Whether a quotation in its paragraph ends in a comma, and the sentence goes on in words that
-  // couldn't be read as a tag.
+  // Whether the sentence of a quotation in its paragraph goes on, in words that couldn't be read as
+  // a tag.
   has_unread_tag: Bool = false,
   // Who acts nearest to it in its own paragraph.
   action: Subject? = none,

@@ -42,7 +42,7 @@ view Guide(on.close) {
         <li>
           <b>"Turn-taking, "</b>
           "only while exactly two people are talking. Someone stops talking when they leave, or "
-          "when four turns pass without them. It’s never used if a comma leads on to a tag that "
+          "when four turns pass without them. It’s never used for a line with a tag that "
           "the page can’t read."
         </li>
       </ol>
