@@ -320,3 +320,8 @@ test "a tag with a known verb gives a line to nobody but its subject, whatever l
     }
   }
 }
+
+test "a tag isn't for someone who's only mentioned in it, is told, or shares part of the name" {
+  text = each("“No,” said the man facing Tom.", "“No,” Tom was told.", "“No,” said Ruth Baker.")
+  expect on_ruths_turn(text) is [:unclear(_)]
+}
