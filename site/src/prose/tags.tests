@@ -219,3 +219,40 @@ test "a name just before a verb of speech isn't always the speaker's" {
 
 expect ["No,", "No.", "No?", "No...", "He said ‘no.’"].map(ending_of)
   == [:comma, :period, :open, :open, :period]
+
+test "a stranger's tag is a stranger's, whoever in the cast it mentions" {
+  frame = each(
+    "the man facing <O>",
+    "the girl holding <O>’s coat",
+    "the man opposite <O>",
+    "the man <O> loved",
+    "the man <O> had hired",
+    "his wife <O>’s maid",
+    "poor <O>’s maid",
+    "Ruth Baker",
+    "Sam Avery",
+  )
+  for name in ["Tom", "Ruth Avery", "Mrs. Pell"] {
+    subject = frame.replace("<O>", name)
+    for found in [
+      following(:comma, "said {subject}."),
+      following(:open, "{subject} asked."),
+      leading("{subject} said,"),
+    ] {
+      expect (subject, found[..1]) == (subject, "<")
+    }
+  }
+}
+
+test "whoever is told or asked isn't the one who speaks" {
+  frame = each("<L> was told", "<L> is asked", "<L> had been firmly warned")
+  (speaker, expected) = namings[each(0..namings.size)]
+  for listener in listeners {
+    told = staged(frame, speaker, listener)
+    for (words, who) in [(copy told, "<someone>"), ("{told} by {speaker}", expected)] {
+      expect following(:comma, "{words}.") == who
+      expect following(:open, "{words}.") == who
+      expect leading("{words},") == who
+    }
+  }
+}
