@@ -1,11 +1,12 @@
 // Recognizes the cast by their names, and by the parts of a name that only one of them has.
 import ../story/cast { Character, CharacterId, Pronoun }
 import ./tokens { Token, tokenize_all }
+import ./vocabulary { may_be_verb, speech_verbs }
 
 // Each list of names is filed under its first word, with the longest first.
 pub type Names { by_first_word: Map<Text, List<Name>>, cast: List<Character> }
 
-type Name { words: List<Token>, owner: CharacterId }
+type Name { words: List<Token>, owner: CharacterId, is_part: Bool = false }
 
 pub fn Names.new(cast: [Character]) -> Names {
   whole = cast.flat_map(whole_names)
@@ -62,7 +63,21 @@ fn Names.listed_name(self, tokens: [Token]) -> (CharacterId, Int)? {
   first = try tokens.first()
   names = try @by_first_word.get(first.word)
   name = try names.first_where(name => name.begins(tokens))
+
+  // "Ruth Baker" isn't Ruth Avery.
+  if name.is_part and tokens.get(1) is some(next) and @may_be_surname(next) { return none }
   (name.owner, name.words.size)
+}
+
+fn Names.may_be_surname(self, token: Token) -> Bool {
+  may_be_name(token) and not is_title(token.word) and not @by_first_word.has(token.word)
+}
+
+// A capital may only begin a sentence, so this goes by whether the word is surely something else.
+pub fn may_be_name(token: Token) -> Bool {
+  token.shape == :capitalized
+    and may_be_verb(token.word.cut('\'').0)
+    and not speech_verbs.has(token.word)
 }
 
 fn Names.suits(self, title: Str, owner: CharacterId) -> Bool {
@@ -95,7 +110,7 @@ fn parts_of(name: Name) -> List<Name> {
     .filter(
       token => token.shape == :capitalized and token.word.size > 1 and not is_title(token.word)
     )
-    .map(token => Name { words: [token], owner: name.owner })
+    .map(token => Name { words: [token], owner: name.owner, is_part: true })
 }
 
 fn is_shared(part: Name, names: [Name]) -> Bool {

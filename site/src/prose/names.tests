@@ -17,6 +17,10 @@ test "a title that doesn't suit a character names somebody else" {
   expect found("Mr. Pell met Miss Avery and Mr. Avery.") == ["Miss Avery=1"]
 }
 
+test "a part of a name is still hers before a capital that isn't a surname" {
+  expect found("Ruth {each("I", "I’d", "SAID", "Tom", "Mr. Voss")}")[0] == "Ruth=1"
+}
+
 test "a name needs its capital" { expect found("a tom cat") == [] }
 
 test "a surname that two people share is neither's" {

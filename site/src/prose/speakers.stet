@@ -1,4 +1,5 @@
 // Works out who does the saying, in a sentence that may have other people in it.
+import ./names { may_be_name }
 import ./subjects { Mention, Sentence }
 import ./vocabulary {
   conjunctions, determiners, has_other_sense, hearing_verbs, is_adverb, is_surely_speech, may_be_verb, negations, opens_clause,
@@ -82,7 +83,7 @@ pub fn subject_in_phrase(sentence: Sentence, verb: Int) -> Mention? {
 fn may_hang_on_last_word(sentence: Sentence, at: Int) -> Bool {
   if sentence.word(at) is "he" | "she" | "they" | "i" { return false }
   previous = sentence.tokens[at - 1]
-  takes_object(previous.word) or (previous.shape == :capitalized and may_be_verb(previous.word))
+  takes_object(previous.word) or may_be_name(previous)
 }
 
 fn opening_subject(sentence: Sentence, verb: Int) -> Mention? {
@@ -169,8 +170,12 @@ pub fn is_listening(sentence: Sentence, at: Int) -> Bool {
     and sentence.word(at + 1) is not "of" | "enough"
 }
 
-// Reads "heard Tom say" or "watched him whisper", starting at its first verb.
+// Reads "heard Tom say", "watched him whisper" or "was told by Tom", starting at its first verb.
 pub fn overheard(sentence: Sentence, at: Int) -> Overheard? {
+  if sentence.word(at) is "am" | "are" | "been" | "is" | "was" | "were" {
+    return in_passive(sentence, at)
+  }
+
   is_heard = is_listening(sentence, at)
   if not is_heard and not witness_verbs.has(sentence.word(at)) { return none }
 
@@ -192,6 +197,19 @@ pub fn overheard(sentence: Sentence, at: Int) -> Overheard? {
 
   phrase = sentence.tokens[sentence.phrase_start(at)].span.start
   Overheard { speaker, verb, listener_start: max(phrase, listener?.span.start else phrase) }
+}
+
+fn in_passive(sentence: Sentence, at: Int) -> Overheard? {
+  verb = sentence.past_adverbs(at + 1)
+  if sentence.word(verb) is not "advised" | "asked" | "reminded" | "told" | "warned" { return none }
+  if sentence.word(verb + 1) is "of" | "to" { return none }
+
+  agent = if sentence.word(verb + 1) == "by" { sentence.object_at(verb + 2) } else { none }
+  Overheard {
+    speaker: agent else sentence.mention(:stranger("someone"), verb, verb + 1),
+    verb,
+    listener_start: sentence.tokens[sentence.phrase_start(at)].span.start,
+  }
 }
 
 // The "her" of "Ruth heard her" is any woman but Ruth.

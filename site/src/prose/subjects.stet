@@ -108,10 +108,23 @@ table object_pronoun(word: Str) -> Pronoun? {
 fn Sentence.description_at(self, at: Int) -> Mention? {
   has_epithet = epithets.has(@word(at)) and not @pauses_at(at + 1)
   end = if has_epithet { at + 2 } else { try @stranger_end(at) }
-  is_in_tag = speech_verbs.has(@word(at - 1)) or speech_verbs.has(@word(@past_adverbs(end)))
-  match @tokens[end - 1].character {
-    some(character) if has_epithet or is_in_tag => @mention(:named(character), at, end)
-    else => @stranger(at, end)
+  character = @tokens[end - 1].character else return @stranger(at, end)
+  if @word(end) == possessive and @body_part_end(end + 1) is none {
+    return @stranger(at, @noun_end(end + 1))
+  }
+
+  // Tom is only mentioned in "said the man Tom hired" and "the man facing Tom said".
+  is_in_tag = if speech_verbs.has(@word(at - 1)) {
+    not @may_have_verb_at(end)
+  } else {
+    speech_verbs.has(@word(@past_adverbs(end)))
+  }
+
+  is_object = end - 2 > at + 1 and takes_object(@word(end - 2))
+  if has_epithet or (is_in_tag and not is_object) {
+    @mention(:named(character), at, end)
+  } else {
+    @stranger(at, end)
   }
 }
 

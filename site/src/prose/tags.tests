@@ -45,6 +45,7 @@ test "after a comma any verb makes a tag, but a new sentence needs a verb of spe
     "Nobody answered.",
     "Ask Tom.",
     "Tom replied that he had not.",
+    "Tom was reminded of his mother.",
   )
   expect following(:open, narration) == "-"
 }

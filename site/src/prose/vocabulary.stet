@@ -92,6 +92,7 @@ pub const prepositions = word_set("""
 
 pub fn takes_object(word: Str) -> Bool {
   prepositions.has(word)
+    or word is "beneath" | "beyond" | "nearest" | "opposite"
     or word.ends_with("ed")
     or (word.ends_with("ing") and word is not "morning" | "evening")
 }
