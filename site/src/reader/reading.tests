@@ -325,3 +325,8 @@ test "a tag isn't for someone who's only mentioned in it, is told, or shares par
   text = each("“No,” said the man facing Tom.", "“No,” Tom was told.", "“No,” said Ruth Baker.")
   expect on_ruths_turn(text) is [:unclear(_)]
 }
+
+test "a tag for several people is unclear, though they aren't just two names" {
+  text = each("“No,” Ruth and I said.", "“No,” said Tom, Ruth and Ida.")
+  expect on_ruths_turn(text) == [:unclear(:several)]
+}
