@@ -257,3 +257,18 @@ test "whoever is told or asked isn't the one who speaks" {
     }
   }
 }
+
+test "any people who are joined in one subject are several, and those in two clauses aren't" {
+  first = each("Ruth", "he", "Mr. Voss", "the porter", "Ida, Ruth", "Ida, Ruth,")
+  for (last, alone) in [("Tom", "Tom"), ("I", "Nick"), ("Bo", "<Bo>"), ("her son", "<her son>")] {
+    group = "{first} and {last}"
+    expect following(:comma, "{group} said.") == "several"
+    expect following(:open, "{group} both asked.") == "several"
+    expect following(:comma, "said {group} together.") == "several"
+    expect leading("{group} said,") == "several"
+    expect leading("Then {group} turned and said,") == "several"
+
+    expect following(:comma, "said Ruth and {last} laughed.") == "Ruth"
+    expect leading("Then Ruth shut the door and {last} said,") == alone
+  }
+}
