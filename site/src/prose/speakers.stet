@@ -15,13 +15,20 @@ pub fn verb_position(sentence: Sentence, after_subject: Int) -> Int {
     if speech_verbs.has(sentence.word(at + aside + 2)) { return at + aside + 2 }
   }
 
-  while is_adverb(sentence.word(at)) or sentence.word(at) is "had" | "would" { at += 1 }
+  while is_adverb(sentence.word(at)) or sentence.word(at) is "had" | "would" | "both" | "all" { at += 1 }
   at
 }
 
 // The verb's own subject, or else the one that it shares, as in "Ruth turned to Tom and said".
 pub fn speaker_of(sentence: Sentence, verb: Int) -> Mention? {
   for at in 0..verb {
+    if sentence.opens_phrase(at)
+        and sentence.subject_at(at) is some(group)
+        and group.subject == :several
+        and verb_position(sentence, group.next) == verb {
+      return group
+    }
+
     mention = sentence.mention_at(at) else continue
     if mention.subject is :stranger(_) and ends_in_name(sentence, at, mention) { continue }
     if is_subject_of(sentence, at, mention, verb) { return mention }

@@ -6,7 +6,7 @@ import ./span { Span }
 import ./tokens { Token, is_pause_at, possessive, word_at }
 import ./vocabulary {
   body_words, conjunctions, determiners, epithets, gestures, is_adverb, is_link,
-  hearing_verbs, may_be_verb, opens_clause, speech_verbs, subordinators, takes_object,
+  hearing_verbs, may_be_verb, opens_clause, prepositions, speech_verbs, subordinators, takes_object,
 }
 
 // A sentence of narration, with the paragraph that it's from and the names that it may use.
@@ -84,6 +84,39 @@ pub fn Sentence.mention_at(self, at: Int) -> Mention? {
   @description_at(at)
 }
 
+// Where a subject is known to begin, "Tom and I" is one. Elsewhere it may be "saw Tom and I said".
+pub fn Sentence.subject_at(self, at: Int) -> Mention? {
+  if @group_end(at) is some(end) { @mention(:several, at, end) } else { @mention_at(at) }
+}
+
+// A subject can't be an object if nothing but adverbs comes before it in its phrase.
+pub fn Sentence.opens_phrase(self, at: Int) -> Bool {
+  start = @phrase_start(at)
+  @past_adverbs(start) == at and (start <= 1 or not prepositions.has(@word(start - 1)))
+}
+
+fn Sentence.group_end(self, start: Int) -> Int? {
+  // Tom is alone in "A pause and Tom said".
+  if @word(start) is "a" | "an" | "another" | "one" { return none }
+
+  var at = start
+  while @is_name_at(at) and @word(at + 1) == "," and @is_name_at(at + 2) { at += 2 }
+
+  var joint = try @person_end(at)
+  if at > start and @word(joint) == "," { joint += 1 }
+  if @word(joint) == "and" { @person_end(joint + 1) } else { none }
+}
+
+// A longer description could be a whole clause, as in "the door shut and Tom said".
+fn Sentence.person_end(self, at: Int) -> Int? {
+  end = try @mention_at(at)?.next
+  if @is_name_at(at) and @word(at + 1) != possessive { return at + 1 }
+  if body_words.has(@word(end - 1)) { return none }
+  if determiners.has(@word(at)) { at + 2 } else { end }
+}
+
+fn Sentence.is_name_at(self, at: Int) -> Bool { @tokens.get(at)?.character is not none }
+
 // Reads an object, such as "him", "me" or anything that could be a subject.
 pub fn Sentence.object_at(self, at: Int) -> Mention? {
   as_subject = @mention_at(at)
@@ -137,7 +170,7 @@ pub fn Sentence.actor(self) -> Mention? {
   start = if subordinators.has(@word(first)) and comma is some(at) { at + 1 } else { first }
   for at in start..@tokens.size {
     if not @may_start_clause(at) { continue }
-    mention = @mention_at(at) else continue
+    mention = (if @opens_phrase(at) { @subject_at(at) } else { @mention_at(at) }) else continue
     is_person = mention.subject is not :stranger(_) or gestures.has(@word(mention.next))
     if is_person and (at == first or not @parts_phrases(mention.next)) { return mention }
   }

@@ -72,7 +72,7 @@ pub fn after(sentence: Sentence, ending: Ending) -> Tag? {
     if is_listening(sentence, next) { return none }
   }
 
-  mention = try sentence.mention_at(at)
+  mention = try sentence.subject_at(at)
   verb = verb_position(sentence, mention.next)
   if speech_verb_end(sentence, verb) is some(end) {
     return if is_joined or is_only_speech(sentence, end, ending) {
@@ -220,7 +220,7 @@ const particles = word_set("out back in on up")
 
 // Two people speak in "said Ruth and Tom together", but one in "said Ruth and Tom laughed".
 fn subject_after_verb(sentence: Sentence, at: Int) -> Mention? {
-  mention = try sentence.mention_at(at)
+  mention = try sentence.subject_at(at)
   next = sentence.word(mention.next)
   if mention.subject != :several
       or sentence.pauses_at(mention.next)
@@ -229,7 +229,7 @@ fn subject_after_verb(sentence: Sentence, at: Int) -> Mention? {
     return mention
   }
 
-  Sentence { ..sentence, tokens: sentence.tokens[..at + 1] }.mention_at(at)
+  Sentence { ..sentence, tokens: sentence.tokens[..sentence.phrase_end(at)] }.mention_at(at)
 }
 
 fn speech_verb_end(sentence: Sentence, at: Int) -> Int? {

@@ -270,5 +270,6 @@ test "any people who are joined in one subject are several, and those in two cla
 
     expect following(:comma, "said Ruth and {last} laughed.") == "Ruth"
     expect leading("Then Ruth shut the door and {last} said,") == alone
+    expect leading("A pause and {last} said,") == alone
   }
 }
