@@ -330,3 +330,13 @@ test "a tag for several people is unclear, though they aren't just two names" {
   text = each("“No,” Ruth and I said.", "“No,” said Tom, Ruth and Ida.")
   expect on_ruths_turn(text) == [:unclear(:several)]
 }
+
+test "nobody takes a turn after leaving in company, in mid-sentence or in a second clause" {
+  exit = each(
+    "Everyone left.",
+    "They left.",
+    "Ruth left, slamming the door.",
+    "“C,” said Tom, and Ruth left the room.",
+  )
+  expect on_ruths_turn("{exit}\n“D.”").last() is some(:unclear(_))
+}
