@@ -340,3 +340,29 @@ test "nobody takes a turn after leaving in company, in mid-sentence or in a seco
   )
   expect on_ruths_turn("{exit}\n“D.”").last() is some(:unclear(_))
 }
+
+test "whoever leaves has no turn, wherever the sentence says so and however it goes on" {
+  frame = each(
+    "<X>.",
+    "<X>, slamming the door.",
+    "<X> quietly; it was late.",
+    "<X> and the door banged.",
+    "Tom sat down and <X>.",
+    "Tom said nothing, and <X>.",
+    "After <X>, Tom sat down.",
+    "Tom waited until <X>.",
+    "“C,” said Tom, and <X>.",
+    "“C,” said Tom as <X>.",
+  )
+  for subject in ["Ruth", "she", "Ruth and I", "we", "they", "they both", "everyone"] {
+    for (deed, is_exit) in [
+      ("left", true), ("had gone", true), ("left the kitchen", true), ("left without a word", true),
+      ("rose and went out", true), ("left the key", false), ("never left", false),
+      ("had gone pale", false),
+    ] {
+      narration = frame.replace("<X>", "{subject} {deed}")
+      last = on_ruths_turn("{narration}\n“D,” said Tom.\n“E.”").last()
+      expect (narration, last?.speaker() != ruth.id) == (narration, is_exit)
+    }
+  }
+}
