@@ -22,6 +22,8 @@ pub fn Names.new(cast: [Character]) -> Names {
   Names { by_first_word, cast }
 }
 
+pub fn Names.everyone(self) -> List<CharacterId> { @cast.map(character => character.id) }
+
 // Everyone whom a pronoun could stand for.
 pub fn Names.going_by(self, pronoun: Pronoun) -> List<CharacterId> {
   @cast.filter(character => character.pronoun == pronoun).map(character => character.id)

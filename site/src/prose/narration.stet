@@ -2,9 +2,10 @@
 import ../reader/clues { Subject }
 import ../reader/verdict { Voice }
 import ../story/cast { CharacterId }
+import ./speakers { verb_position }
 import ./subjects { Mention, Sentence }
 import ./tags { Tag }
-import ./vocabulary { is_adverb, speech_verbs }
+import ./vocabulary { is_adverb, places, speech_verbs }
 
 pub data Narration {
   mentioned: List<CharacterId> = [],
@@ -36,11 +37,13 @@ const silences = [
   "didn't say anything",
 ]
 
+// In these, "." is the end of a phrase and "_" is a place.
 const exits = [
   "left .", "leaves .", "left the room", "leaves the room", "left the house", "went out",
   "goes out", "walked out", "walks out", "stormed out", "walked away", "walks away",
   "went upstairs", "went downstairs", "went to bed", "went home", "was gone", "is gone",
-  "hung up .", "hangs up .",
+  "hung up .", "hangs up .", "left the _", "leaves the _", "left without", "leaves without",
+  "gone .",
 ]
 
 // `tag` is that of the quotation just before these sentences.
@@ -60,16 +63,10 @@ pub fn Narration.continue_with(edit self, next: Narration) {
 
 fn Narration.add(edit self, sentence: Sentence, tag: Tag?) {
   @mentioned += sentence.tokens.filter_map(token => token.character)
-  mention = subject_of(sentence, tag) else {
-    // Nothing shows that "the porter" is a person, but that's no matter unless he has spoken.
-    if sentence.mention_at(sentence.first_word_at()) is some(opening)
-        and does_any(sentence, opening, exits) {
-      @may_have_left += voices_of(opening, sentence)
-    }
+  main = subject_of(sentence, tag)
+  @may_have_left += other_leavers(sentence, main)
 
-    return
-  }
-
+  mention = main else return
   actor = @resolve(mention.subject)
   if actor is :named(character) { @antecedent = character }
 
@@ -81,10 +78,7 @@ fn Narration.add(edit self, sentence: Sentence, tag: Tag?) {
   if @first_actor is none { @first_actor = actor }
   (@last_actor, @silent) = (actor, none)
 
-  // "Her voice was gone" takes more words to name its subject, and nobody leaves in it.
-  is_one_word = sentence.tokens[mention.next - 1].span == mention.span
-  if not is_one_word and actor is :named(_) | :pronoun(_) { return }
-  if not does_any(sentence, mention, exits) { return }
+  if not leaves(sentence, mention) { return }
 
   @last_actor = none
   match actor {
@@ -93,15 +87,53 @@ fn Narration.add(edit self, sentence: Sentence, tag: Tag?) {
   }
 }
 
+// Whoever leaves in a sentence, apart from its main subject. Nothing shows that "the porter" is a
+// person, but that's no matter unless he has spoken.
+fn other_leavers(sentence: Sentence, main: Mention?) -> List<Voice> {
+  var found = List<Voice>()
+  for at in 0..sentence.tokens.size {
+    if sentence.past_adverbs(sentence.phrase_start(at)) != at { continue }
+    subject = sentence.subject_at(at) else continue
+    if subject.span == main?.span { continue }
+
+    // Tom has no verb of his own in "Ruth kissed Ida and Tom and left".
+    if sentence.may_have_verb_at(verb_position(sentence, subject.next)) and leaves(sentence, subject) {
+      found += voices_of(subject, sentence)
+    }
+  }
+
+  found
+}
+
+fn leaves(sentence: Sentence, mention: Mention) -> Bool {
+  // "Her voice was gone" takes more words to name its subject, and nobody leaves in it.
+  is_one_word = sentence.tokens[mention.next - 1].span == mention.span
+  (is_one_word or mention.subject is :stranger(_) | :several) and does_any(sentence, mention, exits)
+}
+
 fn voices_of(mention: Mention, sentence: Sentence) -> List<Voice> {
+  if sentence.word(mention.next - 1) is "we" | "they" | "everyone" | "everybody" {
+    return sentence.names.everyone().map(character => Voice.member(character))
+  }
+
   match mention.subject {
     :named(character) => [:member(character)]
     :pronoun(fits) => fits.map(character => Voice.member(character))
     :stranger(name) => [:stranger(name)]
-    :several => sentence.tokens
-      .filter(token => mention.span.has(token.span.start))
-      .filter_map(token => Voice.member(try token.character))
+    :several => members_of(mention, sentence).flat_map(member => voices_of(member, sentence))
   }
+}
+
+fn members_of(group: Mention, sentence: Sentence) -> List<Mention> {
+  var members = List<Mention>()
+  var at = sentence.token_at(group.span.start) else panic("a mention is in its own sentence")
+  while at < group.next {
+    end = min(sentence.phrase_end(at), group.next)
+    if sentence.up_to(end).mention_at(at) is some(member) { members.push(member) }
+    at = end + 1
+  }
+
+  members
 }
 
 fn Narration.resolve(self, subject: Subject) -> Subject {
@@ -130,9 +162,13 @@ fn does_any(sentence: Sentence, subject: Mention, phrases: [Str]) -> Bool {
   var is_verb_due = true
   for at in subject.next..sentence.tokens.size {
     word = sentence.word(at)
+    if word == "left" and sentence.tokens[max(at - 3, 0)..at].any(token => token.word == "right") {
+      is_verb_due = false
+    }
+
     if is_verb_due and phrases.any(phrase => has_phrase(sentence, at, phrase)) { return true }
     is_verb_due =
-      word is "and" | "then" | "but" or (is_verb_due and (is_adverb(word) or word == "had"))
+      word is "and" | "then" | "but" or (is_verb_due and (is_adverb(word) or word is "had" | "both" | "all"))
   }
 
   false
@@ -143,7 +179,13 @@ fn has_phrase(sentence: Sentence, start: Int, phrase: Str) -> Bool {
 
   var at = start
   for word in phrase.words() {
-    if sentence.word(at) != word { return false }
+    is_there = match word {
+      "." => sentence.phrase_end(at) <= sentence.past_adverbs(at)
+      "_" => places.has(sentence.word(at)) and not sentence.may_have_verb_at(at + 1)
+      else => sentence.word(at) == word
+    }
+
+    if not is_there { return false }
     at += 1
   }
 

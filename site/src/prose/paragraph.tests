@@ -72,6 +72,8 @@ test "the narration says who leaves" {
 test "a thing that's left, or an exit that isn't made, takes nobody away" {
   text = each(
     "Ida left the key.",
+    "Ida left the kitchen door open.",
+    "Ida looked right, then left, and sat.",
     "Ida never went out.",
     "Ida sat and the lamp went out.",
     "Ida’s smile was gone.",

@@ -18,6 +18,8 @@ pub data Mention { subject: Subject, span: Span, next: Int }
 pub fn Sentence.word(self, at: Int) -> Str { word_at(@tokens, at) }
 pub fn Sentence.pauses_at(self, at: Int) -> Bool { is_pause_at(@tokens, at) }
 
+pub fn Sentence.up_to(self, end: Int) -> Sentence { Sentence { ..self, tokens: @tokens[..end] } }
+
 pub fn Sentence.first_word_at(self) -> Int {
   @tokens.find_where(token => not token.is_mark()) else @tokens.size
 }

@@ -229,7 +229,7 @@ fn subject_after_verb(sentence: Sentence, at: Int) -> Mention? {
     return mention
   }
 
-  Sentence { ..sentence, tokens: sentence.tokens[..sentence.phrase_end(at)] }.mention_at(at)
+  sentence.up_to(sentence.phrase_end(at)).mention_at(at)
 }
 
 fn speech_verb_end(sentence: Sentence, at: Int) -> Int? {

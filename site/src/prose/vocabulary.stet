@@ -67,6 +67,9 @@ pub const gestures = word_set("""
   scowled hesitated blushed winced
   """)
 
+// To leave one of these is to go, which to leave a key isn't.
+pub const places = word_set("apartment bar building flat hall house kitchen office room shop")
+
 pub const epithets = word_set("poor dear old young little")
 pub const determiners = word_set("the a an his her my their our your another one")
 pub const objects = word_set("him her me them us you herself himself myself themselves")
