@@ -366,3 +366,8 @@ test "whoever leaves has no turn, wherever the sentence says so and however it g
     }
   }
 }
+
+test "a third speaker stops turn-taking, though their tag can't be read or is for several" {
+  third = each("“No,” the waiter spat.", "“No,” said Ida and Nick.")
+  expect on_ruths_turn("{third}\n“D,” said Ruth.\n“E.”")[2] is :unclear(_)
+}
