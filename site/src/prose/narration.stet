@@ -97,7 +97,8 @@ fn other_leavers(sentence: Sentence, main: Mention?) -> List<Voice> {
     if subject.span == main?.span { continue }
 
     // Tom has no verb of his own in "Ruth kissed Ida and Tom and left".
-    if sentence.may_have_verb_at(verb_position(sentence, subject.next)) and leaves(sentence, subject) {
+    if sentence.may_have_verb_at(verb_position(sentence, subject.next))
+        and leaves(sentence, subject) {
       found += voices_of(subject, sentence)
     }
   }
@@ -167,8 +168,8 @@ fn does_any(sentence: Sentence, subject: Mention, phrases: [Str]) -> Bool {
     }
 
     if is_verb_due and phrases.any(phrase => has_phrase(sentence, at, phrase)) { return true }
-    is_verb_due =
-      word is "and" | "then" | "but" or (is_verb_due and (is_adverb(word) or word is "had" | "both" | "all"))
+    is_verb_due = word is "and" | "then" | "but"
+      or (is_verb_due and (is_adverb(word) or word is "had" | "both" | "all"))
   }
 
   false

@@ -2,8 +2,9 @@
 import ./names { may_be_name }
 import ./subjects { Mention, Sentence }
 import ./vocabulary {
-  conjunctions, determiners, has_other_sense, hearing_verbs, is_adverb, is_surely_speech, may_be_verb, negations, opens_clause,
-  prepositions, reflexives, speech_participles, speech_verbs, takes_object, witness_verbs,
+  conjunctions, determiners, has_other_sense, hearing_verbs, is_adverb, is_surely_speech,
+  may_be_verb, negations, opens_clause, prepositions, reflexives, speech_participles, speech_verbs,
+  takes_object, witness_verbs,
 }
 
 // Skips what may stand between a subject and its verb, as in "Ruth had finally said" or
@@ -15,7 +16,10 @@ pub fn verb_position(sentence: Sentence, after_subject: Int) -> Int {
     if speech_verbs.has(sentence.word(at + aside + 2)) { return at + aside + 2 }
   }
 
-  while is_adverb(sentence.word(at)) or sentence.word(at) is "had" | "would" | "both" | "all" { at += 1 }
+  while is_adverb(sentence.word(at)) or sentence.word(at) is "had" | "would" | "both" | "all" {
+    at += 1
+  }
+
   at
 }
 

@@ -5,8 +5,8 @@ import ./names { Names }
 import ./span { Span }
 import ./tokens { Token, is_pause_at, possessive, word_at }
 import ./vocabulary {
-  body_words, conjunctions, determiners, epithets, gestures, is_adverb, is_link,
-  hearing_verbs, may_be_verb, opens_clause, prepositions, speech_verbs, subordinators, takes_object,
+  body_words, conjunctions, determiners, epithets, gestures, is_adverb, is_link, hearing_verbs,
+  may_be_verb, opens_clause, prepositions, speech_verbs, subordinators, takes_object,
 }
 
 // A sentence of narration, with the paragraph that it's from and the names that it may use.
@@ -77,7 +77,10 @@ pub fn Sentence.mention_at(self, at: Int) -> Mention? {
 
   if @word(at) is "we" | "everyone" | "everybody" { return @mention(:several, at, at + 1) }
   for pronoun in Pronoun.all {
-    if @word(at).trim_suffix("'d") == pronoun.word { return @mention(@by_pronoun(pronoun), at, at + 1) }
+    if @word(at).trim_suffix("'d") == pronoun.word {
+      return @mention(@by_pronoun(pronoun), at, at + 1)
+    }
+
     if @word(at) == pronoun.possessive and @body_part_end(at + 1) is some(end) {
       return @mention(@by_pronoun(pronoun), at, end)
     }
