@@ -7,6 +7,7 @@ import ./verdict { Verdict, Voice }
 // line that comes next.
 pub spec fn are_only_talkers(scene: [Clues], earlier: [Verdict], one: Voice, other: Voice) -> Bool {
   one != other
+    and not may_have_third(earlier)
     and not may_be_gone(scene, earlier, one)
     and not may_be_gone(scene, earlier, other)
     and every voice: Voice {
@@ -19,6 +20,19 @@ pub spec fn is_talking(scene: [Clues], earlier: [Verdict], voice: Voice) -> Bool
   latest_turn(scene, earlier, voice) > 0
     and turns_in(earlier) - latest_turn(scene, earlier, voice) < 4
     and not leaves_before(scene, earlier.size, voice)
+}
+
+// A tag that couldn't be read, or is for several people, may be a third speaker's. They'd be
+// talking for as long as anyone else.
+pub spec fn may_have_third(earlier: [Verdict]) -> Bool {
+  turns_since_nameless(earlier) is some(turns) and turns < 4
+}
+
+pub spec fn turns_since_nameless(earlier: [Verdict]) -> Int? {
+  last = try earlier.last()
+  if last is :unclear(:unread_tag | :several) { return 0 }
+  before = earlier[..earlier.size - 1]
+  (try turns_since_nameless(before)) + turns_in(earlier) - turns_in(before)
 }
 
 pub spec fn has_spoken_and_stayed(scene: [Clues], earlier: [Verdict], voice: Voice) -> Bool {
