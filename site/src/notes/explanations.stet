@@ -47,6 +47,7 @@ fn why_unclear(doubt: Doubt, cast: [Character]) -> Text {
     :no_one_yet => "Nothing points to a speaker, and nobody has been heard in this scene yet."
     :alone(voice) => "Only {called(voice, cast)} is talking so far, so there are no turns to count."
     :crowd(voices) => "{listed(voices.map(voice => called(voice, cast)))} are all talking, so a reader can’t go by turns."
+    :third_voice => "A recent tag may be a third speaker’s, so a reader can’t go by turns."
     :open_floor => "After that exit or silence, it’s nobody’s turn in particular."
     :follows_unclear => "It depends on the line before, which is unclear."
     :out_of_turn(id) =>

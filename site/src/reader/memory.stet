@@ -18,11 +18,14 @@ pub data Memory {
   present: Set<CharacterId> = Set(),
   // Those who may have left since they last spoke. They take no turn, but still make a crowd.
   missing: Set<Voice> = Set(),
+  // The count of turns at the latest line whose tag couldn't be read, or was for several people.
+  nameless_at: Size? = none,
 }
 
 // Takes in the narration that comes before a quotation.
 pub fn Memory.notice(edit self, clues: Clues) {
   claim @turns == old @turns and @last_placed == old @last_placed
+  claim @nameless_at == old @nameless_at
   claim @last == old @last and (@asked is none or @asked == old @asked)
   claim every voice: Voice {
     @heard_at.get(voice)
@@ -62,7 +65,11 @@ pub fn Memory.remember(edit self, clues: Clues, verdict: Verdict) {
     @missing.has(voice) == ((old @missing).has(voice) and verdict.voice() != voice)
   }
 
+  claim @nameless_at
+    == if verdict is :unclear(:unread_tag | :several) { some(@turns) } else { old @nameless_at }
+
   if verdict is :unclear(:phrase) { return }
+  if verdict is :unclear(:unread_tag | :several) { @nameless_at = @turns }
 
   @last = verdict.voice()
   @asked = clues.addressed.last()
@@ -78,6 +85,7 @@ pub fn Memory.remember(edit self, clues: Clues, verdict: Verdict) {
 
 pub fn Memory.judge(self, clues: Clues) -> Verdict {
   claim obeys_tag(clues, result)
+  claim if result is :heard(_, :turn_taking(_) | :address) { not @may_have_third() }
   claim if result is :heard(speaker, :turn_taking(partner)) {
     @are_only_talkers(:member(speaker), partner)
   }
@@ -91,7 +99,7 @@ pub fn Memory.judge(self, clues: Clues) -> Verdict {
         and @asked is none
         and @last is some(last)
         and @are_only_talkers(:member(next), last)
-        and not (@missing.has(:member(next)) or @missing.has(last)) {
+        and not (@missing.has(:member(next)) or @missing.has(last) or @may_have_third()) {
       result == :heard(next, :turn_taking(last))
     }
   }
@@ -178,7 +186,7 @@ fn Memory.identify(self, subject: Subject?, clues: Clues) -> Voice? {
 fn Memory.is_unanswered(self, clues: Clues) -> Bool {
   silent = @identify(clues.silent, Clues {}) else return false
   last = @last else return false
-  if not @is_talking(last) or @missing.has(last) { return false }
+  if not @is_talking(last) or @missing.has(last) or @may_have_third() { return false }
   if silent == last or is_among(last, clues.addressed) { return false }
   @talkers().all(voice => voice == last or voice == silent)
 }
@@ -203,6 +211,7 @@ fn Memory.by_conversation(self, clues: Clues) -> Verdict {
 
 fn Memory.between(self, one: Voice, other: Voice, clues: Clues) -> Verdict {
   if @missing.has(one) or @missing.has(other) { return :unclear(:open_floor) }
+  if @may_have_third() { return :unclear(:third_voice) }
   if @last == one { return take_turn(other, one, clues) }
   if @last == other { return take_turn(one, other, clues) }
 
@@ -239,6 +248,10 @@ fn Memory.talkers(self) -> List<Voice> {
 
 pub fn Memory.is_talking(self, voice: Voice) -> Bool {
   @heard_at.get(voice) is some(turn) and @turns - turn < turns_to_drop_out
+}
+
+pub fn Memory.may_have_third(self) -> Bool {
+  @nameless_at is some(turn) and @turns - turn < turns_to_drop_out
 }
 
 pub spec fn Memory.are_only_talkers(self, one: Voice, other: Voice) -> Bool {

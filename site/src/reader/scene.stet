@@ -3,7 +3,7 @@ import ./clues { Clues, Subject }
 import ./memory { Memory }
 import ./talking {
   are_only_talkers, has_spoken_and_stayed, is_talking, latest_turn, latest_voice, may_be_gone,
-  turns_in, was_missing,
+  turns_in, turns_since_nameless, was_missing,
 }
 import ./verdict { Verdict, Voice }
 import ../story/cast { CharacterId }
@@ -80,6 +80,10 @@ fn read_next(edit memory: Memory, scene: [Clues], earlier: [Verdict]) -> Verdict
 spec fn recalls(memory: Memory, scene: [Clues], earlier: [Verdict]) -> Bool {
   memory.turns == turns_in(earlier)
     and memory.last_placed == latest_voice(earlier)
+    and (match memory.nameless_at {
+      some(turn) => turns_since_nameless(earlier) == memory.turns - turn
+      none => turns_since_nameless(earlier) is none
+    })
     and (every voice: Voice {
       match memory.heard_at.get(voice) {
         some(turn) => turn > 0 and turn == latest_turn(scene, earlier, voice)

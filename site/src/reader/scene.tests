@@ -28,6 +28,14 @@ test "a third voice stops turn-taking until four turns have passed without it" {
   expect last_of(three + [said(tom), bare]).speaker() == ruth
 }
 
+test "so does a tag that can't be read, or is for several people" {
+  nameless = each(Clues { has_unread_tag: true }, Clues { tag: :several })
+  three = [said(ruth), said(tom), nameless, said(ruth), said(tom), said(ruth)]
+  expect last_of(three + [bare]) == :unclear(:third_voice)
+  expect last_of(three + [Clues { silent: :named(tom) }]) == :unclear(:open_floor)
+  expect last_of(three + [said(tom), bare]).speaker() == ruth
+}
+
 test "someone who leaves and calls back hasn't taken a second turn" {
   calls_back = Clues { ..said(ruth), departed: [ruth] }
   expect last_of([said(ida), said(ruth), said(tom), said(ruth), calls_back, bare])
@@ -57,7 +65,7 @@ test "a line that's addressed to the one whose turn it is loses the count, until
   (to_ruth, to_tom) = (Clues { addressed: [ruth] }, Clues { addressed: [tom] })
   expect last_of([said(ruth), said(tom), to_ruth]) == :unclear(:out_of_turn(ruth))
 
-  lost = [said(ruth), said(tom), Clues { tag: :several }]
+  lost = [said(ruth), said(tom), Clues { lead_in: :named(tom) }]
   expect last_of(lost + [bare]) == :unclear(:follows_unclear)
   expect last_of(lost + [bare, to_tom]) == :heard(ruth, :address)
 }

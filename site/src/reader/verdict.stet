@@ -27,6 +27,7 @@ pub type Doubt =
   | no_one_yet
   | alone(Voice)
   | crowd(List<Voice>)
+  | third_voice
   | open_floor
   | follows_unclear
   | out_of_turn(CharacterId)
