@@ -124,3 +124,15 @@ test "a newcomer doesn't inherit a cut line from someone who was removed" {
   tab.paste("Manuscript", "“Hello?”")
   expect tab.attribute("I meant Bo", "aria-pressed") == "false"
 }
+
+test "a cut line that's pasted over another keeps its own declaration" {
+  tab = open_tab("/")
+  cut_a_line_of_ruths(tab)
+  tab.type("Manuscript", "“No.”")
+  tab.click("I meant Tom")
+  tab.press_in("Manuscript", "ctrl+a")
+  if each(false, true) { tab.press("backspace") }
+  tab.paste("Manuscript", "“Hello?”")
+  expect tab.value("Manuscript") == "“Hello?”"
+  expect tab.attribute("I meant Ruth", "aria-pressed") == "true"
+}
