@@ -97,6 +97,7 @@ type Edit =
   | reword(at: u8)
   | cut_and_paste(from: u8, to: u8)
   | paste_over(from: u8, to: u8)
+  | cut_and_replace(from: u8, to: u8, deletes_first: Bool)
 
 type Edits = List<Edit> where it.size <= 12
 
@@ -121,6 +122,7 @@ test "each line keeps its own intent through any run of edits" (edits: Edits, ma
         | :erase(pick)
         | :reword(pick)
         | :cut_and_paste(pick, _)
+        | :cut_and_replace(pick, _, _)
         | :paste_over(pick, _) => Int(pick) % model.size
     }
 
@@ -147,6 +149,17 @@ test "each line keeps its own intent through any run of edits" (edits: Edits, ma
       :reword(_) => {
         model[at].words = "Déjà {step}"
         _ = draft.write("{above}{marks.opening}{model[at].words}|.{marks.closing}\n{below}")
+      }
+      :cut_and_replace(_, pick, deletes_first) => {
+        moved = model.remove(at)
+        _ = draft.write("{above}|{below}")
+        if model.is_empty() { break }
+
+        to = Int(pick) % model.size
+        model[to] = moved
+        rest = marks.typed(model[to + 1..])
+        if deletes_first { _ = draft.write("{marks.typed(model[..to])}|{rest}") }
+        _ = draft.write("{marks.typed(model[..to + 1])}|{rest}")
       }
       :cut_and_paste(_, pick) | :paste_over(_, pick) => {
         to = Int(pick) % model.size
