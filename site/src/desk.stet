@@ -9,11 +9,12 @@ import ./reader/reading { Reading }
 import ./revisions { change }
 import ./shelf
 import ./story/cast { Character, CharacterId, Objection, objection }
-import ./story/intents { Cutting, Meant }
+import ./story/cuttings { Cuttings, Gesture }
+import ./story/intents { Meant }
 import ./story/splice { Splice }
 
 var parsed_before = Parsed()
-var cuttings = List<Cutting>()
+var cuttings = Cuttings()
 
 // Whom the cuttings' ids stand for. An id is someone else's in another manuscript, or once its
 // owner has been removed, and they mustn't inherit a line that's pasted later.
@@ -36,7 +37,7 @@ pub fn retitle(title: Str) {
   typing(:title)
 }
 
-pub fn write(written: Str, caret: Int) {
+pub fn write(written: Str, caret: Int, gesture: Gesture = :other) {
   @parsed_before = @parsed
   splice = Splice.between(@text, written, caret)
   is_one_key = splice.inserted.cut_from(written).char_count()
@@ -45,7 +46,7 @@ pub fn write(written: Str, caret: Int) {
 
   var cut = @cuttings.filter(cutting => is_same_speaker(cutting.meant))
   change(
-    it => it.rewrite(written, splice, edit cut),
+    it => cut.rewrite(edit it, written, splice, gesture),
     joins_last: is_one_key and typing.running_for(:text),
   )
   (@cuttings, @cuttings_cast) = (cut, @cast)

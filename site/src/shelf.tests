@@ -88,7 +88,8 @@ test "a file that isn't text is turned away" {
 fn cut_a_line_of_ruths(tab: BrowserTab) {
   tab.type("Manuscript", "“Hello?”")
   tab.click("I meant Ruth")
-  tab.type("Manuscript", "")
+  tab.press_in("Manuscript", "ctrl+a")
+  tab.press("ctrl+x")
 }
 
 test "a line that's pasted into another manuscript isn't meant for whoever has the same id there" {

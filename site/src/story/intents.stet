@@ -19,6 +19,13 @@ pub data Cutting { words: Text, meant: Meant? }
 // A stub is an opening mark with no words of its own, though it may have run into the next line.
 type Quoted { at: Int, words: Text, is_stub: Bool }
 
+// A cut line that's pasted over another has replaced its opening mark too, though the two look the
+// same. Any other words that are pasted there are taken for a rewording.
+pub fn as_paste(splice: Splice, after: Str, cut: [Cutting]) -> Splice {
+  first = quotations_touching(after, splice.inserted).first() else return splice
+  if cut.any(cutting => cutting.words == first.words) { splice.back_to(first.at) } else { splice }
+}
+
 // An intent follows its opening mark. Within the edit itself it follows its words, so that it
 // survives a whole revised chapter being pasted over the old one.
 pub fn follow(
@@ -59,7 +66,7 @@ pub fn follow(
     (any from, declared in intents { declared == meant and splice.follow(from) == at })
       or any now in are {
         now.at == at
-          and (cuttings.has(Cutting { words: now.words, meant })
+          and ((old cuttings).has(Cutting { words: now.words, meant })
             or any was in were { was.words == now.words and intents.get(was.at) == meant })
       }
   }
@@ -88,6 +95,9 @@ pub fn follow(
   origins = origins_of(old_quotes, new_quotes)
   matched = Set.of(origins.values())
 
+  pasted = new_quotes.filter(quote => splice.inserted.has(quote.at) and not origins.has(quote.at))
+  var followed = restore(cuttings, pasted)
+
   // Every new line begins as a stub, so a stub's cutting would be restored to them all.
   cut = old_quotes
     .filter(
@@ -96,8 +106,6 @@ pub fn follow(
     .map(quote => Cutting { words: quote.words, meant: intents.get(quote.at) })
   if not cut.is_empty() { cuttings = cut }
 
-  pasted = new_quotes.filter(quote => splice.inserted.has(quote.at) and not origins.has(quote.at))
-  var followed = restore(cuttings, pasted)
   carry(intents, splice, origins, edit followed)
   prove every at, meant in intents {
     if at < before.size

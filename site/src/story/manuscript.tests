@@ -1,7 +1,8 @@
 import ../fixtures { Beat, Player, players, story_of }
 import ../reader/reading { Reading }
+import ./cuttings { Cuttings, Gesture }
 
-type Draft { manuscript: Manuscript, cuttings: List<Cutting> = [] }
+type Draft { manuscript: Manuscript, cuttings: Cuttings = Cuttings() }
 
 // Begins with one speaker meant for each line, where 0 is for none.
 fn Draft.new(text: Str, speakers: [Int]) -> Draft {
@@ -16,10 +17,10 @@ fn Draft.new(text: Str, speakers: [Int]) -> Draft {
 }
 
 // The caret ends up at the bar. Returns whom each line is then meant for.
-fn Draft.write(edit self, with_caret: Str) -> List<Int> {
+fn Draft.write(edit self, with_caret: Str, gesture: Gesture = :other) -> List<Int> {
   text = with_caret.replace("|", "")
   splice = Splice.between(@manuscript.text, text, with_caret.cut('|').0.size)
-  @manuscript.rewrite(text, splice, edit @cuttings)
+  @cuttings.rewrite(edit @manuscript, text, splice, gesture)
   Reading(text, players).lines.map(line => {
     if @manuscript.intents.get(line.span.start) is some(:character(id)) { id } else { 0 }
   })
@@ -40,6 +41,17 @@ test "an intent goes with a line that's cut and pasted" {
   var draft = Draft("“Yes.”\n“No.”\n", [1, 2])
   expect draft.write("|“No.”\n") == [2]
   expect draft.write("“No.”\n“Yes.”\n|") == [2, 1]
+}
+
+test "a rewording that's pasted over a line keeps its intent" {
+  var draft = Draft("“Yes.”", [1])
+  expect draft.write("“Quite.”|", gesture: :paste) == [1]
+}
+
+test "a line that was deleted some time ago leaves its intent to no pasted one" {
+  var draft = Draft("“Yes.”\n“No.”", [1, 2])
+  for text in ["|“No.”", "|"] { _ = draft.write(text) }
+  expect draft.write("“Yes.”|", gesture: :paste) == [0]
 }
 
 test "an intent survives its opening mark being typed again" {
@@ -152,14 +164,14 @@ test "each line keeps its own intent through any run of edits" (edits: Edits, ma
       }
       :cut_and_replace(_, pick, deletes_first) => {
         moved = model.remove(at)
-        _ = draft.write("{above}|{below}")
+        _ = draft.write("{above}|{below}", gesture: :cut)
         if model.is_empty() { break }
 
         to = Int(pick) % model.size
         model[to] = moved
         rest = marks.typed(model[to + 1..])
         if deletes_first { _ = draft.write("{marks.typed(model[..to])}|{rest}") }
-        _ = draft.write("{marks.typed(model[..to + 1])}|{rest}")
+        _ = draft.write("{marks.typed(model[..to + 1])}|{rest}", gesture: :paste)
       }
       :cut_and_paste(_, pick) | :paste_over(_, pick) => {
         to = Int(pick) % model.size

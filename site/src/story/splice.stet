@@ -20,6 +20,12 @@ pub fn Splice.between(before: Str, after: Str, caret: Int) -> Splice {
   Splice { removed: Span { start, end: removed_end }, inserted: Span { start, end: inserted_end } }
 }
 
+// The same edit, taken to have rewritten all that lies between this position and its start.
+pub fn Splice.back_to(self, at: Size) -> Splice {
+  start = min(at, @removed.start)
+  Splice { removed: Span { ..@removed, start }, inserted: Span { ..@inserted, start } }
+}
+
 // Where the character at a position has gone, or none if it was removed.
 pub fn Splice.follow(self, at: Int) -> Int? {
   if at < @removed.start { return at }

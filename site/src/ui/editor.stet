@@ -5,13 +5,20 @@ import ../commands
 import ../desk
 import ../focus
 import ../notes/rows { Mark, Row }
+import ../story/cuttings { Gesture }
 import ./marks { Flag, tint_of }
 
 live drawn = rows.rows_of(desk.text, desk.reading.passages, desk.notes, desk.cast)
 
-fn write(text: Str, caret: Int) {
-  desk.write(text, caret)
+fn write(text: Str, caret: Int, input_type: Str) {
+  desk.write(text, caret, gesture: gesture_of(input_type))
   focus.move_caret(caret)
+}
+
+table gesture_of(input_type: Str) -> Gesture {
+  "deleteByCut"     => :cut
+  "insertFromPaste" => :paste
+  else              => :other
 }
 
 // The browser's Edit menu sends no key.
@@ -46,7 +53,7 @@ pub view Editor() {
         aria-label="Manuscript"
         placeholder="Write here, or paste a chapter."
         value={desk.text}
-        on.input={write(value, event.selection?.1 else 0)}
+        on.input={write(value, event.selection?.1 else 0, event.input_type)}
         on.keydown={commands.press(event)}
         on.beforeinput={take_over_undo(event)}
         on.paste={keep_pasted_text(event)}
