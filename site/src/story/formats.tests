@@ -27,3 +27,8 @@ test "so is one with a declaration outside its text, which typing could make ove
   backup = backup_of(sample.chapter()).replace("{at}", "{each(-1, Int.max_value())}")
   expect read("a.json", backup) is none
 }
+
+test "wrapped paragraphs that are only indented aren't run together" {
+  speech = "    {long}\n{"hear a word that I say, though I say it ever so loudly and\n".repeat(5)}often.”\n"
+  expect read("a.txt", "One\n\n{speech}{speech}")?.text.lines().size == 4
+}
