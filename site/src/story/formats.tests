@@ -32,3 +32,35 @@ test "wrapped paragraphs that are only indented aren't run together" {
   speech = "    {long}\n{"hear a word that I say, though I say it ever so loudly and\n".repeat(5)}often.”\n"
   expect read("a.txt", "One\n\n{speech}{speech}")?.text.lines().size == 4
 }
+
+fn wrapped(paragraph: Str, margin: Int, indent: Str) -> Text {
+  var lines = List<Text>()
+  for word in paragraph.words() {
+    if edit lines.last() is some(line) and line.char_count() + word.char_count() < margin {
+      line.add(" {word}")
+    } else {
+      lines.push("{if lines.is_empty() { indent } else { "" }}{word}")
+    }
+  }
+
+  lines.join("\n")
+}
+
+type Margin = Int where 60 <= it <= 80
+
+test "a story that's wrapped opens with the paragraphs that it had" (
+  lengths: List<u8>,
+  margin: Margin,
+) {
+  speeches = (lengths + [255]).map(length => "“Well,{" you see".repeat(Int(length) % 32)} no.”")
+
+  // Without enough long paragraphs, nothing shows that a text is wrapped.
+  narration = "It rained{" and it rained".repeat(60 * speeches.size)}."
+  paragraphs = ["Chapter Two", narration, "* * *"] + speeches
+  for (gap, indent) in [("\n\n", ""), ("\n", "    "), ("\n", "\t"), ("\n", "")] {
+    file = "One\n\n" + paragraphs.map(paragraph => wrapped(paragraph, margin, indent)).join(gap)
+    opened = read("a.txt", file) else panic("it's plain text")
+    expect opened.text.lines().filter(line => not line.is_blank())[1..].join("\n")
+      == paragraphs.join("\n")
+  }
+}
