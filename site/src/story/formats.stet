@@ -1,5 +1,6 @@
 // Turns the files that a novelist brings into manuscripts.
 import json
+import ../prose/breaks { is_scene_break }
 import ./cast { objection }
 import ./manuscript { Manuscript }
 
@@ -29,7 +30,7 @@ fn read_backup(contents: Str) -> Manuscript? {
 const narrowest_wrap = 50
 const widest_wrap = 80
 
-// Wrapped text has blank lines between its paragraphs, and its other line breaks nearly all come
+// Wrapped text has some blank lines, and its other line breaks nearly all come
 // close to one margin. Unwrapping anything else would run different speakers together.
 fn is_wrapped(text: Str) -> Bool {
   lines = text.lines()
@@ -39,21 +40,39 @@ fn is_wrapped(text: Str) -> Bool {
   }
 
   at_margin = broken.count(line => narrowest_wrap <= line.char_count() <= widest_wrap)
-  mid_sentence = broken.count(line => line.trim_end().bytes.last() is some('a'..='z' | ','))
+  mid_sentence = broken.count(line => is_mid_sentence(line))
   text.contains("\n\n") and at_margin * 5 > broken.size * 4 and mid_sentence * 2 > broken.size
 }
 
 fn unwrapped(text: Str) -> Text {
-  var joined = "", is_in_paragraph = false
-  for line in text.lines() {
-    if line.is_blank() {
-      joined.add(if is_in_paragraph { "\n\n" } else { "\n" })
-    } else {
-      joined.add(if is_in_paragraph { " {line.trim()}" } else { line.trim() })
+  lines = text.lines()
+  var joined = ""
+  for at, line in lines {
+    if at > 0 {
+      joined.add(if runs_into(lines[at - 1], line) { " " } else { "\n" })
     }
 
-    is_in_paragraph = not line.is_blank()
+    joined.add(line.trim())
   }
 
   joined
 }
+
+// Even with no blank line, a paragraph ends where a line stops short of the margin, or where the
+// next is indented, is a scene break or begins another speech.
+fn runs_into(line: Str, next: Str) -> Bool {
+  if line.is_blank() or next.is_blank() or indent_of(next) > indent_of(line) { return false }
+
+  (ending, opening) = (line.trim_end(), next.trim())
+  stops_short = ending.char_count() + opening.cut(' ').0.char_count() < narrowest_wrap
+  is_break =
+    not is_mid_sentence(ending) and opening.size < narrowest_wrap and is_scene_break(opening)
+  is_reply = [("”", "“"), ("\"", "\""), ("’", "‘"), ("'", "'"), ("»", "«")].any(
+    ((closer, opener)) => ending.ends_with(closer) and opening.starts_with(opener)
+  )
+  not (stops_short or is_break or is_reply)
+}
+
+fn indent_of(line: Str) -> Int { line.size - line.trim_start().size }
+
+fn is_mid_sentence(line: Str) -> Bool { line.trim_end().bytes.last() is some('a'..='z' | ',') }
