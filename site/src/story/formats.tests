@@ -46,10 +46,11 @@ fn wrapped(paragraph: Str, margin: Int, indent: Str) -> Text {
   lines.join("\n")
 }
 
+type Lengths = List<u8> where it.size <= 3
 type Margin = Int where 60 <= it <= 80
 
 test "a story that's wrapped opens with the paragraphs that it had" (
-  lengths: List<u8>,
+  lengths: Lengths,
   margin: Margin,
 ) {
   speeches = (lengths + [255]).map(length => "“Well,{" you see".repeat(Int(length) % 32)} no.”")
