@@ -245,3 +245,9 @@ test "a suggestion doesn't run into the next quotation's opening mark" {
   expect not revisions.is_empty()
     and revisions.all(revised => words_spoken(revised) == ["no", "yes"])
 }
+
+test "a suggestion doesn't keep words that suited only the old subject" {
+  paragraph = each("“No,” I sigh.", "“No,” Tom’s voice broke.", "“No,” say Tom and Ida together.")
+  expect tagged(paragraph, tense: :present) == ["“No,” says Ruth."]
+  expect tagged("The next morning Tom said, “No.”") == ["The next morning Ruth said, “No.”"]
+}
