@@ -251,3 +251,42 @@ test "a suggestion doesn't keep words that suited only the old subject" {
   expect tagged(paragraph, tense: :present) == ["“No,” says Ruth."]
   expect tagged("The next morning Tom said, “No.”") == ["The next morning Ruth said, “No.”"]
 }
+
+test "a suggestion's verbs agree with their subjects, whoever spoke and whoever is meant" {
+  frame = each(
+    "“No,” <S> say<s>.",
+    "“No,” <S> sigh<s>.",
+    "“No,” <S> <be> saying.",
+    "<S> turn<s> and say<s>, “No.”",
+    "“No,” <S> say<s>, and turn<s> away.",
+  )
+  plain_forms = ["say", "sigh", "turn", "am", "are"]
+  third_forms = ["says", "sighs", "turns", "is"]
+  for (subject, s, be) in [
+    ("Tom", "s", "is"), ("I", "", "am"), ("we", "", "are"), ("they", "", "are"),
+  ] {
+    paragraph = frame.replace("<S>", subject).replace("<s>", s).replace("<be>", be)
+    for speaker in [ruth, nick] {
+      [revised] =
+        tagged(paragraph, speaker: speaker, tense: :present) else panic("a tag has one change")
+      var is_third = false
+      for word in clauses_in(revised).flat_map(words => words) {
+        if word is "ruth" | "tom" | "i" | "we" | "they" { is_third = word is "ruth" | "tom" }
+        disagrees = if is_third { plain_forms.has(word) } else { third_forms.has(word) }
+        if disagrees { expect revised == "a sentence whose verbs agree" }
+      }
+    }
+  }
+}
+
+test "a suggestion keeps whatever comes before the subject" {
+  opening = each(
+    "The next morning",
+    "One day",
+    "A minute later",
+    "The next day at breakfast",
+    "At last",
+    "Yesterday",
+  )
+  expect tagged("{opening} {each("Tom", "he")} said, “No.”") == ["{opening} Ruth said, “No.”"]
+}
