@@ -4,7 +4,7 @@ import ../prose/speakers { after_who, verb_position }
 import ../prose/subjects { Sentence }
 import ../prose/tags { Ending, Tag }
 import ../prose/vocabulary {
-  conjunctions, is_adverb, is_link, opens_clause, prepositions, speech_verbs,
+  body_words, conjunctions, is_adverb, is_link, opens_clause, prepositions, speech_verbs,
 }
 import ../story/cast { CharacterId }
 import ./suggestions { Suggestion }
@@ -50,9 +50,35 @@ pub fn Retagging.of_tag(self, tag: Tag) -> List<Suggestion> {
     @new_clause(verb, tag_end)
   }
 
-  can_rename = mentions.is_empty() and @phrasing.can_use(@sentence.word(verb))
+  can_rename = mentions.is_empty() and @suits_new_subject(tag, is_own_subject)
   drafts = if can_rename { [@renamed(tag)] + rewritten } else { rewritten }
   drafts.map(draft => @keeping_actor(draft, tag, tag_end))
+}
+
+// A new name would spoil "Tom’s voice broke" and "they said together". And the page can make "I
+// say" into "Ruth says", but not "I sigh" or "I turn and say".
+fn Retagging.suits_new_subject(self, tag: Tag, is_own_subject: Bool) -> Bool {
+  (verb, last) = (@position(tag.verb_span.start), @position(tag.subject_span.end - 1))
+  phrase = @sentence.tokens[min(verb, last)..@sentence.phrase_end(max(verb, last))]
+  is_plural = tag.subject == :several or @sentence.word(last) == "they"
+  if is_plural and phrase.any(token => token.word is "all" | "both" | "together" | "unison") {
+    return false
+  }
+
+  if tag.is_loose and not tag.has_verb_first() and body_words.has(@sentence.word(last)) {
+    return false
+  }
+
+  not @changes_verbs(tag) or (is_own_subject and speech_verbs.has(@sentence.word(verb)))
+}
+
+// Whether the old subject's verbs may need another ending for the new one.
+fn Retagging.changes_verbs(self, tag: Tag) -> Bool {
+  verb = @sentence.word(@position(tag.verb_span.start))
+  was_third = tag.subject != :several
+    and @sentence.word(@position(tag.subject_span.start)) is not "i" | "you" | "they"
+  if was_third { return @phrasing.is_narrator and verb.ends_with("s") }
+  not @phrasing.is_narrator and not verb.ends_with("ed") and verb is not "said" | "told" | "began"
 }
 
 // For a line whose tag wasn't found. "The waiter spat" has to go, and so does "turning to Tom" if
@@ -147,12 +173,13 @@ fn Retagging.new_clause(self, start: Int, end: Int) -> List<Suggestion> {
   })
 }
 
-// It's still Ruth who does the rest of "said Ruth, and handed Tom the keys".
+// It's still Ruth who does the rest of "said Ruth, and handed Tom the keys", and the narrator
+// who does the rest of "I say, and turn away".
 fn Retagging.keeping_actor(self, draft: Suggestion, tag: Tag, tag_end: Int) -> Suggestion {
   next = @clause_end(tag_end) + 1
   if not conjunctions.has(@sentence.word(next - 1))
       or not @sentence.may_have_verb_at(next)
-      or @mentions(next, @clause_end(next), false).is_empty() {
+      or (@mentions(next, @clause_end(next), false).is_empty() and not @changes_verbs(tag)) {
     return draft
   }
 

@@ -269,7 +269,7 @@ test "a suggestion's verbs agree with their subjects, whoever spoke and whoever 
     for speaker in [ruth, nick] {
       [revised] =
         tagged(paragraph, speaker: speaker, tense: :present) else panic("a tag has one change")
-      var is_third = false
+      var is_third = speaker == ruth
       for word in clauses_in(revised).flat_map(words => words) {
         if word is "ruth" | "tom" | "i" | "we" | "they" { is_third = word is "ruth" | "tom" }
         disagrees = if is_third { plain_forms.has(word) } else { third_forms.has(word) }

@@ -11,7 +11,7 @@ pub fn tense_of(text: Str) -> Tense {
   if text.count(" says") + text.count(" I say") > text.count(" said") { :present } else { :past }
 }
 
-pub type Wording { pub readonly name: Text, is_narrator: Bool, tense: Tense }
+pub type Wording { pub readonly name: Text, pub readonly is_narrator: Bool, tense: Tense }
 
 pub fn Wording.new(speaker: Character, names: Names, tense: Tense) -> Wording {
   is_narrator = speaker.pronoun == :narrator
@@ -54,11 +54,6 @@ pub fn Wording.verb_first(self, verb: Str) -> Text {
 
 pub fn Wording.tags(self, verb: Str) -> List<Text> {
   if @is_narrator { ["I {verb}"] } else { ["{verb} {@name}", "{@name} {verb}"] }
-}
-
-// The page can't be sure how to turn a verb such as "sighs", which it doesn't know, into "I sigh".
-pub fn Wording.can_use(self, verb: Str) -> Bool {
-  not (@is_narrator and verb.ends_with("s") and @agreeing(verb) == verb)
 }
 
 // Makes someone else's verb fit this speaker, as in "I reply" and "Ruth replies".

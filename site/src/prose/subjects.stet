@@ -6,7 +6,7 @@ import ./span { Span }
 import ./tokens { Token, is_pause_at, possessive, word_at }
 import ./vocabulary {
   body_words, conjunctions, determiners, epithets, gestures, is_adverb, is_link, hearing_verbs,
-  may_be_verb, opens_clause, prepositions, speech_verbs, subordinators, takes_object,
+  may_be_verb, opens_clause, prepositions, speech_verbs, subordinators, takes_object, times,
 }
 
 // A sentence of narration, with the paragraph that it's from and the names that it may use.
@@ -244,6 +244,12 @@ fn Sentence.noun_end(self, start: Int) -> Int {
   for at in start..start + longest_noun {
     word = @word(at)
     if @pauses_at(at) or is_link(word) or speech_verbs.has(word) or word is "had" | "went" {
+      return at
+    }
+
+    if at > start
+        and times.has(@word(at - 1))
+        and (@is_name_at(at) or word is "he" | "she" | "they" | "i") {
       return at
     }
 

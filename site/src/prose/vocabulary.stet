@@ -70,6 +70,9 @@ pub const gestures = word_set("""
 // To leave one of these is to go, which to leave a key isn't.
 pub const places = word_set("apartment bar building flat hall house kitchen office room shop")
 
+// A sentence's subject comes after "the next morning" or "one day", and isn't part of it.
+pub const times = word_set("afternoon day evening minute moment morning night time week year")
+
 pub const epithets = word_set("poor dear old young little")
 pub const determiners = word_set("the a an his her my their our your another one")
 pub const objects = word_set("him her me them us you herself himself myself themselves")
@@ -134,5 +137,5 @@ const other_words = word_set("""
   everybody everyone except he here how however i it maybe meanwhile neither no nobody none nor
   nothing once opposite perhaps she some somebody somehow someone something sometimes soon than there
   these they this those thus together too we what whatever whenever where whereas whether which whom
-  whose why within you
+  whose why within you afterward afterwards today tonight twice yesterday
   """)
