@@ -371,3 +371,9 @@ test "a third speaker stops turn-taking, though their tag can't be read or is fo
   third = each("“No,” the waiter spat.", "“No,” said Ida and Nick.")
   expect on_ruths_turn("{third}\n“D,” said Ruth.\n“E.”")[2] is :unclear(_)
 }
+
+test "a quoted phrase isn't speech, though a verb of speech is beside it" {
+  narration = each("Ida asked about the so-called “cure.”", "The “cure” promised Ida nothing.")
+  expect on_ruths_turn("{narration}\n“C.”").map(verdict => verdict.speaker())
+    == [none, some(ruth.id)]
+}
