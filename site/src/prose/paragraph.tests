@@ -1,4 +1,5 @@
 import ../fixtures { describe, first_name, players }
+import ./vocabulary
 
 fn parse(text: Str) -> Paragraph { Paragraph(text, Names(players)) }
 fn clues_in(text: Str) -> List<Clues> { parse(text).quotes.map(quote => quote.clues) }
@@ -90,4 +91,18 @@ test "quoted words inside the narrator's sentence are a phrase" {
   )
   expect clues_in(text)[0].place == :phrase
   expect tags_in("Tom said “yes” at once.") == ["Tom"]
+}
+
+test "quoted words are a phrase where a noun would be, and speech straight after a verb of speech" {
+  for verb in vocabulary.speech_verbs {
+    for noun in ["the “cure”", "a “cure”", "his “cure”", "the so-called “cure”", "Ruth’s “cure”"] {
+      for text in ["Ida {verb} Tom about {noun}.", "{noun} {verb} Ida nothing."] {
+        expect clues_in(text)[0].place == :phrase
+      }
+    }
+
+    if not vocabulary.has_other_sense(verb) {
+      expect tags_in("Tom {verb} “yes.” Ida {verb} a “no.”") == ["Tom", "Ida"]
+    }
+  }
 }
