@@ -150,8 +150,10 @@ fn subject_of(sentence: Sentence, tag: Tag?) -> Mention? {
     return sentence.mention_at(at)
   }
 
+  // Ida is only an object in: the “cure” promised Ida nothing.
   first = sentence.first_word_at()
-  if speech_verbs.has(sentence.word(first)) {
+  follows_phrase = tag is none and sentence.tokens.get(first)?.shape == :lower
+  if speech_verbs.has(sentence.word(first)) and not follows_phrase {
     sentence.mention_at(first + 1)
   } else {
     sentence.actor()

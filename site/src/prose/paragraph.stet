@@ -10,6 +10,7 @@ import ./span { Span }
 import ./subjects { Sentence }
 import ./tags { Ending, Tag }
 import ./tokens
+import ./vocabulary { determiners, speech_verbs }
 
 // `ending` is the narration after the last quotation, which is all of it if there's none.
 pub data Paragraph { text: Text, is_break: Bool, quotes: List<Quote>, ending: Narration }
@@ -39,7 +40,8 @@ pub fn Paragraph.new(text: Str, names: Names) -> Paragraph {
     ending = tags.ending_of(words)
     following = if after.first() is some(sentence) { tags.after(sentence, ending) } else { none }
     nearby = tag_between(before, ending, following, quotes.last()?.tag)
-    is_phrase = (nearby?.is_loose else true) and is_embedded(before, words, after)
+    is_phrase =
+      ((nearby?.is_loose else true) or awaits_noun(before)) and is_embedded(before, words, after)
     tag = if is_phrase { none } else { nearby }
     next_narration = Narration.of(after, narration.antecedent, tag)
 
@@ -116,6 +118,15 @@ fn is_embedded(before: [Sentence], words: Str, after: [Sentence]) -> Bool {
     before.last() is some(sentence) and not sentence.pauses_at(sentence.tokens.size - 1)
   leads_on = after.first() is some(sentence) and sentence.tokens[0].shape == :lower
   (follows_word and (starts_lower or ends_bare)) or (ends_bare and leads_on)
+}
+
+// "Asked about the" awaits one, but "whispered a" leads into speech, and so may "said to her".
+fn awaits_noun(before: [Sentence]) -> Bool {
+  sentence = before.last() else return false
+  last = sentence.tokens.size - 1
+  word = sentence.word(last)
+  ((determiners.has(word) and word != "her") or word == "so-called" or word == tokens.possessive)
+    and not speech_verbs.has(sentence.word(last - 1))
 }
 
 // By convention a paragraph is one person's turn, unless its tags say otherwise.
