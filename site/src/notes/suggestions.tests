@@ -272,8 +272,7 @@ test "a suggestion's verbs agree with their subjects, whoever spoke and whoever 
       var is_third = speaker == ruth
       for word in clauses_in(revised).flat_map(words => words) {
         if word is "ruth" | "tom" | "i" | "we" | "they" { is_third = word is "ruth" | "tom" }
-        disagrees = if is_third { plain_forms.has(word) } else { third_forms.has(word) }
-        if disagrees { expect revised == "a sentence whose verbs agree" }
+        expect if is_third { not plain_forms.has(word) } else { not third_forms.has(word) }
       }
     }
   }

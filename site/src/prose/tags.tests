@@ -240,7 +240,7 @@ test "a stranger's tag is a stranger's, whoever in the cast it mentions" {
       following(:open, "{subject} asked."),
       leading("{subject} said,"),
     ] {
-      expect (subject, found[..1]) == (subject, "<")
+      expect found.starts_with("<")
     }
   }
 }

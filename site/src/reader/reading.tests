@@ -315,8 +315,7 @@ test "a tag with a known verb gives a line to nobody but its subject, whatever l
 
       // "He" may be a stranger who's talking.
       may_be_unclear = subject is "he" | "he’d" and beats.has(:stranger)
-      expect (tagged, verdict.speaker()) == (tagged, speaker)
-        or (may_be_unclear and verdict is :unclear(_))
+      expect verdict.speaker() == speaker or (may_be_unclear and verdict is :unclear(_))
     }
   }
 }
@@ -362,7 +361,7 @@ test "whoever leaves has no turn, wherever the sentence says so and however it g
     ] {
       narration = frame.replace("<X>", "{subject} {deed}")
       last = on_ruths_turn("{narration}\n“D,” said Tom.\n“E.”").last()
-      expect (narration, last?.speaker() != ruth.id) == (narration, is_exit)
+      expect (last?.speaker() != ruth.id) == is_exit
     }
   }
 }
