@@ -96,3 +96,10 @@ test "every flag and tint has a style, and dimming a line doesn't hide its hatch
     ".quote.is-unclear, .quote.is-left_open \{ background: var(--hatching)"
   )
 }
+
+test "the next spot is the one after the caret, when that's in narration" {
+  tab = open_tab("/")
+  tab.type("Manuscript", "“A.”\n***\nRain.\n“B.”")
+  for key in ["up", "x", "ctrl+."] { tab.press(key) }
+  expect tab.texts(css(".verdict blockquote")) == ["“B.”"]
+}
