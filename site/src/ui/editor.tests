@@ -103,3 +103,14 @@ test "the next spot is the one after the caret, when that's in narration" {
   for key in ["up", "x", "ctrl+."] { tab.press(key) }
   expect tab.texts(css(".verdict blockquote")) == ["“B.”"]
 }
+
+test "from any paragraph, the next spot is the first below it, or else the first of all" {
+  tab = open_tab("/")
+  tab.type("Manuscript", "Rain.\n“A.”\n\n***\n“B,” said Tom.\n***\n“C.”\nSnow.")
+  for row, expected in ["A", "C", "C", "C", "C", "C", "A", "A"] {
+    tab.press_in("Manuscript", "ctrl+home")
+    for _ in 0..row { tab.press("down") }
+    for key in ["space", "ctrl+."] { tab.press(key) }
+    expect tab.texts(css(".verdict blockquote")) == ["“{expected}.”"]
+  }
+}
