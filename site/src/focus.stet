@@ -63,6 +63,7 @@ pub fn show_scene(wanted: Int) {
 // This goes round to the first spot after the last.
 pub fn show_next_spot() {
   first = desk.spots.first() else return
-  current = @number else -1
+  at = @caret else 0
+  current = @number else (desk.notes.partition_point(it => it.line.span.start < at) - 1)
   show_line((desk.spots.first_where(spot => spot.number > current) else first).number)
 }
