@@ -376,3 +376,13 @@ test "a quoted phrase isn't speech, though a verb of speech is beside it" {
   expect on_ruths_turn("{narration}\n“C.”").map(verdict => verdict.speaker())
     == [none, some(ruth.id)]
 }
+
+test "an aside doesn't take a line from its speaker" {
+  text = each(
+    "“No,” said Ruth, who had been warned, “never.”",
+    "Ruth said what she was told, “No.”",
+    "“Wait”—a long pause—“stop.”",
+    "Tom sat. “He said—“…no.”” said Ruth.",
+  )
+  expect on_ruths_turn(text).all(verdict => verdict.speaker() == ruth.id)
+}
