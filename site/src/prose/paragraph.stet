@@ -57,7 +57,7 @@ pub fn Paragraph.new(text: Str, names: Names) -> Paragraph {
       clues.tag = tag?.subject
       clues.has_unread_tag = following is none
         and after.first() is some(sentence)
-        and (tags.follows_comma(sentence, ending) or tags.passes_for_tag(sentence, ending))
+        and tags.may_hide_speaker(sentence, ending)
       clues.action = if narration.last_actor is not none {
         narration.last_actor
       } else if clues.has_unread_tag and tags.passes_for_tag(after[0], ending) {

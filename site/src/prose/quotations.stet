@@ -73,7 +73,10 @@ fn is_closed_next(rest: Str) -> Bool {
 
 // Whether a mark between these two texts is where a closing one would be, however it's curled.
 fn stands_at_end(before: Str, after: Str) -> Bool {
-  not before.is_empty() and not before.ends_with(" ") and not is_in_word(first_char(after))
+  not before.is_empty()
+    and not before.ends_with(" ")
+    and not is_in_word(first_char(after))
+    and not after.starts_with("…")
 }
 
 fn closing_mark(opening: Char, rest: Str) -> Span? {

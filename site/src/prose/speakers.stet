@@ -2,9 +2,9 @@
 import ./names { may_be_name }
 import ./subjects { Mention, Sentence }
 import ./vocabulary {
-  conjunctions, determiners, has_other_sense, hearing_verbs, is_adverb, is_surely_speech,
-  may_be_verb, negations, opens_clause, prepositions, reflexives, speech_participles, speech_verbs,
-  takes_object, witness_verbs,
+  conjunctions, determiners, forms_of_be, has_other_sense, hearing_verbs, is_adverb,
+  is_surely_speech, may_be_verb, negations, opens_clause, prepositions, reflexives,
+  speech_participles, speech_verbs, takes_object, witness_verbs,
 }
 
 // Skips what may stand between a subject and its verb, as in "Ruth had finally said" or
@@ -183,9 +183,7 @@ pub fn is_listening(sentence: Sentence, at: Int) -> Bool {
 
 // Reads "heard Tom say", "watched him whisper" or "was told by Tom", starting at its first verb.
 pub fn overheard(sentence: Sentence, at: Int) -> Overheard? {
-  if sentence.word(at) is "am" | "are" | "been" | "is" | "was" | "were" {
-    return in_passive(sentence, at)
-  }
+  if forms_of_be.has(sentence.word(at)) { return in_passive(sentence, at) }
 
   is_heard = is_listening(sentence, at)
   if not is_heard and not witness_verbs.has(sentence.word(at)) { return none }

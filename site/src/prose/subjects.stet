@@ -39,6 +39,12 @@ pub fn Sentence.past_adverbs(self, start: Int) -> Int {
   at
 }
 
+pub fn Sentence.before_adverbs(self, end: Int) -> Int {
+  var at = end
+  while is_adverb(@word(at - 1)) { at -= 1 }
+  at
+}
+
 // A phrase is a run of words with no punctuation in it, and no word such as "and" or "when".
 pub fn Sentence.phrase_start(self, within: Int) -> Int {
   var at = within

@@ -7,8 +7,8 @@ import ./speakers {
 import ./subjects { Mention, Sentence }
 import ./tokens { possessive }
 import ./vocabulary {
-  determiners, has_other_sense, is_link, negations, objects, speech_participles, speech_verbs,
-  subordinators, word_set,
+  determiners, forms_of_be, has_other_sense, is_link, negations, objects, speech_participles,
+  speech_verbs, subordinators, word_set,
 }
 
 // A tag is loose if only its punctuation makes it one, as in: “No,” Ruth wheezed.
@@ -37,7 +37,7 @@ pub fn ending_of(words: Str) -> Ending {
 }
 
 // Whether a comma, inside the closing mark or outside it, ties these words to the quotation.
-pub fn follows_comma(sentence: Sentence, ending: Ending) -> Bool {
+fn follows_comma(sentence: Sentence, ending: Ending) -> Bool {
   (ending == :comma or sentence.word(0) == ",") and sentence.first_word_at() < sentence.tokens.size
 }
 
@@ -54,6 +54,12 @@ pub fn passes_for_tag(sentence: Sentence, ending: Ending) -> Bool {
   if phrase.is_empty() or not goes_on(sentence, ending) { return false }
   phrase.any(token => speech_verbs.has(token.word))
     or not (is_link(phrase[0].word) or phrase[0].word.ends_with("ing"))
+}
+
+// Whether words that `after` couldn't read may name the speaker. An aside between dashes doesn't.
+pub fn may_hide_speaker(sentence: Sentence, ending: Ending) -> Bool {
+  follows_comma(sentence, ending)
+    or (passes_for_tag(sentence, ending) and not sentence.pauses_at(0))
 }
 
 pub fn after(sentence: Sentence, ending: Ending) -> Tag? {
@@ -159,8 +165,11 @@ fn leading_tag(sentence: Sentence, verb: Int) -> Tag? {
   tag_of(sentence, try speaker_of(sentence, verb), verb)
 }
 
-// Whether a verb gives way to any earlier one, as "asked" does in "Ruth said, when Tom asked,".
+// Whether a verb gives way to any earlier one, as "asked" does in "Ruth said, when Tom asked,", and
+// "warned" in "said Ruth, who had been warned,".
 fn is_in_passing(sentence: Sentence, verb: Int) -> Bool {
+  if forms_of_be.has(sentence.word(sentence.before_adverbs(verb) - 1)) { return true }
+
   start = sentence.phrase_start(verb)
   sentence.word(verb) is not "said" | "says" | "say"
     and (subordinators.has(sentence.word(start - 1)) or sentence.word(start) == "hearing")

@@ -73,6 +73,7 @@ pub const places = word_set("apartment bar building flat hall house kitchen offi
 // A sentence's subject comes after "the next morning" or "one day", and isn't part of it.
 pub const times = word_set("afternoon day evening minute moment morning night time week year")
 
+pub const forms_of_be = word_set("am are been is was were")
 pub const epithets = word_set("poor dear old young little")
 pub const determiners = word_set("the a an his her my their our your another one")
 pub const objects = word_set("him her me them us you herself himself myself themselves")
