@@ -87,18 +87,24 @@ fn Narration.add(edit self, sentence: Sentence, tag: Tag?) {
   }
 }
 
+// So that a sentence that runs on for pages isn't searched to its end for each subject.
+const longest_clause = 30
+
 // Whoever leaves in a sentence, apart from its main subject. Nothing shows that "the porter" is a
 // person, but that's no matter unless he has spoken.
 fn other_leavers(sentence: Sentence, main: Mention?) -> List<Voice> {
   var found = List<Voice>()
   for at in 0..sentence.tokens.size {
-    if sentence.past_adverbs(sentence.phrase_start(at)) != at { continue }
-    subject = sentence.subject_at(at) else continue
+    if not sentence.parts_phrases(at - 1) { continue }
+    subject = sentence.subject_at(sentence.past_adverbs(at)) else continue
     if subject.span == main?.span { continue }
 
     // Tom has no verb of his own in "Ruth kissed Ida and Tom and left".
     if sentence.may_have_verb_at(verb_position(sentence, subject.next))
-        and leaves(sentence, subject) {
+        and leaves(
+          sentence.up_to(min(subject.next + longest_clause, sentence.tokens.size)),
+          subject,
+        ) {
       found += voices_of(subject, sentence)
     }
   }
@@ -165,16 +171,23 @@ fn does_any(sentence: Sentence, subject: Mention, phrases: [Str]) -> Bool {
   var is_verb_due = true
   for at in subject.next..sentence.tokens.size {
     word = sentence.word(at)
-    if word == "left" and sentence.tokens[max(at - 3, 0)..at].any(token => token.word == "right") {
-      is_verb_due = false
+    if is_verb_due
+        and not is_direction(sentence, at)
+        and phrases.any(phrase => has_phrase(sentence, at, phrase)) {
+      return true
     }
 
-    if is_verb_due and phrases.any(phrase => has_phrase(sentence, at, phrase)) { return true }
     is_verb_due = word is "and" | "then" | "but"
       or (is_verb_due and (is_adverb(word) or word is "had" | "both" | "all"))
   }
 
   false
+}
+
+// As in "looked right, then left".
+fn is_direction(sentence: Sentence, at: Int) -> Bool {
+  sentence.word(at) == "left"
+    and (sentence.word(at - 2) == "right" or sentence.word(at - 3) == "right")
 }
 
 fn has_phrase(sentence: Sentence, start: Int, phrase: Str) -> Bool {

@@ -68,9 +68,10 @@ fn is_subject_of(sentence: Sentence, at: Int, mention: Mention, verb: Int) -> Bo
 // A verb such as "said" has a subject, even where nothing shows which word that begins at. It's the
 // end of "a little later Tom", but all of "the man beside Tom".
 pub fn subject_in_phrase(sentence: Sentence, verb: Int) -> Mention? {
+  if not is_surely_speech(sentence.word(verb)) { return none }
+
   start = sentence.phrase_start(verb)
-  if not is_surely_speech(sentence.word(verb))
-      or sentence.tokens[start..verb].any(token => negations.has(token.word))
+  if sentence.tokens[start..verb].any(token => negations.has(token.word))
       or sentence.word(start) is "nobody" | "no" | "none" | "neither" | "nothing" {
     return none
   }

@@ -58,7 +58,7 @@ pub fn Sentence.phrase_end(self, within: Int) -> Int {
   at
 }
 
-fn Sentence.parts_phrases(self, at: Int) -> Bool {
+pub fn Sentence.parts_phrases(self, at: Int) -> Bool {
   @pauses_at(at) or conjunctions.has(@word(at)) or opens_clause(@word(at))
 }
 
@@ -102,8 +102,8 @@ pub fn Sentence.subject_at(self, at: Int) -> Mention? {
 
 // A subject can't be an object if nothing but adverbs comes before it in its phrase.
 pub fn Sentence.opens_phrase(self, at: Int) -> Bool {
-  start = @phrase_start(at)
-  @past_adverbs(start) == at and (start <= 1 or not prepositions.has(@word(start - 1)))
+  start = @before_adverbs(at)
+  @parts_phrases(start - 1) and (start <= 1 or not prepositions.has(@word(start - 1)))
 }
 
 fn Sentence.group_end(self, start: Int) -> Int? {
