@@ -289,3 +289,8 @@ test "a suggestion keeps whatever comes before the subject" {
   )
   expect tagged("{opening} {each("Tom", "he")} said, “No.”") == ["{opening} Ruth said, “No.”"]
 }
+
+test "a quoted phrase can be given a tag after it, even if someone is called “and”" {
+  expect tagged("It was a “cure” of sorts.")[0] == "It was a “cure,” said Ruth, of sorts."
+  expect can_tag_everyone(players + [Character { id: 5, name: "and", pronoun: :she }])
+}
