@@ -40,8 +40,9 @@ pub fn Paragraph.new(text: Str, names: Names) -> Paragraph {
     ending = tags.ending_of(words)
     following = if after.first() is some(sentence) { tags.after(sentence, ending) } else { none }
     nearby = tag_between(before, ending, following, quotes.last()?.tag)
-    is_phrase =
-      ((nearby?.is_loose else true) or awaits_noun(before)) and is_embedded(before, words, after)
+    is_doubtful = (nearby?.is_loose else true)
+      or (awaits_noun(before) and (ending != :comma or following is none))
+    is_phrase = is_doubtful and is_embedded(before, words, after)
     tag = if is_phrase { none } else { nearby }
     next_narration = Narration.of(after, narration.antecedent, tag)
 
