@@ -294,3 +294,8 @@ test "a quoted phrase can be given a tag after it, even if someone is called “
   expect tagged("It was a “cure” of sorts.")[0] == "It was a “cure,” said Ruth, of sorts."
   expect can_tag_everyone(players + [Character { id: 5, name: "and", pronoun: :she }])
 }
+
+test "a new tag doesn't become the end of a list of names" {
+  expect tagged("Ida, Tom “No") == ["Ida, Tom; Ruth said, “No"]
+  expect not tagged("Ruth,Ruth“").is_empty()
+}
