@@ -163,8 +163,13 @@ fn tag_before(paragraph: Str, quotation: Quotation, phrasing: Wording) -> Sugges
   verb = phrasing.verb_for(quotation.words.cut_from(paragraph))
   before = paragraph[..quotation.span.start]
   kept = before.trim_end()
-  follows_word = tokens.tokenize_all(kept).last() is some(token) and not token.is_mark()
-  joint = if follows_word { ", and " } else if kept.is_empty() { before } else { " " }
+  joint = match tokens.tokenize_all(kept).last()?.shape {
+    // "Ida, Tom, and Ruth said" would be a tag for all three.
+    some(:capitalized) if kept.has(',') => "; "
+    some(:capitalized | :lower) => ", and "
+    else => if kept.is_empty() { before } else { " " }
+  }
+
   Suggestion {
     replaced: Span { start: kept.size, end: before.size },
     text: "{joint}{phrasing.name_after(kept)} {verb}, ",
