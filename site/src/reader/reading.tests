@@ -386,3 +386,21 @@ test "an aside doesn't take a line from its speaker" {
   )
   expect on_ruths_turn(text).all(verdict => verdict.speaker() == ruth.id)
 }
+
+// Who is heard in a text that comes when it's Ruth's turn.
+fn after_opening(text: Str) -> Text {
+  speakers("“A,” said Ruth.\n“B,” said Tom.\n{text}").trim_prefix("Ruth Tom ")
+}
+
+test "a later tag says who “she” is, unless the paragraph has shown someone else" {
+  expect after_opening("“C,” she said. “D,” Ida added.") == "Ida Ida"
+  expect after_opening("Ruth frowned. “C,” she said. “D,” Ida added.") == "Ruth Ida"
+  expect after_opening("“C,” he said. “D,” Ida added.") == "Tom Ida"
+  expect after_opening("“C,” she said. “D,” said Tom. “E,” Ida added.") == "Ruth Tom Ida"
+  expect after_opening("“Ida,” she said, “come here.” “No,” said Ida.") == "Ruth Ruth Ida"
+}
+
+test "a later paragraph's tag covers the start of its speech, but not across a break" {
+  expect after_opening("“It was long ago.\n“Then it ended,” said Ida.") == "Ida Ida"
+  expect after_opening("“It was long ago.\n* * *\n“Then it ended,” said Ida.") == "Ruth Ida"
+}
