@@ -404,3 +404,26 @@ test "a later paragraph's tag covers the start of its speech, but not across a b
   expect after_opening("“It was long ago.\n“Then it ended,” said Ida.") == "Ida Ida"
   expect after_opening("“It was long ago.\n* * *\n“Then it ended,” said Ida.") == "Ruth Ida"
 }
+
+// Ways to begin a speech that don't say whose it is. Those that end a paragraph leave it open.
+const open_paragraphs = ["“It began.\n", "“It rained.\n\n", "“Well.” It was late. “So it went.\n"]
+const unnamed_lines = ["“C.” ", "“C,” she said. ", "“C,” she said, “and C.” ", "“C.” It was late. "]
+
+type Picks = List<u8> where it.size <= 3
+
+fn picked(picks: [u8], choices: [Str]) -> Text {
+  picks.map(pick => choices[Int(pick) % choices.size]).join("")
+}
+
+test "all of one speech goes to whom its last tag names, in any story" (
+  beats: List<Beat>,
+  paragraphs: Picks,
+  lines: Picks,
+) {
+  story = "{story_of(beats)}\n"
+  opening = picked(paragraphs, open_paragraphs) + picked(lines, unnamed_lines)
+  for who in [ruth.id, ida.id] {
+    heard = verdicts("{story}{opening}“D,” {first_name(who)} added.")
+    expect heard[verdicts(story).size..].all(verdict => verdict.speaker() == who)
+  }
+}
