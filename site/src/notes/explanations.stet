@@ -27,6 +27,7 @@ fn because(reason: Reason, name: Str, turns: Int, cast: [Character]) -> Text {
     :pronoun => "The tag’s pronoun fits nobody else here."
     :same_paragraph => "The rest of this paragraph’s speech is {name}’s."
     :runs_on => "The quotation before isn’t closed, so {name} is still speaking."
+    :runs_into_tag => "This speech isn’t closed, and runs on to a tag that names {name}."
     :action => "The nearest action in this paragraph is {name}’s."
     :lead_in => "The narration just before is about {name}."
     :presses_on => "Nobody answered, so {name} goes on."

@@ -1,11 +1,11 @@
 import ../fixtures { Beat, players, story_of }
 import ../reader/reading { Reading }
 
-// Why the last line is read as it is, after Ruth and then Tom have spoken.
-fn why(beats: List<Beat>) -> Text {
+// Why the last line, or one further back, is read as it is, after Ruth and then Tom have spoken.
+fn why(beats: List<Beat>, back: Int = 0) -> Text {
   opening: List<Beat> = [:tagged(1), :tagged(2)]
   notes = review.notes_on(Reading(story_of(opening + beats), players).lines, Map(), :typical)
-  explain(notes[notes.size - 1], players)
+  explain(notes[notes.size - 1 - back], players)
 }
 
 test "a reason names the right people" {
@@ -14,6 +14,8 @@ test "a reason names the right people" {
   expect why([:calls(3), :bare]) == "The line before calls Ida by name."
   expect why([:narrated(3), :bare]) == "The narration just before is about Ida."
   expect why([:silent(1), :bare]) == "Nobody answered, so Tom goes on."
+  expect why([:unclosed, :tagged(3)], back: 1)
+    == "This speech isn’t closed, and runs on to a tag that names Ida."
 }
 
 test "so does a doubt" {

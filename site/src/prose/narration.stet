@@ -12,6 +12,8 @@ pub data Narration {
   departed: List<CharacterId> = [],
   may_have_left: List<Voice> = [],
   first_actor: Subject? = none,
+  // Everyone who acts, other than by leaving.
+  actors: List<Subject> = [],
   // Who was the last to act or to keep silent. At most one of these is set.
   last_actor: Subject? = none,
   silent: Subject? = none,
@@ -78,7 +80,10 @@ fn Narration.add(edit self, sentence: Sentence, tag: Tag?) {
   if @first_actor is none { @first_actor = actor }
   (@last_actor, @silent) = (actor, none)
 
-  if not leaves(sentence, mention) { return }
+  if not leaves(sentence, mention) {
+    @actors.push(actor)
+    return
+  }
 
   @last_actor = none
   match actor {

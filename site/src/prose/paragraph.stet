@@ -3,6 +3,7 @@ import unicode
 import ../reader/clues { Clues, Subject }
 import ./address
 import ./breaks { is_scene_break }
+import ./later_names { later_names }
 import ./names { Names }
 import ./narration { Narration }
 import ./quotations { Quotation }
@@ -14,9 +15,25 @@ import ./vocabulary { determiners, speech_verbs }
 
 // `ending` is the narration after the last quotation, which is all of it if there's none.
 pub data Paragraph { text: Text, is_break: Bool, quotes: List<Quote>, ending: Narration }
-pub data Quote { quotation: Quotation, tag: Tag?, clues: Clues }
+
+// `actors` are those who act between the quotation before and this one.
+pub data Quote { quotation: Quotation, tag: Tag?, clues: Clues, actors: List<Subject> }
 
 pub fn Paragraph.has_speech(self) -> Bool { @quotes.any(quote => quote.clues.place != :phrase) }
+
+pub fn Paragraph.opens_with_speech(self) -> Bool {
+  first = @quotes.first() else return false
+  first.clues.place == :new_turn and @text[..first.quotation.span.start].is_blank()
+}
+
+pub fn Paragraph.leaves_speech_open(self) -> Bool {
+  @quotes.last() is some(last) and not last.quotation.is_closed()
+}
+
+// Whether it has no tag or action of its own.
+pub fn Paragraph.is_bare(self) -> Bool {
+  @quotes.all(quote => not quote.clues.has_any_tag() and quote.clues.action is none)
+}
 
 pub fn Paragraph.new(text: Str, names: Names) -> Paragraph {
   claim result.text == text and result.is_break == is_scene_break(text)
@@ -71,7 +88,7 @@ pub fn Paragraph.new(text: Str, names: Names) -> Paragraph {
       clues.addressed = address.addressed(names.mark(tokens.tokenize(text, quotation.words)))
     }
 
-    quotes.push(Quote { quotation, tag, clues })
+    quotes.push(Quote { quotation, tag, clues, actors: narration.actors })
     (before, narration) = (after, next_narration)
   }
 
@@ -140,6 +157,7 @@ fn share_clues(edit quotes: List<Quote>) {
   is_one_turn = subjects.all(subject => subject == subjects[0])
   addressed = quotes.flat_map(quote => quote.clues.addressed)
   has_unread_tag = quotes.any(quote => quote.clues.has_unread_tag)
+  named_later = later_names(quotes)
 
   var has_begun = false
   for at in 0..quotes.size {
@@ -152,6 +170,7 @@ fn share_clues(edit quotes: List<Quote>) {
     if quote.clues.place == :phrase { continue }
     if is_one_turn { quote.clues.addressed = addressed }
     quote.clues.has_unread_tag = has_unread_tag
+    quote.clues.later_name = named_later[at]
     if has_begun {
       quote.clues.place = :same_paragraph
     } else if quote.clues.tag is none {

@@ -20,6 +20,10 @@ pub data Clues {
   tag: Subject? = none,
   // The tag of a later quotation in the same paragraph.
   later_tag: Subject? = none,
+  // The tag of a later paragraph that its speech runs on into, if its own has no tag or action.
+  covering_tag: Subject? = none,
+  // Whom a later tag in its paragraph shows its "he" or "she" to be.
+  later_name: CharacterId? = none,
   // Whether the sentence of a quotation in its paragraph goes on, in words that couldn't be read as
   // a tag.
   has_unread_tag: Bool = false,
@@ -36,3 +40,11 @@ pub data Clues {
   // Everyone whom another exit could be about, as in "she left" or "the porter left".
   may_have_left: List<Voice> = [],
 }
+
+// A tag that couldn't be read is still nearer than another paragraph's.
+pub fn Clues.nearest_tag(self) -> Subject? {
+  if @tag is not none { return @tag }
+  if @later_tag is not none or @has_unread_tag { @later_tag } else { @covering_tag }
+}
+
+pub fn Clues.has_any_tag(self) -> Bool { @has_unread_tag or @nearest_tag() is not none }

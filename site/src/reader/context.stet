@@ -2,7 +2,8 @@
 import ../prose/narration { Narration }
 import ../prose/paragraph { Paragraph, Quote }
 import ../story/cast { CharacterId }
-import ./clues { Clues }
+import ./clues { Clues, Subject }
+import ./run_on { covering_tags }
 import ./verdict { Voice }
 
 pub fn clues_in(scene: [Frozen<Paragraph>]) -> List<Clues> {
@@ -18,6 +19,7 @@ pub fn clues_in(scene: [Frozen<Paragraph>]) -> List<Clues> {
     }
   }
 
+  covering = covering_tags(scene)
   var found = List<Clues>(), context = Context {}
   for number, paragraph in scene {
     invariant found.size == quotes_before(scene, number)
@@ -35,7 +37,7 @@ pub fn clues_in(scene: [Frozen<Paragraph>]) -> List<Clues> {
       }
     }
 
-    found.append(context.clues_of(paragraph))
+    found.append(context.clues_of(paragraph, covering[number]))
     if not paragraph.text.is_blank() and not paragraph.is_break { context.pass(paragraph) }
   }
 
@@ -58,6 +60,7 @@ spec fn are_passed_on(quotes: [Quote], found: [Clues], first: Int) -> Bool {
 spec fn keeps_clues(own: Clues, given: Clues) -> Bool {
   given.tag == own.tag
     and given.later_tag == own.later_tag
+    and given.later_name == own.later_name
     and given.has_unread_tag == own.has_unread_tag
     and given.action == own.action
     and given.addressed == own.addressed
@@ -80,7 +83,7 @@ spec fn has_exits_of(
 type Context { narration: Narration = Narration {}, is_speech_open: Bool = false }
 
 fn Context.pass(edit self, paragraph: Paragraph) {
-  @is_speech_open = paragraph.quotes.last() is some(last) and not last.quotation.is_closed()
+  @is_speech_open = paragraph.leaves_speech_open()
   if not paragraph.quotes.is_empty() { @narration = Narration {} }
   @narration.continue_with(paragraph.ending)
 
@@ -88,18 +91,22 @@ fn Context.pass(edit self, paragraph: Paragraph) {
   if paragraph.has_speech() { @narration.last_actor = none }
 }
 
-fn Context.clues_of(self, paragraph: Paragraph) -> List<Clues> {
+fn Context.clues_of(self, paragraph: Paragraph, covering_tag: Subject?) -> List<Clues> {
   claim result.size == paragraph.quotes.size and are_passed_on(paragraph.quotes, result, 0)
 
   List.filled_by(paragraph.quotes.size, index => {
     quote = paragraph.quotes[index]
-    if index == 0 { @lead_into(quote, paragraph.text) } else { quote.clues }
+    var clues = if index == 0 { @lead_into(quote, paragraph) } else { quote.clues }
+    if quote.clues.place == :new_turn and clues.nearest_tag() is none {
+      clues.covering_tag = covering_tag
+    }
+
+    clues
   })
 }
 
-fn Context.lead_into(self, quote: Quote, paragraph: Str) -> Clues {
-  opens_paragraph = paragraph[..quote.quotation.span.start].is_blank()
-  runs_on = @is_speech_open and opens_paragraph and quote.clues.place == :new_turn
+fn Context.lead_into(self, quote: Quote, paragraph: Paragraph) -> Clues {
+  runs_on = @is_speech_open and paragraph.opens_with_speech()
   Clues {
     ..quote.clues,
     place: if runs_on { :runs_on } else { quote.clues.place },

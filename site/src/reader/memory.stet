@@ -106,6 +106,7 @@ pub fn Memory.judge(self, clues: Clues) -> Verdict {
 
   if clues.tag is some(subject) { return @by_tag(subject, :tag, clues) }
   if clues.later_tag is some(subject) { return @by_tag(subject, :same_paragraph, clues) }
+  if clues.nearest_tag() is some(subject) { return @by_tag(subject, :runs_into_tag, clues) }
   @guess(clues)
 }
 
@@ -120,6 +121,7 @@ fn Memory.by_tag(self, subject: Subject, reason: Reason, clues: Clues) -> Verdic
 
 // A guess may choose among the people whom "she" could be, and no others.
 fn Memory.by_pronoun(self, fits: [CharacterId], clues: Clues) -> Verdict {
+  if clues.later_name is some(named) and fits.has(named) { return :heard(named, :same_paragraph) }
   if @only_fit(fits, clues) is some(speaker) { return :heard(speaker, :pronoun) }
 
   guess = @guess(clues)

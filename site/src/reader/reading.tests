@@ -427,3 +427,27 @@ test "all of one speech goes to whom its last tag names, in any story" (
     expect heard[verdicts(story).size..].all(verdict => verdict.speaker() == who)
   }
 }
+
+test "an action shows someone else only if the pronoun could be theirs" {
+  expect after_opening("{each("Tom", "She")} frowned. “C,” she said. “D,” Ida added.") == "Ida Ida"
+  expect after_opening("Ruth frowned. Tom sat. “C,” she said. “D,” Ida added.") == "Ruth Ida"
+  expect after_opening("“C,” said Ruth. “D,” she said. “E,” Ida added.") == "Ruth Ruth Ida"
+}
+
+test "any kind of tag covers an open speech" {
+  expect after_opening("“Long ago.\n“Then,” he said.") == "Tom Tom"
+  expect after_opening("“Long ago.\n“Then,” said {each("the porter", "Tom and Ida")}.") == "? ?"
+}
+
+test "it doesn't cover a paragraph that has its own tag or action, is closed or is cut off" {
+  first = each(
+    "Ruth sat. “Long ago.",
+    "Ruth said, “Long ago.",
+    "She said, “Long ago.",
+    "“Long ago.”",
+    "“Long ago.\nIt rained.",
+  )
+  expect after_opening("{first}\n“Then,” said Ida.") == "Ruth Ida"
+  expect after_opening("“Long ago.\nIda said, “Then.”") == "Ruth Ida"
+  expect after_opening("“Well,” it seemed, “long ago.\n“Then,” said Ida.") == "? ? Ida"
+}

@@ -5,7 +5,7 @@ import ./talking {
   are_only_talkers, has_spoken_and_stayed, is_talking, latest_turn, latest_voice, may_be_gone,
   turns_in, turns_since_nameless, was_missing,
 }
-import ./verdict { Verdict, Voice }
+import ./verdict { Reason, Verdict, Voice }
 import ../story/cast { CharacterId }
 
 // Each scene is read by a call of its own, with an empty memory, so nothing crosses a break.
@@ -102,13 +102,19 @@ spec fn recalls(memory: Memory, scene: [Clues], earlier: [Verdict]) -> Bool {
     }
 }
 
-// A line's own tag comes first, and then one that's later in its paragraph.
+// A line's own tag comes first, then one that's later in its paragraph, and then one that its
+// speech runs on into.
 pub spec fn obeys_tag(clues: Clues, verdict: Verdict) -> Bool {
   if clues.tag is none and verdict is :heard(_, :tag) { return false }
   match ruling_tag(clues) {
-    some(:named(speaker)) =>
-      verdict == :heard(speaker, if clues.tag is none { :same_paragraph } else { :tag })
-    some(:pronoun(fits)) => if verdict is :heard(speaker, _) { fits.has(speaker) } else { true }
+    some(:named(speaker)) => verdict == :heard(speaker, reason_for_tag(clues))
+    some(:pronoun(fits)) => if clues.later_name is some(named) and fits.has(named) {
+      verdict == :heard(named, :same_paragraph)
+    } else if verdict is :heard(speaker, _) {
+      fits.has(speaker)
+    } else {
+      true
+    }
     some(:stranger(name)) => verdict == :unclear(:stranger(name))
     some(:several) => verdict == :unclear(:several)
     none => true
@@ -116,15 +122,26 @@ pub spec fn obeys_tag(clues: Clues, verdict: Verdict) -> Bool {
 }
 
 spec fn ruling_tag(clues: Clues) -> Subject? {
-  if clues.tag is none { clues.later_tag } else { clues.tag }
+  if clues.tag is not none { return clues.tag }
+  if clues.later_tag is none and not clues.has_unread_tag {
+    clues.covering_tag
+  } else {
+    clues.later_tag
+  }
+}
+
+spec fn reason_for_tag(clues: Clues) -> Reason {
+  if clues.tag is not none { return :tag }
+  if clues.later_tag is none { :runs_into_tag } else { :same_paragraph }
 }
 
 // "He said" is Tom's if it fits nobody else, apart from those whom the line calls by name. That's
-// unless a stranger is talking, since any pronoun may be a stranger's.
+// unless a stranger is talking, since any pronoun may be a stranger's, or a later tag has a name.
 spec fn settles_pronoun(scene: [Clues], earlier: [Verdict], verdict: Verdict) -> Bool {
   opaque
   clues = scene.get(earlier.size) else return true
   some(:pronoun(fits)) = ruling_tag(clues) else return true
+  if clues.later_name is some(named) and fits.has(named) { return true }
   [only] = fits.filter(character => not clues.addressed.has(character)) else return true
   verdict == :heard(only, :pronoun)
     or any voice: Voice { voice is :stranger(_) and is_talking(scene, earlier, voice) }
@@ -143,10 +160,7 @@ spec fn stays_in_turn(scene: [Clues], earlier: [Verdict], verdict: Verdict) -> B
 
 spec fn heeds_unread_tag(clues: Clues, verdict: Verdict) -> Bool {
   if not clues.has_unread_tag { return verdict != :unclear(:unread_tag) }
-  if clues.tag is none
-      and clues.later_tag is none
-      and clues.action is none
-      and clues.place is :new_turn | :runs_on {
+  if ruling_tag(clues) is none and clues.action is none and clues.place is :new_turn | :runs_on {
     return verdict == :unclear(:unread_tag)
   }
 

@@ -12,6 +12,7 @@ pub type Reason =
   | pronoun
   | same_paragraph
   | runs_on
+  | runs_into_tag
   | action
   | lead_in
   | presses_on
