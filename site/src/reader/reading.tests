@@ -451,3 +451,18 @@ test "it doesn't cover a paragraph that has its own tag or action, is closed or 
   expect after_opening("“Long ago.\nIda said, “Then.”") == "Ruth Ida"
   expect after_opening("“Well,” it seemed, “long ago.\n“Then,” said Ida.") == "? ? Ida"
 }
+
+test "a line is unclear after a sentence about a stranger" {
+  expect speakers("Ruth sat alone. The waiter came over. “Coffee?” he asked.") == "?"
+  expect after_opening("The waiter came over. “Coffee?”") == "?"
+  expect after_opening("The waiter smiled.\n“Coffee?” he asked.") == "?"
+}
+
+test "it isn't after a thing, a later sentence or the stranger's exit" {
+  text = each(
+    "The door opened. “Coffee?” he asked.",
+    "The waiter came over. Tom looked up. “Coffee,” he said.",
+  )
+  expect speakers(text) == "Tom" and after_opening(text) == "Tom"
+  expect after_opening("The waiter left.\n“C.”") == "Ruth"
+}
