@@ -466,3 +466,33 @@ test "it isn't after a thing, a later sentence or the stranger's exit" {
   expect speakers(text) == "Tom" and after_opening(text) == "Tom"
   expect after_opening("The waiter left.\n“C.”") == "Ruth"
 }
+
+const outsiders = [
+  "The waiter", "A tall man", "The young night nurse", "Her mother", "Tom’s sister", "Mr. Voss",
+  "Two men", "Someone", "The man in the hat", "The doctor’s wife", "At last the porter",
+  "The door opened and a girl", "When Tom sat down, the doctor", "One of the guards",
+]
+
+const outsiders_deeds = ["came over", "smiled", "brought Tom a cup", "was waiting", "left the key"]
+
+const lines_without_name = [
+  "“Coffee?”", "“Coffee?” he asked.", "“Coffee?” she asked.", "He said, “Coffee?”",
+  "“Coffee?” He waited.", "“Coffee,” he said, “or tea?”", "“Well.” “Coffee?” he asked.",
+  "“Well.\n“Coffee?” he asked.",
+]
+
+test "whoever the stranger is, nobody in the cast is guessed to speak next" (
+  beats: List<Beat>,
+  who: u8,
+  deed: u8,
+) {
+  story = "{story_of(beats)}\n"
+  sentence = "{picked([who], outsiders)} {picked([deed], outsiders_deeds)}."
+  earlier = verdicts(story).size
+  for joint in [" ", "\n\n"] {
+    for line in lines_without_name {
+      heard = verdicts("{story}{sentence}{joint}{line}")
+      expect heard[earlier..].all(verdict => verdict is :unclear(_))
+    }
+  }
+}
