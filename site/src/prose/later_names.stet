@@ -8,7 +8,12 @@ pub fn later_names(quotes: [Quote]) -> List<CharacterId?> {
   var found: List<CharacterId?> = List.filled(quotes.size, none)
   var shown = Set<Subject>()
   for at, naming in namings_in(quotes) {
-    for actor in quotes[at].actors { shown.add(actor) }
+    // A stranger just before a line only casts a doubt, which a name settles.
+    follows_stranger = quotes[at].topic?.stranger is not none
+    for actor in quotes[at].actors {
+      if not (follows_stranger and actor is :stranger(_)) { shown.add(actor) }
+    }
+
     if naming is some(it) and not shown.any(subject => it.has_rival_in(subject)) {
       found[at] = it.speaker
     }

@@ -132,6 +132,6 @@ const other_titles = [
   "little",
 ]
 
-fn is_title(word: Str) -> Bool {
+pub fn is_title(word: Str) -> Bool {
   mens_titles.has(word) or womens_titles.has(word) or other_titles.has(word)
 }

@@ -2,6 +2,7 @@
 import ../reader/clues { Subject }
 import ../reader/verdict { Voice }
 import ../story/cast { CharacterId }
+import ./people { main_person }
 import ./speakers { verb_position }
 import ./subjects { Mention, Sentence }
 import ./tags { Tag }
@@ -90,6 +91,38 @@ fn Narration.add(edit self, sentence: Sentence, tag: Tag?) {
     :named(character) => @departed.push(character)
     else => @may_have_left += voices_of(mention, sentence)
   }
+}
+
+// What a sentence is about: a person outside the cast who isn't leaving, or else anything else.
+pub data Topic { stranger: Text? }
+
+// That of the last sentence. One that runs into a quotation, as "He said," does, counts only if it
+// says whom it's about.
+pub fn last_topic(sentences: [Sentence]) -> Topic? {
+  for sentence in reverse sentences {
+    person = main_person(sentence)
+
+    // A narrator who isn't listed is nobody's "he" or "she".
+    if person is some(mention) and mention.subject is :stranger(name) and name != "I" {
+      return Topic { stranger: if leaves(sentence, mention) { none } else { name } }
+    }
+
+    is_whole = sentence.tokens[sentence.tokens.size - 1].ends_sentence()
+    if is_whole or person?.subject is some(:named(_)) { return Topic { stranger: none } }
+  }
+
+  none
+}
+
+// The first person to act, if that's by name.
+pub fn first_named(sentences: [Sentence]) -> CharacterId? {
+  for sentence in sentences {
+    person = main_person(sentence) else continue
+    if does_any(sentence, person, silences) { continue }
+    return if person.subject is :named(character) { character } else { none }
+  }
+
+  none
 }
 
 // So that a sentence that runs on for pages isn't searched to its end for each subject.

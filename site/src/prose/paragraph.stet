@@ -5,7 +5,7 @@ import ./address
 import ./breaks { is_scene_break }
 import ./later_names { later_names }
 import ./names { Names }
-import ./narration { Narration }
+import ./narration { Narration, Topic, first_named, last_topic }
 import ./quotations { Quotation }
 import ./span { Span }
 import ./subjects { Sentence }
@@ -14,10 +14,24 @@ import ./tokens
 import ./vocabulary { determiners, speech_verbs }
 
 // `ending` is the narration after the last quotation, which is all of it if there's none.
-pub data Paragraph { text: Text, is_break: Bool, quotes: List<Quote>, ending: Narration }
+// `last_topic` is what the last sentence of that is about.
+pub data Paragraph {
+  text: Text,
+  is_break: Bool,
+  quotes: List<Quote>,
+  ending: Narration,
+  last_topic: Topic?,
+}
 
-// `actors` are those who act between the quotation before and this one.
-pub data Quote { quotation: Quotation, tag: Tag?, clues: Clues, actors: List<Subject> }
+// `actors` are those who act between the quotation before and this one, and `topic` is what the
+// last sentence there is about.
+pub data Quote {
+  quotation: Quotation,
+  tag: Tag?,
+  clues: Clues,
+  actors: List<Subject>,
+  topic: Topic?,
+}
 
 pub fn Paragraph.has_speech(self) -> Bool { @quotes.any(quote => quote.clues.place != :phrase) }
 
@@ -46,6 +60,7 @@ pub fn Paragraph.new(text: Str, names: Names) -> Paragraph {
   var quotes = List<Quote>()
   var before = sentences_of(gaps[0], text, names)
   var narration = Narration.of(before, none, none)
+  var topic = last_topic(before)
   for index, quotation in found {
     invariant quotes.size == index
     invariant every at, quote in quotes {
@@ -85,15 +100,22 @@ pub fn Paragraph.new(text: Str, names: Names) -> Paragraph {
         next_narration.first_actor
       }
 
+      is_tag_next =
+        following is not none or (clues.has_unread_tag and tags.passes_for_tag(after[0], ending))
+      clues.named_after = first_named(after[if is_tag_next { 1 } else { 0 }..])
       clues.addressed = address.addressed(names.mark(tokens.tokenize(text, quotation.words)))
     }
 
-    quotes.push(Quote { quotation, tag, clues, actors: narration.actors })
+    quotes.push(Quote { quotation, tag, clues, actors: narration.actors, topic })
+
+    // The rest of a quotation's own sentence isn't a sentence of narration.
+    has_tail = after.first() is some(rest) and (following is not none or tags.goes_on(rest, ending))
+    topic = last_topic(after[if has_tail { 1 } else { 0 }..])
     (before, narration) = (after, next_narration)
   }
 
   share_clues(edit quotes)
-  Paragraph { text, is_break: is_scene_break(text), quotes, ending: narration }
+  Paragraph { text, is_break: is_scene_break(text), quotes, ending: narration, last_topic: topic }
 }
 
 // Every quotation that's found is kept, once and in order, and the reader is told of its tag.

@@ -175,11 +175,7 @@ fn Sentence.description_at(self, at: Int) -> Mention? {
 // Who does what the sentence says, if that's a person.
 pub fn Sentence.actor(self) -> Mention? {
   first = @first_word_at()
-  comma = @tokens.find_where(token => token.word == ",")
-
-  // In "When Tom came in, Ruth stood", the actor is in the second clause.
-  start = if subordinators.has(@word(first)) and comma is some(at) { at + 1 } else { first }
-  for at in start..@tokens.size {
+  for at in @main_clause_at()..@tokens.size {
     if not @may_start_clause(at) { continue }
     mention = (if @opens_phrase(at) { @subject_at(at) } else { @mention_at(at) }) else continue
     is_person = mention.subject is not :stranger(_) or gestures.has(@word(mention.next))
@@ -187,6 +183,13 @@ pub fn Sentence.actor(self) -> Mention? {
   }
 
   none
+}
+
+// In "When Tom came in, Ruth stood", it's the second clause.
+pub fn Sentence.main_clause_at(self) -> Int {
+  first = @first_word_at()
+  if not subordinators.has(@word(first)) { return first }
+  if @tokens.find_where(token => token.word == ",") is some(comma) { comma + 1 } else { first }
 }
 
 // A clause starts after a pause, a conjunction, or an opening such as "At last" or "Slowly".

@@ -42,7 +42,7 @@ fn follows_comma(sentence: Sentence, ending: Ending) -> Bool {
 }
 
 // Whether these words are the rest of the quotation's own sentence.
-fn goes_on(sentence: Sentence, ending: Ending) -> Bool {
+pub fn goes_on(sentence: Sentence, ending: Ending) -> Bool {
   follows_comma(sentence, ending) or sentence.tokens.get(sentence.first_word_at())?.shape == :lower
 }
 

@@ -67,6 +67,23 @@ pub const gestures = word_set("""
   scowled hesitated blushed winced
   """)
 
+const people = word_set("""
+  assistant attendant aunt baker barber barmaid barman bartender beggar boss boy boyfriend brother
+  butcher butler cabbie captain cashier chauffeur chef child children clerk colleague colonel
+  conductor constable cook cop cousin customer dad daughter detective doctor doorman driver farmer
+  father fellow friend gardener gentleman gentlemen girl girlfriend grandfather grandmother guard
+  guest guy host hostess housekeeper husband innkeeper inspector judge kid king lad ladies lady
+  landlady landlord lawyer librarian lieutenant maid man manager men messenger mom mother mum
+  neighbor neighbour nephew niece nun nurse officer owner passenger person policeman policemen
+  policewoman porter postman priest professor queen receptionist reporter sailor salesman secretary
+  sergeant servant sheriff shopkeeper sister soldier somebody someone son steward stranger student
+  surgeon teacher uncle vicar visitor waiter waitress widow wife wives woman women
+  """)
+
+pub fn is_word_for_person(word: Str) -> Bool {
+  people.has(word) or (word.strip_suffix("s") is some(one) and people.has(one))
+}
+
 // To leave one of these is to go, which to leave a key isn't.
 pub const places = word_set("apartment bar building flat hall house kitchen office room shop")
 

@@ -32,6 +32,10 @@ pub data Clues {
   // Who acts, or keeps silent, at the end of the narration just before its paragraph.
   lead_in: Subject? = none,
   silent: Subject? = none,
+  // Someone outside the cast whom the sentence of narration just before it is about.
+  stranger_before: Text? = none,
+  // Whom the first action after it in its paragraph names.
+  named_after: CharacterId? = none,
   // Whom the speaker calls by name.
   addressed: List<CharacterId> = [],
   // Whom the narration has named, and who has left, since the quotation before.
@@ -45,6 +49,16 @@ pub data Clues {
 pub fn Clues.nearest_tag(self) -> Subject? {
   if @tag is not none { return @tag }
   if @later_tag is not none or @has_unread_tag { @later_tag } else { @covering_tag }
+}
+
+// The nearest tag, with a name for its pronoun if a later tag gives one.
+pub fn Clues.resolved_tag(self) -> Subject? {
+  tag = @nearest_tag()
+  if @later_name is some(named) and tag is some(:pronoun(fits)) and fits.has(named) {
+    :named(named)
+  } else {
+    tag
+  }
 }
 
 pub fn Clues.has_any_tag(self) -> Bool { @has_unread_tag or @nearest_tag() is not none }

@@ -2,6 +2,7 @@
 import ../prose/narration { Narration }
 import ../prose/paragraph { Paragraph, Quote }
 import ../story/cast { CharacterId }
+import ./bystanders { strangers_before }
 import ./clues { Clues, Subject }
 import ./run_on { covering_tags }
 import ./verdict { Voice }
@@ -37,8 +38,11 @@ pub fn clues_in(scene: [Frozen<Paragraph>]) -> List<Clues> {
       }
     }
 
-    found.append(context.clues_of(paragraph, covering[number]))
-    if not paragraph.text.is_blank() and not paragraph.is_break { context.pass(paragraph) }
+    strangers = strangers_before(paragraph, context.stranger, covering[number])
+    found.append(context.clues_of(paragraph, covering[number], strangers))
+    if not paragraph.text.is_blank() and not paragraph.is_break {
+      context.pass(paragraph, strangers[paragraph.quotes.size])
+    }
   }
 
   found
@@ -80,9 +84,14 @@ spec fn has_exits_of(
 }
 
 // What the paragraphs since the last quotation leave for the next one.
-type Context { narration: Narration = Narration {}, is_speech_open: Bool = false }
+type Context {
+  narration: Narration = Narration {},
+  is_speech_open: Bool = false,
+  stranger: Text? = none,
+}
 
-fn Context.pass(edit self, paragraph: Paragraph) {
+fn Context.pass(edit self, paragraph: Paragraph, stranger: Text?) {
+  @stranger = stranger
   @is_speech_open = paragraph.leaves_speech_open()
   if not paragraph.quotes.is_empty() { @narration = Narration {} }
   @narration.continue_with(paragraph.ending)
@@ -91,7 +100,12 @@ fn Context.pass(edit self, paragraph: Paragraph) {
   if paragraph.has_speech() { @narration.last_actor = none }
 }
 
-fn Context.clues_of(self, paragraph: Paragraph, covering_tag: Subject?) -> List<Clues> {
+fn Context.clues_of(
+  self,
+  paragraph: Paragraph,
+  covering_tag: Subject?,
+  strangers: [Text?],
+) -> List<Clues> {
   claim result.size == paragraph.quotes.size and are_passed_on(paragraph.quotes, result, 0)
 
   List.filled_by(paragraph.quotes.size, index => {
@@ -101,6 +115,7 @@ fn Context.clues_of(self, paragraph: Paragraph, covering_tag: Subject?) -> List<
       clues.covering_tag = covering_tag
     }
 
+    clues.stranger_before = strangers[index]
     clues
   })
 }

@@ -104,6 +104,35 @@ pub fn Memory.judge(self, clues: Clues) -> Verdict {
     }
   }
 
+  verdict = @by_tag_or_guess(clues)
+  name = clues.stranger_before else return verdict
+  @after_stranger(:stranger(name), verdict, clues)
+}
+
+// After a sentence about a stranger, it takes a name to give a line to one of the cast. `usual` is
+// the verdict that the line would have had.
+fn Memory.after_stranger(self, stranger: Voice, usual: Verdict, clues: Clues) -> Verdict {
+  tag = clues.resolved_tag()
+  if clues.place == :phrase or tag is some(:named(_) | :stranger(_) | :several) { return usual }
+
+  if clues.named_after is some(actor) and not clues.addressed.has(actor) {
+    is_unfit = tag is some(:pronoun(fits)) and not fits.has(actor)
+    if not is_unfit { return :heard(actor, :action) }
+  }
+
+  // A newcomer takes the floor, unless one of the cast has as good a claim. To count the line as
+  // the stranger's then would give the next turn to the wrong person.
+  has_rival = @asked is not none
+    or (tag is some(:pronoun(fits)) and fits.any(character => @present.has(character)))
+  is_entrance = clues.place == :new_turn and not @is_talking(stranger)
+  if is_entrance and not has_rival and not clues.has_unread_tag {
+    return stranger.because(:lead_in)
+  }
+
+  if usual is :heard(expected, _) { :unclear(:torn(stranger, :member(expected))) } else { usual }
+}
+
+fn Memory.by_tag_or_guess(self, clues: Clues) -> Verdict {
   if clues.tag is some(subject) { return @by_tag(subject, :tag, clues) }
   if clues.later_tag is some(subject) { return @by_tag(subject, :same_paragraph, clues) }
   if clues.nearest_tag() is some(subject) { return @by_tag(subject, :runs_into_tag, clues) }

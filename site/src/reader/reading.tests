@@ -496,3 +496,53 @@ test "whoever the stranger is, nobody in the cast is guessed to speak next" (
     }
   }
 }
+
+test "a name in one of the paragraph's tags, or in an action after the line, still settles it" {
+  text = each(
+    "<S> “Tea,” said Tom.",
+    "<S> “Tea.” “Black,” said Tom.",
+    "<S> “Tea,” he said. “Black,” Tom added.",
+    "“Well,” said Tom. <S> “Tea.”",
+    "“Well,” said Tom. <S> “Tea,” he said.",
+    "“Well.” <S> “Tea.” “Black,” said Tom.",
+    "<S> “Tea.” Tom held out his cup.",
+    "<S>\n“Tea,” he said. Tom held out his cup.",
+    "<S>\n“Tea.\n“Black,” said Tom.",
+    "<S> Tom spat, “Tea.”",
+  ).replace("<S>", each("The waiter came over.", "The waiter smiled."))
+  expect on_ruths_turn(text).all(verdict => verdict.speaker() == tom.id)
+}
+
+test "a name that doesn't suit the line settles nothing, and nor does an earlier action" {
+  text = each(
+    "The waiter came over. “Tea?” he asked. Ruth nodded.",
+    "The waiter came over. “Tea, Tom?” Tom nodded.",
+    "The waiter came over. “Tea?” Tom said nothing.",
+    "Tom sat. The waiter came over. “Tea?” He smiled.",
+    "Tom sat. “Well.” The waiter came over. “Tea?”",
+    "“Well,” said Ruth. The waiter came over. “Tea?” he asked.",
+    "“Well,” said Ruth. The waiter came over.\n“Tea?”",
+    "The waiter brought the “special” over.\n“Tea?”",
+    "The waiter spat, “Tea?”",
+  )
+  expect on_ruths_turn(text).last() is some(:unclear(_))
+}
+
+test "a stranger who isn't the subject of the sentence just before casts no doubt" {
+  text = each(
+    "The waiter’s tray fell.",
+    "Tom called the waiter.",
+    "Her brother Tom came in.",
+    "The waiter came over. It was late.",
+    "The waiter came over and went out.",
+    "The waiter came over.\n* * *",
+  )
+  expect after_opening("{text}\n“Tea,” he said.") == "Tom"
+  expect speakers("“A,” said Ruth.\n“B,” said the waiter.\n“C.”") == "Ruth ? Ruth"
+}
+
+test "the stranger is counted as talking, unless the line may as well be someone else's" {
+  expect after_opening("The waiter came over. “Tea?”\n“Yes,” said Ruth.\n“Milk?”") == "? Ruth ?"
+  expect speakers("“A,” said Ruth.\nThe waiter came over.\n“Tea,” she said.\n“At once.”")
+    == "Ruth ? ?"
+}

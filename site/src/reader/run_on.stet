@@ -1,6 +1,6 @@
 // Follows a speech with no closing mark into the later paragraph that has its tag.
 import ../prose/paragraph { Paragraph }
-import ./clues { Clues, Subject }
+import ./clues { Subject }
 
 // For each paragraph of a scene, the later paragraph's tag that covers it.
 pub fn covering_tags(scene: [Frozen<Paragraph>]) -> List<Subject?> {
@@ -14,13 +14,9 @@ pub fn covering_tags(scene: [Frozen<Paragraph>]) -> List<Subject?> {
     if not paragraph.opens_with_speech() {
       ahead = none
     } else if paragraph.quotes[0].clues.has_any_tag() {
-      ahead = tag_of(paragraph.quotes[0].clues)
+      ahead = paragraph.quotes[0].clues.resolved_tag()
     }
   }
 
   tags
-}
-
-fn tag_of(clues: Clues) -> Subject? {
-  if clues.later_name is some(speaker) { :named(speaker) } else { clues.nearest_tag() }
 }

@@ -25,6 +25,9 @@ pub fn read(scene: [Clues]) -> List<Verdict> {
   // Where a tag couldn't be read, only the line's own paragraph can give it a speaker.
   claim every at in 0..scene.size { heeds_unread_tag(scene[at], result[at]) }
 
+  // After a sentence about a stranger, only a name gives a line to one of the cast.
+  claim every at in 0..scene.size { heeds_stranger(scene[at], result[at]) }
+
   // Turn-taking is assumed only while exactly two people are talking.
   claim every at in 0..scene.size { takes_turn_only_of_two(scene, result[..at], result[at]) }
 
@@ -59,6 +62,7 @@ fn read_next(edit memory: Memory, scene: [Clues], earlier: [Verdict]) -> Verdict
   claim settles_pronoun(scene, earlier, result)
   claim stays_in_turn(scene, earlier, result)
   claim heeds_unread_tag(scene[earlier.size], result)
+  claim heeds_stranger(scene[earlier.size], result)
   claim not addresses_itself(scene[earlier.size], result)
   claim takes_turn_only_of_two(scene, earlier, result)
   claim takes_turn_only_if_here(scene, earlier, result)
@@ -136,35 +140,57 @@ spec fn reason_for_tag(clues: Clues) -> Reason {
 }
 
 // "He said" is Tom's if it fits nobody else, apart from those whom the line calls by name. That's
-// unless a stranger is talking, since any pronoun may be a stranger's, or a later tag has a name.
+// unless a later tag has a name, or a stranger is talking or comes just before it, since any
+// pronoun may be a stranger's.
 spec fn settles_pronoun(scene: [Clues], earlier: [Verdict], verdict: Verdict) -> Bool {
   opaque
   clues = scene.get(earlier.size) else return true
   some(:pronoun(fits)) = ruling_tag(clues) else return true
   if clues.later_name is some(named) and fits.has(named) { return true }
+  if clues.stranger_before is not none { return true }
   [only] = fits.filter(character => not clues.addressed.has(character)) else return true
   verdict == :heard(only, :pronoun)
     or any voice: Voice { voice is :stranger(_) and is_talking(scene, earlier, voice) }
 }
 
-// With no tag of its own, a line goes on from the one before it in its paragraph.
+// With no tag of its own, a line goes on from the one before it in its paragraph, unless a stranger
+// has come between them.
 spec fn stays_in_turn(scene: [Clues], earlier: [Verdict], verdict: Verdict) -> Bool {
   opaque
   clues = scene.get(earlier.size) else return true
   previous = earlier.last() else return true
   clues.place != :same_paragraph
     or ruling_tag(clues) is not none
+    or clues.stranger_before is not none
     or previous.voice() is none
     or verdict.voice() == previous.voice()
 }
 
 spec fn heeds_unread_tag(clues: Clues, verdict: Verdict) -> Bool {
   if not clues.has_unread_tag { return verdict != :unclear(:unread_tag) }
-  if ruling_tag(clues) is none and clues.action is none and clues.place is :new_turn | :runs_on {
+  if ruling_tag(clues) is none
+      and clues.action is none
+      and clues.named_after is none
+      and clues.place is :new_turn | :runs_on {
     return verdict == :unclear(:unread_tag)
   }
 
   verdict is :unclear(_) | :heard(_, :tag | :pronoun | :same_paragraph | :action)
+}
+
+// A name in a tag is left to `obeys_tag`. One in an action after the line has to suit the line.
+spec fn heeds_stranger(clues: Clues, verdict: Verdict) -> Bool {
+  if clues.stranger_before is none or clues.place == :phrase { return true }
+  if ruling_tag(clues) is some(tag) {
+    :pronoun(fits) = tag else return true
+    if clues.later_name is some(named) and fits.has(named) { return true }
+    if clues.named_after is some(actor) and not fits.has(actor) { return verdict is :unclear(_) }
+  }
+
+  match clues.named_after {
+    some(actor) if not clues.addressed.has(actor) => verdict == :heard(actor, :action)
+    else => verdict is :unclear(_)
+  }
 }
 
 spec fn addresses_itself(clues: Clues, verdict: Verdict) -> Bool {

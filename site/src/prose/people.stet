@@ -1,0 +1,58 @@
+// Finds the people who are a sentence's subjects, whether or not they're in the cast.
+import ./names { is_title }
+import ./subjects { Mention, Sentence }
+import ./tokens { possessive }
+import ./vocabulary { body_words, epithets, gestures, is_word_for_person }
+
+// Whom a sentence is about. It's found as its actor is, but a stranger needn't make a gesture.
+pub fn main_person(sentence: Sentence) -> Mention? {
+  first = sentence.first_word_at()
+  for at in sentence.main_clause_at()..sentence.tokens.size {
+    if not sentence.may_start_clause(at) { continue }
+    person = person_at(sentence, at) else continue
+    if at == first or not sentence.parts_phrases(person.next) { return person }
+  }
+
+  none
+}
+
+fn person_at(sentence: Sentence, at: Int) -> Mention? {
+  alone = try sentence.mention_at(at)
+  whole = if sentence.opens_phrase(at) { try sentence.subject_at(at) } else { alone }
+  if alone.subject is not :stranger(_) { return whole }
+
+  // "The waiter and the cook" are known by the first of them.
+  person = try described_person(sentence, at, alone)
+  if whole.subject == :several { Mention { ..person, next: whole.next } } else { person }
+}
+
+// A description can end a word early or late, as in "two" men and "the waiter came".
+fn described_person(sentence: Sentence, start: Int, description: Mention) -> Mention? {
+  for at in start..=description.next {
+    if not is_word_for_person(sentence.word(at)) and not is_title_at(sentence, at) { continue }
+
+    var end = at + 1
+    while is_word_for_person(sentence.word(end)) or is_surname_at(sentence, end) { end += 1 }
+
+    // "Her brother Tom" is Tom.
+    if sentence.tokens.get(end)?.character is some(character) {
+      if sentence.word(end + 1) == possessive { return description }
+      return sentence.mention(:named(character), start, end + 1)
+    }
+
+    if sentence.word(end) != possessive { return sentence.stranger(start, end) }
+    if body_words.has(sentence.word(end + 1)) { return sentence.stranger(start, end) }
+  }
+
+  if gestures.has(sentence.word(description.next)) { description } else { none }
+}
+
+fn is_title_at(sentence: Sentence, at: Int) -> Bool {
+  sentence.tokens.get(at + 1)?.shape == :capitalized
+    and is_title(sentence.word(at))
+    and not epithets.has(sentence.word(at))
+}
+
+fn is_surname_at(sentence: Sentence, at: Int) -> Bool {
+  is_title_at(sentence, at - 1) and sentence.tokens[at].character is none
+}
