@@ -546,3 +546,9 @@ test "the stranger is counted as talking, unless the line may as well be someone
   expect speakers("“A,” said Ruth.\nThe waiter came over.\n“Tea,” she said.\n“At once.”")
     == "Ruth ? ?"
 }
+
+test "a name that answers a question calls nobody" {
+  expect speakers("Ruth came to the desk.\n“Name?” asked Tom.\n“Ruth,” she said.") == "Tom Ruth"
+  expect speakers("“Who did it?” asked Ida.\n“Tom,” said Ruth.\n“Never!”") == "Ida Ruth Ida"
+  expect speakers("“It’s late,” said Ida.\n“Tom,” said Ruth.\n“What?”") == "Ida Ruth Tom"
+}
