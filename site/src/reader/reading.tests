@@ -552,3 +552,21 @@ test "a name that answers a question calls nobody" {
   expect speakers("“Who did it?” asked Ida.\n“Tom,” said Ruth.\n“Never!”") == "Ida Ruth Ida"
   expect speakers("“It’s late,” said Ida.\n“Tom,” said Ruth.\n“What?”") == "Ida Ruth Tom"
 }
+
+const answers = [
+  "“<N>,” she said.", "“<N>!”", "“<N>?” said Ruth.", "She hesitated. “<N>…”",
+  "“<N>,” she said. “I’m sure.”", "Ida said, “<N>!”", "\n“<N>,” he said.",
+]
+
+test "after a question, a lone name reads as any other word would, in any story" (
+  before: List<Beat>,
+  pick: u8,
+  after: Beat,
+) {
+  for question in ["“Who?” I asked.", "“Well,” I said. “Who?!” I waited."] {
+    story = "{story_of(before)}\n{question}\n{picked([pick], answers)}\n“No.”\n{after.text()}"
+    for name in ["Ruth", "Tom", "Mrs. Pell"] {
+      expect verdicts(story.replace("<N>", name)) == verdicts(story.replace("<N>", "Nobody"))
+    }
+  }
+}
