@@ -1,4 +1,5 @@
 // Finds whom a speaker calls by name, as against whom they only talk about.
+import unicode
 import ../story/cast { CharacterId }
 import ./tokens { Token, is_pause_at, word_at }
 import ./vocabulary { word_set }
@@ -17,6 +18,17 @@ pub fn addressed(speech: [Token]) -> List<CharacterId> {
   }
 
   found
+}
+
+// Whether a name in address is all that's said.
+pub fn is_lone_call(speech: [Token]) -> Bool {
+  speech.count(token => not token.is_mark()) == 1 and not addressed(speech).is_empty()
+}
+
+pub fn is_question(words: Str) -> Bool {
+  unicode
+    .split_suffix_where(words, char => char == '_' or not unicode.is_word_char(char)).1
+    .has('?')
 }
 
 fn is_set_off(speech: [Token], at: Int) -> Bool {

@@ -53,8 +53,14 @@ fn namings_in(quotes: [Quote]) -> List<Naming?> {
       }
     }
 
-    // Nobody calls themselves by name.
-    if quotes[start..end].any(quote => quote.clues.addressed.has(speaker)) { continue }
+    // Nobody calls themselves by name. A lone name may be an answer, which only the reader can
+    // tell.
+    if quotes[start..end].any(
+      quote => not quote.is_lone_call and quote.clues.addressed.has(speaker)
+    ) {
+      continue
+    }
+
     for at in start..end { namings[at] = naming }
   }
 

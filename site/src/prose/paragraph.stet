@@ -21,6 +21,7 @@ pub data Paragraph {
   quotes: List<Quote>,
   ending: Narration,
   last_topic: Topic?,
+  is_one_turn: Bool,
 }
 
 // `actors` are those who act between the quotation before and this one, and `topic` is what the
@@ -31,6 +32,7 @@ pub data Quote {
   clues: Clues,
   actors: List<Subject>,
   topic: Topic?,
+  is_lone_call: Bool,
 }
 
 pub fn Paragraph.has_speech(self) -> Bool { @quotes.any(quote => quote.clues.place != :phrase) }
@@ -42,6 +44,11 @@ pub fn Paragraph.opens_with_speech(self) -> Bool {
 
 pub fn Paragraph.leaves_speech_open(self) -> Bool {
   @quotes.last() is some(last) and not last.quotation.is_closed()
+}
+
+pub fn Paragraph.asks_at(self, index: Int) -> Bool {
+  quote = @quotes.get(index) else return false
+  quote.clues.place != :phrase and address.is_question(quote.quotation.words.cut_from(@text))
 }
 
 // Whether it has no tag or action of its own.
@@ -84,6 +91,7 @@ pub fn Paragraph.new(text: Str, names: Names) -> Paragraph {
       may_have_left: narration.may_have_left,
     }
 
+    var is_lone_call = false
     if is_phrase {
       clues.place = :phrase
     } else {
@@ -103,10 +111,17 @@ pub fn Paragraph.new(text: Str, names: Names) -> Paragraph {
       is_tag_next =
         following is not none or (clues.has_unread_tag and tags.passes_for_tag(after[0], ending))
       clues.named_after = first_named(after[if is_tag_next { 1 } else { 0 }..])
-      clues.addressed = address.addressed(names.mark(tokens.tokenize(text, quotation.words)))
+
+      speech = names.mark(tokens.tokenize(text, quotation.words))
+      clues.addressed = address.addressed(speech)
+
+      // The name isn't the whole line in: “Tom,” said Ruth, “come here.”
+      is_split =
+        index + 1 < found.size and after is [only] and only.word(only.tokens.size - 1) == ","
+      is_lone_call = not is_split and address.is_lone_call(speech)
     }
 
-    quotes.push(Quote { quotation, tag, clues, actors: narration.actors, topic })
+    quotes.push(Quote { quotation, tag, clues, actors: narration.actors, topic, is_lone_call })
 
     // The rest of a quotation's own sentence isn't a sentence of narration.
     has_tail = after.first() is some(rest) and (following is not none or tags.goes_on(rest, ending))
@@ -114,8 +129,17 @@ pub fn Paragraph.new(text: Str, names: Names) -> Paragraph {
     (before, narration) = (after, next_narration)
   }
 
-  share_clues(edit quotes)
-  Paragraph { text, is_break: is_scene_break(text), quotes, ending: narration, last_topic: topic }
+  subjects = quotes.filter_map(quote => quote.clues.tag)
+  is_one_turn = subjects.all(subject => subject == subjects[0])
+  share_clues(edit quotes, is_one_turn)
+  Paragraph {
+    text,
+    is_break: is_scene_break(text),
+    quotes,
+    ending: narration,
+    last_topic: topic,
+    is_one_turn,
+  }
 }
 
 // Every quotation that's found is kept, once and in order, and the reader is told of its tag.
@@ -170,13 +194,12 @@ fn awaits_noun(before: [Sentence]) -> Bool {
 }
 
 // By convention a paragraph is one person's turn, unless its tags say otherwise.
-fn share_clues(edit quotes: List<Quote>) {
+fn share_clues(edit quotes: List<Quote>, is_one_turn: Bool) {
   claim quotes.size == (old quotes).size
   claim every at, quote in quotes { is_same_quote(quote, (old quotes)[at]) }
   claim every at, quote in quotes { is_shared_with(old quotes, at, quote.clues) }
 
   subjects = quotes.filter_map(quote => quote.clues.tag)
-  is_one_turn = subjects.all(subject => subject == subjects[0])
   addressed = quotes.flat_map(quote => quote.clues.addressed)
   has_unread_tag = quotes.any(quote => quote.clues.has_unread_tag)
   named_later = later_names(quotes)

@@ -1,6 +1,6 @@
 // All that the reader is told about a quotation. What the novelist meant isn't among it.
 import ../story/cast { CharacterId }
-import ./verdict { Voice }
+import ./verdict { Verdict, Voice }
 
 // Whom a tag or a sentence is about.
 pub type Subject =
@@ -38,6 +38,9 @@ pub data Clues {
   named_after: CharacterId? = none,
   // Whom the speaker calls by name.
   addressed: List<CharacterId> = [],
+  // How many lines back the question is, if the first of those names is a whole line just after
+  // one.
+  lines_since_question: Size? = none,
   // Whom the narration has named, and who has left, since the quotation before.
   mentioned: List<CharacterId> = [],
   departed: List<CharacterId> = [],
@@ -54,7 +57,10 @@ pub fn Clues.nearest_tag(self) -> Subject? {
 // The nearest tag, with a name for its pronoun if a later tag gives one.
 pub fn Clues.resolved_tag(self) -> Subject? {
   tag = @nearest_tag()
-  if @later_name is some(named) and tag is some(:pronoun(fits)) and fits.has(named) {
+  if @later_name is some(named)
+      and tag is some(:pronoun(fits))
+      and fits.has(named)
+      and not @addressed.has(named) {
     :named(named)
   } else {
     tag
@@ -62,3 +68,12 @@ pub fn Clues.resolved_tag(self) -> Subject? {
 }
 
 pub fn Clues.has_any_tag(self) -> Bool { @has_unread_tag or @nearest_tag() is not none }
+
+// A name that answers a question calls nobody, unless it's the asker's. `earlier` has the verdicts
+// on the scene's lines before this one.
+pub fn Clues.drop_answer(edit self, earlier: [Verdict]) {
+  back = @lines_since_question else return
+  if not @addressed.is_empty() and earlier.get(earlier.size - back)?.speaker() != @addressed[0] {
+    _ = @addressed.remove(0)
+  }
+}

@@ -2,6 +2,7 @@
 import ../prose/narration { Narration }
 import ../prose/paragraph { Paragraph, Quote }
 import ../story/cast { CharacterId }
+import ./answers { lines_since_question }
 import ./bystanders { strangers_before }
 import ./clues { Clues, Subject }
 import ./run_on { covering_tags }
@@ -88,10 +89,12 @@ type Context {
   narration: Narration = Narration {},
   is_speech_open: Bool = false,
   stranger: Text? = none,
+  follows_question: Bool = false,
 }
 
 fn Context.pass(edit self, paragraph: Paragraph, stranger: Text?) {
   @stranger = stranger
+  @follows_question = paragraph.asks_at(paragraph.quotes.size - 1)
   @is_speech_open = paragraph.leaves_speech_open()
   if not paragraph.quotes.is_empty() { @narration = Narration {} }
   @narration.continue_with(paragraph.ending)
@@ -116,6 +119,10 @@ fn Context.clues_of(
     }
 
     clues.stranger_before = strangers[index]
+    if not clues.addressed.is_empty() {
+      clues.lines_since_question = lines_since_question(paragraph, index, @follows_question)
+    }
+
     clues
   })
 }

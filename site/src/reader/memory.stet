@@ -150,7 +150,7 @@ fn Memory.by_tag(self, subject: Subject, reason: Reason, clues: Clues) -> Verdic
 
 // A guess may choose among the people whom "she" could be, and no others.
 fn Memory.by_pronoun(self, fits: [CharacterId], clues: Clues) -> Verdict {
-  if clues.later_name is some(named) and fits.has(named) { return :heard(named, :same_paragraph) }
+  if clues.resolved_tag() is some(:named(named)) { return :heard(named, :same_paragraph) }
   if @only_fit(fits, clues) is some(speaker) { return :heard(speaker, :pronoun) }
 
   guess = @guess(clues)

@@ -570,3 +570,30 @@ test "after a question, a lone name reads as any other word would, in any story"
     }
   }
 }
+
+test "the asker's own name is still a call" {
+  expect speakers("“Ready?” asked Ruth.\n“Ruth,” she said.") == "Ruth Ida"
+  expect after_opening("“Why?” asked Ida.\n“Ida!” said Tom. “Stop.”\n“No.”") == "Ida Tom Tom Ida"
+}
+
+test "so is a name that isn't the whole line, or isn't straight after someone else's question" {
+  rest = each(
+    "\n“Tom, come here,” said Ruth.",
+    "\n“Tom,” said Ruth, “come here.”",
+    "\n“Nick,” said Ruth. “Wasn’t it, Tom?”",
+    "\nAn hour passed.\n“Tom,” said Ruth.",
+    "\n* * *\n“Tom,” said Ruth.",
+    " “Tom!”",
+  )
+  expect verdicts("“Who?” asked Ida.{rest}\n“What?”").last() == :heard(tom.id, :answer)
+}
+
+test "an answer may share its question's paragraph" {
+  expect speakers("Ruth came in.\n“Name?” asked Tom. “Ruth,” she said.") == "Tom Ruth"
+}
+
+test "a later tag reaches back to an answer, but not to a call" {
+  expect after_opening("“Name?” asked Tom.\n“Ida,” she said. “From Hull,” Ida added.")
+    == "Tom Ida Ida"
+  expect after_opening("“Ida,” she said. “What?” Ida asked.") == "Ruth Ida"
+}

@@ -26,7 +26,7 @@ pub fn read(scene: [Clues]) -> List<Verdict> {
   claim every at in 0..scene.size { heeds_unread_tag(scene[at], result[at]) }
 
   // After a sentence about a stranger, only a name gives a line to one of the cast.
-  claim every at in 0..scene.size { heeds_stranger(scene[at], result[at]) }
+  claim every at in 0..scene.size { heeds_stranger(scene[at], result[..at], result[at]) }
 
   // Turn-taking is assumed only while exactly two people are talking.
   claim every at in 0..scene.size { takes_turn_only_of_two(scene, result[..at], result[at]) }
@@ -38,7 +38,10 @@ pub fn read(scene: [Clues]) -> List<Verdict> {
   claim every at in 0..scene.size { takes_turn_if_due(scene, result[..at], result[at]) }
 
   // No guess at a new turn has the speaker calling themselves by name.
-  claim every at in 0..scene.size { not addresses_itself(scene[at], result[at]) }
+  claim every at in 0..scene.size { not addresses_itself(scene[at], result[..at], result[at]) }
+
+  // Nobody gets a line for being called, if their name was only an answer.
+  claim every at in 0..scene.size { answers_only_if_called(scene, result[..at], result[at]) }
 
   var memory = Memory {}, verdicts = List<Verdict>()
   for at in 0..scene.size {
@@ -62,13 +65,15 @@ fn read_next(edit memory: Memory, scene: [Clues], earlier: [Verdict]) -> Verdict
   claim settles_pronoun(scene, earlier, result)
   claim stays_in_turn(scene, earlier, result)
   claim heeds_unread_tag(scene[earlier.size], result)
-  claim heeds_stranger(scene[earlier.size], result)
-  claim not addresses_itself(scene[earlier.size], result)
+  claim heeds_stranger(scene[earlier.size], earlier, result)
+  claim not addresses_itself(scene[earlier.size], earlier, result)
+  claim answers_only_if_called(scene, earlier, result)
   claim takes_turn_only_of_two(scene, earlier, result)
   claim takes_turn_only_if_here(scene, earlier, result)
   claim takes_turn_if_due(scene, earlier, result)
 
-  clues = scene[earlier.size]
+  var clues = copy scene[earlier.size]
+  clues.drop_answer(earlier)
   memory.notice(clues)
   prove every voice: Voice {
     memory.is_talking(voice) == is_talking(scene, earlier, voice)
@@ -100,7 +105,7 @@ spec fn recalls(memory: Memory, scene: [Clues], earlier: [Verdict]) -> Bool {
     and if earlier.last() is some(last) and last.voice() is some(voice) {
       memory.last == voice
         and scene.get(earlier.size - 1) is some(clues)
-        and memory.asked == clues.addressed.last()
+        and memory.asked == called_by(clues, earlier[..earlier.size - 1]).last()
     } else {
       true
     }
@@ -112,7 +117,9 @@ pub spec fn obeys_tag(clues: Clues, verdict: Verdict) -> Bool {
   if clues.tag is none and verdict is :heard(_, :tag) { return false }
   match ruling_tag(clues) {
     some(:named(speaker)) => verdict == :heard(speaker, reason_for_tag(clues))
-    some(:pronoun(fits)) => if clues.later_name is some(named) and fits.has(named) {
+    some(:pronoun(fits)) => if clues.later_name is some(named)
+        and fits.has(named)
+        and not clues.addressed.has(named) {
       verdict == :heard(named, :same_paragraph)
     } else if verdict is :heard(speaker, _) {
       fits.has(speaker)
@@ -146,11 +153,15 @@ spec fn settles_pronoun(scene: [Clues], earlier: [Verdict], verdict: Verdict) ->
   opaque
   clues = scene.get(earlier.size) else return true
   some(:pronoun(fits)) = ruling_tag(clues) else return true
-  if clues.later_name is some(named) and fits.has(named) { return true }
+  if is_named_later(clues, earlier, fits) { return true }
   if clues.stranger_before is not none { return true }
-  [only] = fits.filter(character => not clues.addressed.has(character)) else return true
+  [only] = fits.filter(character => not called_by(clues, earlier).has(character)) else return true
   verdict == :heard(only, :pronoun)
     or any voice: Voice { voice is :stranger(_) and is_talking(scene, earlier, voice) }
+}
+
+spec fn is_named_later(clues: Clues, earlier: [Verdict], fits: [CharacterId]) -> Bool {
+  clues.later_name is some(named) and fits.has(named) and not called_by(clues, earlier).has(named)
 }
 
 // With no tag of its own, a line goes on from the one before it in its paragraph, unless a stranger
@@ -179,24 +190,41 @@ spec fn heeds_unread_tag(clues: Clues, verdict: Verdict) -> Bool {
 }
 
 // A name in a tag is left to `obeys_tag`. One in an action after the line has to suit the line.
-spec fn heeds_stranger(clues: Clues, verdict: Verdict) -> Bool {
+spec fn heeds_stranger(clues: Clues, earlier: [Verdict], verdict: Verdict) -> Bool {
   if clues.stranger_before is none or clues.place == :phrase { return true }
   if ruling_tag(clues) is some(tag) {
     :pronoun(fits) = tag else return true
-    if clues.later_name is some(named) and fits.has(named) { return true }
+    if is_named_later(clues, earlier, fits) { return true }
     if clues.named_after is some(actor) and not fits.has(actor) { return verdict is :unclear(_) }
   }
 
   match clues.named_after {
-    some(actor) if not clues.addressed.has(actor) => verdict == :heard(actor, :action)
+    some(actor) if not called_by(clues, earlier).has(actor) => verdict == :heard(actor, :action)
     else => verdict is :unclear(_)
   }
 }
 
-spec fn addresses_itself(clues: Clues, verdict: Verdict) -> Bool {
+// Whom a line calls. A name that's a whole line just after a question counts only if it's the
+// asker's.
+spec fn called_by(clues: Clues, earlier: [Verdict]) -> [CharacterId] {
+  back = clues.lines_since_question else return clues.addressed
+  name = clues.addressed.first() else return clues.addressed
+  is_askers = earlier.get(earlier.size - back) is some(:heard(asker, _)) and asker == name
+  if is_askers { clues.addressed } else { clues.addressed[1..] }
+}
+
+spec fn answers_only_if_called(scene: [Clues], earlier: [Verdict], verdict: Verdict) -> Bool {
+  opaque
+  :heard(speaker, :answer) = verdict else return true
+  last = earlier.size - 1
+  if earlier.last()?.voice() is none { return true }
+  scene.get(last) is some(clues) and called_by(clues, earlier[..last]).has(speaker)
+}
+
+spec fn addresses_itself(clues: Clues, earlier: [Verdict], verdict: Verdict) -> Bool {
   verdict is :heard(speaker, reason)
     and reason is not :tag | :same_paragraph | :runs_on
-    and clues.addressed.has(speaker)
+    and called_by(clues, earlier).has(speaker)
 }
 
 // The speaker and their partner are both still talking, and nobody else is. That also goes for a
@@ -231,7 +259,7 @@ spec fn takes_turn_if_due(scene: [Clues], earlier: [Verdict], verdict: Verdict) 
   last = earlier[at - 1].voice() else return true
   every next: CharacterId {
     if scene[at] == Clues { mentioned: scene[at].mentioned }
-        and scene[at - 1].addressed.is_empty()
+        and called_by(scene[at - 1], earlier[..at - 1]).is_empty()
         and are_only_talkers(scene, earlier, :member(next), last) {
       verdict == :heard(next, :turn_taking(last))
     }
