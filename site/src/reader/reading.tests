@@ -597,3 +597,9 @@ test "a later tag reaches back to an answer, but not to a call" {
     == "Tom Ida Ida"
   expect after_opening("“Ida,” she said. “What?” Ida asked.") == "Ruth Ida"
 }
+
+test "a sentence about two people, with no tag that can be read, leads into an unclear line" {
+  expect on_ruths_turn("Ruth looked up, and Tom spat, “No.”") == [:unclear(:unread_tag)]
+  expect after_opening("Tom looked at Ruth and spat, “No.”") == "Tom"
+  expect after_opening("“No,” said Ruth, and Tom flinched, “never.”") == "Ruth Ruth"
+}
