@@ -603,3 +603,34 @@ test "a sentence about two people, with no tag that can be read, leads into an u
   expect after_opening("Tom looked at Ruth and spat, “No.”") == "Tom"
   expect after_opening("“No,” said Ruth, and Tom flinched, “never.”") == "Ruth Ruth"
 }
+
+const two_clauses = [
+  "<A> looked up, and <B> <V>,",
+  "<A> looked up and <B> <V>,",
+  "<A> sat; <B> quietly <V>,",
+  "<A> flinched as <B> <V>,",
+  "<A> waited until <B> <V>,",
+  "When <A> looked up, <B> <V>,",
+  "At last <A> sat, but <B>, furious, <V>,",
+  "<A> sat, the door banged, and <B> turned and <V>,",
+]
+
+const different_people = [
+  ("Ruth", "Tom"), ("Ruth", "Ida"), ("Ruth", "he"), ("she", "Tom"), ("she", "he"), ("I", "Tom"),
+  ("Tom", "the waiter"), ("the waiter", "Ruth"), ("Ruth and Ida", "Tom"), ("Ida", "Mr. Voss"),
+]
+
+test "any two people's clauses and any unknown verb leave a line unclear, in any story" (
+  beats: List<Beat>,
+  letters: List<u8>,
+  pick: u8,
+) {
+  frame = picked([pick], two_clauses).replace("<V>", made_up_verb(letters))
+  for (one, other) in different_people {
+    lead = frame.replace("<A>", one).replace("<B>", other)
+    line = "{lead[..1].upper_ascii()}{lead[1..]} “No.”"
+    for paragraph in [copy line, "“Well,” said Ida. {line}", "{line} Ida flinched."] {
+      expect verdicts("{story_of(beats)}\n{paragraph}").last() == :unclear(:unread_tag)
+    }
+  }
+}
