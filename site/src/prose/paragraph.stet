@@ -6,6 +6,7 @@ import ./breaks { is_scene_break }
 import ./later_names { later_names }
 import ./names { Names }
 import ./narration { Narration, Topic, first_named, last_topic }
+import ./people { has_rival_subjects }
 import ./quotations { Quotation }
 import ./span { Span }
 import ./subjects { Sentence }
@@ -67,7 +68,7 @@ pub fn Paragraph.new(text: Str, names: Names) -> Paragraph {
   var quotes = List<Quote>()
   var before = sentences_of(gaps[0], text, names)
   var narration = Narration.of(before, none, none)
-  var topic = last_topic(before)
+  var topic = last_topic(before), is_in_tagged_sentence = false
   for index, quotation in found {
     invariant quotes.size == index
     invariant every at, quote in quotes {
@@ -99,6 +100,8 @@ pub fn Paragraph.new(text: Str, names: Names) -> Paragraph {
       clues.has_unread_tag = following is none
         and after.first() is some(sentence)
         and tags.may_hide_speaker(sentence, ending)
+      clues.has_rival_subjects =
+        tag is none and not is_in_tagged_sentence and is_led_by_rivals(before)
       clues.action = if narration.last_actor is not none {
         narration.last_actor
       } else if clues.has_unread_tag and tags.passes_for_tag(after[0], ending) {
@@ -116,8 +119,7 @@ pub fn Paragraph.new(text: Str, names: Names) -> Paragraph {
       clues.addressed = address.addressed(speech)
 
       // The name isn't the whole line in: “Tom,” said Ruth, “come here.”
-      is_split =
-        index + 1 < found.size and after is [only] and only.word(only.tokens.size - 1) == ","
+      is_split = index + 1 < found.size and after is [only] and only.ends_in_comma()
       is_lone_call = not is_split and address.is_lone_call(speech)
     }
 
@@ -126,6 +128,8 @@ pub fn Paragraph.new(text: Str, names: Names) -> Paragraph {
     // The rest of a quotation's own sentence isn't a sentence of narration.
     has_tail = after.first() is some(rest) and (following is not none or tags.goes_on(rest, ending))
     topic = last_topic(after[if has_tail { 1 } else { 0 }..])
+    is_in_tagged_sentence =
+      has_tail and after.size == 1 and (tag is not none or is_in_tagged_sentence)
     (before, narration) = (after, next_narration)
   }
 
@@ -171,6 +175,10 @@ fn tag_between(before: [Sentence], ending: Ending, following: Tag?, previous: Ta
   is_outbid =
     leading == previous and ending == :comma and following is some(tag) and tag.has_verb_first()
   if is_outbid { following } else { leading }
+}
+
+fn is_led_by_rivals(before: [Sentence]) -> Bool {
+  before.last() is some(sentence) and sentence.ends_in_comma() and has_rival_subjects(sentence)
 }
 
 // Whether quoted words are part of the narrator's own sentence, as a title or a sneer is.

@@ -17,6 +17,7 @@ pub data Mention { subject: Subject, span: Span, next: Int }
 
 pub fn Sentence.word(self, at: Int) -> Str { word_at(@tokens, at) }
 pub fn Sentence.pauses_at(self, at: Int) -> Bool { is_pause_at(@tokens, at) }
+pub fn Sentence.ends_in_comma(self) -> Bool { @word(@tokens.size - 1) == "," }
 
 pub fn Sentence.up_to(self, end: Int) -> Sentence { Sentence { ..self, tokens: @tokens[..end] } }
 

@@ -27,6 +27,8 @@ pub data Clues {
   // Whether the sentence of a quotation in its paragraph goes on, in words that couldn't be read as
   // a tag.
   has_unread_tag: Bool = false,
+  // Whether a sentence about different people leads into it by a comma, with no tag that was read.
+  has_rival_subjects: Bool = false,
   // Who acts nearest to it in its own paragraph.
   action: Subject? = none,
   // Who acts, or keeps silent, at the end of the narration just before its paragraph.
@@ -51,7 +53,7 @@ pub data Clues {
 // A tag that couldn't be read is still nearer than another paragraph's.
 pub fn Clues.nearest_tag(self) -> Subject? {
   if @tag is not none { return @tag }
-  if @later_tag is not none or @has_unread_tag { @later_tag } else { @covering_tag }
+  if @later_tag is not none or @hides_tag() { @later_tag } else { @covering_tag }
 }
 
 // The nearest tag, with a name for its pronoun if a later tag gives one.
@@ -67,7 +69,9 @@ pub fn Clues.resolved_tag(self) -> Subject? {
   }
 }
 
-pub fn Clues.has_any_tag(self) -> Bool { @has_unread_tag or @nearest_tag() is not none }
+pub fn Clues.has_any_tag(self) -> Bool { @hides_tag() or @nearest_tag() is not none }
+
+fn Clues.hides_tag(self) -> Bool { @has_unread_tag or @has_rival_subjects }
 
 // A name that answers a question calls nobody, unless it's the asker's. `earlier` has the verdicts
 // on the scene's lines before this one.

@@ -104,6 +104,8 @@ pub fn Memory.judge(self, clues: Clues) -> Verdict {
     }
   }
 
+  if clues.has_rival_subjects and clues.nearest_tag() is none { return :unclear(:unread_tag) }
+
   verdict = @by_tag_or_guess(clues)
   name = clues.stranger_before else return verdict
   @after_stranger(:stranger(name), verdict, clues)
@@ -172,6 +174,8 @@ fn Memory.only_fit(self, fits: [CharacterId], clues: Clues) -> CharacterId? {
 
 // The guesses, from the strongest to the weakest.
 fn Memory.guess(self, clues: Clues) -> Verdict {
+  if clues.has_rival_subjects { return :unclear(:unread_tag) }
+
   match clues.place {
     :phrase => return :unclear(:phrase)
     :same_paragraph if clues.has_unread_tag and @last is none => return :unclear(:unread_tag)

@@ -634,3 +634,22 @@ test "any two people's clauses and any unknown verb leave a line unclear, in any
     }
   }
 }
+
+test "one person's clauses lead into that person's line, and any tag outranks two people's" {
+  text = each(
+    "Tom looked up, and he spat, “No.”",
+    "The door opened, and Tom spat, “No.”",
+    "Tom, who was tired, spat, “No.”",
+    "Tom, a man of few words, spat, “No.”",
+    "Tom looked at Ruth and Ida and spat, “No.”",
+    "Tom gave Ruth flowers and spat, “No.”",
+    "Looking at Ruth, Tom spat, “No.”",
+    "Tom’s hands shook as he spat, “No.”",
+    "Tom looked up, and Ruth sat. “No.”",
+    "“No,” Tom spat, and Ruth flinched, “never.”",
+    "Ruth looked up, and Tom said, “No.”",
+    "Ruth looked up, and Tom spat, “No.” “Never,” Tom added.",
+  )
+  expect on_ruths_turn(text).all(verdict => verdict.speaker() == tom.id)
+  expect on_ruths_turn("Ruth looked at Tom, who spat, “No.”") == [:unclear(:unread_tag)]
+}

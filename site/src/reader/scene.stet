@@ -134,7 +134,7 @@ pub spec fn obeys_tag(clues: Clues, verdict: Verdict) -> Bool {
 
 spec fn ruling_tag(clues: Clues) -> Subject? {
   if clues.tag is not none { return clues.tag }
-  if clues.later_tag is none and not clues.has_unread_tag {
+  if clues.later_tag is none and not clues.has_unread_tag and not clues.has_rival_subjects {
     clues.covering_tag
   } else {
     clues.later_tag
@@ -165,7 +165,7 @@ spec fn is_named_later(clues: Clues, earlier: [Verdict], fits: [CharacterId]) ->
 }
 
 // With no tag of its own, a line goes on from the one before it in its paragraph, unless a stranger
-// has come between them.
+// or an unread tag for one of two people has come between them.
 spec fn stays_in_turn(scene: [Clues], earlier: [Verdict], verdict: Verdict) -> Bool {
   opaque
   clues = scene.get(earlier.size) else return true
@@ -173,12 +173,20 @@ spec fn stays_in_turn(scene: [Clues], earlier: [Verdict], verdict: Verdict) -> B
   clues.place != :same_paragraph
     or ruling_tag(clues) is not none
     or clues.stranger_before is not none
+    or clues.has_rival_subjects
     or previous.voice() is none
     or verdict.voice() == previous.voice()
 }
 
 spec fn heeds_unread_tag(clues: Clues, verdict: Verdict) -> Bool {
-  if not clues.has_unread_tag { return verdict != :unclear(:unread_tag) }
+  if clues.has_rival_subjects and ruling_tag(clues) is none {
+    return verdict == :unclear(:unread_tag)
+  }
+
+  if not clues.has_unread_tag and not clues.has_rival_subjects {
+    return verdict != :unclear(:unread_tag)
+  }
+
   if ruling_tag(clues) is none
       and clues.action is none
       and clues.named_after is none
@@ -198,6 +206,7 @@ spec fn heeds_stranger(clues: Clues, earlier: [Verdict], verdict: Verdict) -> Bo
     if clues.named_after is some(actor) and not fits.has(actor) { return verdict is :unclear(_) }
   }
 
+  if ruling_tag(clues) is none and clues.has_rival_subjects { return verdict is :unclear(_) }
   match clues.named_after {
     some(actor) if not called_by(clues, earlier).has(actor) => verdict == :heard(actor, :action)
     else => verdict is :unclear(_)
