@@ -653,3 +653,9 @@ test "one person's clauses lead into that person's line, and any tag outranks tw
   expect on_ruths_turn(text).all(verdict => verdict.speaker() == tom.id)
   expect on_ruths_turn("Ruth looked at Tom, who spat, “No.”") == [:unclear(:unread_tag)]
 }
+
+test "an unclear “she said” stops turn-taking only if it fits neither of the two" {
+  expect speakers("“A,” said Tom.\n“B,” I said.\n“C,” she said.\n“D,” said Tom.\n“E.”")
+    == "Tom Nick ? Tom ?"
+  expect speakers("“A,” she said.\n“B,” said Tom.\n“C,” said Ruth.\n“D.”") == "? Tom Ruth Tom"
+}
