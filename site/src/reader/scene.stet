@@ -232,7 +232,7 @@ spec fn answers_only_if_called(scene: [Clues], earlier: [Verdict], verdict: Verd
 
 spec fn addresses_itself(clues: Clues, earlier: [Verdict], verdict: Verdict) -> Bool {
   verdict is :heard(speaker, reason)
-    and reason is not :tag | :same_paragraph | :runs_on
+    and reason is not :tag | :same_paragraph | :runs_on | :runs_into_tag
     and called_by(clues, earlier).has(speaker)
 }
 
