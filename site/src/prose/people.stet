@@ -21,7 +21,7 @@ pub fn main_person(sentence: Sentence) -> Mention? {
 // Whether its clauses have different people for subjects, as in "Ruth looked up, and Tom spat".
 pub fn has_rival_subjects(sentence: Sentence) -> Bool {
   main = main_person(sentence)
-  var first: Subject? = main?.subject
+  var first: Subject? = copy main?.subject
   for at, token in sentence.tokens {
     if main is some(it) and it.span.has(token.span.start) { continue }
     person = person_at(sentence, at) else continue

@@ -2,8 +2,8 @@
 import ./clues { Clues, Subject }
 import ./memory { Memory }
 import ./talking {
-  are_only_talkers, has_spoken_and_stayed, is_talking, latest_turn, latest_voice, may_be_gone,
-  turns_in, turns_since_nameless, was_missing,
+  are_only_talkers, has_spoken_and_stayed, has_third_pronoun, is_talking, latest_turn, latest_voice,
+  may_be_gone, turns_in, turns_since_nameless, was_missing,
 }
 import ./verdict { Reason, Verdict, Voice }
 import ../story/cast { CharacterId }
@@ -33,6 +33,10 @@ pub fn read(scene: [Clues]) -> List<Verdict> {
 
   // Whatever talking may mean, neither of the two is yet to speak or has been seen to leave.
   claim every at in 0..scene.size { takes_turn_only_if_here(scene, result[..at], result[at]) }
+
+  // Nor have they been joined, within four turns, by an unclear "he" or "she" that's neither of
+  // them.
+  claim every at in 0..scene.size { heeds_third_pronoun(scene, result[..at], result[at]) }
 
   // While just two are talking, a bare line does take its turn.
   claim every at in 0..scene.size { takes_turn_if_due(scene, result[..at], result[at]) }
@@ -70,6 +74,7 @@ fn read_next(edit memory: Memory, scene: [Clues], earlier: [Verdict]) -> Verdict
   claim answers_only_if_called(scene, earlier, result)
   claim takes_turn_only_of_two(scene, earlier, result)
   claim takes_turn_only_if_here(scene, earlier, result)
+  claim heeds_third_pronoun(scene, earlier, result)
   claim takes_turn_if_due(scene, earlier, result)
 
   var clues = copy scene[earlier.size]
@@ -257,6 +262,12 @@ spec fn takes_turn_only_if_here(scene: [Clues], earlier: [Verdict], verdict: Ver
   :heard(speaker, :turn_taking(partner)) = verdict else return true
   has_spoken_and_stayed(scene, earlier, :member(speaker))
     and has_spoken_and_stayed(scene, earlier, partner)
+}
+
+spec fn heeds_third_pronoun(scene: [Clues], earlier: [Verdict], verdict: Verdict) -> Bool {
+  opaque
+  :heard(speaker, :turn_taking(partner)) = verdict else return true
+  not has_third_pronoun(scene, earlier, :member(speaker), partner)
 }
 
 // A turn is due when one of the two has just spoken and named nobody, and this line has no clue.

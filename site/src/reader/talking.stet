@@ -1,6 +1,6 @@
 // Who is talking, as the rules define it. This looks back over the scene and knows nothing of the
 // reader's memory, so that the claims in scene.stet can hold the one to the other.
-import ./clues { Clues }
+import ./clues { Clues, Subject }
 import ./verdict { Verdict, Voice }
 
 // Throughout, `earlier` has the verdicts on the scene's first lines, and the question is about the
@@ -33,6 +33,34 @@ pub spec fn turns_since_nameless(earlier: [Verdict]) -> Int? {
   if last is :unclear(:unread_tag | :several) { return 0 }
   before = earlier[..earlier.size - 1]
   (try turns_since_nameless(before)) + turns_in(earlier) - turns_in(before)
+}
+
+// Whether a line in the last four turns was unclear, and its tag's pronoun fits neither of the two.
+pub spec fn has_third_pronoun(
+  scene: [Clues],
+  earlier: [Verdict],
+  one: Voice,
+  other: Voice,
+) -> Bool {
+  any tag: Subject {
+    turns_since_unclear(scene, earlier, tag) is some(turns)
+      and turns < 4
+      and rules_out(tag, one)
+      and rules_out(tag, other)
+  }
+}
+
+// Any pronoun may be a stranger's.
+spec fn rules_out(tag: Subject, voice: Voice) -> Bool {
+  tag is :pronoun(fits) and voice is :member(character) and not fits.has(character)
+}
+
+// How many turns have been taken since the latest unclear line that had this pronoun in its tag.
+pub spec fn turns_since_unclear(scene: [Clues], earlier: [Verdict], tag: Subject) -> Int? {
+  last = try earlier.last()
+  before = earlier[..earlier.size - 1]
+  if last is :unclear(_) and tag is :pronoun(_) and scene.get(before.size)?.tag == tag { return 0 }
+  (try turns_since_unclear(scene, before, tag)) + turns_in(earlier) - turns_in(before)
 }
 
 pub spec fn has_spoken_and_stayed(scene: [Clues], earlier: [Verdict], voice: Voice) -> Bool {
