@@ -20,12 +20,14 @@ pub data Memory {
   missing: Set<Voice> = Set(),
   // The count of turns at the latest line whose tag couldn't be read, or was for several people.
   nameless_at: Size? = none,
+  // The same for each "he said" or "she said" that was unclear.
+  unclear_at: Map<Subject, Size> = Map(),
 }
 
 // Takes in the narration that comes before a quotation.
 pub fn Memory.notice(edit self, clues: Clues) {
   claim @turns == old @turns and @last_placed == old @last_placed
-  claim @nameless_at == old @nameless_at
+  claim @nameless_at == old @nameless_at and identical(@unclear_at, old @unclear_at)
   claim @last == old @last and (@asked is none or @asked == old @asked)
   claim every voice: Voice {
     @heard_at.get(voice)
@@ -68,9 +70,23 @@ pub fn Memory.remember(edit self, clues: Clues, verdict: Verdict) {
   claim @nameless_at
     == if verdict is :unclear(:unread_tag | :several) { some(@turns) } else { old @nameless_at }
 
-  if verdict is :unclear(:phrase) { return }
-  if verdict is :unclear(:unread_tag | :several) { @nameless_at = @turns }
+  claim every tag: Subject {
+    @unclear_at.get(tag)
+      == if verdict is :unclear(_) and tag is :pronoun(_) and clues.tag == tag {
+        some(@turns)
+      } else {
+        (old @unclear_at).get(tag)
+      }
+  }
 
+  if verdict is not :unclear(:phrase) { @hear(clues, verdict) }
+  if verdict is :unclear(:unread_tag | :several) { @nameless_at = @turns }
+  if verdict is :unclear(_) and clues.tag is some(tag) and tag is :pronoun(_) {
+    @unclear_at[tag] = @turns
+  }
+}
+
+fn Memory.hear(edit self, clues: Clues, verdict: Verdict) {
   @last = verdict.voice()
   @asked = clues.addressed.last()
   for character in clues.addressed { @present.add(character) }
@@ -88,6 +104,7 @@ pub fn Memory.judge(self, clues: Clues) -> Verdict {
   claim if result is :heard(_, :turn_taking(_) | :address) { not @may_have_third() }
   claim if result is :heard(speaker, :turn_taking(partner)) {
     @are_only_talkers(:member(speaker), partner)
+      and not @has_third_pronoun(:member(speaker), partner)
   }
 
   claim if result is :heard(speaker, :address) {
@@ -99,7 +116,8 @@ pub fn Memory.judge(self, clues: Clues) -> Verdict {
         and @asked is none
         and @last is some(last)
         and @are_only_talkers(:member(next), last)
-        and not (@missing.has(:member(next)) or @missing.has(last) or @may_have_third()) {
+        and not (@missing.has(:member(next)) or @missing.has(last) or @may_have_third())
+        and not @has_third_pronoun(:member(next), last) {
       result == :heard(next, :turn_taking(last))
     }
   }
@@ -222,6 +240,7 @@ fn Memory.is_unanswered(self, clues: Clues) -> Bool {
   silent = @identify(clues.silent, Clues {}) else return false
   last = @last else return false
   if not @is_talking(last) or @missing.has(last) or @may_have_third() { return false }
+  if @has_third_pronoun(last, silent) { return false }
   if silent == last or is_among(last, clues.addressed) { return false }
   @talkers().all(voice => voice == last or voice == silent)
 }
@@ -246,7 +265,7 @@ fn Memory.by_conversation(self, clues: Clues) -> Verdict {
 
 fn Memory.between(self, one: Voice, other: Voice, clues: Clues) -> Verdict {
   if @missing.has(one) or @missing.has(other) { return :unclear(:open_floor) }
-  if @may_have_third() { return :unclear(:third_voice) }
+  if @may_have_third() or @has_third_pronoun(one, other) { return :unclear(:third_voice) }
   if @last == one { return take_turn(other, one, clues) }
   if @last == other { return take_turn(one, other, clues) }
 
@@ -287,6 +306,19 @@ pub fn Memory.is_talking(self, voice: Voice) -> Bool {
 
 pub fn Memory.may_have_third(self) -> Bool {
   @nameless_at is some(turn) and @turns - turn < turns_to_drop_out
+}
+
+pub fn Memory.has_third_pronoun(self, one: Voice, other: Voice) -> Bool {
+  @unclear_at.any(
+    (tag, turn) => @turns - turn < turns_to_drop_out
+      and not may_fit(tag, one)
+      and not may_fit(tag, other)
+  )
+}
+
+fn may_fit(tag: Subject, voice: Voice) -> Bool {
+  :pronoun(fits) = tag else return true
+  voice is :stranger(_) or is_among(voice, fits)
 }
 
 pub spec fn Memory.are_only_talkers(self, one: Voice, other: Voice) -> Bool {

@@ -3,7 +3,7 @@ import ./clues { Clues, Subject }
 import ./memory { Memory }
 import ./talking {
   are_only_talkers, has_spoken_and_stayed, has_third_pronoun, is_talking, latest_turn, latest_voice,
-  may_be_gone, turns_in, turns_since_nameless, was_missing,
+  may_be_gone, turns_in, turns_since_nameless, turns_since_unclear, was_missing,
 }
 import ./verdict { Reason, Verdict, Voice }
 import ../story/cast { CharacterId }
@@ -97,6 +97,12 @@ spec fn recalls(memory: Memory, scene: [Clues], earlier: [Verdict]) -> Bool {
     and (match memory.nameless_at {
       some(turn) => turns_since_nameless(earlier) == memory.turns - turn
       none => turns_since_nameless(earlier) is none
+    })
+    and (every tag: Subject {
+      match memory.unclear_at.get(tag) {
+        some(turn) => turns_since_unclear(scene, earlier, tag) == memory.turns - turn
+        none => turns_since_unclear(scene, earlier, tag) is none
+      }
     })
     and (every voice: Voice {
       match memory.heard_at.get(voice) {
@@ -280,7 +286,8 @@ spec fn takes_turn_if_due(scene: [Clues], earlier: [Verdict], verdict: Verdict) 
   every next: CharacterId {
     if scene[at] == Clues { mentioned: scene[at].mentioned }
         and called_by(scene[at - 1], earlier[..at - 1]).is_empty()
-        and are_only_talkers(scene, earlier, :member(next), last) {
+        and are_only_talkers(scene, earlier, :member(next), last)
+        and not has_third_pronoun(scene, earlier, :member(next), last) {
       verdict == :heard(next, :turn_taking(last))
     }
   }

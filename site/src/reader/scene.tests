@@ -92,3 +92,13 @@ test "a speaker who gets no answer goes on, unless someone else might have spoke
   expect last_of([said(ruth), Clues { ..unanswered, addressed: [ruth] }]) is :unclear(_)
   expect last_of([said(ida), said(ruth), unanswered]) == :unclear(:open_floor)
 }
+
+test "an unclear pronoun that fits neither of the two stops their turns until four have passed" {
+  he_said = Clues { tag: :pronoun(each(List<Int>(), [tom, 5])) }
+  three = [said(ruth), said(ida), he_said, said(ruth), said(ida), said(ruth)]
+  expect last_of(three + [bare]) == :unclear(:third_voice)
+  expect last_of(three + [she_said, said(ruth), bare]) == :unclear(:third_voice)
+  expect last_of(three + [Clues { silent: :named(ida) }]) == :unclear(:open_floor)
+  expect last_of(three + [said(ida), bare]).speaker() == ruth
+  expect last_of([he_said, said(ruth), said(ida), bare]) == :unclear(:third_voice)
+}
