@@ -1,4 +1,4 @@
-import test_tabs { css, open_tab }
+import test_tabs { BrowserTab, becomes_true, css, open_tab }
 import ../notes/review { Standing }
 import ../story/cast { Tint }
 import ../story/sample
@@ -113,4 +113,47 @@ test "from any paragraph, the next spot is the first below it, or else the first
     for key in ["space", "ctrl+."] { tab.press(key) }
     expect tab.texts(css(".verdict blockquote")) == ["“{expected}.”"]
   }
+}
+
+// The second line is meant for Tom, and the third for Ruth. All of it is left selected.
+fn open_declared_draft() -> BrowserTab {
+  tab = open_tab("/")
+  tab.type("Manuscript", draft)
+  tab.click("I meant Ruth")
+  show_row(tab, 1)
+  tab.click("I meant Tom")
+  tab.press_in("Manuscript", "ctrl+a")
+  tab
+}
+
+const draft = "“Ready?” said Ruth.\n\"I won't go.\"\n“Please.”"
+
+fn show_row(tab: BrowserTab, row: Int) {
+  tab.press_in("Manuscript", "ctrl+home")
+  for _ in 0..row { tab.press("down") }
+  expect becomes_true(1s, () => tab.count(css("#line-{row}.current")) == 1)
+}
+
+fn meant_in(tab: BrowserTab) -> List<Text> {
+  List.filled_by(3, row => {
+    show_row(tab, row)
+    tab.texts(css(".chips [aria-pressed=true]")).join("")
+  })
+}
+
+test "a pasted revision keeps a line that's only curled, and says what it dropped" {
+  tab = open_declared_draft()
+  tab.paste("Manuscript", "“Ready now?” said Ruth.\n“I won’t go.”\n“Do come.”")
+  expect tab.has_text(css(".toast"), "That paste dropped 1 declaration. Undo brings it back.")
+  expect meant_in(tab) == ["", "Tom", ""]
+
+  tab.click("Undo")
+  expect tab.value("Manuscript") == draft and meant_in(tab) == ["", "Tom", "Ruth"]
+}
+
+test "a paste that drops nothing says nothing" {
+  tab = open_declared_draft()
+  tab.paste("Manuscript", "“Ready now?” said Ruth.\n“I won’t go.”\n“Please.”")
+  expect tab.count(css(".toast")) == 0
+  expect meant_in(tab) == ["", "Tom", "Ruth"]
 }
