@@ -188,3 +188,42 @@ test "each line keeps its own intent through any run of edits" (edits: Edits, ma
     expect draft.write("{marks.typed(model)}|") == model.map(speech => speech.speaker)
   }
 }
+
+// What a revision does to one line, and how it sets the line's apostrophe and inner marks.
+type Fate = kept | reworded | deleted
+data Revision { speaker: Player, fate: Fate, was_curled: Bool, is_curled: Bool }
+type Revisions = List<Revision> where it.size <= 8
+
+fn Marks.speech(self, words: Str, is_curled: Bool) -> Speech {
+  inner = match (self, is_curled) {
+    (:single, true) => "won’t say “no” now"
+    (:single, false) => "won't say \"no\" now"
+    (_, true) => "won’t say ‘no’ now"
+    (_, false) => "won't say 'no' now"
+  }
+
+  Speech { words: "{words} {inner}" }
+}
+
+test "any pasted revision keeps the declaration of each line that it doesn't reword" (
+  revisions: Revisions,
+  old_marks: Marks,
+  new_marks: Marks,
+  is_reversed: Bool,
+) {
+  var were = List<Speech>(), are = List<Speech>()
+  for at, line in revisions {
+    were.push(old_marks.speech("Old {at}", line.was_curled))
+    match line.fate {
+      :kept =>
+        are.push(Speech { ..new_marks.speech("Old {at}", line.is_curled), speaker: line.speaker })
+      :reworded => are.push(new_marks.speech("New {at}", line.is_curled))
+      :deleted => {}
+    }
+  }
+
+  if is_reversed { are.reverse() }
+  var draft = Draft("Rain.\n{old_marks.typed(were)}", revisions.map(line => line.speaker))
+  expect draft.write("Snow.\n{new_marks.typed(are)}|", gesture: :paste)
+    == are.map(line => line.speaker)
+}

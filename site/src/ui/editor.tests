@@ -157,3 +157,15 @@ test "a paste that drops nothing says nothing" {
   expect tab.count(css(".toast")) == 0
   expect meant_in(tab) == ["", "Tom", "Ruth"]
 }
+
+test "whatever is pasted, the page counts just the declarations that are gone" {
+  tab = open_declared_draft()
+  second = each("“I won’t go.”", "“Never.”")
+  tab.paste("Manuscript", "“Well?”\n{second}\n{each("\"Please.\"", "“Do come.”")}")
+  said = tab.texts(css(".toast")).join("")
+  match meant_in(tab).count(name => not name.is_empty()) {
+    0 => expect said.contains("That paste dropped 2 declarations. Undo brings them back.")
+    1 => expect said.contains("That paste dropped 1 declaration. Undo brings it back.")
+    else => expect said == ""
+  }
+}
