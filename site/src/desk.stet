@@ -1,5 +1,6 @@
 // The manuscript that's open, and all that follows from it.
 import storage
+import widgets/toasts
 import ./notes/review { Attention, Note }
 import ./notes/suggestions { Suggestion }
 import ./notes/wording
@@ -40,16 +41,20 @@ pub fn retitle(title: Str) {
 pub fn write(written: Str, caret: Int, gesture: Gesture = :other) {
   @parsed_before = @parsed
   splice = Splice.between(@text, written, caret)
-  is_one_key = splice.inserted.cut_from(written).char_count()
-      + splice.removed.cut_from(@text).char_count()
-    == 1
+  is_one_key = gesture != :paste
+    and splice.inserted.cut_from(written).char_count() + splice.removed.cut_from(@text).char_count()
+      == 1
 
   var cut = @cuttings.filter(cutting => is_same_speaker(cutting.meant))
+  var dropped = 0
   change(
-    it => cut.rewrite(edit it, written, splice, gesture),
+    it => {
+      dropped = cut.rewrite(edit it, written, splice, gesture).size
+    },
     joins_last: is_one_key and typing.running_for(:text),
   )
   (@cuttings, @cuttings_cast) = (cut, @cast)
+  if dropped > 0 { report_dropped(dropped) }
 
   // Each paragraph is a step of its own, however fast it's typed.
   if is_one_key and splice.inserted.cut_from(written) != "\n" {
@@ -57,6 +62,15 @@ pub fn write(written: Str, caret: Int, gesture: Gesture = :other) {
   } else {
     typing.stop()
   }
+}
+
+fn report_dropped(count: Int) {
+  them = if count == 1 { "it" } else { "them" }
+  toasts.show(
+    "That paste dropped {count.with_noun("declaration", "declarations")}. Undo brings {them} back.",
+    kind: :warning,
+    duration: 20s,
+  )
 }
 
 fn is_same_speaker(meant: Meant?) -> Bool {

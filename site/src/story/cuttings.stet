@@ -14,13 +14,25 @@ pub fn Cuttings.filter(self, keeps: fn(Cutting) -> Bool) -> Cuttings {
   Cuttings { last_removed: @last_removed.filter(keeps), on_clipboard: @on_clipboard.filter(keeps) }
 }
 
+// If the edit is a paste, returns where the lines were whose intents it dropped.
 pub fn Cuttings.rewrite(
   edit self,
   edit draft: Manuscript,
   text: Str,
   splice: Splice,
   gesture: Gesture,
-) {
+) -> List<Int> {
+  claim if gesture == :paste {
+    intents.accounts_for(
+      result,
+      old draft.intents,
+      draft.intents,
+      old draft.text,
+      text,
+      intents.as_paste(splice, text, old @on_clipboard),
+    )
+  }
+
   match gesture {
     :cut => {
       @on_clipboard.clear()
@@ -31,8 +43,12 @@ pub fn Cuttings.rewrite(
       @last_removed = @on_clipboard + @last_removed.filter(
         removed => not @on_clipboard.any(held => held.words == removed.words)
       )
-      draft.rewrite(text, intents.as_paste(splice, text, @on_clipboard), edit @last_removed)
+      (before, pasted) = (copy draft, intents.as_paste(splice, text, @on_clipboard))
+      draft.rewrite(text, pasted, edit @last_removed)
+      return intents.dropped(before.intents, draft.intents, before.text, text, pasted)
     }
     :other => draft.rewrite(text, splice, edit @last_removed)
   }
+
+  []
 }

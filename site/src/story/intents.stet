@@ -17,6 +17,7 @@ pub type Intents = Map<Int, Meant>
 pub data Cutting { words: Text, meant: Meant? }
 
 // A stub is an opening mark with no words of its own, though it may have run into the next line.
+// `words` has ' for every apostrophe and quotation mark, so that restyling them isn't a rewording.
 type Quoted { at: Int, words: Text, is_stub: Bool }
 
 // A cut line that's pasted over another has replaced its opening mark too, though the two look the
@@ -118,6 +119,58 @@ pub fn follow(
   }
 
   followed
+}
+
+// Where the lines were whose intents an edit has dropped. `followed` is the intents after it. One
+// is as good as dropped if its mark is still there, but no longer opens a line.
+pub fn dropped(
+  intents: Intents,
+  followed: Intents,
+  before: Str,
+  after: Str,
+  splice: Splice,
+) -> List<Int> {
+  claim accounts_for(result, intents, followed, before, after, splice)
+
+  if intents.is_empty() { return [] }
+
+  origins = origins_of(
+    quotations_touching(before, splice.removed),
+    quotations_touching(after, splice.inserted),
+  )
+  var moves = Map<Int, Int>()
+  for to, from in origins { moves[from] = to }
+
+  openings = Set.of(openings_in(after))
+  openings_in(before).filter(at => {
+    meant = intents.get(at) else return false
+    moved = moves.get(at) else (splice.follow(at) else return true)
+    is_anothers = origins.get(moved) is some(origin) and origin != at
+    is_anothers or not openings.has(moved) or followed.get(moved) != meant
+  })
+}
+
+// Each declared line is among the lost, or else a line with its mark or its words has its intent.
+pub spec fn accounts_for(
+  lost: [Int],
+  intents: Intents,
+  followed: Intents,
+  before: Str,
+  after: Str,
+  splice: Splice,
+) -> Bool {
+  were = quotations_touching(before, splice.removed)
+  are = quotations_touching(after, splice.inserted)
+  (every at in lost { intents.has(at) }) and every at in openings_in(before) {
+    not intents.has(at) or lost.has(at) or any moved in openings_in(after) {
+      followed.get(moved) == intents.get(at)
+        and (splice.follow(at) == moved or are_twins_at(were, are, at, moved))
+    }
+  }
+}
+
+fn openings_in(text: Str) -> List<Int> {
+  quotations_touching(text, Span { start: 0, end: text.size }).map(quote => quote.at)
 }
 
 // Takes each intent to the line that has its words, or else to where its opening mark has gone.
@@ -298,6 +351,10 @@ fn restore(cuttings: [Cutting], pasted: [Quoted]) -> Intents {
   restored
 }
 
+fn straightened(words: Str) -> Text {
+  words.replace("‘", "'").replace("’", "'").replace("“", "'").replace("”", "'").replace("\"", "'")
+}
+
 fn words_of(quotes: [Quoted]) -> List<Text> { quotes.map(quote => quote.words) }
 
 fn quotations_touching(text: Str, edited: Span) -> List<Quoted> {
@@ -316,7 +373,7 @@ fn quotations_touching(text: Str, edited: Span) -> List<Quoted> {
         words = quotation.words.cut_from(paragraph)
         mark = paragraph[quotation.span.start..quotation.words.start]
         is_stub = words.is_blank() or words.trim().starts_with(mark)
-        found.push(Quoted { at: span.start, words, is_stub })
+        found.push(Quoted { at: span.start, words: straightened(words), is_stub })
       }
     }
 

@@ -2,7 +2,7 @@ import ../fixtures { Beat, Player, players, story_of }
 import ../reader/reading { Reading }
 import ./cuttings { Cuttings, Gesture }
 
-type Draft { manuscript: Manuscript, cuttings: Cuttings = Cuttings() }
+type Draft { manuscript: Manuscript, cuttings: Cuttings = Cuttings(), dropped: Int = 0 }
 
 // Begins with one speaker meant for each line, where 0 is for none.
 fn Draft.new(text: Str, speakers: [Int]) -> Draft {
@@ -20,7 +20,7 @@ fn Draft.new(text: Str, speakers: [Int]) -> Draft {
 fn Draft.write(edit self, with_caret: Str, gesture: Gesture = :other) -> List<Int> {
   text = with_caret.replace("|", "")
   splice = Splice.between(@manuscript.text, text, with_caret.cut('|').0.size)
-  @cuttings.rewrite(edit @manuscript, text, splice, gesture)
+  @dropped = @cuttings.rewrite(edit @manuscript, text, splice, gesture).size
   Reading(text, players).lines.map(line => {
     if @manuscript.intents.get(line.span.start) is some(:character(id)) { id } else { 0 }
   })
@@ -45,7 +45,7 @@ test "an intent goes with a line that's cut and pasted" {
 
 test "a rewording that's pasted over a line keeps its intent" {
   var draft = Draft("“Yes.”", [1])
-  expect draft.write("“Quite.”|", gesture: :paste) == [1]
+  expect draft.write("“Quite.”|", gesture: :paste) == [1] and draft.dropped == 0
 }
 
 test "a line that was deleted some time ago leaves its intent to no pasted one" {
@@ -226,4 +226,22 @@ test "any pasted revision keeps the declaration of each line that it doesn't rew
   var draft = Draft("Rain.\n{old_marks.typed(were)}", revisions.map(line => line.speaker))
   expect draft.write("Snow.\n{new_marks.typed(are)}|", gesture: :paste)
     == are.map(line => line.speaker)
+  expect draft.dropped == revisions.count(line => line.fate != :kept)
+}
+
+test "a paste counts a declaration that it replaces with a cut line's" {
+  var draft = Draft("“Yes.”\n“No.”", [1, each(1, 2)])
+  _ = draft.write("|“No.”", gesture: :cut)
+  expect draft.write("“Yes.”|", gesture: :paste) == [1] and draft.dropped == 1
+}
+
+test "and one whose line it swallows, but not one that was already out of sight" {
+  var draft = Draft("“Yes.”", [1])
+  expect draft.write("«Well, |“Yes.”", gesture: :paste) == [0] and draft.dropped == 1
+  expect draft.write("Rain.|", gesture: :paste) == [] and draft.dropped == 0
+}
+
+test "and one whose place is taken by another line that's meant for the same person" {
+  var draft = Draft("“Yes.”\n“No.”", [1, 1])
+  expect draft.write("“No.”|", gesture: :paste) == [1] and draft.dropped == 1
 }
