@@ -1,5 +1,6 @@
 // All that the reader is told about a quotation. What the novelist meant isn't among it.
 import ../story/cast { CharacterId }
+import ./scene { called_by }
 import ./verdict { Verdict, Voice }
 
 // Whom a tag or a sentence is about.
@@ -76,6 +77,9 @@ fn Clues.hides_tag(self) -> Bool { @has_unread_tag or @has_rival_subjects }
 // A name that answers a question calls nobody, unless it's the asker's. `earlier` has the verdicts
 // on the scene's lines before this one.
 pub fn Clues.drop_answer(edit self, earlier: [Verdict]) {
+  claim @addressed == called_by(old self, earlier)
+  claim identical(self, Clues { ..old self, addressed: @addressed })
+
   back = @lines_since_question else return
   if not @addressed.is_empty() and earlier.get(earlier.size - back)?.speaker() != @addressed[0] {
     _ = @addressed.remove(0)

@@ -1,7 +1,7 @@
 // What a reader keeps in mind during one scene, and how that decides the next quotation.
 import ../story/cast { CharacterId }
 import ./clues { Clues, Subject }
-import ./scene { obeys_tag }
+import ./scene { heeds_unread_tag, obeys_tag }
 import ./verdict { Reason, Verdict, Voice }
 
 // Someone is no longer talking once others have taken this many turns without them.
@@ -101,6 +101,22 @@ fn Memory.hear(edit self, clues: Clues, verdict: Verdict) {
 
 pub fn Memory.judge(self, clues: Clues) -> Verdict {
   claim obeys_tag(clues, result)
+  claim heeds_unread_tag(clues, result)
+  claim if result is :heard(speaker, reason) and clues.addressed.has(speaker) {
+    reason is :tag | :same_paragraph | :runs_on | :runs_into_tag
+  }
+
+  claim if clues.stranger_before is none
+      and clues.resolved_tag() is some(:pronoun(fits))
+      and @only_fit(fits, clues) is some(speaker) {
+    result == :heard(speaker, :pronoun)
+  }
+
+  claim if result is :heard(speaker, :answer) { @asked == speaker }
+  claim if result is :heard(speaker, :presses_on) {
+    @is_talking(:member(speaker)) and not @missing.has(:member(speaker))
+  }
+
   claim if result is :heard(_, :turn_taking(_) | :address) { not @may_have_third() }
   claim if result is :heard(speaker, :turn_taking(partner)) {
     @are_only_talkers(:member(speaker), partner)

@@ -84,6 +84,12 @@ fn read_next(edit memory: Memory, scene: [Clues], earlier: [Verdict]) -> Verdict
     memory.is_talking(voice) == is_talking(scene, earlier, voice)
   }
 
+  prove every one: Voice {
+    every other: Voice {
+      memory.has_third_pronoun(one, other) == has_third_pronoun(scene, earlier, one, other)
+    }
+  }
+
   verdict = memory.judge(clues)
   memory.remember(clues, verdict)
   prove (earlier + [verdict])[..earlier.size] == earlier
@@ -189,7 +195,7 @@ spec fn stays_in_turn(scene: [Clues], earlier: [Verdict], verdict: Verdict) -> B
     or verdict.voice() == previous.voice()
 }
 
-spec fn heeds_unread_tag(clues: Clues, verdict: Verdict) -> Bool {
+pub spec fn heeds_unread_tag(clues: Clues, verdict: Verdict) -> Bool {
   if clues.has_rival_subjects and ruling_tag(clues) is none {
     return verdict == :unclear(:unread_tag)
   }
@@ -226,7 +232,7 @@ spec fn heeds_stranger(clues: Clues, earlier: [Verdict], verdict: Verdict) -> Bo
 
 // Whom a line calls. A name that's a whole line just after a question counts only if it's the
 // asker's.
-spec fn called_by(clues: Clues, earlier: [Verdict]) -> [CharacterId] {
+pub spec fn called_by(clues: Clues, earlier: [Verdict]) -> [CharacterId] {
   back = clues.lines_since_question else return clues.addressed
   name = clues.addressed.first() else return clues.addressed
   is_askers = earlier.get(earlier.size - back) is some(:heard(asker, _)) and asker == name

@@ -130,6 +130,8 @@ pub fn dropped(
   after: Str,
   splice: Splice,
 ) -> List<Int> {
+  require splice.removed.end <= before.size and splice.inserted.end <= after.size
+
   claim accounts_for(result, intents, followed, before, after, splice)
 
   if intents.is_empty() { return [] }
@@ -139,7 +141,11 @@ pub fn dropped(
     quotations_touching(after, splice.inserted),
   )
   var moves = Map<Int, Int>()
-  for to, from in origins { moves[from] = to }
+  for to, from in origins {
+    invariant every at, moved in moves { origins.get(moved) == at }
+
+    moves[from] = to
+  }
 
   openings = Set.of(openings_in(after))
   openings_in(before).filter(at => {
