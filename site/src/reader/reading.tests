@@ -659,3 +659,18 @@ test "an unclear “she said” stops turn-taking only if it fits neither of the
     == "Tom Nick ? Tom ?"
   expect speakers("“A,” she said.\n“B,” said Tom.\n“C,” said Ruth.\n“D.”") == "? Tom Ruth Tom"
 }
+
+test "a stranger is found after the time, before an aside or under a participle, and not as an object" {
+  sentence = each(
+    "A moment later the waiter came over.",
+    "Then the waiter, a thin man, came over.",
+    "The tall bearded man sat down.",
+  )
+  expect after_opening("{sentence} “C,” he said.") == "?"
+  expect after_opening("The dog bit the man. “C,” he said.") == "Tom"
+}
+
+test "a stranger's action is a paragraph's own, and an unlisted name may be a second subject" {
+  expect after_opening("The waiter came over. “Long ago.\n“Then,” said Ida.") == "? Ida"
+  expect on_ruths_turn("Ruth looked up, and Voss spat, “No.”") == [:unclear(:unread_tag)]
+}
