@@ -54,7 +54,11 @@ pub fn Paragraph.asks_at(self, index: Int) -> Bool {
 
 // Whether it has no tag or action of its own.
 pub fn Paragraph.is_bare(self) -> Bool {
-  @quotes.all(quote => not quote.clues.has_any_tag() and quote.clues.action is none)
+  @quotes.all(
+    quote => not quote.clues.has_any_tag()
+      and quote.clues.action is none
+      and quote.topic?.stranger is none
+  )
 }
 
 pub fn Paragraph.new(text: Str, names: Names) -> Paragraph {

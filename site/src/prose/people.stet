@@ -4,15 +4,20 @@ import ./names { is_title }
 import ./speakers { after_who, verb_position }
 import ./subjects { Mention, Sentence }
 import ./tokens { possessive }
-import ./vocabulary { body_words, epithets, gestures, is_word_for_person, prepositions }
+import ./vocabulary {
+  body_words, determiners, epithets, gestures, is_word_for_person, prepositions, times,
+}
 
 // Whom a sentence is about. It's found as its actor is, but a stranger needn't make a gesture.
 pub fn main_person(sentence: Sentence) -> Mention? {
   first = sentence.first_word_at()
   for at in sentence.main_clause_at()..sentence.tokens.size {
-    if not sentence.may_start_clause(at) { continue }
+    follows_time = sentence.word(at - 1) == "later" or times.has(sentence.word(at - 1))
+    if not sentence.may_start_clause(at) and not follows_time { continue }
     person = person_at(sentence, at) else continue
-    if at == first or not sentence.parts_phrases(person.next) { return person }
+    if at == first or not sentence.parts_phrases(person.next) or has_verb(sentence, person) {
+      return person
+    }
   }
 
   none
@@ -24,7 +29,7 @@ pub fn has_rival_subjects(sentence: Sentence) -> Bool {
   var first: Subject? = copy main?.subject
   for at, token in sentence.tokens {
     if main is some(it) and it.span.has(token.span.start) { continue }
-    person = person_at(sentence, at) else continue
+    person = person_at(sentence, at) else (unlisted_name_at(sentence, at) else continue)
     if not has_own_clause(sentence, at, person) { continue }
     if first is none { first = person.subject }
     if first is some(one) and not is_same_person(one, person.subject) { return true }
@@ -40,17 +45,31 @@ fn has_own_clause(sentence: Sentence, at: Int, person: Mention) -> Bool {
     return false
   }
 
-  // The verb is further on in "the man in the hat spat" and "Tom, furious, spat".
-  var verb = verb_position(sentence, person.next)
-  if person.subject is :stranger(_) and prepositions.has(sentence.word(verb)) {
+  // The verb is further on in "and the man in the hat spat".
+  if person.subject is :stranger(_) and prepositions.has(sentence.word(person.next)) {
     return sentence.word(at - 1) != ","
   }
 
+  has_verb(sentence, person)
+}
+
+// It may follow an aside, as in "Tom, furious, spat".
+fn has_verb(sentence: Sentence, person: Mention) -> Bool {
+  var verb = verb_position(sentence, person.next)
   if sentence.word(verb) == "," {
     verb = sentence.past_adverbs(sentence.phrase_end(verb + 1) + 1)
   }
 
   sentence.may_have_verb_at(verb)
+}
+
+// Only a name has a capital in the middle of a sentence.
+fn unlisted_name_at(sentence: Sentence, at: Int) -> Mention? {
+  if sentence.tokens[at].shape == :capitalized and at > sentence.first_word_at() {
+    sentence.mention_at(at)
+  } else {
+    none
+  }
 }
 
 // "Ruth sat and she spat" is about one woman, but "She sat and Ruth spat" is likely about two.
@@ -73,9 +92,12 @@ fn person_at(sentence: Sentence, at: Int) -> Mention? {
   if whole.subject == :several { Mention { ..person, next: whole.next } } else { person }
 }
 
-// A description can end a word early or late, as in "two" men and "the waiter came".
+// A description can end early or late, as in "two" men, "the tall" bearded man and "the waiter
+// came".
 fn described_person(sentence: Sentence, start: Int, description: Mention) -> Mention? {
-  for at in start..=description.next {
+  last = description.next + (if sentence.word(description.next).ends_with("ed") { 1 } else { 0 })
+  for at in start..=last {
+    if at > start and determiners.has(sentence.word(at)) and sentence.word(at - 1) != "of" { break }
     if not is_word_for_person(sentence.word(at)) and not is_title_at(sentence, at) { continue }
 
     var end = at + 1
