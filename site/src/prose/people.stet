@@ -1,6 +1,6 @@
 // Finds the people who are a sentence's subjects, whether or not they're in the cast.
 import ../reader/clues { Subject }
-import ./names { is_title }
+import ./names { is_title, may_be_name }
 import ./speakers { after_who, verb_position }
 import ./subjects { Mention, Sentence }
 import ./tokens { possessive }
@@ -29,6 +29,7 @@ pub fn has_rival_subjects(sentence: Sentence) -> Bool {
   var first: Subject? = copy main?.subject
   for at, token in sentence.tokens {
     if main is some(it) and it.span.has(token.span.start) { continue }
+    if at > 0 and may_be_name(token) and may_be_name(sentence.tokens[at - 1]) { continue }
     person = person_at(sentence, at) else (unlisted_name_at(sentence, at) else continue)
     if not has_own_clause(sentence, at, person) { continue }
     if first is none { first = person.subject }
