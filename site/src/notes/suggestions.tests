@@ -72,7 +72,7 @@ test "any line can be given to anyone, and no spoken word changes" (
 
 const scraps = """
   “ ” " ‘ ’ , . ? — ’s Ruth Tom Mr. she I the her and said says went on poor é
-  : ; heard say herself who when until then told to spat out
+  : ; heard say herself who when until then told to spat out waiter men later of smiled
   """.words()
   .list()
 
