@@ -47,7 +47,8 @@ view Guide(on.close) {
         </li>
       </ol>
       <p>
-        "With none of those, the line is unclear. It all starts over at a scene break, which is a "
+        "With none of those, the line is unclear. Just after a sentence about someone outside "
+        "your cast, only a name settles it. It all starts over at a scene break, which is a "
         "line such as "<code>"* * *"</code>", "<code>"#"</code>", "<code>"12"</code>" or "
         <code>"Chapter 2"</code>"."
       </p>
