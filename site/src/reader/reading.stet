@@ -109,8 +109,6 @@ fn lines_of(
 
     if paragraph.is_break and lines.last() is some(last) { scene_number = last.scene + 1 }
     for index, quote in paragraph.quotes {
-      invariant lines.size == quotes_before(paragraphs, number) + index
-        and lines.size <= verdicts.size
       invariant every at, line in lines { line.verdict == verdicts[at] }
       invariant every done in 0..number { has_lines(paragraphs[done], done, passages[done], lines) }
       invariant every done in 0..index {

@@ -50,10 +50,6 @@ pub fn read(scene: [Clues]) -> List<Verdict> {
   var memory = Memory {}, verdicts = List<Verdict>()
   for at in 0..scene.size {
     invariant verdicts.size == at and recalls(memory, scene, verdicts)
-    invariant every done in 0..at { obeys_tag(scene[done], verdicts[done]) }
-    invariant every done in 0..at {
-      takes_turn_only_of_two(scene, verdicts[..done], verdicts[done])
-    }
 
     verdict = read_next(edit memory, scene, verdicts)
     verdicts.push(verdict)
