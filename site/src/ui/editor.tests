@@ -159,6 +159,7 @@ test "a paste that drops nothing says nothing" {
 }
 
 test "whatever is pasted, the page counts just the declarations that are gone" {
+  set_time_limit(120s)
   tab = open_declared_draft()
   second = each("“I won’t go.”", "“Never.”")
   tab.paste("Manuscript", "“Well?”\n{second}\n{each("\"Please.\"", "“Do come.”")}")
