@@ -83,7 +83,7 @@ fn is_same_person(first: Subject, other: Subject) -> Bool {
   }
 }
 
-fn person_at(sentence: Sentence, at: Int) -> Mention? {
+pub fn person_at(sentence: Sentence, at: Int) -> Mention? {
   alone = try sentence.mention_at(at)
   whole = if sentence.opens_phrase(at) { try sentence.subject_at(at) } else { alone }
   if alone.subject is not :stranger(_) { return whole }
@@ -95,7 +95,7 @@ fn person_at(sentence: Sentence, at: Int) -> Mention? {
 
 // A description can end early or late, as in "two" men, "the tall" bearded man and "the waiter
 // came".
-fn described_person(sentence: Sentence, start: Int, description: Mention) -> Mention? {
+pub fn described_person(sentence: Sentence, start: Int, description: Mention) -> Mention? {
   last = description.next + (if sentence.word(description.next).ends_with("ed") { 1 } else { 0 })
   for at in start..=last {
     if at > start and determiners.has(sentence.word(at)) and sentence.word(at - 1) != "of" { break }

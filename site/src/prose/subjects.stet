@@ -127,7 +127,7 @@ fn Sentence.person_end(self, at: Int) -> Int? {
   if determiners.has(@word(at)) { at + 2 } else { end }
 }
 
-fn Sentence.is_name_at(self, at: Int) -> Bool { @tokens.get(at)?.character is not none }
+pub fn Sentence.is_name_at(self, at: Int) -> Bool { @tokens.get(at)?.character is not none }
 
 // Reads an object, such as "him", "me" or anything that could be a subject.
 pub fn Sentence.object_at(self, at: Int) -> Mention? {
@@ -218,7 +218,7 @@ pub fn Sentence.stranger(self, at: Int, next: Int) -> Mention {
 
 fn is_nameless(word: Str) -> Bool { word is "someone" | "somebody" | "you" }
 
-fn Sentence.by_pronoun(self, pronoun: Pronoun) -> Subject {
+pub fn Sentence.by_pronoun(self, pronoun: Pronoun) -> Subject {
   fits = @names.going_by(pronoun)
   if pronoun != :narrator { return :pronoun(fits) }
   if fits.size == 1 { :named(fits[0]) } else { :stranger("I") }
