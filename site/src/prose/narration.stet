@@ -1,8 +1,9 @@
 // What the narration between two quotations tells a reader about who might speak.
-import ../reader/clues { Subject }
+import ../reader/clues { Event, Subject }
 import ../reader/verdict { Voice }
 import ../story/cast { CharacterId }
 import ./people { main_person }
+import ./sightings { people_seen }
 import ./speakers { verb_position }
 import ./subjects { Mention, Sentence }
 import ./tags { Tag }
@@ -12,6 +13,7 @@ pub data Narration {
   mentioned: List<CharacterId> = [],
   departed: List<CharacterId> = [],
   may_have_left: List<Voice> = [],
+  events: List<Event> = [],
   first_actor: Subject? = none,
   // Everyone who acts, other than by leaving.
   actors: List<Subject> = [],
@@ -61,11 +63,18 @@ pub fn Narration.continue_with(edit self, next: Narration) {
   @mentioned += next.mentioned
   @departed += next.departed
   @may_have_left += next.may_have_left
+  @events += next.events
   (@last_actor, @silent) = (next.last_actor, next.silent)
 }
 
 fn Narration.add(edit self, sentence: Sentence, tag: Tag?) {
   @mentioned += sentence.tokens.filter_map(token => token.character)
+  for person in people_seen(sentence) {
+    for voice in voices_of(person, sentence) {
+      @events.push(Event { move: :appears(voice), words: sentence.words_around(person.next) })
+    }
+  }
+
   main = subject_of(sentence, tag)
   @may_have_left += other_leavers(sentence, main)
 
@@ -157,7 +166,8 @@ fn leaves(sentence: Sentence, mention: Mention) -> Bool {
 }
 
 fn voices_of(mention: Mention, sentence: Sentence) -> List<Voice> {
-  if sentence.word(mention.next - 1) is "we" | "they" | "everyone" | "everybody" {
+  if mention.subject is :pronoun(_) | :several
+      and sentence.word(mention.next - 1) is "we" | "they" | "everyone" | "everybody" {
     return sentence.names.everyone().map(character => Voice.member(character))
   }
 

@@ -94,6 +94,7 @@ pub fn Paragraph.new(text: Str, names: Names) -> Paragraph {
       mentioned: narration.mentioned,
       departed: narration.departed,
       may_have_left: narration.may_have_left,
+      events: narration.events,
     }
 
     var is_lone_call = false
@@ -121,6 +122,7 @@ pub fn Paragraph.new(text: Str, names: Names) -> Paragraph {
 
       speech = names.mark(tokens.tokenize(text, quotation.words))
       clues.addressed = address.addressed(speech)
+      clues.own_calls = clues.addressed
 
       // The name isn't the whole line in: “Tom,” said Ruth, “come here.”
       is_split = index + 1 < found.size and after is [only] and only.ends_in_comma()

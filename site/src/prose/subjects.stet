@@ -25,6 +25,16 @@ pub fn Sentence.first_word_at(self) -> Int {
   @tokens.find_where(token => not token.is_mark()) else @tokens.size
 }
 
+// The sentence as it's written, or part of it if it's very long.
+pub fn Sentence.words_around(self, at: Int) -> Text {
+  (first, size) = (@first_word_at(), @tokens.size)
+  (start, end) = (max(first, at - longest_excerpt), min(size, at + longest_excerpt))
+  words = @tokens[start].span.through(@tokens[end - 1].span).cut_from(@paragraph)
+  "{if start > first { "…" } else { "" }}{words}{if end < size { "…" } else { "" }}"
+}
+
+const longest_excerpt = 20
+
 // The token that has this byte of the paragraph, if it's one of this sentence's.
 pub fn Sentence.token_at(self, byte: Int) -> Int? {
   @tokens.find_where(token => token.span.has(byte))

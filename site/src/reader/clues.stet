@@ -16,6 +16,10 @@ pub type Place =
   | runs_on         // After a paragraph whose speech wasn't closed.
   | phrase          // Inside a sentence of narration, as in: the so-called “cure”.
 
+// Something that bears on who's there, and the sentence of narration that says so.
+pub data Event { move: Move, words: Text }
+pub type Move = | appears(Voice)
+
 pub data Clues {
   place: Place = :new_turn,
   tag: Subject? = none,
@@ -41,6 +45,8 @@ pub data Clues {
   named_after: CharacterId? = none,
   // Whom the speaker calls by name.
   addressed: List<CharacterId> = [],
+  // Those of them who are called in this very quotation, and not just in its turn.
+  own_calls: List<CharacterId> = [],
   // How many lines back the question is, if the first of those names is a whole line just after
   // one.
   lines_since_question: Size? = none,
@@ -49,6 +55,8 @@ pub data Clues {
   departed: List<CharacterId> = [],
   // Everyone whom another exit could be about, as in "she left" or "the porter left".
   may_have_left: List<Voice> = [],
+  // What the narration has said of who's there since the quotation before, in order.
+  events: List<Event> = [],
 }
 
 // A tag that couldn't be read is still nearer than another paragraph's.

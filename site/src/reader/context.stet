@@ -139,5 +139,6 @@ fn Context.lead_into(self, quote: Quote, paragraph: Paragraph) -> Clues {
     mentioned: @narration.mentioned + quote.clues.mentioned,
     departed: @narration.departed + quote.clues.departed,
     may_have_left: @narration.may_have_left + quote.clues.may_have_left,
+    events: @narration.events + quote.clues.events,
   }
 }

@@ -128,7 +128,7 @@ pub fn Memory.judge(self, clues: Clues) -> Verdict {
   }
 
   claim every next: CharacterId {
-    if clues == Clues { mentioned: clues.mentioned }
+    if clues == Clues { mentioned: clues.mentioned, events: clues.events }
         and @asked is none
         and @last is some(last)
         and @are_only_talkers(:member(next), last)

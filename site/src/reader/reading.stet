@@ -3,7 +3,9 @@ import ../prose/paragraph { Paragraph, Quote }
 import ../prose/parsed { Parsed }
 import ../prose/span { Span }
 import ../story/cast { Character }
+import ./company { Attendees }
 import ./context { quotes_before }
+import ./scene { Account }
 import ./scenes { are_read_apart, obey_tags, starts_over, verdicts_on }
 import ./verdict { Verdict }
 
@@ -21,6 +23,7 @@ pub data Line {
   verdict: Verdict,
   // How many turns in a row, up to this one, the reader has placed only by counting.
   counted_turns: Int,
+  company: Attendees,
 }
 
 pub fn Reading.new(text: Str, cast: [Character]) -> Reading {
@@ -92,24 +95,21 @@ spec fn bytes_before(paragraphs: [Frozen<Paragraph>], number: Int) -> Int {
   paragraphs[..number].sum(paragraph => paragraph.text.size + 1)
 }
 
-fn lines_of(
-  paragraphs: [Frozen<Paragraph>],
-  passages: [Passage],
-  verdicts: [Verdict],
-) -> List<Line> {
+fn lines_of(paragraphs: [Frozen<Paragraph>], passages: [Passage], account: Account) -> List<Line> {
   proved require passages.size == paragraphs.size
-    and verdicts.size == quotes_before(paragraphs, paragraphs.size)
+    and account.verdicts.size == quotes_before(paragraphs, paragraphs.size)
   proved require every number, passage in passages { is_passage_of(paragraphs, number, passage) }
-  claim result.map(line => line.verdict) == verdicts
+  claim result.map(line => line.verdict) == account.verdicts
   claim every number, passage in passages { has_lines(paragraphs[number], number, passage, result) }
 
   var lines = List<Line>(), scene_number = 0
   for number, paragraph in paragraphs {
-    invariant lines.size == quotes_before(paragraphs, number) and lines.size <= verdicts.size
+    invariant lines.size == quotes_before(paragraphs, number)
+      and lines.size <= account.verdicts.size
 
     if paragraph.is_break and lines.last() is some(last) { scene_number = last.scene + 1 }
     for index, quote in paragraph.quotes {
-      invariant every at, line in lines { line.verdict == verdicts[at] }
+      invariant every at, line in lines { line.verdict == account.verdicts[at] }
       invariant every done in 0..number { has_lines(paragraphs[done], done, passages[done], lines) }
       invariant every done in 0..index {
         is_line_of(
@@ -121,7 +121,7 @@ fn lines_of(
         )
       }
 
-      verdict = verdicts[lines.size]
+      verdict = account.verdicts[lines.size]
       counted = if lines.last() is some(last) and last.scene == scene_number {
         last.counted_turns
       } else {
@@ -135,6 +135,7 @@ fn lines_of(
         scene: scene_number,
         verdict,
         counted_turns: counted_after(counted, verdict),
+        company: account.companies[lines.size],
       })
     }
   }

@@ -1,5 +1,6 @@
 // The rules of the brief, as claims about a whole scene.
 import ./clues { Clues, Subject }
+import ./company { Attendees, Company }
 import ./memory { Memory }
 import ./talking {
   are_only_talkers, has_spoken_and_stayed, has_third_pronoun, is_talking, latest_turn, latest_voice,
@@ -8,57 +9,85 @@ import ./talking {
 import ./verdict { Reason, Verdict, Voice }
 import ../story/cast { CharacterId }
 
+// The verdict on each of some lines, and who's there at each.
+pub data Account { verdicts: List<Verdict> = [], companies: List<Attendees> = [] }
+
 // Each scene is read by a call of its own, with an empty memory, so nothing crosses a break.
-pub fn read(scene: [Clues]) -> List<Verdict> {
+pub fn read(scene: [Clues]) -> Account {
   // Every quotation gets a verdict.
-  claim result.size == scene.size
+  claim result.verdicts.size == scene.size and result.companies.size == scene.size
 
   // A speech tag outranks every guess.
-  claim every at in 0..scene.size { obeys_tag(scene[at], result[at]) }
+  claim every at in 0..scene.size { obeys_tag(scene[at], result.verdicts[at]) }
 
   // A pronoun that fits just one person is as good as their name.
-  claim every at in 0..scene.size { settles_pronoun(scene, result[..at], result[at]) }
+  claim every at in 0..scene.size {
+    settles_pronoun(scene, result.verdicts[..at], result.verdicts[at])
+  }
 
   // A paragraph is one person's turn, unless its tags say otherwise.
-  claim every at in 0..scene.size { stays_in_turn(scene, result[..at], result[at]) }
+  claim every at in 0..scene.size {
+    stays_in_turn(scene, result.verdicts[..at], result.verdicts[at])
+  }
 
   // Where a tag couldn't be read, only the line's own paragraph can give it a speaker.
-  claim every at in 0..scene.size { heeds_unread_tag(scene[at], result[at]) }
+  claim every at in 0..scene.size { heeds_unread_tag(scene[at], result.verdicts[at]) }
 
   // After a sentence about a stranger, only a name gives a line to one of the cast.
-  claim every at in 0..scene.size { heeds_stranger(scene[at], result[..at], result[at]) }
+  claim every at in 0..scene.size {
+    heeds_stranger(scene[at], result.verdicts[..at], result.verdicts[at])
+  }
 
   // Turn-taking is assumed only while exactly two people are talking.
-  claim every at in 0..scene.size { takes_turn_only_of_two(scene, result[..at], result[at]) }
+  claim every at in 0..scene.size {
+    takes_turn_only_of_two(scene, result.verdicts[..at], result.verdicts[at])
+  }
 
   // Whatever talking may mean, neither of the two is yet to speak or has been seen to leave.
-  claim every at in 0..scene.size { takes_turn_only_if_here(scene, result[..at], result[at]) }
+  claim every at in 0..scene.size {
+    takes_turn_only_if_here(scene, result.verdicts[..at], result.verdicts[at])
+  }
 
   // Nor have they been joined, within four turns, by an unclear "he" or "she" that's neither of
   // them.
-  claim every at in 0..scene.size { heeds_third_pronoun(scene, result[..at], result[at]) }
+  claim every at in 0..scene.size {
+    heeds_third_pronoun(scene, result.verdicts[..at], result.verdicts[at])
+  }
 
   // While just two are talking, a bare line does take its turn.
-  claim every at in 0..scene.size { takes_turn_if_due(scene, result[..at], result[at]) }
+  claim every at in 0..scene.size {
+    takes_turn_if_due(scene, result.verdicts[..at], result.verdicts[at])
+  }
 
   // No guess at a new turn has the speaker calling themselves by name.
-  claim every at in 0..scene.size { not addresses_itself(scene[at], result[..at], result[at]) }
+  claim every at in 0..scene.size {
+    not addresses_itself(scene[at], result.verdicts[..at], result.verdicts[at])
+  }
 
   // Nobody gets a line for being called, if their name was only an answer.
-  claim every at in 0..scene.size { answers_only_if_called(scene, result[..at], result[at]) }
+  claim every at in 0..scene.size {
+    answers_only_if_called(scene, result.verdicts[..at], result.verdicts[at])
+  }
 
-  var memory = Memory {}, verdicts = List<Verdict>()
+  var memory = Memory {}, company = Company()
+  var verdicts = List<Verdict>(), companies = List<Attendees>()
   for at in 0..scene.size {
     invariant verdicts.size == at and recalls(memory, scene, verdicts)
 
-    verdict = read_next(edit memory, scene, verdicts)
+    verdict = read_next(edit memory, edit company, scene, verdicts)
     verdicts.push(verdict)
+    companies.push(company.people)
   }
 
-  verdicts
+  Account { verdicts, companies }
 }
 
-fn read_next(edit memory: Memory, scene: [Clues], earlier: [Verdict]) -> Verdict {
+fn read_next(
+  edit memory: Memory,
+  edit company: Company,
+  scene: [Clues],
+  earlier: [Verdict],
+) -> Verdict {
   proved require earlier.size < scene.size and recalls(memory, scene, earlier)
   claim recalls(memory, scene, earlier + [result])
   claim obeys_tag(scene[earlier.size], result)
@@ -75,6 +104,7 @@ fn read_next(edit memory: Memory, scene: [Clues], earlier: [Verdict]) -> Verdict
 
   var clues = copy scene[earlier.size]
   clues.drop_answer(earlier)
+  company.notice(clues, earlier.size)
   memory.notice(clues)
   prove every voice: Voice {
     memory.is_talking(voice) == is_talking(scene, earlier, voice)
@@ -88,6 +118,7 @@ fn read_next(edit memory: Memory, scene: [Clues], earlier: [Verdict]) -> Verdict
 
   verdict = memory.judge(clues)
   memory.remember(clues, verdict)
+  company.hear(verdict, earlier.size)
   prove (earlier + [verdict])[..earlier.size] == earlier
   verdict
 }
@@ -286,7 +317,7 @@ spec fn takes_turn_if_due(scene: [Clues], earlier: [Verdict], verdict: Verdict) 
   if not (0 < at < scene.size) { return true }
   last = earlier[at - 1].voice() else return true
   every next: CharacterId {
-    if scene[at] == Clues { mentioned: scene[at].mentioned }
+    if scene[at] == Clues { mentioned: scene[at].mentioned, events: scene[at].events }
         and called_by(scene[at - 1], earlier[..at - 1]).is_empty()
         and are_only_talkers(scene, earlier, :member(next), last)
         and not has_third_pronoun(scene, earlier, :member(next), last) {

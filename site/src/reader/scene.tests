@@ -7,8 +7,11 @@ const she_said = Clues { tag: :pronoun([ruth, ida]) }
 fn said(speaker: Int) -> Clues { Clues { tag: :named(speaker) } }
 
 // An unclear line is 0.
-fn speakers(scene: [Clues]) -> List<Int> { read(scene).map(verdict => verdict.speaker() else 0) }
-fn last_of(scene: [Clues]) -> Verdict { read(scene)[scene.size - 1] }
+fn speakers(scene: [Clues]) -> List<Int> {
+  read(scene).verdicts.map(verdict => verdict.speaker() else 0)
+}
+
+fn last_of(scene: [Clues]) -> Verdict { read(scene).verdicts[scene.size - 1] }
 
 test "two people take turns, once both have spoken" {
   expect speakers([said(ruth), said(tom), bare, bare, bare]) == [ruth, tom, ruth, tom, ruth]

@@ -1,22 +1,26 @@
 // Cuts a manuscript at its scene breaks, and reads each scene by itself.
 import ../prose/paragraph { Paragraph, Quote }
+import ./company { Attendees }
 import ./context { clues_in, quotes_before }
-import ./scene { obeys_tag }
+import ./scene { Account, obeys_tag }
 import ./verdict { Verdict }
 
 // A break opens the scene that follows it, so a quotation in a chapter's title is in that chapter.
-pub fn verdicts_on(paragraphs: [Frozen<Paragraph>]) -> List<Verdict> {
-  claim result.size == quotes_before(paragraphs, paragraphs.size)
-  claim are_read_apart(paragraphs, result)
+pub fn verdicts_on(paragraphs: [Frozen<Paragraph>]) -> Account {
+  claim result.companies.size == result.verdicts.size
+  claim result.verdicts.size == quotes_before(paragraphs, paragraphs.size)
+  claim are_read_apart(paragraphs, result.verdicts)
   claim every number in 0..paragraphs.size {
-    if paragraphs[number].is_break { starts_over(result, quotes_before(paragraphs, number)) }
+    if paragraphs[number].is_break {
+      starts_over(result.verdicts, quotes_before(paragraphs, number))
+    }
   }
 
   claim every number in 0..paragraphs.size {
-    obey_tags(paragraphs[number].quotes, result, quotes_before(paragraphs, number))
+    obey_tags(paragraphs[number].quotes, result.verdicts, quotes_before(paragraphs, number))
   }
 
-  var verdicts = List<Verdict>(), start = 0
+  var verdicts = List<Verdict>(), companies = List<Attendees>(), start = 0
   for at in 0..paragraphs.size {
     invariant 0 <= start <= at and verdicts.size == quotes_before(paragraphs, start)
     invariant is_edge(paragraphs, start)
@@ -37,19 +41,23 @@ pub fn verdicts_on(paragraphs: [Frozen<Paragraph>]) -> List<Verdict> {
 
     end = at + 1
     if end == paragraphs.size or paragraphs[end].is_break {
-      verdicts.append(read_alone(paragraphs[start..end]))
+      account = read_alone(paragraphs[start..end])
+      verdicts.extend(account.verdicts)
+      companies.extend(account.companies)
       start = end
     }
   }
 
-  verdicts
+  Account { verdicts, companies }
 }
 
-fn read_alone(paragraphs: [Frozen<Paragraph>]) -> List<Verdict> {
+fn read_alone(paragraphs: [Frozen<Paragraph>]) -> Account {
   claim result == scene.read(clues_in(paragraphs))
-  claim result.size == quotes_before(paragraphs, paragraphs.size) and starts_over(result, 0)
+  claim result.companies.size == result.verdicts.size
+  claim result.verdicts.size == quotes_before(paragraphs, paragraphs.size)
+    and starts_over(result.verdicts, 0)
   claim every number in 0..paragraphs.size {
-    obey_tags(paragraphs[number].quotes, result, quotes_before(paragraphs, number))
+    obey_tags(paragraphs[number].quotes, result.verdicts, quotes_before(paragraphs, number))
   }
 
   scene.read(clues_in(paragraphs))
@@ -101,5 +109,5 @@ spec fn is_read_alone(
 
   (first, last) = (quotes_before(paragraphs, start), quotes_before(paragraphs, end))
   first <= last <= verdicts.size
-    and verdicts[first..last] == scene.read(clues_in(paragraphs[start..end]))
+    and verdicts[first..last] == scene.read(clues_in(paragraphs[start..end])).verdicts
 }
