@@ -1,18 +1,14 @@
 // What the narration between two quotations tells a reader about who might speak.
 import ../reader/clues { Event, Subject }
-import ../reader/verdict { Voice }
 import ../story/cast { CharacterId }
+import ./movements { deeds_at, events_in, leaves, sole_group }
 import ./people { main_person }
-import ./sightings { people_seen }
-import ./speakers { verb_position }
 import ./subjects { Mention, Sentence }
 import ./tags { Tag }
-import ./vocabulary { is_adverb, places, speech_verbs }
+import ./vocabulary { speech_verbs }
 
 pub data Narration {
   mentioned: List<CharacterId> = [],
-  departed: List<CharacterId> = [],
-  may_have_left: List<Voice> = [],
   events: List<Event> = [],
   first_actor: Subject? = none,
   // Everyone who acts, other than by leaving.
@@ -22,6 +18,8 @@ pub data Narration {
   silent: Subject? = none,
   // The last subject who had a name, and so whom a "she" that follows would mean.
   antecedent: CharacterId? = none,
+  // The same for a "they" or a "we", if the last subject was several people.
+  group: List<Subject> = [],
 }
 
 const silences = [
@@ -42,15 +40,6 @@ const silences = [
   "didn't say anything",
 ]
 
-// In these, "." is the end of a phrase and "_" is a place.
-const exits = [
-  "left .", "leaves .", "left the room", "leaves the room", "left the house", "went out",
-  "goes out", "walked out", "walks out", "stormed out", "walked away", "walks away",
-  "went upstairs", "went downstairs", "went to bed", "went home", "was gone", "is gone",
-  "hung up .", "hangs up .", "left the _", "leaves the _", "left without", "leaves without",
-  "gone .",
-]
-
 // `tag` is that of the quotation just before these sentences.
 pub fn Narration.of(sentences: [Sentence], antecedent: CharacterId?, tag: Tag?) -> Narration {
   var narration = Narration { antecedent }
@@ -61,45 +50,28 @@ pub fn Narration.of(sentences: [Sentence], antecedent: CharacterId?, tag: Tag?) 
 // Goes on into the next paragraph. Comings and goings add up, but only the latest action is near.
 pub fn Narration.continue_with(edit self, next: Narration) {
   @mentioned += next.mentioned
-  @departed += next.departed
-  @may_have_left += next.may_have_left
   @events += next.events
   (@last_actor, @silent) = (next.last_actor, next.silent)
 }
 
 fn Narration.add(edit self, sentence: Sentence, tag: Tag?) {
   @mentioned += sentence.tokens.filter_map(token => token.character)
-  for person in people_seen(sentence) {
-    for voice in voices_of(person, sentence) {
-      @events.push(Event { move: :appears(voice), words: sentence.words_around(person.next) })
-    }
-  }
-
-  main = subject_of(sentence, tag)
-  @may_have_left += other_leavers(sentence, main)
+  main = subject_of(sentence, tag).map(it => Mention { ..it, subject: @resolve(it.subject) })
+  @events += events_in(sentence, main, @group)
 
   mention = main else return
-  actor = @resolve(mention.subject)
+  actor = mention.subject
   if actor is :named(character) { @antecedent = character }
+  @group = sole_group(sentence, mention)
 
-  if does_any(sentence, mention, silences) {
+  if keeps_silent(sentence, mention) {
     (@last_actor, @silent) = (none, actor)
     return
   }
 
   if @first_actor is none { @first_actor = actor }
   (@last_actor, @silent) = (actor, none)
-
-  if not leaves(sentence, mention) {
-    @actors.push(actor)
-    return
-  }
-
-  @last_actor = none
-  match actor {
-    :named(character) => @departed.push(character)
-    else => @may_have_left += voices_of(mention, sentence)
-  }
+  if leaves(sentence, mention) { @last_actor = none } else { @actors.push(actor) }
 }
 
 // What a sentence is about: a person outside the cast who isn't leaving, or else anything else.
@@ -127,68 +99,11 @@ pub fn last_topic(sentences: [Sentence]) -> Topic? {
 pub fn first_named(sentences: [Sentence]) -> CharacterId? {
   for sentence in sentences {
     person = main_person(sentence) else continue
-    if does_any(sentence, person, silences) { continue }
+    if keeps_silent(sentence, person) { continue }
     return if person.subject is :named(character) { character } else { none }
   }
 
   none
-}
-
-// So that a sentence that runs on for pages isn't searched to its end for each subject.
-const longest_clause = 30
-
-// Whoever leaves in a sentence, apart from its main subject. Nothing shows that "the porter" is a
-// person, but that's no matter unless he has spoken.
-fn other_leavers(sentence: Sentence, main: Mention?) -> List<Voice> {
-  var found = List<Voice>()
-  for at in 0..sentence.tokens.size {
-    if not sentence.parts_phrases(at - 1) { continue }
-    subject = sentence.subject_at(sentence.past_adverbs(at)) else continue
-    if subject.span == main?.span { continue }
-
-    // Tom has no verb of his own in "Ruth kissed Ida and Tom and left".
-    if sentence.may_have_verb_at(verb_position(sentence, subject.next))
-        and leaves(
-          sentence.up_to(min(subject.next + longest_clause, sentence.tokens.size)),
-          subject,
-        ) {
-      found += voices_of(subject, sentence)
-    }
-  }
-
-  found
-}
-
-fn leaves(sentence: Sentence, mention: Mention) -> Bool {
-  // "Her voice was gone" takes more words to name its subject, and nobody leaves in it.
-  is_one_word = sentence.tokens[mention.next - 1].span == mention.span
-  (is_one_word or mention.subject is :stranger(_) | :several) and does_any(sentence, mention, exits)
-}
-
-fn voices_of(mention: Mention, sentence: Sentence) -> List<Voice> {
-  if mention.subject is :pronoun(_) | :several
-      and sentence.word(mention.next - 1) is "we" | "they" | "everyone" | "everybody" {
-    return sentence.names.everyone().map(character => Voice.member(character))
-  }
-
-  match mention.subject {
-    :named(character) => [:member(character)]
-    :pronoun(fits) => fits.map(character => Voice.member(character))
-    :stranger(name) => [:stranger(name)]
-    :several => members_of(mention, sentence).flat_map(member => voices_of(member, sentence))
-  }
-}
-
-fn members_of(group: Mention, sentence: Sentence) -> List<Mention> {
-  var members = List<Mention>()
-  var at = sentence.token_at(group.span.start) else panic("a mention is in its own sentence")
-  while at < group.next {
-    end = min(sentence.phrase_end(at), group.next)
-    if sentence.up_to(end).mention_at(at) is some(member) { members.push(member) }
-    at = end + 1
-  }
-
-  members
 }
 
 fn Narration.resolve(self, subject: Subject) -> Subject {
@@ -214,44 +129,6 @@ fn subject_of(sentence: Sentence, tag: Tag?) -> Mention? {
   }
 }
 
-// Whether one of the phrases comes straight after the subject, or after a later "and" or "then".
-fn does_any(sentence: Sentence, subject: Mention, phrases: [Str]) -> Bool {
-  var is_verb_due = true
-  for at in subject.next..sentence.tokens.size {
-    word = sentence.word(at)
-    if is_verb_due
-        and not is_direction(sentence, at)
-        and phrases.any(phrase => has_phrase(sentence, at, phrase)) {
-      return true
-    }
-
-    is_verb_due = word is "and" | "then" | "but"
-      or (is_verb_due and (is_adverb(word) or word is "had" | "both" | "all"))
-  }
-
-  false
-}
-
-// As in "looked right, then left".
-fn is_direction(sentence: Sentence, at: Int) -> Bool {
-  sentence.word(at) == "left"
-    and (sentence.word(at - 2) == "right" or sentence.word(at - 3) == "right")
-}
-
-fn has_phrase(sentence: Sentence, start: Int, phrase: Str) -> Bool {
-  if not phrase.starts_with(sentence.word(start)) { return false }
-
-  var at = start
-  for word in phrase.words() {
-    is_there = match word {
-      "." => sentence.phrase_end(at) <= sentence.past_adverbs(at)
-      "_" => places.has(sentence.word(at)) and not sentence.may_have_verb_at(at + 1)
-      else => sentence.word(at) == word
-    }
-
-    if not is_there { return false }
-    at += 1
-  }
-
-  true
+fn keeps_silent(sentence: Sentence, subject: Mention) -> Bool {
+  not deeds_at(sentence, subject, silences).is_empty()
 }

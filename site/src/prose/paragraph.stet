@@ -90,12 +90,7 @@ pub fn Paragraph.new(text: Str, names: Names) -> Paragraph {
     tag = if is_phrase { none } else { nearby }
     next_narration = Narration.of(after, narration.antecedent, tag)
 
-    var clues = Clues {
-      mentioned: narration.mentioned,
-      departed: narration.departed,
-      may_have_left: narration.may_have_left,
-      events: narration.events,
-    }
+    var clues = Clues { mentioned: narration.mentioned, events: narration.events }
 
     var is_lone_call = false
     if is_phrase {

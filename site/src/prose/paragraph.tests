@@ -6,7 +6,11 @@ fn clues_in(text: Str) -> List<Clues> { parse(text).quotes.map(quote => quote.cl
 fn tags_in(text: Str) -> List<Text> { clues_in(text).map(clues => describe(clues.tag)) }
 fn actor_in(text: Str) -> Text { describe(clues_in(text)[0].action) }
 fn called_in(text: Str) -> List<Text> { clues_in(text)[0].addressed.map(first_name) }
-fn leavers_in(text: Str) -> List<Text> { parse(text).ending.departed.map(first_name) }
+
+fn leavers_in(text: Str) -> List<Text> {
+  parse(text).ending.events
+    .filter_map(event => if event.move is :departs(id) { some(first_name(id)) } else { none })
+}
 
 test "each quotation in a paragraph gets its own tag" {
   expect tags_in("“Well,” said Ruth, “go.”") == ["Ruth", "Ruth"]

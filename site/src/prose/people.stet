@@ -12,8 +12,7 @@ import ./vocabulary {
 pub fn main_person(sentence: Sentence) -> Mention? {
   first = sentence.first_word_at()
   for at in sentence.main_clause_at()..sentence.tokens.size {
-    follows_time = sentence.word(at - 1) == "later" or times.has(sentence.word(at - 1))
-    if not sentence.may_start_clause(at) and not follows_time { continue }
+    if not sentence.may_start_clause(at) and not follows_time(sentence, at) { continue }
     person = person_at(sentence, at) else continue
     if at == first or not sentence.parts_phrases(person.next) or has_verb(sentence, person) {
       return person
@@ -21,6 +20,11 @@ pub fn main_person(sentence: Sentence) -> Mention? {
   }
 
   none
+}
+
+// As the subject does in "A moment later Tom came in".
+pub fn follows_time(sentence: Sentence, at: Int) -> Bool {
+  sentence.word(at - 1) == "later" or times.has(sentence.word(at - 1))
 }
 
 // Whether its clauses have different people for subjects, as in "Ruth looked up, and Tom spat".
@@ -74,7 +78,7 @@ fn unlisted_name_at(sentence: Sentence, at: Int) -> Mention? {
 }
 
 // "Ruth sat and she spat" is about one woman, but "She sat and Ruth spat" is likely about two.
-fn is_same_person(first: Subject, other: Subject) -> Bool {
+pub fn is_same_person(first: Subject, other: Subject) -> Bool {
   match (first, other) {
     (:named(character), :pronoun(fits)) => fits.has(character)
     (:pronoun(fits), :named(character)) => fits == [character]

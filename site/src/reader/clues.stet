@@ -10,6 +10,23 @@ pub type Subject =
   | stranger(Text)  // Someone who isn't in the cast.
   | several
 
+pub fn Subject.voice(self) -> Voice? {
+  match self {
+    :named(character) => :member(character)
+    :stranger(name) => :stranger(name)
+    :pronoun(_) | :several => none
+  }
+}
+
+// Any pronoun may be a stranger's.
+pub fn Subject.may_be(self, voice: Voice) -> Bool {
+  match (self, voice) {
+    (:pronoun(fits), :member(character)) => fits.has(character)
+    (:pronoun(_), :stranger(_)) => true
+    else => @voice() == voice
+  }
+}
+
 pub type Place =
   | new_turn
   | same_paragraph  // After another quotation in its paragraph.
@@ -18,7 +35,19 @@ pub type Place =
 
 // Something that bears on who's there, and the sentence of narration that says so.
 pub data Event { move: Move, words: Text }
-pub type Move = | appears(Voice)
+
+pub type Move =
+  | appears(Voice)
+  | departs(CharacterId)                 // One of the cast, as a sentence's main subject.
+  | exits(Party, could_be: List<Voice>)  // Any other exit.
+  | returns(Party)
+
+// Who leaves or comes back.
+pub type Party =
+  | listed(List<Subject>)
+  | we
+  | they(unless_there: List<CharacterId>)  // Those who go by "they", and the narrator.
+  | unknown
 
 pub data Clues {
   place: Place = :new_turn,
@@ -50,13 +79,15 @@ pub data Clues {
   // How many lines back the question is, if the first of those names is a whole line just after
   // one.
   lines_since_question: Size? = none,
-  // Whom the narration has named, and who has left, since the quotation before.
+  // Whom the narration has named since the quotation before, and what it has said of who's there.
   mentioned: List<CharacterId> = [],
-  departed: List<CharacterId> = [],
-  // Everyone whom another exit could be about, as in "she left" or "the porter left".
-  may_have_left: List<Voice> = [],
-  // What the narration has said of who's there since the quotation before, in order.
   events: List<Event> = [],
+  // The rest depend on who's there, so ./company fills them in from those events. First, who has
+  // left, and everyone whom another exit could be about, as in "she left" or "the porter left".
+  departed: List<Voice> = [],
+  may_have_left: List<Voice> = [],
+  // Who has come in or come back, and so is clear of any exit before that.
+  entered: List<Voice> = [],
 }
 
 // A tag that couldn't be read is still nearer than another paragraph's.

@@ -1,40 +1,170 @@
 // Who is in a scene, as a reader would have it at one of its lines.
-import ./clues { Clues }
+import ./clues { Clues, Event, Party, Subject }
 import ./verdict { Verdict, Voice }
 
 // What put someone there. A line is counted from its scene's first.
 pub type Cause = narration(Text) | call(line: Int) | speech(line: Int)
 
-pub data Attendee { voice: Voice, cause: Cause }
+// An exit has the words that tell of it.
+pub type Whereabouts = there | may_have_left(Text) | left(Text)
+
+pub data Attendee { voice: Voice, cause: Cause, whereabouts: Whereabouts = :there }
 
 // Most lines change nothing, and so share the list of the line before.
 pub type Attendees = Frozen<List<Attendee>>
 
-pub type Company { pub readonly people: Attendees }
+pub type Company {
+  pub readonly people: Attendees,
+  // Whom each exit so far took away, since those are who "he came back" may mean.
+  exits: List<List<Voice>> = [],
+}
 
 pub fn Company.new() -> Company { Company { people: Frozen.of(List<Attendee>()) } }
 
-// Takes in the narration before a line, and whom the line calls.
-pub fn Company.notice(edit self, clues: Clues, line: Int) {
-  for event in clues.events {
-    match event.move {
-      :appears(voice) => @meet(voice, :narration(event.words))
-    }
-  }
+// Takes in the narration before a line and whom the line calls, and adds to its clues who has come
+// and gone.
+pub fn Company.notice(edit self, edit clues: Clues, line: Int) {
+  var changes = Changes { departed: clues.departed, may_have_left: clues.may_have_left }
+  for event in clues.events { @take_in(event, edit changes) }
+  Changes { departed, may_have_left, entered } = take changes
+  (clues.departed, clues.may_have_left, clues.entered) = (departed, may_have_left, entered)
 
   for called in clues.own_calls {
-    if clues.addressed.has(called) { @meet(:member(called), :call(line)) }
+    if clues.addressed.has(called) and @meet(:member(called), :call(line)) {
+      clues.entered.push(:member(called))
+    }
   }
 }
 
-pub fn Company.hear(edit self, verdict: Verdict, line: Int) {
-  if verdict.voice() is some(voice) { @meet(voice, :speech(line)) }
+// These are as in Clues.
+type Changes { departed: List<Voice>, may_have_left: List<Voice>, entered: List<Voice> = [] }
+
+fn Company.take_in(edit self, event: Event, edit changes: Changes) {
+  match event.move {
+    :appears(voice) => if @meet(voice, :narration(event.words)) { changes.admit(voice) }
+    :departs(character) => {
+      @send_off([:member(character)], [:named(character)], event.words)
+      changes.departed.push(:member(character))
+    }
+    :exits(party, _) if @is_everyone(party) => @exits.push(@those_there())
+    :exits(party, could_be) => {
+      @send_off(could_be, if party is :listed(subjects) { subjects } else { [] }, event.words)
+      changes.may_have_left += could_be
+    }
+    :returns(party) => for index in @returning(party) {
+      person = copy @people[index]
+      if person.whereabouts != :there {
+        @put(index, Attendee { voice: person.voice, cause: :narration(event.words) })
+        changes.admit(person.voice)
+      }
+    }
+  }
 }
 
-fn Company.meet(edit self, voice: Voice, cause: Cause) {
-  if @find(voice) is none {
-    @people.edit_value(people => people.push(Attendee { voice, cause }))
+// Someone who's back before the next line has missed none of the talk.
+fn Changes.admit(edit self, voice: Voice) {
+  @departed.retain(other => other != voice)
+  @may_have_left.retain(other => other != voice)
+  @entered.push(voice)
+}
+
+// Whether a party is all who are there, and they're two or more.
+fn Company.is_everyone(self, party: Party) -> Bool {
+  there = @those_there()
+  there.size >= 2 and match party {
+    :listed(subjects) => subjects.size >= there.size
+      and there.all(voice => subjects.any(subject => @may_mean(subject, voice)))
+    :we => true
+    :they(unless_there) => not there.has(:stranger("I"))
+      and not unless_there.any(character => there.has(:member(character)))
+    :unknown => false
   }
+}
+
+// It takes a name to be sure that someone has left.
+fn Company.send_off(edit self, could_be: [Voice], subjects: [Subject], words: Str) {
+  var taken = List<Voice>()
+  for voice in could_be {
+    index = @find(voice) else continue
+    person = copy @people[index]
+    if person.whereabouts is :left(_) { continue }
+
+    is_sure = subjects.any(subject => subject.voice() == voice)
+    taken.push(person.voice)
+    @put(index, Attendee {
+      ..person,
+      whereabouts: if is_sure { :left(words) } else { :may_have_left(words) },
+    })
+  }
+
+  if not taken.is_empty() { @exits.push(taken) }
+}
+
+// The positions of those who come back.
+fn Company.returning(self, party: Party) -> List<Int> {
+  var voices = List<Voice>()
+  match party {
+    :listed(subjects) => for subject in subjects {
+      match subject.voice() {
+        some(voice) => voices.push(voice)
+        none => voices += @latest_to_leave(subject)
+      }
+    }
+    :we | :they(_) => voices += @exits.last_where(exit => exit.size > 1) else []
+    :unknown => {}
+  }
+
+  voices.filter_map(voice => @find(voice))
+}
+
+// The latest exit that a pronoun fits. If they're back already, it means nobody else.
+fn Company.latest_to_leave(self, pronoun: Subject) -> List<Voice> {
+  exit = @exits.last_where(taken => taken.any(voice => pronoun.may_be(voice))) else return []
+  exit.filter(voice => pronoun.may_be(voice))
+}
+
+pub fn Company.hear(edit self, clues: Clues, verdict: Verdict, line: Int) {
+  voice = verdict.voice() else return
+  index = @find(voice) else {
+    _ = @meet(voice, :speech(line))
+    return
+  }
+
+  is_back = match @people[index].whereabouts {
+    :there => false
+    :may_have_left(_) => true
+    :left(_) => is_by_tag_or_action(clues, verdict, voice)
+  }
+
+  if is_back { @put(index, Attendee { voice, cause: :speech(line) }) }
+}
+
+// A stranger's verdict has no reason, so that's looked for in the clues.
+fn is_by_tag_or_action(clues: Clues, verdict: Verdict, voice: Voice) -> Bool {
+  if clues.nearest_tag() is not none { return true }
+  :stranger(name) = voice else return verdict is :heard(_, :action | :lead_in)
+  clues.stranger_before == name
+    or clues.action == :stranger(name)
+    or clues.lead_in == :stranger(name)
+}
+
+// Returns whether they're new to the scene.
+fn Company.meet(edit self, voice: Voice, cause: Cause) -> Bool {
+  if @find(voice) is not none { return false }
+  @people.edit_value(people => people.push(Attendee { voice, cause }))
+  true
+}
+
+fn Company.put(edit self, index: Int, person: Attendee) {
+  @people.edit_value(people => { people[index] = person })
+}
+
+fn Company.those_there(self) -> List<Voice> {
+  @people.filter(person => person.whereabouts == :there).map(person => person.voice)
+}
+
+fn Company.may_mean(self, subject: Subject, voice: Voice) -> Bool {
+  if subject.voice() is some(named) { @find(named) == @find(voice) } else { subject.may_be(voice) }
 }
 
 fn Company.find(self, voice: Voice) -> Int? {

@@ -1,12 +1,10 @@
 // Adds to each paragraph's clues what the paragraphs before it, in its own scene, leave for it.
 import ../prose/narration { Narration }
 import ../prose/paragraph { Paragraph, Quote }
-import ../story/cast { CharacterId }
 import ./answers { lines_since_question }
 import ./bystanders { strangers_before }
-import ./clues { Clues, Subject }
+import ./clues { Clues, Event, Subject }
 import ./run_on { covering_tags }
-import ./verdict { Voice }
 
 pub fn clues_in(scene: [Frozen<Paragraph>]) -> List<Clues> {
   claim result.size == quotes_before(scene, scene.size)
@@ -14,10 +12,10 @@ pub fn clues_in(scene: [Frozen<Paragraph>]) -> List<Clues> {
     are_passed_on(scene[number].quotes, result, quotes_before(scene, number))
   }
 
-  // An exit in the narration reaches the next quotation, however many paragraphs lie between.
+  // An arrival or an exit reaches the next quotation, however many paragraphs lie between.
   claim every number in 0..scene.size {
     if result.get(quotes_before(scene, number + 1)) is some(next) {
-      has_exits_of(scene[number], next.departed, next.may_have_left)
+      has_events_of(scene[number], next.events)
     }
   }
 
@@ -32,10 +30,9 @@ pub fn clues_in(scene: [Frozen<Paragraph>]) -> List<Clues> {
     invariant every done in 0..number {
       next = quotes_before(scene, done + 1)
       if next < found.size {
-        has_exits_of(scene[done], found[next].departed, found[next].may_have_left)
+        has_events_of(scene[done], found[next].events)
       } else {
-        next == found.size
-          and has_exits_of(scene[done], context.narration.departed, context.narration.may_have_left)
+        next == found.size and has_events_of(scene[done], context.narration.events)
       }
     }
 
@@ -72,18 +69,12 @@ spec fn keeps_clues(own: Clues, given: Clues) -> Bool {
     and given.action == own.action
     and given.addressed == own.addressed
     and (given.place == own.place or (given.place == :runs_on and own.place == :new_turn))
-    and (every character in own.departed { given.departed.has(character) })
-    and every voice in own.may_have_left { given.may_have_left.has(voice) }
+    and every event in own.events { given.events.has(event) }
 }
 
-spec fn has_exits_of(
-  paragraph: Paragraph,
-  departed: [CharacterId],
-  may_have_left: [Voice],
-) -> Bool {
+spec fn has_events_of(paragraph: Paragraph, events: [Event]) -> Bool {
   if paragraph.is_break or paragraph.text.is_blank() { return true }
-  (every character in paragraph.ending.departed { departed.has(character) })
-    and every voice in paragraph.ending.may_have_left { may_have_left.has(voice) }
+  every event in paragraph.ending.events { events.has(event) }
 }
 
 // What the paragraphs since the last quotation leave for the next one.
@@ -137,8 +128,6 @@ fn Context.lead_into(self, quote: Quote, paragraph: Paragraph) -> Clues {
     lead_in: @narration.last_actor,
     silent: @narration.silent,
     mentioned: @narration.mentioned + quote.clues.mentioned,
-    departed: @narration.departed + quote.clues.departed,
-    may_have_left: @narration.may_have_left + quote.clues.may_have_left,
     events: @narration.events + quote.clues.events,
   }
 }

@@ -15,6 +15,7 @@ pub data Memory {
   // This is none at first, and after a line that the reader couldn't place.
   last: Voice? = none,
   asked: CharacterId? = none,
+  // Whom a pronoun may mean. To be mentioned is enough, so they needn't all be there.
   present: Set<CharacterId> = Set(),
   // Those who may have left since they last spoke. They take no turn, but still make a crowd.
   missing: Set<Voice> = Set(),
@@ -31,19 +32,29 @@ pub fn Memory.notice(edit self, clues: Clues) {
   claim @last == old @last and (@asked is none or @asked == old @asked)
   claim every voice: Voice {
     @heard_at.get(voice)
-      == if is_among(voice, clues.departed) { none } else { (old @heard_at).get(voice) }
+      == if clues.departed.has(voice) { none } else { (old @heard_at).get(voice) }
   }
 
   claim every voice: Voice {
-    @missing.has(voice) == ((old @missing).has(voice) or clues.may_have_left.has(voice))
+    @missing.has(voice)
+      == (((old @missing).has(voice) and not clues.entered.has(voice))
+        or clues.may_have_left.has(voice))
   }
 
+  for voice in clues.entered { _ = @missing.swap_remove(voice) }
   for voice in clues.may_have_left { @missing.add(voice) }
   for character in clues.mentioned { @present.add(character) }
-  for character in clues.departed { _ = @present.swap_remove(character) }
-  @heard_at.retain((voice, _) => not is_among(voice, clues.departed))
+  for voice in clues.entered {
+    if voice is :member(character) { @present.add(character) }
+  }
+
+  for voice in clues.departed {
+    if voice is :member(character) { _ = @present.swap_remove(character) }
+  }
+
+  @heard_at.retain((voice, _) => not clues.departed.has(voice))
   if @asked is some(asked)
-      and (clues.departed.has(asked) or clues.may_have_left.has(:member(asked))) {
+      and (clues.departed.has(:member(asked)) or clues.may_have_left.has(:member(asked))) {
     @asked = none
   }
 }
@@ -128,7 +139,7 @@ pub fn Memory.judge(self, clues: Clues) -> Verdict {
   }
 
   claim every next: CharacterId {
-    if clues == Clues { mentioned: clues.mentioned, events: clues.events }
+    if clues == Clues { mentioned: clues.mentioned, events: clues.events, entered: clues.entered }
         and @asked is none
         and @last is some(last)
         and @are_only_talkers(:member(next), last)

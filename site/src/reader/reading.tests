@@ -333,7 +333,7 @@ test "a tag for several people is unclear, though they aren't just two names" {
 test "nobody takes a turn after leaving in company, in mid-sentence or in a second clause" {
   exit = each(
     "Everyone left.",
-    "They left.",
+    "I sat down. They left.",
     "Ruth left, slamming the door.",
     "“C,” said Tom, and Ruth left the room.",
   )
@@ -361,7 +361,14 @@ test "whoever leaves has no turn, wherever the sentence says so and however it g
     ] {
       narration = frame.replace("<X>", "{subject} {deed}")
       last = on_ruths_turn("{narration}\n“D,” said Tom.\n“E.”").last()
-      expect (last?.speaker() != ruth.id) == is_exit
+      is_together = subject is "we" | "they" | "they both"
+      expect (last?.speaker() != ruth.id) == (is_exit and not is_together)
+
+      // With the narrator there too, "they" isn't all of them.
+      if subject.starts_with("they") {
+        watched = on_ruths_turn("I sat down.\n{narration}\n“D,” said Tom.\n“E.”").last()
+        expect (watched?.speaker() != ruth.id) == is_exit
+      }
     }
   }
 }
@@ -673,4 +680,15 @@ test "a stranger is found after the time, before an aside or under a participle,
 test "a stranger's action is a paragraph's own, and an unlisted name may be a second subject" {
   expect after_opening("The waiter came over. “Long ago.\n“Then,” said Ida.") == "? Ida"
   expect on_ruths_turn("Ruth looked up, and Voss spat, “No.”") == [:unclear(:unread_tag)]
+}
+
+test "the scene goes with two who leave together" {
+  exit = each("Ruth and Tom walked out into the garden.", "They left the house.")
+  expect after_opening("{exit}\n“C.”\n“D.”") == "Ruth Tom"
+}
+
+test "whoever comes back takes turns again, but not one who's only stared after" {
+  rest = "\n“C,” said Ruth.\n“D.”"
+  expect after_opening("{each("Tom", "He")} went out and came back.{rest}") == "Ruth Tom"
+  expect after_opening("Tom left the room. Ruth stared after Tom.{rest}") == "Ruth ?"
 }

@@ -104,7 +104,7 @@ fn read_next(
 
   var clues = copy scene[earlier.size]
   clues.drop_answer(earlier)
-  company.notice(clues, earlier.size)
+  company.notice(edit clues, earlier.size)
   memory.notice(clues)
   prove every voice: Voice {
     memory.is_talking(voice) == is_talking(scene, earlier, voice)
@@ -118,7 +118,7 @@ fn read_next(
 
   verdict = memory.judge(clues)
   memory.remember(clues, verdict)
-  company.hear(verdict, earlier.size)
+  company.hear(clues, verdict, earlier.size)
   prove (earlier + [verdict])[..earlier.size] == earlier
   verdict
 }
@@ -317,7 +317,11 @@ spec fn takes_turn_if_due(scene: [Clues], earlier: [Verdict], verdict: Verdict) 
   if not (0 < at < scene.size) { return true }
   last = earlier[at - 1].voice() else return true
   every next: CharacterId {
-    if scene[at] == Clues { mentioned: scene[at].mentioned, events: scene[at].events }
+    if scene[at] == Clues {
+      mentioned: scene[at].mentioned,
+      events: scene[at].events,
+      entered: scene[at].entered,
+    }
         and called_by(scene[at - 1], earlier[..at - 1]).is_empty()
         and are_only_talkers(scene, earlier, :member(next), last)
         and not has_third_pronoun(scene, earlier, :member(next), last) {

@@ -40,13 +40,13 @@ test "so does a tag that can't be read, or is for several people" {
 }
 
 test "someone who leaves and calls back hasn't taken a second turn" {
-  calls_back = Clues { ..said(ruth), departed: [ruth] }
+  calls_back = Clues { ..said(ruth), departed: [:member(ruth)] }
   expect last_of([said(ida), said(ruth), said(tom), said(ruth), calls_back, bare])
     is :unclear(:crowd(_))
 }
 
 test "turn-taking resumes when the third person leaves" {
-  after_ida = Clues { departed: [ida] }
+  after_ida = Clues { departed: [:member(ida)] }
   expect last_of([said(ruth), said(ida), said(tom), after_ida]).speaker() == ruth
   expect last_of([said(ruth), said(tom), said(ida), after_ida]) == :unclear(:open_floor)
 }

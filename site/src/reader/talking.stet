@@ -70,16 +70,17 @@ pub spec fn has_spoken_and_stayed(scene: [Clues], earlier: [Verdict], voice: Voi
   }
 }
 
-// Whether an exit since a voice's latest line could have been theirs.
+// Whether an exit since a voice's latest line could have been theirs, and they haven't come in
+// since.
 pub spec fn may_be_gone(scene: [Clues], earlier: [Verdict], voice: Voice) -> Bool {
-  was_missing(scene, earlier, voice) or may_leave_before(scene, earlier.size, voice)
+  is_missing_at(scene, earlier.size, voice, was_missing(scene, earlier, voice))
 }
 
 pub spec fn was_missing(scene: [Clues], earlier: [Verdict], voice: Voice) -> Bool {
   last = earlier.last() else return false
   before = earlier[..earlier.size - 1]
   last.voice() != voice
-    and (was_missing(scene, before, voice) or may_leave_before(scene, before.size, voice))
+    and is_missing_at(scene, before.size, voice, was_missing(scene, before, voice))
 }
 
 // Which turn was a voice's latest, counting from 1. It's 0 if they've had none, or have left since.
@@ -111,9 +112,10 @@ pub spec fn latest_voice(earlier: [Verdict]) -> Voice? {
 }
 
 spec fn leaves_before(scene: [Clues], at: Int, voice: Voice) -> Bool {
-  voice is :member(character) and scene.get(at) is some(clues) and clues.departed.has(character)
+  scene.get(at) is some(clues) and clues.departed.has(voice)
 }
 
-spec fn may_leave_before(scene: [Clues], at: Int, voice: Voice) -> Bool {
-  scene.get(at) is some(clues) and clues.may_have_left.has(voice)
+spec fn is_missing_at(scene: [Clues], at: Int, voice: Voice, was_already: Bool) -> Bool {
+  clues = scene.get(at) else return was_already
+  clues.may_have_left.has(voice) or (was_already and not clues.entered.has(voice))
 }
