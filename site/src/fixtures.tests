@@ -69,3 +69,5 @@ pub fn Beat.text(self) -> Text {
 }
 
 pub fn story_of(beats: [Beat]) -> Text { beats.map(beat => beat.text()).join("\n") }
+
+pub const exchange = "“Ready?” Ruth asked.\n“No.”\n“Why not?”\n“Because.”"

@@ -33,6 +33,8 @@ fn because(reason: Reason, name: Str, turns: Int, cast: [Character]) -> Text {
     :presses_on => "Nobody answered, so {name} goes on."
     :answer => "The line before calls {name} by name."
     :address => "Two people are talking, and this line names the other."
+    :two_alone(partner) =>
+      "Only {called(partner, cast)} and {name} are there, so it’s {name}’s turn."
     :turn_taking(partner) if turns == 1 => "It’s {name}’s turn after {called(partner, cast)}."
     :turn_taking(partner) => "It’s {name}’s turn after {called(partner, cast)}, but a reader has to count {turns} turns to know it."
   }

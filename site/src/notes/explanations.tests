@@ -26,3 +26,11 @@ test "so does a doubt" {
   expect why([:bare, :calls(2)]) == "It’s Tom’s turn, yet the line is addressed to Tom."
   expect why([:stranger]) == "It seems to be “the porter”, who isn’t in your cast."
 }
+
+fn why_last(text: Str) -> Text {
+  notes = review.notes_on(Reading(text, players).lines, Map(), :typical)
+  explain(notes[notes.size - 1], players)
+}
+
+expect why_last("Ida and Tom sat.\n“Ready?” Ida asked.\n“No.”")
+  == "Only Ida and Tom are there, so it’s Tom’s turn."

@@ -82,7 +82,8 @@ fn standing_of(line: Line, meant: Meant?, attention: Attention) -> Standing {
   if meant is some(:character(id)) and id != speaker { return :misread }
 
   // A long run is flagged only where it needs a tag, since a tag starts the count again.
-  is_one_too_many = reason is :turn_taking(_) and line.counted_turns % (attention.turns + 1) == 0
+  is_one_too_many =
+    reason is :turn_taking(_) | :two_alone(_) and line.counted_turns % (attention.turns + 1) == 0
   if is_one_too_many { :losing_count } else { :clear }
 }
 

@@ -84,6 +84,11 @@ pub fn is_word_for_person(word: Str) -> Bool {
   people.has(word) or (word.strip_suffix("s") is some(one) and people.has(one))
 }
 
+pub fn is_word_for_people(word: Str) -> Bool {
+  is_word_for_person(word)
+    and (word.ends_with("en") or (word.ends_with("s") and not word.ends_with("ss")))
+}
+
 // To leave one of these is to go, which to leave a key isn't.
 pub const places = word_set("apartment bar building flat hall house kitchen office room shop")
 

@@ -88,6 +88,8 @@ pub data Clues {
   may_have_left: List<Voice> = [],
   // Who has come in or come back, and so is clear of any exit before that.
   entered: List<Voice> = [],
+  // The two who are there, if there's surely nobody else.
+  pair: (Voice, Voice)? = none,
 }
 
 // A tag that couldn't be read is still nearer than another paragraph's.
@@ -110,6 +112,11 @@ pub fn Clues.resolved_tag(self) -> Subject? {
 }
 
 pub fn Clues.has_any_tag(self) -> Bool { @hides_tag() or @nearest_tag() is not none }
+
+// Whether a stranger acts in the line's paragraph, or just before it.
+pub fn Clues.points_to(self, stranger: Str) -> Bool {
+  @action == :stranger(stranger) or @lead_in == :stranger(stranger)
+}
 
 fn Clues.hides_tag(self) -> Bool { @has_unread_tag or @has_rival_subjects }
 

@@ -1,4 +1,5 @@
 // Who is in a scene, as a reader would have it at one of its lines.
+import ../prose/vocabulary { is_word_for_people }
 import ./clues { Clues, Event, Party, Subject }
 import ./verdict { Verdict, Voice }
 
@@ -17,6 +18,9 @@ pub type Company {
   pub readonly people: Attendees,
   // Whom each exit so far took away, since those are who "he came back" may mean.
   exits: List<List<Voice>> = [],
+  // What a stranger was called until the last line, which mustn't go on as a voice of its own.
+  former_name: Voice? = none,
+  tagged: Set<Voice> = Set(),
 }
 
 pub fn Company.new() -> Company { Company { people: Frozen.of(List<Attendee>()) } }
@@ -25,6 +29,7 @@ pub fn Company.new() -> Company { Company { people: Frozen.of(List<Attendee>()) 
 // and gone.
 pub fn Company.notice(edit self, edit clues: Clues, line: Int) {
   var changes = Changes { departed: clues.departed, may_have_left: clues.may_have_left }
+  if @former_name.take() is some(voice) { changes.departed.push(voice) }
   for event in clues.events { @take_in(event, edit changes) }
   Changes { departed, may_have_left, entered } = take changes
   (clues.departed, clues.may_have_left, clues.entered) = (departed, may_have_left, entered)
@@ -34,6 +39,20 @@ pub fn Company.notice(edit self, edit clues: Clues, line: Int) {
       clues.entered.push(:member(called))
     }
   }
+
+  clues.pair = @pair()
+}
+
+fn Company.pair(self) -> (Voice, Voice)? {
+  if @people.any(person => person.whereabouts is :may_have_left(_)) { return none }
+  [one, other] = @those_there() else return none
+  if is_several(one) or is_several(other) { none } else { (one, other) }
+}
+
+fn is_several(voice: Voice) -> Bool {
+  voice is :stranger(name)
+    and is_word_for_people(name.cut_last(' ').1 else name)
+    and not name.starts_with("one of")
 }
 
 // These are as in Clues.
@@ -125,9 +144,16 @@ fn Company.latest_to_leave(self, pronoun: Subject) -> List<Voice> {
 
 pub fn Company.hear(edit self, clues: Clues, verdict: Verdict, line: Int) {
   voice = verdict.voice() else return
-  index = @find(voice) else {
-    _ = @meet(voice, :speech(line))
-    return
+  if clues.nearest_tag() is some(:stranger(_)) { @tagged.add(voice) }
+  index = @find(voice) else return @add(voice, :speech(line))
+
+  if @people[index].voice != voice {
+    person = copy @people[index]
+
+    // Tags that differ are for different people.
+    if @tagged.has(person.voice) { return @add(voice, :speech(line)) }
+    @former_name = person.voice
+    @put(index, Attendee { ..person, voice })
   }
 
   is_back = match @people[index].whereabouts {
@@ -143,16 +169,18 @@ pub fn Company.hear(edit self, clues: Clues, verdict: Verdict, line: Int) {
 fn is_by_tag_or_action(clues: Clues, verdict: Verdict, voice: Voice) -> Bool {
   if clues.nearest_tag() is not none { return true }
   :stranger(name) = voice else return verdict is :heard(_, :action | :lead_in)
-  clues.stranger_before == name
-    or clues.action == :stranger(name)
-    or clues.lead_in == :stranger(name)
+  clues.stranger_before == name or clues.points_to(name)
 }
 
 // Returns whether they're new to the scene.
 fn Company.meet(edit self, voice: Voice, cause: Cause) -> Bool {
   if @find(voice) is not none { return false }
-  @people.edit_value(people => people.push(Attendee { voice, cause }))
+  @add(voice, cause)
   true
+}
+
+fn Company.add(edit self, voice: Voice, cause: Cause) {
+  @people.edit_value(people => people.push(Attendee { voice, cause }))
 }
 
 fn Company.put(edit self, index: Int, person: Attendee) {
@@ -178,6 +206,10 @@ fn Company.find(self, voice: Voice) -> Int? {
 
 // "The man" may stand for "a man", "the tall man" or "the man in the hat".
 fn is_short_for(short: Str, long: Str) -> Bool {
+  if ["another ", "the other ", "a second ", "the second "].any(word => long.starts_with(word)) {
+    return false
+  }
+
   noun = short.strip_prefix("the ") else return long.starts_with("{short} ")
   long.ends_with(" {noun}") or long.starts_with("{short} ")
 }

@@ -37,10 +37,13 @@ test "a later call in the paragraph doesn't reach back" {
 }
 
 test "one stranger counts once, and two count twice" {
-  expect companies("A tall man came in. The man sat.\n“Tea,” said the man.") == ["<a tall man>"]
+  expect companies("A tall man came in. The man sat.\n“Tea,” said the man.") == ["<the man>"]
   expect companies("“Why?” the man in the hat asked.\n“No.”")[1] == "<the man in the hat>"
   expect companies("The doctor and the nurse sat.\n“No,” said Ruth.")
     == ["<the doctor> <the nurse> Ruth"]
+  expect companies("The man sat. Another man stood.\n“No,” said Ruth.")
+    == ["<the man> <another man> Ruth"]
+  expect companies("“A,” said the man.\n“B,” said the tall man.")[1] == "<the man> <the tall man>"
 }
 
 test "a later arrival changes no earlier line" (beats: List<Beat>) {

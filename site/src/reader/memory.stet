@@ -139,7 +139,12 @@ pub fn Memory.judge(self, clues: Clues) -> Verdict {
   }
 
   claim every next: CharacterId {
-    if clues == Clues { mentioned: clues.mentioned, events: clues.events, entered: clues.entered }
+    if clues == Clues {
+      mentioned: clues.mentioned,
+      events: clues.events,
+      entered: clues.entered,
+      pair: clues.pair,
+    }
         and @asked is none
         and @last is some(last)
         and @are_only_talkers(:member(next), last)
@@ -169,8 +174,7 @@ fn Memory.after_stranger(self, stranger: Voice, usual: Verdict, clues: Clues) ->
 
   // A newcomer takes the floor, unless one of the cast has as good a claim. To count the line as
   // the stranger's then would give the next turn to the wrong person.
-  has_rival = @asked is not none
-    or (tag is some(:pronoun(fits)) and fits.any(character => @present.has(character)))
+  has_rival = @asked is not none or (tag is some(:pronoun(fits)) and @has_in_mind(fits))
   is_entrance = clues.place == :new_turn and not @is_talking(stranger)
   if is_entrance and not has_rival and not clues.has_unread_tag {
     return stranger.because(:lead_in)
@@ -203,9 +207,18 @@ fn Memory.by_pronoun(self, fits: [CharacterId], clues: Clues) -> Verdict {
   guess = @guess(clues)
   match guess {
     :heard(speaker, _) if fits.has(speaker) => guess
+    // A stranger's first turn is no reason to take a pronoun from those whom it's known to fit.
+    :unclear(:stranger(name))
+      if @companion(clues) == :stranger(name)
+        and @has_in_mind(fits)
+        and not clues.points_to(name) => :unclear(:pronoun)
     :unclear(:stranger(_)) | :unclear(:follows_unclear) | :unclear(:unread_tag) => guess
     else => :unclear(:pronoun)
   }
+}
+
+fn Memory.has_in_mind(self, fits: [CharacterId]) -> Bool {
+  fits.any(character => @present.has(character))
 }
 
 fn Memory.only_fit(self, fits: [CharacterId], clues: Clues) -> CharacterId? {
@@ -214,7 +227,12 @@ fn Memory.only_fit(self, fits: [CharacterId], clues: Clues) -> CharacterId? {
 
   possible = fits.filter(character => not clues.addressed.has(character))
   here = possible.filter(character => @present.has(character))
-  if here.size == 1 { here[0] } else if possible.size == 1 { possible[0] } else { none }
+  if here.size == 1 { return here[0] }
+  if possible.size == 1 and @companion(clues) is not some(:stranger(_)) {
+    possible[0]
+  } else {
+    none
+  }
 }
 
 // The guesses, from the strongest to the weakest.
@@ -284,17 +302,35 @@ fn Memory.by_conversation(self, clues: Clues) -> Verdict {
   talkers = @talkers()
   match talkers.size {
     0 => :unclear(:no_one_yet)
-    1 => :unclear(:alone(talkers[0]))
+    1 => match @companion(clues) {
+      some(other) => @between(talkers[0], other, clues)
+      none => :unclear(:alone(talkers[0]))
+    }
     2 => @between(talkers[0], talkers[1], clues)
     else => :unclear(:crowd(talkers))
+  }
+}
+
+// Whoever is alone with the scene's one talker, and so is talking too.
+fn Memory.companion(self, clues: Clues) -> Voice? {
+  (one, other) = try clues.pair
+  [talker] = @talkers() else return none
+  if one == other {
+    none
+  } else if talker == one {
+    other
+  } else if talker == other {
+    one
+  } else {
+    none
   }
 }
 
 fn Memory.between(self, one: Voice, other: Voice, clues: Clues) -> Verdict {
   if @missing.has(one) or @missing.has(other) { return :unclear(:open_floor) }
   if @may_have_third() or @has_third_pronoun(one, other) { return :unclear(:third_voice) }
-  if @last == one { return take_turn(other, one, clues) }
-  if @last == other { return take_turn(one, other, clues) }
+  if @last == one { return @take_turn(other, one, clues) }
+  if @last == other { return @take_turn(one, other, clues) }
 
   // A reader who has lost the count gets it back when one of the two names the other.
   match (is_among(one, clues.addressed), is_among(other, clues.addressed)) {
@@ -304,12 +340,14 @@ fn Memory.between(self, one: Voice, other: Voice, clues: Clues) -> Verdict {
   }
 }
 
-fn take_turn(next: Voice, last: Voice, clues: Clues) -> Verdict {
+fn Memory.take_turn(self, next: Voice, last: Voice, clues: Clues) -> Verdict {
   if next is :member(character) and clues.addressed.has(character) {
     return :unclear(:out_of_turn(character))
   }
 
-  next.because(:turn_taking(last))
+  // The last speaker may have left and come back, and then their line is no cue.
+  if not @is_talking(last) { return :unclear(:alone(next)) }
+  next.because(if @is_talking(next) { :turn_taking(last) } else { :two_alone(last) })
 }
 
 fn Memory.talkers(self) -> List<Voice> {

@@ -167,7 +167,7 @@ spec fn is_line_of(
 
 fn counted_after(counted: Int, verdict: Verdict) -> Int {
   match verdict {
-    :heard(_, :turn_taking(_)) => counted + 1
+    :heard(_, :turn_taking(_) | :two_alone(_)) => counted + 1
     :heard(_, :same_paragraph | :runs_on) | :unclear(:phrase) => counted
     else => 0
   }

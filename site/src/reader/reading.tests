@@ -1,4 +1,4 @@
-import ../fixtures { Beat, Player, first_name, ida, nick, players, ruth, story_of, tom }
+import ../fixtures { Beat, Player, exchange, first_name, ida, nick, players, ruth, story_of, tom }
 
 fn verdicts(text: Str) -> List<Verdict> { Reading(text, players).lines.map(line => line.verdict) }
 
@@ -691,4 +691,70 @@ test "whoever comes back takes turns again, but not one who's only stared after"
   rest = "\n“C,” said Ruth.\n“D.”"
   expect after_opening("{each("Tom", "He")} went out and came back.{rest}") == "Ruth Tom"
   expect after_opening("Tom left the room. Ruth stared after Tom.{rest}") == "Ruth ?"
+}
+
+const in_the_car = "Ruth and Tom sat in the car."
+
+test "two who are alone take turns from the first reply" {
+  narration = each(
+    in_the_car,
+    "Ruth found Tom in the shed.",
+    "Ruth and Tom sat in the car. Ruth thought of Ida.",
+    "Ruth, Tom and Ida sat at breakfast. Ida left the room.",
+    "Everyone left. Ruth and Tom sat on the stairs.",
+  )
+  expect speakers("{narration}\n{exchange}") == "Ruth Tom Ruth Tom"
+  expect speakers("I sat beside Ruth.\n{exchange}") == "Ruth Nick Ruth Nick"
+}
+
+test "that reply is a counted turn" {
+  lines = Reading("{in_the_car}\n{exchange}", players).lines
+  expect lines.map(line => line.counted_turns) == [0, 1, 2, 3]
+  expect lines[1].verdict == :heard(tom.id, :two_alone(:member(ruth.id)))
+}
+
+test "it takes exactly two" {
+  narration = each(
+    "Ruth thought of Tom.",
+    "Ruth sat in Tom’s car.",
+    "Ruth, Tom and Ida sat in the car.",
+    "Ruth and Tom sat with the doctor.",
+    "Ruth and Tom sat in the car.\n* * *",
+    "Ruth sat with the children.",
+    "Ruth sat with the doctor and the nurse.",
+    "Ruth, Tom and Ida sat in the car.\nShe left.",
+  )
+  expect speakers("{narration}\n{exchange}") == "Ruth ? ? ?"
+  expect speakers("{in_the_car}\n“Ready?” Ruth asked.\n“Are we, Ida?”") == "Ruth ?"
+}
+
+test "two who have both spoken take turns in front of a silent third" {
+  expect speakers("Ida sat by the fire.\n“A,” said Ruth.\n“B,” said Tom.\n“C.”") == "Ruth Tom Ruth"
+}
+
+test "the turns of two alone settle their pronouns, and begin with whoever is first heard" {
+  dishes = """
+    Ida and Ruth did the dishes.
+    “Well?” Ida asked.
+    “Tom won’t sign.”
+    “Ask again.” She put a glass away.
+    “I can’t,” she said.
+    """
+  expect speakers(dishes) == "Ida Ruth Ida Ruth"
+  expect speakers("{in_the_car}\n“Ready?”\n“No,” said Tom.\n“Why not?”") == "? Tom Ruth"
+}
+
+test "whatever else stops turn-taking stops theirs" {
+  second = each("“No,” came the reply.", "“No,” they said.", "He left.\n“No.”", "“No, Tom.”")
+  expect speakers("{in_the_car}\n“Ready?” Ruth asked.\n{second}") == "Ruth ?"
+  expect speakers("{in_the_car}\n“Ready?” Ruth asked.\n“No,” came the reply.\n“Why not?”")
+    == "Ruth ? ?"
+}
+
+test "one of the two may be a stranger, who stays one person under another name" {
+  visit = "Ruth sat with a doctor.\n“Ready?” Ruth asked."
+  expect speakers("{visit}\n“No.”\n“Why?”\n“Wait,” said the doctor.\n“Oh.”") == "Ruth ? Ruth ? Ruth"
+  expect verdicts("{visit}\n“No,” he said.")[1] == :unclear(:stranger("a doctor"))
+  expect speakers("{visit}\n“Well?” she said.") == "Ruth Ruth"
+  expect verdicts("It was Ida’s room. {visit}\n“Well?” she said.")[1] == :unclear(:pronoun)
 }

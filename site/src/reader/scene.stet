@@ -321,6 +321,7 @@ spec fn takes_turn_if_due(scene: [Clues], earlier: [Verdict], verdict: Verdict) 
       mentioned: scene[at].mentioned,
       events: scene[at].events,
       entered: scene[at].entered,
+      pair: scene[at].pair,
     }
         and called_by(scene[at - 1], earlier[..at - 1]).is_empty()
         and are_only_talkers(scene, earlier, :member(next), last)

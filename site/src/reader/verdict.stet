@@ -19,6 +19,7 @@ pub type Reason =
   | answer
   | address
   | turn_taking(partner: Voice)
+  | two_alone(partner: Voice)  // The first turn of someone who's alone with a speaker.
 
 pub type Doubt =
   | stranger(Text)
