@@ -32,6 +32,8 @@ fn because(reason: Reason, name: Str, turns: Int, cast: [Character]) -> Text {
     :lead_in => "The narration just before is about {name}."
     :presses_on => "Nobody answered, so {name} goes on."
     :answer => "The line before calls {name} by name."
+    :handed_over =>
+      "The narration shows that the line before is said to {name}, which hands {name} the turn."
     :address => "Two people are talking, and this line names the other."
     :two_alone(partner) =>
       "Only {called(partner, cast)} and {name} are there, so it’s {name}’s turn."

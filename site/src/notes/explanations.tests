@@ -34,3 +34,6 @@ fn why_last(text: Str) -> Text {
 
 expect why_last("Ida and Tom sat.\n“Ready?” Ida asked.\n“No.”")
   == "Only Ida and Tom are there, so it’s Tom’s turn."
+
+expect why_last("Ida turned to Tom. “Ready?”\n“No.”")
+  == "The narration shows that the line before is said to Tom, which hands Tom the turn."

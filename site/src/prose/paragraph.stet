@@ -1,9 +1,10 @@
 // Gathers the clues that one paragraph holds, without looking at any other.
 import unicode
-import ../reader/clues { Clues, Subject }
+import ../reader/clues { Clues, Handover, Subject }
 import ./address
 import ./breaks { is_scene_break }
 import ./later_names { later_names }
+import ./listeners { handovers_in }
 import ./names { Names }
 import ./narration { Narration, Topic, first_named, last_topic }
 import ./people { has_rival_subjects }
@@ -48,8 +49,11 @@ pub fn Paragraph.leaves_speech_open(self) -> Bool {
 }
 
 pub fn Paragraph.asks_at(self, index: Int) -> Bool {
-  quote = @quotes.get(index) else return false
-  quote.clues.place != :phrase and address.is_question(quote.quotation.words.cut_from(@text))
+  @quotes.get(index) is some(quote) and quote.asks(@text)
+}
+
+fn Quote.asks(self, paragraph: Str) -> Bool {
+  @clues.place != :phrase and address.is_question(@quotation.words.cut_from(paragraph))
 }
 
 // Whether it has no tag or action of its own.
@@ -136,7 +140,8 @@ pub fn Paragraph.new(text: Str, names: Names) -> Paragraph {
 
   subjects = quotes.filter_map(quote => quote.clues.tag)
   is_one_turn = subjects.all(subject => subject == subjects[0])
-  share_clues(edit quotes, is_one_turn)
+  handovers = handovers_of(quotes, gaps, text, names, is_one_turn)
+  share_clues(edit quotes, is_one_turn, handovers)
   Paragraph {
     text,
     is_break: is_scene_break(text),
@@ -202,8 +207,35 @@ fn awaits_noun(before: [Sentence]) -> Bool {
     and not speech_verbs.has(sentence.word(last - 1))
 }
 
+// For each quotation, those anywhere in its paragraph. A look counts only if its turn has a
+// question.
+fn handovers_of(
+  quotes: [Quote],
+  gaps: [List<tokens.Token>],
+  text: Str,
+  names: Names,
+  is_one_turn: Bool,
+) -> List<List<Handover>> {
+  if quotes.is_empty() { return [] }
+
+  last_call = quotes.find_last_where(quote => not quote.clues.own_calls.is_empty()) else -1
+  var found = List<Handover>()
+  for index, gap in gaps {
+    beside = quotes[max(index - 1, 0)..min(index + 1, quotes.size)].filter_map(quote => quote.tag)
+    for handover in handovers_in(sentences_of(gap, text, names), beside) {
+      latest = Handover { ..handover, follows_calls: last_call < index < quotes.size }
+      found.retain(earlier => earlier != latest)
+      found.push(latest)
+    }
+  }
+
+  asks = quotes.map(quote => quote.asks(text))
+  turn_asks = is_one_turn and asks.has(true)
+  asks.map(line_asks => found.filter(it => line_asks or turn_asks or not it.needs_question))
+}
+
 // By convention a paragraph is one person's turn, unless its tags say otherwise.
-fn share_clues(edit quotes: List<Quote>, is_one_turn: Bool) {
+fn share_clues(edit quotes: List<Quote>, is_one_turn: Bool, handovers: [List<Handover>]) {
   claim quotes.size == (old quotes).size
   claim every at, quote in quotes { is_same_quote(quote, (old quotes)[at]) }
   claim every at, quote in quotes { is_shared_with(old quotes, at, quote.clues) }
@@ -225,6 +257,7 @@ fn share_clues(edit quotes: List<Quote>, is_one_turn: Bool) {
     if is_one_turn { quote.clues.addressed = addressed }
     quote.clues.has_unread_tag = has_unread_tag
     quote.clues.later_name = named_later[at]
+    quote.clues.handovers = handovers[at]
     if has_begun {
       quote.clues.place = :same_paragraph
     } else if quote.clues.tag is none {

@@ -49,6 +49,15 @@ pub type Party =
   | they(unless_there: List<CharacterId>)  // Those who go by "they", and the narrator.
   | unknown
 
+// As in "Ruth turned to Tom". It outranks the names in address only if it comes after them all, and
+// leads into more speech.
+pub data Handover {
+  by: Subject,
+  to: Subject,
+  needs_question: Bool = false,
+  follows_calls: Bool = false,
+}
+
 pub data Clues {
   place: Place = :new_turn,
   tag: Subject? = none,
@@ -76,6 +85,10 @@ pub data Clues {
   addressed: List<CharacterId> = [],
   // Those of them who are called in this very quotation, and not just in its turn.
   own_calls: List<CharacterId> = [],
+  // Its paragraph's, whoever makes them.
+  handovers: List<Handover> = [],
+  // Whether the last of those addressed is there by a handover, which ./handovers works out.
+  is_handed_over: Bool = false,
   // How many lines back the question is, if the first of those names is a whole line just after
   // one.
   lines_since_question: Size? = none,

@@ -15,6 +15,7 @@ pub data Memory {
   // This is none at first, and after a line that the reader couldn't place.
   last: Voice? = none,
   asked: CharacterId? = none,
+  was_handed_over: Bool = false,
   // Whom a pronoun may mean. To be mentioned is enough, so they needn't all be there.
   present: Set<CharacterId> = Set(),
   // Those who may have left since they last spoke. They take no turn, but still make a crowd.
@@ -100,6 +101,7 @@ pub fn Memory.remember(edit self, clues: Clues, verdict: Verdict) {
 fn Memory.hear(edit self, clues: Clues, verdict: Verdict) {
   @last = verdict.voice()
   @asked = clues.addressed.last()
+  @was_handed_over = clues.is_handed_over
   for character in clues.addressed { @present.add(character) }
   if verdict.speaker() is some(speaker) { @present.add(speaker) }
 
@@ -123,7 +125,7 @@ pub fn Memory.judge(self, clues: Clues) -> Verdict {
     result == :heard(speaker, :pronoun)
   }
 
-  claim if result is :heard(speaker, :answer) { @asked == speaker }
+  claim if result is :heard(speaker, :answer | :handed_over) { @asked == speaker }
   claim if result is :heard(speaker, :presses_on) {
     @is_talking(:member(speaker)) and not @missing.has(:member(speaker))
   }
@@ -297,7 +299,9 @@ fn Memory.by_conversation(self, clues: Clues) -> Verdict {
 
   // Whoever has just kept silent has let their turn go by.
   if clues.silent is not none { return :unclear(:open_floor) }
-  if @asked is some(asked) and not clues.addressed.has(asked) { return :heard(asked, :answer) }
+  if @asked is some(asked) and not clues.addressed.has(asked) {
+    return :heard(asked, if @was_handed_over { :handed_over } else { :answer })
+  }
 
   talkers = @talkers()
   match talkers.size {

@@ -1,6 +1,7 @@
 // The rules of the brief, as claims about a whole scene.
 import ./clues { Clues, Subject }
 import ./company { Attendees, Company }
+import ./handovers { listener_of }
 import ./memory { Memory }
 import ./talking {
   are_only_talkers, has_spoken_and_stayed, has_third_pronoun, is_talking, latest_turn, latest_voice,
@@ -114,6 +115,11 @@ fn read_next(
     every other: Voice {
       memory.has_third_pronoun(one, other) == has_third_pronoun(scene, earlier, one, other)
     }
+  }
+
+  if listener_of(clues, memory, company.people.value) is some(listener) {
+    clues.addressed.push(listener)
+    clues.is_handed_over = true
   }
 
   verdict = memory.judge(clues)

@@ -17,6 +17,7 @@ pub type Reason =
   | lead_in
   | presses_on
   | answer
+  | handed_over
   | address
   | turn_taking(partner: Voice)
   | two_alone(partner: Voice)  // The first turn of someone who's alone with a speaker.

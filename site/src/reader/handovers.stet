@@ -1,0 +1,46 @@
+// Works out whom a line's speaker hands over to, as in: Ruth turned to Tom. “Your turn.”
+import ../story/cast { CharacterId }
+import ./clues { Clues, Handover }
+import ./company { Attendee }
+import ./memory { Memory }
+import ./verdict { Verdict, Voice }
+
+// A handover works like a call, and so may itself show who "she" is. So each is tried as one, and
+// counts if the line then goes to whoever made it.
+pub fn listener_of(clues: Clues, memory: Memory, people: [Attendee]) -> CharacterId? {
+  for handover in reverse clues.handovers {
+    if not clues.addressed.is_empty() and not handover.follows_calls { continue }
+    speaker: Voice? = if handover.by is :pronoun(_) {
+      memory.judge(clues).voice()
+    } else {
+      handover.by.voice()
+    }
+
+    listener = one_meant(handover, speaker, people) else continue
+    var tried = copy clues
+    tried.addressed.push(listener)
+    verdict = memory.judge(tried)
+    if verdict.speaker() != listener and is_speakers(handover, clues, verdict) { return listener }
+  }
+
+  none
+}
+
+// "Him" or "her" has to fit just one other person who's there, and nobody who still may be.
+fn one_meant(handover: Handover, speaker: Voice?, people: [Attendee]) -> CharacterId? {
+  if handover.to is :named(listener) { return listener }
+
+  [only] = people.filter(
+    person => person.whereabouts is not :left(_)
+      and person.voice != speaker
+      and handover.to.may_be(person.voice)
+  ) else return none
+  if only.voice is :member(listener) and only.whereabouts == :there { listener } else { none }
+}
+
+// In “Go on,” she said to Tom, the line is hers even if a reader can't tell who she is.
+fn is_speakers(handover: Handover, clues: Clues, verdict: Verdict) -> Bool {
+  if verdict.voice() is some(voice) { return handover.by.may_be(voice) }
+  if clues.has_any_tag() { return clues.nearest_tag() == handover.by }
+  clues.action == handover.by and clues.stranger_before is none
+}
