@@ -29,7 +29,7 @@ pub live text = @manuscript.text
 pub live cast = @manuscript.cast
 pub live names = Names(@cast)
 live parsed = @parsed_before.revised(@text, @cast)
-pub live reading = Reading.of(@parsed)
+pub live reading = Reading.of(@parsed, [])
 pub live notes = review.notes_on(@reading.lines, @manuscript.intents, @attention)
 pub live spots = review.spots_in(@notes)
 

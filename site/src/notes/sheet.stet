@@ -5,6 +5,7 @@ import ../prose/quotations
 import ../reader/reading { Reading }
 import ../story/cast { Character }
 import ../story/intents { Intents }
+import ../story/scene_marks { SceneMark }
 import ./review { Attention, notes_on }
 import ./rows { Row, marked, rows_of }
 
@@ -14,10 +15,11 @@ pub proof fn every_quotation_is_drawn(
   text: Str,
   cast: [Character],
   intents: Intents,
+  marks: [SceneMark],
   attention: Attention,
 ) {
   claim if before.revised(text, cast) returns parsed
-      and Reading.of(parsed) returns read
+      and Reading.of(parsed, marks) returns read
       and notes_on(read.lines, intents, attention) returns notes
       and rows_of(text, read.passages, notes, cast) returns drawn {
     drawn.size == text.parts('\n').size and every number, row in drawn {

@@ -1,6 +1,7 @@
 // Gathers the clues that one paragraph holds, without looking at any other.
 import unicode
 import ../reader/clues { Clues, Handover, Subject }
+import ../story/scene_marks { Person }
 import ./address
 import ./breaks { is_scene_break }
 import ./later_names { later_names }
@@ -9,6 +10,7 @@ import ./names { Names }
 import ./narration { Narration, Topic, first_named, last_topic }
 import ./people { has_rival_subjects }
 import ./quotations { Quotation }
+import ./sightings { people_seen }
 import ./span { Span }
 import ./subjects { Sentence }
 import ./tags { Ending, Tag }
@@ -101,6 +103,10 @@ pub fn Paragraph.new(text: Str, names: Names) -> Paragraph {
       clues.place = :phrase
     } else {
       clues.tag = tag?.subject
+      if tag is some(joint) and joint.subject == :several {
+        clues.joint_speakers = joint_speakers(joint, text, names)
+      }
+
       clues.has_unread_tag = following is none
         and after.first() is some(sentence)
         and tags.may_hide_speaker(sentence, ending)
@@ -181,6 +187,12 @@ fn tag_between(before: [Sentence], ending: Ending, following: Tag?, previous: Ta
   is_outbid =
     leading == previous and ending == :comma and following is some(tag) and tag.has_verb_first()
   if is_outbid { following } else { leading }
+}
+
+fn joint_speakers(tag: Tag, paragraph: Str, names: Names) -> List<Person> {
+  words = names.mark(tokens.tokenize(paragraph, tag.subject_span))
+  people_seen(Sentence { tokens: words, paragraph, names })
+    .filter_map(speaker => speaker.subject.voice()?.person())
 }
 
 fn is_led_by_rivals(before: [Sentence]) -> Bool {

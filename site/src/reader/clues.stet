@@ -1,5 +1,6 @@
 // All that the reader is told about a quotation. What the novelist meant isn't among it.
 import ../story/cast { CharacterId }
+import ../story/scene_marks { Person }
 import ./scene { called_by }
 import ./verdict { Verdict, Voice }
 
@@ -16,6 +17,10 @@ pub fn Subject.voice(self) -> Voice? {
     :stranger(name) => :stranger(name)
     :pronoun(_) | :several => none
   }
+}
+
+pub fn Subject.is_among(self, people: [Person]) -> Bool {
+  @voice() is some(voice) and people.has(voice.person())
 }
 
 // Any pronoun may be a stranger's.
@@ -61,6 +66,8 @@ pub data Handover {
 pub data Clues {
   place: Place = :new_turn,
   tag: Subject? = none,
+  // Whom that names, if it's for several people.
+  joint_speakers: List<Person> = [],
   // The tag of a later quotation in the same paragraph.
   later_tag: Subject? = none,
   // The tag of a later paragraph that its speech runs on into, if its own has no tag or action.
@@ -95,6 +102,8 @@ pub data Clues {
   // Whom the narration has named since the quotation before, and what it has said of who's there.
   mentioned: List<CharacterId> = [],
   events: List<Event> = [],
+  // Whom the novelist has marked as there from the start, if this is its scene's first line.
+  there_by_mark: List<Voice> = [],
   // The rest depend on who's there, so ./company fills them in from those events. First, who has
   // left, and everyone whom another exit could be about, as in "she left" or "the porter left".
   departed: List<Voice> = [],
@@ -122,6 +131,12 @@ pub fn Clues.resolved_tag(self) -> Subject? {
   } else {
     tag
   }
+}
+
+// Whether the tag that it goes by names a person, alone or with others.
+pub fn Clues.tags(self, person: Person) -> Bool {
+  (@nearest_tag()?.voice() is some(voice) and voice.person() == person)
+    or @joint_speakers.has(person)
 }
 
 pub fn Clues.has_any_tag(self) -> Bool { @hides_tag() or @nearest_tag() is not none }

@@ -1,10 +1,10 @@
 // Who is in a scene, as a reader would have it at one of its lines.
 import ../prose/vocabulary { is_word_for_people }
 import ./clues { Clues, Event, Party, Subject }
-import ./verdict { Verdict, Voice }
+import ./verdict { Verdict, Voice, someone_else }
 
 // What put someone there. A line is counted from its scene's first.
-pub type Cause = narration(Text) | call(line: Int) | speech(line: Int)
+pub type Cause = narration(Text) | call(line: Int) | speech(line: Int) | mark
 
 // An exit has the words that tell of it.
 pub type Whereabouts = there | may_have_left(Text) | left(Text)
@@ -30,6 +30,10 @@ pub fn Company.new() -> Company { Company { people: Frozen.of(List<Attendee>()) 
 pub fn Company.notice(edit self, edit clues: Clues, line: Int) {
   var changes = Changes { departed: clues.departed, may_have_left: clues.may_have_left }
   if @former_name.take() is some(voice) { changes.departed.push(voice) }
+  for voice in clues.there_by_mark {
+    if @meet(voice, :mark) { changes.admit(voice) }
+  }
+
   for event in clues.events { @take_in(event, edit changes) }
   Changes { departed, may_have_left, entered } = take changes
   (clues.departed, clues.may_have_left, clues.entered) = (departed, may_have_left, entered)
@@ -60,6 +64,10 @@ type Changes { departed: List<Voice>, may_have_left: List<Voice>, entered: List<
 
 fn Company.take_in(edit self, event: Event, edit changes: Changes) {
   match event.move {
+    :appears(voice) if @find_unnamed(voice) is some(index) => {
+      @put(index, Attendee { ..@people[index], voice })
+      changes.departed.push(someone_else)
+    }
     :appears(voice) => if @meet(voice, :narration(event.words)) { changes.admit(voice) }
     :departs(character) => {
       @send_off([:member(character)], [:named(character)], event.words)
@@ -145,7 +153,7 @@ fn Company.latest_to_leave(self, pronoun: Subject) -> List<Voice> {
 pub fn Company.hear(edit self, clues: Clues, verdict: Verdict, line: Int) {
   voice = verdict.voice() else return
   if clues.nearest_tag() is some(:stranger(_)) { @tagged.add(voice) }
-  index = @find(voice) else return @add(voice, :speech(line))
+  index = (@find(voice) else @find_unnamed(voice)) else return @add(voice, :speech(line))
 
   if @people[index].voice != voice {
     person = copy @people[index]
@@ -202,6 +210,15 @@ fn Company.find(self, voice: Voice) -> Int? {
     person => person.voice is :stranger(known)
       and (is_short_for(name, known) or is_short_for(known, name))
   )
+}
+
+// The first stranger whom the text names is the one whom a mark put there.
+fn Company.find_unnamed(self, voice: Voice) -> Int? {
+  if voice is :stranger(_) {
+    @people.find_where(person => person.voice == someone_else)
+  } else {
+    none
+  }
 }
 
 // "The man" may stand for "a man", "the tall man" or "the man in the hat".

@@ -53,6 +53,12 @@ pub spec fn quotes_before(paragraphs: [Frozen<Paragraph>], number: Int) -> Int {
   paragraphs[..number].sum(paragraph => paragraph.quotes.size)
 }
 
+pub spec fn bytes_before(paragraphs: [Frozen<Paragraph>], number: Int) -> Int {
+  require 0 <= number <= paragraphs.size
+
+  paragraphs[..number].sum(paragraph => paragraph.text.size + 1)
+}
+
 spec fn are_passed_on(quotes: [Quote], found: [Clues], first: Int) -> Bool {
   0 <= first
     and first + quotes.size <= found.size

@@ -1,10 +1,12 @@
-// A whole manuscript, as a reader would take it. It's worked out from the text and the cast alone.
+// A whole manuscript, as a reader would take it. It's worked out from the text, the cast and the
+// scenes' marks alone.
 import ../prose/paragraph { Paragraph, Quote }
 import ../prose/parsed { Parsed }
 import ../prose/span { Span }
 import ../story/cast { Character }
+import ../story/scene_marks { SceneMark }
 import ./company { Attendees }
-import ./context { quotes_before }
+import ./context { bytes_before, quotes_before }
 import ./scene { Account }
 import ./scenes { are_read_apart, obey_tags, starts_over, verdicts_on }
 import ./verdict { Verdict }
@@ -26,11 +28,11 @@ pub data Line {
   company: Attendees,
 }
 
-pub fn Reading.new(text: Str, cast: [Character]) -> Reading {
-  Reading.of(Parsed().revised(text, cast))
+pub fn Reading.new(text: Str, cast: [Character], marks: [SceneMark] = []) -> Reading {
+  Reading.of(Parsed().revised(text, cast), marks)
 }
 
-pub fn Reading.of(parsed: Parsed) -> Reading {
+pub fn Reading.of(parsed: Parsed, marks: [SceneMark]) -> Reading {
   // Each paragraph is one passage, each of its quotations is one line, and there's no other line.
   claim result.passages.size == parsed.paragraphs.size
   claim result.lines.size == quotes_before(parsed.paragraphs, parsed.paragraphs.size)
@@ -39,8 +41,8 @@ pub fn Reading.of(parsed: Parsed) -> Reading {
       and has_lines(parsed.paragraphs[number], number, passage, result.lines)
   }
 
-  // Nothing carries over a scene break.
-  claim are_read_apart(parsed.paragraphs, result.lines.map(line => line.verdict))
+  // Nothing carries over a scene break, and no mark reaches outside its own scene.
+  claim are_read_apart(parsed.paragraphs, marks, result.lines.map(line => line.verdict))
 
   // So nobody is given a line by turn until both of the two have been heard since the last break.
   claim every passage in result.passages {
@@ -59,7 +61,7 @@ pub fn Reading.of(parsed: Parsed) -> Reading {
   }
 
   passages = passages_of(parsed.paragraphs)
-  lines = lines_of(parsed.paragraphs, passages, verdicts_on(parsed.paragraphs))
+  lines = lines_of(parsed.paragraphs, passages, verdicts_on(parsed.paragraphs, marks))
   Reading { passages, lines }
 }
 
@@ -87,12 +89,6 @@ spec fn is_passage_of(paragraphs: [Frozen<Paragraph>], number: Int, passage: Pas
     and passage.span.end == passage.span.start + paragraph.text.size
     and passage.first_line == quotes_before(paragraphs, number)
     and passage.end_line == passage.first_line + paragraph.quotes.size
-}
-
-spec fn bytes_before(paragraphs: [Frozen<Paragraph>], number: Int) -> Int {
-  require 0 <= number <= paragraphs.size
-
-  paragraphs[..number].sum(paragraph => paragraph.text.size + 1)
 }
 
 fn lines_of(paragraphs: [Frozen<Paragraph>], passages: [Passage], account: Account) -> List<Line> {

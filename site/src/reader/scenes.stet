@@ -1,15 +1,18 @@
 // Cuts a manuscript at its scene breaks, and reads each scene by itself.
 import ../prose/paragraph { Paragraph, Quote }
+import ../prose/span { Span }
+import ../story/scene_marks { Corrections, SceneMark, corrections_in, first_of_each }
 import ./company { Attendees }
-import ./context { clues_in, quotes_before }
+import ./context { bytes_before, clues_in, quotes_before }
+import ./corrections { corrected }
 import ./scene { Account, obeys_tag }
 import ./verdict { Verdict }
 
 // A break opens the scene that follows it, so a quotation in a chapter's title is in that chapter.
-pub fn verdicts_on(paragraphs: [Frozen<Paragraph>]) -> Account {
+pub fn verdicts_on(paragraphs: [Frozen<Paragraph>], marks: [SceneMark]) -> Account {
   claim result.companies.size == result.verdicts.size
   claim result.verdicts.size == quotes_before(paragraphs, paragraphs.size)
-  claim are_read_apart(paragraphs, result.verdicts)
+  claim are_read_apart(paragraphs, marks, result.verdicts)
   claim every number in 0..paragraphs.size {
     if paragraphs[number].is_break {
       starts_over(result.verdicts, quotes_before(paragraphs, number))
@@ -21,13 +24,14 @@ pub fn verdicts_on(paragraphs: [Frozen<Paragraph>]) -> Account {
   }
 
   var verdicts = List<Verdict>(), companies = List<Attendees>(), start = 0
+  var span = Span { start: 0, end: 0 }
   for at in 0..paragraphs.size {
     invariant 0 <= start <= at and verdicts.size == quotes_before(paragraphs, start)
     invariant is_edge(paragraphs, start)
       and every inside in start + 1..=at { not is_edge(paragraphs, inside) }
     invariant every from in 0..=start {
       every to in from..=start {
-        if is_scene(paragraphs, from, to) { is_read_alone(paragraphs, from, to, verdicts) }
+        if is_scene(paragraphs, from, to) { is_read_alone(paragraphs, marks, from, to, verdicts) }
       }
     }
 
@@ -40,19 +44,21 @@ pub fn verdicts_on(paragraphs: [Frozen<Paragraph>]) -> Account {
     }
 
     end = at + 1
+    span.end += paragraphs[at].text.size + 1
     if end == paragraphs.size or paragraphs[end].is_break {
-      account = read_alone(paragraphs[start..end])
+      account = read_alone(paragraphs[start..end], corrections_in(marks, span))
       verdicts.extend(account.verdicts)
       companies.extend(account.companies)
       start = end
+      span.start = span.end
     }
   }
 
   Account { verdicts, companies }
 }
 
-fn read_alone(paragraphs: [Frozen<Paragraph>]) -> Account {
-  claim result == scene.read(clues_in(paragraphs))
+fn read_alone(paragraphs: [Frozen<Paragraph>], corrections: Corrections) -> Account {
+  claim result == scene.read(corrected(clues_in(paragraphs), corrections))
   claim result.companies.size == result.verdicts.size
   claim result.verdicts.size == quotes_before(paragraphs, paragraphs.size)
     and starts_over(result.verdicts, 0)
@@ -60,7 +66,7 @@ fn read_alone(paragraphs: [Frozen<Paragraph>]) -> Account {
     obey_tags(paragraphs[number].quotes, result.verdicts, quotes_before(paragraphs, number))
   }
 
-  scene.read(clues_in(paragraphs))
+  scene.read(corrected(clues_in(paragraphs), corrections))
 }
 
 // From the line `first` on, a turn is only taken between two who have been heard since then.
@@ -79,11 +85,16 @@ pub spec fn obey_tags(quotes: [Quote], verdicts: [Verdict], first: Int) -> Bool 
     and every index, quote in quotes { obeys_tag(quote.clues, verdicts[first + index]) }
 }
 
-// Each scene gets just the verdicts that it would get if it were the whole manuscript.
-pub spec fn are_read_apart(paragraphs: [Frozen<Paragraph>], verdicts: [Verdict]) -> Bool {
+// Each scene gets just the verdicts that it would get if it and its marks were the whole
+// manuscript.
+pub spec fn are_read_apart(
+  paragraphs: [Frozen<Paragraph>],
+  marks: [SceneMark],
+  verdicts: [Verdict],
+) -> Bool {
   every start in 0..=paragraphs.size {
     every end in start..=paragraphs.size {
-      if is_scene(paragraphs, start, end) { is_read_alone(paragraphs, start, end, verdicts) }
+      if is_scene(paragraphs, start, end) { is_read_alone(paragraphs, marks, start, end, verdicts) }
     }
   }
 }
@@ -101,6 +112,7 @@ spec fn is_scene(paragraphs: [Frozen<Paragraph>], start: Int, end: Int) -> Bool 
 
 spec fn is_read_alone(
   paragraphs: [Frozen<Paragraph>],
+  marks: [SceneMark],
   start: Int,
   end: Int,
   verdicts: [Verdict],
@@ -108,6 +120,9 @@ spec fn is_read_alone(
   require 0 <= start <= end <= paragraphs.size
 
   (first, last) = (quotes_before(paragraphs, start), quotes_before(paragraphs, end))
+  own = marks.filter(
+    mark => bytes_before(paragraphs, start) <= mark.at < bytes_before(paragraphs, end)
+  )
   first <= last <= verdicts.size
-    and verdicts[first..last] == scene.read(clues_in(paragraphs[start..end])).verdicts
+    and verdicts[first..last] == read_alone(paragraphs[start..end], first_of_each(own)).verdicts
 }

@@ -1,11 +1,19 @@
 // What the reader makes of a quotation.
 import ../story/cast { CharacterId }
+import ../story/scene_marks { Person }
 
 // There's no third case, so a quotation has one speaker or is unclear.
 pub type Verdict = heard(speaker: CharacterId, reason: Reason) | unclear(Doubt)
 
 // Someone who's talking. A stranger takes turns as anyone does, but can't be given a line.
 pub type Voice = member(CharacterId) | stranger(Text)
+
+// The stranger whom a mark puts in a scene, until the text has a name for them.
+pub const someone_else = Voice.stranger("someone else")
+
+pub fn Voice.person(self) -> Person {
+  if self is :member(character) { :character(character) } else { :someone_else }
+}
 
 pub type Reason =
   | tag
