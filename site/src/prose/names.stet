@@ -1,10 +1,16 @@
 // Recognizes the cast by their names, and by the parts of a name that only one of them has.
 import ../story/cast { Character, CharacterId, Pronoun }
+import ../story/scene_marks { Person }
 import ./tokens { Token, tokenize_all }
 import ./vocabulary { may_be_verb, speech_verbs }
 
-// Each list of names is filed under its first word, with the longest first.
-pub type Names { by_first_word: Map<Text, List<Name>>, cast: List<Character> }
+// Each list of names is filed under its first word, with the longest first. No sentence is taken
+// to be about those who are `ignored`.
+pub type Names {
+  by_first_word: Map<Text, List<Name>>,
+  cast: List<Character>,
+  pub readonly ignored: List<Person> = [],
+}
 
 type Name { words: List<Token>, owner: CharacterId, is_part: Bool = false }
 
@@ -21,6 +27,8 @@ pub fn Names.new(cast: [Character]) -> Names {
 
   Names { by_first_word, cast }
 }
+
+pub fn Names.ignore(edit self, people: [Person]) { @ignored = people }
 
 pub fn Names.everyone(self) -> List<CharacterId> { @cast.map(character => character.id) }
 

@@ -1,6 +1,7 @@
 // What the narration between two quotations tells a reader about who might speak.
 import ../reader/clues { Event, Subject }
 import ../story/cast { CharacterId }
+import ../story/scene_marks { Person }
 import ./movements { deeds_at, events_in, leaves, sole_group }
 import ./people { main_person }
 import ./subjects { Mention, Sentence }
@@ -104,6 +105,12 @@ pub fn first_named(sentences: [Sentence]) -> CharacterId? {
   }
 
   none
+}
+
+pub fn subjects_of(sentences: [Sentence]) -> List<Person> {
+  sentences
+    .flat_map(sentence => [sentence.actor(), main_person(sentence)])
+    .filter_map(mention => mention?.subject.voice()?.person())
 }
 
 fn Narration.resolve(self, subject: Subject) -> Subject {

@@ -7,7 +7,7 @@ import ./breaks { is_scene_break }
 import ./later_names { later_names }
 import ./listeners { handovers_in }
 import ./names { Names }
-import ./narration { Narration, Topic, first_named, last_topic }
+import ./narration { Narration, Topic, first_named, last_topic, subjects_of }
 import ./people { has_rival_subjects }
 import ./quotations { Quotation }
 import ./sightings { people_seen }
@@ -18,7 +18,8 @@ import ./tokens
 import ./vocabulary { determiners, speech_verbs }
 
 // `ending` is the narration after the last quotation, which is all of it if there's none.
-// `last_topic` is what the last sentence of that is about.
+// `last_topic` is what the last sentence of that is about. `subjects` are those whom any of its
+// sentences is about.
 pub data Paragraph {
   text: Text,
   is_break: Bool,
@@ -26,6 +27,7 @@ pub data Paragraph {
   ending: Narration,
   last_topic: Topic?,
   is_one_turn: Bool,
+  subjects: List<Person>,
 }
 
 // `actors` are those who act between the quotation before and this one, and `topic` is what the
@@ -155,7 +157,28 @@ pub fn Paragraph.new(text: Str, names: Names) -> Paragraph {
     ending: narration,
     last_topic: topic,
     is_one_turn,
+    subjects: gaps.flat_map(gap => subjects_of(sentences_of(gap, text, names))),
   }
+}
+
+// Reads its narration again with other names, and keeps its quotations and their tags.
+pub fn Paragraph.reread(self, names: Names) -> Paragraph {
+  again = Paragraph(@text, names)
+  quotes = List.filled_by(@quotes.size, index => {
+    (quote, fresh) = (@quotes[index], again.quotes[index])
+    clues = Clues {
+      ..quote.clues,
+      has_rival_subjects: quote.clues.has_rival_subjects and fresh.clues.has_rival_subjects,
+      action: fresh.clues.action,
+      named_after: fresh.clues.named_after,
+      handovers: fresh.clues.handovers,
+      events: fresh.clues.events,
+    }
+
+    Quote { ..quote, clues, topic: fresh.topic }
+  })
+
+  Paragraph { ..self, quotes, ending: again.ending, last_topic: again.last_topic }
 }
 
 // Every quotation that's found is kept, once and in order, and the reader is told of its tag.

@@ -4,7 +4,10 @@ import ../story/cast { Character }
 import ./names { Names }
 import ./paragraph { Paragraph }
 
-pub type Parsed { cast: List<Character>, pub readonly paragraphs: List<Frozen<Paragraph>> }
+pub type Parsed {
+  pub readonly cast: List<Character>,
+  pub readonly paragraphs: List<Frozen<Paragraph>>,
+}
   // A paragraph that's kept is never out of date.
   claim every paragraph in @paragraphs {
     paragraph.value == Paragraph(paragraph.text, Names(@cast))

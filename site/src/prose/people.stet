@@ -14,6 +14,7 @@ pub fn main_person(sentence: Sentence) -> Mention? {
   for at in sentence.main_clause_at()..sentence.tokens.size {
     if not sentence.may_start_clause(at) and not follows_time(sentence, at) { continue }
     person = person_at(sentence, at) else continue
+    if person.subject.is_among(sentence.names.ignored) { continue }
     if at == first or not sentence.parts_phrases(person.next) or has_verb(sentence, person) {
       return person
     }
@@ -35,6 +36,7 @@ pub fn has_rival_subjects(sentence: Sentence) -> Bool {
     if main is some(it) and it.span.has(token.span.start) { continue }
     if at > 0 and may_be_name(token) and may_be_name(sentence.tokens[at - 1]) { continue }
     person = person_at(sentence, at) else (unlisted_name_at(sentence, at) else continue)
+    if person.subject.is_among(sentence.names.ignored) { continue }
     if not has_own_clause(sentence, at, person) { continue }
     if first is none { first = person.subject }
     if first is some(one) and not is_same_person(one, person.subject) { return true }

@@ -189,6 +189,7 @@ pub fn Sentence.actor(self) -> Mention? {
   for at in @main_clause_at()..@tokens.size {
     if not @may_start_clause(at) { continue }
     mention = (if @opens_phrase(at) { @subject_at(at) } else { @mention_at(at) }) else continue
+    if mention.subject.is_among(@names.ignored) { continue }
     is_person = mention.subject is not :stranger(_) or gestures.has(@word(mention.next))
     if is_person and (at == first or not @parts_phrases(mention.next)) { return mention }
   }

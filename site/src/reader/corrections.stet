@@ -1,10 +1,51 @@
 // Changes a scene's clues as the novelist's marks say.
-import ../story/cast { CharacterId }
+import ../prose/names { Names }
+import ../prose/paragraph { Paragraph }
+import ../story/cast { Character, CharacterId }
 import ../story/scene_marks { Corrections, Person }
 import ./clues { Clues, Event, Move, Party, Subject }
+import ./context { clues_in }
 import ./verdict { Voice, someone_else }
 
-pub fn corrected(take scene: List<Clues>, corrections: Corrections) -> List<Clues> {
+pub fn corrected_clues(
+  paragraphs: [Frozen<Paragraph>],
+  cast: [Character],
+  corrections: Corrections,
+) -> List<Clues> {
+  if corrections.is_empty() { return clues_in(paragraphs) }
+  corrected(clues_in(reread_without(paragraphs, cast, absent_in(corrections))), corrections)
+}
+
+// Striking out someone's clues doesn't bring back those that they displaced, as Ida's action does
+// Ruth's in: Ruth sat. Ida had loved this chair. “No.”
+fn reread_without(
+  paragraphs: [Frozen<Paragraph>],
+  cast: [Character],
+  take absent: List<Person>,
+) -> List<Frozen<Paragraph>> {
+  var names = Names(cast), reread = List<Frozen<Paragraph>>()
+  for paragraph in paragraphs {
+    absent.retain(person => not paragraph.quotes.any(quote => quote.clues.tags(person)))
+    if tells_of(paragraph, absent) {
+      names.ignore(absent)
+      reread.push(Frozen.of(paragraph.reread(names)))
+    } else {
+      reread.push(paragraph)
+    }
+  }
+
+  reread
+}
+
+// Whether one of them may be a sentence's subject. Parsing is slow, so the rest are left as they
+// are.
+fn tells_of(paragraph: Paragraph, people: [Person]) -> Bool {
+  if people.is_empty() { return false }
+  paragraph.subjects.any(person => people.has(person))
+    or paragraph.quotes.any(quote => quote.clues.has_rival_subjects)
+}
+
+fn corrected(take scene: List<Clues>, corrections: Corrections) -> List<Clues> {
   var absent = absent_in(corrections)
   for edit clues in scene {
     if absent.is_empty() { break }
@@ -23,7 +64,7 @@ pub fn corrected(take scene: List<Clues>, corrections: Corrections) -> List<Clue
   scene
 }
 
-pub fn absent_in(corrections: Corrections) -> List<Person> {
+fn absent_in(corrections: Corrections) -> List<Person> {
   corrections.keys().filter(person => corrections.get(person) == :absent)
 }
 

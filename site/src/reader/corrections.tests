@@ -87,3 +87,20 @@ test "a mark changes no line outside its scene" (
     expect marked[..count] == plain[..count] and marked[2 * count..] == plain[2 * count..]
   }
 }
+
+test "the clues that they displaced count again" {
+  frame = each(
+    "Tom sat. <X> had loved it. “C.”",
+    "“C.” <X> had loved it. Tom sat.",
+    "<X> had loved it, and Tom sat. “C.”",
+    "Ruth said nothing. <X> had loved it.\n“C.”",
+    "Ruth sat. <X> had loved it. She left the room.\n“C.”",
+    "<X> had loved it, and Tom spat, “C.”",
+    "Tom sat. <X> had loved it.\n“C.”",
+    "Ruth, Tom and <X> walked out.\n“C.”",
+  )
+  unmentioned = speakers("{opening}\n{frame.replace("<X>", "The town")}\n“D.”", [])
+  for (name, person) in [("Ida", Person.character(ida.id)), ("Her mother", Person.someone_else)] {
+    expect speakers("{opening}\n{frame.replace("<X>", name)}\n“D.”", [away(person)]) == unmentioned
+  }
+}

@@ -42,7 +42,12 @@ pub fn Reading.of(parsed: Parsed, marks: [SceneMark]) -> Reading {
   }
 
   // Nothing carries over a scene break, and no mark reaches outside its own scene.
-  claim are_read_apart(parsed.paragraphs, marks, result.lines.map(line => line.verdict))
+  claim are_read_apart(
+    parsed.paragraphs,
+    parsed.cast,
+    marks,
+    result.lines.map(line => line.verdict),
+  )
 
   // So nobody is given a line by turn until both of the two have been heard since the last break.
   claim every passage in result.passages {
@@ -61,7 +66,7 @@ pub fn Reading.of(parsed: Parsed, marks: [SceneMark]) -> Reading {
   }
 
   passages = passages_of(parsed.paragraphs)
-  lines = lines_of(parsed.paragraphs, passages, verdicts_on(parsed.paragraphs, marks))
+  lines = lines_of(parsed.paragraphs, passages, verdicts_on(parsed.paragraphs, parsed.cast, marks))
   Reading { passages, lines }
 }
 

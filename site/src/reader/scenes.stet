@@ -1,18 +1,23 @@
 // Cuts a manuscript at its scene breaks, and reads each scene by itself.
 import ../prose/paragraph { Paragraph, Quote }
 import ../prose/span { Span }
+import ../story/cast { Character }
 import ../story/scene_marks { Corrections, SceneMark, corrections_in, first_of_each }
 import ./company { Attendees }
-import ./context { bytes_before, clues_in, quotes_before }
-import ./corrections { corrected }
+import ./context { bytes_before, quotes_before }
+import ./corrections { corrected_clues }
 import ./scene { Account, obeys_tag }
 import ./verdict { Verdict }
 
 // A break opens the scene that follows it, so a quotation in a chapter's title is in that chapter.
-pub fn verdicts_on(paragraphs: [Frozen<Paragraph>], marks: [SceneMark]) -> Account {
+pub fn verdicts_on(
+  paragraphs: [Frozen<Paragraph>],
+  cast: [Character],
+  marks: [SceneMark],
+) -> Account {
   claim result.companies.size == result.verdicts.size
   claim result.verdicts.size == quotes_before(paragraphs, paragraphs.size)
-  claim are_read_apart(paragraphs, marks, result.verdicts)
+  claim are_read_apart(paragraphs, cast, marks, result.verdicts)
   claim every number in 0..paragraphs.size {
     if paragraphs[number].is_break {
       starts_over(result.verdicts, quotes_before(paragraphs, number))
@@ -31,7 +36,9 @@ pub fn verdicts_on(paragraphs: [Frozen<Paragraph>], marks: [SceneMark]) -> Accou
       and every inside in start + 1..=at { not is_edge(paragraphs, inside) }
     invariant every from in 0..=start {
       every to in from..=start {
-        if is_scene(paragraphs, from, to) { is_read_alone(paragraphs, marks, from, to, verdicts) }
+        if is_scene(paragraphs, from, to) {
+          is_read_alone(paragraphs, cast, marks, from, to, verdicts)
+        }
       }
     }
 
@@ -46,7 +53,7 @@ pub fn verdicts_on(paragraphs: [Frozen<Paragraph>], marks: [SceneMark]) -> Accou
     end = at + 1
     span.end += paragraphs[at].text.size + 1
     if end == paragraphs.size or paragraphs[end].is_break {
-      account = read_alone(paragraphs[start..end], corrections_in(marks, span))
+      account = read_alone(paragraphs[start..end], cast, corrections_in(marks, span))
       verdicts.extend(account.verdicts)
       companies.extend(account.companies)
       start = end
@@ -57,8 +64,12 @@ pub fn verdicts_on(paragraphs: [Frozen<Paragraph>], marks: [SceneMark]) -> Accou
   Account { verdicts, companies }
 }
 
-fn read_alone(paragraphs: [Frozen<Paragraph>], corrections: Corrections) -> Account {
-  claim result == scene.read(corrected(clues_in(paragraphs), corrections))
+fn read_alone(
+  paragraphs: [Frozen<Paragraph>],
+  cast: [Character],
+  corrections: Corrections,
+) -> Account {
+  claim result == scene.read(corrected_clues(paragraphs, cast, corrections))
   claim result.companies.size == result.verdicts.size
   claim result.verdicts.size == quotes_before(paragraphs, paragraphs.size)
     and starts_over(result.verdicts, 0)
@@ -66,7 +77,7 @@ fn read_alone(paragraphs: [Frozen<Paragraph>], corrections: Corrections) -> Acco
     obey_tags(paragraphs[number].quotes, result.verdicts, quotes_before(paragraphs, number))
   }
 
-  scene.read(corrected(clues_in(paragraphs), corrections))
+  scene.read(corrected_clues(paragraphs, cast, corrections))
 }
 
 // From the line `first` on, a turn is only taken between two who have been heard since then.
@@ -89,12 +100,15 @@ pub spec fn obey_tags(quotes: [Quote], verdicts: [Verdict], first: Int) -> Bool 
 // manuscript.
 pub spec fn are_read_apart(
   paragraphs: [Frozen<Paragraph>],
+  cast: [Character],
   marks: [SceneMark],
   verdicts: [Verdict],
 ) -> Bool {
   every start in 0..=paragraphs.size {
     every end in start..=paragraphs.size {
-      if is_scene(paragraphs, start, end) { is_read_alone(paragraphs, marks, start, end, verdicts) }
+      if is_scene(paragraphs, start, end) {
+        is_read_alone(paragraphs, cast, marks, start, end, verdicts)
+      }
     }
   }
 }
@@ -112,6 +126,7 @@ spec fn is_scene(paragraphs: [Frozen<Paragraph>], start: Int, end: Int) -> Bool 
 
 spec fn is_read_alone(
   paragraphs: [Frozen<Paragraph>],
+  cast: [Character],
   marks: [SceneMark],
   start: Int,
   end: Int,
@@ -124,5 +139,6 @@ spec fn is_read_alone(
     mark => bytes_before(paragraphs, start) <= mark.at < bytes_before(paragraphs, end)
   )
   first <= last <= verdicts.size
-    and verdicts[first..last] == read_alone(paragraphs[start..end], first_of_each(own)).verdicts
+    and verdicts[first..last]
+      == read_alone(paragraphs[start..end], cast, first_of_each(own)).verdicts
 }
