@@ -5,6 +5,7 @@ import ../desk
 import ../focus { Pane }
 import ../transfers
 import ./cast_list { CastList }
+import ./company_card { CompanyCard }
 import ./editor { Editor }
 import ./guide { Legend }
 import ./line_card { LineCard }
@@ -68,6 +69,7 @@ view Details() {
     <VoiceCard key={character.id} character={character}/>
   } else {
     <LineCard/>
+    <CompanyCard/>
   }
   <Legend/>
 }
