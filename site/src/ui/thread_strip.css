@@ -51,6 +51,10 @@ svg { flex: 1 }
 }
 
 .lane { stroke: var(--border) }
+.stay { fill: var(--wash); fill-opacity: 0.6 }
+.stay.is-marked { stroke: var(--ink) }
+.stay.is-in_doubt { fill-opacity: 0.15; stroke: var(--wash); stroke-width: 1.5; stroke-dasharray: 4 3 }
+
 .stitch { stroke: var(--muted-foreground); stroke-width: 1.25; opacity: 0.7 }
 .frayed { stroke-dasharray: 2 3 }
 

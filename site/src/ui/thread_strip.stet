@@ -2,10 +2,11 @@
 import icons { Icon }
 import ../desk
 import ../focus
-import ../notes/thread { Bead, Thread }
+import ../notes/thread { Bead, Lane, Stay, Thread }
 import ./marks { tint_of }
 
 const lane_pixels = 20
+const band_pixels = 16
 const least_bead_pixels = 16
 const longest_tip = 80
 
@@ -42,8 +43,8 @@ pub view ThreadStrip(scene: Int) {
     <div class="chart">
       <ul class="lanes">
         for index, lane in @drawn.lanes key index {
-          <li class="tint-{tint_of(lane)}" style.line-height="{lane_pixels}px">
-            {lane?.name else "Unclear"}
+          <li class="tint-{tint_of(lane.character)}" style.line-height="{lane_pixels}px">
+            {lane.name}
           </li>
         }
       </ul>
@@ -57,12 +58,15 @@ view Drawing(drawn: Thread) {
 
   <svg
     role="img"
-    aria-label="Who a reader hears, line by line"
+    aria-label="Who a reader hears, and who’s there, line by line"
     height={drawn.lanes.size * lane_pixels}
     style.min-width="{count * least_bead_pixels}px"
   >
-    for lane in 0..drawn.lanes.size {
-      <line class="lane" x1="0" x2="100%" y1={down(lane)} y2={down(lane)}/>
+    for index, lane in drawn.lanes key index {
+      <line class="lane" x1="0" x2="100%" y1={down(index)} y2={down(index)}/>
+      for stay in lane.stays key stay.start {
+        <Band stay={stay} lane={lane} y={down(index)} count={count}/>
+      }
     }
     for at in 1..count {
       (from, to) = (drawn.beads[at - 1], drawn.beads[at])
@@ -76,9 +80,25 @@ view Drawing(drawn: Thread) {
       />
     }
     for at, bead in drawn.beads {
-      <Knot bead={bead} x={across(at, count)} tint={tint_of(drawn.lanes[bead.lane])}/>
+      <Knot bead={bead} x={across(at, count)} tint={tint_of(drawn.lanes[bead.lane].character)}/>
     }
   </svg>
+}
+
+view Band(stay: Stay, lane: Lane, y: Int, count: Int) {
+  <rect
+    class="stay tint-{tint_of(lane.character)} is-{stay.footing.name}"
+    x="{F64(stay.start) * 100.0 / F64(count)}%"
+    y={y - band_pixels / 2}
+    width="{F64(stay.end - stay.start) * 100.0 / F64(count)}%"
+    height={band_pixels}
+    rx="4"
+    data-tip={match stay.footing {
+      :marked => "{lane.name} is there, by your mark"
+      :read => "{lane.name} is there"
+      :in_doubt => "{lane.name} may have left"
+    }}
+  />
 }
 
 // A bead is only a shortcut for the pointer. The keyboard reaches each line with the caret.

@@ -23,3 +23,24 @@ test "the strip follows the scene, and a bead opens its line" {
   tab.click(css("#bead-20"))
   expect tab.texts(css("blockquote")) == ["“Guess.”"]
 }
+
+test "a band shows the lines for which each person is there, though they never speak" {
+  tab = open_tab("/")
+  tab.type(
+    "Manuscript",
+    "Ida sat.\n“A,” said Ruth.\nIda left. A nurse came in.\n“B,” said Tom.\nHe left.\n“C,” said Ruth.\nIda came back.\n“D,” said Ruth.",
+  )
+  expect tab.texts(css(".lanes li")) == ["Ruth", "Tom", "Ida", "Someone else"]
+
+  // Each band's lane, first line and count of lines.
+  (lanes, beads) = (tab.bounding_boxes(css(".lanes li")), tab.bounding_boxes(css(".bead")))
+  bands = tab.bounding_boxes(css(".stay")).map(
+    band => (
+      lanes.count(lane => lane.y + lane.height <= band.y),
+      beads.count(bead => bead.x < band.x),
+      beads.count(bead => band.x <= bead.x < band.x + band.width),
+    )
+  )
+  expect bands == [(0, 0, 4), (1, 1, 1), (1, 2, 2), (2, 0, 1), (2, 3, 1), (3, 1, 3)]
+  expect tab.attribute(css(".stay.is-in_doubt"), "data-tip") == "Tom may have left"
+}
