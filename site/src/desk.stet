@@ -27,9 +27,10 @@ pub live attention = @reader.value
 pub live manuscript = shelf.manuscript
 pub live text = @manuscript.text
 pub live cast = @manuscript.cast
+live marks = @manuscript.marks
 pub live names = Names(@cast)
 live parsed = @parsed_before.revised(@text, @cast)
-pub live reading = Reading.of(@parsed, [])
+pub live reading = Reading.of(@parsed, @marks)
 pub live notes = review.notes_on(@reading.lines, @manuscript.intents, @attention)
 pub live spots = review.spots_in(@notes)
 

@@ -229,7 +229,7 @@ test "taking a suggestion mends the mismatch, and every declaration stays on its
       revised = "{above.text()}\n{suggestion.applied_to(paragraph)}\n{below.text()}"
       caret = passage.span.start + suggestion.replaced.start + suggestion.text.size
       var taken = copy declared, cuttings = List<Cutting>()
-      taken.rewrite(revised, Splice.between(text, revised, caret), edit cuttings)
+      _ = taken.rewrite(revised, Splice.between(text, revised, caret), edit cuttings)
 
       notes = notes_on(Reading(revised, players).lines, taken.intents, :typical)
       expect notes[number].standing == :clear and notes[number].meant is not none

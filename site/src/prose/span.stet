@@ -10,3 +10,5 @@ pub fn Span.moved_by(self, offset: Int) -> Span {
 pub fn Span.through(self, last: Span) -> Span { Span { start: @start, end: last.end } }
 
 pub fn Span.has(self, at: Int) -> Bool { @start <= at < @end }
+
+pub fn Span.size(self) -> Int { @end - @start }

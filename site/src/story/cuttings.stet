@@ -36,7 +36,7 @@ pub fn Cuttings.rewrite(
   match gesture {
     :cut => {
       @on_clipboard.clear()
-      draft.rewrite(text, splice, edit @on_clipboard)
+      _ = draft.rewrite(text, splice, edit @on_clipboard)
       @last_removed = @on_clipboard
     }
     :paste => {
@@ -44,10 +44,10 @@ pub fn Cuttings.rewrite(
         removed => not @on_clipboard.any(held => held.words == removed.words)
       )
       (before, pasted) = (copy draft, intents.as_paste(splice, text, @on_clipboard))
-      draft.rewrite(text, pasted, edit @last_removed)
+      _ = draft.rewrite(text, pasted, edit @last_removed)
       return intents.dropped(before.intents, draft.intents, before.text, text, pasted)
     }
-    :other => draft.rewrite(text, splice, edit @last_removed)
+    :other => _ = draft.rewrite(text, splice, edit @last_removed)
   }
 
   []

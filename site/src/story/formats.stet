@@ -21,6 +21,7 @@ fn read_backup(contents: Str) -> Manuscript? {
   found = try json.try_decode<Manuscript>(contents)
   is_sound = not found.text.has('\r')
     and found.intents.all((at, _) => 0 <= at < found.text.size)
+    and found.marks.all(mark => 0 <= mark.at < found.text.size)
     and Set.of(found.cast.map(character => character.id)).size == found.cast.size
     and found.cast.all(character => objection(found.cast, character) is none | some(:has_verb(_)))
   if is_sound { found } else { none }

@@ -65,3 +65,17 @@ test "a story that's wrapped opens with the paragraphs that it had" (
       == paragraphs.join("\n")
   }
 }
+
+test "a backup has the scenes' marks, and is refused if one is astray" {
+  var marked = sample.chapter()
+  marked.mark(500, :character(3), :absent)
+  backup = backup_of(marked)
+  expect marked.marks.size == 1 and read("a.json", backup) == marked
+  expect read("a.json", backup.replace(`"at":`, each(`"at":-`, `"at":99`))) is none
+  expect read("a.json", backup.replace(`"id":3`, `"id":9`)) is none
+}
+
+test "a backup from before there were marks still opens" {
+  older = backup_of(sample.chapter()).replace(`,"marks":[]`, "")
+  expect not older.contains("marks") and read("a.json", older) == sample.chapter()
+}

@@ -1,9 +1,11 @@
 // Whom the novelist meant by each line, and how that stays with the line as she rewrites.
 import diff
 import json { Json }
+import ../prose/breaks { is_scene_break }
 import ../prose/quotations
 import ../prose/span { Span }
 import ./cast { CharacterId }
+import ./following { Remnant }
 import ./splice { Splice }
 
 // `no_one` is for a line that's anonymous on purpose, such as a voice in a crowd.
@@ -173,6 +175,33 @@ pub spec fn accounts_for(
         and (splice.follow(at) == moved or are_twins_at(were, are, at, moved))
     }
   }
+}
+
+// The lines and the paragraphs that an edit takes out and puts back.
+pub fn repeated(before: Str, after: Str, splice: Splice) -> List<Remnant> {
+  remnants_of(
+    quotations_touching(before, splice.removed),
+    quotations_touching(after, splice.inserted),
+  ) + remnants_of(paragraphs_in(before, splice.removed), paragraphs_in(after, splice.inserted))
+}
+
+fn remnants_of(were: [Quoted], are: [Quoted]) -> List<Remnant> {
+  origins = origins_of(were, are)
+  are.filter_map(now => Remnant { from: try origins.get(now.at), to: now.at, size: now.words.size })
+}
+
+fn paragraphs_in(text: Str, edited: Span) -> List<Quoted> {
+  var found = List<Quoted>(), at = edited.start
+  for paragraph in edited.cut_from(text).split('\n') {
+    if not paragraph.is_blank() and not is_scene_break(paragraph) {
+      indent = paragraph.size - paragraph.trim_start().size
+      found.push(Quoted { at: at + indent, words: straightened(paragraph.trim()), is_stub: false })
+    }
+
+    at += paragraph.size + 1
+  }
+
+  found
 }
 
 fn openings_in(text: Str) -> List<Int> {

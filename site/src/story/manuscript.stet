@@ -1,7 +1,10 @@
 // All that the novelist has written and said, which is what gets saved.
 import json { Json }
 import ./cast { Character, CharacterId, Pronoun, spare_tint }
+import ./following
 import ./intents { Cutting, Intents, Meant }
+import ./scene_marks { Person, Presence, SceneMark }
+import ./scene_spans { ends_of, scene_at, scenes_of }
 import ./splice { Splice }
 
 pub type Manuscript {
@@ -9,15 +12,25 @@ pub type Manuscript {
   pub readonly text: Text,
   pub readonly cast: List<Character> = [],
   pub readonly intents: Intents = Map(),
+  // An earlier scene's come first, even once it has been joined to the next.
+  pub readonly marks: List<SceneMark> = [],
 }
   // No line is ever meant for someone who isn't in the cast.
   // allow(slow-guard): the inner loop is over a cast, which is small.
   claim every _, meant in @intents { is_possible(meant, @cast) }
+  // Nor is any mark about one.
+  // allow(slow-guard): the same.
+  claim every mark in @marks { is_known(mark.person, @cast) }
 
 pub Manuscript is Json
 
 fn is_possible(meant: Meant, characters: [Character]) -> Bool {
   :character(id) = meant else return true
+  characters.any(character => character.id == id)
+}
+
+fn is_known(person: Person, characters: [Character]) -> Bool {
+  :character(id) = person else return true
   characters.any(character => character.id == id)
 }
 
@@ -41,7 +54,13 @@ pub fn Manuscript.shown_title(self) -> Text {
 
 pub fn Manuscript.retitle(edit self, title: Str) { @title = title }
 
-pub fn Manuscript.rewrite(edit self, text: Str, splice: Splice, edit cuttings: List<Cutting>) {
+// Returns the marks that the edit drops.
+pub fn Manuscript.rewrite(
+  edit self,
+  text: Str,
+  splice: Splice,
+  edit cuttings: List<Cutting>,
+) -> List<SceneMark> {
   require splice.removed.end <= @text.size and splice.inserted.end <= text.size
 
   claim @text == text and @cast == old @cast
@@ -55,14 +74,16 @@ pub fn Manuscript.rewrite(edit self, text: Str, splice: Splice, edit cuttings: L
 
   // A cutting's speaker may have been removed before it was pasted.
   followed.retain((_, meant) => is_possible(meant, @cast))
-  @intents = followed
+  marks = following.follow(@marks, @text, text, splice)
+  (@intents, @marks) = (followed, marks.kept)
   @text = text
+  marks.dropped
 }
 
 // Says whom the quotation that opens at a position is meant for. None takes that back.
 pub fn Manuscript.declare(edit self, at: Int, meant: Meant?) {
-  // A reading is made from the text and the cast, so saying what she meant can't sway the reader.
-  claim @text == old @text and @cast == old @cast
+  // A reading is made from these alone, so saying what she meant can't sway the reader.
+  claim @text == old @text and @cast == old @cast and @marks == old @marks
 
   // It's that line's, and no other line's changes.
   claim if meant is some(chosen) and not is_possible(chosen, @cast) {
@@ -81,9 +102,32 @@ pub fn Manuscript.declare(edit self, at: Int, meant: Meant?) {
   }
 }
 
+// Marks someone in the scene that has a position, or clears their mark there. A scene with no words
+// can't be marked.
+pub fn Manuscript.mark(edit self, at: Int, person: Person, presence: Presence?) {
+  claim @text == old @text and @cast == old @cast and @intents == old @intents
+
+  scenes = scenes_of(@text)
+  scene = scenes.get(scene_at(scenes, at)) else return
+  @marks.retain(mark => mark.person != person or not scene.whole.has(mark.at))
+
+  // It's tied to a word, since blank space may outlast its scene.
+  body = scene.body else return
+  place = ends_of(@text, body.start, min(at + 1, body.end))?.1 else body.start
+  if presence is some(chosen) { @add_mark(SceneMark { at: place, person, presence: chosen }) }
+}
+
+pub fn Manuscript.add_mark(edit self, mark: SceneMark) {
+  claim @text == old @text and @cast == old @cast and identical(@intents, old @intents)
+
+  if is_known(mark.person, @cast) {
+    @marks.insert(@marks.find_where(other => other.at > mark.at) else @marks.size, mark)
+  }
+}
+
 // Adds a character, or replaces the one with the same id.
 pub fn Manuscript.put_character(edit self, character: Character) {
-  claim @text == old @text and @intents == old @intents
+  claim @text == old @text and @intents == old @intents and @marks == old @marks
   claim @cast.has(character)
   claim every other in old @cast { other.id == character.id or @cast.has(other) }
 
@@ -97,7 +141,9 @@ pub fn Manuscript.remove_character(edit self, id: CharacterId) {
   claim @text == old @text
   claim every character in old @cast { @cast.has(character) == (character.id != id) }
   claim every at, meant in old @intents { meant == :character(id) or @intents.get(at) == meant }
+  claim @marks == (old @marks).filter(mark => mark.person != :character(id))
 
   @intents.retain((_, meant) => meant != :character(id))
+  @marks.retain(mark => mark.person != :character(id))
   @cast.retain(character => character.id != id)
 }

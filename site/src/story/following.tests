@@ -1,0 +1,143 @@
+import ../fixtures { players, tom }
+import ./cuttings { Cuttings, Gesture }
+import ./manuscript { Manuscript }
+import ./scene_marks { Presence, corrections_in }
+
+type Draft { manuscript: Manuscript, cuttings: Cuttings = Cuttings() }
+
+// Tom is marked as there where the text has a ">", and as not there where it has a "<".
+fn Draft.new(signed: Str) -> Draft {
+  var manuscript = Manuscript("", signed.replace(">", "").replace("<", ""), players), at = 0
+  for byte in signed.bytes {
+    match byte {
+      '>' => manuscript.mark(at, :character(tom.id), :from_the_start)
+      '<' => manuscript.mark(at, :character(tom.id), :absent)
+      else => at += 1
+    }
+  }
+
+  Draft { manuscript }
+}
+
+// Each scene's sign, or a dot if it has none.
+fn Draft.signs(self) -> Text {
+  scenes_of(@manuscript.text)
+    .map(scene => sign_of(corrections_in(@manuscript.marks, scene.whole).get(:character(tom.id))))
+    .join("")
+}
+
+table sign_of(presence: Presence?) -> Str {
+  some(:from_the_start) => ">"
+  some(:absent)         => "<"
+  none                  => "."
+}
+
+// The caret ends up at the bar.
+fn Draft.write(edit self, with_caret: Str, gesture: Gesture = :other) -> Text {
+  text = with_caret.replace("|", "")
+  splice = Splice.between(@manuscript.text, text, with_caret.cut('|').0.size)
+  _ = @cuttings.rewrite(edit @manuscript, text, splice, gesture)
+  @signs()
+}
+
+test "a new mark replaces that person's old one, in its own scene alone" {
+  var draft = Draft(">“A.”\n<“B.”\n***\n>“C.”")
+  expect draft.signs() == "<>" and draft.manuscript.marks.size == 2
+  draft.manuscript.mark(0, :character(tom.id), none)
+  expect draft.signs() == ".>"
+  draft.manuscript.remove_character(tom.id)
+  expect draft.manuscript.marks == []
+}
+
+test "a mark goes with the part of a split scene where it was made" {
+  var draft = Draft("“A.”\n>“B.”\n“C.”")
+  expect draft.write("“A.”\n|B.”\n“C.”") == ">"
+  expect draft.write("“A.”\n***\n|B.”\n“C.”") == ".>"
+  expect draft.write("“A.”\n***\nB.”\n***|\n“C.”") == ".>."
+}
+
+test "it stays with its scene when its own line is cut and pasted elsewhere" {
+  var draft = Draft("“A.”\n***\n>“B.”\n“C.”")
+  expect draft.write("“A.”\n***\n|“C.”", gesture: :cut) == ".>"
+  expect draft.write("“B.”\n|“A.”\n***\n“C.”", gesture: :paste) == ".>"
+}
+
+test "the earlier of two joined scenes wins, whichever was marked first and whatever else goes" {
+  var draft = Draft("“A.”\n“B.”\n***\n<“C.”\n“D.”")
+  draft.manuscript.mark(10, :character(tom.id), :from_the_start)
+  expect draft.write(each("“A.”\n“B.”\n|“C.”\n“D.”", "“A.”\n|“D.”")) == ">"
+  expect draft.write("|“D.”") == ">"
+  draft.manuscript.mark(0, :character(tom.id), none)
+  expect draft.signs() == "."
+}
+
+test "deleting a scene drops its marks, with either break or neither" {
+  var draft = Draft("“A.”\n***\n“B.”>\n***\n“C.”")
+  _ = draft.write(each("“A.”\n|***\n“C.”", "“A.”\n***\n|“C.”", "“A.”\n***\n|\n***\n“C.”"))
+  expect draft.manuscript.marks == []
+}
+
+const chapter = "Ruth sat in the car.\n“Ready?”\n>“No.”\n***\nIda slept.\n<“Tea?”\n“Yes.”"
+
+test "marks follow their scenes through a revision that's pasted over everything" {
+  (revision, signs) = each(
+    ("Snow fell.\n***\nRuth sat.\n\"Ready?\"\n\"No.\"\n***\nIda slept.\n“Tea?”\n“Yes.”", ".><"),
+    ("Ida slept.\n“Tea?”\n“Yes.”\n***\nRuth sat in the car.\n“Ready?”\n“No.”", "<>"),
+    ("Rain.\nRuth sat in the car.\n“Set?”\n***\nIda slept.\n“Coffee?”\n“No.”", "><"),
+    ("Ida slept.\n“Tea?”\n“Yes.”", "<"),
+    ("Ruth ran.\n“Stop!”\n***\n“Why?”", ".."),
+  )
+  var draft = Draft(chapter)
+  expect draft.write("{revision}|", gesture: :paste) == signs
+}
+
+// The model is a list of paragraphs, each with the signs that go with it.
+data Row { text: Text, signs: Text = "" }
+type Edit = add_line(at: u8) | add_break(at: u8) | reword(at: u8) | join(at: u8) | paste_all
+type Edits = List<Edit> where it.size <= 12
+
+fn typed(rows: [Row]) -> Text { rows.map(row => "{row.text}\n").join("") }
+
+test "each mark stays where it was made through any run of edits" (edits: Edits) {
+  var rows: List<Row> = [
+    Row { text: "“A.”" },
+    Row { text: "“B.”", signs: ">" },
+    Row { text: "***" },
+    Row { text: "“C.”", signs: "<" },
+  ]
+  var draft = Draft("“A.”\n>“B.”\n***\n<“C.”\n")
+  for step, change in edits {
+    var end = rows.size
+    match change {
+      :add_line(pick) | :add_break(pick) => {
+        end = Int(pick) % (rows.size + 1) + 1
+        rows.insert(end - 1, Row {
+          text: if change is :add_line(_) { "“New {step}.”" } else { "***" },
+        })
+      }
+      :reword(pick) => {
+        end = Int(pick) % rows.size + 1
+        if rows[end - 1].text != "***" { rows[end - 1].text = "Step {step}." }
+      }
+      :join(pick) => {
+        end = Int(pick) % rows.size
+        if rows[end].text == "***" { _ = rows.remove(end) }
+      }
+      :paste_all => {
+        rows.insert(0, Row { text: "Draft {step}." })
+        end = rows.size
+      }
+    }
+
+    above = typed(rows[..end])
+    written = if change is :reword(_) { "{above.trim_suffix("\n")}|\n" } else { "{above}|" }
+    var expected = List<Text>()
+    for row in rows {
+      if row.text == "***" or expected.is_empty() { expected.push("") }
+      expected[expected.size - 1].add(row.signs)
+    }
+
+    expect draft.write(written + typed(rows[end..]))
+      == expected.map(signs => "{"{signs}."[..1]}").join("")
+  }
+}
