@@ -10,8 +10,9 @@ import ./reader/reading { Reading }
 import ./revisions { change }
 import ./shelf
 import ./story/cast { Character, CharacterId, Objection, objection }
-import ./story/cuttings { Cuttings, Gesture }
+import ./story/cuttings { Cuttings, Gesture, Losses }
 import ./story/intents { Meant }
+import ./story/scene_marks { Person, Presence }
 import ./story/splice { Splice }
 
 var parsed_before = Parsed()
@@ -27,7 +28,7 @@ pub live attention = @reader.value
 pub live manuscript = shelf.manuscript
 pub live text = @manuscript.text
 pub live cast = @manuscript.cast
-live marks = @manuscript.marks
+pub live marks = @manuscript.marks
 pub live names = Names(@cast)
 live parsed = @parsed_before.revised(@text, @cast)
 pub live reading = Reading.of(@parsed, @marks)
@@ -46,16 +47,14 @@ pub fn write(written: Str, caret: Int, gesture: Gesture = :other) {
     and splice.inserted.cut_from(written).char_count() + splice.removed.cut_from(@text).char_count()
       == 1
 
-  var cut = @cuttings.filter(cutting => is_same_speaker(cutting.meant))
-  var dropped = 0
+  var cut = @cuttings.only_of(@cast.map(member => member.id).filter(id => is_same_person(id)))
+  var dropped = Losses {}
   change(
-    it => {
-      dropped = cut.rewrite(edit it, written, splice, gesture).size
-    },
+    it => { dropped = cut.rewrite(edit it, written, splice, gesture) },
     joins_last: is_one_key and typing.running_for(:text),
   )
   (@cuttings, @cuttings_cast) = (cut, @cast)
-  if dropped > 0 { report_dropped(dropped) }
+  report_dropped(dropped)
 
   // Each paragraph is a step of its own, however fast it's typed.
   if is_one_key and splice.inserted.cut_from(written) != "\n" {
@@ -65,17 +64,24 @@ pub fn write(written: Str, caret: Int, gesture: Gesture = :other) {
   }
 }
 
-fn report_dropped(count: Int) {
-  them = if count == 1 { "it" } else { "them" }
+fn report_dropped(dropped: Losses) {
+  var counts = List<Text>()
+  if not dropped.lines.is_empty() {
+    counts.push(dropped.lines.size.with_noun("declaration", "declarations"))
+  }
+
+  if dropped.marks > 0 { counts.push(dropped.marks.with_noun("mark", "marks")) }
+  if counts.is_empty() { return }
+
+  them = if dropped.lines.size + dropped.marks == 1 { "it" } else { "them" }
   toasts.show(
-    "That paste dropped {count.with_noun("declaration", "declarations")}. Undo brings {them} back.",
+    "That paste dropped {counts.join(" and ")}. Undo brings {them} back.",
     kind: :warning,
     duration: 20s,
   )
 }
 
-fn is_same_speaker(meant: Meant?) -> Bool {
-  some(:character(id)) = meant else return true
+fn is_same_person(id: CharacterId) -> Bool {
   @cuttings_cast.any(known => known.id == id and known.name == character(id)?.name)
 }
 
@@ -93,6 +99,10 @@ pub fn set_attention(chosen: Attention) { @reader.set(chosen) }
 pub fn character(id: CharacterId?) -> Character? { @manuscript.character(try id) }
 
 pub fn declare(at: Int, meant: Meant?) { change(it => it.declare(at, meant)) }
+
+pub fn mark(at: Int, person: Person, presence: Presence?) {
+  change(it => it.mark(at, person, presence))
+}
 
 pub fn paragraph_of(note: Note) -> Text {
   @reading.passages[note.line.passage].span.cut_from(@text)
@@ -112,7 +122,7 @@ pub fn accept(note: Note, suggestion: Suggestion) {
 // Adds or changes a character, or else says what's wrong.
 pub fn put_character(changed: Character) -> Objection? {
   if objection(@cast, changed) is some(found) { return found }
-  if is_same_speaker(:character(changed.id)) {
+  if is_same_person(changed.id) {
     @cuttings_cast = @cuttings_cast.filter(known => known.id != changed.id) + [changed]
   }
 

@@ -3,7 +3,7 @@ import ./cuttings { Cuttings, Gesture }
 import ./manuscript { Manuscript }
 import ./scene_marks { Presence, corrections_in }
 
-type Draft { manuscript: Manuscript, cuttings: Cuttings = Cuttings() }
+type Draft { manuscript: Manuscript, cuttings: Cuttings = Cuttings(), dropped: Int = 0 }
 
 // Tom is marked as there where the text has a ">", and as not there where it has a "<".
 fn Draft.new(signed: Str) -> Draft {
@@ -36,7 +36,7 @@ table sign_of(presence: Presence?) -> Str {
 fn Draft.write(edit self, with_caret: Str, gesture: Gesture = :other) -> Text {
   text = with_caret.replace("|", "")
   splice = Splice.between(@manuscript.text, text, with_caret.cut('|').0.size)
-  _ = @cuttings.rewrite(edit @manuscript, text, splice, gesture)
+  @dropped = @cuttings.rewrite(edit @manuscript, text, splice, gesture).marks
   @signs()
 }
 
@@ -89,6 +89,27 @@ test "marks follow their scenes through a revision that's pasted over everything
   )
   var draft = Draft(chapter)
   expect draft.write("{revision}|", gesture: :paste) == signs
+  expect draft.dropped == 2 - signs.replace(".", "").size
+}
+
+test "a scene that's cut and pasted takes its marks along" {
+  var draft = Draft(">“A.”\n***\nRain.\n<“B.”\n***\n“C.”\n")
+  expect draft.write("“A.”\n|***\n“C.”\n", gesture: :cut) == ">."
+  expect draft.write("“A.”\n***\n“C.”\nSnow.\n|", gesture: :paste) == ">."
+  expect draft.write("“A.”\n***\n“C.”\nSnow.\n***\nRain.\n“B.”\n|", gesture: :paste) == ">.<"
+  expect draft.dropped == 0
+}
+
+test "but not for someone who has since been removed or replaced" {
+  var draft = Draft(">“A.”")
+  _ = draft.write("|", gesture: :cut)
+  if each(true, false) {
+    draft.manuscript.remove_character(tom.id)
+  } else {
+    draft.cuttings = draft.cuttings.only_of([1, 3])
+  }
+
+  expect draft.write("“A.”|", gesture: :paste) == "."
 }
 
 // The model is a list of paragraphs, each with the signs that go with it.

@@ -20,7 +20,7 @@ fn Draft.new(text: Str, speakers: [Int]) -> Draft {
 fn Draft.write(edit self, with_caret: Str, gesture: Gesture = :other) -> List<Int> {
   text = with_caret.replace("|", "")
   splice = Splice.between(@manuscript.text, text, with_caret.cut('|').0.size)
-  @dropped = @cuttings.rewrite(edit @manuscript, text, splice, gesture).size
+  @dropped = @cuttings.rewrite(edit @manuscript, text, splice, gesture).lines.size
   Reading(text, players).lines.map(line => {
     if @manuscript.intents.get(line.span.start) is some(:character(id)) { id } else { 0 }
   })
