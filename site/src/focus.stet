@@ -21,7 +21,8 @@ pub live number: Int? = match @caret {
 
 pub live note: Note? = if @number is some(at) { desk.notes.get(at) } else { none }
 
-pub live scene: Int? = desk.reading.scene_near(@note?.line.span.start else (@caret else 0))
+pub live place: Int = @note?.line.span.start else (@caret else 0)
+pub live scene: Int? = desk.reading.scene_near(@place)
 
 task start_over {
   restart on shelf.open_key

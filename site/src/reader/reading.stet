@@ -185,6 +185,22 @@ pub fn Reading.line_near(self, at: Int) -> Int? {
   max(passage.first_line, @lines.partition_point(line => line.span.start <= at) - 1)
 }
 
+// All of the scene that has a position, unless there's nothing in it but its break.
+pub fn Reading.scene_around(self, at: Int, text: Str) -> Span? {
+  here = @passage_at(at)
+  if here == @passages.size { return none }
+
+  first = @passages[..here + 1].find_last_where(passage => passage.is_break) else 0
+  more =
+    @passages[here + 1..].find_where(passage => passage.is_break) else (@passages.size - here - 1)
+  scene = @passages[first..here + 1 + more]
+  if scene.all(passage => passage.is_break or passage.span.cut_from(text).is_blank()) {
+    return none
+  }
+
+  Span { start: scene[0].span.start, end: scene[scene.size - 1].span.end + 1 }
+}
+
 pub fn Reading.scene_count(self) -> Int {
   if @lines.last() is some(last) { last.scene + 1 } else { 0 }
 }

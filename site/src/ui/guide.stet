@@ -38,10 +38,17 @@ view Guide(on.close) {
       <ol>
         <li><b>"A speech tag. "</b><i>"“No,” said Ruth."</i>" No guess ever outranks one."</li>
         <li><b>"A nearby action. "</b><i>"Ruth sat down. “No.”"</i></li>
-        <li><b>"A name in address. "</b>"After "<i>"“Well, Ruth?”"</i>" it’s Ruth who answers."</li>
+        <li>
+          <b>"A name in address. "</b>
+          "After "
+          <i>"“Well, Ruth?”"</i>
+          " it’s Ruth who answers, and so it is after "
+          <i>"said Tom to Ruth."</i>
+        </li>
         <li>
           <b>"Turn-taking, "</b>
-          "only while exactly two people are talking. Someone stops talking when they leave, or "
+          "only while exactly two people are talking. If just two are there, that’s as soon as "
+          "one has spoken. Someone stops talking when they leave, or "
           "when four turns pass without them. It’s never used for a line with a tag that "
           "the page can’t read."
         </li>
@@ -51,6 +58,11 @@ view Guide(on.close) {
         "your cast, only a name settles it. It all starts over at a scene break, which is a "
         "line such as "<code>"* * *"</code>", "<code>"#"</code>", "<code>"12"</code>" or "
         <code>"Chapter 2"</code>"."
+      </p>
+      <p>
+        "Someone is there once the narration names them, they’re called or they speak, and the "
+        "strip shades their lane for as long as they stay. If the page has it wrong, correct the "
+        "scene under "<b>"Who’s there"</b>"."
       </p>
       <shortcuts.Sheet commands={commands.all}/>
       <p class="hint">
