@@ -41,9 +41,9 @@ fn entry_of(person: Attendee, scene: [Line], cast: [Character]) -> Entry {
 }
 
 table label_of(cause: Cause) -> Str {
-  :narration(_) => "Named in"
-  :call(_)      => "Called in"
-  :speech(_)    => "Says"
+  :narration(_) => "Narration:"
+  :call(_)      => "Called:"
+  :speech(_)    => "Speaks:"
   :mark         => "Your mark: there from the start"
 }
 

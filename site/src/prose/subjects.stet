@@ -30,7 +30,8 @@ pub fn Sentence.words_around(self, at: Int) -> Text {
   (first, size) = (@first_word_at(), @tokens.size)
   (start, end) = (max(first, at - longest_excerpt), min(size, at + longest_excerpt))
   words = @tokens[start].span.through(@tokens[end - 1].span).cut_from(@paragraph)
-  "{if start > first { "…" } else { "" }}{words}{if end < size { "…" } else { "" }}"
+  is_tail = start > first or @tokens[start].shape == :lower
+  "{if is_tail { "…" } else { "" }}{words}{if end < size { "…" } else { "" }}"
 }
 
 const longest_excerpt = 20

@@ -37,7 +37,7 @@ view Correction(person: Person, name: Text, presence: Presence?) {
     desk.mark(at, person, Presence.from_name(choice))
   }
 
-  <label class="correction" class.marked={presence is not none}>
+  <div class="correction" class.marked={presence is not none}>
     <span>
       if presence is not none { <Icon name={icons.pencil}/> }
       {name}
@@ -50,7 +50,7 @@ view Correction(person: Person, name: Text, presence: Presence?) {
       <option value="unmarked">"No mark"</option>
       for choice in Presence.all { <option value={choice.name}>{choice.label}</option> }
     </select>
-  </label>
+  </div>
 }
 
 view Attendance(note: Note) {
@@ -84,7 +84,7 @@ view Attendee(entry: Entry) {
       <p class="cause"><span class="own-mark"><Icon name={icons.pencil}/>{entry.cause}</span></p>
     }
     if entry.whereabouts is :may_have_left(exit) | :left(exit) {
-      <p class="cause">"Then "<i>{exit}</i></p>
+      <p class="cause">"Exit: "<i>{exit}</i></p>
     }
   </li>
 }

@@ -15,8 +15,8 @@ test "the card shows who's there at the line, and the words that put them there"
   show_line(tab, 2, 1)
   expect tab.is_visible("Only Ruth and Tom are there, so it’s Tom’s turn.")
   expect tab.texts(css(".company li")) == [
-    "Ruth is there Named in Ruth and Tom sat in the car.",
-    "Tom is there Named in Ruth and Tom sat in the car.",
+    "Ruth is there Narration: Ruth and Tom sat in the car.",
+    "Tom is there Narration: Ruth and Tom sat in the car.",
   ]
 }
 
@@ -30,9 +30,9 @@ test "it shows who has left or may have, and strangers, in the line's own scene"
     "“Hm.”\n***\n“Go, Ida,” said Tom.\nIda left the room. A nurse came in.\nHe went out.\n“Oh.”",
   )
   expect tab.texts(css(".company li")) == [
-    "Someone else (a nurse) is there Named in A nurse came in.",
-    "Tom may have left Says “Go, Ida,” Then He went out.",
-    "Ida has left Called in “Go, Ida,” Then Ida left the room.",
+    "Someone else (a nurse) is there Narration: A nurse came in.",
+    "Tom may have left Speaks: “Go, Ida,” Exit: He went out.",
+    "Ida has left Called: “Go, Ida,” Exit: Ida left the room.",
   ]
 }
 
@@ -56,7 +56,7 @@ test "a mark changes its own scene at once, shows as hers, and can be undone or 
   expect cues(tab) == first_placed and tab.texts(css(".tally")) == ["1 spot, in 3 of 8 lines"]
   expect tab.texts(css(".member small")) == ["3 lines", "2 lines", "0 lines"]
   expect tab.texts(css(".company li"))
-    == ["Tom is there Your mark: there from the start", "Ruth is there Says “Ready?”"]
+    == ["Tom is there Your mark: there from the start", "Ruth is there Speaks: “Ready?”"]
   expect tab.count(css(".correction.marked")) == 1 and tab.count(css(".stay.is-marked")) == 1
 
   tab.click("Undo")

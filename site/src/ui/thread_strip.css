@@ -63,3 +63,10 @@ svg { flex: 1 }
 .bead.is-losing_count { stroke: var(--losing-count); stroke-width: 3 }
 .bead.current, .bead:hover { fill: var(--ink) }
 .meant { fill: var(--panel); stroke: var(--misread); stroke-width: 1.5; stroke-dasharray: 2 2 }
+
+@media (width < 40rem) {
+  .strip { flex-direction: column; gap: 0.25rem }
+  header { display: flex; align-items: center }
+  h2 { flex: 1 }
+  .chart { flex: none }
+}
