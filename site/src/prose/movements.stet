@@ -72,12 +72,19 @@ pub fn events_in(sentence: Sentence, main: Mention?, group: [Subject]) -> List<E
 
     is_sure = is_main or not is_supposed(sentence, subject, seen)
     party: Party = if is_sure { party_of(subject, sentence, group) } else { :unknown }
-    exit: Move = match subject.subject {
-      :named(character) if is_main => :departs(character)
-      else => :exits(party, voices_of(subject, sentence))
+    for at in outs {
+      escorts = escorts_of(sentence, at, seen)
+
+      // An escort is named after the verb, and has to appear before they can leave.
+      last = sentence.phrase_end(at) - 1
+      moves.push(
+        (
+          if escorts.is_empty() { at } else { last },
+          exit_of(subject, is_main, party, escorts, sentence),
+        )
+      )
     }
 
-    for at in outs { moves.push((at, exit)) }
     for at in ins { moves.push((at, :returns(party))) }
   }
 
@@ -85,12 +92,41 @@ pub fn events_in(sentence: Sentence, main: Mention?, group: [Subject]) -> List<E
   moves.map(((at, move)) => Event { move, words: sentence.words_around(at) })
 }
 
+// Tom goes too in "Ruth left the house with Tom".
+fn escorts_of(sentence: Sentence, exit: Int, seen: [Mention]) -> List<Subject> {
+  phrase = sentence.tokens[exit..sentence.phrase_end(exit)]
+  joint = phrase.find_where(token => token.word == "with") else return []
+  seen
+    .filter(
+      person => person.span.start == phrase.get(joint + 1)?.span.start
+        and is_whole(sentence, person)
+    )
+    .map(person => person.subject)
+}
+
+fn exit_of(
+  subject: Mention,
+  is_main: Bool,
+  party: Party,
+  escorts: [Subject],
+  sentence: Sentence,
+) -> Move {
+  if is_main and subject.subject is :named(character) { return :departs(character, escorts) }
+
+  :listed(members) = party else return :exits(party, voices_of(subject, sentence))
+  :exits(
+    :listed(members + escorts),
+    voices_of(subject, sentence) + escorts.filter_map(it => it.voice()),
+  )
+}
+
 // Nothing shows that "the night watch" is a person, but that's no matter unless he has spoken.
 fn subjects_in(sentence: Sentence, main: Mention?) -> List<Mention> {
   var found = List<Mention>()
   for at in 0..sentence.tokens.size {
     if not sentence.parts_phrases(at - 1) and not follows_time(sentence, at) { continue }
-    start = sentence.past_adverbs(at)
+    start =
+      sentence.past_adverbs(if sentence.word(at) is "soon" | "together" { at + 1 } else { at })
     if found.last() is some(last) and start < last.next { continue }
 
     var subject = sentence.subject_at(start) else continue
@@ -145,12 +181,14 @@ fn exits_at(sentence: Sentence, subject: Mention) -> List<Int> {
 }
 
 fn movements_at(sentence: Sentence, subject: Mention, phrases: [Str]) -> List<Int> {
-  // "Her voice was gone" takes more words to name its subject, and nobody leaves in it.
-  is_one_word = sentence.tokens[subject.next - 1].span == subject.span
-  is_whole = is_one_word
-    or sentence.is_name_at(subject.next - 1)
-    or subject.subject is :stranger(_) | :several
-  if is_whole { deeds_at(sentence, subject, phrases) } else { [] }
+  if is_whole(sentence, subject) { deeds_at(sentence, subject, phrases) } else { [] }
+}
+
+// "Her voice was gone" takes more words to name its subject, and nobody leaves in it.
+fn is_whole(sentence: Sentence, person: Mention) -> Bool {
+  sentence.tokens[person.next - 1].span == person.span
+    or sentence.is_name_at(person.next - 1)
+    or person.subject is :stranger(_) | :several
 }
 
 fn party_of(subject: Mention, sentence: Sentence, group: [Subject]) -> Party {
@@ -221,6 +259,7 @@ pub fn deeds_at(sentence: Sentence, subject: Mention, phrases: [Str]) -> List<In
     }
 
     is_verb_due = word is "and" | "then" | "but"
+      or (word == "," and sentence.word(at + 2) == "back")
       or (is_verb_due and (is_adverb(word) or word is "had" | "both" | "all" | "soon"))
   }
 

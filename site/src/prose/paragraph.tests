@@ -9,7 +9,7 @@ fn called_in(text: Str) -> List<Text> { clues_in(text)[0].addressed.map(first_na
 
 fn leavers_in(text: Str) -> List<Text> {
   parse(text).ending.events
-    .filter_map(event => if event.move is :departs(id) { some(first_name(id)) } else { none })
+    .filter_map(event => if event.move is :departs(id, _) { some(first_name(id)) } else { none })
 }
 
 test "each quotation in a paragraph gets its own tag" {

@@ -11,10 +11,11 @@ const narrator_words = word_set("i i'd i'll i'm i've me we we'd we'll we're we'v
 // Whoever comes after one of these is only in someone's mind.
 const thoughts = word_set("""
   think thinks thinking thought thoughts remember remembers remembered remembering recall recalls
-  recalled recalling memory memories mind miss misses missed missing imagine imagines imagined
+  recalled recalling memory memories miss misses missed missing imagine imagines imagined
   imagining pictured dream dreams dreamed dreamt dreaming wonder wonders wondered wondering wish
   wishes wished wishing hope hopes hoped hoping forget forgets forgot forgotten expect expects
   expected expecting await awaits awaited awaiting mention mentions mentioned longed
+  discuss discusses discussed discussing
   """)
 
 // These do the same with a "for", an "of" or an "about".
@@ -98,15 +99,36 @@ fn is_only_spoken_of(sentence: Sentence, at: Int, person: Mention) -> Bool {
     and (thoughts.has(participle) or participle is "talked" | "waited")
     and (participle == "missing" or not participle.ends_with("ing"))
     and not sentence.is_name_at(sentence.past_adverbs(verb + 1) + 1)
-  if previous == "about" or is_passive { return true }
+  if previous == "about" or is_passive or is_joint_owner(sentence, person) { return true }
 
   is_comparison = previous == "like"
     or (forms_of_be.has(previous) and sentence.word(at - 2) is not "there" | "it")
-  person.subject is :stranger(_) and (is_comparison or fittings.has(sentence.word(person.next)))
+  person.subject is :stranger(_)
+    and (is_comparison
+      or describes_name(sentence, at, person)
+      or fittings.has(sentence.word(person.next)))
+}
+
+// As in "Tom and Ida’s kitchen".
+fn is_joint_owner(sentence: Sentence, person: Mention) -> Bool {
+  sentence.word(person.next) == "and"
+    and sentence.is_name_at(person.next + 1)
+    and sentence.word(person.next + 2) == possessive
+    and individual_at(sentence, person.next + 1) is none
+}
+
+// As in "her brother, Tom" and "Tom, her brother", but not in a list.
+fn describes_name(sentence: Sentence, at: Int, person: Mention) -> Bool {
+  is_before_name = sentence.word(person.next) == "," and sentence.is_name_at(person.next + 1)
+  is_after_name = sentence.word(at - 1) == "," and sentence.is_name_at(at - 2)
+  end = if is_before_name { person.next + 2 } else { person.next }
+  (is_before_name or is_after_name) and sentence.pauses_at(end) and sentence.word(end + 1) != "and"
 }
 
 fn begins_thought(sentence: Sentence, at: Int) -> Bool {
   word = sentence.word(at)
+  if word == "mind" { return determiners.has(sentence.word(at - 1)) }
+  if word == "thought" and sentence.word(at + 1) == "for" { return false }
   if word is not "for" | "of" | "about" { return thoughts.has(word) }
 
   // Tom is there in "spoke in front of Tom".

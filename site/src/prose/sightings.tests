@@ -16,6 +16,8 @@ test "a name puts someone there, wherever it stands" {
     "Ruth found Tom in the shed.",
     "Ruth took Tom’s hand.",
     "Ruth sat with her brother Tom.",
+    "Ruth sat with her brother, Tom.",
+    "Ruth sat with Tom, her brother.",
     "Ruth spoke in front of Tom.",
     "Ruth poured tea for Tom.",
   )
@@ -30,6 +32,8 @@ test "“I”, “me” and “we” name the narrator" {
 test "an owner isn't there, and nor is anyone who's only in mind" {
   deed = each(
     "sat in <X>’s car",
+    "sat in <X> and Ida’s kitchen",
+    "discussed <X>",
     "thought of <X>",
     "was thinking about Ida and <X>",
     "remembered <X>",
@@ -55,6 +59,7 @@ test "a thought doesn't hide the rest of its sentence" {
   text = each(
     "Ruth thought of Ida, and Tom drove.",
     "Ruth thought of Ida as Tom drove.",
+    "Ruth thought for a moment, looking at Tom.",
     "Ruth missed Ida and turned to Tom.",
     "Thinking of Ida, Ruth and Tom sat.",
     "Ruth waited with Tom for Ida.",

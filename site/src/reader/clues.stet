@@ -43,8 +43,8 @@ pub data Event { move: Move, words: Text }
 
 pub type Move =
   | appears(Voice)
-  | departs(CharacterId)                 // One of the cast, as a sentence's main subject.
-  | exits(Party, could_be: List<Voice>)  // Any other exit.
+  | departs(CharacterId, escorts: List<Subject>)  // One of the cast, as a sentence's main subject.
+  | exits(Party, could_be: List<Voice>)           // Any other exit.
   | returns(Party)
 
 // Who leaves or comes back.

@@ -69,13 +69,14 @@ fn Company.take_in(edit self, event: Event, edit changes: Changes) {
       changes.departed.push(someone_else)
     }
     :appears(voice) => if @meet(voice, :narration(event.words)) { changes.admit(voice) }
-    :departs(character) => {
-      @send_off([:member(character)], [:named(character)], event.words)
-      changes.departed.push(:member(character))
+    :departs(character, escorts) => {
+      subjects = escorts + [Subject.named(character)]
+      if @leave(:listed(subjects), subjects.filter_map(it => it.voice()), event.words) {
+        changes.departed.push(:member(character))
+        changes.may_have_left += escorts.filter_map(it => it.voice())
+      }
     }
-    :exits(party, _) if @is_everyone(party) => @exits.push(@those_there())
-    :exits(party, could_be) => {
-      @send_off(could_be, if party is :listed(subjects) { subjects } else { [] }, event.words)
+    :exits(party, could_be) => if @leave(party, could_be, event.words) {
       changes.may_have_left += could_be
     }
     :returns(party) => for index in @returning(party) {
@@ -108,10 +109,20 @@ fn Company.is_everyone(self, party: Party) -> Bool {
   }
 }
 
-// It takes a name to be sure that someone has left.
-fn Company.send_off(edit self, could_be: [Voice], subjects: [Subject], words: Str) {
+// Returns false if the scene goes with them. It takes a name to be sure that someone has left.
+fn Company.leave(edit self, party: Party, could_be: [Voice], words: Str) -> Bool {
+  if @is_everyone(party) {
+    @exits.push(@those_there())
+    return false
+  }
+
+  // Any pronoun may be a stranger's.
+  subjects: List<Subject> = if party is :listed(all) { all } else { [] }
+  has_pronoun = party is :we | :they(_) or subjects.any(subject => subject is :pronoun(_))
+  strangers = @those_there().filter(voice => has_pronoun and voice is :stranger(_))
+
   var taken = List<Voice>()
-  for voice in could_be {
+  for voice in strangers + could_be {
     index = @find(voice) else continue
     person = copy @people[index]
     if person.whereabouts is :left(_) { continue }
@@ -125,6 +136,7 @@ fn Company.send_off(edit self, could_be: [Voice], subjects: [Subject], words: St
   }
 
   if not taken.is_empty() { @exits.push(taken) }
+  true
 }
 
 // The positions of those who come back.
@@ -221,12 +233,12 @@ fn Company.find_unnamed(self, voice: Voice) -> Int? {
   }
 }
 
-// "The man" may stand for "a man", "the tall man" or "the man in the hat".
+// "The man" may stand for "a man", "the tall man" or "the man in the hat", and "Voss" for "Mr.
+// Voss".
 fn is_short_for(short: Str, long: Str) -> Bool {
   if ["another ", "the other ", "a second ", "the second "].any(word => long.starts_with(word)) {
     return false
   }
 
-  noun = short.strip_prefix("the ") else return long.starts_with("{short} ")
-  long.ends_with(" {noun}") or long.starts_with("{short} ")
+  long.ends_with(" {short.trim_prefix("the ")}") or long.starts_with("{short} ")
 }

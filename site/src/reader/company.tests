@@ -75,6 +75,9 @@ test "whoever leaves by name is gone, and a pronoun leaves it in doubt" {
   expect after("{three}If Ida left, Tom would sit.") == "Ruth Tom Ida?"
   expect after("{three}A waiter came over. The waiter got up and left.")
     == "Ruth Tom Ida -<a waiter>"
+  expect after("{three}A waiter came over.\nHe left.") == "Ruth Tom? Ida <a waiter>?"
+  expect after("{three}Ida left the house with Tom.") == "Ruth -Tom -Ida"
+  expect after("Ruth sat with Mr. Voss. Voss left.") == "Ruth <Mr. Voss>?"
   expect after("{three}The light went out.") == "Ruth Tom Ida"
 }
 
@@ -82,6 +85,8 @@ test "they're back once it's said, or a tag or an action gives them a line" {
   entrance = each(
     "Ida came back.",
     "She came back.",
+    "Soon Ida was back.",
+    "Ida knocked, came back in, and sat.",
     "A minute later Ida returned with the tea.",
     "The door opened and Ida came in.",
     "“Tea,” said Ida.",
@@ -109,6 +114,7 @@ test "nothing less brings them back" {
 test "if all who are there leave together, nobody has left" {
   exit = each("Ruth, Tom and Ida walked out.", "They left the house.", "They all left together.")
   expect after(three + exit) == "Ruth Tom Ida"
+  expect after("Ruth walked out with Tom.") == "Ruth Tom"
   expect after("I sat with Ruth. We left the house.") == "Nick Ruth"
   expect after("Ruth and the doctor walked out.") == "Ruth <the doctor>"
 }

@@ -99,7 +99,9 @@ fn without(clues: Clues, absent: [Person]) -> Clues {
 fn move_without(move: Move, absent: [Person]) -> Move? {
   match move {
     :appears(voice) if absent.has(voice.person()) => none
-    :departs(character) if absent.has(:character(character)) => none
+    :departs(character, _) if absent.has(:character(character)) => none
+    :departs(character, escorts) =>
+      :departs(character, escorts.filter(it => not it.is_among(absent)))
     :exits(party, could_be) =>
       :exits(party_without(party, absent), could_be.filter(voice => not absent.has(voice.person())))
     else => move

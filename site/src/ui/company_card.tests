@@ -27,7 +27,7 @@ test "it shows who has left or may have, and strangers, in the line's own scene"
 
   tab.type(
     "Manuscript",
-    "“Hm.”\n***\n“Go, Ida,” said Tom.\nIda left the room. A nurse came in.\nHe went out.\n“Oh.”",
+    "“Hm.”\n***\n“Go, Ida,” said Tom.\nIda left the room.\nHe went out. A nurse came in.\n“Oh.”",
   )
   expect tab.texts(css(".company li")) == [
     "Someone else (a nurse) is there Narration: A nurse came in.",
