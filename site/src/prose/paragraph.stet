@@ -1,6 +1,7 @@
 // Gathers the clues that one paragraph holds, without looking at any other.
 import unicode
 import ../reader/clues { Clues, Handover, Subject }
+import ../reader/corrections { keeps_tag }
 import ../story/scene_marks { Person }
 import ./address
 import ./breaks { is_scene_break }
@@ -163,6 +164,9 @@ pub fn Paragraph.new(text: Str, names: Names) -> Paragraph {
 
 // Reads its narration again with other names, and keeps its quotations and their tags.
 pub fn Paragraph.reread(self, names: Names) -> Paragraph {
+  claim result.quotes.size == @quotes.size
+  claim every index, quote in @quotes { keeps_tag(quote.clues, result.quotes[index].clues, []) }
+
   again = Paragraph(@text, names)
   quotes = List.filled_by(@quotes.size, index => {
     (quote, fresh) = (@quotes[index], again.quotes[index])
@@ -171,7 +175,9 @@ pub fn Paragraph.reread(self, names: Names) -> Paragraph {
       has_rival_subjects: quote.clues.has_rival_subjects and fresh.clues.has_rival_subjects,
       action: fresh.clues.action,
       named_after: fresh.clues.named_after,
-      handovers: fresh.clues.handovers,
+      handovers: fresh.clues.handovers.filter(
+        it => quote.clues.handovers.any(own => own.to == it.to)
+      ),
       events: fresh.clues.events,
     }
 

@@ -1,7 +1,7 @@
 // All that the reader is told about a quotation. What the novelist meant isn't among it.
 import ../story/cast { CharacterId }
 import ../story/scene_marks { Person }
-import ./scene { called_by }
+import ./settling { called_by }
 import ./verdict { Verdict, Voice }
 
 // Whom a tag or a sentence is about.

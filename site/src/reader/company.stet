@@ -1,6 +1,8 @@
 // Who is in a scene, as a reader would have it at one of its lines.
 import ../prose/vocabulary { is_word_for_people }
+import ../story/scene_marks { Person }
 import ./clues { Clues, Event, Party, Subject }
+import ./leads { brings_in, goes_to, points_at, shows }
 import ./verdict { Verdict, Voice, someone_else }
 
 // What put someone there. A line is counted from its scene's first.
@@ -28,6 +30,25 @@ pub fn Company.new() -> Company { Company { people: Frozen.of(List<Attendee>()) 
 // Takes in the narration before a line and whom the line calls, and adds to its clues who has come
 // and gone.
 pub fn Company.notice(edit self, edit clues: Clues, line: Int) {
+  claim clues == Clues {
+    ..old clues,
+    departed: clues.departed,
+    may_have_left: clues.may_have_left,
+    entered: clues.entered,
+    pair: clues.pair,
+  }
+
+  claim if clues.pair is some((one, other)) { shows_just(@people.value, one, other) }
+  claim every event in clues.events {
+    heeds_exit(event, clues.departed, clues.may_have_left, clues.entered)
+  }
+
+  claim every person: Person {
+    if @has(person) {
+      (old self).has(person) or brings_in(old clues, person) or points_at(old clues, person)
+    }
+  }
+
   var changes = Changes { departed: clues.departed, may_have_left: clues.may_have_left }
   if @former_name.take() is some(voice) { changes.departed.push(voice) }
   for voice in clues.there_by_mark {
@@ -35,19 +56,53 @@ pub fn Company.notice(edit self, edit clues: Clues, line: Int) {
   }
 
   for event in clues.events { @take_in(event, edit changes) }
-  Changes { departed, may_have_left, entered } = take changes
-  (clues.departed, clues.may_have_left, clues.entered) = (departed, may_have_left, entered)
-
   for called in clues.own_calls {
     if clues.addressed.has(called) and @meet(:member(called), :call(line)) {
-      clues.entered.push(:member(called))
+      changes.entered.push(:member(called))
     }
   }
 
+  Changes { departed, may_have_left, entered } = take changes
+  (clues.departed, clues.may_have_left, clues.entered) = (departed, may_have_left, entered)
   clues.pair = @pair()
 }
 
+pub spec fn Company.has(self, person: Person) -> Bool {
+  any attendee in @people.value { attendee.voice.person() == person }
+}
+
+// These two are there, and everyone else who's listed has surely left.
+pub spec fn shows_just(people: [Attendee], one: Voice, other: Voice) -> Bool {
+  people.count(person => person.whereabouts == :there) == 2
+    and (every person in people { person.whereabouts is not :may_have_left(_) })
+    and is_there(people, one)
+    and is_there(people, other)
+}
+
+fn is_there(people: [Attendee], voice: Voice) -> Bool {
+  people.any(person => person.voice == voice and person.whereabouts == :there)
+}
+
+// An exit is passed on for everyone it could mean who hasn't come in since, unless it's that of
+// several people, whom the scene may go with.
+pub spec fn heeds_exit(
+  event: Event,
+  departed: [Voice],
+  may_have_left: [Voice],
+  entered: [Voice],
+) -> Bool {
+  match event.move {
+    :departs(character, []) => departed.has(:member(character)) or entered.has(:member(character))
+    :exits(:unknown | :listed([_]), could_be) => every voice in could_be {
+      may_have_left.has(voice) or entered.has(voice)
+    }
+    else => true
+  }
+}
+
 fn Company.pair(self) -> (Voice, Voice)? {
+  claim if result is some((one, other)) { shows_just(@people.value, one, other) }
+
   if @people.any(person => person.whereabouts is :may_have_left(_)) { return none }
   [one, other] = @those_there() else return none
   if is_several(one) or is_several(other) { none } else { (one, other) }
@@ -63,6 +118,19 @@ fn is_several(voice: Voice) -> Bool {
 type Changes { departed: List<Voice>, may_have_left: List<Voice>, entered: List<Voice> = [] }
 
 fn Company.take_in(edit self, event: Event, edit changes: Changes) {
+  claim heeds_exit(event, changes.departed, changes.may_have_left, changes.entered)
+  claim changes.keeps(old changes)
+
+  // Several people's exit counts too, unless they're all who are there. And no exit lets anyone in.
+  claim if event.move is :exits(party, could_be) and not (old self).is_everyone(party) {
+    every voice in could_be { changes.may_have_left.has(voice) }
+  }
+
+  claim event.move is :appears(_) | :returns(_) or changes.entered == old changes.entered
+  claim every person: Person {
+    if @has(person) { (old self).has(person) or shows(event, person) }
+  }
+
   match event.move {
     :appears(voice) if @find_unnamed(voice) is some(index) => {
       @put(index, Attendee { ..@people[index], voice })
@@ -89,6 +157,15 @@ fn Company.take_in(edit self, event: Event, edit changes: Changes) {
   }
 }
 
+spec fn Changes.keeps(self, earlier: Changes) -> Bool {
+  every voice: Voice {
+    @entered.has(voice)
+      or (not earlier.entered.has(voice)
+        and (@departed.has(voice) or not earlier.departed.has(voice))
+        and (@may_have_left.has(voice) or not earlier.may_have_left.has(voice)))
+  }
+}
+
 // Someone who's back before the next line has missed none of the talk.
 fn Changes.admit(edit self, voice: Voice) {
   @departed.retain(other => other != voice)
@@ -111,6 +188,11 @@ fn Company.is_everyone(self, party: Party) -> Bool {
 
 // Returns false if the scene goes with them. It takes a name to be sure that someone has left.
 fn Company.leave(edit self, party: Party, could_be: [Voice], words: Str) -> Bool {
+  claim result or party is not :unknown | :listed([_])
+  claim every person: Person {
+    if @has(person) { (old self).has(person) }
+  }
+
   if @is_everyone(party) {
     @exits.push(@those_there())
     return false
@@ -163,8 +245,17 @@ fn Company.latest_to_leave(self, pronoun: Subject) -> List<Voice> {
 }
 
 pub fn Company.hear(edit self, clues: Clues, verdict: Verdict, line: Int) {
+  claim if verdict.voice() is some(voice) and is_there(old @people.value, voice) {
+    @people == old @people
+  }
+
+  claim every person: Person {
+    if @has(person) { (old self).has(person) or goes_to(verdict, person) }
+  }
+
   voice = verdict.voice() else return
   if clues.nearest_tag() is some(:stranger(_)) { @tagged.add(voice) }
+  if is_there(@people.value, voice) { return }
   index = (@find(voice) else @find_unnamed(voice)) else return @add(voice, :speech(line))
 
   if @people[index].voice != voice {

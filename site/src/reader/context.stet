@@ -74,6 +74,7 @@ spec fn keeps_clues(own: Clues, given: Clues) -> Bool {
     and given.has_unread_tag == own.has_unread_tag
     and given.action == own.action
     and given.addressed == own.addressed
+    and given.handovers == own.handovers
     and (given.place == own.place or (given.place == :runs_on and own.place == :new_turn))
     and every event in own.events { given.events.has(event) }
 }

@@ -2,9 +2,10 @@
 import ../prose/names { Names }
 import ../prose/paragraph { Paragraph }
 import ../story/cast { Character, CharacterId }
-import ../story/scene_marks { Corrections, Person }
+import ../story/scene_marks { Corrections, Person, Presence }
 import ./clues { Clues, Event, Move, Party, Subject }
-import ./context { clues_in }
+import ./context { clues_in, quotes_before }
+import ./leads { leads_to }
 import ./verdict { Voice, someone_else }
 
 pub fn corrected_clues(
@@ -12,8 +13,21 @@ pub fn corrected_clues(
   cast: [Character],
   corrections: Corrections,
 ) -> List<Clues> {
+  claim result.size == quotes_before(paragraphs, paragraphs.size)
+  claim every number, paragraph in paragraphs {
+    first = quotes_before(paragraphs, number)
+    first + paragraph.quotes.size <= result.size and every index, quote in paragraph.quotes {
+      keeps_tag(quote.clues, result[first + index], corrections.keys())
+    }
+  }
+
+  claim every person, presence in corrections { presence != :absent or is_hidden(result, person) }
+
   if corrections.is_empty() { return clues_in(paragraphs) }
-  corrected(clues_in(reread_without(paragraphs, cast, absent_in(corrections))), corrections)
+  corrected(
+    clues_in(reread_without(paragraphs, cast, marked_as(:absent, corrections))),
+    corrections,
+  )
 }
 
 // Striking out someone's clues doesn't bring back those that they displaced, as Ida's action does
@@ -23,8 +37,22 @@ fn reread_without(
   cast: [Character],
   take absent: List<Person>,
 ) -> List<Frozen<Paragraph>> {
+  claim result.size == paragraphs.size
+  claim every number in 0..=paragraphs.size {
+    quotes_before(result, number) == quotes_before(paragraphs, number)
+  }
+
+  claim every number, paragraph in paragraphs { has_same_tags(paragraph, result[number]) }
+
   var names = Names(cast), reread = List<Frozen<Paragraph>>()
-  for paragraph in paragraphs {
+  for number, paragraph in paragraphs {
+    invariant reread.size == number
+    invariant every done in 0..=number {
+      quotes_before(reread, done) == quotes_before(paragraphs, done)
+    }
+
+    invariant every done in 0..number { has_same_tags(paragraphs[done], reread[done]) }
+
     absent.retain(person => not paragraph.quotes.any(quote => quote.clues.tags(person)))
     if tells_of(paragraph, absent) {
       names.ignore(absent)
@@ -45,31 +73,46 @@ fn tells_of(paragraph: Paragraph, people: [Person]) -> Bool {
     or paragraph.quotes.any(quote => quote.clues.has_rival_subjects)
 }
 
-fn corrected(take scene: List<Clues>, corrections: Corrections) -> List<Clues> {
-  var absent = absent_in(corrections)
-  for edit clues in scene {
-    if absent.is_empty() { break }
-    clues = without(clues, absent)
-    absent.retain(person => not clues.tags(person))
-  }
+fn corrected(scene: [Clues], corrections: Corrections) -> List<Clues> {
+  claim result.size == scene.size
+  claim every at, clues in scene { keeps_tag(clues, result[at], corrections.keys()) }
+  claim every person, presence in corrections { presence != :absent or is_hidden(result, person) }
 
-  if edit scene.first() is some(first) {
-    for person, presence in corrections {
-      if presence == :from_the_start {
-        first.there_by_mark.push(if person is :character(id) { :member(id) } else { someone_else })
-      }
+  var found = List<Clues>(), absent = marked_as(:absent, corrections)
+  for at, clues in scene {
+    invariant found.size == at
+    invariant every person in absent { corrections.get(person) == :absent }
+    invariant every done in 0..at { keeps_tag(scene[done], found[done], corrections.keys()) }
+    invariant every person, presence in corrections {
+      presence != :absent
+        or (is_hidden(found, person) and (absent.has(person) or is_tagged_by(found, at, person)))
     }
+
+    var next = without(clues, absent)
+    if at == 0 {
+      next.there_by_mark = marked_as(:from_the_start, corrections).map(voice_of)
+    }
+
+    absent.retain(person => not next.tags(person))
+    found.push(next)
   }
 
-  scene
+  found
 }
 
-fn absent_in(corrections: Corrections) -> List<Person> {
-  corrections.keys().filter(person => corrections.get(person) == :absent)
+fn voice_of(person: Person) -> Voice {
+  if person is :character(id) { :member(id) } else { someone_else }
+}
+
+fn marked_as(presence: Presence, corrections: Corrections) -> List<Person> {
+  corrections.keys().filter(person => corrections.get(person) == presence)
 }
 
 // Nothing is left of them but a tag that names them.
 fn without(clues: Clues, absent: [Person]) -> Clues {
+  claim keeps_tag(clues, result, absent)
+  claim every person in absent { result.tags(person) or not leads_to(result, person) }
+
   hides_answer = clues.addressed.first() is some(name) and absent.has(:character(name))
   Clues {
     ..copy clues,
@@ -88,6 +131,7 @@ fn without(clues: Clues, absent: [Person]) -> Clues {
     addressed: others(clues.addressed, absent),
     lines_since_question: if hides_answer { none } else { clues.lines_since_question },
     handovers: clues.handovers.filter(handover => not handover.to.is_among(absent)),
+    there_by_mark: clues.there_by_mark.filter(voice => not absent.has(voice.person())),
     mentioned: others(clues.mentioned, absent),
     events: clues.events.filter_map(event => Event {
       move: try move_without(event.move, absent),
@@ -124,4 +168,39 @@ fn narrowed(subject: Subject, absent: [Person]) -> Subject {
 
 fn others(characters: [CharacterId], absent: [Person]) -> List<CharacterId> {
   characters.filter(character => not absent.has(:character(character)))
+}
+
+// Nothing leads to them until a tag names them.
+spec fn is_hidden(scene: [Clues], person: Person) -> Bool {
+  every at, clues in scene {
+    not leads_to(clues, person) or is_tagged_by(scene, at + 1, person)
+  }
+}
+
+pub spec fn is_tagged_by(scene: [Clues], end: Int, person: Person) -> Bool {
+  any at in 0..min(end, scene.size) { scene[at].tags(person) }
+}
+
+spec fn has_same_tags(own: Paragraph, given: Paragraph) -> Bool {
+  own.quotes.size == given.quotes.size
+    and every index, quote in own.quotes { keeps_tag(quote.clues, given.quotes[index].clues, []) }
+}
+
+// The line goes by the same tag, though its pronoun may no longer fit those who are marked, and it
+// speaks to nobody new.
+pub spec fn keeps_tag(own: Clues, given: Clues, marked: [Person]) -> Bool {
+  (own.tag is none) == (given.tag is none)
+    and (own.later_tag is none) == (given.later_tag is none)
+    and own.later_name == given.later_name
+    and (every id in given.addressed { own.addressed.has(id) })
+    and (every handover in given.handovers {
+      any it in own.handovers { it.to == handover.to }
+    })
+    and match own.nearest_tag() {
+      some(:pronoun(fits)) => given.nearest_tag() is some(:pronoun(kept))
+        and (every id in kept { fits.has(id) })
+        and every id in fits { kept.has(id) or marked.has(:character(id)) }
+      some(tag) => given.nearest_tag() == tag
+      none => true
+    }
 }

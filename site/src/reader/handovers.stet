@@ -7,7 +7,20 @@ import ./verdict { Verdict, Voice }
 
 // A handover works like a call, and so may itself show who "she" is. So each is tried as one, and
 // counts if the line then goes to whoever made it.
-pub fn listener_of(clues: Clues, memory: Memory, people: [Attendee]) -> CharacterId? {
+pub fn listener_of(clues: Clues, before: Memory, people: [Attendee]) -> CharacterId? {
+  claim if result is some(listener) {
+    any handover in clues.handovers {
+      handover.to == :named(listener)
+        or (handover.to.may_be(:member(listener)) and any person in people {
+          person.voice == :member(listener) and person.whereabouts == :there
+        })
+    }
+  }
+
+  if clues.handovers.is_empty() { return none }
+
+  var memory = copy before
+  memory.notice(clues)
   for handover in reverse clues.handovers {
     if not clues.addressed.is_empty() and not handover.follows_calls { continue }
     speaker: Voice? = if handover.by is :pronoun(_) {
@@ -24,6 +37,10 @@ pub fn listener_of(clues: Clues, memory: Memory, people: [Attendee]) -> Characte
   }
 
   none
+}
+
+pub spec fn may_hand_over_to(clues: Clues, listener: CharacterId) -> Bool {
+  any handover in clues.handovers { handover.to.may_be(:member(listener)) }
 }
 
 // "Him" or "her" has to fit just one other person who's there, and nobody who still may be.

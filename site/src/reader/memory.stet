@@ -1,7 +1,10 @@
 // What a reader keeps in mind during one scene, and how that decides the next quotation.
 import ../story/cast { CharacterId }
+import ../story/scene_marks { Person }
 import ./clues { Clues, Subject }
-import ./scene { heeds_unread_tag, obeys_tag }
+import ./leads { goes_to, is_in_pair, is_person, points_at }
+import ./scene { heeds_unread_tag, is_bare, obeys_tag }
+import ./talking { is_pair }
 import ./verdict { Reason, Verdict, Voice }
 
 // Someone is no longer talking once others have taken this many turns without them.
@@ -41,6 +44,8 @@ pub fn Memory.notice(edit self, clues: Clues) {
       == (((old @missing).has(voice) and not clues.entered.has(voice))
         or clues.may_have_left.has(voice))
   }
+
+  claim every person: Person { not @knows(person) or (old self).knows(person) }
 
   for voice in clues.entered { _ = @missing.swap_remove(voice) }
   for voice in clues.may_have_left { @missing.add(voice) }
@@ -91,6 +96,12 @@ pub fn Memory.remember(edit self, clues: Clues, verdict: Verdict) {
       }
   }
 
+  claim every person: Person {
+    if @knows(person) {
+      (old self).knows(person) or goes_to(verdict, person) or points_at(clues, person)
+    }
+  }
+
   if verdict is not :unclear(:phrase) { @hear(clues, verdict) }
   if verdict is :unclear(:unread_tag | :several) { @nameless_at = @turns }
   if verdict is :unclear(_) and clues.tag is some(tag) and tag is :pronoun(_) {
@@ -130,29 +141,49 @@ pub fn Memory.judge(self, clues: Clues) -> Verdict {
     @is_talking(:member(speaker)) and not @missing.has(:member(speaker))
   }
 
-  claim if result is :heard(_, :turn_taking(_) | :address) { not @may_have_third() }
+  claim if result is :heard(_, :turn_taking(_) | :two_alone(_) | :address) { not @may_have_third() }
+  claim if result is :heard(speaker, :two_alone(partner)) {
+    @are_alone(clues, partner, :member(speaker))
+      and not @has_third_pronoun(:member(speaker), partner)
+  }
+
   claim if result is :heard(speaker, :turn_taking(partner)) {
     @are_only_talkers(:member(speaker), partner)
       and not @has_third_pronoun(:member(speaker), partner)
   }
 
   claim if result is :heard(speaker, :address) {
-    any partner: Voice { @are_only_talkers(:member(speaker), partner) }
+    any partner: Voice {
+      @are_only_talkers(:member(speaker), partner)
+        or @are_alone(clues, partner, :member(speaker))
+        or @are_alone(clues, :member(speaker), partner)
+    }
   }
 
   claim every next: CharacterId {
-    if clues == Clues {
-      mentioned: clues.mentioned,
-      events: clues.events,
-      entered: clues.entered,
-      pair: clues.pair,
-    }
+    if is_bare(clues)
         and @asked is none
         and @last is some(last)
         and @are_only_talkers(:member(next), last)
         and not (@missing.has(:member(next)) or @missing.has(last) or @may_have_third())
         and not @has_third_pronoun(:member(next), last) {
       result == :heard(next, :turn_taking(last))
+    }
+  }
+
+  claim every next: CharacterId {
+    if is_bare(clues)
+        and @asked is none
+        and @last is some(last)
+        and @are_alone(clues, last, :member(next))
+        and not (@may_have_third() or @has_third_pronoun(:member(next), last)) {
+      result == :heard(next, :two_alone(last))
+    }
+  }
+
+  claim every person: Person {
+    if goes_to(result, person) {
+      @knows(person) or points_at(clues, person) or is_in_pair(clues, person)
     }
   }
 
@@ -294,7 +325,11 @@ fn Memory.is_unanswered(self, clues: Clues) -> Bool {
 
 fn Memory.by_conversation(self, clues: Clues) -> Verdict {
   claim if result is :heard(speaker, :address) {
-    any partner: Voice { @are_only_talkers(:member(speaker), partner) }
+    any partner: Voice {
+      @are_only_talkers(:member(speaker), partner)
+        or @are_alone(clues, partner, :member(speaker))
+        or @are_alone(clues, :member(speaker), partner)
+    }
   }
 
   // Whoever has just kept silent has let their turn go by.
@@ -317,6 +352,10 @@ fn Memory.by_conversation(self, clues: Clues) -> Verdict {
 
 // Whoever is alone with the scene's one talker, and so is talking too.
 fn Memory.companion(self, clues: Clues) -> Voice? {
+  claim if result is some(voice) {
+    is_in_pair(clues, voice.person()) and any first: Voice { @is_talking(first) }
+  }
+
   (one, other) = try clues.pair
   [talker] = @talkers() else return none
   if one == other {
@@ -366,6 +405,8 @@ fn Memory.talkers(self) -> List<Voice> {
     }
   }
 
+  claim every one: Voice { @is_only_talker(one) == (result == [one]) }
+
   @heard_at.keys().filter(voice => @is_talking(voice))
 }
 
@@ -392,6 +433,24 @@ fn may_fit(tag: Subject, voice: Voice) -> Bool {
 
 pub spec fn Memory.are_only_talkers(self, one: Voice, other: Voice) -> Bool {
   one != other and every voice: Voice { @is_talking(voice) == (voice == one or voice == other) }
+}
+
+spec fn Memory.is_only_talker(self, one: Voice) -> Bool {
+  every voice: Voice { @is_talking(voice) == (voice == one) }
+}
+
+pub spec fn Memory.are_alone(self, clues: Clues, talker: Voice, other: Voice) -> Bool {
+  talker != other
+    and is_pair(clues, talker, other)
+    and @is_only_talker(talker)
+    and not @missing.has(talker)
+    and not @missing.has(other)
+}
+
+pub spec fn Memory.knows(self, person: Person) -> Bool {
+  is_person(@last, person)
+    or (@asked is some(id) and person == :character(id))
+    or any voice, _ in @heard_at { voice.person() == person }
 }
 
 fn is_among(voice: Voice, characters: [CharacterId]) -> Bool {

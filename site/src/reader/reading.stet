@@ -7,8 +7,8 @@ import ../story/cast { Character }
 import ../story/scene_marks { SceneMark }
 import ./company { Attendees }
 import ./context { bytes_before, quotes_before }
-import ./scene { Account }
-import ./scenes { are_read_apart, obey_tags, starts_over, verdicts_on }
+import ./scene { is_shown_if_alone }
+import ./scenes { Account, are_read_apart, obey_tags, starts_over, verdicts_on }
 import ./verdict { Verdict }
 
 pub data Reading { passages: List<Passage> = [], lines: List<Line> = [] }
@@ -49,7 +49,7 @@ pub fn Reading.of(parsed: Parsed, marks: [SceneMark]) -> Reading {
     result.lines.map(line => line.verdict),
   )
 
-  // So nobody is given a line by turn until both of the two have been heard since the last break.
+  // So unless two are alone, no line goes by turn until both have been heard since the last break.
   claim every passage in result.passages {
     if passage.is_break {
       starts_over(result.lines.map(line => line.verdict), passage.first_line)
@@ -62,8 +62,12 @@ pub fn Reading.of(parsed: Parsed, marks: [SceneMark]) -> Reading {
       parsed.paragraphs[number].quotes,
       result.lines.map(line => line.verdict),
       passage.first_line,
+      marks.map(mark => mark.person),
     )
   }
+
+  // A first turn is taken only where the line's own company is just those two.
+  claim every line in result.lines { is_shown_if_alone(line.verdict, line.company.value) }
 
   passages = passages_of(parsed.paragraphs)
   lines = lines_of(parsed.paragraphs, passages, verdicts_on(parsed.paragraphs, parsed.cast, marks))
@@ -101,6 +105,7 @@ fn lines_of(paragraphs: [Frozen<Paragraph>], passages: [Passage], account: Accou
     and account.verdicts.size == quotes_before(paragraphs, paragraphs.size)
   proved require every number, passage in passages { is_passage_of(paragraphs, number, passage) }
   claim result.map(line => line.verdict) == account.verdicts
+  claim every at, line in result { account.companies.get(at) == line.company }
   claim every number, passage in passages { has_lines(paragraphs[number], number, passage, result) }
 
   var lines = List<Line>(), scene_number = 0
@@ -111,6 +116,7 @@ fn lines_of(paragraphs: [Frozen<Paragraph>], passages: [Passage], account: Accou
     if paragraph.is_break and lines.last() is some(last) { scene_number = last.scene + 1 }
     for index, quote in paragraph.quotes {
       invariant every at, line in lines { line.verdict == account.verdicts[at] }
+      invariant every at, line in lines { account.companies.get(at) == line.company }
       invariant every done in 0..number { has_lines(paragraphs[done], done, passages[done], lines) }
       invariant every done in 0..index {
         is_line_of(

@@ -1,111 +1,165 @@
 // The rules of the brief, as claims about a whole scene.
 import ./clues { Clues, Subject }
-import ./company { Attendees, Company }
-import ./handovers { listener_of }
+import ./company { Attendee, Attendees, Company, shows_just }
+import ./leads { goes_to, is_in_pair, leads_to, points_at }
 import ./memory { Memory }
+import ./settling { is_settled, settle }
 import ./talking {
-  are_only_talkers, has_spoken_and_stayed, has_third_pronoun, is_talking, latest_turn, latest_voice,
-  may_be_gone, turns_in, turns_since_nameless, turns_since_unclear, was_missing,
+  are_alone, is_pair, looks_only_back, are_only_talkers, has_spoken_and_stayed, has_third_pronoun,
+  is_talking, latest_turn, latest_voice, may_be_gone, turns_in, turns_since_nameless,
+  turns_since_unclear, was_missing,
 }
 import ./verdict { Reason, Verdict, Voice }
 import ../story/cast { CharacterId }
+import ../story/scene_marks { Person }
 
-// The verdict on each of some lines, and who's there at each.
-pub data Account { verdicts: List<Verdict> = [], companies: List<Attendees> = [] }
+// For each line, its clues once it's known who's there, the verdict, and who's there.
+pub data SceneReading { clues: List<Clues>, verdicts: List<Verdict>, companies: List<Attendees> }
 
 // Each scene is read by a call of its own, with an empty memory, so nothing crosses a break.
-pub fn read(scene: [Clues]) -> Account {
+pub fn read(scene: [Clues]) -> SceneReading {
   // Every quotation gets a verdict.
   claim result.verdicts.size == scene.size and result.companies.size == scene.size
 
+  // The rest are about the clues that were found, with what depends on who's there filled in.
+  claim result.clues.size == scene.size
+  claim every at in 0..scene.size {
+    is_settled(scene[at], result.verdicts[..at], result.clues[at])
+  }
+
   // A speech tag outranks every guess.
-  claim every at in 0..scene.size { obeys_tag(scene[at], result.verdicts[at]) }
+  claim every at in 0..scene.size { obeys_tag(result.clues[at], result.verdicts[at]) }
 
   // A pronoun that fits just one person is as good as their name.
   claim every at in 0..scene.size {
-    settles_pronoun(scene, result.verdicts[..at], result.verdicts[at])
+    settles_pronoun(result.clues[..at + 1], result.verdicts[..at], result.verdicts[at])
   }
 
   // A paragraph is one person's turn, unless its tags say otherwise.
   claim every at in 0..scene.size {
-    stays_in_turn(scene, result.verdicts[..at], result.verdicts[at])
+    stays_in_turn(result.clues[..at + 1], result.verdicts[..at], result.verdicts[at])
   }
 
   // Where a tag couldn't be read, only the line's own paragraph can give it a speaker.
   claim every at in 0..scene.size { heeds_unread_tag(scene[at], result.verdicts[at]) }
 
   // After a sentence about a stranger, only a name gives a line to one of the cast.
-  claim every at in 0..scene.size {
-    heeds_stranger(scene[at], result.verdicts[..at], result.verdicts[at])
-  }
+  claim every at in 0..scene.size { heeds_stranger(result.clues[at], result.verdicts[at]) }
 
   // Turn-taking is assumed only while exactly two people are talking.
   claim every at in 0..scene.size {
-    takes_turn_only_of_two(scene, result.verdicts[..at], result.verdicts[at])
+    takes_turn_only_of_two(result.clues[..at + 1], result.verdicts[..at], result.verdicts[at])
   }
 
   // Whatever talking may mean, neither of the two is yet to speak or has been seen to leave.
   claim every at in 0..scene.size {
-    takes_turn_only_if_here(scene, result.verdicts[..at], result.verdicts[at])
+    takes_turn_only_if_here(result.clues[..at + 1], result.verdicts[..at], result.verdicts[at])
   }
 
   // Nor have they been joined, within four turns, by an unclear "he" or "she" that's neither of
   // them.
   claim every at in 0..scene.size {
-    heeds_third_pronoun(scene, result.verdicts[..at], result.verdicts[at])
+    heeds_third_pronoun(result.clues[..at + 1], result.verdicts[..at], result.verdicts[at])
   }
 
   // While just two are talking, a bare line does take its turn.
   claim every at in 0..scene.size {
-    takes_turn_if_due(scene, result.verdicts[..at], result.verdicts[at])
+    takes_turn_if_due(result.clues[..at + 1], result.verdicts[..at], result.verdicts[at])
+  }
+
+  // So does the first reply of two who are alone.
+  claim every at in 0..scene.size {
+    replies_if_alone(result.clues[..at + 1], result.verdicts[..at], result.verdicts[at])
   }
 
   // No guess at a new turn has the speaker calling themselves by name.
-  claim every at in 0..scene.size {
-    not addresses_itself(scene[at], result.verdicts[..at], result.verdicts[at])
-  }
+  claim every at in 0..scene.size { not addresses_itself(result.clues[at], result.verdicts[at]) }
 
   // Nobody gets a line for being called, if their name was only an answer.
   claim every at in 0..scene.size {
-    answers_only_if_called(scene, result.verdicts[..at], result.verdicts[at])
+    answers_only_if_called(result.clues[..at + 1], result.verdicts[..at], result.verdicts[at])
+  }
+
+  // A turn goes to someone who's yet to speak only if they're one of exactly two who are shown
+  // there.
+  claim every at in 0..scene.size {
+    takes_first_turn_only_of_pair(
+      result.verdicts[..at],
+      result.verdicts[at],
+      result.companies[at].value,
+    )
+  }
+
+  claim every at in 0..scene.size {
+    is_shown_if_alone(result.verdicts[at], result.companies[at].value)
+  }
+
+  // Nobody gets a line until some clue has led to them.
+  claim every at in 0..scene.size {
+    every person: Person {
+      if goes_to(result.verdicts[at], person) { is_led_to(scene, at + 1, person) }
+    }
   }
 
   var memory = Memory {}, company = Company()
-  var verdicts = List<Verdict>(), companies = List<Attendees>()
+  var settled = List<Clues>(), verdicts = List<Verdict>(), companies = List<Attendees>()
   for at in 0..scene.size {
-    invariant verdicts.size == at and recalls(memory, scene, verdicts)
+    invariant verdicts.size == at and settled.size == at and companies.size == at
+    invariant recalls(memory, settled, verdicts)
+    invariant every person: Person {
+      if memory.knows(person) or company.has(person) { is_led_to(scene, at, person) }
+    }
 
-    verdict = read_next(edit memory, edit company, scene, verdicts)
+    invariant every done in 0..at {
+      takes_first_turn_only_of_pair(verdicts[..done], verdicts[done], companies[done].value)
+    }
+
+    invariant every done in 0..at { heeds_unread_tag(scene[done], verdicts[done]) }
+    invariant every done in 0..at { is_shown_if_alone(verdicts[done], companies[done].value) }
+    invariant every done in 0..at {
+      every person: Person {
+        if goes_to(verdicts[done], person) { is_led_to(scene, done + 1, person) }
+      }
+    }
+
+    clues = settle(scene[at], verdicts, memory, edit company)
+    proof looks_only_back(settled, clues, verdicts)
+    settled.push(clues)
+    verdict = read_next(edit memory, settled, verdicts)
+    company.hear(settled[at], verdict, at)
     verdicts.push(verdict)
     companies.push(company.people)
   }
 
-  Account { verdicts, companies }
+  SceneReading { clues: settled, verdicts, companies }
 }
 
-fn read_next(
-  edit memory: Memory,
-  edit company: Company,
-  scene: [Clues],
-  earlier: [Verdict],
-) -> Verdict {
+fn read_next(edit memory: Memory, scene: [Clues], earlier: [Verdict]) -> Verdict {
   proved require earlier.size < scene.size and recalls(memory, scene, earlier)
   claim recalls(memory, scene, earlier + [result])
   claim obeys_tag(scene[earlier.size], result)
   claim settles_pronoun(scene, earlier, result)
   claim stays_in_turn(scene, earlier, result)
   claim heeds_unread_tag(scene[earlier.size], result)
-  claim heeds_stranger(scene[earlier.size], earlier, result)
-  claim not addresses_itself(scene[earlier.size], earlier, result)
+  claim heeds_stranger(scene[earlier.size], result)
+  claim not addresses_itself(scene[earlier.size], result)
   claim answers_only_if_called(scene, earlier, result)
   claim takes_turn_only_of_two(scene, earlier, result)
   claim takes_turn_only_if_here(scene, earlier, result)
   claim heeds_third_pronoun(scene, earlier, result)
   claim takes_turn_if_due(scene, earlier, result)
 
-  var clues = copy scene[earlier.size]
-  clues.drop_answer(earlier)
-  company.notice(edit clues, earlier.size)
+  claim replies_if_alone(scene, earlier, result)
+  claim takes_first_turn_only_by_pair(scene[earlier.size], earlier, result)
+  claim every person: Person {
+    if memory.knows(person) or goes_to(result, person) {
+      (old memory).knows(person)
+        or points_at(scene[earlier.size], person)
+        or is_in_pair(scene[earlier.size], person)
+    }
+  }
+
+  clues = scene[earlier.size]
   memory.notice(clues)
   prove every voice: Voice {
     memory.is_talking(voice) == is_talking(scene, earlier, voice)
@@ -117,14 +171,8 @@ fn read_next(
     }
   }
 
-  if listener_of(clues, memory, company.people.value) is some(listener) {
-    clues.addressed.push(listener)
-    clues.is_handed_over = true
-  }
-
   verdict = memory.judge(clues)
   memory.remember(clues, verdict)
-  company.hear(clues, verdict, earlier.size)
   prove (earlier + [verdict])[..earlier.size] == earlier
   verdict
 }
@@ -155,7 +203,7 @@ spec fn recalls(memory: Memory, scene: [Clues], earlier: [Verdict]) -> Bool {
     and if earlier.last() is some(last) and last.voice() is some(voice) {
       memory.last == voice
         and scene.get(earlier.size - 1) is some(clues)
-        and memory.asked == called_by(clues, earlier[..earlier.size - 1]).last()
+        and memory.asked == clues.addressed.last()
     } else {
       true
     }
@@ -164,10 +212,14 @@ spec fn recalls(memory: Memory, scene: [Clues], earlier: [Verdict]) -> Bool {
 // A line's own tag comes first, then one that's later in its paragraph, and then one that its
 // speech runs on into.
 pub spec fn obeys_tag(clues: Clues, verdict: Verdict) -> Bool {
+  obeys_tag_with(clues, clues.later_name, verdict)
+}
+
+pub spec fn obeys_tag_with(clues: Clues, later_name: CharacterId?, verdict: Verdict) -> Bool {
   if clues.tag is none and verdict is :heard(_, :tag) { return false }
   match ruling_tag(clues) {
     some(:named(speaker)) => verdict == :heard(speaker, reason_for_tag(clues))
-    some(:pronoun(fits)) => if clues.later_name is some(named)
+    some(:pronoun(fits)) => if later_name is some(named)
         and fits.has(named)
         and not clues.addressed.has(named) {
       verdict == :heard(named, :same_paragraph)
@@ -197,21 +249,22 @@ spec fn reason_for_tag(clues: Clues) -> Reason {
 }
 
 // "He said" is Tom's if it fits nobody else, apart from those whom the line calls by name. That's
-// unless a later tag has a name, or a stranger is talking or comes just before it, since any
-// pronoun may be a stranger's.
+// unless a later tag has a name, or a stranger is talking, is one of two alone or comes just before
+// it, since any pronoun may be a stranger's.
 spec fn settles_pronoun(scene: [Clues], earlier: [Verdict], verdict: Verdict) -> Bool {
   opaque
   clues = scene.get(earlier.size) else return true
   some(:pronoun(fits)) = ruling_tag(clues) else return true
-  if is_named_later(clues, earlier, fits) { return true }
+  if is_named_later(clues, fits) { return true }
   if clues.stranger_before is not none { return true }
-  [only] = fits.filter(character => not called_by(clues, earlier).has(character)) else return true
+  [only] = fits.filter(character => not clues.addressed.has(character)) else return true
   verdict == :heard(only, :pronoun)
     or any voice: Voice { voice is :stranger(_) and is_talking(scene, earlier, voice) }
+    or (is_in_pair(clues, :someone_else) and any voice: Voice { is_talking(scene, earlier, voice) })
 }
 
-spec fn is_named_later(clues: Clues, earlier: [Verdict], fits: [CharacterId]) -> Bool {
-  clues.later_name is some(named) and fits.has(named) and not called_by(clues, earlier).has(named)
+spec fn is_named_later(clues: Clues, fits: [CharacterId]) -> Bool {
+  clues.later_name is some(named) and fits.has(named) and not clues.addressed.has(named)
 }
 
 // With no tag of its own, a line goes on from the one before it in its paragraph, unless a stranger
@@ -248,42 +301,33 @@ pub spec fn heeds_unread_tag(clues: Clues, verdict: Verdict) -> Bool {
 }
 
 // A name in a tag is left to `obeys_tag`. One in an action after the line has to suit the line.
-spec fn heeds_stranger(clues: Clues, earlier: [Verdict], verdict: Verdict) -> Bool {
+spec fn heeds_stranger(clues: Clues, verdict: Verdict) -> Bool {
   if clues.stranger_before is none or clues.place == :phrase { return true }
   if ruling_tag(clues) is some(tag) {
     :pronoun(fits) = tag else return true
-    if is_named_later(clues, earlier, fits) { return true }
+    if is_named_later(clues, fits) { return true }
     if clues.named_after is some(actor) and not fits.has(actor) { return verdict is :unclear(_) }
   }
 
   if ruling_tag(clues) is none and clues.has_rival_subjects { return verdict is :unclear(_) }
   match clues.named_after {
-    some(actor) if not called_by(clues, earlier).has(actor) => verdict == :heard(actor, :action)
+    some(actor) if not clues.addressed.has(actor) => verdict == :heard(actor, :action)
     else => verdict is :unclear(_)
   }
 }
 
-// Whom a line calls. A name that's a whole line just after a question counts only if it's the
-// asker's.
-pub spec fn called_by(clues: Clues, earlier: [Verdict]) -> [CharacterId] {
-  back = clues.lines_since_question else return clues.addressed
-  name = clues.addressed.first() else return clues.addressed
-  is_askers = earlier.get(earlier.size - back) is some(:heard(asker, _)) and asker == name
-  if is_askers { clues.addressed } else { clues.addressed[1..] }
-}
-
 spec fn answers_only_if_called(scene: [Clues], earlier: [Verdict], verdict: Verdict) -> Bool {
   opaque
-  :heard(speaker, :answer) = verdict else return true
+  :heard(speaker, :answer | :handed_over) = verdict else return true
   last = earlier.size - 1
   if earlier.last()?.voice() is none { return true }
-  scene.get(last) is some(clues) and called_by(clues, earlier[..last]).has(speaker)
+  scene.get(last) is some(clues) and clues.addressed.has(speaker)
 }
 
-spec fn addresses_itself(clues: Clues, earlier: [Verdict], verdict: Verdict) -> Bool {
+spec fn addresses_itself(clues: Clues, verdict: Verdict) -> Bool {
   verdict is :heard(speaker, reason)
     and reason is not :tag | :same_paragraph | :runs_on | :runs_into_tag
-    and called_by(clues, earlier).has(speaker)
+    and clues.addressed.has(speaker)
 }
 
 // The speaker and their partner are both still talking, and nobody else is. That also goes for a
@@ -296,7 +340,10 @@ spec fn takes_turn_only_of_two(scene: [Clues], earlier: [Verdict], verdict: Verd
       are_only_talkers(scene, earlier, :member(speaker), partner)
     :heard(speaker, :address) => any partner: Voice {
       are_only_talkers(scene, earlier, :member(speaker), partner)
+        or are_alone(scene, earlier, partner, :member(speaker))
+        or are_alone(scene, earlier, :member(speaker), partner)
     }
+    :heard(speaker, :two_alone(partner)) => are_alone(scene, earlier, partner, :member(speaker))
     :heard(speaker, :presses_on) => is_talking(scene, earlier, :member(speaker))
       and not may_be_gone(scene, earlier, :member(speaker))
     else => true
@@ -311,7 +358,7 @@ spec fn takes_turn_only_if_here(scene: [Clues], earlier: [Verdict], verdict: Ver
 
 spec fn heeds_third_pronoun(scene: [Clues], earlier: [Verdict], verdict: Verdict) -> Bool {
   opaque
-  :heard(speaker, :turn_taking(partner)) = verdict else return true
+  :heard(speaker, :turn_taking(partner) | :two_alone(partner)) = verdict else return true
   not has_third_pronoun(scene, earlier, :member(speaker), partner)
 }
 
@@ -323,16 +370,64 @@ spec fn takes_turn_if_due(scene: [Clues], earlier: [Verdict], verdict: Verdict) 
   if not (0 < at < scene.size) { return true }
   last = earlier[at - 1].voice() else return true
   every next: CharacterId {
-    if scene[at] == Clues {
-      mentioned: scene[at].mentioned,
-      events: scene[at].events,
-      entered: scene[at].entered,
-      pair: scene[at].pair,
-    }
-        and called_by(scene[at - 1], earlier[..at - 1]).is_empty()
+    if is_bare(scene[at])
+        and scene[at - 1].addressed.is_empty()
         and are_only_talkers(scene, earlier, :member(next), last)
         and not has_third_pronoun(scene, earlier, :member(next), last) {
       verdict == :heard(next, :turn_taking(last))
     }
   }
+}
+
+spec fn replies_if_alone(scene: [Clues], earlier: [Verdict], verdict: Verdict) -> Bool {
+  opaque
+  at = earlier.size
+  if not (0 < at < scene.size) { return true }
+  last = earlier[at - 1].voice() else return true
+  every next: CharacterId {
+    if is_bare(scene[at])
+        and scene[at - 1].addressed.is_empty()
+        and are_alone(scene, earlier, last, :member(next))
+        and not has_third_pronoun(scene, earlier, :member(next), last) {
+      verdict == :heard(next, :two_alone(last))
+    }
+  }
+}
+
+pub spec fn is_bare(clues: Clues) -> Bool {
+  clues == Clues {
+    mentioned: clues.mentioned,
+    events: clues.events,
+    entered: clues.entered,
+    pair: clues.pair,
+  }
+}
+
+spec fn takes_first_turn_only_of_pair(
+  earlier: [Verdict],
+  verdict: Verdict,
+  shown: [Attendee],
+) -> Bool {
+  :heard(speaker, :turn_taking(_) | :two_alone(_) | :address) = verdict else return true
+  (any line in earlier { line.voice() == :member(speaker) })
+    or any partner: Voice { shows_just(shown, :member(speaker), partner) }
+}
+
+spec fn takes_first_turn_only_by_pair(clues: Clues, earlier: [Verdict], verdict: Verdict) -> Bool {
+  if verdict is :heard(speaker, :two_alone(partner)) {
+    return is_pair(clues, :member(speaker), partner)
+  }
+
+  :heard(speaker, :turn_taking(_) | :address) = verdict else return true
+  (any line in earlier { line.voice() == :member(speaker) })
+    or any partner: Voice { is_pair(clues, :member(speaker), partner) }
+}
+
+pub spec fn is_shown_if_alone(verdict: Verdict, shown: [Attendee]) -> Bool {
+  :heard(speaker, :two_alone(partner)) = verdict else return true
+  shows_just(shown, :member(speaker), partner)
+}
+
+spec fn is_led_to(scene: [Clues], end: Int, person: Person) -> Bool {
+  any at in 0..min(end, scene.size) { leads_to(scene[at], person) }
 }

@@ -2,12 +2,18 @@
 import ../prose/paragraph { Paragraph, Quote }
 import ../prose/span { Span }
 import ../story/cast { Character }
-import ../story/scene_marks { Corrections, SceneMark, corrections_in, first_of_each }
+import ../story/scene_marks { Corrections, Person, SceneMark, corrections_in, first_of_each }
 import ./company { Attendees }
 import ./context { bytes_before, quotes_before }
-import ./corrections { corrected_clues }
-import ./scene { Account, obeys_tag }
+import ./corrections { corrected_clues, is_tagged_by }
+import ./handovers { may_hand_over_to }
+import ./leads { goes_to }
+import ./scene { SceneReading, is_shown_if_alone, obeys_tag, obeys_tag_with }
 import ./verdict { Verdict }
+import ./clues { Clues }
+
+// The verdict on each line, and who's there at each.
+pub data Account { verdicts: List<Verdict>, companies: List<Attendees> }
 
 // A break opens the scene that follows it, so a quotation in a chapter's title is in that chapter.
 pub fn verdicts_on(
@@ -25,7 +31,16 @@ pub fn verdicts_on(
   }
 
   claim every number in 0..paragraphs.size {
-    obey_tags(paragraphs[number].quotes, result.verdicts, quotes_before(paragraphs, number))
+    obey_tags(
+      paragraphs[number].quotes,
+      result.verdicts,
+      quotes_before(paragraphs, number),
+      marks.map(mark => mark.person),
+    )
+  }
+
+  claim every at, verdict in result.verdicts {
+    is_shown_if_alone(verdict, result.companies[at].value)
   }
 
   var verdicts = List<Verdict>(), companies = List<Attendees>(), start = 0
@@ -47,13 +62,31 @@ pub fn verdicts_on(
     }
 
     invariant every done in 0..start {
-      obey_tags(paragraphs[done].quotes, verdicts, quotes_before(paragraphs, done))
+      obey_tags(
+        paragraphs[done].quotes,
+        verdicts,
+        quotes_before(paragraphs, done),
+        marks.map(mark => mark.person),
+      )
     }
+
+    invariant span.start == bytes_before(paragraphs, start)
+      and span.end == bytes_before(paragraphs, at)
+    invariant companies.size == verdicts.size
 
     end = at + 1
     span.end += paragraphs[at].text.size + 1
     if end == paragraphs.size or paragraphs[end].is_break {
       account = read_alone(paragraphs[start..end], cast, corrections_in(marks, span))
+      prove every number in 0..end - start {
+        obey_tags(
+          paragraphs[start..end][number].quotes,
+          account.verdicts,
+          quotes_before(paragraphs[start..end], number),
+          marks.map(mark => mark.person),
+        )
+      }
+
       verdicts.extend(account.verdicts)
       companies.extend(account.companies)
       start = end
@@ -68,13 +101,27 @@ fn read_alone(
   paragraphs: [Frozen<Paragraph>],
   cast: [Character],
   corrections: Corrections,
-) -> Account {
+) -> SceneReading {
   claim result == scene.read(corrected_clues(paragraphs, cast, corrections))
   claim result.companies.size == result.verdicts.size
   claim result.verdicts.size == quotes_before(paragraphs, paragraphs.size)
     and starts_over(result.verdicts, 0)
   claim every number in 0..paragraphs.size {
-    obey_tags(paragraphs[number].quotes, result.verdicts, quotes_before(paragraphs, number))
+    obey_tags(
+      paragraphs[number].quotes,
+      result.verdicts,
+      quotes_before(paragraphs, number),
+      corrections.keys(),
+    )
+  }
+
+  // Someone who's marked as not in the scene gets no line until a tag names them.
+  claim every person, presence in corrections {
+    every at, verdict in result.verdicts {
+      if presence == :absent and goes_to(verdict, person) {
+        is_tagged_by(result.clues, at + 1, person)
+      }
+    }
   }
 
   scene.read(corrected_clues(paragraphs, cast, corrections))
@@ -90,10 +137,18 @@ pub spec fn starts_over(verdicts: [Verdict], first: Int) -> Bool {
   }
 }
 
-pub spec fn obey_tags(quotes: [Quote], verdicts: [Verdict], first: Int) -> Bool {
+pub spec fn obey_tags(quotes: [Quote], verdicts: [Verdict], first: Int, marked: [Person]) -> Bool {
   0 <= first
     and first + quotes.size <= verdicts.size
-    and every index, quote in quotes { obeys_tag(quote.clues, verdicts[first + index]) }
+    and every index, quote in quotes { obeys_own_tag(quote.clues, verdicts[first + index], marked) }
+}
+
+// "She" needn't be the one whom a later tag names, if that one is marked or may be spoken to.
+spec fn obeys_own_tag(clues: Clues, verdict: Verdict, marked: [Person]) -> Bool {
+  obeys_tag(clues, verdict)
+    or (obeys_tag_with(clues, none, verdict)
+      and clues.later_name is some(named)
+      and (marked.has(:character(named)) or may_hand_over_to(clues, named)))
 }
 
 // Each scene gets just the verdicts that it would get if it and its marks were the whole

@@ -15,6 +15,39 @@ pub spec fn are_only_talkers(scene: [Clues], earlier: [Verdict], one: Voice, oth
     }
 }
 
+// Of two who are alone, one is talking, and that makes both.
+pub spec fn are_alone(scene: [Clues], earlier: [Verdict], talker: Voice, other: Voice) -> Bool {
+  talker != other
+    and scene.get(earlier.size) is some(clues)
+    and is_pair(clues, talker, other)
+    and not may_have_third(earlier)
+    and not may_be_gone(scene, earlier, talker)
+    and not may_be_gone(scene, earlier, other)
+    and every voice: Voice { is_talking(scene, earlier, voice) == (voice == talker) }
+}
+
+pub spec fn is_pair(clues: Clues, one: Voice, other: Voice) -> Bool {
+  clues.pair == (one, other) or clues.pair == (other, one)
+}
+
+// What's known of the earlier lines doesn't depend on the clues of a later one.
+pub proof fn looks_only_back(scene: [Clues], next: Clues, earlier: [Verdict]) {
+  require earlier.size <= scene.size
+  claim every voice: Voice {
+    latest_turn(scene + [next], earlier, voice) == latest_turn(scene, earlier, voice)
+  }
+
+  claim every voice: Voice {
+    was_missing(scene + [next], earlier, voice) == was_missing(scene, earlier, voice)
+  }
+
+  claim every tag: Subject {
+    turns_since_unclear(scene + [next], earlier, tag) == turns_since_unclear(scene, earlier, tag)
+  }
+
+  if earlier.size > 0 { looks_only_back(scene, next, earlier[..earlier.size - 1]) }
+}
+
 // Someone is talking from their first line until they leave, or others have taken four turns.
 pub spec fn is_talking(scene: [Clues], earlier: [Verdict], voice: Voice) -> Bool {
   latest_turn(scene, earlier, voice) > 0

@@ -11,6 +11,11 @@ pub data Followed { kept: List<SceneMark> = [], dropped: List<SceneMark> = [] }
 // A mark follows the place where it was made. If that's removed, it goes with the nearest thing
 // that is left of its scene, and is dropped only if nothing is.
 pub fn follow(marks: [SceneMark], before: Str, after: Str, splice: Splice) -> Followed {
+  claim result.kept.size + result.dropped.size == marks.size
+  claim every kept in result.kept {
+    any mark in marks { kept == SceneMark { ..mark, at: kept.at } }
+  }
+
   is_in_one_paragraph = not splice.removed.cut_from(before).has('\n')
   if marks.is_empty()
       or (is_in_one_paragraph and marks.all(mark => not splice.removed.has(mark.at))) {
@@ -27,6 +32,11 @@ pub fn follow(marks: [SceneMark], before: Str, after: Str, splice: Splice) -> Fo
 }
 
 fn moved(marks: [SceneMark], splice: Splice, traces: [Trace], before: Str) -> Followed {
+  claim result.kept.size + result.dropped.size == marks.size
+  claim every kept in result.kept {
+    any mark in marks { kept == SceneMark { ..mark, at: kept.at } }
+  }
+
   var followed = Followed {}
   for mark in marks {
     match (splice.follow(mark.at) else nearest(traces, mark.at, before)) {

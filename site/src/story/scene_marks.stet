@@ -27,6 +27,15 @@ pub fn corrections_in(marks: [SceneMark], scene: Span) -> Corrections {
 }
 
 pub fn first_of_each(marks: [SceneMark]) -> Corrections {
+  claim every person, _ in result {
+    any mark in marks { mark.person == person }
+  }
+
+  claim every at, mark in marks {
+    result.get(mark.person) == mark.presence
+      or any earlier in 0..at { marks[earlier].person == mark.person }
+  }
+
   var found = Map<Person, Presence>()
   for mark in marks {
     if not found.has(mark.person) { found[mark.person] = mark.presence }
