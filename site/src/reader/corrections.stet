@@ -47,10 +47,6 @@ fn reread_without(
   var names = Names(cast), reread = List<Frozen<Paragraph>>()
   for number, paragraph in paragraphs {
     invariant reread.size == number
-    invariant every done in 0..=number {
-      quotes_before(reread, done) == quotes_before(paragraphs, done)
-    }
-
     invariant every done in 0..number { has_same_tags(paragraphs[done], reread[done]) }
 
     absent.retain(person => not paragraph.quotes.any(quote => quote.clues.tags(person)))

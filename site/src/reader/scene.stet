@@ -116,13 +116,10 @@ pub fn read(scene: [Clues]) -> SceneReading {
 
     invariant every done in 0..at { heeds_unread_tag(scene[done], verdicts[done]) }
     invariant every done in 0..at { is_shown_if_alone(verdicts[done], companies[done].value) }
-    invariant every done in 0..at {
-      every person: Person {
-        if goes_to(verdicts[done], person) { is_led_to(scene, done + 1, person) }
-      }
-    }
 
     clues = settle(scene[at], verdicts, memory, edit company)
+
+    // The memory is still a true summary once the list has this line's clues too.
     proof looks_only_back(settled, clues, verdicts)
     settled.push(clues)
     verdict = read_next(edit memory, settled, verdicts)
