@@ -315,9 +315,10 @@ fn Company.find(self, voice: Voice) -> Int? {
   )
 }
 
-// The first stranger whom the text names is the one whom a mark put there.
+// The first stranger whom the text names is the one whom a mark put there, unless that's a narrator
+// who isn't in the cast.
 fn Company.find_unnamed(self, voice: Voice) -> Int? {
-  if voice is :stranger(_) {
+  if voice is :stranger(name) and name != "I" {
     @people.find_where(person => person.voice == someone_else)
   } else {
     none

@@ -34,6 +34,7 @@ test "someone else who's there takes turns, or makes a third, and is the first s
     == "Ruth ? Ruth ? Ruth ? Ruth"
   expect speakers("Ruth sat with the doctor.\n{exchange}", marks) == "Ruth ? Ruth ?"
   expect speakers("Ruth and Tom sat.\n{exchange}", marks) == "Ruth ? ? ?"
+  expect Reading("I sat.\n{exchange}", players[..3], marks: marks).lines[0].company.size == 3
 }
 
 test "someone who isn't in the scene is there from the line whose tag names them" {
@@ -102,5 +103,28 @@ test "the clues that they displaced count again" {
   unmentioned = speakers("{opening}\n{frame.replace("<X>", "The town")}\n“D.”", [])
   for (name, person) in [("Ida", Person.character(ida.id)), ("Her mother", Person.someone_else)] {
     expect speakers("{opening}\n{frame.replace("<X>", name)}\n“D.”", [away(person)]) == unmentioned
+  }
+}
+
+const jumble = """
+  Ruth Tom Ida I me we they he she her him the doctor men Mr. Voss ’s and with for of about if both
+  left went out came back thought waited turned to looked at said asked was , . ; “No,” “Well?” “Tom!”
+  """
+
+test "no jumble of words gives a line to someone who isn't there, or a first turn in a crowd" (
+  picks: List<u8>,
+) {
+  words = jumble.words().list() + ["\n", "\n“Yes.”\n"]
+  text = "Ida sat. “A,” said Ruth.\n"
+    + picks.map(pick => words[Int(pick) % words.size]).join(" ").replace(" ’s", "’s")
+  var is_tagged = false
+  for line in lines_in("{text}\n“Yes.”", [away(:character(tom.id))]) {
+    if line.verdict is :heard(_, :two_alone(_)) {
+      expect line.company.count(person => person.whereabouts is not :left(_)) == 2
+    }
+
+    names_tom = line.verdict is :heard(speaker, :tag | :same_paragraph) and speaker == tom.id
+    is_tagged = is_tagged or names_tom or line.verdict == :unclear(:several)
+    expect is_tagged or line.verdict.speaker() != tom.id
   }
 }

@@ -162,3 +162,20 @@ test "each mark stays where it was made through any run of edits" (edits: Edits)
       == expected.map(signs => "{"{signs}."[..1]}").join("")
   }
 }
+
+fn jumbled(picks: [u8]) -> Text {
+  pieces = ["\n", "\n", " ", "***", "“No.”", "“", "é", "Rain.", "\n# Two\n"]
+  picks.map(pick => pieces[Int(pick) % pieces.size]).join("")
+}
+
+test "after any paste a mark is in the text, or is counted as dropped" (
+  above: List<u8>,
+  replaced: List<u8>,
+  pasted: List<u8>,
+  below: List<u8>,
+) {
+  var draft = Draft("{jumbled(above)}\n>Hail.\n{jumbled(replaced)}{jumbled(below)}")
+  signs = draft.write("{jumbled(above)}{jumbled(pasted)}|{jumbled(below)}", gesture: :paste)
+  expect signs.replace(".", "").size + draft.dropped == 1
+  expect draft.manuscript.marks.all(mark => 0 <= mark.at < draft.manuscript.text.size)
+}
