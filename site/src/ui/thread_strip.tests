@@ -41,6 +41,9 @@ test "a band shows the lines for which each person is there, though they never s
       beads.count(bead => band.x <= bead.x < band.x + band.width),
     )
   )
-  expect bands == [(0, 0, 4), (1, 1, 1), (1, 2, 2), (2, 0, 1), (2, 3, 1), (3, 1, 3)]
-  expect tab.attribute(css(".stay.is-in_doubt"), "data-tip") == "Tom may have left"
+
+  // The "he" who left may be Tom or the nurse.
+  expect bands == [(0, 0, 4), (1, 1, 1), (1, 2, 2), (2, 0, 1), (2, 3, 1), (3, 1, 1), (3, 2, 2)]
+  expect tab.attribute(css(".is-in_doubt.tint-sky"), "data-tip") == "Tom may have left"
+  expect tab.attribute(css(".is-in_doubt.tint-none"), "data-tip") == "Someone else may have left"
 }
