@@ -25,6 +25,10 @@ var cuttings_cast = List<Character>()
 live reader = storage.slot("attention", Attention.typical)
 pub live attention = @reader.value
 
+// Quiet only hides flags where they're drawn. Nothing below depends on it.
+live quiet = storage.slot("quiet", false)
+pub live is_quiet = @quiet.value
+
 pub live manuscript = shelf.manuscript
 pub live text = @manuscript.text
 pub live cast = @manuscript.cast
@@ -95,6 +99,7 @@ action typing(field: Field) {
 }
 
 pub fn set_attention(chosen: Attention) { @reader.set(chosen) }
+pub fn set_quiet(is_on: Bool) { @quiet.set(is_on) }
 
 pub fn character(id: CharacterId?) -> Character? { @manuscript.character(try id) }
 

@@ -94,6 +94,13 @@ pub fn Row.headline(self) -> Mark? {
   marks.min_by(mark => (not mark.standing.is_trouble, mark.speaker is none))
 }
 
+// A quiet sheet draws a line as one that's no trouble. If it's unclear, it still has to look so.
+pub fn Mark.as_drawn(self, is_quiet: Bool) -> Mark {
+  if not is_quiet { return self }
+  standing: Standing = if @standing is :unclear | :left_open { :left_open } else { :clear }
+  Mark { ..self, standing, fade: 0 }
+}
+
 fn mark_of(note: Note, cast: [Character]) -> Mark {
   Mark {
     number: note.number,

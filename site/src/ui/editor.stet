@@ -65,9 +65,9 @@ pub view Editor() {
 
 view Paragraph(number: Int, row: Row) {
   <div id="passage-{number}" class="paragraph" class.scene-break={row.is_break}>
-    if row.headline() is some(mark) { <Cue mark={mark}/> }
+    if row.headline() is some(mark) { <Cue mark={mark.as_drawn(desk.is_quiet)}/> }
     for index, piece in row.pieces key index {
-      if piece.mark is some(mark) {
+      if piece.mark?.as_drawn(desk.is_quiet) is some(mark) {
         <span
           id="line-{mark.number}"
           class="quote tint-{tint_of(mark.speaker)} fade-{mark.fade} is-{mark.standing.name}"

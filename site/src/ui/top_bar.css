@@ -29,7 +29,12 @@ h1 span { padding: 0.05em 0.12em; border-radius: 3px; background: var(--wash) }
 
 .title:hover { border-color: var(--border) }
 
+.quiet { flex: none; padding: 0.375rem 0.5rem }
+
 @media (width < 40rem) {
   .top-bar { flex-wrap: wrap; gap: 0 0.125rem; padding: 0.375rem 0.5rem 0.25rem }
-  h1 { width: 100%; padding-left: 0.5rem; font-size: 0.9375rem }
+
+  /* These two fill the first row, so the title keeps its room in the second. */
+  h1 { order: -1; width: calc(100% - 6.625rem); padding-left: 0.5rem; font-size: 0.9375rem }
+  .quiet { order: -1; justify-content: end; width: 6.5rem; padding-block: 0.25rem }
 }

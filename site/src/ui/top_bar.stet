@@ -28,6 +28,7 @@ pub view TopBar() {
       on.input={desk.retitle(value)}
     />
     if shelf.is_failing { <span class="badge danger">"Not saved"</span> }
+    <QuietSwitch/>
     <button
       class="ghost icon"
       aria-label="Undo"
@@ -57,6 +58,27 @@ pub view TopBar() {
     </uploads.FileButton>
     <ShelfMenu/>
   </header>
+}
+
+// A click leaves the focus where it is, so that she can go on typing. The browser would move it to
+// the switch for a click on the label, so the label handles its own.
+view QuietSwitch() {
+  // allow(a11y): the keyboard reaches the switch inside.
+  <label
+    class="quiet"
+    data-tip="Hides the flags while you draft"
+    on.mousedown={event.prevent_default()}
+    on.click.prevent={desk.set_quiet(not desk.is_quiet)}
+  >
+    <input
+      type="checkbox"
+      role="switch"
+      checked={desk.is_quiet}
+      on.click={event.stop_propagation()}
+      on.change={desk.set_quiet(checked)}
+    />
+    "Quiet"
+  </label>
 }
 
 view ShelfMenu() {

@@ -1,0 +1,142 @@
+// The switch called Quiet, and all that it does to the page.
+import test_tabs { BrowserTab, becomes_true, css, open_blank_tab, open_tab, role }
+
+with test_tabs
+
+const opening = "“A,” said Ruth.\n“B,” said Tom."
+const misreading = "{opening}\n“C.”"
+const long_run = "{misreading}\n“D.”\n“E.”\n“F.”\n“G.”\n“H.”"
+
+// These are the classes that editor.css underlines.
+const underlined = ".quote.is-unclear, .quote.is-misread, .quote.is-losing_count"
+
+fn open_misreading() -> BrowserTab {
+  tab = open_tab("/")
+  tab.type("Manuscript", misreading)
+  tab.click("I meant Tom")
+  tab
+}
+
+fn choose(tab: BrowserTab, item: Str) {
+  tab.click("Manuscripts")
+  tab.click(item)
+}
+
+fn has_no_flags(tab: BrowserTab) -> Bool {
+  tab.count(css(underlined)) == 0 and tab.count(css(".cue .flag")) == 0
+}
+
+fn expect_misreading_flagged(tab: BrowserTab) {
+  expect not tab.is_checked(role(:switch, "Quiet"))
+  expect tab.texts(css(".quote.is-misread")) == ["“C.”"]
+  expect tab.count(css("#passage-2 .cue .flag")) == 1
+  expect tab.texts(css(".tally")) == ["1 spot, in 1 of 3 lines"]
+}
+
+test "Quiet starts off, and hides a misreading's flags for as long as it's on" {
+  tab = open_misreading()
+  expect_misreading_flagged(tab)
+
+  tab.click("Quiet")
+  expect tab.is_checked("Quiet") and has_no_flags(tab)
+  expect tab.texts(css(".quote.tint-rose")) == ["“A,”", "“C.”"]
+  expect tab.texts(css(".cue")) == ["Ruth", "Tom", "Ruth"]
+
+  tab.click("Quiet")
+  expect_misreading_flagged(tab)
+}
+
+test "a long run that's typed in Quiet doesn't fade, and is flagged afterward" {
+  tab = open_tab("/")
+  tab.click("Quiet")
+  tab.type("Manuscript", long_run)
+  expect tab.texts(css(".cue")) == ["Ruth", "Tom", "Ruth", "Tom", "Ruth", "Tom", "Ruth", "Tom"]
+  expect has_no_flags(tab) and tab.count(css(".quote.fade-0")) == 8
+
+  tab.click("Quiet")
+  expect tab.texts(css(".quote.fade-0")) == ["“A,”", "“B,”"]
+  expect tab.texts(css(".quote.fade-5")) == ["“G.”", "“H.”"]
+  expect tab.texts(css(".quote.is-losing_count")) == ["“H.”"]
+  expect tab.count(css("#passage-7 .cue .flag")) == 1
+  expect tab.texts(css(".tally")) == ["1 spot, in 1 of 8 lines"]
+}
+
+test "in Quiet an unclear line is hatched and named as unclear, with no flag" {
+  tab = open_tab("/")
+  tab.type("Manuscript", "“A.”\n“B,” said Tom. “C,” said Bo.")
+  tab.click("Quiet")
+  expect has_no_flags(tab)
+  expect tab.texts(css(".quote.tint-none.is-left_open")) == ["“A.”", "“C,”"]
+  expect tab.texts(css(".cue")) == ["Unclear", "Unclear"]
+}
+
+test "in Quiet she can take a suggestion, and Undo takes back only that" {
+  tab = open_misreading()
+  tab.click("Quiet")
+  expect tab.is_visible("A reader hears Ruth")
+  tab.click(css(".suggestion", text: "“C,” said Tom."))
+  expect tab.texts(css(".quote.tint-sky")) == ["“B,”", "“C,”"]
+
+  tab.click("Undo")
+  expect tab.value("Manuscript") == misreading and tab.is_checked("Quiet")
+  expect tab.attribute("I meant Tom", "aria-pressed") == "true"
+}
+
+test "Quiet outlasts a reload, and holds in every manuscript and tab" {
+  (tab, other) = (open_tab("/"), open_tab("/"))
+  tab.click("Quiet")
+  expect tab.is_disabled("Undo")
+  expect becomes_true(2s, () => other.is_checked("Quiet") and has_no_flags(other))
+
+  tab.reload()
+  expect tab.is_checked("Quiet") and has_no_flags(tab)
+  choose(tab, "New manuscript")
+  expect tab.is_checked("Quiet")
+}
+
+test "Quiet isn't in a backup, and opening one doesn't switch it" {
+  tab = open_misreading()
+  choose(tab, "Download a backup")
+  tab.click("Quiet")
+  choose(tab, "Download a backup")
+  [plain, quiet] = tab.downloads() else panic("there are two backups")
+  expect plain.body == quiet.body
+
+  is_on = each(true, false)
+  if not is_on { tab.click("Quiet") }
+  choose(tab, "New manuscript")
+  tab.add_file("backup.json", "application/json", if is_on { plain.body } else { quiet.body })
+  tab.drop_files("Manuscript", ["backup.json"])
+  expect becomes_true(2s, () => tab.value("Manuscript") == misreading)
+  expect tab.is_checked("Quiet") == is_on
+}
+
+test "switching it moves neither the text nor the caret, and she can go on typing" {
+  set_time_limit(120s)
+  tab = open_tab("/")
+  tab.resize(each(360, 1280), 740)
+  tab.press_in("Manuscript", "ctrl+end")
+  for key in ["left", "left", "left", "x"] { tab.press(key) }
+  places = tab.bounding_boxes(css(".quote"))
+  expect places[0].y < 0.0
+
+  // The label's middle is beside the switch itself.
+  for is_on in [true, false] {
+    tab.click(if is_on { role(:switch) } else { css(".quiet") })
+    expect tab.is_checked("Quiet") == is_on
+    expect tab.bounding_boxes(css(".quote")) == places
+  }
+
+  tab.press("y")
+  expect tab.value("Manuscript").ends_with("kettlexy?”\n")
+}
+
+test "the keyboard and a finger can switch it too" {
+  tab = open_blank_tab()
+  tab.add_touch_screen()
+  tab.visit("/")
+  tab.press_in("Quiet", "space")
+  expect tab.is_checked("Quiet") and has_no_flags(tab)
+  tab.tap(css(".quiet"))
+  expect not tab.is_checked("Quiet") and not has_no_flags(tab)
+}
