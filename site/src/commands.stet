@@ -21,6 +21,7 @@ pub fn press(key: KeyEvent) {
   keys: Text = if pressed == "mod+y" { "mod+shift+z" } else { pressed }
   command = all.first_where(command => command.keys == keys) else return
   key.prevent_default()
+  if command.id == :next_spot and desk.is_quiet { return }
   run(command.id)
 
   // If she was typing, her next key has to land where she's now looking.

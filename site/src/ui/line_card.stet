@@ -16,7 +16,7 @@ pub view LineCard() {
       <h2>"This line"</h2>
       <button
         class="ghost small"
-        disabled={desk.spots.is_empty()}
+        disabled={desk.is_quiet or desk.spots.is_empty()}
         on.click={focus.show_next_spot()}
       >
         "Next spot" <Icon name={icons.arrow_down}/>

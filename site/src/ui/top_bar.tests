@@ -9,6 +9,7 @@ const long_run = "{misreading}\n“D.”\n“E.”\n“F.”\n“G.”\n“H.”
 
 // These are the classes that editor.css underlines.
 const underlined = ".quote.is-unclear, .quote.is-misread, .quote.is-losing_count"
+const notice = "Flags are hidden until you switch off Quiet, at the top of the page."
 
 fn open_misreading() -> BrowserTab {
   tab = open_tab("/")
@@ -31,6 +32,7 @@ fn expect_misreading_flagged(tab: BrowserTab) {
   expect tab.texts(css(".quote.is-misread")) == ["“C.”"]
   expect tab.count(css("#passage-2 .cue .flag")) == 1
   expect tab.texts(css(".tally")) == ["1 spot, in 1 of 3 lines"]
+  expect tab.texts(css(".spots li")) == ["“C.” Reads as Ruth"] and not tab.is_visible(notice)
 }
 
 test "Quiet starts off, and hides a misreading's flags for as long as it's on" {
@@ -41,6 +43,7 @@ test "Quiet starts off, and hides a misreading's flags for as long as it's on" {
   expect tab.is_checked("Quiet") and has_no_flags(tab)
   expect tab.texts(css(".quote.tint-rose")) == ["“A,”", "“C.”"]
   expect tab.texts(css(".cue")) == ["Ruth", "Tom", "Ruth"]
+  expect tab.count(css(".tally, .spots")) == 0 and tab.is_visible(notice)
 
   tab.click("Quiet")
   expect_misreading_flagged(tab)
@@ -80,6 +83,41 @@ test "in Quiet she can take a suggestion, and Undo takes back only that" {
   tab.click("Undo")
   expect tab.value("Manuscript") == misreading and tab.is_checked("Quiet")
   expect tab.attribute("I meant Tom", "aria-pressed") == "true"
+}
+
+test "in Quiet the next spot's button and key do nothing, even to the caret within its line" {
+  tab = open_tab("/")
+  tab.type("Manuscript", long_run)
+  tab.click("Quiet")
+  tab.press_in("Manuscript", "ctrl+home")
+  for key in ["right", "right", "x", "ctrl+.", "y"] { tab.press(key) }
+  expect tab.value("Manuscript").starts_with("“Axy,” said Ruth.")
+  tab.press_in("Typical", "ctrl+.")
+  expect tab.texts(css(".quote.current")) == ["“Axy,”"] and tab.is_disabled("Next spot")
+
+  tab.click("Quiet")
+  tab.press_in("Manuscript", "ctrl+.")
+  expect tab.texts(css(".quote.current")) == ["“H.”"] and tab.is_enabled("Next spot")
+}
+
+test "on a phone the switch is in view with any tab open, and Spots loses its number" {
+  set_time_limit(120s)
+  tab = open_misreading()
+  tab.resize(360, 740)
+  for spots in ["Spots (1)", "Spots"] {
+    panes: List<Text> = ["Line", spots, "Cast"]
+    expect tab.texts(role(:tab)) == panes
+    for pane in panes {
+      tab.click(role(:tab, pane))
+      box = tab.bounding_box(css(".quiet"))
+      expect 0.0 <= box.x and box.x + box.width <= 360.0
+      expect 0.0 <= box.y and box.y + box.height <= tab.bounding_box(css("main")).y
+      expect not tab.overflows_horizontally(css("html"))
+      expect tab.is_visible(notice) == (pane == "Spots")
+    }
+
+    tab.click("Quiet")
+  }
 }
 
 test "Quiet outlasts a reload, and holds in every manuscript and tab" {

@@ -49,7 +49,7 @@ view Drawer() {
       view label(pane) {
         match pane {
           :details => if focus.character is none { "Line" } else { "Voice" }
-          :spots => "Spots ({desk.spots.size})"
+          :spots => if desk.is_quiet { "Spots" } else { "Spots ({desk.spots.size})" }
           :cast => "Cast"
         }
       }
