@@ -6,6 +6,7 @@ test "the guide opens and closes" {
   tab = open_tab("/")
   tab.click("How the page reads")
   expect tab.has_text(role(:dialog), "exactly two people")
+  expect tab.has_text(role(:dialog), "For a first draft, switch on Quiet")
   tab.click("Done")
   expect tab.count(role(:dialog)) == 0
 }

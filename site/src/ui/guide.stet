@@ -14,7 +14,7 @@ pub view Legend() {
       <span class="sample tint-sky fade-0">"fades"</span>" "
       <span class="sample tint-sky fade-2">"with each"</span>" "
       <span class="sample tint-sky fade-5">"turn"</span>
-      " that they have to count."
+      " that they have to count, unless Quiet is on."
     </p>
     <ul>
       <Meaning standing={:unclear}>"they can’t tell who it is"</Meaning>
@@ -63,6 +63,10 @@ view Guide(on.close) {
         "Someone is there once the narration names them, they’re called or they speak, and the "
         "strip shades their lane for as long as they stay. If the page has it wrong, correct the "
         "scene under "<b>"Who’s there"</b>"."
+      </p>
+      <p>
+        "For a first draft, switch on "<b>"Quiet"</b>", at the top of the page. You keep the "
+        "tints and the names, and the flags and the list of spots wait until you switch it off."
       </p>
       <shortcuts.Sheet commands={commands.all}/>
       <p class="hint">
