@@ -178,3 +178,63 @@ test "the keyboard and a finger can switch it too" {
   tab.tap(css(".quiet"))
   expect not tab.is_checked("Quiet") and not has_no_flags(tab)
 }
+
+type Step = write | declare | mark | select | deselect | be_drowsy | undo
+
+fn perform(tab: BrowserTab, step: Step) {
+  match step {
+    :write => tab.type("Manuscript", "“Hm.”\n***\n{long_run}")
+    :declare => tab.click("I meant Ida")
+    :mark => tab.type("Tom in this scene", "Not in this scene")
+    :select | :deselect => tab.click(css(".member", showing: "Ruth"))
+    :be_drowsy => tab.click("Drowsy")
+    :undo => tab.click("Undo")
+  }
+}
+
+// What Quiet has to leave as it is, even while it's on.
+fn reading_in(tab: BrowserTab) -> List<List<Text>> {
+  parts: List<Text> = [
+    ".paragraph",
+    ".quote.tint-rose",
+    ".quote.tint-sky",
+    ".quote.tint-none",
+    ".quote.current",
+    ".quote.dimmed",
+    ".cast",
+    ".strip",
+    "[aria-label=Details]",
+    ".chips [aria-pressed=true]",
+    ".correction.marked",
+  ]
+  parts.map(part => tab.texts(css(part)))
+}
+
+// A class that changes moves to the end of the attribute, where the order means nothing.
+fn classes_in(tab: BrowserTab) -> List<Text> {
+  List.filled_by(tab.count(css(".quote")), line => {
+    classes = tab.attribute(css("#line-{line}"), "class") else panic("a line has classes")
+    classes.words().list().sorted().join(" ")
+  })
+}
+
+test "she gets the same reading in Quiet, and afterward the same page, as if it was never on" {
+  set_time_limit(120s)
+  (tab, plain) = (open_tab("/"), open_tab("/", browser: "another"))
+  tab.click("Quiet")
+  expect reading_in(tab) == reading_in(plain)
+  for step in Step.all[..each(2, Step.all.size - 1, Step.all.size)] {
+    perform(tab, step)
+    perform(plain, step)
+    expect reading_in(tab) == reading_in(plain)
+    expect has_no_flags(tab) and not has_no_flags(plain)
+  }
+
+  tab.click("Quiet")
+  expect tab.screen() == plain.screen() and classes_in(tab) == classes_in(plain)
+  expect tab.count(css(".cue .flag")) == plain.count(css(".cue .flag"))
+
+  choose(tab, "Download a backup")
+  choose(plain, "Download a backup")
+  expect tab.downloads()[0].body == plain.downloads()[0].body
+}
