@@ -96,6 +96,13 @@ pub fn Row.headline(self) -> Mark? {
 
 // A quiet sheet draws a line as one that's no trouble. If it's unclear, it still has to look so.
 pub fn Mark.as_drawn(self, is_quiet: Bool) -> Mark {
+  claim if not is_quiet { identical(result, self) }
+  claim if is_quiet { not result.standing.is_trouble and result.fade == 0 }
+
+  // Quiet never gives a line to someone else, or passes off an unclear one as clear.
+  claim identical(result, Mark { ..self, standing: result.standing, fade: result.fade })
+  claim (result.standing is :unclear | :left_open) == (@standing is :unclear | :left_open)
+
   if not is_quiet { return self }
   standing: Standing = if @standing is :unclear | :left_open { :left_open } else { :clear }
   Mark { ..self, standing, fade: 0 }

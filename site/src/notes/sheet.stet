@@ -17,6 +17,7 @@ pub proof fn every_quotation_is_drawn(
   intents: Intents,
   marks: [SceneMark],
   attention: Attention,
+  is_quiet: Bool,
 ) {
   claim if before.revised(text, cast) returns parsed
       and Reading.of(parsed, marks) returns read
@@ -26,23 +27,24 @@ pub proof fn every_quotation_is_drawn(
       paragraph = parsed.paragraphs[number]
       paragraph.text == text.parts('\n')[number]
         and marked(row.pieces).size == quotations.find(paragraph.text).size
-        and tints_by_tag(row, paragraph, cast)
-        and (is_tinted_or_unclear(row) or not names_only(read, cast))
+        and tints_by_tag(row, paragraph, cast, is_quiet)
+        and (is_tinted_or_unclear(row, is_quiet) or not names_only(read, cast))
     }
   }
 }
 
 // No quotation is both, and none is neither.
-spec fn is_tinted_or_unclear(row: Row) -> Bool {
+spec fn is_tinted_or_unclear(row: Row, is_quiet: Bool) -> Bool {
   every piece in marked(row.pieces) {
-    piece.mark is some(mark) and (mark.speaker is none) == (mark.standing is :unclear | :left_open)
+    piece.mark?.as_drawn(is_quiet) is some(mark)
+      and (mark.speaker is none) == (mark.standing is :unclear | :left_open)
   }
 }
 
-spec fn tints_by_tag(row: Row, paragraph: Paragraph, cast: [Character]) -> Bool {
+spec fn tints_by_tag(row: Row, paragraph: Paragraph, cast: [Character], is_quiet: Bool) -> Bool {
   every index, quote in paragraph.quotes {
     if quote.tag?.subject is some(:named(id)) and cast.any(character => character.id == id) {
-      marked(row.pieces).get(index)?.mark?.speaker?.id == id
+      marked(row.pieces).get(index)?.mark?.as_drawn(is_quiet).speaker?.id == id
     }
   }
 }
