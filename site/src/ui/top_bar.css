@@ -31,7 +31,7 @@ h1 span { padding: 0.05em 0.12em; border-radius: 3px; background: var(--wash) }
 
 .quiet { flex: none; padding: 0.375rem 0.5rem }
 
-@media (width < 40rem) {
+@media (width < 52rem) {
   .top-bar { flex-wrap: wrap; gap: 0 0.125rem; padding: 0.375rem 0.5rem 0.25rem }
 
   /* These two fill the first row, so the title keeps its room in the second. */
