@@ -1,4 +1,4 @@
-import test_tabs { becomes_true, css, open_tab, wait }
+import test_tabs { BrowserTab, becomes_true, css, open_tab, wait }
 
 with test_tabs
 
@@ -45,4 +45,51 @@ test "undo never erases another tab's work" {
   expect becomes_true(2s, () => one.value("Manuscript") == "Snow.")
   one.press("ctrl+z")
   expect one.value("Manuscript") == "Snow."
+}
+
+const first_draft = "“A,” said Ruth."
+const with_page = "{first_draft} A whole new page."
+
+// Only a real browser has an undo of its own, and measuring something moves a test there.
+fn open_pasted_page() -> BrowserTab {
+  tab = open_tab("/")
+  _ = tab.bounding_box("Manuscript")
+  tab.type("Manuscript", first_draft)
+  wait(5s)
+  tab.paste("Manuscript", " A whole new page.")
+  tab
+}
+
+fn text_behind(tab: BrowserTab) -> Text { tab.value(css("#manuscript")) }
+
+test "Undo's keys in a character's dialog leave the page that she pasted" {
+  tab = open_pasted_page()
+  tab.click("Edit Tom")
+  tab.press_in("Name", "ctrl+z")
+  expect text_behind(tab) == with_page
+  tab.click("teal")
+  for key in ["ctrl+z", "ctrl+shift+z"] {
+    tab.press(key)
+    expect text_behind(tab) == with_page
+  }
+
+  tab.click("teal")
+  tab.click("Save")
+  expect text_behind(tab) == with_page and tab.count(css(".cast .tint-teal")) == 1
+
+  tab.press_in("Manuscript", "ctrl+z")
+  expect text_behind(tab) == with_page and tab.count(css(".cast .tint-teal")) == 0
+  tab.press("ctrl+z")
+  expect text_behind(tab) == first_draft
+  tab.press("ctrl+shift+z")
+  expect text_behind(tab) == with_page
+}
+
+test "so they do while the page asks whether to reset the sample" {
+  tab = open_pasted_page()
+  tab.click("Manuscripts")
+  tab.click("Reset the sample")
+  tab.press("ctrl+z")
+  tab.click("Cancel")
+  expect text_behind(tab) == with_page
 }
