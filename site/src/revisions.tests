@@ -93,3 +93,48 @@ test "so they do while the page asks whether to reset the sample" {
   tab.click("Cancel")
   expect text_behind(tab) == with_page
 }
+
+fn fields_behind(tab: BrowserTab) -> List<Text> {
+  ["#manuscript", ".title", ".add input"].map(field => tab.value(css(field)))
+}
+
+table Modal | way_in: List<Text>                  | way_out: Str {
+  character | ["Edit Tom"]                        | "Cancel"
+  question  | ["Manuscripts", "Reset the sample"] | "Cancel"
+  guide     | ["How the page reads"]              | "Done"
+}
+
+test "no key for Undo or Redo changes anything behind any dialog, wherever its focus is" {
+  set_time_limit(120s)
+  tab = open_pasted_page()
+
+  // The browser's own undo goes back to the field that was last typed in.
+  tab.press_in(each("Manuscript", "Title", "New character"), "x")
+  tab.click("I meant Ida")
+  tab.click("Undo")
+  written = fields_behind(tab)
+  for modal in Modal.all {
+    for step in modal.way_in { tab.click(step) }
+    for _ in 0..5 {
+      for key in ["ctrl+z", "ctrl+z", "ctrl+shift+z", "ctrl+y", "meta+z", "tab"] {
+        tab.press(key)
+        expect fields_behind(tab) == written
+        expect tab.count(css(".pill[aria-pressed=true]")) == 0
+      }
+    }
+
+    tab.click(modal.way_out)
+  }
+
+  tab.click("Redo")
+  expect tab.texts(css(".pill[aria-pressed=true]")) == ["Ida"]
+}
+
+test "a dialog's own field still undoes what's typed in it, and no more" {
+  tab = open_pasted_page()
+  tab.click("Edit Tom")
+  for key in ["end", "m", "y"] { tab.press_in("Name", key) }
+  expect tab.value("Name") == "Tommy"
+  for _ in 0..3 { tab.press("ctrl+z") }
+  expect tab.value("Name") == "Tom" and text_behind(tab) == with_page
+}
