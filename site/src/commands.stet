@@ -1,4 +1,5 @@
 // What the keyboard can do from anywhere on the page.
+import browser
 import widgets/shortcuts { Command }
 import ./desk
 import ./focus
@@ -31,6 +32,9 @@ pub fn press(key: KeyEvent) {
 }
 
 pub fn run(chosen: Action) {
+  // The browser passes its own undo on to the manuscript, even from a dialog's field.
+  if chosen is :undo | :redo and is_dialog_open() { return }
+
   before = copy desk.text
   match chosen {
     :undo => revisions.undo()
@@ -42,3 +46,5 @@ pub fn run(chosen: Action) {
     focus.write_at(Splice.between(before, desk.text, 0).inserted.end)
   }
 }
+
+fn is_dialog_open() -> Bool { document.query_selector("dialog[open]") is not none }
