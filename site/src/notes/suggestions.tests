@@ -299,3 +299,9 @@ test "a new tag doesn't become the end of a list of names" {
   expect tagged("Ida, Tom “No") == ["Ida, Tom; Ruth said, “No"]
   expect not tagged("Ruth,Ruth“").is_empty()
 }
+
+test "only the name changes if the one who's meant is just mentioned in the narration" {
+  narration =
+    each("pouring the wine into Tom’s glass", "looking out at the roses that Tom had planted")
+  expect tagged("“C,” said Ruth, {narration}.", speaker: tom) == ["“C,” said Tom, {narration}."]
+}

@@ -78,3 +78,25 @@ test "a bare number is drawn as a break, and the count starts over there" {
   tab.type("Manuscript", "{opening}\n“C.”\n12\n“D.”")
   expect tab.texts(css(".scene-break")) == ["12"] and tab.is_visible("A reader can’t tell")
 }
+
+test "a suggestion's button strikes out the words that it takes away" {
+  (paragraph, struck, revised) = each(
+    ("“C,” Ruth told Tom.", "Ruth told", "“C,” said Tom."),
+    (
+      "“C,” the rain coming down on the tin roof.",
+      "the rain coming down on the tin roof",
+      "“C,” said Tom.",
+    ),
+    (
+      "“C,” said Ruth, pouring the wine into Tom’s glass.",
+      "Ruth",
+      "“C,” said Tom, pouring the wine into Tom’s glass.",
+    ),
+  )
+  tab = open_tab("/")
+  tab.type("Manuscript", paragraph)
+  tab.click("I meant Tom")
+  expect tab.texts(css(".suggestion del")) == [struck]
+  tab.click(css(".suggestion"))
+  expect tab.value("Manuscript") == revised
+}
