@@ -17,25 +17,6 @@ pub fn Suggestion.applied_to(self, paragraph: Str) -> Text {
   paragraph[..@replaced.start] + @text + paragraph[@replaced.end..]
 }
 
-// A few whole words from each side of the change, for a preview.
-pub fn Suggestion.surroundings(self, paragraph: Str) -> (Text, Text) {
-  before = paragraph[..@replaced.start].split(' ').list()
-  after = paragraph[@replaced.end..].split(' ').list()
-  (
-    if before.size > preview_words {
-      "…" + before[before.size - preview_words..].join(" ")
-    } else {
-      before.join(" ")
-    },
-    if after.size > preview_words {
-      after[..preview_words].join(" ") + "…"
-    } else {
-      after.join(" ")
-    },
-  )
-}
-
-const preview_words = 7
 const most_suggestions = 3
 
 // A reader shouldn't get further than this many bytes into a speech before learning whose it is.

@@ -305,3 +305,39 @@ test "only the name changes if the one who's meant is just mentioned in the narr
     each("pouring the wine into Tom’s glass", "looking out at the roses that Tom had planted")
   expect tagged("“C,” said Ruth, {narration}.", speaker: tom) == ["“C,” said Tom, {narration}."]
 }
+
+test "whatever narration goes with a tag, only the name changes unless she meant its listener" {
+  frame = each(
+    "“No,” said <S>, <N>.",
+    "“No?” <S> asked, <N>. “Why?”",
+    "“No,” <S> whispered, smiling and <N>.",
+    "“No,” <S> told Ida, <N>, “never.”",
+    "<N>, <S> said, “No.”",
+    "<S> said, <N>, “No.”",
+  )
+  for narration in [
+    "pouring the wine into Tom’s glass",
+    "looking at Tom’s hands",
+    "looking out at the roses that Tom had planted",
+    "setting a place for Tom",
+    "handing Tom the keys",
+    "passing the salt to him",
+    "thinking of Tom",
+    "with a sigh that Tom knew well",
+    "pouring the last of the wine and looking at Tom",
+  ] {
+    written = frame.replace("<N>", narration)
+    expect tagged(written.replace("<S>", "Ruth"), speaker: tom) == [written.replace("<S>", "Tom")]
+  }
+}
+
+test "narration in a tag's own phrase is kept too, and so is any beyond its listener" {
+  (paragraph, expected) = each(
+    ("“No,” said Ruth from behind Tom’s chair.", "“No,” said Tom from behind Tom’s chair."),
+    ("“No,” said Ruth over the din Tom made.", "“No,” said Tom over the din Tom made."),
+    ("“No,” said Ruth with a sigh for Tom.", "“No,” said Tom with a sigh for Tom."),
+    ("“No,” Ruth told Tom, filling Tom’s glass.", "“No,” said Tom, filling Tom’s glass."),
+    ("“No,” filling Tom’s glass.", "“No,” said Tom, filling Tom’s glass."),
+  )
+  expect tagged(paragraph, speaker: tom)[0] == expected
+}

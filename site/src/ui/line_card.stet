@@ -3,6 +3,7 @@ import icons { Icon }
 import ../desk
 import ../focus
 import ../notes/explanations { explain }
+import ../notes/preview { Preview }
 import ../notes/review { Note }
 import ../notes/suggestions { Suggestion }
 import ../story/cast { Character }
@@ -101,9 +102,10 @@ view Suggestions(note: Note, owner: Character) {
   <div class="part">
     <h3>"Add a tag"</h3>
     for index, suggestion in @offered key index {
-      (before, after) = suggestion.surroundings(desk.paragraph_of(note))
+      shown = Preview(suggestion, desk.paragraph_of(note))
+      (before, after) = shown.surroundings()
       <button class="plain suggestion tint-{owner.tint.name}" on.click={accept(suggestion)}>
-        {before}<ins>{suggestion.text}</ins>{after}
+        {before}<ins>{shown.added}</ins>{after}
       </button>
     }
     if @offered.is_empty() {
