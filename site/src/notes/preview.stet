@@ -1,4 +1,5 @@
 // What a suggestion's button shows.
+import unicode
 import ./suggestions { Suggestion }
 
 pub data Preview { before: Text, removed: Text, added: Text, after: Text }
@@ -6,14 +7,27 @@ pub data Preview { before: Text, removed: Text, added: Text, after: Text }
 pub fn Preview.new(suggestion: Suggestion, paragraph: Str) -> Preview {
   // It's the whole of the change, so nothing goes that isn't in `removed`.
   claim paragraph == result.before + result.removed + result.after
-  claim suggestion.applied_to(paragraph) == result.before + result.added + result.after
-
-  Preview {
-    before: paragraph[..suggestion.replaced.start],
-    removed: "",
-    added: suggestion.text,
-    after: paragraph[suggestion.replaced.end..],
+  claim if suggestion.applied_to(paragraph) returns revised {
+    revised == result.before + result.added + result.after
   }
+
+  (was, now) = (suggestion.replaced.cut_from(paragraph), suggestion.text)
+
+  // The whole words that stay, as "said" does when only the name changes, are left out of it.
+  head = (was.common_prefix(now).bytes.find_last(' ') else -1) + 1
+  shared = was[head..].common_suffix(now[head..])
+  tail = shared.size - (shared.bytes.find(' ') else shared.size)
+  Preview {
+    before: paragraph[..suggestion.replaced.start + head],
+    removed: was[head..was.size - tail],
+    added: now[head..now.size - tail],
+    after: paragraph[suggestion.replaced.end - tail..],
+  }
+}
+
+// A new tag only changes the punctuation around it.
+pub fn Preview.removes_words(self) -> Bool {
+  not unicode.trim_where(@removed, char => not unicode.is_word_char(char)).is_empty()
 }
 
 const nearby_words = 7

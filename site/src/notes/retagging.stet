@@ -3,8 +3,9 @@ import ../prose/span { Span }
 import ../prose/speakers { after_who, verb_position }
 import ../prose/subjects { Sentence }
 import ../prose/tags { Ending, Tag }
+import ../prose/tokens { possessive }
 import ../prose/vocabulary {
-  body_words, conjunctions, is_adverb, is_link, opens_clause, prepositions, speech_verbs,
+  body_words, conjunctions, determiners, is_adverb, is_link, is_word_for_person, opens_clause, prepositions, speech_verbs,
 }
 import ../story/cast { CharacterId }
 import ./suggestions { Suggestion }
@@ -31,7 +32,8 @@ pub fn Retagging.of_tag(self, tag: Tag) -> List<Suggestion> {
   counts_pronouns = not (tag.subject is :pronoun(fits) and fits.has(@speaker))
   mentions = @mentions(@clause_start(start), subject, counts_pronouns)
     + @mentions(after_subject, @clause_end(end), counts_pronouns)
-  tag_end = @tag_end(max(end, mentions.last() else end))
+  listeners = mentions.filter(at => @is_spoken_to(at, start, end))
+  tag_end = @tag_end(max(end, listeners.last() else end))
   if tag.listener_start is some(byte) { return @plain(@position(byte), tag_end) }
 
   // In "Ruth looked at Tom, who said", Tom is also looked at, so his name has to stay.
@@ -45,12 +47,14 @@ pub fn Retagging.of_tag(self, tag: Tag) -> List<Suggestion> {
   }
 
   rewritten = if is_own_subject {
-    @plain(if mentions.any(at => at < start) { @with_opening(start) } else { start }, tag_end)
+    @plain(if listeners.any(at => at < start) { @with_opening(start) } else { start }, tag_end)
   } else {
     @new_clause(verb, tag_end)
   }
 
-  can_rename = mentions.is_empty() and @suits_new_subject(tag, is_own_subject)
+  // A new clause keeps what comes before it, as in "Ida waited until Tom said".
+  needs_clause = mentions.any(at => at < verb) and (not is_own_subject or @follows_joint(start))
+  can_rename = listeners.is_empty() and not needs_clause and @suits_new_subject(tag, is_own_subject)
   drafts = if can_rename { [@renamed(tag)] + rewritten } else { rewritten }
   drafts.map(draft => @keeping_actor(draft, tag, tag_end))
 }
@@ -86,7 +90,7 @@ fn Retagging.changes_verbs(self, tag: Tag) -> Bool {
 pub fn Retagging.of_words_after(self) -> List<Suggestion> {
   start = @sentence.first_word_at()
   has_listener = @sentence.tokens.get(start)?.shape == :lower
-    and not @mentions(start, @sentence.phrase_end(start), true).is_empty()
+    and @mentions(start, @sentence.phrase_end(start), true).any(at => @is_faced(at))
   if @passes_for_tag() or has_listener { @over_first_phrase() } else { [] }
 }
 
@@ -115,7 +119,8 @@ fn Retagging.over_first_phrase(self) -> List<Suggestion> {
     end = @sentence.phrase_end(end + aside + 2)
   }
 
-  @plain(start, @tag_end(@mentions(end, @clause_end(end), true).last() else end))
+  listener = @mentions(end, @clause_end(end), true).last_where(at => @is_spoken_to(at, start, end))
+  @plain(start, @tag_end(listener else end))
 }
 
 // Keeps the novelist's own verb, and changes whom it's about.
@@ -136,12 +141,11 @@ fn Retagging.renamed(self, tag: Tag) -> Suggestion {
 }
 
 fn Retagging.plain(self, start: Int, end: Int) -> List<Suggestion> {
-  first = @sentence.first_word_at()
-  if start > first + 1 and is_joint(@sentence.word(start - 1)) { return @new_clause(start, end) }
+  if @follows_joint(start) { return @new_clause(start, end) }
 
   replaced = @sentence.tokens[start].span.through(@sentence.tokens[end - 1].span)
   before = @sentence.paragraph[..replaced.start]
-  text = if start == first and @follows is some(:comma | :open) {
+  text = if start == @sentence.first_word_at() and @follows is some(:comma | :open) {
     @phrasing.verb_first(@verb)
   } else {
     "{@phrasing.name_after(before)} {@verb}"
@@ -223,6 +227,51 @@ fn Retagging.mentions(self, start: Int, end: Int, counts_pronouns: Bool) -> List
   found
 }
 
+// Whether a mention shows whom the tag at `start..end` is said to, as in "told Tom", "said to Tom"
+// and "said, turning to Tom". Any other is only narration.
+fn Retagging.is_spoken_to(self, at: Int, start: Int, end: Int) -> Bool {
+  (object, own_end) = (@object_start(at), @sentence.phrase_end(end))
+  if at < end or object > own_end {
+    phrase = @sentence.phrase_start(object)
+    is_beside_tag = @sentence.phrase_end(at) + 1 >= start and phrase <= own_end + 1
+    return is_beside_tag and @sentence.pauses_at(phrase - 1) and @is_faced(at)
+  }
+
+  if @sentence.word(at + 1) == possessive { return false }
+
+  // As in "pleaded with Tom" and "demanded of Tom".
+  previous = @sentence.word(object - 1)
+  object == end
+    or is_toward(previous)
+    or (previous is "with" | "of" and object == end + 1 and @sentence.parts_phrases(at + 1))
+}
+
+// Whether its phrase is no more than "turning to Tom" or "looking quickly up at Tom".
+fn Retagging.is_faced(self, at: Int) -> Bool {
+  object = @object_start(at)
+  if not is_toward(@sentence.word(object - 1)) or @sentence.word(at + 1) == possessive {
+    return false
+  }
+
+  @sentence.tokens[@sentence.phrase_start(object)..object]
+    .count(token => not is_adverb(token.word) and not prepositions.has(token.word)) <= 1
+}
+
+// That's the first word of "Ida and Tom" or "her brother Tom".
+fn Retagging.object_start(self, name: Int) -> Int {
+  var at = name
+  while @sentence.word(at - 1) is "and" | "," and @sentence.is_name_at(at - 2) { at -= 2 }
+  if is_word_for_person(@sentence.word(at - 1)) and determiners.has(@sentence.word(at - 2)) {
+    at - 2
+  } else {
+    at
+  }
+}
+
+fn Retagging.follows_joint(self, at: Int) -> Bool {
+  at > @sentence.first_word_at() + 1 and is_joint(@sentence.word(at - 1))
+}
+
 fn Retagging.clause_start(self, within: Int) -> Int {
   joint = @sentence.tokens[..within].find_last_where(
     token => conjunctions.has(token.word) or token.word == ";"
@@ -249,3 +298,5 @@ fn Retagging.position(self, byte: Int) -> Int {
 fn is_joint(word: Str) -> Bool {
   conjunctions.has(word) or opens_clause(word) or word is ";" | "who"
 }
+
+fn is_toward(word: Str) -> Bool { word is "to" | "at" | "toward" | "towards" }

@@ -314,6 +314,7 @@ test "whatever narration goes with a tag, only the name changes unless she meant
     "“No,” <S> told Ida, <N>, “never.”",
     "<N>, <S> said, “No.”",
     "<S> said, <N>, “No.”",
+    "<S>, <N>, said, “No.”",
   )
   for narration in [
     "pouring the wine into Tom’s glass",

@@ -31,3 +31,4 @@ blockquote {
 
 .suggestion:hover { border-color: var(--ink) }
 ins { border-radius: 3px; background: var(--wash); color: inherit; text-decoration: none }
+del { color: var(--misread); text-decoration: line-through }

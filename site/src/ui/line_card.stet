@@ -105,7 +105,9 @@ view Suggestions(note: Note, owner: Character) {
       shown = Preview(suggestion, desk.paragraph_of(note))
       (before, after) = shown.surroundings()
       <button class="plain suggestion tint-{owner.tint.name}" on.click={accept(suggestion)}>
-        {before}<ins>{shown.added}</ins>{after}
+        {before}
+        if shown.removes_words() { <del>{shown.removed}</del>" " }
+        <ins>{shown.added}</ins>{after}
       </button>
     }
     if @offered.is_empty() {
