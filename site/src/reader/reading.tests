@@ -758,3 +758,17 @@ test "one of the two may be a stranger, who stays one person under another name"
   expect speakers("{visit}\n“Well?” she said.") == "Ruth Ruth"
   expect verdicts("It was Ida’s room. {visit}\n“Well?” she said.")[1] == :unclear(:pronoun)
 }
+
+test "a line is for whoever says it, though someone else opens its sentence or is nearer the verb" {
+  (text, heard) = each(
+    ("Ida screamed when Tom shouted, “Run!”", "Tom"),
+    ("Ida cried as Tom whispered, “D.”", "Tom"),
+    ("“Yes,” said Ida, just as Tom shouted, “No!”", "Ida Tom"),
+    ("Ruth had no plan B. Ida said, “C.”", "Ida"),
+    ("It was Ida, not Tom, who said, “C.”", "Ida"),
+    ("Ida said, as Tom had said before her, “C.”", "Ida"),
+    ("Ruth smiled as Tom came in and said, “C.”", "Ruth"),
+    ("Ida turned to Tom and shouted, “Run!”", "Ida"),
+  )
+  expect speakers(text) == heard
+}
