@@ -772,3 +772,66 @@ test "a line is for whoever says it, though someone else opens its sentence or i
   )
   expect speakers(text) == heard
 }
+
+// In each of these <S> says the last quotation, and <O> doesn't.
+const sure_sayings = [
+  "<O> screamed when <S> <V>, “No.”",
+  "<O> cried out as <S> suddenly <V>: “No.”",
+  "<O> shrieked because <S> had <V>, “No.”",
+  "<O> screamed when <S> <V> from the stairs, “No.”",
+  "“Yes,” said <O>, just as <S> <V>, “No.”",
+  "“Yes,” <O> whispered while <S> <V> to the dog, “No.”",
+  "<S> said, as <O> had <V> before, “No.”",
+  "<S> replied, when <O> <V>, “No.”",
+  "<S> whispered to <O>, who had <V>, “No.”",
+  "“Yes,” said <S>, as <O> <V>, “but no.”",
+  "It was <S>, not <O>, who <V>, “No.”",
+  "It was <S> and not <O> who <V>, “No.”",
+  "It was <S>, rather than <O>, who finally <V>, “No.”",
+  "It was not <O> but <S> who <V>, “No.”",
+  "<O> had no plan B. <S> <V>, “No.”",
+  "<O> had an A. <S> turned and <V>, “No.”",
+  "<O> had a flat in Baker St. <S> turned and <V>, “No.”",
+  "<O> had a word with Mr. K. Then <S> <V>, “No.”",
+  "<S> nodded to J. K. <O> and <V>, “No.”",
+  "<S> met J. A. Smith at St. Mary’s and <V>, “No.”",
+]
+
+// A reader could take these either way, or needs more English than the page has.
+const doubtful_sayings = [
+  "<O> screamed, when <S> <V>, “No.”",
+  "<O> said goodbye, as <S> <V>, “No.”",
+  "<S> whispered as <O> <V> the news, “No.”",
+  "<S> whispered as <O> <V> for the bill: “No.”",
+  "“Yes,” said <S> when <O> had <V>, “I will.”",
+  "“Yes,” said <S>, when <O> asked, “I will.”",
+  "<S> repeated what <O> had <V>, “No.”",
+  "It was <S>, standing beside <O>, who <V>, “No.”",
+  "It wasn’t <O> who <V>, “No.”",
+  "It was never <O> who <V>: “No.”",
+  "<O> had no plan B. Voss turned and <V>, “No.”",
+]
+
+fn last_speaker_in(frame: Str, speaker: Int, other: Int, verb: Str) -> Int? {
+  text = frame.replace("<S>", first_name(speaker)).replace("<O>", first_name(other))
+  on_ruths_turn(text.replace("<V>", verb)).last()?.speaker()
+}
+
+test "in a sentence with two people, a tag is for whoever does the saying, or its line is unclear" {
+  verb = each("shouted", "whispered", "asked", "said", "called")
+  for (speaker, other) in [
+    (tom.id, ida.id),
+    (ida.id, ruth.id),
+    (ruth.id, tom.id),
+    (ida.id, tom.id),
+  ] {
+    for frame in sure_sayings {
+      expect (frame, last_speaker_in(frame, speaker, other, verb)) == (frame, some(speaker))
+    }
+
+    for frame in doubtful_sayings {
+      heard = last_speaker_in(frame, speaker, other, verb)
+      expect (frame, heard else speaker) == (frame, speaker)
+    }
+  }
+}
