@@ -1,8 +1,11 @@
 // Recognizes the cast by their names, and by the parts of a name that only one of them has.
 import ../story/cast { Character, CharacterId, Pronoun }
 import ../story/scene_marks { Person }
+import ./span { Span }
 import ./tokens { Token, tokenize_all }
-import ./vocabulary { may_be_verb, speech_verbs }
+import ./vocabulary {
+  hearing_verbs, is_link, may_be_verb, opens_clause, speech_verbs, takes_object, witness_verbs,
+}
 
 // Each list of names is filed under its first word, with the longest first. No sentence is taken
 // to be about those who are `ignored`.
@@ -48,6 +51,11 @@ pub fn Names.mark(self, tokens: [Token]) -> List<Token> {
       span = tokens[at].span.through(tokens[at + size - 1].span)
       marked.push(Token { span, word: "", shape: :capitalized, character: owner })
       at += size
+    } else if @hides_full_stop(tokens, at) {
+      span = tokens[at].span
+      marked.push(Token { ..tokens[at], span: Span { ..span, end: span.end - 1 } })
+      marked.push(Token { span: Span { ..span, start: span.end - 1 }, word: ".", shape: :mark })
+      at += 1
     } else {
       marked.push(tokens[at])
       at += 1
@@ -55,6 +63,39 @@ pub fn Names.mark(self, tokens: [Token]) -> List<Token> {
   }
 
   marked
+}
+
+// Whether the period that was taken for an abbreviation's ends a sentence, as it does in "no plan
+// B. Ida said" and "Baker St. Ida said", but not in "J. Avery said" or "at St. Ida’s".
+fn Names.hides_full_stop(self, tokens: [Token], at: Int) -> Bool {
+  if at == 0 or not tokens[at].has_period() { return false }
+  (previous, next) = (tokens[at - 1], tokens.get(at + 1) else return false)
+  is_street = tokens[at].word == "st" and may_be_name(previous)
+  if not is_street and not tokens[at].is_initial() { return false }
+  if next.shape != :capitalized or next.is_initial() or speech_verbs.has(previous.word) {
+    return false
+  }
+
+  if is_title(next.word) or not may_be_name(next) { return true }
+
+  // A first name needs one sign that it begins a sentence, and any other name needs both.
+  has_verb = tokens.get(at + 2) is some(verb) and verb.shape == :lower and may_be_verb(verb.word)
+  is_set_apart = not leads_up_to_name(previous)
+  if @by_first_word.get(next.word) is some(names) and names.any(name => not name.is_part) {
+    has_verb or is_set_apart
+  } else {
+    has_verb and is_set_apart and previous.shape == :lower
+  }
+}
+
+fn leads_up_to_name(token: Token) -> Bool {
+  word = token.word
+  token.is_initial()
+    or is_link(word)
+    or opens_clause(word)
+    or takes_object(word)
+    or hearing_verbs.has(word)
+    or witness_verbs.has(word)
 }
 
 // Whose name the tokens begin with, and how many of them it takes.

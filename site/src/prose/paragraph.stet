@@ -5,6 +5,7 @@ import ../reader/corrections { keeps_tag }
 import ../story/scene_marks { Person }
 import ./address
 import ./breaks { is_scene_break }
+import ./disputes { Setting }
 import ./later_names { later_names }
 import ./listeners { handovers_in }
 import ./names { Names }
@@ -92,11 +93,13 @@ pub fn Paragraph.new(text: Str, names: Names) -> Paragraph {
     words = quotation.words.cut_from(text)
     ending = tags.ending_of(words)
     following = if after.first() is some(sentence) { tags.after(sentence, ending) } else { none }
-    nearby = tag_between(before, ending, following, quotes.last()?.tag)
+    setting = Setting { previous: quotes.last()?.tag, is_resumed: starts_in_lower_case(words) }
+    nearby = tag_between(before, ending, following, setting)
     is_doubtful = (nearby?.is_loose else true)
       or (awaits_noun(before) and (ending != :comma or following is none))
     is_phrase = is_doubtful and is_embedded(before, words, after)
-    tag = if is_phrase { none } else { nearby }
+    is_disputed = nearby?.is_disputed else false
+    tag = if is_phrase or is_disputed { none } else { nearby }
     next_narration = Narration.of(after, narration.antecedent, tag)
 
     var clues = Clues { mentioned: narration.mentioned, events: narration.events }
@@ -114,7 +117,7 @@ pub fn Paragraph.new(text: Str, names: Names) -> Paragraph {
         and after.first() is some(sentence)
         and tags.may_hide_speaker(sentence, ending)
       clues.has_rival_subjects =
-        tag is none and not is_in_tagged_sentence and is_led_by_rivals(before)
+        is_disputed or (tag is none and not is_in_tagged_sentence and is_led_by_rivals(before))
       clues.action = if narration.last_actor is not none {
         narration.last_actor
       } else if clues.has_unread_tag and tags.passes_for_tag(after[0], ending) {
@@ -208,13 +211,19 @@ pub fn sentences_of(gap: [tokens.Token], paragraph: Str, names: Names) -> List<S
 // A quotation can lie between two tags. A comma ties it to the one after, as in
 // “No,” said Ruth, “Yes,” spat Tom. Otherwise the one before has already claimed it, as in
 // Ruth said, “No,” kissed Tom, and left.
-fn tag_between(before: [Sentence], ending: Ending, following: Tag?, previous: Tag?) -> Tag? {
+fn tag_between(before: [Sentence], ending: Ending, following: Tag?, setting: Setting) -> Tag? {
   if ending == :comma and following is some(tag) and not tag.is_loose { return tag }
 
-  leading = (if before.last() is some(sentence) { tags.before(sentence) } else { none })
-    else return following
-  is_outbid =
-    leading == previous and ending == :comma and following is some(tag) and tag.has_verb_first()
+  leading = (if before.last() is some(sentence) {
+    tags.before(sentence, setting: setting)
+  } else {
+    none
+  }) else return following
+
+  is_outbid = leading == setting.previous
+    and ending == :comma
+    and following is some(tag)
+    and tag.has_verb_first()
   if is_outbid { following } else { leading }
 }
 
@@ -231,12 +240,16 @@ fn is_led_by_rivals(before: [Sentence]) -> Bool {
 // Whether quoted words are part of the narrator's own sentence, as a title or a sneer is.
 fn is_embedded(before: [Sentence], words: Str, after: [Sentence]) -> Bool {
   var rest = words
-  starts_lower = rest.next_char() is some(first) and unicode.is_lower(first)
   ends_bare = rest.next_back() is some(last) and unicode.is_letter(last)
   follows_word =
     before.last() is some(sentence) and not sentence.pauses_at(sentence.tokens.size - 1)
   leads_on = after.first() is some(sentence) and sentence.tokens[0].shape == :lower
-  (follows_word and (starts_lower or ends_bare)) or (ends_bare and leads_on)
+  (follows_word and (starts_in_lower_case(words) or ends_bare)) or (ends_bare and leads_on)
+}
+
+fn starts_in_lower_case(words: Str) -> Bool {
+  var rest = words
+  rest.next_char() is some(first) and unicode.is_lower(first)
 }
 
 // "Asked about the" awaits one, but "whispered a" leads into speech, and so may "said to her".

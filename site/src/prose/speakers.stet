@@ -158,6 +158,9 @@ fn follows_whole_clause(sentence: Sentence, at: Int, mention: Mention) -> Bool {
     if other.subject is :stranger(_) { continue }
     own_verb = verb_position(sentence, other.next)
     if own_verb < at and sentence.may_have_verb_at(own_verb) { return true }
+
+    // "Had" is the verb itself in "Ruth had no idea why Tom said".
+    if sentence.word(other.next) == "had" { return true }
   }
 
   false

@@ -1,5 +1,6 @@
 // Finds the speech tag that follows a quotation or leads into it.
 import ../reader/clues { Subject }
+import ./disputes { Setting, heeding_contrast, is_in_clause, is_overtaken, settled }
 import ./span { Span }
 import ./speakers {
   Overheard, is_listening, overheard, speaker_of, subject_in_phrase, verb_position,
@@ -8,17 +9,19 @@ import ./subjects { Mention, Sentence }
 import ./tokens { possessive }
 import ./vocabulary {
   determiners, forms_of_be, has_other_sense, is_link, negations, objects, speech_participles,
-  speech_verbs, subordinators, word_set,
+  speech_verbs, word_set,
 }
 
 // A tag is loose if only its punctuation makes it one, as in: “No,” Ruth wheezed.
-// `listener_start` is where the "Ruth heard" of "Ruth heard Tom say" begins.
+// `listener_start` is where the "Ruth heard" of "Ruth heard Tom say" begins. One that's disputed
+// may as well be someone else's, and so gives the line to nobody.
 pub data Tag {
   subject: Subject,
   subject_span: Span,
   verb_span: Span,
   is_loose: Bool = false,
   listener_start: Int? = none,
+  is_disputed: Bool = false,
 }
 
 pub fn Tag.has_verb_first(self) -> Bool { @verb_span.start < @subject_span.start }
@@ -116,12 +119,12 @@ fn with_long_subject(sentence: Sentence, ending: Ending) -> Tag? {
   none
 }
 
-pub fn before(sentence: Sentence) -> Tag? {
+pub fn before(sentence: Sentence, setting: Setting = Setting {}) -> Tag? {
   last = try sentence.tokens.last()
   if last.is_mark() and last.word is not "," | ":" | "—" | "-" { return none }
 
   last_heard = last_overheard(sentence)
-  var in_passing: Tag? = none
+  var in_passing: Tag? = none, in_clause: Tag? = none
   for verb in reverse 0..sentence.tokens.size {
     tag = if last_heard is some(heard) and heard.includes(sentence, verb) {
       ending: Ending = if verb + 2 == sentence.tokens.size and last.is_mark() {
@@ -136,11 +139,31 @@ pub fn before(sentence: Sentence) -> Tag? {
       leading_tag(sentence, verb) else break
     }
 
-    if not is_in_passing(sentence, verb) { return tag }
-    if in_passing is none { in_passing = tag }
+    // One such as "warned" in "said Ruth, who had been warned," gives way to any other.
+    if forms_of_be.has(sentence.word(sentence.before_adverbs(verb) - 1)) {
+      if in_passing is none { in_passing = tag }
+      continue
+    }
+
+    best = match in_clause {
+      some(later) => settled(sentence, tag, later, setting)
+      none => Tag { ..tag, is_disputed: tag.is_disputed or is_overtaken(sentence, tag, setting) }
+    }
+
+    if not is_in_clause(sentence, verb) { return best }
+    in_clause = best
   }
 
-  in_passing
+  later = in_clause else return in_passing
+
+  // Only the quotation before shows that "spat Ida" is a tag.
+  if setting.previous is some(loose)
+      and loose.is_loose
+      and sentence.token_at(loose.verb_span.start) is not none {
+    return settled(sentence, loose, later, setting)
+  }
+
+  later
 }
 
 fn last_overheard(sentence: Sentence) -> Overheard? {
@@ -162,17 +185,7 @@ fn leads_into_speech(sentence: Sentence, verb: Int) -> Bool {
 
 fn leading_tag(sentence: Sentence, verb: Int) -> Tag? {
   if verb == sentence.first_word_at() { return verb_first(sentence, verb, :open) }
-  tag_of(sentence, try speaker_of(sentence, verb), verb)
-}
-
-// Whether a verb gives way to any earlier one, as "asked" does in "Ruth said, when Tom asked,", and
-// "warned" in "said Ruth, who had been warned,".
-fn is_in_passing(sentence: Sentence, verb: Int) -> Bool {
-  if forms_of_be.has(sentence.word(sentence.before_adverbs(verb) - 1)) { return true }
-
-  start = sentence.phrase_start(verb)
-  sentence.word(verb) is not "said" | "says" | "say"
-    and (subordinators.has(sentence.word(start - 1)) or sentence.word(start) == "hearing")
+  heeding_contrast(sentence, tag_of(sentence, try speaker_of(sentence, verb), verb))
 }
 
 // With a comma any verb will do. Otherwise it takes a verb of speech that's about the quotation.
@@ -257,14 +270,19 @@ fn is_only_speech(sentence: Sentence, after_verb: Int, ending: Ending) -> Bool {
   if ending == :period { return at == sentence.tokens.size or word == "." }
   if other_speech.has(word) { return false }
   if not has_other_sense(sentence.word(after_verb - 1)) { return true }
-  if word == "to" { return is_listener(sentence, at + 1) }
+  if word == "to" {
+    // "Called to the dog" is speech, though "returned to the table" isn't.
+    is_call = sentence.word(after_verb - 1).starts_with("call")
+    return is_listener(sentence, at + 1) or (is_call and determiners.has(sentence.word(at + 1)))
+  }
+
   sentence.pauses_at(at) or is_link(word) or is_listener(sentence, at)
 }
 
 // After one of these, the verb is about something other than the quotation.
 const other_speech = word_set("nothing no that he she they i it if whether")
 
-fn is_listener(sentence: Sentence, at: Int) -> Bool {
+pub fn is_listener(sentence: Sentence, at: Int) -> Bool {
   objects.has(sentence.word(at)) or sentence.tokens.get(at)?.shape == :capitalized
 }
 

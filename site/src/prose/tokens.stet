@@ -16,6 +16,13 @@ const abbreviations = [
 pub fn Token.is_mark(self) -> Bool { @shape == :mark }
 pub fn Token.ends_sentence(self) -> Bool { @word is "." | "!" | "?" | "…" }
 
+pub fn Token.is_initial(self) -> Bool { @has_period() and @word.size == 1 }
+
+// Whether it's a title or an initial that has taken in the period after it.
+pub fn Token.has_period(self) -> Bool {
+  @span.size() == @word.size + 1 and may_be_abbreviation(self)
+}
+
 // The word at a position, or "" beyond either end.
 pub fn word_at(tokens: [Token], at: Int) -> Str {
   if 0 <= at < tokens.size { tokens[at].word } else { "" }
@@ -99,7 +106,10 @@ fn push_word(edit tokens: List<Token>, text: Str, span: Span, shape: Shape) {
 
 // Whether a period at this position belongs to a title or an initial, and so ends no sentence.
 fn is_abbreviated(token: Token, period_at: Int) -> Bool {
-  if token.shape != :capitalized or token.span.end != period_at { return false }
-  is_initial = token.word.size == 1 and token.word[0] is 'a'..='z' and token.word != "i"
-  is_initial or abbreviations.has(token.word)
+  token.span.end == period_at and may_be_abbreviation(token)
+}
+
+fn may_be_abbreviation(token: Token) -> Bool {
+  is_letter = token.word.size == 1 and token.word[0] is 'a'..='z' and token.word != "i"
+  token.shape == :capitalized and (is_letter or abbreviations.has(token.word))
 }

@@ -46,6 +46,16 @@ const two_sense_stems = list_of("""
 // Whether a verb of speech is as often something else, as in "Tom called the dog".
 pub fn has_other_sense(verb: Str) -> Bool { two_sense_stems.any(stem => verb.starts_with(stem)) }
 
+// Whether it's something that one does without words, as in "Ida screamed when Tom shouted".
+pub fn may_be_wordless(verb: Str) -> Bool {
+  ["cri", "cry", "return", "roar", "scream", "shriek"].any(stem => verb.starts_with(stem))
+}
+
+// Whether it may only be what goes on meanwhile, as in "Ida whispered as Tom continued".
+pub fn may_be_action(verb: Str) -> Bool {
+  ["began", "begin", "continue", "lie", "observe", "resume"].any(stem => verb.starts_with(stem))
+}
+
 // Whether a word can only be a verb of speech, which "whisper" and "called" needn't be.
 pub fn is_surely_speech(word: Str) -> Bool {
   word is "said" | "says" | "asks" | "told" | "tells"

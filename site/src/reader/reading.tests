@@ -785,10 +785,13 @@ const sure_sayings = [
   "<S> replied, when <O> <V>, “No.”",
   "<S> whispered to <O>, who had <V>, “No.”",
   "“Yes,” said <S>, as <O> <V>, “but no.”",
+  "“Yes,” cried <S> as <O> entered, “I will.”",
   "It was <S>, not <O>, who <V>, “No.”",
   "It was <S> and not <O> who <V>, “No.”",
   "It was <S>, rather than <O>, who finally <V>, “No.”",
   "It was not <O> but <S> who <V>, “No.”",
+  "It was <O> at the door, so <S> <V>, “No.”",
+  "<O> had no sooner sat than <S> <V>, “No.”",
   "<O> had no plan B. <S> <V>, “No.”",
   "<O> had an A. <S> turned and <V>, “No.”",
   "<O> had a flat in Baker St. <S> turned and <V>, “No.”",
@@ -810,6 +813,10 @@ const doubtful_sayings = [
   "It wasn’t <O> who <V>, “No.”",
   "It was never <O> who <V>: “No.”",
   "<O> had no plan B. Voss turned and <V>, “No.”",
+  "<O> had no Plan B. Voss <V>, “No.”",
+  "<O> protested, though <S> <V>, “No.”",
+  "<O> screamed, hearing <S> shout, “No.”",
+  "<O> screamed when <S> spat, “No.”",
 ]
 
 fn last_speaker_in(frame: Str, speaker: Int, other: Int, verb: Str) -> Int? {
@@ -826,12 +833,11 @@ test "in a sentence with two people, a tag is for whoever does the saying, or it
     (ida.id, tom.id),
   ] {
     for frame in sure_sayings {
-      expect (frame, last_speaker_in(frame, speaker, other, verb)) == (frame, some(speaker))
+      expect last_speaker_in(frame, speaker, other, verb) == speaker
     }
 
     for frame in doubtful_sayings {
-      heard = last_speaker_in(frame, speaker, other, verb)
-      expect (frame, heard else speaker) == (frame, speaker)
+      expect (last_speaker_in(frame, speaker, other, verb) else speaker) == speaker
     }
   }
 }
