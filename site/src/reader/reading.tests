@@ -841,3 +841,24 @@ test "in a sentence with two people, a tag is for whoever does the saying, or it
     }
   }
 }
+
+test "turn-taking doesn't run on over a line of symbols, or a heading that's dressed up" {
+  line = each(
+    "**Chapter 2**",
+    "_Chapter 2_",
+    "**II**",
+    `\* \* \*`,
+    "★ ★ ★",
+    "● ● ●",
+    "♦",
+    "❖",
+    "<<<>>>",
+    "Chapter Two “The Van”",
+    "Chapter\u{a0}2",
+  )
+  expect on_ruths_turn("{line}\n“D.”").last() == :unclear(:no_one_yet)
+}
+
+test "it does run on over narration in italics, and over a pause" {
+  expect after_opening("{each("_Rain fell._", "…", "?!")}\n“D.”") == "Ruth"
+}
