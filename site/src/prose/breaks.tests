@@ -92,3 +92,66 @@ test "what only looks like a number isn't a break" {
     )
   )
 }
+
+test "any symbol makes a break, unless it's a quotation mark or only a pause" {
+  for code in 0x21..0x2c00 {
+    symbol = Char.of(code) else continue
+    if not unicode.is_punctuation_or_symbol(symbol) { continue }
+
+    is_quote = symbol is '"' | '\'' | '«' | '»' | '\u{2018}'..='\u{201f}' | '‹' | '›'
+    is_pause = ".?!¡¿\u{2024}‥…‼‽⁇⁈⁉⋯".contains("{symbol}")
+    for line in ["{symbol}", " {symbol}\u{a0}{symbol} {symbol}"] {
+      expect is_scene_break(line) == not (is_quote or is_pause)
+    }
+
+    expect is_scene_break("★{symbol}★") == not is_quote
+    expect not is_scene_break("é{symbol}") and not is_scene_break("★ 1 {symbol}")
+  }
+
+  expect is_scene_break(each("🌹", "❤\u{fe0f}", "\u{f076}")) and not is_scene_break("\u{200b}")
+}
+
+const plain_headings = [
+  "Chapter 2", "CHAPTER IX.", "II", "12.", "Twenty One", "Epilogue", "Part Two: Winter", "Book One",
+  "Chapter 2. The Van.", "Chapter One Hundred and One: Why?",
+]
+
+const plain_sentences = [
+  "Rain fell.",
+  "Two.",
+  "I",
+  "Part of her knew",
+  "Chapter 2 had bored her.",
+  "Book in hand, she sat.",
+]
+
+test "emphasis and non-breaking spaces make no difference to what's a heading" {
+  emphasis = each("", "*", "**", "***", "_", "__")
+  space = each(" ", "\u{a0}", "\u{202f}")
+  for line in plain_headings[..] + plain_sentences {
+    (first, rest) = line.cut(' ')
+    for dressed in [
+      "{emphasis}{line}{emphasis}",
+      "{emphasis}{first}{emphasis} {rest else ""}",
+      "{emphasis} {line} {emphasis}",
+    ] {
+      expect is_scene_break(dressed.replace(" ", space)) == plain_headings.has(line)
+    }
+  }
+}
+
+test "a heading's title may be in quotation marks, but a line of dialogue isn't a heading" {
+  (opening, closing) = each(("“", "”"), ("\"", "\""), ("‘", "’"), ("«", "»"))
+  for words in ["The Van", "Who goes there?", "Go."] {
+    title = "{opening}{words}{closing}"
+    for label in ["Chapter Two", "chapter twenty-one", "PART II,", "Prologue:", "Book the First"] {
+      expect is_scene_break("{label} {title}") and is_scene_break("**{label} _{title}_**")
+    }
+
+    for lead in ["", "Book in hand, she said,", "Book closed.", "Part of her said"] {
+      expect not is_scene_break("{lead} “{words}”")
+    }
+
+    expect not is_scene_break("Chapter Two, {title} had bored her.")
+  }
+}
