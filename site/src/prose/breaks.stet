@@ -1,28 +1,52 @@
 // Recognizes the lines that end one scene and begin another.
 import unicode
 import ./numbers { is_digits, is_in_words, is_roman, strip_number }
+import ./quotations
+import ./tokens { tokenize_all }
 
-const ornaments = "*#~-_=+•·⁂§❦❧◆◇✦—–"
+const quotation_marks = "\"'«»‹›‘’‚\u{201b}“”„\u{201f}「」『』"
+const pauses = ".?!¡¿\u{2024}‥…⋯‼‽⁇⁈⁉。？！"
 const headings = ["chapter", "part", "book", "scene", "prologue", "epilogue"]
 const longest_heading = 80
 
 // A blank line isn't a break, since many writers put one after every paragraph.
 pub fn is_scene_break(paragraph: Str) -> Bool {
   line = unicode.trim(paragraph)
+  if is_ornament(line) or is_any_heading(line) { return true }
+
+  plain = undressed(line)
+  plain != line and is_any_heading(plain)
+}
+
+// Any symbols will do, but a line such as "…" or "?!" is only a pause.
+fn is_ornament(line: Str) -> Bool {
+  var has_symbol = false
+  for char in line.chars {
+    if unicode.is_letter(char) or unicode.is_digit(char) or quotation_marks.contains("{char}") {
+      return false
+    }
+
+    is_blank = unicode.trim("{char}").is_empty() or unicode.is_default_ignorable(char)
+    if not is_blank and not pauses.contains("{char}") { has_symbol = true }
+  }
+
+  has_symbol
+}
+
+// Without Markdown's emphasis, and with ordinary spaces. A lone asterisk is likelier a bullet.
+fn undressed(line: Str) -> Text {
+  spaced = line.replace("\u{a0}", " ").replace("\u{2007}", " ").replace("\u{202f}", " ")
+  if spaced.count("*") + spaced.count("_") < 2 { return spaced }
+  spaced.replace("*", "").replace("_", "").trim()
+}
+
+fn is_any_heading(line: Str) -> Bool {
   if line.is_empty() { return false }
   line.starts_with("#")
-    or is_ornament(line)
     or is_heading(line)
     or is_number(line)
     or has_number_and_title(line)
-}
-
-fn is_ornament(line: Str) -> Bool {
-  for char in line.chars {
-    if not is_space(char) and not ornaments.contains("{char}") { return false }
-  }
-
-  true
+    or has_quoted_title(line)
 }
 
 // "Chapter 9." and "Part Two: Winter" are headings, but "Part of her knew." isn't.
@@ -49,7 +73,17 @@ fn has_number_and_title(line: Str) -> Bool {
   title.next_char() is some(':' | '.' | '-' | '–' | '—')
 }
 
-fn is_space(char: Char) -> Bool { char is ' ' | '\t' | '\u{a0}' | '\u{2007}' | '\u{202f}' }
+// Chapter Two “The Van” is a heading. A word such as "closed" or "said" would make it a sentence.
+fn has_quoted_title(line: Str) -> Bool {
+  (label, rest) = unicode.split_prefix_where(line, unicode.is_letter)
+  if not headings.has(label.lower_ascii()) { return false }
+
+  title = quotations.find(rest).first()?.span else return false
+  others = "{rest[..title.start]} {rest[title.end..]}"
+  tokenize_all(others).all(
+    token => token.shape != :lower or token.word == "the" or strip_number(token.word) is not none
+  )
+}
 
 test "ornaments and headings are breaks" {
   expect is_scene_break(
