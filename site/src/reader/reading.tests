@@ -862,3 +862,35 @@ test "turn-taking doesn't run on over a line of symbols, or a heading that's dre
 test "it does run on over narration in italics, and over a pause" {
   expect after_opening("{each("_Rain fell._", "…", "?!")}\n“D.”") == "Ruth"
 }
+
+// Each quotation that follows the opening, and whose it is.
+fn tints_after_opening(text: Str) -> List<Text> {
+  whole = "“A,” said Ruth.\n“B,” said Tom.\n{text}"
+  Reading(whole, players).lines[2..]
+    .map(line => "{line.verdict.speaker().map(first_name) else "?"}: {line.words}")
+}
+
+test "a quotation that runs over line breaks is one speech, and takes one turn" {
+  (opening, closing) = each(("“", "”"), ("\"", "\""), ("‘", "’"), ("'", "'"), ("«", "»"))
+  verse = "Roses are red,\nviolets are blue"
+  expect tints_after_opening("{opening}{verse},{closing} said Tom.\n“E.”")
+    == ["Tom: {verse},", "Ruth: E."]
+  expect tints_after_opening("{opening}{verse},\nand so are you,{closing} said Ida.\n“E.”")
+    == ["Ida: {verse},\nand so are you,", "?: E."]
+  expect tints_after_opening("{opening}{verse}.{closing}\n“E.”") == ["Ruth: {verse}.", "Tom: E."]
+}
+
+test "it stops at its line's end if an opening mark, a blank line or a scene break comes next" {
+  (opening, closing) = each(("“", "”"), ("\"", "\""), ("‘", "’"), ("'", "'"), ("«", "»"))
+  expect tints_after_opening(
+    "{opening}It was long ago.\nRain fell.\n{opening}D,{closing} said Ida."
+  ) == ["Ruth: It was long ago.", "Ida: D,"]
+  expect tints_after_opening(
+    "{opening}It was long ago.\n{opening}Then it ended,{closing} said Ida."
+  ) == ["Ida: It was long ago.", "Ida: Then it ended,"]
+  for gap in ["* * *", "", " \u{a0}", "**Chapter 2**"] {
+    expect tints_after_opening(
+      "{opening}Roses are red,\n{gap}\nviolets are blue,{closing} said Tom."
+    )[0] == "Ruth: Roses are red,"
+  }
+}

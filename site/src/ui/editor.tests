@@ -170,3 +170,14 @@ test "whatever is pasted, the page counts just the declarations that are gone" {
     else => expect said == ""
   }
 }
+
+test "a quotation that runs over a line break is tinted throughout, and obeys its tag" {
+  (opening, closing) = each(("“", "”"), ("\"", "\""))
+  verse = "{opening}Roses are red,\nviolets are blue,{closing}"
+  tab = open_tab("/")
+  tab.type("Manuscript", "“A,” said Ruth.\n“B,” said Tom.\n{verse} said Tom.\n“E.”")
+  expect tab.texts(css(".quote.tint-sky")).map(shown => shown.replace("\n", " "))
+    == ["“B,”", verse.replace("\n", " ")]
+  expect tab.texts(css(".quote.tint-rose")) == ["“A,”", "“E.”"]
+  expect tab.count(css(".quote")) == 4
+}
