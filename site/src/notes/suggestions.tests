@@ -342,3 +342,19 @@ test "narration in a tag's own phrase is kept too, and so is any beyond its list
   )
   expect tagged(paragraph, speaker: tom)[0] == expected
 }
+
+test "a speech of several lines can be given to anyone, and stays whole" {
+  paragraph = each(
+    "“Roses are red,\nviolets are blue.”",
+    "\"Roses are red,\nviolets are blue,\" said Ida. \"So.\"",
+    "‘Roses are red,\nviolets are blue. Sugar is sweet,\nand so, I’m told, are you.’",
+  )
+  for speaker in [ruth, tom, nick] {
+    revisions = tagged(paragraph, speaker: speaker)
+    expect not revisions.is_empty()
+    for revised in revisions {
+      expect Reading(revised, players).lines.all(line => line.verdict.speaker() == speaker.id)
+      expect words_spoken(revised) == words_spoken(paragraph.replace("\n", " "))
+    }
+  }
+}

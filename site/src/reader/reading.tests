@@ -1,3 +1,4 @@
+import unicode
 import ../fixtures { Beat, Player, exchange, first_name, ida, nick, players, ruth, story_of, tom }
 
 fn verdicts(text: Str) -> List<Verdict> { Reading(text, players).lines.map(line => line.verdict) }
@@ -893,4 +894,33 @@ test "it stops at its line's end if an opening mark, a blank line or a scene bre
       "{opening}Roses are red,\n{gap}\nviolets are blue,{closing} said Tom."
     )[0] == "Ruth: Roses are red,"
   }
+}
+
+const speeches_to_wrap = [
+  "“I don’t know, Tom, where the boys’ coats are,” said Ida. “Ask at the inn.”",
+  "\"Well, he said 'go home' to me.\" Tom sat. \"So I went, Ruth.\"",
+  "Ruth said, ‘The boys’ coats aren’t here, and I’m goin’ to get ’em.’",
+  "'Don't get 'em, he says, \"or else\" he says,' Tom went on.",
+  "«Non, pas du tout», said Ida, «not at all.»",
+  "“Wait for me—“ said Tom.",
+]
+
+test "line breaks inside quotations change nothing that a reader hears or sees, in any story" (
+  above: List<Beat>,
+  pick: u8,
+  below: List<Beat>,
+  wraps: List<Bool>,
+) {
+  text = "{story_of(above)}\n{picked([pick], speeches_to_wrap)}\n{story_of(below)}"
+  plain = Reading(text, players).lines
+  var wrapped = "", spaces = 0
+  for (at, char) in unicode.char_indices(text) {
+    is_inside = plain.any(line => line.span.has(at) and not line.words.ends_with("May."))
+    is_wrapped = char == ' ' and is_inside and (wraps.get(spaces) else true)
+    wrapped.push_char(if is_wrapped { '\n' } else { char })
+    if char == ' ' and is_inside { spaces += 1 }
+  }
+
+  expect Reading(wrapped, players).lines.map(line => (line.span, line.verdict, line.counted_turns))
+    == plain.map(line => (line.span, line.verdict, line.counted_turns))
 }

@@ -245,3 +245,17 @@ test "and one whose place is taken by another line that's meant for the same per
   var draft = Draft("“Yes.”\n“No.”", [1, 1])
   expect draft.write("“No.”|", gesture: :paste) == [1] and draft.dropped == 1
 }
+
+test "a speech of several lines keeps its intent as one of a single line does" (marks: Marks) {
+  (opening, closing) = (marks.opening, marks.closing)
+  verse = "{opening}Roses are red,\nviolets are blue,{closing} said Tom. {opening}So.{closing}\n"
+  other = "{opening}No.{closing}\n"
+  var draft = Draft(verse + other, [1, 2, 3])
+  expect draft.write(verse.replace("blue", "too blue|") + other) == [1, 2, 3]
+  expect draft.write(verse.replace("blue", "|blue") + other) == [1, 2, 3]
+  expect draft.write("|{other}", gesture: :cut) == [3]
+  expect draft.write("{other}{verse}|", gesture: :paste) == [3, 1, 2]
+  expect draft.write("Rain.\n{verse}{other}Snow.|", gesture: :paste) == [1, 2, 3]
+  expect draft.dropped == 0
+  expect draft.write("Hail.\n{other}Sleet.|", gesture: :paste) == [3] and draft.dropped == 2
+}
