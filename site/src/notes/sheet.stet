@@ -1,4 +1,5 @@
 // The rules about a quotation, followed from the text that's typed to the pieces that are drawn.
+import ../prose/dividing { paragraphs_of }
 import ../prose/parsed { Parsed }
 import ../prose/paragraph { Paragraph }
 import ../prose/quotations
@@ -23,9 +24,9 @@ pub proof fn every_quotation_is_drawn(
       and Reading.of(parsed, marks) returns read
       and notes_on(read.lines, intents, attention) returns notes
       and rows_of(text, read.passages, notes, cast) returns drawn {
-    drawn.size == text.parts('\n').size and every number, row in drawn {
+    drawn.size == paragraphs_of(text).size and every number, row in drawn {
       paragraph = parsed.paragraphs[number]
-      paragraph.text == text.parts('\n')[number]
+      paragraph.text == paragraphs_of(text)[number]
         and marked(row.pieces).size == quotations.find(paragraph.text).size
         and tints_by_tag(row, paragraph, cast, is_quiet)
         and (is_tinted_or_unclear(row, is_quiet) or not names_only(read, cast))

@@ -73,6 +73,7 @@ test "any line can be given to anyone, and no spoken word changes" (
 const scraps = """
   “ ” " ‘ ’ , . ? — ’s Ruth Tom Mr. she I the her and said says went on poor é
   : ; heard say herself who when until then told to spat out waiter men later of smiled
+  screamed as had it was not what B. St. hearing
   """.words()
   .list()
 

@@ -9,8 +9,10 @@ const pauses = ".?!¡¿\u{2024}‥…⋯‼‽⁇⁈⁉。？！"
 const headings = ["chapter", "part", "book", "scene", "prologue", "epilogue"]
 const longest_heading = 80
 
-// A blank line isn't a break, since many writers put one after every paragraph.
+// A break is one line. A blank one isn't a break, since many writers put one after every paragraph.
 pub fn is_scene_break(paragraph: Str) -> Bool {
+  if paragraph.has('\n') { return false }
+
   line = unicode.trim(paragraph)
   if is_ornament(line) or is_any_heading(line) { return true }
 

@@ -1,6 +1,7 @@
 // A whole text's paragraphs. Parsing is the slow part of reading, and a keystroke changes only one
 // paragraph, so the others are taken from the last time.
 import ../story/cast { Character }
+import ./dividing { paragraphs_of }
 import ./names { Names }
 import ./paragraph { Paragraph }
 
@@ -18,8 +19,10 @@ pub fn Parsed.new() -> Parsed { Parsed { cast: [], paragraphs: [] } }
 
 pub fn Parsed.revised(self, text: Str, cast: [Character]) -> Parsed {
   claim result.cast == cast
-  claim result.paragraphs.size == text.parts('\n').size
-  claim every number, paragraph in result.paragraphs { paragraph.text == text.parts('\n')[number] }
+  claim result.paragraphs.size == paragraphs_of(text).size
+  claim every number, paragraph in result.paragraphs {
+    paragraph.text == paragraphs_of(text)[number]
+  }
 
   var known = Map<Str, Int>()
   if cast == @cast {
@@ -31,7 +34,7 @@ pub fn Parsed.revised(self, text: Str, cast: [Character]) -> Parsed {
   }
 
   names = Names(cast)
-  paragraphs = text.split('\n').list().map(written => match known.get(written) {
+  paragraphs = paragraphs_of(text).map(written => match known.get(written) {
     some(index) => @paragraphs[index]
     none => Frozen.of(Paragraph(written, names))
   })

@@ -25,6 +25,49 @@ pub fn find(paragraph: Str) -> List<Quotation> {
   found
 }
 
+pub type MarkKind = double | single | guillemet
+pub data Mark { kind: MarkKind, is_closing: Bool }
+
+// The first quotation mark of each kind in one line of a text.
+pub fn first_marks(text: Str, line: Span) -> List<Mark> {
+  var found = List<Mark>()
+  for at in line.start..line.end {
+    // Every keystroke runs this over the whole text, so it looks only where a mark could begin.
+    if text[at] is not '"' | '\'' | 0xc2 | 0xe2 { continue }
+    char = first_char(text[at..]) else continue
+    kind = kind_of(char) else continue
+    if found.any(mark => mark.kind == kind) { continue }
+
+    is_closing = closes(char, text[..at], text[at + "{char}".size..]) else continue
+    found.push(Mark { kind, is_closing })
+  }
+
+  found
+}
+
+table kind_of(mark: Char) -> MarkKind? {
+  '“' or '”' or '"'  => :double
+  '‘' or '’' or '\'' => :single
+  '«' or '»'         => :guillemet
+  else               => none
+}
+
+// Whether a mark closes a quotation or opens one. It does neither if it's taken for inches or an
+// apostrophe, as any single mark is that comes straight after a letter or a digit.
+fn closes(mark: Char, before: Str, after: Str) -> Bool? {
+  if mark is '«' | '»' { return mark == '»' }
+  if mark == '”' { return not is_in_word(first_char(after)) }
+  if mark == '"' and last_char(before) is some('0'..='9') { return none }
+  if is_single(mark) and is_in_word(last_char(before)) { return none }
+
+  if stands_at_end(before.trim_end_chars(lead_ins), after) { return true }
+  if mark == '"' and after.starts_with(" ") and after.get(1) is some('a'..='z') { return true }
+  if is_single(mark) and not can_open(mark, before, after) { none } else { false }
+}
+
+// These may stand before an opening mark as well as a space may.
+const lead_ins = ascii_set("*_([\t")
+
 fn opened_at(paragraph: Str, at: Int, mark: Char) -> Quotation? {
   if mark is not '“' | '”' | '"' | '«' | '‘' | '’' | '\'' { return none }
   start = at + "{mark}".size
@@ -74,7 +117,7 @@ fn is_closed_next(rest: Str) -> Bool {
 // Whether a mark between these two texts is where a closing one would be, however it's curled.
 fn stands_at_end(before: Str, after: Str) -> Bool {
   not before.is_empty()
-    and not before.ends_with(" ")
+    and not ends_in_space(before)
     and not is_in_word(first_char(after))
     and not after.starts_with("…")
 }
@@ -97,7 +140,7 @@ fn closing_double_mark(rest: Str) -> Span? {
     could_close = mark != '“' or stands_at_end(before, after)
     if could_close and first is none { first = here }
 
-    if mark != '”' and before.ends_with(" ") and is_in_word(first_char(after)) {
+    if mark != '”' and ends_in_space(before) and is_in_word(first_char(after)) {
       depth += 1
     } else if could_close {
       if depth == 0 { return here }
@@ -116,7 +159,7 @@ fn closing_single_mark(rest: Str) -> Span? {
     if not is_single(mark) { continue }
     here = Span { start: at, end: at + "{mark}".size }
     (before, after) = (rest[..at], rest[here.end..])
-    if (mark == '‘' and not stands_at_end(before, after)) or before.ends_with(" ") {
+    if (mark == '‘' and not stands_at_end(before, after)) or ends_in_space(before) {
       if after_word is not none and mark != '’' and can_open(mark, before, after) { break }
     } else if not is_in_word(first_char(after)) {
       if not is_in_word(last_char(before)) { return here }
@@ -126,6 +169,8 @@ fn closing_single_mark(rest: Str) -> Span? {
 
   after_word
 }
+
+fn ends_in_space(text: Str) -> Bool { text.ends_with(" ") or text.ends_with("\n") }
 
 fn is_mid_clause(before: Str) -> Bool { is_in_word(last_char(before.trim_end())) }
 

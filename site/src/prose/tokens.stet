@@ -45,7 +45,7 @@ pub fn tokenize(text: Str, within: Span) -> List<Token> {
       push_word(edit tokens, text, span, if unicode.is_lower(char) { :lower } else { :capitalized })
     } else if char == '.' and edit tokens.last() is some(last) and is_abbreviated(last, at) {
       last.span.end = end
-    } else if char is not ' ' | '\t' | '\u{a0}' | '\u{202f}' | '*' | '_' {
+    } else if char is not ' ' | '\t' | '\n' | '\u{a0}' | '\u{202f}' | '*' | '_' {
       tokens.push(Token { span, word: span.cut_from(text), shape: :mark })
     }
 

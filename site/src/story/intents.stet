@@ -2,6 +2,7 @@
 import diff
 import json { Json }
 import ../prose/breaks { is_scene_break }
+import ../prose/dividing { paragraphs_of }
 import ../prose/quotations
 import ../prose/span { Span }
 import ./cast { CharacterId }
@@ -398,21 +399,23 @@ fn quotations_touching(text: Str, edited: Span) -> List<Quoted> {
       and every between in quote.at..edited.start { text.bytes.get(between) != '\n' }
   }
 
-  var found = List<Quoted>()
-  var start = (text[..edited.start].bytes.find_last('\n') else -1) + 1
-  for paragraph in text[start..].split('\n') {
+  // An edit in a quotation's later lines leaves its opening mark, and so its intent, alone.
+  line_start = (text[..edited.start].bytes.find_last('\n') else -1) + 1
+  var found = List<Quoted>(), next = 0
+  for paragraph in paragraphs_of(text) {
+    start = next
+    next += paragraph.size + 1
     if start > edited.end { break }
+    if next <= line_start { continue }
     for quotation in quotations.find(paragraph) {
       span = quotation.span.moved_by(start)
-      if span.start < edited.end and edited.start < span.end {
+      if line_start <= span.start < edited.end and edited.start < span.end {
         words = quotation.words.cut_from(paragraph)
         mark = paragraph[quotation.span.start..quotation.words.start]
         is_stub = words.is_blank() or words.trim().starts_with(mark)
         found.push(Quoted { at: span.start, words: straightened(words), is_stub })
       }
     }
-
-    start += paragraph.size + 1
   }
 
   found
