@@ -5,7 +5,8 @@ import ../prose/subjects { Sentence }
 import ../prose/tags { Ending, Tag }
 import ../prose/tokens { possessive }
 import ../prose/vocabulary {
-  body_words, conjunctions, determiners, is_adverb, is_link, is_word_for_person, opens_clause, prepositions, speech_verbs,
+  body_words, conjunctions, determiners, is_adverb, is_link, is_word_for_person, opens_clause,
+  prepositions, speech_verbs,
 }
 import ../story/cast { CharacterId }
 import ./suggestions { Suggestion }
@@ -253,8 +254,9 @@ fn Retagging.is_faced(self, at: Int) -> Bool {
     return false
   }
 
-  @sentence.tokens[@sentence.phrase_start(object)..object]
-    .count(token => not is_adverb(token.word) and not prepositions.has(token.word)) <= 1
+  @sentence.tokens[@sentence.phrase_start(object)..object].count(
+    token => not is_adverb(token.word) and not prepositions.has(token.word)
+  ) <= 1
 }
 
 // That's the first word of "Ida and Tom" or "her brother Tom".

@@ -76,8 +76,9 @@ pub fn is_overtaken(sentence: Sentence, tag: Tag, setting: Setting) -> Bool {
 // As in "who had asked" and "what Tom had said".
 fn is_recalled(sentence: Sentence, verb: Int) -> Bool {
   is_perfect(sentence, verb)
-    and sentence.tokens[sentence.phrase_start(verb)..verb]
-      .any(token => token.word is "who" | "whom" | "which" | "what" | "that")
+    and sentence.tokens[sentence.phrase_start(verb)..verb].any(
+      token => token.word is "who" | "whom" | "which" | "what" | "that"
+    )
 }
 
 // The name nearest the verb isn't the speaker's in "It was Ida, not Tom, who said".
@@ -89,7 +90,10 @@ pub fn heeding_contrast(sentence: Sentence, tag: Tag) -> Tag {
     or (sentence.word(at - 2), sentence.word(at - 1)) is ("rather", "than") | ("instead", "of")
 
   if after_who(sentence, last + 1) is not none and singled_out(sentence, at) is some(focus) {
-    if is_denied { return Tag { ..tag, subject: focus.subject, subject_span: focus.span } }
+    if is_denied {
+      return Tag { ..tag, subject: focus.subject, subject_span: focus.span }
+    }
+
     if focus.subject is :named(_) and not is_same_person(focus.subject, tag.subject) {
       return Tag { ..tag, is_disputed: true }
     }
