@@ -80,8 +80,12 @@ fn has_quoted_title(line: Str) -> Bool {
   (label, rest) = unicode.split_prefix_where(line, unicode.is_letter)
   if not headings.has(label.lower_ascii()) { return false }
 
-  title = quotations.find(rest).first()?.span else return false
-  others = "{rest[..title.start]} {rest[title.end..]}"
+  // A wrapped line may begin with the end of a sentence, or of a speech.
+  if label == label.lower_ascii() and not rest.starts_with(" ") { return false }
+  title = quotations.find(rest).first() else return false
+  if not title.is_closed() or title.words.cut_from(rest).starts_with(" ") { return false }
+
+  others = "{rest[..title.span.start]} {rest[title.span.end..]}"
   tokenize_all(others).all(
     token => token.shape != :lower or token.word == "the" or strip_number(token.word) is not none
   )

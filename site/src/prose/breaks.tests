@@ -155,3 +155,12 @@ test "a heading's title may be in quotation marks, but a line of dialogue isn't 
     expect not is_scene_break("Chapter Two, {title} had bored her.")
   }
 }
+
+test "a wrapped line that begins with a heading's word has no quoted title" {
+  word = each("book", "part", "Scene", "chapter two")
+  for rest in [`," said Tom.`, `," said Tom. "Go."`, `." Tom sat.`, `." "Go."`] {
+    expect not is_scene_break(word + rest)
+  }
+
+  expect not is_scene_break(each("book. “Go.”", "scene, “Go!”"))
+}

@@ -85,6 +85,8 @@ textarea::selection { background: #6b8cd950 }
   color: var(--ink);
 }
 
+.scene-break .cue { padding-left: 0.25rem; background: var(--paper) }
+
 .cue > span:last-child {
   overflow: hidden;
   font: 600 0.6875rem var(--font-sans);
