@@ -1,5 +1,8 @@
 # Reviews
 
+Since fixed: bugs 1, 2, 3 and 6 of the first review, and bug 1 of the second, with the first half of
+its bug 8. The rest stand as limits.
+
 ## 2027-01-08, at 75e213d
 
 I drove the built page in Chromium, with real keys and the clipboard. I tried some 400 short passages
