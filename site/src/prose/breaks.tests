@@ -157,10 +157,10 @@ test "a heading's title may be in quotation marks, but a line of dialogue isn't 
 }
 
 test "a wrapped line that begins with a heading's word has no quoted title" {
-  word = each("book", "part", "Scene", "chapter two")
+  word = each("book", "part", "Scene", "book two")
   for rest in [`," said Tom.`, `," said Tom. "Go."`, `." Tom sat.`, `." "Go."`] {
     expect not is_scene_break(word + rest)
   }
 
-  expect not is_scene_break(each("book. “Go.”", "scene, “Go!”"))
+  expect not is_scene_break(each("book. “Go.”", "scene, “Go!”", `chapter two," said Tom. "Go."`))
 }
