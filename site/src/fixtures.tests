@@ -70,4 +70,7 @@ pub fn Beat.text(self) -> Text {
 
 pub fn story_of(beats: [Beat]) -> Text { beats.map(beat => beat.text()).join("\n") }
 
+// After this, it's Ruth's turn.
+pub const opening = "“A,” said Ruth.\n“B,” said Tom."
+
 pub const exchange = "“Ready?” Ruth asked.\n“No.”\n“Why not?”\n“Because.”"

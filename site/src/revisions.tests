@@ -1,4 +1,5 @@
 import test_tabs { BrowserTab, becomes_true, css, open_tab, wait }
+import ./page_steps { choose }
 
 with test_tabs
 
@@ -31,8 +32,7 @@ test "a tag and a removed character can be undone, with what was meant" {
 test "undo never reaches into another manuscript" {
   tab = open_tab("/")
   tab.type("Manuscript", "Rain.")
-  tab.click("Manuscripts")
-  tab.click("New manuscript")
+  choose(tab, "New manuscript")
   tab.press("ctrl+z")
   expect tab.value("Manuscript") == ""
 }
@@ -87,8 +87,7 @@ test "Undo's keys in a character's dialog leave the page that she pasted" {
 
 test "so they do while the page asks whether to reset the sample" {
   tab = open_pasted_page()
-  tab.click("Manuscripts")
-  tab.click("Reset the sample")
+  choose(tab, "Reset the sample")
   tab.press("ctrl+z")
   tab.click("Cancel")
   expect text_behind(tab) == with_page

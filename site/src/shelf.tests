@@ -1,11 +1,7 @@
 import test_tabs { BrowserTab, becomes_true, css, open_tab, role }
+import ./page_steps { choose }
 
 with test_tabs
-
-fn choose(tab: BrowserTab, item: Str) {
-  tab.click("Manuscripts")
-  tab.click(item)
-}
 
 test "the text, the cast and what was meant all outlast a reload" {
   tab = open_tab("/")

@@ -1,13 +1,8 @@
 import test_tabs { BrowserTab, becomes_true, css, open_tab }
-import ../fixtures { exchange }
+import ../fixtures { exchange, opening }
+import ../page_steps { choose, cues, show_line }
 
 with test_tabs
-
-fn show_line(tab: BrowserTab, row: Int, line: Int) {
-  tab.press_in("Manuscript", "ctrl+home")
-  for _ in 0..row { tab.press("down") }
-  expect becomes_true(1s, () => tab.count(css("#line-{line}.current")) == 1)
-}
 
 test "the card shows who's there at the line, and the words that put them there" {
   tab = open_tab("/")
@@ -39,8 +34,6 @@ test "it shows who has left or may have, and strangers, in the line's own scene"
 const two_scenes = "They sat in the car.\n{exchange}\n* * *\n{exchange}"
 const unplaced = "Ruth Unclear Unclear Unclear"
 const first_placed = "Ruth Tom Ruth Tom {unplaced}"
-
-fn cues(tab: BrowserTab) -> Text { tab.texts(css(".cue")).join(" ") }
 
 fn open_with_tom_marked() -> BrowserTab {
   tab = open_tab("/")
@@ -75,10 +68,9 @@ test "it outlasts a reload, a backup and a new scene above it" {
   tab.reload()
   expect cues(tab) == first_placed
 
-  for step in ["Manuscripts", "Download a backup", "Manuscripts", "Reset the sample", "Reset"] {
-    tab.click(step)
-  }
-
+  choose(tab, "Download a backup")
+  choose(tab, "Reset the sample")
+  tab.click("Reset")
   expect cues(tab) != first_placed
   tab.add_file("backup.json", "application/json", tab.downloads()[0].body)
   tab.drop_files("Manuscript", ["backup.json"])
@@ -106,10 +98,7 @@ test "a declaration doesn't give a line to someone who isn't in the scene, but i
 
 test "someone else can be marked too, and a paste that drops the mark says so" {
   tab = open_tab("/")
-  tab.type(
-    "Manuscript",
-    "“A,” said Ruth.\n“B,” said Tom.\nHer mother had always warned her. “C,” she said.\n“D.”",
-  )
+  tab.type("Manuscript", "{opening}\nHer mother had always warned her. “C,” she said.\n“D.”")
   tab.type("Someone else in this scene", "Not in this scene")
   tab.click("I meant Tom")
   tab.press_in("Manuscript", "ctrl+a")

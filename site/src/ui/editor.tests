@@ -1,5 +1,7 @@
-import test_tabs { BrowserTab, becomes_true, css, open_tab }
+import test_tabs { BrowserTab, css, open_tab }
+import ../fixtures { opening }
 import ../notes/review { Standing }
+import ../page_steps { show_line }
 import ../story/cast { Tint }
 import ../story/sample
 
@@ -63,7 +65,7 @@ test "going to the next spot by its key takes the caret along" {
 
 test "the margin flags a paragraph for any of its quotations" {
   tab = open_tab("/")
-  tab.type("Manuscript", "“A,” said Ruth.\n“B,” said Tom. “C,” said Bo.")
+  tab.type("Manuscript", "{opening} “C,” said Bo.")
   expect tab.texts(css(".cue")) == ["Ruth", "Unclear"]
   expect tab.count(css(".cue .flag")) == 1
 }
@@ -120,7 +122,7 @@ fn open_declared_draft() -> BrowserTab {
   tab = open_tab("/")
   tab.type("Manuscript", draft)
   tab.click("I meant Ruth")
-  show_row(tab, 1)
+  show_line(tab, 1, 1)
   tab.click("I meant Tom")
   tab.press_in("Manuscript", "ctrl+a")
   tab
@@ -128,15 +130,9 @@ fn open_declared_draft() -> BrowserTab {
 
 const draft = "“Ready?” said Ruth.\n\"I won't go.\"\n“Please.”"
 
-fn show_row(tab: BrowserTab, row: Int) {
-  tab.press_in("Manuscript", "ctrl+home")
-  for _ in 0..row { tab.press("down") }
-  expect becomes_true(1s, () => tab.count(css("#line-{row}.current")) == 1)
-}
-
 fn meant_in(tab: BrowserTab) -> List<Text> {
   List.filled_by(3, row => {
-    show_row(tab, row)
+    show_line(tab, row, row)
     tab.texts(css(".chips [aria-pressed=true]")).join("")
   })
 }
@@ -172,10 +168,10 @@ test "whatever is pasted, the page counts just the declarations that are gone" {
 }
 
 test "a quotation that runs over a line break is tinted throughout, and obeys its tag" {
-  (opening, closing) = each(("“", "”"), ("\"", "\""))
-  verse = "{opening}Roses are red,\nviolets are blue,{closing}"
+  (left, right) = each(("“", "”"), ("\"", "\""))
+  verse = "{left}Roses are red,\nviolets are blue,{right}"
   tab = open_tab("/")
-  tab.type("Manuscript", "“A,” said Ruth.\n“B,” said Tom.\n{verse} said Tom.\n“E.”")
+  tab.type("Manuscript", "{opening}\n{verse} said Tom.\n“E.”")
   expect tab.texts(css(".quote.tint-sky")).map(shown => shown.replace("\n", " "))
     == ["“B,”", verse.replace("\n", " ")]
   expect tab.texts(css(".quote.tint-rose")) == ["“A,”", "“E.”"]

@@ -1,8 +1,8 @@
 import test_tabs { becomes_true, css, open_tab }
+import ../fixtures { opening }
 
 with test_tabs
 
-const opening = "“A,” said Ruth.\n“B,” said Tom."
 const talk = "{opening}\n“Café.”"
 
 test "a mismatch gets a tag, which mends it" {
@@ -19,7 +19,7 @@ test "a mismatch gets a tag, which mends it" {
     == ["“Café,” said Tom.", "“Café,” Tom said.", "Tom said, “Café.”"]
 
   tab.click(css(".suggestion", text: "Tom said, “Café.”"))
-  expect tab.value("Manuscript") == "“A,” said Ruth.\n“B,” said Tom.\nTom said, “Café.”"
+  expect tab.value("Manuscript") == "{opening}\nTom said, “Café.”"
   expect tab.is_visible("A reader hears Tom") and tab.is_visible("That’s who a reader hears.")
   expect tab.is_visible("Nowhere. A reader can follow all of it.")
 }

@@ -1,9 +1,10 @@
 // The switch called Quiet, and all that it does to the page.
 import test_tabs { BrowserTab, becomes_true, css, open_blank_tab, open_tab, role }
+import ../fixtures { opening }
+import ../page_steps { choose }
 
 with test_tabs
 
-const opening = "“A,” said Ruth.\n“B,” said Tom."
 const misreading = "{opening}\n“C.”"
 const long_run = "{misreading}\n“D.”\n“E.”\n“F.”\n“G.”\n“H.”"
 
@@ -16,11 +17,6 @@ fn open_misreading() -> BrowserTab {
   tab.type("Manuscript", misreading)
   tab.click("I meant Tom")
   tab
-}
-
-fn choose(tab: BrowserTab, item: Str) {
-  tab.click("Manuscripts")
-  tab.click(item)
 }
 
 fn has_no_flags(tab: BrowserTab) -> Bool {
