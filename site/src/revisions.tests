@@ -16,6 +16,17 @@ test "a burst of typing is undone as one step, and the caret goes back to it" {
   expect tab.value("Manuscript") == "no xRain fell"
 }
 
+test "a paste is a step of its own, and Windows' key for Redo restores it" {
+  tab = open_tab("/")
+  tab.type("Manuscript", "Rain.")
+  wait(5s)
+  tab.paste("Manuscript", " Snow.")
+  tab.press("ctrl+z")
+  expect tab.value("Manuscript") == "Rain."
+  tab.press("ctrl+y")
+  expect tab.value("Manuscript") == "Rain. Snow."
+}
+
 test "a tag and a removed character can be undone, with what was meant" {
   tab = open_tab("/")
   (text, spots) = (tab.value("Manuscript"), tab.texts(css(".spots li")))

@@ -1,4 +1,5 @@
 import test_tabs { css, open_tab, role }
+import ../page_steps { cues }
 
 with test_tabs
 
@@ -29,6 +30,28 @@ test "the strangers in a chapter can be added, or turn out to be someone in the 
   }
 
   expect tab.texts(css(".cue")) == ["Ida", "Mr. Voss", "Ruth"]
+}
+
+test "six strangers are offered, the busiest first and then in the order that they speak" {
+  speakers = ["Ann", "Bob", "Cy", "Di", "Ed", "Flo", "Gus", "Gus"]
+  tab = open_tab("/")
+  tab.type("Manuscript", speakers.map(name => "“A,” said {name}.").join("\n"))
+  expect tab.texts(css(".strangers > button")) == ["Gus", "Ann", "Bob", "Cy", "Di", "Ed"]
+}
+
+test "a narrator who isn't in the cast isn't the stranger of a mark, and can be added" {
+  tab = open_tab("/")
+  tab.type("Manuscript", "“Ready?” I asked.\n“No,” said Tom.\n“Why not?”")
+  expect cues(tab) == "Unclear Tom Unclear"
+  expect tab.texts(css(".company b")) == ["Someone else (I)", "Tom"]
+
+  tab.type("Someone else in this scene", "There from the start")
+  expect tab.texts(css(".company b")) == ["Someone else", "Someone else (I)", "Tom"]
+
+  tab.type("Someone else in this scene", "No mark")
+  tab.click(css(".strangers > button", text: "I"))
+  tab.click("Add a narrator")
+  expect cues(tab) == "Narrator Tom Narrator"
 }
 
 test "a character's names and tint can be changed" {

@@ -85,6 +85,21 @@ test "it outlasts a reload, a backup and a new scene above it" {
   expect becomes_true(1s, () => tab.value("Tom in this scene") == "unmarked")
 }
 
+test "it stays with a scene that has a speech of several lines of text" {
+  text = "“A,” said Ruth.\n* * *\n“Roses are red,\nviolets are blue,” said Tom.\n“E.”"
+  tab = open_tab("/")
+  tab.type("Manuscript", text)
+  expect cues(tab) == "Ruth Tom Unclear"
+  tab.type("Ida in this scene", "There from the start")
+  expect cues(tab) == "Ruth Tom Ida"
+
+  tab.press_in("Manuscript", "ctrl+home")
+  tab.paste("Manuscript", "Rain fell.\n")
+  expect tab.value("Manuscript") == "Rain fell.\n{text}" and cues(tab) == "Ruth Tom Ida"
+  tab.reload()
+  expect cues(tab) == "Ruth Tom Ida"
+}
+
 test "a declaration doesn't give a line to someone who isn't in the scene, but its tag does" {
   tab = open_tab("/")
   tab.type("Manuscript", "“A,” said Ruth.\n“B,” he said.")

@@ -1,5 +1,6 @@
 import test_tabs { becomes_true, css, open_tab }
 import ../fixtures { opening }
+import ../page_steps { cues }
 
 with test_tabs
 
@@ -73,10 +74,29 @@ test "the card says when it couldn't read a tag, and offers one in its place" {
   expect tab.is_visible("That’s who a reader hears.")
 }
 
+test "it says the same when it can't tell which of two people does the saying" {
+  tab = open_tab("/")
+  tab.type("Manuscript", "Ida screamed when Tom spat, “No.”")
+  expect tab.texts(css(".verdict > *")) == [
+    "“No.”",
+    "A reader can’t tell",
+    "The page couldn’t read the tag, and nothing else in this paragraph shows who speaks.",
+  ]
+}
+
 test "a bare number is drawn as a break, and the count starts over there" {
   tab = open_tab("/")
   tab.type("Manuscript", "{opening}\n“C.”\n12\n“D.”")
   expect tab.texts(css(".scene-break")) == ["12"] and tab.is_visible("A reader can’t tell")
+}
+
+test "so is a heading with a quoted title, which is unclear but is no spot" {
+  tab = open_tab("/")
+  tab.type("Manuscript", "{opening}\nChapter Two “The Van”\n“D.”")
+  expect tab.texts(css(".scene-break .quote")) == ["“The Van”"]
+  expect cues(tab) == "Ruth Tom Unclear Unclear"
+  expect tab.texts(css(".tally")) == ["1 spot, in 1 of 4 lines"]
+  expect tab.texts(css(".spots .excerpt")) == ["“D.”"]
 }
 
 test "a suggestion's button strikes out the words that it takes away" {
@@ -99,4 +119,16 @@ test "a suggestion's button strikes out the words that it takes away" {
   expect tab.texts(css(".suggestion del")) == [struck]
   tab.click(css(".suggestion"))
   expect tab.value("Manuscript") == revised
+}
+
+test "in a long paragraph, it shows only a few words on each side of the change" {
+  paragraph = "The last of the guests had gone home to bed. “C,” said Ruth, looking out at the "
+    + "roses that her mother had planted."
+  tab = open_tab("/")
+  tab.type("Manuscript", paragraph)
+  tab.click("I meant Tom")
+  [shown] = tab.texts(css(".suggestion")) else panic("there's one suggestion")
+  expect shown.starts_with("…gone home to bed.") and shown.ends_with("the roses that…")
+  tab.click(css(".suggestion"))
+  expect tab.value("Manuscript") == paragraph.replace("Ruth", "Tom")
 }

@@ -24,6 +24,15 @@ test "the strip follows the scene, and a bead opens its line" {
   expect tab.texts(css("blockquote")) == ["“Guess.”"]
 }
 
+test "it goes back to the previous scene's first line, and no further" {
+  tab = open_tab("/")
+  tab.type("Manuscript", "“A,” said Ruth.\n* * *\n“B,” said Tom.")
+  expect tab.is_visible("Scene 2 of 2")
+  tab.click("Previous scene")
+  expect tab.is_visible("Scene 1 of 2") and tab.is_visible("A reader hears Ruth")
+  expect tab.is_disabled("Previous scene")
+}
+
 test "a band shows the lines for which each person is there, though they never speak" {
   tab = open_tab("/")
   tab.type(
