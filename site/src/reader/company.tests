@@ -1,7 +1,5 @@
-import ../fixtures { Beat, first_name, players, story_of }
-import ./reading { Line, Reading }
-
-fn lines_in(text: Str) -> List<Line> { Reading(text, players).lines }
+import ../fixtures { Beat, first_name, story_of }
+import ./helpers { heard }
 
 fn shown(person: Attendee) -> Text {
   name = match person.voice {
@@ -18,13 +16,20 @@ fn shown(person: Attendee) -> Text {
 
 // Who's there at each line.
 fn companies(text: Str) -> List<Text> {
-  lines_in(text).map(line => line.company.map(shown).join(" "))
+  heard(text).lines.map(line => line.company.map(shown).join(" "))
 }
+
+// Who's there at a line that follows some narration. A minus is for one who has left.
+fn after(narration: Str) -> Text {
+  companies("{narration}\nIt was a “cure” of sorts.").last() else panic("there's a line")
+}
+
+const three = "Ruth, Tom and Ida sat at breakfast.\n"
 
 test "someone is there once they're named, called or given a line, until the scene ends" {
   text = "It rained. Ruth sat.\n“Where’s Ida?”\n“Well, Tom?”\n“Here,” said Ida.\n* * *\n“Hello?”"
   expect companies(text) == ["Ruth", "Ruth Tom", "Ruth Tom Ida", ""]
-  expect lines_in(text)[2].company.map(person => person.cause)
+  expect heard(text).lines[2].company.map(person => person.cause)
     == [:narration("Ruth sat."), :call(1), :speech(2)]
 }
 
@@ -48,16 +53,10 @@ test "one stranger counts once, and two count twice" {
 
 test "a later arrival changes no earlier line" (beats: List<Beat>) {
   story = story_of(beats)
-  earlier = lines_in(story)
-  expect lines_in("{story}\nIda came in with the doctor.\n“Well, Tom?”")[..earlier.size] == earlier
+  earlier = heard(story).lines
+  expect heard("{story}\nIda came in with the doctor.\n“Well, Tom?”").lines[..earlier.size]
+    == earlier
 }
-
-// Who's there at a line that follows some narration. A minus is for one who has left.
-fn after(narration: Str) -> Text {
-  companies("{narration}\nIt was a “cure” of sorts.").last() else panic("there's a line")
-}
-
-const three = "Ruth, Tom and Ida sat at breakfast.\n"
 
 test "whoever leaves by name is gone, and a pronoun leaves it in doubt" {
   exit = each(

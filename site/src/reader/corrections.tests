@@ -1,72 +1,67 @@
-import ../fixtures { Beat, Player, exchange, first_name, ida, players, story_of, tom }
+import ../fixtures { Beat, Player, exchange, first_name, ida, opening, players, story_of, tom }
 import ../story/scene_marks { Presence, SceneMark }
-import ./reading { Line, Reading }
+import ./helpers { heard }
 
 fn there(person: Person) -> SceneMark { SceneMark { at: 0, person, presence: :from_the_start } }
 fn away(person: Person) -> SceneMark { SceneMark { at: 0, person, presence: :absent } }
 
-fn lines_in(text: Str, marks: [SceneMark]) -> List<Line> {
-  Reading(text, players, marks: marks).lines
-}
-
-fn speakers(text: Str, marks: [SceneMark]) -> Text {
-  lines_in(text, marks).map(line => line.verdict.speaker().map(first_name) else "?").join(" ")
-}
-
-const opening = "“A,” said Ruth.\n“B,” said Tom."
+const jumble = """
+  Ruth Tom Ida I me we they he she her him the doctor men Mr. Voss ’s and with for of about if both
+  left went out came back thought waited turned to looked at said asked was , . ; “No,” “Well?” “Tom!”
+  """
 
 test "someone who's there from the start is there in that scene alone, until they leave" {
   marks = [there(:character(tom.id))]
-  expect speakers("They sat in the car.\n{exchange}\n* * *\n{exchange}", marks)
+  expect heard("They sat in the car.\n{exchange}\n* * *\n{exchange}", marks: marks).speakers()
     == "Ruth Tom Ruth Tom Ruth ? ? ?"
-  expect speakers("Tom left the room.\n{exchange}", marks) == "Ruth ? ? ?"
+  expect heard("Tom left the room.\n{exchange}", marks: marks).speakers() == "Ruth ? ? ?"
 }
 
 test "that's as if the scene opened by naming them, in any story" (beats: List<Beat>, who: Player) {
   story = story_of(beats)
-  expect lines_in(story, [there(:character(who))]).map(line => line.verdict)
-    == lines_in("It rained on {first_name(who)}.\n{story}", []).map(line => line.verdict)
+  expect heard(story, marks: [there(:character(who))]).verdicts()
+    == heard("It rained on {first_name(who)}.\n{story}").verdicts()
 }
 
 test "someone else who's there takes turns, or makes a third, and is the first stranger named" {
   marks = [there(:someone_else)]
-  expect speakers("{exchange}\n“Well?” said Ruth.\n“Wait,” said the doctor.\n“Oh.”", marks)
+  expect heard("{exchange}\n“Well?” said Ruth.\n“Wait,” said the doctor.\n“Oh.”", marks: marks)
+      .speakers()
     == "Ruth ? Ruth ? Ruth ? Ruth"
-  expect speakers("Ruth sat with the doctor.\n{exchange}", marks) == "Ruth ? Ruth ?"
-  expect speakers("Ruth and Tom sat.\n{exchange}", marks) == "Ruth ? ? ?"
-  expect Reading("I sat.\n{exchange}", players[..3], marks: marks).lines[0].company.size == 3
+  expect heard("Ruth sat with the doctor.\n{exchange}", marks: marks).speakers() == "Ruth ? Ruth ?"
+  expect heard("Ruth and Tom sat.\n{exchange}", marks: marks).speakers() == "Ruth ? ? ?"
+  expect heard("I sat.\n{exchange}", marks: marks, cast: players[..3]).lines[0].company.size == 3
 }
 
 test "someone who isn't in the scene is there from the line whose tag names them" {
   text = "Ruth, Tom and Ida sat in the car.\n{exchange}\n“Drive,” said Ida.\n“Where?”"
   marks = [away(:character(ida.id))]
-  expect speakers(text, marks) == "Ruth Tom Ruth Tom Ida ?"
-  expect lines_in(text, marks).map(line => line.company.size) == [2, 2, 2, 2, 3, 3]
-  expect lines_in(text, marks)[5].company[2].cause == :speech(4)
-  expect speakers("“No,” said Tom and Ida.\nIda sat. “Well.”", marks) == "? Ida"
-  expect speakers("“Well.” It was late. “No,” said Ida.", marks) == "Ida Ida"
+  expect heard(text, marks: marks).speakers() == "Ruth Tom Ruth Tom Ida ?"
+  expect heard(text, marks: marks).lines.map(line => line.company.size) == [2, 2, 2, 2, 3, 3]
+  expect heard(text, marks: marks).lines[5].company[2].cause == :speech(4)
+  expect heard("“No,” said Tom and Ida.\nIda sat. “Well.”", marks: marks).speakers() == "? Ida"
+  expect heard("“Well.” It was late. “No,” said Ida.", marks: marks).speakers() == "Ida Ida"
 }
 
 test "no pronoun fits them until then" {
   text = "“A,” said Ruth.\n“B,” he said.\n“C,” said Tom.\n“D,” he said."
-  expect speakers(text, []) == "Ruth Tom Tom Tom"
-  expect speakers(text, [away(:character(tom.id))]) == "Ruth ? Tom Tom"
-  expect speakers("“A,” she said.", [away(:character(ida.id))]) == "Ruth"
+  expect heard(text).speakers() == "Ruth Tom Tom Tom"
+  expect heard(text, marks: [away(:character(tom.id))]).speakers() == "Ruth ? Tom Tom"
+  expect heard("“A,” she said.", marks: [away(:character(ida.id))]).speakers() == "Ruth"
 }
 
 test "a stranger who isn't in the scene casts no doubt, but still has their own tag" {
   text = "{opening}\nHer mother had always warned her. “C,” she said.\n“D.”\n“E,” said the porter."
-  expect speakers(text, []) == "Ruth Tom ? ? ?"
-  expect speakers(text, [away(:someone_else)]) == "Ruth Tom Ruth Tom ?"
+  expect heard(text).speakers() == "Ruth Tom ? ? ?"
+  expect heard(text, marks: [away(:someone_else)]).speakers() == "Ruth Tom Ruth Tom ?"
 }
 
 test "in any story, they have no line and aren't shown until a tag names them" (
   beats: List<Beat>,
   who: Player,
 ) {
-  for line in lines_in("{story_of(beats)}\n\nRain.\n“Here,” said {first_name(who)}.", [
-    away(:character(who)),
-  ]) {
+  text = "{story_of(beats)}\n\nRain.\n“Here,” said {first_name(who)}."
+  for line in heard(text, marks: [away(:character(who))]).lines {
     if line.verdict is :heard(speaker, :tag | :runs_into_tag) and speaker == who { return }
     expect line.verdict.speaker() != who
     expect not line.company.any(person => person.voice == :member(who))
@@ -81,10 +76,10 @@ test "a mark changes no line outside its scene" (
   presence: Presence,
 ) {
   scene = "* * *\n{story_of(beats)}\n"
-  (text, count) = (scene.repeat(3), lines_in(scene, []).size)
-  plain = lines_in(text, [])
+  (text, count) = (scene.repeat(3), heard(scene).lines.size)
+  plain = heard(text).lines
   for at in [scene.size, 2 * scene.size - 1] {
-    marked = lines_in(text, [SceneMark { at, person: :character(who), presence }])
+    marked = heard(text, marks: [SceneMark { at, person: :character(who), presence }]).lines
     expect marked[..count] == plain[..count] and marked[2 * count..] == plain[2 * count..]
   }
 }
@@ -100,16 +95,12 @@ test "the clues that they displaced count again" {
     "Tom sat. <X> had loved it.\n“C.”",
     "Ruth, Tom and <X> walked out.\n“C.”",
   )
-  unmentioned = speakers("{opening}\n{frame.replace("<X>", "The town")}\n“D.”", [])
+  unmentioned = heard("{opening}\n{frame.replace("<X>", "The town")}\n“D.”").speakers()
   for (name, person) in [("Ida", Person.character(ida.id)), ("Her mother", Person.someone_else)] {
-    expect speakers("{opening}\n{frame.replace("<X>", name)}\n“D.”", [away(person)]) == unmentioned
+    expect heard("{opening}\n{frame.replace("<X>", name)}\n“D.”", marks: [away(person)]).speakers()
+      == unmentioned
   }
 }
-
-const jumble = """
-  Ruth Tom Ida I me we they he she her him the doctor men Mr. Voss ’s and with for of about if both
-  left went out came back thought waited turned to looked at said asked was , . ; “No,” “Well?” “Tom!”
-  """
 
 test "no jumble of words gives a line to someone who isn't there, or a first turn in a crowd" (
   picks: List<u8>,
@@ -118,7 +109,7 @@ test "no jumble of words gives a line to someone who isn't there, or a first tur
   text = "Ida sat. “A,” said Ruth.\n"
     + picks.map(pick => words[Int(pick) % words.size]).join(" ").replace(" ’s", "’s")
   var is_tagged = false
-  for line in lines_in("{text}\n“Yes.”", [away(:character(tom.id))]) {
+  for line in heard("{text}\n“Yes.”", marks: [away(:character(tom.id))]).lines {
     if line.verdict is :heard(_, :two_alone(_)) {
       expect line.company.count(person => person.whereabouts is not :left(_)) == 2
     }

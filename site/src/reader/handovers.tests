@@ -1,15 +1,9 @@
-import ../fixtures { Beat, first_name, players, story_of }
-import ./reading { Reading }
-
-fn speakers(text: Str) -> Text {
-  Reading(text, players).lines
-    .map(line => line.verdict.speaker().map(first_name) else "?")
-    .join(" ")
-}
+import ../fixtures { Beat, opening, story_of }
+import ./helpers { heard }
 
 // Who is heard in a text that comes while three are talking.
 fn among_three(text: Str) -> Text {
-  speakers("“A,” said Ruth.\n“B,” said Tom.\n“C,” said Ida.\n{text}").trim_prefix("Ruth Tom Ida ")
+  heard("{opening}\n“C,” said Ida.\n{text}").speakers().trim_prefix("Ruth Tom Ida ")
 }
 
 test "whoever a line is said to answers it, and then it's a crowd again" {
@@ -53,7 +47,7 @@ test "“him” or “her” has to fit just one other person who's there" {
   expect among_three("“Will you?” Ruth asked me.\n“No.”") == "Ruth Nick"
   expect among_three("“D,” I said. Ida left.\n“Will you?” Tom asked her.\n“No.”") == "Nick Tom Ruth"
   expect among_three("Ida sat by the doctor.\n“Will you?” Ruth asked him.\n“No.”") == "Ruth ?"
-  expect speakers("Ruth thought of Tom.\n“Will you?” Ruth asked him.\n“No.”") == "Ruth ?"
+  expect heard("Ruth thought of Tom.\n“Will you?” Ruth asked him.\n“No.”").speakers() == "Ruth ?"
 }
 
 test "like a call, it shows who “she” isn't, and counts though its line is unclear" {
@@ -69,7 +63,7 @@ test "the last one counts, and a name in the speech outranks one that leads into
 }
 
 test "it works like calling the name, in any story" (before: List<Beat>, after: List<Beat>) {
-  (opening, rest) = (story_of(before), story_of(after))
-  expect speakers("{opening}\n“Go on,” said Ruth to Tom.\n{rest}")
-    == speakers("{opening}\n“Go on, Tom,” said Ruth.\n{rest}")
+  (earlier, rest) = (story_of(before), story_of(after))
+  expect heard("{earlier}\n“Go on,” said Ruth to Tom.\n{rest}").speakers()
+    == heard("{earlier}\n“Go on, Tom,” said Ruth.\n{rest}").speakers()
 }

@@ -1,11 +1,8 @@
 import unicode
-import ../fixtures { Beat, Player, exchange, first_name, ida, nick, players, ruth, story_of, tom }
-
-fn verdicts(text: Str) -> List<Verdict> { Reading(text, players).lines.map(line => line.verdict) }
-
-fn speakers(text: Str) -> Text {
-  verdicts(text).map(verdict => verdict.speaker().map(first_name) else "?").join(" ")
+import ../fixtures {
+  Beat, Player, exchange, first_name, ida, nick, opening, players, ruth, story_of, tom,
 }
+import ./helpers { heard, made_up_verb, on_ruths_turn, picked }
 
 test "a conversation is followed through its tags, actions, names and turns" {
   text = """
@@ -25,39 +22,40 @@ test "a conversation is followed through its tags, actions, names and turns" {
 
     “Please.”
     """
-  expect speakers(text) == "Ruth Tom Ruth Ruth Ida ?"
+  expect heard(text).speakers() == "Ruth Tom Ruth Ruth Ida ?"
 }
 
 test "a speech that isn't closed goes on in the next paragraph" {
-  expect speakers("“Go on,” said Ruth.\nTom said, “It was May.\n\n  “It rained.”\n“And?”")
+  expect heard("“Go on,” said Ruth.\nTom said, “It was May.\n\n  “It rained.”\n“And?”").speakers()
     == "Ruth Tom Tom Ruth"
 }
 
 test "a tag later in the paragraph outranks the turn and an action" {
-  expect on_ruths_turn("Ruth sat. “Well.” It was late. “No,” said Tom.")[0]
+  expect on_ruths_turn("Ruth sat. “Well.” It was late. “No,” said Tom.").verdicts()[0]
     == :heard(tom.id, :same_paragraph)
-  expect on_ruths_turn("Ruth sat. “Well.” It was late. “No,” he said.")[0]
+  expect on_ruths_turn("Ruth sat. “Well.” It was late. “No,” he said.").verdicts()[0]
     == :heard(tom.id, :pronoun)
-  expect on_ruths_turn("Ruth sat. “Well.” It was late. “No,” said Bo.")[0]
+  expect on_ruths_turn("Ruth sat. “Well.” It was late. “No,” said Bo.").verdicts()[0]
     == :unclear(:stranger("Bo"))
 }
 
 test "a quoted phrase takes no turn" {
-  expect speakers("“No,” said Tom. It was a “cure” of sorts. “Never.”") == "Tom ? Tom"
-  expect speakers(story_of([:tagged(1), :tagged(2), :phrase, :bare])) == "Ruth Tom ? Ruth"
+  expect heard("“No,” said Tom. It was a “cure” of sorts. “Never.”").speakers() == "Tom ? Tom"
+  expect heard(story_of([:tagged(1), :tagged(2), :phrase, :bare])).speakers() == "Ruth Tom ? Ruth"
 }
 
 test "an action after a speech doesn't lead into the next" {
-  expect speakers("“Hi,” said Tom.\n“No,” said Ruth. She sat.\n“Why?”") == "Tom Ruth Tom"
+  expect heard("“Hi,” said Tom.\n“No,” said Ruth. She sat.\n“Why?”").speakers() == "Tom Ruth Tom"
 }
 
 test "turn-taking starts over at a scene break" {
-  expect speakers("“A,” said Ruth.\n“B,” said Tom.\n“C.”\n* * *\n“D.”\n“E.”") == "Ruth Tom Ruth ? ?"
+  expect heard("{opening}\n“C.”\n* * *\n“D.”\n“E.”").speakers() == "Ruth Tom Ruth ? ?"
 }
 
 test "a scene reads the same whatever came before it" (first: List<Beat>, second: List<Beat>) {
   (one, other) = (story_of(first), story_of(second))
-  expect verdicts("{one}\n* * *\n{other}") == verdicts(one) + verdicts(other)
+  expect heard("{one}\n* * *\n{other}").verdicts()
+    == heard(one).verdicts() + heard(other).verdicts()
 }
 
 test "a written tag decides its line in any story" (beats: List<Beat>) {
@@ -76,7 +74,7 @@ test "the passages of any text cover all of it" (text: Text) {
 
 test "counted turns add up until a clue names someone" {
   text = story_of([:tagged(1), :tagged(2), :bare, :bare, :tagged(1), :bare])
-  expect Reading(text, players).lines.map(line => line.counted_turns) == [0, 0, 1, 2, 0, 1]
+  expect heard(text).lines.map(line => line.counted_turns) == [0, 0, 1, 2, 0, 1]
 }
 
 test "the caret is near a quotation of its own paragraph, or none" {
@@ -90,11 +88,6 @@ test "narration belongs to the scene on its own side of a break" {
   expect Reading("Rain.", players).scene_near(0) is none
 }
 
-// The verdicts on a text that comes when it's Ruth's turn.
-fn on_ruths_turn(text: Str, cast: [Character] = players) -> List<Verdict> {
-  Reading("“A,” said Ruth.\n“B,” said Tom.\n{text}", cast).lines[2..].map(line => line.verdict)
-}
-
 test "a tag is the speaker's, and not the listener's" {
   text = each(
     "“No,” Ruth heard Tom say.",
@@ -103,16 +96,16 @@ test "a tag is the speaker's, and not the listener's" {
     "Ruth waited until Tom said, “No.”",
     "When Ruth turned round Tom said, “No.”",
   )
-  expect on_ruths_turn(text) == [:heard(tom.id, :tag)]
-  expect on_ruths_turn("“No,” she heard him say.") == [:heard(tom.id, :pronoun)]
+  expect on_ruths_turn(text).verdicts() == [:heard(tom.id, :tag)]
+  expect on_ruths_turn("“No,” she heard him say.").verdicts() == [:heard(tom.id, :pronoun)]
 }
 
 test "whoever opens the sentence keeps the line if nobody else says it" {
   text = each("Ruth turned to Tom and said, “No.”", "Ruth, who had been watching Tom, said, “No.”")
-  expect on_ruths_turn(text) == [:heard(ruth.id, :tag)]
-  expect on_ruths_turn("“No.” Ruth heard Tom say something to the dog.")
+  expect on_ruths_turn(text).verdicts() == [:heard(ruth.id, :tag)]
+  expect on_ruths_turn("“No.” Ruth heard Tom say something to the dog.").verdicts()
     == [:heard(ruth.id, :action)]
-  expect on_ruths_turn("“No,” I heard myself say.") == [:heard(nick.id, :tag)]
+  expect on_ruths_turn("“No,” I heard myself say.").verdicts() == [:heard(nick.id, :tag)]
 }
 
 test "a verb that's in no list still makes a tag" {
@@ -122,23 +115,19 @@ test "a verb that's in no list still makes a tag" {
     "“Never!” cried out Tom.",
     "“Never,” shot back Tom.",
   )
-  expect on_ruths_turn(text) == [:heard(tom.id, :tag)]
+  expect on_ruths_turn(text).verdicts() == [:heard(tom.id, :tag)]
 }
 
 test "a line whose tag can't be read doesn't go by turn" {
-  expect on_ruths_turn(each("“No,” the waiter spat.", "“No,” spat the waiter.")) is [:unclear(_)]
-}
-
-// No list could have this word, and its ending says nothing about it.
-fn made_up_verb(letters: [u8]) -> Text {
-  "zq{letters.map(letter => "{Char('a' + letter % 26)}").join("")}t"
+  expect on_ruths_turn(each("“No,” the waiter spat.", "“No,” spat the waiter.")).verdicts()
+    is [:unclear(_)]
 }
 
 test "any verb and then a name is a tag" (letters: List<u8>, who: Player) {
   for mark in [",", "?", "!"] {
     for particle in ["", " out", " back", " in", " on", " up"] {
       text = "“No{mark}” {made_up_verb(letters)}{particle} {first_name(who)}."
-      expect on_ruths_turn(text) == [:heard(who, :tag)]
+      expect on_ruths_turn(text).verdicts() == [:heard(who, :tag)]
     }
   }
 }
@@ -156,7 +145,8 @@ test "nothing in an earlier paragraph decides a line whose tag can't be read" (
     "{verb}",
   ] {
     for mark in [",", "?", "!", "—", "…"] {
-      expect verdicts("{story_of(beats)}\n“No{mark}” {unread}.").last() == :unclear(:unread_tag)
+      expect heard("{story_of(beats)}\n“No{mark}” {unread}.").verdicts().last()
+        == :unclear(:unread_tag)
     }
   }
 }
@@ -167,9 +157,9 @@ test "the rest of its paragraph can still show who has a line with an unread tag
     "“No,” was all that came out. Tom stood.",
     "“Here,” and Tom threw the key.",
   )
-  expect on_ruths_turn(text) == [:heard(tom.id, :action)]
-  expect speakers("“Well,” said Tom. “No,” it seemed.") == "Tom Tom"
-  expect speakers("“No,” and then, “never,” said Tom.") == "Tom Tom"
+  expect on_ruths_turn(text).verdicts() == [:heard(tom.id, :action)]
+  expect heard("“Well,” said Tom. “No,” it seemed.").speakers() == "Tom Tom"
+  expect heard("“No,” and then, “never,” said Tom.").speakers() == "Tom Tom"
 }
 
 test "a bystander doesn't show it, and nor does a line that has only its turn" {
@@ -181,12 +171,12 @@ test "a bystander doesn't show it, and nor does a line that has only its turn" {
     "“Well.” A pause. “No,” the waiter spat.",
     "“No,” the waiter spat, “never.”",
   )
-  expect on_ruths_turn(text).all(verdict => verdict == :unclear(:unread_tag))
+  expect on_ruths_turn(text).verdicts().all(verdict => verdict == :unclear(:unread_tag))
 }
 
 test "a line keeps its turn if no comma ties it to the words after it" {
   text = each("“No,”", "“No.” A door slammed.", "“No!” It was late.")
-  expect on_ruths_turn(text) == [:heard(ruth.id, :turn_taking(:member(tom.id)))]
+  expect on_ruths_turn(text).verdicts() == [:heard(ruth.id, :turn_taking(:member(tom.id)))]
 }
 
 test "turn-taking doesn't run on into a numbered chapter" {
@@ -199,13 +189,14 @@ test "turn-taking doesn't run on into a numbered chapter" {
     "Chapter 2. The Van.",
     "*\t*\t*",
   )
-  expect on_ruths_turn("“C.”\n{heading}\n“D.”").map(verdict => verdict.speaker())
+  expect on_ruths_turn("“C.”\n{heading}\n“D.”").verdicts().map(verdict => verdict.speaker())
     == [some(ruth.id), none]
 }
 
 test "it does run on past a sentence that looks like a heading" {
   sentence = each("Two.", "I", "Part of her knew.", "Chapter 2 had bored her.")
-  expect on_ruths_turn("“C.”\n{sentence}\n“D.”", cast: [ruth, tom, ida])[1].speaker() == tom.id
+  expect on_ruths_turn("“C.”\n{sentence}\n“D.”", cast: [ruth, tom, ida]).verdicts()[1].speaker()
+    == tom.id
 }
 
 test "nobody takes a turn after leaving, however the exit names them" {
@@ -215,14 +206,15 @@ test "nobody takes a turn after leaving, however the exit names them" {
     "Ida and Ruth went upstairs.",
     "“C,” she said, and left.\n“D,” said Tom.",
   )
-  expect on_ruths_turn("{exit}\n“E.”").last() is some(:unclear(_))
+  expect on_ruths_turn("{exit}\n“E.”").verdicts().last() is some(:unclear(_))
 }
 
 test "a stranger who has left is nobody's partner" {
   exit = each("“A,” said the porter, and left.", "“A,” said the porter.\nThe porter left the room.")
-  expect verdicts("{exit}\n“B,” said Ruth.\n“C.”\n“D.”")[2..]
+  expect heard("{exit}\n“B,” said Ruth.\n“C.”\n“D.”").verdicts()[2..]
     == [:unclear(:open_floor), :unclear(:open_floor)]
-  expect on_ruths_turn("The last man left said, “C.”") == [:unclear(:stranger("the last man left"))]
+  expect on_ruths_turn("The last man left said, “C.”").verdicts()
+    == [:unclear(:stranger("the last man left"))]
 }
 
 test "turn-taking goes on past someone else's exit, or once the one who may have left speaks" {
@@ -231,7 +223,8 @@ test "turn-taking goes on past someone else's exit, or once the one who may have
     "Her voice was gone.\nIt was late.",
     "She left the room.\n“C,” said Ruth.\n“D,” said Tom.",
   )
-  expect on_ruths_turn("{between}\n“E.”").last() == :heard(ruth.id, :turn_taking(:member(tom.id)))
+  expect on_ruths_turn("{between}\n“E.”").verdicts().last()
+    == :heard(ruth.id, :turn_taking(:member(tom.id)))
 }
 
 test "someone who has left doesn't go on, or answer what was asked before" {
@@ -240,37 +233,37 @@ test "someone who has left doesn't go on, or answer what was asked before" {
     "“C,” she said, and left the room.\nTom said nothing.\n“D.”",
     "“Go, Tom.”\nHe left the room.\n“D.”",
   )
-  expect on_ruths_turn(text)[1] == :unclear(:open_floor)
+  expect on_ruths_turn(text).verdicts()[1] == :unclear(:open_floor)
 }
 
 test "an exit counts in the middle of a paragraph of speech too" {
   exit = each("Ruth left the room.", "She left the room.")
-  expect on_ruths_turn("“C,” said Tom. {exit} “D,” said Tom.\n“E.”")[2] is :unclear(_)
+  expect on_ruths_turn("“C,” said Tom. {exit} “D,” said Tom.\n“E.”").verdicts()[2] is :unclear(_)
 }
 
 test "someone who's asked and then leaves by name doesn't answer" {
-  expect on_ruths_turn("“Go, Tom.”\nTom left the room.\n“D.”")[1]
+  expect on_ruths_turn("“Go, Tom.”\nTom left the room.\n“D.”").verdicts()[1]
     == :unclear(:alone(:member(ruth.id)))
 }
 
 test "a pronoun could be anyone who has been named or called to, until they leave" {
-  expect speakers("“A,” said Ruth.\n“B,” she said.") == "Ruth Ruth"
-  expect speakers("It was Ida’s room.\n“A,” said Ruth.\n“B,” she said.") == "Ruth ?"
-  expect speakers("“Tea, Ida?” said Ruth.\n“B,” she said.") == "Ruth Ida"
-  expect speakers("Ida left the room.\n“A,” said Ruth.\n“B,” she said.") == "Ruth Ruth"
+  expect heard("“A,” said Ruth.\n“B,” she said.").speakers() == "Ruth Ruth"
+  expect heard("It was Ida’s room.\n“A,” said Ruth.\n“B,” she said.").speakers() == "Ruth ?"
+  expect heard("“Tea, Ida?” said Ruth.\n“B,” she said.").speakers() == "Ruth Ida"
+  expect heard("Ida left the room.\n“A,” said Ruth.\n“B,” she said.").speakers() == "Ruth Ruth"
 }
 
 test "an open speech runs on only into a paragraph that begins with a quotation" {
-  expect speakers("Tom said, “It was May.\nRuth sat. “No.”") == "Tom Ruth"
+  expect heard("Tom said, “It was May.\nRuth sat. “No.”").speakers() == "Tom Ruth"
 }
 
 test "a name in a chapter's title doesn't lead into its first line" {
-  expect verdicts("# Ruth\n“A.”") == [:unclear(:no_one_yet)]
+  expect heard("# Ruth\n“A.”").verdicts() == [:unclear(:no_one_yet)]
 }
 
 test "the count of turns starts over at a break, and a scene with no dialogue has no number" {
-  text = "“A,” said Ruth.\n“B,” said Tom.\n“C.”\n***\nRain.\n***\n“D.” It was late. “E,” said Ruth."
-  expect Reading(text, players).lines[2..].map(line => (line.scene, line.counted_turns))
+  text = "{opening}\n“C.”\n***\nRain.\n***\n“D.” It was late. “E,” said Ruth."
+  expect heard(text).lines[2..].map(line => (line.scene, line.counted_turns))
     == [(0, 1), (1, 0), (1, 0)]
 }
 
@@ -281,12 +274,12 @@ test "a tag outranks the turn, though no comma comes before it or its subject is
     "“No!” the waiter spat.",
     "A voice behind Tom said, “No.”",
   )
-  expect on_ruths_turn(text) is [:unclear(_)]
+  expect on_ruths_turn(text).verdicts() is [:unclear(_)]
 }
 
 test "a tag outranks the turn, though it's contracted or begins with the time" {
   text = each("“Why?” he’d asked.", "A few minutes later Tom said, “No.”")
-  expect on_ruths_turn(text)[0].speaker() == tom.id
+  expect on_ruths_turn(text).verdicts()[0].speaker() == tom.id
 }
 
 // Each way to put a subject, and whom in the cast it stands for.
@@ -301,18 +294,19 @@ test "a tag with a known verb gives a line to nobody but its subject, whatever l
   pick: u8,
 ) {
   (subject, speaker) = subjects[Int(pick) % subjects.size]
-  opening = subject[..1].upper_ascii() + subject[1..]
+  capitalized = subject[..1].upper_ascii() + subject[1..]
   for lead in ["", "Ruth sat. "] {
     for tagged in [
       "“No,” {subject} said.",
       "“Why?” {subject} asked.",
       "“I—” {subject} finally said.",
-      "{opening} said, “No.”",
+      "{capitalized} said, “No.”",
       "The bell rang, and {subject} whispered, “No.”",
       "A few minutes later {subject} said, “No.”",
       "The next day at breakfast {subject} asked, “Why?”",
     ] {
-      verdict = verdicts("{story_of(beats)}\n{lead}{tagged}").last() else panic("there's a line")
+      verdict =
+        heard("{story_of(beats)}\n{lead}{tagged}").verdicts().last() else panic("there's a line")
 
       // "He" may be a stranger who's talking.
       may_be_unclear = subject is "he" | "he’d" and beats.has(:stranger)
@@ -323,12 +317,12 @@ test "a tag with a known verb gives a line to nobody but its subject, whatever l
 
 test "a tag isn't for someone who's only mentioned in it, is told, or shares part of the name" {
   text = each("“No,” said the man facing Tom.", "“No,” Tom was told.", "“No,” said Ruth Baker.")
-  expect on_ruths_turn(text) is [:unclear(_)]
+  expect on_ruths_turn(text).verdicts() is [:unclear(_)]
 }
 
 test "a tag for several people is unclear, though they aren't just two names" {
   text = each("“No,” Ruth and I said.", "“No,” said Tom, Ruth and Ida.")
-  expect on_ruths_turn(text) == [:unclear(:several)]
+  expect on_ruths_turn(text).verdicts() == [:unclear(:several)]
 }
 
 test "nobody takes a turn after leaving in company, in mid-sentence or in a second clause" {
@@ -338,7 +332,7 @@ test "nobody takes a turn after leaving in company, in mid-sentence or in a seco
     "Ruth left, slamming the door.",
     "“C,” said Tom, and Ruth left the room.",
   )
-  expect on_ruths_turn("{exit}\n“D.”").last() is some(:unclear(_))
+  expect on_ruths_turn("{exit}\n“D.”").verdicts().last() is some(:unclear(_))
 }
 
 test "whoever leaves has no turn, wherever the sentence says so and however it goes on" {
@@ -361,13 +355,13 @@ test "whoever leaves has no turn, wherever the sentence says so and however it g
       ("had gone pale", false),
     ] {
       narration = frame.replace("<X>", "{subject} {deed}")
-      last = on_ruths_turn("{narration}\n“D,” said Tom.\n“E.”").last()
+      last = on_ruths_turn("{narration}\n“D,” said Tom.\n“E.”").verdicts().last()
       is_together = subject is "we" | "they" | "they both"
       expect (last?.speaker() != ruth.id) == (is_exit and not is_together)
 
       // With the narrator there too, "they" isn't all of them.
       if subject.starts_with("they") {
-        watched = on_ruths_turn("I sat down.\n{narration}\n“D,” said Tom.\n“E.”").last()
+        watched = on_ruths_turn("I sat down.\n{narration}\n“D,” said Tom.\n“E.”").verdicts().last()
         expect (watched?.speaker() != ruth.id) == is_exit
       }
     }
@@ -376,12 +370,12 @@ test "whoever leaves has no turn, wherever the sentence says so and however it g
 
 test "a third speaker stops turn-taking, though their tag can't be read or is for several" {
   third = each("“No,” the waiter spat.", "“No,” said Ida and Nick.")
-  expect on_ruths_turn("{third}\n“D,” said Ruth.\n“E.”")[2] is :unclear(_)
+  expect on_ruths_turn("{third}\n“D,” said Ruth.\n“E.”").verdicts()[2] is :unclear(_)
 }
 
 test "a quoted phrase isn't speech, though a verb of speech is beside it" {
   narration = each("Ida asked about the so-called “cure.”", "The “cure” promised Ida nothing.")
-  expect on_ruths_turn("{narration}\n“C.”").map(verdict => verdict.speaker())
+  expect on_ruths_turn("{narration}\n“C.”").verdicts().map(verdict => verdict.speaker())
     == [none, some(ruth.id)]
 }
 
@@ -392,25 +386,22 @@ test "an aside doesn't take a line from its speaker" {
     "“Wait”—a long pause—“stop.”",
     "Tom sat. “He said—“…no.”” said Ruth.",
   )
-  expect on_ruths_turn(text).all(verdict => verdict.speaker() == ruth.id)
-}
-
-// Who is heard in a text that comes when it's Ruth's turn.
-fn after_opening(text: Str) -> Text {
-  speakers("“A,” said Ruth.\n“B,” said Tom.\n{text}").trim_prefix("Ruth Tom ")
+  expect on_ruths_turn(text).verdicts().all(verdict => verdict.speaker() == ruth.id)
 }
 
 test "a later tag says who “she” is, unless the paragraph has shown someone else" {
-  expect after_opening("“C,” she said. “D,” Ida added.") == "Ida Ida"
-  expect after_opening("Ruth frowned. “C,” she said. “D,” Ida added.") == "Ruth Ida"
-  expect after_opening("“C,” he said. “D,” Ida added.") == "Tom Ida"
-  expect after_opening("“C,” she said. “D,” said Tom. “E,” Ida added.") == "Ruth Tom Ida"
-  expect after_opening("“Ida,” she said, “come here.” “No,” said Ida.") == "Ruth Ruth Ida"
+  expect on_ruths_turn("“C,” she said. “D,” Ida added.").speakers() == "Ida Ida"
+  expect on_ruths_turn("Ruth frowned. “C,” she said. “D,” Ida added.").speakers() == "Ruth Ida"
+  expect on_ruths_turn("“C,” he said. “D,” Ida added.").speakers() == "Tom Ida"
+  expect on_ruths_turn("“C,” she said. “D,” said Tom. “E,” Ida added.").speakers() == "Ruth Tom Ida"
+  expect on_ruths_turn("“Ida,” she said, “come here.” “No,” said Ida.").speakers()
+    == "Ruth Ruth Ida"
 }
 
 test "a later paragraph's tag covers the start of its speech, but not across a break" {
-  expect after_opening("“It was long ago.\n“Then it ended,” said Ida.") == "Ida Ida"
-  expect after_opening("“It was long ago.\n* * *\n“Then it ended,” said Ida.") == "Ruth Ida"
+  expect on_ruths_turn("“It was long ago.\n“Then it ended,” said Ida.").speakers() == "Ida Ida"
+  expect on_ruths_turn("“It was long ago.\n* * *\n“Then it ended,” said Ida.").speakers()
+    == "Ruth Ida"
 }
 
 // Ways to begin a speech that don't say whose it is. Those that end a paragraph leave it open.
@@ -419,32 +410,32 @@ const unnamed_lines = ["“C.” ", "“C,” she said. ", "“C,” she said, �
 
 type Picks = List<u8> where it.size <= 3
 
-fn picked(picks: [u8], choices: [Str]) -> Text {
-  picks.map(pick => choices[Int(pick) % choices.size]).join("")
-}
-
 test "all of one speech goes to whom its last tag names, in any story" (
   beats: List<Beat>,
   paragraphs: Picks,
   lines: Picks,
 ) {
   story = "{story_of(beats)}\n"
-  opening = picked(paragraphs, open_paragraphs) + picked(lines, unnamed_lines)
+  speech = picked(paragraphs, open_paragraphs) + picked(lines, unnamed_lines)
   for who in [ruth.id, ida.id] {
-    heard = verdicts("{story}{opening}“D,” {first_name(who)} added.")
-    expect heard[verdicts(story).size..].all(verdict => verdict.speaker() == who)
+    found = heard("{story}{speech}“D,” {first_name(who)} added.").verdicts()
+    expect found[heard(story).verdicts().size..].all(verdict => verdict.speaker() == who)
   }
 }
 
 test "an action shows someone else only if the pronoun could be theirs" {
-  expect after_opening("{each("Tom", "She")} frowned. “C,” she said. “D,” Ida added.") == "Ida Ida"
-  expect after_opening("Ruth frowned. Tom sat. “C,” she said. “D,” Ida added.") == "Ruth Ida"
-  expect after_opening("“C,” said Ruth. “D,” she said. “E,” Ida added.") == "Ruth Ruth Ida"
+  expect on_ruths_turn("{each("Tom", "She")} frowned. “C,” she said. “D,” Ida added.").speakers()
+    == "Ida Ida"
+  expect on_ruths_turn("Ruth frowned. Tom sat. “C,” she said. “D,” Ida added.").speakers()
+    == "Ruth Ida"
+  expect on_ruths_turn("“C,” said Ruth. “D,” she said. “E,” Ida added.").speakers()
+    == "Ruth Ruth Ida"
 }
 
 test "any kind of tag covers an open speech" {
-  expect after_opening("“Long ago.\n“Then,” he said.") == "Tom Tom"
-  expect after_opening("“Long ago.\n“Then,” said {each("the porter", "Tom and Ida")}.") == "? ?"
+  expect on_ruths_turn("“Long ago.\n“Then,” he said.").speakers() == "Tom Tom"
+  expect on_ruths_turn("“Long ago.\n“Then,” said {each("the porter", "Tom and Ida")}.").speakers()
+    == "? ?"
 }
 
 test "it doesn't cover a paragraph that has its own tag or action, is closed or is cut off" {
@@ -455,15 +446,15 @@ test "it doesn't cover a paragraph that has its own tag or action, is closed or 
     "“Long ago.”",
     "“Long ago.\nIt rained.",
   )
-  expect after_opening("{first}\n“Then,” said Ida.") == "Ruth Ida"
-  expect after_opening("“Long ago.\nIda said, “Then.”") == "Ruth Ida"
-  expect after_opening("“Well,” it seemed, “long ago.\n“Then,” said Ida.") == "? ? Ida"
+  expect on_ruths_turn("{first}\n“Then,” said Ida.").speakers() == "Ruth Ida"
+  expect on_ruths_turn("“Long ago.\nIda said, “Then.”").speakers() == "Ruth Ida"
+  expect on_ruths_turn("“Well,” it seemed, “long ago.\n“Then,” said Ida.").speakers() == "? ? Ida"
 }
 
 test "a line is unclear after a sentence about a stranger" {
-  expect speakers("Ruth sat alone. The waiter came over. “Coffee?” he asked.") == "?"
-  expect after_opening("The waiter came over. “Coffee?”") == "?"
-  expect after_opening("The waiter smiled.\n“Coffee?” he asked.") == "?"
+  expect heard("Ruth sat alone. The waiter came over. “Coffee?” he asked.").speakers() == "?"
+  expect on_ruths_turn("The waiter came over. “Coffee?”").speakers() == "?"
+  expect on_ruths_turn("The waiter smiled.\n“Coffee?” he asked.").speakers() == "?"
 }
 
 test "it isn't after a thing, a later sentence or the stranger's exit" {
@@ -471,8 +462,8 @@ test "it isn't after a thing, a later sentence or the stranger's exit" {
     "The door opened. “Coffee?” he asked.",
     "The waiter came over. Tom looked up. “Coffee,” he said.",
   )
-  expect speakers(text) == "Tom" and after_opening(text) == "Tom"
-  expect after_opening("The waiter left.\n“C.”") == "Ruth"
+  expect heard(text).speakers() == "Tom" and on_ruths_turn(text).speakers() == "Tom"
+  expect on_ruths_turn("The waiter left.\n“C.”").speakers() == "Ruth"
 }
 
 const outsiders = [
@@ -496,11 +487,11 @@ test "whoever the stranger is, nobody in the cast is guessed to speak next" (
 ) {
   story = "{story_of(beats)}\n"
   sentence = "{picked([who], outsiders)} {picked([deed], outsiders_deeds)}."
-  earlier = verdicts(story).size
+  earlier = heard(story).verdicts().size
   for joint in [" ", "\n\n"] {
     for line in lines_without_name {
-      heard = verdicts("{story}{sentence}{joint}{line}")
-      expect heard[earlier..].all(verdict => verdict is :unclear(_))
+      found = heard("{story}{sentence}{joint}{line}").verdicts()
+      expect found[earlier..].all(verdict => verdict is :unclear(_))
     }
   }
 }
@@ -518,7 +509,7 @@ test "a name in one of the paragraph's tags, or in an action after the line, sti
     "<S>\n“Tea.\n“Black,” said Tom.",
     "<S> Tom spat, “Tea.”",
   ).replace("<S>", each("The waiter came over.", "The waiter smiled."))
-  expect on_ruths_turn(text).all(verdict => verdict.speaker() == tom.id)
+  expect on_ruths_turn(text).verdicts().all(verdict => verdict.speaker() == tom.id)
 }
 
 test "a name that doesn't suit the line settles nothing, and nor does an earlier action" {
@@ -533,7 +524,7 @@ test "a name that doesn't suit the line settles nothing, and nor does an earlier
     "The waiter brought the “special” over.\n“Tea?”",
     "The waiter spat, “Tea?”",
   )
-  expect on_ruths_turn(text).last() is some(:unclear(_))
+  expect on_ruths_turn(text).verdicts().last() is some(:unclear(_))
 }
 
 test "a stranger who isn't the subject of the sentence just before casts no doubt" {
@@ -545,20 +536,22 @@ test "a stranger who isn't the subject of the sentence just before casts no doub
     "The waiter came over and went out.",
     "The waiter came over.\n* * *",
   )
-  expect after_opening("{text}\n“Tea,” he said.") == "Tom"
-  expect speakers("“A,” said Ruth.\n“B,” said the waiter.\n“C.”") == "Ruth ? Ruth"
+  expect on_ruths_turn("{text}\n“Tea,” he said.").speakers() == "Tom"
+  expect heard("“A,” said Ruth.\n“B,” said the waiter.\n“C.”").speakers() == "Ruth ? Ruth"
 }
 
 test "the stranger is counted as talking, unless the line may as well be someone else's" {
-  expect after_opening("The waiter came over. “Tea?”\n“Yes,” said Ruth.\n“Milk?”") == "? Ruth ?"
-  expect speakers("“A,” said Ruth.\nThe waiter came over.\n“Tea,” she said.\n“At once.”")
+  expect on_ruths_turn("The waiter came over. “Tea?”\n“Yes,” said Ruth.\n“Milk?”").speakers()
+    == "? Ruth ?"
+  expect heard("“A,” said Ruth.\nThe waiter came over.\n“Tea,” she said.\n“At once.”").speakers()
     == "Ruth ? ?"
 }
 
 test "a name that answers a question calls nobody" {
-  expect speakers("Ruth came to the desk.\n“Name?” asked Tom.\n“Ruth,” she said.") == "Tom Ruth"
-  expect speakers("“Who did it?” asked Ida.\n“Tom,” said Ruth.\n“Never!”") == "Ida Ruth Ida"
-  expect speakers("“It’s late,” said Ida.\n“Tom,” said Ruth.\n“What?”") == "Ida Ruth Tom"
+  expect heard("Ruth came to the desk.\n“Name?” asked Tom.\n“Ruth,” she said.").speakers()
+    == "Tom Ruth"
+  expect heard("“Who did it?” asked Ida.\n“Tom,” said Ruth.\n“Never!”").speakers() == "Ida Ruth Ida"
+  expect heard("“It’s late,” said Ida.\n“Tom,” said Ruth.\n“What?”").speakers() == "Ida Ruth Tom"
 }
 
 const answers = [
@@ -574,14 +567,16 @@ test "after a question, a lone name reads as any other word would, in any story"
   for question in ["“Who?” I asked.", "“Well,” I said. “Who?!” I waited."] {
     story = "{story_of(before)}\n{question}\n{picked([pick], answers)}\n“No.”\n{after.text()}"
     for name in ["Ruth", "Tom", "Mrs. Pell"] {
-      expect verdicts(story.replace("<N>", name)) == verdicts(story.replace("<N>", "Nobody"))
+      expect heard(story.replace("<N>", name)).verdicts()
+        == heard(story.replace("<N>", "Nobody")).verdicts()
     }
   }
 }
 
 test "the asker's own name is still a call" {
-  expect speakers("“Ready?” asked Ruth.\n“Ruth,” she said.") == "Ruth Ida"
-  expect after_opening("“Why?” asked Ida.\n“Ida!” said Tom. “Stop.”\n“No.”") == "Ida Tom Tom Ida"
+  expect heard("“Ready?” asked Ruth.\n“Ruth,” she said.").speakers() == "Ruth Ida"
+  expect on_ruths_turn("“Why?” asked Ida.\n“Ida!” said Tom. “Stop.”\n“No.”").speakers()
+    == "Ida Tom Tom Ida"
 }
 
 test "so is a name that isn't the whole line, or isn't straight after someone else's question" {
@@ -593,23 +588,23 @@ test "so is a name that isn't the whole line, or isn't straight after someone el
     "\n* * *\n“Tom,” said Ruth.",
     " “Tom!”",
   )
-  expect verdicts("“Who?” asked Ida.{rest}\n“What?”").last() == :heard(tom.id, :answer)
+  expect heard("“Who?” asked Ida.{rest}\n“What?”").verdicts().last() == :heard(tom.id, :answer)
 }
 
 test "an answer may share its question's paragraph" {
-  expect speakers("Ruth came in.\n“Name?” asked Tom. “Ruth,” she said.") == "Tom Ruth"
+  expect heard("Ruth came in.\n“Name?” asked Tom. “Ruth,” she said.").speakers() == "Tom Ruth"
 }
 
 test "a later tag reaches back to an answer, but not to a call" {
-  expect after_opening("“Name?” asked Tom.\n“Ida,” she said. “From Hull,” Ida added.")
+  expect on_ruths_turn("“Name?” asked Tom.\n“Ida,” she said. “From Hull,” Ida added.").speakers()
     == "Tom Ida Ida"
-  expect after_opening("“Ida,” she said. “What?” Ida asked.") == "Ruth Ida"
+  expect on_ruths_turn("“Ida,” she said. “What?” Ida asked.").speakers() == "Ruth Ida"
 }
 
 test "a sentence about two people, with no tag that can be read, leads into an unclear line" {
-  expect on_ruths_turn("Ruth looked up, and Tom spat, “No.”") == [:unclear(:unread_tag)]
-  expect after_opening("Tom looked at Ruth and spat, “No.”") == "Tom"
-  expect after_opening("“No,” said Ruth, and Tom flinched, “never.”") == "Ruth Ruth"
+  expect on_ruths_turn("Ruth looked up, and Tom spat, “No.”").verdicts() == [:unclear(:unread_tag)]
+  expect on_ruths_turn("Tom looked at Ruth and spat, “No.”").speakers() == "Tom"
+  expect on_ruths_turn("“No,” said Ruth, and Tom flinched, “never.”").speakers() == "Ruth Ruth"
 }
 
 const two_clauses = [
@@ -638,7 +633,7 @@ test "any two people's clauses and any unknown verb leave a line unclear, in any
     lead = frame.replace("<A>", one).replace("<B>", other)
     line = "{lead[..1].upper_ascii()}{lead[1..]} “No.”"
     for paragraph in [copy line, "“Well,” said Ida. {line}", "{line} Ida flinched."] {
-      expect verdicts("{story_of(beats)}\n{paragraph}").last() == :unclear(:unread_tag)
+      expect heard("{story_of(beats)}\n{paragraph}").verdicts().last() == :unclear(:unread_tag)
     }
   }
 }
@@ -658,14 +653,15 @@ test "one person's clauses lead into that person's line, and any tag outranks tw
     "Ruth looked up, and Tom said, “No.”",
     "Ruth looked up, and Tom spat, “No.” “Never,” Tom added.",
   )
-  expect on_ruths_turn(text).all(verdict => verdict.speaker() == tom.id)
-  expect on_ruths_turn("Ruth looked at Tom, who spat, “No.”") == [:unclear(:unread_tag)]
+  expect on_ruths_turn(text).verdicts().all(verdict => verdict.speaker() == tom.id)
+  expect on_ruths_turn("Ruth looked at Tom, who spat, “No.”").verdicts() == [:unclear(:unread_tag)]
 }
 
 test "an unclear “she said” stops turn-taking only if it fits neither of the two" {
-  expect speakers("“A,” said Tom.\n“B,” I said.\n“C,” she said.\n“D,” said Tom.\n“E.”")
+  expect heard("“A,” said Tom.\n“B,” I said.\n“C,” she said.\n“D,” said Tom.\n“E.”").speakers()
     == "Tom Nick ? Tom ?"
-  expect speakers("“A,” she said.\n“B,” said Tom.\n“C,” said Ruth.\n“D.”") == "? Tom Ruth Tom"
+  expect heard("“A,” she said.\n“B,” said Tom.\n“C,” said Ruth.\n“D.”").speakers()
+    == "? Tom Ruth Tom"
 }
 
 test "a stranger is found after the time, before an aside or under a participle, and not as an object" {
@@ -674,24 +670,24 @@ test "a stranger is found after the time, before an aside or under a participle,
     "Then the waiter, a thin man, came over.",
     "The tall bearded man sat down.",
   )
-  expect after_opening("{sentence} “C,” he said.") == "?"
-  expect after_opening("The dog bit the man. “C,” he said.") == "Tom"
+  expect on_ruths_turn("{sentence} “C,” he said.").speakers() == "?"
+  expect on_ruths_turn("The dog bit the man. “C,” he said.").speakers() == "Tom"
 }
 
 test "a stranger's action is a paragraph's own, and an unlisted name may be a second subject" {
-  expect after_opening("The waiter came over. “Long ago.\n“Then,” said Ida.") == "? Ida"
-  expect on_ruths_turn("Ruth looked up, and Voss spat, “No.”") == [:unclear(:unread_tag)]
+  expect on_ruths_turn("The waiter came over. “Long ago.\n“Then,” said Ida.").speakers() == "? Ida"
+  expect on_ruths_turn("Ruth looked up, and Voss spat, “No.”").verdicts() == [:unclear(:unread_tag)]
 }
 
 test "the scene goes with two who leave together" {
   exit = each("Ruth and Tom walked out into the garden.", "They left the house.")
-  expect after_opening("{exit}\n“C.”\n“D.”") == "Ruth Tom"
+  expect on_ruths_turn("{exit}\n“C.”\n“D.”").speakers() == "Ruth Tom"
 }
 
 test "whoever comes back takes turns again, but not one who's only stared after" {
   rest = "\n“C,” said Ruth.\n“D.”"
-  expect after_opening("{each("Tom", "He")} went out and came back.{rest}") == "Ruth Tom"
-  expect after_opening("Tom left the room. Ruth stared after Tom.{rest}") == "Ruth ?"
+  expect on_ruths_turn("{each("Tom", "He")} went out and came back.{rest}").speakers() == "Ruth Tom"
+  expect on_ruths_turn("Tom left the room. Ruth stared after Tom.{rest}").speakers() == "Ruth ?"
 }
 
 const in_the_car = "Ruth and Tom sat in the car."
@@ -704,12 +700,12 @@ test "two who are alone take turns from the first reply" {
     "Ruth, Tom and Ida sat at breakfast. Ida left the room.",
     "Everyone left. Ruth and Tom sat on the stairs.",
   )
-  expect speakers("{narration}\n{exchange}") == "Ruth Tom Ruth Tom"
-  expect speakers("I sat beside Ruth.\n{exchange}") == "Ruth Nick Ruth Nick"
+  expect heard("{narration}\n{exchange}").speakers() == "Ruth Tom Ruth Tom"
+  expect heard("I sat beside Ruth.\n{exchange}").speakers() == "Ruth Nick Ruth Nick"
 }
 
 test "that reply is a counted turn" {
-  lines = Reading("{in_the_car}\n{exchange}", players).lines
+  lines = heard("{in_the_car}\n{exchange}").lines
   expect lines.map(line => line.counted_turns) == [0, 1, 2, 3]
   expect lines[1].verdict == :heard(tom.id, :two_alone(:member(ruth.id)))
 }
@@ -725,12 +721,12 @@ test "it takes exactly two" {
     "Ruth sat with the doctor and the nurse.",
     "Ruth, Tom and Ida sat in the car.\nShe left.",
   )
-  expect speakers("{narration}\n{exchange}") == "Ruth ? ? ?"
-  expect speakers("{in_the_car}\n“Ready?” Ruth asked.\n“Are we, Ida?”") == "Ruth ?"
+  expect heard("{narration}\n{exchange}").speakers() == "Ruth ? ? ?"
+  expect heard("{in_the_car}\n“Ready?” Ruth asked.\n“Are we, Ida?”").speakers() == "Ruth ?"
 }
 
 test "two who have both spoken take turns in front of a silent third" {
-  expect speakers("Ida sat by the fire.\n“A,” said Ruth.\n“B,” said Tom.\n“C.”") == "Ruth Tom Ruth"
+  expect heard("Ida sat by the fire.\n{opening}\n“C.”").speakers() == "Ruth Tom Ruth"
 }
 
 test "the turns of two alone settle their pronouns, and begin with whoever is first heard" {
@@ -741,27 +737,28 @@ test "the turns of two alone settle their pronouns, and begin with whoever is fi
     “Ask again.” She put a glass away.
     “I can’t,” she said.
     """
-  expect speakers(dishes) == "Ida Ruth Ida Ruth"
-  expect speakers("{in_the_car}\n“Ready?”\n“No,” said Tom.\n“Why not?”") == "? Tom Ruth"
+  expect heard(dishes).speakers() == "Ida Ruth Ida Ruth"
+  expect heard("{in_the_car}\n“Ready?”\n“No,” said Tom.\n“Why not?”").speakers() == "? Tom Ruth"
 }
 
 test "whatever else stops turn-taking stops theirs" {
   second = each("“No,” came the reply.", "“No,” they said.", "He left.\n“No.”", "“No, Tom.”")
-  expect speakers("{in_the_car}\n“Ready?” Ruth asked.\n{second}") == "Ruth ?"
-  expect speakers("{in_the_car}\n“Ready?” Ruth asked.\n“No,” came the reply.\n“Why not?”")
+  expect heard("{in_the_car}\n“Ready?” Ruth asked.\n{second}").speakers() == "Ruth ?"
+  expect heard("{in_the_car}\n“Ready?” Ruth asked.\n“No,” came the reply.\n“Why not?”").speakers()
     == "Ruth ? ?"
 }
 
 test "one of the two may be a stranger, who stays one person under another name" {
   visit = "Ruth sat with a doctor.\n“Ready?” Ruth asked."
-  expect speakers("{visit}\n“No.”\n“Why?”\n“Wait,” said the doctor.\n“Oh.”") == "Ruth ? Ruth ? Ruth"
-  expect verdicts("{visit}\n“No,” he said.")[1] == :unclear(:stranger("a doctor"))
-  expect speakers("{visit}\n“Well?” she said.") == "Ruth Ruth"
-  expect verdicts("It was Ida’s room. {visit}\n“Well?” she said.")[1] == :unclear(:pronoun)
+  expect heard("{visit}\n“No.”\n“Why?”\n“Wait,” said the doctor.\n“Oh.”").speakers()
+    == "Ruth ? Ruth ? Ruth"
+  expect heard("{visit}\n“No,” he said.").verdicts()[1] == :unclear(:stranger("a doctor"))
+  expect heard("{visit}\n“Well?” she said.").speakers() == "Ruth Ruth"
+  expect heard("It was Ida’s room. {visit}\n“Well?” she said.").verdicts()[1] == :unclear(:pronoun)
 }
 
 test "a line is for whoever says it, though someone else opens its sentence or is nearer the verb" {
-  (text, heard) = each(
+  (text, speakers) = each(
     ("Ida screamed when Tom shouted, “Run!”", "Tom"),
     ("Ida cried as Tom whispered, “D.”", "Tom"),
     ("“Yes,” said Ida, just as Tom shouted, “No!”", "Ida Tom"),
@@ -771,7 +768,7 @@ test "a line is for whoever says it, though someone else opens its sentence or i
     ("Ruth smiled as Tom came in and said, “C.”", "Ruth"),
     ("Ida turned to Tom and shouted, “Run!”", "Ida"),
   )
-  expect speakers(text) == heard
+  expect heard(text).speakers() == speakers
 }
 
 // In each of these <S> says the last quotation, and <O> doesn't.
@@ -822,7 +819,7 @@ const doubtful_sayings = [
 
 fn last_speaker_in(frame: Str, speaker: Int, other: Int, verb: Str) -> Int? {
   text = frame.replace("<S>", first_name(speaker)).replace("<O>", first_name(other))
-  on_ruths_turn(text.replace("<V>", verb)).last()?.speaker()
+  on_ruths_turn(text.replace("<V>", verb)).verdicts().last()?.speaker()
 }
 
 test "in a sentence with two people, a tag is for whoever does the saying, or its line is unclear" {
@@ -857,42 +854,33 @@ test "turn-taking doesn't run on over a line of symbols, or a heading that's dre
     "Chapter Two “The Van”",
     "Chapter\u{a0}2",
   )
-  expect on_ruths_turn("{line}\n“D.”").last() == :unclear(:no_one_yet)
+  expect on_ruths_turn("{line}\n“D.”").verdicts().last() == :unclear(:no_one_yet)
 }
 
 test "it does run on over narration in italics, and over a pause" {
-  expect after_opening("{each("_Rain fell._", "…", "?!")}\n“D.”") == "Ruth"
-}
-
-// Each quotation that follows the opening, and whose it is.
-fn tints_after_opening(text: Str) -> List<Text> {
-  whole = "“A,” said Ruth.\n“B,” said Tom.\n{text}"
-  Reading(whole, players).lines[2..]
-    .map(line => "{line.verdict.speaker().map(first_name) else "?"}: {line.words}")
+  expect on_ruths_turn("{each("_Rain fell._", "…", "?!")}\n“D.”").speakers() == "Ruth"
 }
 
 test "a quotation that runs over line breaks is one speech, and takes one turn" {
-  (opening, closing) = each(("“", "”"), ("\"", "\""), ("‘", "’"), ("'", "'"), ("«", "»"))
+  (left, right) = each(("“", "”"), ("\"", "\""), ("‘", "’"), ("'", "'"), ("«", "»"))
   verse = "Roses are red,\nviolets are blue"
-  expect tints_after_opening("{opening}{verse},{closing} said Tom.\n“E.”")
+  expect on_ruths_turn("{left}{verse},{right} said Tom.\n“E.”").script()
     == ["Tom: {verse},", "Ruth: E."]
-  expect tints_after_opening("{opening}{verse},\nand so are you,{closing} said Ida.\n“E.”")
+  expect on_ruths_turn("{left}{verse},\nand so are you,{right} said Ida.\n“E.”").script()
     == ["Ida: {verse},\nand so are you,", "?: E."]
-  expect tints_after_opening("{opening}{verse}.{closing}\n“E.”") == ["Ruth: {verse}.", "Tom: E."]
+  expect on_ruths_turn("{left}{verse}.{right}\n“E.”").script() == ["Ruth: {verse}.", "Tom: E."]
 }
 
 test "it stops at its line's end if an opening mark, a blank line or a scene break comes next" {
-  (opening, closing) = each(("“", "”"), ("\"", "\""), ("‘", "’"), ("'", "'"), ("«", "»"))
-  expect tints_after_opening(
-    "{opening}It was long ago.\nRain fell.\n{opening}D,{closing} said Ida."
-  ) == ["Ruth: It was long ago.", "Ida: D,"]
-  expect tints_after_opening(
-    "{opening}It was long ago.\n{opening}Then it ended,{closing} said Ida."
-  ) == ["Ida: It was long ago.", "Ida: Then it ended,"]
+  (left, right) = each(("“", "”"), ("\"", "\""), ("‘", "’"), ("'", "'"), ("«", "»"))
+  expect on_ruths_turn("{left}It was long ago.\nRain fell.\n{left}D,{right} said Ida.").script()
+    == ["Ruth: It was long ago.", "Ida: D,"]
+  expect on_ruths_turn("{left}It was long ago.\n{left}Then it ended,{right} said Ida.").script()
+    == ["Ida: It was long ago.", "Ida: Then it ended,"]
   for gap in ["* * *", "", " \u{a0}", "**Chapter 2**"] {
-    expect tints_after_opening(
-      "{opening}Roses are red,\n{gap}\nviolets are blue,{closing} said Tom."
-    )[0] == "Ruth: Roses are red,"
+    expect on_ruths_turn("{left}Roses are red,\n{gap}\nviolets are blue,{right} said Tom.")
+        .script()[0]
+      == "Ruth: Roses are red,"
   }
 }
 
@@ -912,7 +900,7 @@ test "line breaks inside quotations change nothing that a reader hears or sees, 
   wraps: List<Bool>,
 ) {
   text = "{story_of(above)}\n{picked([pick], speeches_to_wrap)}\n{story_of(below)}"
-  plain = Reading(text, players).lines
+  plain = heard(text).lines
   var wrapped = "", spaces = 0
   for (at, char) in unicode.char_indices(text) {
     is_inside = plain.any(line => line.span.has(at) and not line.words.ends_with("May."))
@@ -921,6 +909,6 @@ test "line breaks inside quotations change nothing that a reader hears or sees, 
     if char == ' ' and is_inside { spaces += 1 }
   }
 
-  expect Reading(wrapped, players).lines.map(line => (line.span, line.verdict, line.counted_turns))
+  expect heard(wrapped).lines.map(line => (line.span, line.verdict, line.counted_turns))
     == plain.map(line => (line.span, line.verdict, line.counted_turns))
 }
