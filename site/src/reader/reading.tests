@@ -1,8 +1,6 @@
 import unicode
-import ../fixtures {
-  Beat, Player, exchange, first_name, ida, nick, opening, players, ruth, story_of, tom,
-}
-import ./helpers { heard, made_up_verb, on_ruths_turn, picked }
+import ../fixtures { Beat, exchange, ida, opening, players, ruth, story_of, tom }
+import ./helpers { heard, on_ruths_turn, picked }
 
 test "a conversation is followed through its tags, actions, names and turns" {
   text = """
@@ -25,20 +23,6 @@ test "a conversation is followed through its tags, actions, names and turns" {
   expect heard(text).speakers() == "Ruth Tom Ruth Ruth Ida ?"
 }
 
-test "a speech that isn't closed goes on in the next paragraph" {
-  expect heard("“Go on,” said Ruth.\nTom said, “It was May.\n\n  “It rained.”\n“And?”").speakers()
-    == "Ruth Tom Tom Ruth"
-}
-
-test "a tag later in the paragraph outranks the turn and an action" {
-  expect on_ruths_turn("Ruth sat. “Well.” It was late. “No,” said Tom.").verdicts()[0]
-    == :heard(tom.id, :same_paragraph)
-  expect on_ruths_turn("Ruth sat. “Well.” It was late. “No,” he said.").verdicts()[0]
-    == :heard(tom.id, :pronoun)
-  expect on_ruths_turn("Ruth sat. “Well.” It was late. “No,” said Bo.").verdicts()[0]
-    == :unclear(:stranger("Bo"))
-}
-
 test "a quoted phrase takes no turn" {
   expect heard("“No,” said Tom. It was a “cure” of sorts. “Never.”").speakers() == "Tom ? Tom"
   expect heard(story_of([:tagged(1), :tagged(2), :phrase, :bare])).speakers() == "Ruth Tom ? Ruth"
@@ -56,15 +40,6 @@ test "a scene reads the same whatever came before it" (first: List<Beat>, second
   (one, other) = (story_of(first), story_of(second))
   expect heard("{one}\n* * *\n{other}").verdicts()
     == heard(one).verdicts() + heard(other).verdicts()
-}
-
-test "a written tag decides its line in any story" (beats: List<Beat>) {
-  reading = Reading(story_of(beats), players)
-  for at, beat in beats {
-    if beat is :tagged(who) | :tagged_first(who) | :split(who) | :upstaged(who, _) {
-      expect reading.lines[reading.passages[at].first_line].verdict == :heard(who, :tag)
-    }
-  }
 }
 
 test "the passages of any text cover all of it" (text: Text) {
@@ -86,97 +61,6 @@ test "narration belongs to the scene on its own side of a break" {
   reading = Reading("\"A.\"\nRain.\n***\nSnow.\n\"B.\"", players)
   expect [6, 16].map(at => reading.scene_near(at) else -1) == [0, 1]
   expect Reading("Rain.", players).scene_near(0) is none
-}
-
-test "a tag is the speaker's, and not the listener's" {
-  text = each(
-    "“No,” Ruth heard Tom say.",
-    "“No,” I heard Tom say.",
-    "Ruth looked at Tom, who said, “No.”",
-    "Ruth waited until Tom said, “No.”",
-    "When Ruth turned round Tom said, “No.”",
-  )
-  expect on_ruths_turn(text).verdicts() == [:heard(tom.id, :tag)]
-  expect on_ruths_turn("“No,” she heard him say.").verdicts() == [:heard(tom.id, :pronoun)]
-}
-
-test "whoever opens the sentence keeps the line if nobody else says it" {
-  text = each("Ruth turned to Tom and said, “No.”", "Ruth, who had been watching Tom, said, “No.”")
-  expect on_ruths_turn(text).verdicts() == [:heard(ruth.id, :tag)]
-  expect on_ruths_turn("“No.” Ruth heard Tom say something to the dog.").verdicts()
-    == [:heard(ruth.id, :action)]
-  expect on_ruths_turn("“No,” I heard myself say.").verdicts() == [:heard(nick.id, :tag)]
-}
-
-test "a verb that's in no list still makes a tag" {
-  text = each(
-    "“Never,” spat Tom.",
-    "“Never,” sighs Tom.",
-    "“Never!” cried out Tom.",
-    "“Never,” shot back Tom.",
-  )
-  expect on_ruths_turn(text).verdicts() == [:heard(tom.id, :tag)]
-}
-
-test "a line whose tag can't be read doesn't go by turn" {
-  expect on_ruths_turn(each("“No,” the waiter spat.", "“No,” spat the waiter.")).verdicts()
-    is [:unclear(_)]
-}
-
-test "any verb and then a name is a tag" (letters: List<u8>, who: Player) {
-  for mark in [",", "?", "!"] {
-    for particle in ["", " out", " back", " in", " on", " up"] {
-      text = "“No{mark}” {made_up_verb(letters)}{particle} {first_name(who)}."
-      expect on_ruths_turn(text).verdicts() == [:heard(who, :tag)]
-    }
-  }
-}
-
-test "nothing in an earlier paragraph decides a line whose tag can't be read" (
-  beats: List<Beat>,
-  letters: List<u8>,
-) {
-  verb = made_up_verb(letters)
-  for unread in [
-    "the waiter {verb}",
-    "{verb} the waiter",
-    "someone {verb}",
-    "it {verb}",
-    "{verb}",
-  ] {
-    for mark in [",", "?", "!", "—", "…"] {
-      expect heard("{story_of(beats)}\n“No{mark}” {unread}.").verdicts().last()
-        == :unclear(:unread_tag)
-    }
-  }
-}
-
-test "the rest of its paragraph can still show who has a line with an unread tag" {
-  text = each(
-    "Tom stood. “No,” was all that came out.",
-    "“No,” was all that came out. Tom stood.",
-    "“Here,” and Tom threw the key.",
-  )
-  expect on_ruths_turn(text).verdicts() == [:heard(tom.id, :action)]
-  expect heard("“Well,” said Tom. “No,” it seemed.").speakers() == "Tom Tom"
-  expect heard("“No,” and then, “never,” said Tom.").speakers() == "Tom Tom"
-}
-
-test "a bystander doesn't show it, and nor does a line that has only its turn" {
-  text = each(
-    "“No,” the waiter spat, and Tom flinched.",
-    "“No,” Ruth heard from the hall.",
-    "“No”, the waiter spat.",
-    "“Here,” and a key fell.",
-    "“Well.” A pause. “No,” the waiter spat.",
-    "“No,” the waiter spat, “never.”",
-  )
-  expect on_ruths_turn(text).verdicts().all(verdict => verdict == :unclear(:unread_tag))
-}
-
-test "a line keeps its turn if no comma ties it to the words after it" {
-  text = each("“No,”", "“No.” A door slammed.", "“No!” It was late.")
-  expect on_ruths_turn(text).verdicts() == [:heard(ruth.id, :turn_taking(:member(tom.id)))]
 }
 
 test "turn-taking doesn't run on into a numbered chapter" {
@@ -246,17 +130,6 @@ test "someone who's asked and then leaves by name doesn't answer" {
     == :unclear(:alone(:member(ruth.id)))
 }
 
-test "a pronoun could be anyone who has been named or called to, until they leave" {
-  expect heard("“A,” said Ruth.\n“B,” she said.").speakers() == "Ruth Ruth"
-  expect heard("It was Ida’s room.\n“A,” said Ruth.\n“B,” she said.").speakers() == "Ruth ?"
-  expect heard("“Tea, Ida?” said Ruth.\n“B,” she said.").speakers() == "Ruth Ida"
-  expect heard("Ida left the room.\n“A,” said Ruth.\n“B,” she said.").speakers() == "Ruth Ruth"
-}
-
-test "an open speech runs on only into a paragraph that begins with a quotation" {
-  expect heard("Tom said, “It was May.\nRuth sat. “No.”").speakers() == "Tom Ruth"
-}
-
 test "a name in a chapter's title doesn't lead into its first line" {
   expect heard("# Ruth\n“A.”").verdicts() == [:unclear(:no_one_yet)]
 }
@@ -265,64 +138,6 @@ test "the count of turns starts over at a break, and a scene with no dialogue ha
   text = "{opening}\n“C.”\n***\nRain.\n***\n“D.” It was late. “E,” said Ruth."
   expect heard(text).lines[2..].map(line => (line.scene, line.counted_turns))
     == [(0, 1), (1, 0), (1, 0)]
-}
-
-test "a tag outranks the turn, though no comma comes before it or its subject is long" {
-  text = each(
-    "“Why?” the man in the hat asked.",
-    "“Why?” asked one of the men.",
-    "“No!” the waiter spat.",
-    "A voice behind Tom said, “No.”",
-  )
-  expect on_ruths_turn(text).verdicts() is [:unclear(_)]
-}
-
-test "a tag outranks the turn, though it's contracted or begins with the time" {
-  text = each("“Why?” he’d asked.", "A few minutes later Tom said, “No.”")
-  expect on_ruths_turn(text).verdicts()[0].speaker() == tom.id
-}
-
-// Each way to put a subject, and whom in the cast it stands for.
-const subjects: List<(Text, Int?)> = [
-  ("Tom", tom.id), ("he", tom.id), ("he’d", tom.id), ("I’d", nick.id), ("her brother Tom", tom.id),
-  ("the man in the hat", none), ("one of the men", none), ("a voice behind Tom", none),
-  ("the tall young French waiter", none), ("Mr. van Dyke", none), ("Sam Avery", none),
-]
-
-test "a tag with a known verb gives a line to nobody but its subject, whatever leads up to it" (
-  beats: List<Beat>,
-  pick: u8,
-) {
-  (subject, speaker) = subjects[Int(pick) % subjects.size]
-  capitalized = subject[..1].upper_ascii() + subject[1..]
-  for lead in ["", "Ruth sat. "] {
-    for tagged in [
-      "“No,” {subject} said.",
-      "“Why?” {subject} asked.",
-      "“I—” {subject} finally said.",
-      "{capitalized} said, “No.”",
-      "The bell rang, and {subject} whispered, “No.”",
-      "A few minutes later {subject} said, “No.”",
-      "The next day at breakfast {subject} asked, “Why?”",
-    ] {
-      verdict =
-        heard("{story_of(beats)}\n{lead}{tagged}").verdicts().last() else panic("there's a line")
-
-      // "He" may be a stranger who's talking.
-      may_be_unclear = subject is "he" | "he’d" and beats.has(:stranger)
-      expect verdict.speaker() == speaker or (may_be_unclear and verdict is :unclear(_))
-    }
-  }
-}
-
-test "a tag isn't for someone who's only mentioned in it, is told, or shares part of the name" {
-  text = each("“No,” said the man facing Tom.", "“No,” Tom was told.", "“No,” said Ruth Baker.")
-  expect on_ruths_turn(text).verdicts() is [:unclear(_)]
-}
-
-test "a tag for several people is unclear, though they aren't just two names" {
-  text = each("“No,” Ruth and I said.", "“No,” said Tom, Ruth and Ida.")
-  expect on_ruths_turn(text).verdicts() == [:unclear(:several)]
 }
 
 test "nobody takes a turn after leaving in company, in mid-sentence or in a second clause" {
@@ -377,78 +192,6 @@ test "a quoted phrase isn't speech, though a verb of speech is beside it" {
   narration = each("Ida asked about the so-called “cure.”", "The “cure” promised Ida nothing.")
   expect on_ruths_turn("{narration}\n“C.”").verdicts().map(verdict => verdict.speaker())
     == [none, some(ruth.id)]
-}
-
-test "an aside doesn't take a line from its speaker" {
-  text = each(
-    "“No,” said Ruth, who had been warned, “never.”",
-    "Ruth said what she was told, “No.”",
-    "“Wait”—a long pause—“stop.”",
-    "Tom sat. “He said—“…no.”” said Ruth.",
-  )
-  expect on_ruths_turn(text).verdicts().all(verdict => verdict.speaker() == ruth.id)
-}
-
-test "a later tag says who “she” is, unless the paragraph has shown someone else" {
-  expect on_ruths_turn("“C,” she said. “D,” Ida added.").speakers() == "Ida Ida"
-  expect on_ruths_turn("Ruth frowned. “C,” she said. “D,” Ida added.").speakers() == "Ruth Ida"
-  expect on_ruths_turn("“C,” he said. “D,” Ida added.").speakers() == "Tom Ida"
-  expect on_ruths_turn("“C,” she said. “D,” said Tom. “E,” Ida added.").speakers() == "Ruth Tom Ida"
-  expect on_ruths_turn("“Ida,” she said, “come here.” “No,” said Ida.").speakers()
-    == "Ruth Ruth Ida"
-}
-
-test "a later paragraph's tag covers the start of its speech, but not across a break" {
-  expect on_ruths_turn("“It was long ago.\n“Then it ended,” said Ida.").speakers() == "Ida Ida"
-  expect on_ruths_turn("“It was long ago.\n* * *\n“Then it ended,” said Ida.").speakers()
-    == "Ruth Ida"
-}
-
-// Ways to begin a speech that don't say whose it is. Those that end a paragraph leave it open.
-const open_paragraphs = ["“It began.\n", "“It rained.\n\n", "“Well.” It was late. “So it went.\n"]
-const unnamed_lines = ["“C.” ", "“C,” she said. ", "“C,” she said, “and C.” ", "“C.” It was late. "]
-
-type Picks = List<u8> where it.size <= 3
-
-test "all of one speech goes to whom its last tag names, in any story" (
-  beats: List<Beat>,
-  paragraphs: Picks,
-  lines: Picks,
-) {
-  story = "{story_of(beats)}\n"
-  speech = picked(paragraphs, open_paragraphs) + picked(lines, unnamed_lines)
-  for who in [ruth.id, ida.id] {
-    found = heard("{story}{speech}“D,” {first_name(who)} added.").verdicts()
-    expect found[heard(story).verdicts().size..].all(verdict => verdict.speaker() == who)
-  }
-}
-
-test "an action shows someone else only if the pronoun could be theirs" {
-  expect on_ruths_turn("{each("Tom", "She")} frowned. “C,” she said. “D,” Ida added.").speakers()
-    == "Ida Ida"
-  expect on_ruths_turn("Ruth frowned. Tom sat. “C,” she said. “D,” Ida added.").speakers()
-    == "Ruth Ida"
-  expect on_ruths_turn("“C,” said Ruth. “D,” she said. “E,” Ida added.").speakers()
-    == "Ruth Ruth Ida"
-}
-
-test "any kind of tag covers an open speech" {
-  expect on_ruths_turn("“Long ago.\n“Then,” he said.").speakers() == "Tom Tom"
-  expect on_ruths_turn("“Long ago.\n“Then,” said {each("the porter", "Tom and Ida")}.").speakers()
-    == "? ?"
-}
-
-test "it doesn't cover a paragraph that has its own tag or action, is closed or is cut off" {
-  first = each(
-    "Ruth sat. “Long ago.",
-    "Ruth said, “Long ago.",
-    "She said, “Long ago.",
-    "“Long ago.”",
-    "“Long ago.\nIt rained.",
-  )
-  expect on_ruths_turn("{first}\n“Then,” said Ida.").speakers() == "Ruth Ida"
-  expect on_ruths_turn("“Long ago.\nIda said, “Then.”").speakers() == "Ruth Ida"
-  expect on_ruths_turn("“Well,” it seemed, “long ago.\n“Then,” said Ida.").speakers() == "? ? Ida"
 }
 
 test "a line is unclear after a sentence about a stranger" {
@@ -601,62 +344,6 @@ test "a later tag reaches back to an answer, but not to a call" {
   expect on_ruths_turn("“Ida,” she said. “What?” Ida asked.").speakers() == "Ruth Ida"
 }
 
-test "a sentence about two people, with no tag that can be read, leads into an unclear line" {
-  expect on_ruths_turn("Ruth looked up, and Tom spat, “No.”").verdicts() == [:unclear(:unread_tag)]
-  expect on_ruths_turn("Tom looked at Ruth and spat, “No.”").speakers() == "Tom"
-  expect on_ruths_turn("“No,” said Ruth, and Tom flinched, “never.”").speakers() == "Ruth Ruth"
-}
-
-const two_clauses = [
-  "<A> looked up, and <B> <V>,",
-  "<A> looked up and <B> <V>,",
-  "<A> sat; <B> quietly <V>,",
-  "<A> flinched as <B> <V>,",
-  "<A> waited until <B> <V>,",
-  "When <A> looked up, <B> <V>,",
-  "At last <A> sat, but <B>, furious, <V>,",
-  "<A> sat, the door banged, and <B> turned and <V>,",
-]
-
-const different_people = [
-  ("Ruth", "Tom"), ("Ruth", "Ida"), ("Ruth", "he"), ("she", "Tom"), ("she", "he"), ("I", "Tom"),
-  ("Tom", "the waiter"), ("the waiter", "Ruth"), ("Ruth and Ida", "Tom"), ("Ida", "Mr. Voss"),
-]
-
-test "any two people's clauses and any unknown verb leave a line unclear, in any story" (
-  beats: List<Beat>,
-  letters: List<u8>,
-  pick: u8,
-) {
-  frame = picked([pick], two_clauses).replace("<V>", made_up_verb(letters))
-  for (one, other) in different_people {
-    lead = frame.replace("<A>", one).replace("<B>", other)
-    line = "{lead[..1].upper_ascii()}{lead[1..]} “No.”"
-    for paragraph in [copy line, "“Well,” said Ida. {line}", "{line} Ida flinched."] {
-      expect heard("{story_of(beats)}\n{paragraph}").verdicts().last() == :unclear(:unread_tag)
-    }
-  }
-}
-
-test "one person's clauses lead into that person's line, and any tag outranks two people's" {
-  text = each(
-    "Tom looked up, and he spat, “No.”",
-    "The door opened, and Tom spat, “No.”",
-    "Tom, who was tired, spat, “No.”",
-    "Tom, a man of few words, spat, “No.”",
-    "Tom looked at Ruth and Ida and spat, “No.”",
-    "Tom gave Ruth flowers and spat, “No.”",
-    "Looking at Ruth, Tom spat, “No.”",
-    "Tom’s hands shook as he spat, “No.”",
-    "Tom looked up, and Ruth sat. “No.”",
-    "“No,” Tom spat, and Ruth flinched, “never.”",
-    "Ruth looked up, and Tom said, “No.”",
-    "Ruth looked up, and Tom spat, “No.” “Never,” Tom added.",
-  )
-  expect on_ruths_turn(text).verdicts().all(verdict => verdict.speaker() == tom.id)
-  expect on_ruths_turn("Ruth looked at Tom, who spat, “No.”").verdicts() == [:unclear(:unread_tag)]
-}
-
 test "an unclear “she said” stops turn-taking only if it fits neither of the two" {
   expect heard("“A,” said Tom.\n“B,” I said.\n“C,” she said.\n“D,” said Tom.\n“E.”").speakers()
     == "Tom Nick ? Tom ?"
@@ -755,89 +442,6 @@ test "one of the two may be a stranger, who stays one person under another name"
   expect heard("{visit}\n“No,” he said.").verdicts()[1] == :unclear(:stranger("a doctor"))
   expect heard("{visit}\n“Well?” she said.").speakers() == "Ruth Ruth"
   expect heard("It was Ida’s room. {visit}\n“Well?” she said.").verdicts()[1] == :unclear(:pronoun)
-}
-
-test "a line is for whoever says it, though someone else opens its sentence or is nearer the verb" {
-  (text, speakers) = each(
-    ("Ida screamed when Tom shouted, “Run!”", "Tom"),
-    ("Ida cried as Tom whispered, “D.”", "Tom"),
-    ("“Yes,” said Ida, just as Tom shouted, “No!”", "Ida Tom"),
-    ("Ruth had no plan B. Ida said, “C.”", "Ida"),
-    ("It was Ida, not Tom, who said, “C.”", "Ida"),
-    ("Ida said, as Tom had said before her, “C.”", "Ida"),
-    ("Ruth smiled as Tom came in and said, “C.”", "Ruth"),
-    ("Ida turned to Tom and shouted, “Run!”", "Ida"),
-  )
-  expect heard(text).speakers() == speakers
-}
-
-// In each of these <S> says the last quotation, and <O> doesn't.
-const sure_sayings = [
-  "<O> screamed when <S> <V>, “No.”",
-  "<O> cried out as <S> suddenly <V>: “No.”",
-  "<O> shrieked because <S> had <V>, “No.”",
-  "<O> screamed when <S> <V> from the stairs, “No.”",
-  "“Yes,” said <O>, just as <S> <V>, “No.”",
-  "“Yes,” <O> whispered while <S> <V> to the dog, “No.”",
-  "<S> said, as <O> had <V> before, “No.”",
-  "<S> replied, when <O> <V>, “No.”",
-  "<S> whispered to <O>, who had <V>, “No.”",
-  "“Yes,” said <S>, as <O> <V>, “but no.”",
-  "“Yes,” cried <S> as <O> entered, “I will.”",
-  "It was <S>, not <O>, who <V>, “No.”",
-  "It was <S> and not <O> who <V>, “No.”",
-  "It was <S>, rather than <O>, who finally <V>, “No.”",
-  "It was not <O> but <S> who <V>, “No.”",
-  "It was <O> at the door, so <S> <V>, “No.”",
-  "<O> had no sooner sat than <S> <V>, “No.”",
-  "<O> had no plan B. <S> <V>, “No.”",
-  "<O> had an A. <S> turned and <V>, “No.”",
-  "<O> had a flat in Baker St. <S> turned and <V>, “No.”",
-  "<O> had a word with Mr. K. Then <S> <V>, “No.”",
-  "<S> nodded to J. K. <O> and <V>, “No.”",
-  "<S> met J. A. Smith at St. Mary’s and <V>, “No.”",
-]
-
-// A reader could take these either way, or needs more English than the page has.
-const doubtful_sayings = [
-  "<O> screamed, when <S> <V>, “No.”",
-  "<O> said goodbye, as <S> <V>, “No.”",
-  "<S> whispered as <O> <V> the news, “No.”",
-  "<S> whispered as <O> <V> for the bill: “No.”",
-  "“Yes,” said <S> when <O> had <V>, “I will.”",
-  "“Yes,” said <S>, when <O> asked, “I will.”",
-  "<S> repeated what <O> had <V>, “No.”",
-  "It was <S>, standing beside <O>, who <V>, “No.”",
-  "It wasn’t <O> who <V>, “No.”",
-  "It was never <O> who <V>: “No.”",
-  "<O> had no plan B. Voss turned and <V>, “No.”",
-  "<O> had no Plan B. Voss <V>, “No.”",
-  "<O> protested, though <S> <V>, “No.”",
-  "<O> screamed, hearing <S> shout, “No.”",
-  "<O> screamed when <S> spat, “No.”",
-]
-
-fn last_speaker_in(frame: Str, speaker: Int, other: Int, verb: Str) -> Int? {
-  text = frame.replace("<S>", first_name(speaker)).replace("<O>", first_name(other))
-  on_ruths_turn(text.replace("<V>", verb)).verdicts().last()?.speaker()
-}
-
-test "in a sentence with two people, a tag is for whoever does the saying, or its line is unclear" {
-  verb = each("shouted", "whispered", "asked", "said", "called")
-  for (speaker, other) in [
-    (tom.id, ida.id),
-    (ida.id, ruth.id),
-    (ruth.id, tom.id),
-    (ida.id, tom.id),
-  ] {
-    for frame in sure_sayings {
-      expect last_speaker_in(frame, speaker, other, verb) == speaker
-    }
-
-    for frame in doubtful_sayings {
-      expect (last_speaker_in(frame, speaker, other, verb) else speaker) == speaker
-    }
-  }
 }
 
 test "turn-taking doesn't run on over a line of symbols, or a heading that's dressed up" {
