@@ -22,6 +22,15 @@ test "a line is unclear after a sentence about a stranger" {
   expect on_ruths_turn("The waiter smiled.\n“Coffee?” he asked.").speakers() == "?"
 }
 
+test "it isn't after a thing, a later sentence or the stranger's exit" {
+  text = each(
+    "The door opened. “Coffee?” he asked.",
+    "The waiter came over. Tom looked up. “Coffee,” he said.",
+  )
+  expect heard(text).speakers() == "Tom" and on_ruths_turn(text).speakers() == "Tom"
+  expect on_ruths_turn("The waiter left.\n“C.”").speakers() == "Ruth"
+}
+
 test "a stranger is found after the time, before an aside or under a participle, and not as an object" {
   sentence = each(
     "A moment later the waiter came over.",
@@ -30,15 +39,6 @@ test "a stranger is found after the time, before an aside or under a participle,
   )
   expect on_ruths_turn("{sentence} “C,” he said.").speakers() == "?"
   expect on_ruths_turn("The dog bit the man. “C,” he said.").speakers() == "Tom"
-}
-
-test "it isn't after a thing, a later sentence or the stranger's exit" {
-  text = each(
-    "The door opened. “Coffee?” he asked.",
-    "The waiter came over. Tom looked up. “Coffee,” he said.",
-  )
-  expect heard(text).speakers() == "Tom" and on_ruths_turn(text).speakers() == "Tom"
-  expect on_ruths_turn("The waiter left.\n“C.”").speakers() == "Ruth"
 }
 
 test "whoever the stranger is, nobody in the cast is guessed to speak next" (
