@@ -1,47 +1,8 @@
-import ../fixtures { players, tom }
-import ./cuttings { Cuttings, Gesture }
-import ./manuscript { Manuscript }
-import ./scene_marks { Presence, corrections_in }
-
-type Draft { manuscript: Manuscript, cuttings: Cuttings = Cuttings(), dropped: Int = 0 }
-
-// Tom is marked as there where the text has a ">", and as not there where it has a "<".
-fn Draft.new(signed: Str) -> Draft {
-  var manuscript = Manuscript("", signed.replace(">", "").replace("<", ""), players), at = 0
-  for byte in signed.bytes {
-    match byte {
-      '>' => manuscript.mark(at, :character(tom.id), :from_the_start)
-      '<' => manuscript.mark(at, :character(tom.id), :absent)
-      else => at += 1
-    }
-  }
-
-  Draft { manuscript }
-}
-
-// Each scene's sign, or a dot if it has none.
-fn Draft.signs(self) -> Text {
-  scenes_of(@manuscript.text)
-    .map(scene => sign_of(corrections_in(@manuscript.marks, scene.whole).get(:character(tom.id))))
-    .join("")
-}
-
-table sign_of(presence: Presence?) -> Str {
-  some(:from_the_start) => ">"
-  some(:absent)         => "<"
-  none                  => "."
-}
-
-// The caret ends up at the bar.
-fn Draft.write(edit self, with_caret: Str, gesture: Gesture = :other) -> Text {
-  text = with_caret.replace("|", "")
-  splice = Splice.between(@manuscript.text, text, with_caret.cut('|').0.size)
-  @dropped = @cuttings.rewrite(edit @manuscript, text, splice, gesture).marks
-  @signs()
-}
+import ../fixtures { tom }
+import ./drafts { Draft }
 
 test "a new mark replaces that person's old one, in its own scene alone" {
-  var draft = Draft(">“A.”\n<“B.”\n***\n>“C.”")
+  var draft = Draft.marked(">“A.”\n<“B.”\n***\n>“C.”")
   expect draft.signs() == "<>" and draft.manuscript.marks.size == 2
   draft.manuscript.mark(0, :character(tom.id), none)
   expect draft.signs() == ".>"
@@ -50,29 +11,29 @@ test "a new mark replaces that person's old one, in its own scene alone" {
 }
 
 test "a mark goes with the part of a split scene where it was made" {
-  var draft = Draft("“A.”\n>“B.”\n“C.”")
-  expect draft.write("“A.”\n|B.”\n“C.”") == ">"
-  expect draft.write("“A.”\n***\n|B.”\n“C.”") == ".>"
-  expect draft.write("“A.”\n***\nB.”\n***|\n“C.”") == ".>."
+  var draft = Draft.marked("“A.”\n>“B.”\n“C.”")
+  expect draft.write("“A.”\n|B.”\n“C.”").signs() == ">"
+  expect draft.write("“A.”\n***\n|B.”\n“C.”").signs() == ".>"
+  expect draft.write("“A.”\n***\nB.”\n***|\n“C.”").signs() == ".>."
 }
 
 test "it stays with its scene when its own line is cut and pasted elsewhere" {
-  var draft = Draft("“A.”\n***\n>“B.”\n“C.”")
-  expect draft.write("“A.”\n***\n|“C.”", gesture: :cut) == ".>"
-  expect draft.write("“B.”\n|“A.”\n***\n“C.”", gesture: :paste) == ".>"
+  var draft = Draft.marked("“A.”\n***\n>“B.”\n“C.”")
+  expect draft.write("“A.”\n***\n|“C.”", gesture: :cut).signs() == ".>"
+  expect draft.write("“B.”\n|“A.”\n***\n“C.”", gesture: :paste).signs() == ".>"
 }
 
 test "the earlier of two joined scenes wins, whichever was marked first and whatever else goes" {
-  var draft = Draft("“A.”\n“B.”\n***\n<“C.”\n“D.”")
+  var draft = Draft.marked("“A.”\n“B.”\n***\n<“C.”\n“D.”")
   draft.manuscript.mark(10, :character(tom.id), :from_the_start)
-  expect draft.write(each("“A.”\n“B.”\n|“C.”\n“D.”", "“A.”\n|“D.”")) == ">"
-  expect draft.write("|“D.”") == ">"
+  expect draft.write(each("“A.”\n“B.”\n|“C.”\n“D.”", "“A.”\n|“D.”")).signs() == ">"
+  expect draft.write("|“D.”").signs() == ">"
   draft.manuscript.mark(0, :character(tom.id), none)
   expect draft.signs() == "."
 }
 
 test "deleting a scene drops its marks, with either break or neither" {
-  var draft = Draft("“A.”\n***\n“B.”>\n***\n“C.”")
+  var draft = Draft.marked("“A.”\n***\n“B.”>\n***\n“C.”")
   _ = draft.write(each("“A.”\n|***\n“C.”", "“A.”\n***\n|“C.”", "“A.”\n***\n|\n***\n“C.”"))
   expect draft.manuscript.marks == []
 }
@@ -87,21 +48,22 @@ test "marks follow their scenes through a revision that's pasted over everything
     ("Ida slept.\n“Tea?”\n“Yes.”", "<"),
     ("Ruth ran.\n“Stop!”\n***\n“Why?”", ".."),
   )
-  var draft = Draft(chapter)
-  expect draft.write("{revision}|", gesture: :paste) == signs
-  expect draft.dropped == 2 - signs.replace(".", "").size
+  var draft = Draft.marked(chapter)
+  expect draft.write("{revision}|", gesture: :paste).signs() == signs
+  expect draft.dropped.marks == 2 - signs.replace(".", "").size
 }
 
 test "a scene that's cut and pasted takes its marks along" {
-  var draft = Draft(">“A.”\n***\nRain.\n<“B.”\n***\n“C.”\n")
-  expect draft.write("“A.”\n|***\n“C.”\n", gesture: :cut) == ">."
-  expect draft.write("“A.”\n***\n“C.”\nSnow.\n|", gesture: :paste) == ">."
-  expect draft.write("“A.”\n***\n“C.”\nSnow.\n***\nRain.\n“B.”\n|", gesture: :paste) == ">.<"
-  expect draft.dropped == 0
+  var draft = Draft.marked(">“A.”\n***\nRain.\n<“B.”\n***\n“C.”\n")
+  expect draft.write("“A.”\n|***\n“C.”\n", gesture: :cut).signs() == ">."
+  expect draft.write("“A.”\n***\n“C.”\nSnow.\n|", gesture: :paste).signs() == ">."
+  expect draft.write("“A.”\n***\n“C.”\nSnow.\n***\nRain.\n“B.”\n|", gesture: :paste).signs()
+    == ">.<"
+  expect draft.dropped.marks == 0
 }
 
 test "but not for someone who has since been removed or replaced" {
-  var draft = Draft(">“A.”")
+  var draft = Draft.marked(">“A.”")
   _ = draft.write("|", gesture: :cut)
   if each(true, false) {
     draft.manuscript.remove_character(tom.id)
@@ -109,7 +71,7 @@ test "but not for someone who has since been removed or replaced" {
     draft.cuttings = draft.cuttings.only_of([1, 3])
   }
 
-  expect draft.write("“A.”|", gesture: :paste) == "."
+  expect draft.write("“A.”|", gesture: :paste).signs() == "."
 }
 
 // The model is a list of paragraphs, each with the signs that go with it.
@@ -126,7 +88,7 @@ test "each mark stays where it was made through any run of edits" (edits: Edits)
     Row { text: "***" },
     Row { text: "“C.”", signs: "<" },
   ]
-  var draft = Draft("“A.”\n>“B.”\n***\n<“C.”\n")
+  var draft = Draft.marked("“A.”\n>“B.”\n***\n<“C.”\n")
   for step, change in edits {
     var end = rows.size
     match change {
@@ -158,7 +120,7 @@ test "each mark stays where it was made through any run of edits" (edits: Edits)
       expected[expected.size - 1].add(row.signs)
     }
 
-    expect draft.write(written + typed(rows[end..]))
+    expect draft.write(written + typed(rows[end..])).signs()
       == expected.map(signs => "{"{signs}."[..1]}").join("")
   }
 }
@@ -174,8 +136,8 @@ test "after any paste a mark is in the text, or is counted as dropped" (
   pasted: List<u8>,
   below: List<u8>,
 ) {
-  var draft = Draft("{jumbled(above)}\n>Hail.\n{jumbled(replaced)}{jumbled(below)}")
-  signs = draft.write("{jumbled(above)}{jumbled(pasted)}|{jumbled(below)}", gesture: :paste)
-  expect signs.replace(".", "").size + draft.dropped == 1
+  var draft = Draft.marked("{jumbled(above)}\n>Hail.\n{jumbled(replaced)}{jumbled(below)}")
+  signs = draft.write("{jumbled(above)}{jumbled(pasted)}|{jumbled(below)}", gesture: :paste).signs()
+  expect signs.replace(".", "").size + draft.dropped.marks == 1
   expect draft.manuscript.marks.all(mark => 0 <= mark.at < draft.manuscript.text.size)
 }

@@ -1,102 +1,77 @@
-import ../fixtures { Beat, Player, players, story_of }
-import ../reader/reading { Reading }
-import ./cuttings { Cuttings, Gesture }
-
-type Draft { manuscript: Manuscript, cuttings: Cuttings = Cuttings(), dropped: Int = 0 }
-
-// Begins with one speaker meant for each line, where 0 is for none.
-fn Draft.new(text: Str, speakers: [Int]) -> Draft {
-  var manuscript = Manuscript("", text, players)
-  for index, line in Reading(text, players).lines {
-    if speakers[index] != 0 {
-      manuscript.declare(line.span.start, :character(speakers[index]))
-    }
-  }
-
-  Draft { manuscript }
-}
-
-// The caret ends up at the bar. Returns whom each line is then meant for.
-fn Draft.write(edit self, with_caret: Str, gesture: Gesture = :other) -> List<Int> {
-  text = with_caret.replace("|", "")
-  splice = Splice.between(@manuscript.text, text, with_caret.cut('|').0.size)
-  @dropped = @cuttings.rewrite(edit @manuscript, text, splice, gesture).lines.size
-  Reading(text, players).lines.map(line => {
-    if @manuscript.intents.get(line.span.start) is some(:character(id)) { id } else { 0 }
-  })
-}
+import ../fixtures { Beat, Player, story_of }
+import ./drafts { Draft }
 
 test "an intent stays with a line whose words are changed" {
-  var draft = Draft("“Yes.”\n“No.”", [1, 2])
-  expect draft.write("“Yes, déjà|.”\n“No.”") == [1, 2]
+  var draft = Draft.declared("“Yes.”\n“No.”", [1, 2])
+  expect draft.write("“Yes, déjà|.”\n“No.”").meant() == [1, 2]
 }
 
 test "an intent isn't taken by a line that's typed just before its own" {
-  var draft = Draft("“Yes.”", [1])
+  var draft = Draft.declared("“Yes.”", [1])
   _ = draft.write("“|“Yes.”")
-  expect draft.write("“Yes.”\n|“Yes.”") == [0, 1]
+  expect draft.write("“Yes.”\n|“Yes.”").meant() == [0, 1]
 }
 
 test "an intent goes with a line that's cut and pasted" {
-  var draft = Draft("“Yes.”\n“No.”\n", [1, 2])
-  expect draft.write("|“No.”\n") == [2]
-  expect draft.write("“No.”\n“Yes.”\n|") == [2, 1]
+  var draft = Draft.declared("“Yes.”\n“No.”\n", [1, 2])
+  expect draft.write("|“No.”\n").meant() == [2]
+  expect draft.write("“No.”\n“Yes.”\n|").meant() == [2, 1]
 }
 
 test "a rewording that's pasted over a line keeps its intent" {
-  var draft = Draft("“Yes.”", [1])
-  expect draft.write("“Quite.”|", gesture: :paste) == [1] and draft.dropped == 0
+  var draft = Draft.declared("“Yes.”", [1])
+  expect draft.write("“Quite.”|", gesture: :paste).meant() == [1] and draft.dropped.lines.size == 0
 }
 
 test "a line that was deleted some time ago leaves its intent to no pasted one" {
-  var draft = Draft("“Yes.”\n“No.”", [1, 2])
+  var draft = Draft.declared("“Yes.”\n“No.”", [1, 2])
   for text in ["|“No.”", "|"] { _ = draft.write(text) }
-  expect draft.write("“Yes.”|", gesture: :paste) == [0]
+  expect draft.write("“Yes.”|", gesture: :paste).meant() == [0]
 }
 
 test "an intent survives its opening mark being typed again" {
-  var draft = Draft("\"Yes.\"", [1])
+  var draft = Draft.declared("\"Yes.\"", [1])
   _ = draft.write("|Yes.\"")
-  expect draft.write("“|Yes.\"") == [1]
+  expect draft.write("“|Yes.\"").meant() == [1]
 }
 
 test "intents survive a revision that's pasted over everything" {
-  var draft = Draft("“Yes.”\n“No.”\n“Yes.”\n“Gone.”", [1, 0, 2, 3])
-  expect draft.write("“New.”\n“Yes.”\nRain fell.\n“No.”\n“Yes.”|") == [0, 1, 0, 2]
+  var draft = Draft.declared("“Yes.”\n“No.”\n“Yes.”\n“Gone.”", [1, 0, 2, 3])
+  expect draft.write("“New.”\n“Yes.”\nRain fell.\n“No.”\n“Yes.”|").meant() == [0, 1, 0, 2]
 }
 
 test "a line doesn't come back meant for someone who has been removed" {
-  var draft = Draft("“Yes.”\n“No.”", [1, 2])
+  var draft = Draft.declared("“Yes.”\n“No.”", [1, 2])
   _ = draft.write("|")
   draft.manuscript.remove_character(1)
-  expect draft.write("“Yes.”\n“No.”|") == [0, 2]
+  expect draft.write("“Yes.”\n“No.”|").meant() == [0, 2]
 }
 
 test "writing above and below a line never moves its intent" (
   above: List<Beat>,
   below: List<Beat>,
 ) {
-  var draft = Draft("“Yes.”", [2])
-  lines_above = draft.write("{story_of(above)}\n|“Yes.”").size - 1
-  meant = draft.write("{story_of(above)}\n“Yes.”\n{story_of(below)}|")
+  var draft = Draft.declared("“Yes.”", [2])
+  lines_above = draft.write("{story_of(above)}\n|“Yes.”").meant().size - 1
+  meant = draft.write("{story_of(above)}\n“Yes.”\n{story_of(below)}|").meant()
   expect meant[lines_above] == 2 and meant.sum() == 2
 }
 
 test "a line that's erased key by key leaves its intent to no new line" {
-  var draft = Draft("“Y”", [2])
+  var draft = Draft.declared("“Y”", [2])
   for text in ["“Y|", "“|", "|", "Rain.\n|"] { _ = draft.write(text) }
-  expect draft.write("Rain.\n“|") == [0]
+  expect draft.write("Rain.\n“|").meant() == [0]
 }
 
 test "nor does one that's erased from just before another line" {
-  var draft = Draft("“Y”“No.”", [2, 1])
+  var draft = Draft.declared("“Y”“No.”", [2, 1])
   for text in ["“Y|“No.”", "“|“No.”", "|“No.”", "“|“No.”"] { _ = draft.write(text) }
-  expect draft.write("“Hi.”|“No.”") == [0, 1]
+  expect draft.write("“Hi.”|“No.”").meant() == [0, 1]
 }
 
 test "a first line keeps its intent when a pasted revision moves it" {
-  var draft = Draft("“A”\n“B”\n“C”", [1, 2, 3])
-  expect draft.write("“N”\n“B”\n“C”\n“A”|") == [0, 2, 3, 1]
+  var draft = Draft.declared("“A”\n“B”\n“C”", [1, 2, 3])
+  expect draft.write("“N”\n“B”\n“C”\n“A”|").meant() == [0, 2, 3, 1]
 }
 
 // The model is a list of lines, each with words of its own and whom it's meant for.
@@ -125,7 +100,7 @@ fn Marks.typed(self, speeches: [Speech]) -> Text {
 
 test "each line keeps its own intent through any run of edits" (edits: Edits, marks: Marks) {
   var model = List.filled_by(3, index => Speech { words: "Old {index}", speaker: index + 1 })
-  var draft = Draft(marks.typed(model), [1, 2, 3])
+  var draft = Draft.declared(marks.typed(model), [1, 2, 3])
   for step, change in edits {
     if model.is_empty() { break }
     at = match change {
@@ -185,7 +160,7 @@ test "each line keeps its own intent through any run of edits" (edits: Edits, ma
     }
 
     // This changes nothing, unless it's the paste over everything.
-    expect draft.write("{marks.typed(model)}|") == model.map(speech => speech.speaker)
+    expect draft.write("{marks.typed(model)}|").meant() == model.map(speech => speech.speaker)
   }
 }
 
@@ -223,39 +198,41 @@ test "any pasted revision keeps the declaration of each line that it doesn't rew
   }
 
   if is_reversed { are.reverse() }
-  var draft = Draft("Rain.\n{old_marks.typed(were)}", revisions.map(line => line.speaker))
-  expect draft.write("Snow.\n{new_marks.typed(are)}|", gesture: :paste)
+  var draft = Draft.declared("Rain.\n{old_marks.typed(were)}", revisions.map(line => line.speaker))
+  expect draft.write("Snow.\n{new_marks.typed(are)}|", gesture: :paste).meant()
     == are.map(line => line.speaker)
-  expect draft.dropped == revisions.count(line => line.fate != :kept)
+  expect draft.dropped.lines.size == revisions.count(line => line.fate != :kept)
 }
 
 test "a paste counts a declaration that it replaces with a cut line's" {
-  var draft = Draft("“Yes.”\n“No.”", [1, each(1, 2)])
+  var draft = Draft.declared("“Yes.”\n“No.”", [1, each(1, 2)])
   _ = draft.write("|“No.”", gesture: :cut)
-  expect draft.write("“Yes.”|", gesture: :paste) == [1] and draft.dropped == 1
+  expect draft.write("“Yes.”|", gesture: :paste).meant() == [1] and draft.dropped.lines.size == 1
 }
 
 test "and one whose line it swallows, but not one that was already out of sight" {
-  var draft = Draft("“Yes.”", [1])
-  expect draft.write("«Well, |“Yes.”", gesture: :paste) == [0] and draft.dropped == 1
-  expect draft.write("Rain.|", gesture: :paste) == [] and draft.dropped == 0
+  var draft = Draft.declared("“Yes.”", [1])
+  expect draft.write("«Well, |“Yes.”", gesture: :paste).meant() == [0]
+    and draft.dropped.lines.size == 1
+  expect draft.write("Rain.|", gesture: :paste).meant() == [] and draft.dropped.lines.size == 0
 }
 
 test "and one whose place is taken by another line that's meant for the same person" {
-  var draft = Draft("“Yes.”\n“No.”", [1, 1])
-  expect draft.write("“No.”|", gesture: :paste) == [1] and draft.dropped == 1
+  var draft = Draft.declared("“Yes.”\n“No.”", [1, 1])
+  expect draft.write("“No.”|", gesture: :paste).meant() == [1] and draft.dropped.lines.size == 1
 }
 
 test "a speech of several lines keeps its intent as one of a single line does" (marks: Marks) {
   (opening, closing) = (marks.opening, marks.closing)
   verse = "{opening}Roses are red,\nviolets are blue,{closing} said Tom. {opening}So.{closing}\n"
   other = "{opening}No.{closing}\n"
-  var draft = Draft(verse + other, [1, 2, 3])
-  expect draft.write(verse.replace("blue", "too blue|") + other) == [1, 2, 3]
-  expect draft.write(verse.replace("blue", "|blue") + other) == [1, 2, 3]
-  expect draft.write("|{other}", gesture: :cut) == [3]
-  expect draft.write("{other}{verse}|", gesture: :paste) == [3, 1, 2]
-  expect draft.write("Rain.\n{verse}{other}Snow.|", gesture: :paste) == [1, 2, 3]
-  expect draft.dropped == 0
-  expect draft.write("Hail.\n{other}Sleet.|", gesture: :paste) == [3] and draft.dropped == 2
+  var draft = Draft.declared(verse + other, [1, 2, 3])
+  expect draft.write(verse.replace("blue", "too blue|") + other).meant() == [1, 2, 3]
+  expect draft.write(verse.replace("blue", "|blue") + other).meant() == [1, 2, 3]
+  expect draft.write("|{other}", gesture: :cut).meant() == [3]
+  expect draft.write("{other}{verse}|", gesture: :paste).meant() == [3, 1, 2]
+  expect draft.write("Rain.\n{verse}{other}Snow.|", gesture: :paste).meant() == [1, 2, 3]
+  expect draft.dropped.lines.size == 0
+  expect draft.write("Hail.\n{other}Sleet.|", gesture: :paste).meant() == [3]
+    and draft.dropped.lines.size == 2
 }
