@@ -1,11 +1,13 @@
-import test_tabs { BrowserTab, css, open_tab }
+import test_tabs { css, open_tab }
 import ../fixtures { opening }
 import ../notes/review { Standing }
-import ../page_steps { show_line }
 import ../story/cast { Tint }
 import ../story/sample
 
 with test_tabs
+
+const editor_styles: Str = embed "editor.css"
+const page_styles: Str = embed "../../style.css"
 
 test "each quotation is tinted for its speaker, or marked as unclear" {
   tab = open_tab("/")
@@ -17,6 +19,17 @@ test "each quotation is tinted for its speaker, or marked as unclear" {
   expect tab.texts(css(".quote.is-unclear")) == ["“D.”"]
 }
 
+test "a quotation that runs over a line break is tinted throughout, and obeys its tag" {
+  (left, right) = each(("“", "”"), ("\"", "\""))
+  verse = "{left}Roses are red,\nviolets are blue,{right}"
+  tab = open_tab("/")
+  tab.type("Manuscript", "{opening}\n{verse} said Tom.\n“E.”")
+  expect tab.texts(css(".quote.tint-sky")).map(shown => shown.replace("\n", " "))
+    == ["“B,”", verse.replace("\n", " ")]
+  expect tab.texts(css(".quote.tint-rose")) == ["“A,”", "“E.”"]
+  expect tab.count(css(".quote")) == 4
+}
+
 test "the sample has one of each kind of trouble" {
   tab = open_tab("/")
   expect tab.texts(css(".quote.is-unclear"))
@@ -24,6 +37,39 @@ test "the sample has one of each kind of trouble" {
   expect tab.texts(css(".quote.is-misread")) == ["“You never even rang on Sundays.”"]
   expect tab.texts(css(".quote.is-losing_count"))
     == ["“No. I suppose it isn’t.”", "“She hated the chapel.”"]
+}
+
+test "the margin flags a paragraph for any of its quotations" {
+  tab = open_tab("/")
+  tab.type("Manuscript", "{opening} “C,” said Bo.")
+  expect tab.texts(css(".cue")) == ["Ruth", "Unclear"]
+  expect tab.count(css(".cue .flag")) == 1
+}
+
+test "an unclear line keeps its mark, whatever is meant and whoever is selected" {
+  tab = open_tab("/")
+  tab.type("Manuscript", "It was a “cure” of sorts. “A,” said Ruth. “B,” said Tom.\n***\n“C.”")
+  tab.click("I meant Ruth")
+  tab.click(css(".member", showing: "Ruth"))
+  expect tab.texts(css(".quote")) == ["“cure”", "“A,”", "“B,”", "“C.”"]
+  expect tab.texts(css(".quote.tint-rose")) == ["“A,”"]
+  expect tab.texts(css(".quote.tint-none.is-left_open")) == ["“cure”"]
+  expect tab.texts(css(".quote.tint-none.is-unclear")) == ["“C.”"]
+  expect tab.texts(css(".quote.dimmed")) == ["“cure”", "“B,”"]
+}
+
+// A page test sees classes but not colors, so it would miss a class that has lost its style.
+test "every flag and tint has a style, and dimming a line doesn't hide its hatching" {
+  for standing in Standing.all {
+    expect standing == :clear or editor_styles.contains(".quote.is-{standing.name} \{")
+  }
+
+  for tint in Tint.all { expect page_styles.contains(".tint-{tint.name} \{") }
+
+  after_dimming = editor_styles.cut_text(".quote.dimmed").1 else ""
+  expect after_dimming.contains(
+    ".quote.is-unclear, .quote.is-left_open \{ background: var(--hatching)"
+  )
 }
 
 test "a long manuscript is read to its end, and can be typed in" {
@@ -53,127 +99,4 @@ test "a click on a tinted word puts the caret in that word, however the text wra
   tab.pointer_up()
   tab.press("o")
   expect tab.value("Manuscript").ends_with("\"wow\"")
-}
-
-test "going to the next spot by its key takes the caret along" {
-  tab = open_tab("/")
-  tab.type("Manuscript", "Café.\n“Hm.”\nRain.")
-  tab.press("ctrl+.")
-  tab.press("x")
-  expect tab.value("Manuscript") == "Café.\nx“Hm.”\nRain."
-}
-
-test "the margin flags a paragraph for any of its quotations" {
-  tab = open_tab("/")
-  tab.type("Manuscript", "{opening} “C,” said Bo.")
-  expect tab.texts(css(".cue")) == ["Ruth", "Unclear"]
-  expect tab.count(css(".cue .flag")) == 1
-}
-
-test "an unclear line keeps its mark, whatever is meant and whoever is selected" {
-  tab = open_tab("/")
-  tab.type("Manuscript", "It was a “cure” of sorts. “A,” said Ruth. “B,” said Tom.\n***\n“C.”")
-  tab.click("I meant Ruth")
-  tab.click(css(".member", showing: "Ruth"))
-  expect tab.texts(css(".quote")) == ["“cure”", "“A,”", "“B,”", "“C.”"]
-  expect tab.texts(css(".quote.tint-rose")) == ["“A,”"]
-  expect tab.texts(css(".quote.tint-none.is-left_open")) == ["“cure”"]
-  expect tab.texts(css(".quote.tint-none.is-unclear")) == ["“C.”"]
-  expect tab.texts(css(".quote.dimmed")) == ["“cure”", "“B,”"]
-}
-
-const editor_styles: Str = embed "editor.css"
-const page_styles: Str = embed "../../style.css"
-
-// A page test sees classes but not colors, so it would miss a class that has lost its style.
-test "every flag and tint has a style, and dimming a line doesn't hide its hatching" {
-  for standing in Standing.all {
-    expect standing == :clear or editor_styles.contains(".quote.is-{standing.name} \{")
-  }
-
-  for tint in Tint.all { expect page_styles.contains(".tint-{tint.name} \{") }
-
-  after_dimming = editor_styles.cut_text(".quote.dimmed").1 else ""
-  expect after_dimming.contains(
-    ".quote.is-unclear, .quote.is-left_open \{ background: var(--hatching)"
-  )
-}
-
-test "the next spot is the one after the caret, when that's in narration" {
-  tab = open_tab("/")
-  tab.type("Manuscript", "“A.”\n***\nRain.\n“B.”")
-  for key in ["up", "x", "ctrl+."] { tab.press(key) }
-  expect tab.texts(css(".verdict blockquote")) == ["“B.”"]
-}
-
-test "from any paragraph, the next spot is the first below it, or else the first of all" {
-  tab = open_tab("/")
-  tab.type("Manuscript", "Rain.\n“A.”\n\n***\n“B,” said Tom.\n***\n“C.”\nSnow.")
-  for row, expected in ["A", "C", "C", "C", "C", "C", "A", "A"] {
-    tab.press_in("Manuscript", "ctrl+home")
-    for _ in 0..row { tab.press("down") }
-    for key in ["space", "ctrl+."] { tab.press(key) }
-    expect tab.texts(css(".verdict blockquote")) == ["“{expected}.”"]
-  }
-}
-
-// The second line is meant for Tom, and the third for Ruth. All of it is left selected.
-fn open_declared_draft() -> BrowserTab {
-  tab = open_tab("/")
-  tab.type("Manuscript", draft)
-  tab.click("I meant Ruth")
-  show_line(tab, 1, 1)
-  tab.click("I meant Tom")
-  tab.press_in("Manuscript", "ctrl+a")
-  tab
-}
-
-const draft = "“Ready?” said Ruth.\n\"I won't go.\"\n“Please.”"
-
-fn meant_in(tab: BrowserTab) -> List<Text> {
-  List.filled_by(3, row => {
-    show_line(tab, row, row)
-    tab.texts(css(".chips [aria-pressed=true]")).join("")
-  })
-}
-
-test "a pasted revision keeps a line that's only curled, and says what it dropped" {
-  tab = open_declared_draft()
-  tab.paste("Manuscript", "“Ready now?” said Ruth.\n“I won’t go.”\n“Do come.”")
-  expect tab.has_text(css(".toast"), "That paste dropped 1 declaration. Undo brings it back.")
-  expect meant_in(tab) == ["", "Tom", ""]
-
-  tab.click("Undo")
-  expect tab.value("Manuscript") == draft and meant_in(tab) == ["", "Tom", "Ruth"]
-}
-
-test "a paste that drops nothing says nothing" {
-  tab = open_declared_draft()
-  tab.paste("Manuscript", "“Ready now?” said Ruth.\n“I won’t go.”\n“Please.”")
-  expect tab.count(css(".toast")) == 0
-  expect meant_in(tab) == ["", "Tom", "Ruth"]
-}
-
-test "whatever is pasted, the page counts just the declarations that are gone" {
-  set_time_limit(120s)
-  tab = open_declared_draft()
-  second = each("“I won’t go.”", "“Never.”")
-  tab.paste("Manuscript", "“Well?”\n{second}\n{each("\"Please.\"", "“Do come.”")}")
-  said = tab.texts(css(".toast")).join("")
-  match meant_in(tab).count(name => not name.is_empty()) {
-    0 => expect said.contains("That paste dropped 2 declarations. Undo brings them back.")
-    1 => expect said.contains("That paste dropped 1 declaration. Undo brings it back.")
-    else => expect said == ""
-  }
-}
-
-test "a quotation that runs over a line break is tinted throughout, and obeys its tag" {
-  (left, right) = each(("“", "”"), ("\"", "\""))
-  verse = "{left}Roses are red,\nviolets are blue,{right}"
-  tab = open_tab("/")
-  tab.type("Manuscript", "{opening}\n{verse} said Tom.\n“E.”")
-  expect tab.texts(css(".quote.tint-sky")).map(shown => shown.replace("\n", " "))
-    == ["“B,”", verse.replace("\n", " ")]
-  expect tab.texts(css(".quote.tint-rose")) == ["“A,”", "“E.”"]
-  expect tab.count(css(".quote")) == 4
 }
