@@ -1,7 +1,7 @@
 import ../fixtures { Beat, Player, players, story_of }
 import ../reader/reading { Reading }
 
-test "the rows spell the text exactly, and mark each quotation once" (
+test "the rows spell the text exactly, and highlight each quotation once" (
   beats: List<Beat>,
   noise: Text,
 ) {
@@ -10,7 +10,7 @@ test "the rows spell the text exactly, and mark each quotation once" (
   rows = rows_of(text, read.passages, review.notes_on(read.lines, Map(), :typical), players)
 
   expect rows.map(row => row.pieces.map(piece => piece.text).join("")).join("\n") == text
-  expect rows.flat_map(row => row.pieces.filter_map(piece => piece.mark?.number))
+  expect rows.flat_map(row => row.pieces.filter_map(piece => piece.highlight?.number))
     == List.filled_by(read.lines.size, number => number)
   expect Set.of(rows.map(row => row.id)).size == rows.size
 }
@@ -23,8 +23,8 @@ test "whoever is in the cast, a quotation has one of their tints or is marked as
     (story_of(beats), players.filter(player => not left_out.any(id => id == player.id)))
   read = Reading(text, cast)
   for row in rows_of(text, read.passages, review.notes_on(read.lines, Map(), :typical), cast) {
-    for mark in row.pieces.filter_map(piece => piece.mark) {
-      expect (mark.speaker is none) == (mark.standing is :unclear | :left_open)
+    for highlight in row.pieces.filter_map(piece => piece.highlight) {
+      expect (highlight.speaker is none) == (highlight.standing is :unclear | :left_open)
     }
   }
 }

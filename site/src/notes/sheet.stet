@@ -8,7 +8,7 @@ import ../story/cast { Character }
 import ../story/intents { Intents }
 import ../story/scene_marks { SceneMark }
 import ./review { Attention, notes_on }
-import ./rows { Row, marked, rows_of }
+import ./rows { Row, highlighted, rows_of }
 
 // This makes the calls that desk.stet and ui/editor.stet do, whatever was parsed before.
 pub proof fn every_quotation_is_drawn(
@@ -27,7 +27,7 @@ pub proof fn every_quotation_is_drawn(
     drawn.size == paragraphs_of(text).size and every number, row in drawn {
       paragraph = parsed.paragraphs[number]
       paragraph.text == paragraphs_of(text)[number]
-        and marked(row.pieces).size == quotations.find(paragraph.text).size
+        and highlighted(row.pieces).size == quotations.find(paragraph.text).size
         and tints_by_tag(row, paragraph, cast, is_quiet)
         and (is_tinted_or_unclear(row, is_quiet) or not names_only(read, cast))
     }
@@ -36,16 +36,16 @@ pub proof fn every_quotation_is_drawn(
 
 // No quotation is both, and none is neither.
 spec fn is_tinted_or_unclear(row: Row, is_quiet: Bool) -> Bool {
-  every piece in marked(row.pieces) {
-    piece.mark?.as_drawn(is_quiet) is some(mark)
-      and (mark.speaker is none) == (mark.standing is :unclear | :left_open)
+  every piece in highlighted(row.pieces) {
+    piece.highlight?.as_drawn(is_quiet) is some(highlight)
+      and (highlight.speaker is none) == (highlight.standing is :unclear | :left_open)
   }
 }
 
 spec fn tints_by_tag(row: Row, paragraph: Paragraph, cast: [Character], is_quiet: Bool) -> Bool {
   every index, quote in paragraph.quotes {
     if quote.tag?.subject is some(:named(id)) and cast.any(character => character.id == id) {
-      marked(row.pieces).get(index)?.mark?.as_drawn(is_quiet).speaker?.id == id
+      highlighted(row.pieces).get(index)?.highlight?.as_drawn(is_quiet).speaker?.id == id
     }
   }
 }

@@ -5,7 +5,7 @@ import ../focus
 import ../notes/attendance { Entry, attendance_at }
 import ../notes/review { Note }
 import ../story/scene_marks { Person, Presence, corrections_in }
-import ./marks { tint_of }
+import ./signs { tint_of }
 
 pub view CompanyCard() {
   scene = desk.reading.scene_around(focus.place, desk.text) else return

@@ -4,9 +4,9 @@ import browser
 import ../commands
 import ../desk
 import ../focus
-import ../notes/rows { Mark, Row }
+import ../notes/rows { Highlight, Row }
 import ../story/cuttings { Gesture }
-import ./marks { Flag, tint_of }
+import ./signs { Flag, tint_of }
 
 live drawn = rows.rows_of(desk.text, desk.reading.passages, desk.notes, desk.cast)
 
@@ -65,14 +65,14 @@ pub view Editor() {
 
 view Paragraph(number: Int, row: Row) {
   <div id="passage-{number}" class="paragraph" class.scene-break={row.is_break}>
-    if row.headline() is some(mark) { <Cue mark={mark.as_drawn(desk.is_quiet)}/> }
+    if row.headline() is some(highlight) { <Cue highlight={highlight.as_drawn(desk.is_quiet)}/> }
     for index, piece in row.pieces key index {
-      if piece.mark?.as_drawn(desk.is_quiet) is some(mark) {
+      if piece.highlight?.as_drawn(desk.is_quiet) is some(highlight) {
         <span
-          id="line-{mark.number}"
-          class="quote tint-{tint_of(mark.speaker)} fade-{mark.fade} is-{mark.standing.name}"
-          class.current={focus.number == mark.number}
-          class.dimmed={focus.character is some(shown) and shown.id != mark.owner}
+          id="line-{highlight.number}"
+          class="quote tint-{tint_of(highlight.speaker)} fade-{highlight.fade} is-{highlight.standing.name}"
+          class.current={focus.number == highlight.number}
+          class.dimmed={focus.character is some(shown) and shown.id != highlight.owner}
         >
           {piece.text}
         </span>
@@ -84,9 +84,9 @@ view Paragraph(number: Int, row: Row) {
 }
 
 // The name in the margin, as in a play.
-view Cue(mark: Mark) {
-  <span class="cue tint-{tint_of(mark.speaker)}">
-    if mark.standing.is_trouble { <Flag standing={mark.standing}/> }
-    <span>{mark.speaker?.name else "Unclear"}</span>
+view Cue(highlight: Highlight) {
+  <span class="cue tint-{tint_of(highlight.speaker)}">
+    if highlight.standing.is_trouble { <Flag standing={highlight.standing}/> }
+    <span>{highlight.speaker?.name else "Unclear"}</span>
   </span>
 }

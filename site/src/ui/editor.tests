@@ -46,7 +46,7 @@ test "the margin flags a paragraph for any of its quotations" {
   expect tab.count(css(".cue .flag")) == 1
 }
 
-test "an unclear line keeps its mark, whatever is meant and whoever is selected" {
+test "an unclear line keeps its hatching, whatever is meant and whoever is selected" {
   tab = open_tab("/")
   tab.type("Manuscript", "It was a “cure” of sorts. “A,” said Ruth. “B,” said Tom.\n***\n“C.”")
   tab.click("I meant Ruth")

@@ -1,9 +1,9 @@
-// A key to the page's marks, and an account of how it reads.
+// A key to the page's tints and flags, and an account of how it reads.
 import widgets/dialog
 import widgets/shortcuts
 import ../commands
 import ../notes/review { Standing }
-import ./marks { Flag }
+import ./signs { Flag }
 
 pub view Legend() {
   var is_open = false

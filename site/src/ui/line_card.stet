@@ -9,7 +9,7 @@ import ../notes/suggestions { Suggestion }
 import ../story/cast { Character }
 import ../story/intents { Meant }
 import ./cast_list { Stranger }
-import ./marks { Flag, tint_of }
+import ./signs { Flag, tint_of }
 
 pub view LineCard() {
   <section class="panel" aria-label="This line" tabindex="-1">

@@ -3,7 +3,7 @@ import ../desk
 import ../focus
 import ../notes/explanations { summarize }
 import ../notes/review { Attention, Note }
-import ./marks { Flag }
+import ./signs { Flag }
 
 pub view SpotList() {
   <section class="panel" aria-label="Where a reader loses track">

@@ -3,7 +3,7 @@ import icons { Icon }
 import ../desk
 import ../focus
 import ../notes/thread { Bead, Lane, Stay, Thread }
-import ./marks { tint_of }
+import ./signs { tint_of }
 
 const lane_pixels = 20
 const band_pixels = 16

@@ -6,7 +6,7 @@ import ../notes/explanations { summarize }
 import ../notes/review { Note }
 import ../notes/voice { Portrait }
 import ../story/cast { Character }
-import ./marks { Flag }
+import ./signs { Flag }
 
 pub view VoiceCard(character: Character) {
   var picked: Text? = none
