@@ -96,7 +96,7 @@ fn changed_tags(
   verb = phrasing.verb_for(quote.quotation.words.cut_from(paragraph))
   gaps = gaps_around(quotes.map(it => it.quotation), paragraph.size)
   for gap in [index + 1, index] {
-    words = names.mark(tokens.tokenize(paragraph, gaps[gap]))
+    words = names.recognize(tokens.tokenize(paragraph, gaps[gap]))
     sentences = sentences_of(words, paragraph, names)
     if sentences.is_empty() { continue }
 
@@ -161,17 +161,17 @@ fn tag_after(paragraph: Str, quotation: Quotation, tag: Str) -> Suggestion {
   words = quotation.words.cut_from(paragraph)
   closing = paragraph[quotation.words.end..quotation.span.end]
   next = tokens.tokenize_all(paragraph[quotation.span.end..]).first()
-  has_mark_outside = next?.word is some("," | "." | ";" | "—")
+  has_punctuation_outside = next?.word is some("," | "." | ";" | "—")
   sentence_goes_on = next is some(token) and (token.shape == :lower or words.ends_with(","))
 
   kept = without_period(words)
-  comma = if kept.size < words.size or (ends_in_word(words) and not has_mark_outside) {
+  comma = if kept.size < words.size or (ends_in_word(words) and not has_punctuation_outside) {
     ","
   } else {
     ""
   }
 
-  stop = if has_mark_outside { "" } else if sentence_goes_on { "," } else { "." }
+  stop = if has_punctuation_outside { "" } else if sentence_goes_on { "," } else { "." }
   Suggestion {
     replaced: Span { start: quotation.words.start + kept.size, end: quotation.span.end },
     text: "{comma}{closing} {tag}{stop}",

@@ -14,7 +14,7 @@ pub fn tagged(paragraph: Str, speaker: Character = ruth, tense: Tense = :past) -
 
 pub fn words_spoken(text: Str) -> List<Text> {
   speech = Reading(text, players).lines.map(line => line.words).join(" ")
-  tokens.tokenize_all(speech).filter(token => not token.is_mark()).map(token => token.word)
+  tokens.tokenize_all(speech).filter(token => not token.is_punctuation()).map(token => token.word)
 }
 
 fn can_tag_everyone(cast: [Character]) -> Bool {

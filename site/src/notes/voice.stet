@@ -54,7 +54,7 @@ pub fn portrait_of(character: CharacterId, notes: [Note], names: Names) -> Portr
 }
 
 pub fn says(note: Note, word: Str, names: Names) -> Bool {
-  names.mark(tokenize_all(note.line.words)).any(token => token.word == word)
+  names.recognize(tokenize_all(note.line.words)).any(token => token.word == word)
 }
 
 type Tally { word_count: Int = 0, questions: Int = 0, uses: Map<Text, Int> = Map() }
@@ -63,12 +63,12 @@ fn Tally.add(edit self, speech: Str, names: Names) {
   spoken = tokenize_all(speech)
   @word_count += spoken.count(is_word)
   if speech.has('?') { @questions += 1 }
-  for token in names.mark(spoken) {
+  for token in names.recognize(spoken) {
     if is_word(token) and token.character is none { @uses.get_or_insert(token.word, 0) += 1 }
   }
 }
 
-fn is_word(token: Token) -> Bool { not token.is_mark() and token.word != possessive }
+fn is_word(token: Token) -> Bool { not token.is_punctuation() and token.word != possessive }
 
 // A favorite is said at least twice, and is a larger share of this person's words than of the
 // others'. They're ranked by their uses, weighted by how many of all its uses those are.

@@ -22,7 +22,7 @@ pub fn Wording.new(speaker: Character, names: Names, tense: Tense) -> Wording {
 fn short_name(speaker: Character, names: Names) -> Text {
   first = speaker.name.cut(' ').0
   if not first.ends_with(".")
-      and names.mark(tokenize_all(first)) is [only]
+      and names.recognize(tokenize_all(first)) is [only]
       and only.character == speaker.id {
     first
   } else {

@@ -22,7 +22,7 @@ pub fn addressed(speech: [Token]) -> List<CharacterId> {
 
 // Whether a name in address is all that's said.
 pub fn is_lone_call(speech: [Token]) -> Bool {
-  speech.count(token => not token.is_mark()) == 1 and not addressed(speech).is_empty()
+  speech.count(token => not token.is_punctuation()) == 1 and not addressed(speech).is_empty()
 }
 
 pub fn is_question(words: Str) -> Bool {

@@ -66,7 +66,7 @@ fn is_number(line: Str) -> Bool {
   is_digits(bare) or (is_roman(bare) and bare != "I") or is_in_words(line)
 }
 
-// The mark after the number tells "Chapter 2. The Van." from "Chapter 2 had bored her."
+// The punctuation after the number tells "Chapter 2. The Van." from "Chapter 2 had bored her."
 fn has_number_and_title(line: Str) -> Bool {
   (label, rest) = unicode.split_prefix_where(line, unicode.is_letter)
   if label.lower_ascii() is not "chapter" | "part" { return false }

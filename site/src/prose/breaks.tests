@@ -44,13 +44,13 @@ test "every number alone on its line is a break, unless it could be a sentence" 
   }
 }
 
-test "every numbered chapter is a break if a mark sets off its title, and not if a sentence goes on" {
+test "every numbered chapter is a break if punctuation sets off its title, and not if a sentence goes on" {
   for number in 1..=99 {
     for written in spellings(number) + ["{number}", in_roman(number)] {
       for opening in ["Chapter {written}", "PART {written}"] {
-        for mark in [": ", ". ", " - ", " – ", "—"] {
+        for joint in [": ", ". ", " - ", " – ", "—"] {
           for title in ["The Van", "The Van.", "Who?", "One More!", "“Go,”"] {
-            expect is_scene_break("{opening}{mark}{title}")
+            expect is_scene_break("{opening}{joint}{title}")
           }
         }
 

@@ -2,7 +2,7 @@
 // it does in verse and in wrapped text.
 import unicode
 import ./breaks { is_scene_break }
-import ./quotations { MarkKind }
+import ./quotations { DelimiterKind }
 import ./span { Span }
 
 pub fn paragraphs_of(text: Str) -> List<Str> {
@@ -57,12 +57,12 @@ fn breaks_in_quotations(text: Str) -> Set<Int> {
 // The runs of lines that a quotation may lie across. Each goes from a line that has a mark to one
 // where the next mark of that kind is a closing one. Those that share a line are one run.
 fn runs_in(text: Str) -> List<Span> {
-  var runs = List<Span>(), last_marked = Map<MarkKind, Span>(), start = 0
+  var runs = List<Span>(), last_line_with = Map<DelimiterKind, Span>(), start = 0
   for written in text.split('\n') {
     line = Span { start, end: start + written.size }
-    for mark in quotations.first_marks(text, line) {
-      if mark.is_closing
-          and last_marked.get(mark.kind) is some(above)
+    for delimiter in quotations.first_delimiters(text, line) {
+      if delimiter.is_closing
+          and last_line_with.get(delimiter.kind) is some(above)
           and not is_parted(above.through(line).cut_from(text)) {
         var run = above.through(line)
         while runs.last() is some(last) and last.end > run.start {
@@ -73,7 +73,7 @@ fn runs_in(text: Str) -> List<Span> {
         runs.push(run)
       }
 
-      last_marked[mark.kind] = line
+      last_line_with[delimiter.kind] = line
     }
 
     start = line.end + 1

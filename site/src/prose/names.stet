@@ -42,27 +42,32 @@ pub fn Names.going_by(self, pronoun: Pronoun) -> List<CharacterId> {
 
 // Joins the words of each name into one token that says whose it is. A title and a name that are
 // nobody's, as "Mr. Pell" is when only Mrs. Pell is listed, are left as they are.
-pub fn Names.mark(self, tokens: [Token]) -> List<Token> {
-  var marked = List<Token>(), at = 0
+pub fn Names.recognize(self, tokens: [Token]) -> List<Token> {
+  var found = List<Token>(), at = 0
   while at < tokens.size {
     follows_title =
-      marked.last() is some(last) and last.shape == :capitalized and is_title(last.word)
+      found.last() is some(last) and last.shape == :capitalized and is_title(last.word)
     if not follows_title and @leading_name(tokens[at..]) is some((owner, size)) {
       span = tokens[at].span.through(tokens[at + size - 1].span)
-      marked.push(Token { span, word: "", shape: :capitalized, character: owner })
+      found.push(Token { span, word: "", shape: :capitalized, character: owner })
       at += size
     } else if @hides_full_stop(tokens, at) {
       span = tokens[at].span
-      marked.push(Token { ..tokens[at], span: Span { ..span, end: span.end - 1 } })
-      marked.push(Token { span: Span { ..span, start: span.end - 1 }, word: ".", shape: :mark })
+      found.push(Token { ..tokens[at], span: Span { ..span, end: span.end - 1 } })
+      found.push(Token {
+        span: Span { ..span, start: span.end - 1 },
+        word: ".",
+        shape: :punctuation,
+      })
+
       at += 1
     } else {
-      marked.push(tokens[at])
+      found.push(tokens[at])
       at += 1
     }
   }
 
-  marked
+  found
 }
 
 // Whether the period that was taken for an abbreviation's ends a sentence, as it does in "no plan

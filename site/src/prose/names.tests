@@ -2,7 +2,7 @@ import ../fixtures { players }
 
 fn found(text: Str, cast: [Character] = players) -> List<Text> {
   Names(cast)
-    .mark(tokenize_all(text))
+    .recognize(tokenize_all(text))
     .filter_map(token => { some("{token.span.cut_from(text)}={try token.character}") })
 }
 

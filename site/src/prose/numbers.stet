@@ -34,7 +34,7 @@ pub fn is_in_words(text: Str) -> Bool {
 }
 
 // What follows the number that a text begins with, which may be of any size. It takes in all of
-// "Twenty-One" or "2.5", so that no mark inside a number passes for its end.
+// "Twenty-One" or "2.5", so that no hyphen or point inside a number passes for its end.
 pub fn strip_number(text: Str) -> Str? {
   var rest = try strip_number_word(text)
   loop {

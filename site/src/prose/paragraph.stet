@@ -77,7 +77,7 @@ pub fn Paragraph.new(text: Str, names: Names) -> Paragraph {
   claim every at, quote in result.quotes { is_shared_with(result.quotes, at, quote.clues) }
 
   found = quotations.find(text)
-  gaps = gaps_around(found, text.size).map(gap => names.mark(tokens.tokenize(text, gap)))
+  gaps = gaps_around(found, text.size).map(gap => names.recognize(tokens.tokenize(text, gap)))
 
   var quotes = List<Quote>()
   var before = sentences_of(gaps[0], text, names)
@@ -131,7 +131,7 @@ pub fn Paragraph.new(text: Str, names: Names) -> Paragraph {
         following is not none or (clues.has_unread_tag and tags.passes_for_tag(after[0], ending))
       clues.named_after = first_named(after[if is_tag_next { 1 } else { 0 }..])
 
-      speech = names.mark(tokens.tokenize(text, quotation.words))
+      speech = names.recognize(tokens.tokenize(text, quotation.words))
       clues.addressed = address.addressed(speech)
       clues.own_calls = clues.addressed
 
@@ -228,7 +228,7 @@ fn tag_between(before: [Sentence], ending: Ending, following: Tag?, setting: Set
 }
 
 fn joint_speakers(tag: Tag, paragraph: Str, names: Names) -> List<Person> {
-  words = names.mark(tokens.tokenize(paragraph, tag.subject_span))
+  words = names.recognize(tokens.tokenize(paragraph, tag.subject_span))
   people_seen(Sentence { tokens: words, paragraph, names })
     .filter_map(speaker => speaker.subject.voice()?.person())
 }

@@ -47,8 +47,8 @@ test "quotations never overlap, and no opening double mark is left out" (scraps:
   paragraph = scraps.map(scrap => scrap.text).join("")
   found = find(paragraph)
   for i in 1..found.size { expect found[i - 1].span.end <= found[i].span.start }
-  for (at, mark) in unicode.char_indices(paragraph) {
-    if mark == '“' { expect found.any(quotation => quotation.span.has(at)) }
+  for (at, char) in unicode.char_indices(paragraph) {
+    if char == '“' { expect found.any(quotation => quotation.span.has(at)) }
   }
 }
 
@@ -88,11 +88,11 @@ fn straightened(text: Str) -> Text {
 test "two speeches are found whole, whatever they say and however their marks are curled" {
   speeches = ["No,", "Wait—", "Don't get 'em.", "80s music?", `He said "go" to me.`]
     + elisions.map(word => "{word} it is.")
-  mark = each("\"", "'")
+  delimiter = each("\"", "'")
   between = each(" said Tom, ", "—she paused—", " He got 'em, 'cause he could. ")
   for first in speeches {
     for second in speeches {
-      typed = "{mark}{first}{mark}{between}{mark}{second}{mark}"
+      typed = "{delimiter}{first}{delimiter}{between}{delimiter}{second}{delimiter}"
       for paragraph in [copy typed, curled(typed, true), curled(typed, false)] {
         expect quoted(paragraph).map(straightened) == [first, second]
       }

@@ -4,7 +4,7 @@ import ./tokens { tokenize_all }
 
 fn seen_in(text: Str) -> Text {
   known = Names(players)
-  words = known.mark(tokenize_all(text))
+  words = known.recognize(tokenize_all(text))
   people_seen(Sentence { tokens: words, paragraph: text, names: known })
     .map(person => describe(person.subject))
     .join(" ")

@@ -22,7 +22,7 @@ pub fn Sentence.ends_in_comma(self) -> Bool { @word(@tokens.size - 1) == "," }
 pub fn Sentence.up_to(self, end: Int) -> Sentence { Sentence { ..self, tokens: @tokens[..end] } }
 
 pub fn Sentence.first_word_at(self) -> Int {
-  @tokens.find_where(token => not token.is_mark()) else @tokens.size
+  @tokens.find_where(token => not token.is_punctuation()) else @tokens.size
 }
 
 // The sentence as it's written, or part of it if it's very long.
@@ -42,7 +42,7 @@ pub fn Sentence.token_at(self, byte: Int) -> Int? {
 }
 
 pub fn Sentence.pauses_in(self, start: Int, end: Int) -> Bool {
-  @tokens[start..end].any(token => token.is_mark())
+  @tokens[start..end].any(token => token.is_punctuation())
 }
 
 pub fn Sentence.past_adverbs(self, start: Int) -> Int {

@@ -121,13 +121,13 @@ fn with_long_subject(sentence: Sentence, ending: Ending) -> Tag? {
 
 pub fn before(sentence: Sentence, setting: Setting = Setting {}) -> Tag? {
   last = try sentence.tokens.last()
-  if last.is_mark() and last.word is not "," | ":" | "—" | "-" { return none }
+  if last.is_punctuation() and last.word is not "," | ":" | "—" | "-" { return none }
 
   last_heard = last_overheard(sentence)
   var in_passing: Tag? = none, in_clause: Tag? = none
   for verb in reverse 0..sentence.tokens.size {
     tag = if last_heard is some(heard) and heard.includes(sentence, verb) {
-      ending: Ending = if verb + 2 == sentence.tokens.size and last.is_mark() {
+      ending: Ending = if verb + 2 == sentence.tokens.size and last.is_punctuation() {
         :comma
       } else {
         :open

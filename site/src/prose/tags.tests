@@ -4,13 +4,13 @@ import ./tokens { tokenize_all }
 
 fn following(ending: Ending, narration: Str) -> Text {
   names = Names(players)
-  tokens = names.mark(tokenize_all(narration))
+  tokens = names.recognize(tokenize_all(narration))
   describe(after(Sentence { tokens, paragraph: narration, names }, ending)?.subject)
 }
 
 fn leading(narration: Str) -> Text {
   names = Names(players)
-  tokens = names.mark(tokenize_all(narration))
+  tokens = names.recognize(tokenize_all(narration))
   describe(before(Sentence { tokens, paragraph: narration, names })?.subject)
 }
 

@@ -2,10 +2,10 @@
 import unicode
 import ./span { Span }
 
-// `word` is in lower case, with straight apostrophes. It's a mark's own text for punctuation.
+// `word` is in lower case, with straight apostrophes. Punctuation is left as it's written.
 // `character` is who the token names, which ./names fills in.
 pub data Token { span: Span, word: Text, shape: Shape, character: Int? = none }
-pub type Shape = lower | capitalized | mark
+pub type Shape = lower | capitalized | punctuation
 
 pub const possessive = "'s"
 
@@ -13,7 +13,7 @@ const abbreviations = [
   "mr", "mrs", "ms", "mx", "dr", "st", "prof", "capt", "sgt", "lt", "col", "rev",
 ]
 
-pub fn Token.is_mark(self) -> Bool { @shape == :mark }
+pub fn Token.is_punctuation(self) -> Bool { @shape == :punctuation }
 pub fn Token.ends_sentence(self) -> Bool { @word is "." | "!" | "?" | "…" }
 
 pub fn Token.is_initial(self) -> Bool { @has_period() and @word.size == 1 }
@@ -30,7 +30,7 @@ pub fn word_at(tokens: [Token], at: Int) -> Str {
 
 // Whether a position has punctuation, or is beyond either end.
 pub fn is_pause_at(tokens: [Token], at: Int) -> Bool {
-  not (0 <= at < tokens.size) or tokens[at].is_mark()
+  not (0 <= at < tokens.size) or tokens[at].is_punctuation()
 }
 
 // The "’s" of "Ruth’s" is a token of its own. The stars and underscores of italics are skipped.
@@ -46,7 +46,7 @@ pub fn tokenize(text: Str, within: Span) -> List<Token> {
     } else if char == '.' and edit tokens.last() is some(last) and is_abbreviated(last, at) {
       last.span.end = end
     } else if char is not ' ' | '\t' | '\n' | '\u{a0}' | '\u{202f}' | '*' | '_' {
-      tokens.push(Token { span, word: span.cut_from(text), shape: :mark })
+      tokens.push(Token { span, word: span.cut_from(text), shape: :punctuation })
     }
 
     at = end
@@ -57,7 +57,7 @@ pub fn tokenize(text: Str, within: Span) -> List<Token> {
 
 pub fn tokenize_all(text: Str) -> List<Token> { tokenize(text, Span { start: 0, end: text.size }) }
 
-// Each sentence keeps its last mark.
+// Each sentence keeps the punctuation that ends it.
 pub fn sentences(tokens: [Token]) -> List<[Token]> {
   var found = List<[Token]>(), start = 0
   for at, token in tokens {

@@ -30,9 +30,9 @@ test "a verb that's in no list still makes a tag" {
 }
 
 test "any verb and then a name is a tag" (letters: List<u8>, who: Player) {
-  for mark in [",", "?", "!"] {
+  for ending in [",", "?", "!"] {
     for particle in ["", " out", " back", " in", " on", " up"] {
-      text = "“No{mark}” {made_up_verb(letters)}{particle} {first_name(who)}."
+      text = "“No{ending}” {made_up_verb(letters)}{particle} {first_name(who)}."
       expect on_ruths_turn(text).verdicts() == [:heard(who, :tag)]
     }
   }

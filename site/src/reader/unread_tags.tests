@@ -19,8 +19,8 @@ test "nothing in an earlier paragraph decides a line whose tag can't be read" (
     "it {verb}",
     "{verb}",
   ] {
-    for mark in [",", "?", "!", "—", "…"] {
-      expect heard("{story_of(beats)}\n“No{mark}” {unread}.").verdicts().last()
+    for ending in [",", "?", "!", "—", "…"] {
+      expect heard("{story_of(beats)}\n“No{ending}” {unread}.").verdicts().last()
         == :unclear(:unread_tag)
     }
   }

@@ -411,8 +411,8 @@ fn quotations_touching(text: Str, edited: Span) -> List<Quoted> {
       span = quotation.span.moved_by(start)
       if line_start <= span.start < edited.end and edited.start < span.end {
         words = quotation.words.cut_from(paragraph)
-        mark = paragraph[quotation.span.start..quotation.words.start]
-        is_stub = words.is_blank() or words.trim().starts_with(mark)
+        opening = paragraph[quotation.span.start..quotation.words.start]
+        is_stub = words.is_blank() or words.trim().starts_with(opening)
         found.push(Quoted { at: span.start, words: straightened(words), is_stub })
       }
     }

@@ -88,19 +88,19 @@ type Edit =
 
 type Edits = List<Edit> where it.size <= 12
 
-table Marks | opening: Str | closing: Str {
-  curly     | "“"          | "”"
-  straight  | "\""         | "\""
-  single    | "‘"          | "’"
+table Delimiters | opening: Str | closing: Str {
+  curly          | "“"          | "”"
+  straight       | "\""         | "\""
+  single         | "‘"          | "’"
 }
 
-fn Marks.typed(self, speeches: [Speech]) -> Text {
+fn Delimiters.typed(self, speeches: [Speech]) -> Text {
   speeches.map(speech => "{@opening}{speech.words}.{@closing}\n").join("")
 }
 
-test "each line keeps its own intent through any run of edits" (edits: Edits, marks: Marks) {
+test "each line keeps its own intent through any run of edits" (edits: Edits, style: Delimiters) {
   var model = List.filled_by(3, index => Speech { words: "Old {index}", speaker: index + 1 })
-  var draft = Draft.declared(marks.typed(model), [1, 2, 3])
+  var draft = Draft.declared(style.typed(model), [1, 2, 3])
   for step, change in edits {
     if model.is_empty() { break }
     at = match change {
@@ -114,7 +114,7 @@ test "each line keeps its own intent through any run of edits" (edits: Edits, ma
     }
 
     (above, line, below) =
-      (marks.typed(model[..at]), marks.typed([model[at]]), marks.typed(model[at + 1..]))
+      (style.typed(model[..at]), style.typed([model[at]]), style.typed(model[at + 1..]))
     match change {
       :declare(_, speaker) => {
         model[at].speaker = speaker
@@ -122,7 +122,7 @@ test "each line keeps its own intent through any run of edits" (edits: Edits, ma
       }
       :type_in(_) => {
         model.insert(at, Speech { words: "New {step}" })
-        added = marks.typed([model[at]])
+        added = style.typed([model[at]])
         for count in 1..=added.char_count() {
           _ = draft.write("{above}{added.first_chars(count)}|{line}{below}")
         }
@@ -135,7 +135,7 @@ test "each line keeps its own intent through any run of edits" (edits: Edits, ma
       }
       :reword(_) => {
         model[at].words = "Déjà {step}"
-        _ = draft.write("{above}{marks.opening}{model[at].words}|.{marks.closing}\n{below}")
+        _ = draft.write("{above}{style.opening}{model[at].words}|.{style.closing}\n{below}")
       }
       :cut_and_replace(_, pick, deletes_first) => {
         moved = model.remove(at)
@@ -144,9 +144,9 @@ test "each line keeps its own intent through any run of edits" (edits: Edits, ma
 
         to = Int(pick) % model.size
         model[to] = moved
-        rest = marks.typed(model[to + 1..])
-        if deletes_first { _ = draft.write("{marks.typed(model[..to])}|{rest}") }
-        _ = draft.write("{marks.typed(model[..to + 1])}|{rest}", gesture: :paste)
+        rest = style.typed(model[to + 1..])
+        if deletes_first { _ = draft.write("{style.typed(model[..to])}|{rest}") }
+        _ = draft.write("{style.typed(model[..to + 1])}|{rest}", gesture: :paste)
       }
       :cut_and_paste(_, pick) | :paste_over(_, pick) => {
         to = Int(pick) % model.size
@@ -154,13 +154,13 @@ test "each line keeps its own intent through any run of edits" (edits: Edits, ma
         model.insert(to, moved)
         if change is :cut_and_paste(_, _) {
           _ = draft.write("{above}|{below}")
-          _ = draft.write("{marks.typed(model[..to + 1])}|{marks.typed(model[to + 1..])}")
+          _ = draft.write("{style.typed(model[..to + 1])}|{style.typed(model[to + 1..])}")
         }
       }
     }
 
     // This changes nothing, unless it's the paste over everything.
-    expect draft.write("{marks.typed(model)}|").meant() == model.map(speech => speech.speaker)
+    expect draft.write("{style.typed(model)}|").meant() == model.map(speech => speech.speaker)
   }
 }
 
@@ -169,7 +169,7 @@ type Fate = kept | reworded | deleted
 data Revision { speaker: Player, fate: Fate, was_curled: Bool, is_curled: Bool }
 type Revisions = List<Revision> where it.size <= 8
 
-fn Marks.speech(self, words: Str, is_curled: Bool) -> Speech {
+fn Delimiters.speech(self, words: Str, is_curled: Bool) -> Speech {
   inner = match (self, is_curled) {
     (:single, true) => "won’t say “no” now"
     (:single, false) => "won't say \"no\" now"
@@ -182,24 +182,24 @@ fn Marks.speech(self, words: Str, is_curled: Bool) -> Speech {
 
 test "any pasted revision keeps the declaration of each line that it doesn't reword" (
   revisions: Revisions,
-  old_marks: Marks,
-  new_marks: Marks,
+  old_style: Delimiters,
+  new_style: Delimiters,
   is_reversed: Bool,
 ) {
   var were = List<Speech>(), are = List<Speech>()
   for at, line in revisions {
-    were.push(old_marks.speech("Old {at}", line.was_curled))
+    were.push(old_style.speech("Old {at}", line.was_curled))
     match line.fate {
       :kept =>
-        are.push(Speech { ..new_marks.speech("Old {at}", line.is_curled), speaker: line.speaker })
-      :reworded => are.push(new_marks.speech("New {at}", line.is_curled))
+        are.push(Speech { ..new_style.speech("Old {at}", line.is_curled), speaker: line.speaker })
+      :reworded => are.push(new_style.speech("New {at}", line.is_curled))
       :deleted => {}
     }
   }
 
   if is_reversed { are.reverse() }
-  var draft = Draft.declared("Rain.\n{old_marks.typed(were)}", revisions.map(line => line.speaker))
-  expect draft.write("Snow.\n{new_marks.typed(are)}|", gesture: :paste).meant()
+  var draft = Draft.declared("Rain.\n{old_style.typed(were)}", revisions.map(line => line.speaker))
+  expect draft.write("Snow.\n{new_style.typed(are)}|", gesture: :paste).meant()
     == are.map(line => line.speaker)
   expect draft.dropped.lines.size == revisions.count(line => line.fate != :kept)
 }
@@ -222,8 +222,8 @@ test "and one whose place is taken by another line that's meant for the same per
   expect draft.write("“No.”|", gesture: :paste).meant() == [1] and draft.dropped.lines.size == 1
 }
 
-test "a speech of several lines keeps its intent as one of a single line does" (marks: Marks) {
-  (opening, closing) = (marks.opening, marks.closing)
+test "a speech of several lines keeps its intent as one of a single line does" (style: Delimiters) {
+  (opening, closing) = (style.opening, style.closing)
   verse = "{opening}Roses are red,\nviolets are blue,{closing} said Tom. {opening}So.{closing}\n"
   other = "{opening}No.{closing}\n"
   var draft = Draft.declared(verse + other, [1, 2, 3])
