@@ -60,7 +60,7 @@ pub fn write(written: Str, caret: Int, gesture: Gesture = :other) {
   (@cuttings, @cuttings_cast) = (cut, @cast)
   report_dropped(dropped)
 
-  // Each paragraph is a step of its own, however fast it's typed.
+  // Each line of text is a step of its own, however fast it's typed.
   if is_one_key and splice.inserted.cut_from(written) != "\n" {
     typing(:text)
   } else {

@@ -16,13 +16,13 @@ pub fn follow(marks: [SceneMark], before: Str, after: Str, splice: Splice) -> Fo
     any mark in marks { kept == SceneMark { ..mark, at: kept.at } }
   }
 
-  is_in_one_paragraph = not splice.removed.cut_from(before).has('\n')
+  is_in_one_text_line = not splice.removed.cut_from(before).has('\n')
   if marks.is_empty()
-      or (is_in_one_paragraph and marks.all(mark => not splice.removed.has(mark.at))) {
+      or (is_in_one_text_line and marks.all(mark => not splice.removed.has(mark.at))) {
     return moved(marks, splice, [], before)
   }
 
-  whole = if is_in_one_paragraph { splice } else { from_sentence_start(splice, before) }
+  whole = if is_in_one_text_line { splice } else { from_sentence_start(splice, before) }
   (were, are) = (scenes_of(before), scenes_of(after))
   var followed = moved(marks, whole, traces_of(before, after, whole, were, are), before)
 
@@ -63,12 +63,12 @@ fn nearest(traces: [Trace], at: Int, before: Str) -> Int? {
   own = traces.filter(trace => trace.scene.has(at))
   if own.is_empty() { return none }
 
-  paragraph = Span {
+  text_line = Span {
     start: before.bytes[..at].find_last('\n') else 0,
     end: at + (before.bytes[at..].find('\n') else before.size),
   }
 
-  own.min_by(trace => (not paragraph.has(trace.from), (trace.from - at).abs()))?.to
+  own.min_by(trace => (not text_line.has(trace.from), (trace.from - at).abs()))?.to
 }
 
 // `size` bytes of text that were at `from` are now at `to`.
@@ -89,7 +89,7 @@ fn traces_of(
   )
 }
 
-// What's left of the scenes at each end of an edit. Part of a paragraph that's written over is
+// What's left of the scenes at each end of an edit. Part of a line of text that's written over is
 // still in its scene too.
 fn spared_by(splice: Splice, before: Str, after: Str, were: [SceneSpan]) -> List<Remnant> {
   (removed, inserted) = (splice.removed, splice.inserted)

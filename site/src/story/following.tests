@@ -74,7 +74,7 @@ test "but not for someone who has since been removed or replaced" {
   expect draft.write("“A.”|", gesture: :paste).signs() == "."
 }
 
-// The model is a list of paragraphs, each with the signs that go with it.
+// The model is a list of lines of text, each with the signs that go with it.
 data Row { text: Text, signs: Text = "" }
 type Edit = add_line(at: u8) | add_break(at: u8) | reword(at: u8) | join(at: u8) | paste_all
 type Edits = List<Edit> where it.size <= 12

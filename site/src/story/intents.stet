@@ -42,7 +42,7 @@ pub fn follow(
   spec were = quotations_touching(before, splice.removed)
   spec are = quotations_touching(after, splice.inserted)
 
-  // An edit before a line moves its intent along, and one in a later paragraph leaves it alone.
+  // An edit before a line moves its intent along, and one in a later line of text leaves it alone.
   claim every at, meant in intents {
     if place_if_untouched(before, after, splice, at) is some(moved) { result.get(moved) == meant }
   }
@@ -178,12 +178,12 @@ pub spec fn accounts_for(
   }
 }
 
-// The lines and the paragraphs that an edit takes out and puts back.
+// The quotations and the lines of text that an edit takes out and puts back.
 pub fn repeated(before: Str, after: Str, splice: Splice) -> List<Remnant> {
   remnants_of(
     quotations_touching(before, splice.removed),
     quotations_touching(after, splice.inserted),
-  ) + remnants_of(paragraphs_in(before, splice.removed), paragraphs_in(after, splice.inserted))
+  ) + remnants_of(text_lines_in(before, splice.removed), text_lines_in(after, splice.inserted))
 }
 
 fn remnants_of(were: [Quoted], are: [Quoted]) -> List<Remnant> {
@@ -191,15 +191,15 @@ fn remnants_of(were: [Quoted], are: [Quoted]) -> List<Remnant> {
   are.filter_map(now => Remnant { from: try origins.get(now.at), to: now.at, size: now.words.size })
 }
 
-fn paragraphs_in(text: Str, edited: Span) -> List<Quoted> {
+fn text_lines_in(text: Str, edited: Span) -> List<Quoted> {
   var found = List<Quoted>(), at = edited.start
-  for paragraph in edited.cut_from(text).split('\n') {
-    if not paragraph.is_blank() and not is_scene_break(paragraph) {
-      indent = paragraph.size - paragraph.trim_start().size
-      found.push(Quoted { at: at + indent, words: straightened(paragraph.trim()), is_stub: false })
+  for text_line in edited.cut_from(text).split('\n') {
+    if not text_line.is_blank() and not is_scene_break(text_line) {
+      indent = text_line.size - text_line.trim_start().size
+      found.push(Quoted { at: at + indent, words: straightened(text_line.trim()), is_stub: false })
     }
 
-    at += paragraph.size + 1
+    at += text_line.size + 1
   }
 
   found
@@ -280,11 +280,11 @@ spec fn has_source(
 pub spec fn place_if_untouched(before: Str, after: Str, splice: Splice, at: Int) -> Int? {
   if at >= before.size { return none }
   if at >= splice.removed.end { return at + splice.inserted.end - splice.removed.end }
-  is_in_earlier_paragraph = any between in at + 1..splice.removed.start {
+  is_in_earlier_text_line = any between in at + 1..splice.removed.start {
     before.bytes.get(between) == '\n' and after.bytes.get(between) == '\n'
   }
 
-  if is_in_earlier_paragraph { at } else { none }
+  if is_in_earlier_text_line { at } else { none }
 }
 
 // Whether the line's old words are now another line's, or its new words were another line's.
@@ -399,17 +399,17 @@ fn quotations_touching(text: Str, edited: Span) -> List<Quoted> {
       and every between in quote.at..edited.start { text.bytes.get(between) != '\n' }
   }
 
-  // An edit in a quotation's later lines leaves its opening mark, and so its intent, alone.
-  line_start = (text[..edited.start].bytes.find_last('\n') else -1) + 1
+  // An edit in a quotation's later lines of text leaves its opening mark, and so its intent, alone.
+  text_line_start = (text[..edited.start].bytes.find_last('\n') else -1) + 1
   var found = List<Quoted>(), next = 0
   for paragraph in paragraphs_of(text) {
     start = next
     next += paragraph.size + 1
     if start > edited.end { break }
-    if next <= line_start { continue }
+    if next <= text_line_start { continue }
     for quotation in quotations.find(paragraph) {
       span = quotation.span.moved_by(start)
-      if line_start <= span.start < edited.end and edited.start < span.end {
+      if text_line_start <= span.start < edited.end and edited.start < span.end {
         words = quotation.words.cut_from(paragraph)
         opening = paragraph[quotation.span.start..quotation.words.start]
         is_stub = words.is_blank() or words.trim().starts_with(opening)

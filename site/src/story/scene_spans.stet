@@ -9,22 +9,22 @@ pub data SceneSpan { whole: Span, body: Span? = none }
 // Every position is in one of them, including the text's very end.
 pub fn scenes_of(text: Str) -> List<SceneSpan> {
   var scenes = List<SceneSpan>(), start = 0
-  for paragraph in text.split('\n') {
-    is_break = is_scene_break(paragraph)
+  for text_line in text.split('\n') {
+    is_break = is_scene_break(text_line)
     if is_break or scenes.is_empty() {
       scenes.push(SceneSpan { whole: Span { start, end: start } })
     }
 
     edit scene = scenes[scenes.size - 1]
-    if not is_break and not paragraph.is_blank() {
-      first = start + paragraph.size - paragraph.trim_start().size
+    if not is_break and not text_line.is_blank() {
+      first = start + text_line.size - text_line.trim_start().size
       scene.body = Span {
         start: scene.body?.start else first,
-        end: start + paragraph.trim_end().size,
+        end: start + text_line.trim_end().size,
       }
     }
 
-    start += paragraph.size + 1
+    start += text_line.size + 1
     scene.whole.end = start
   }
 
