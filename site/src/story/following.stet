@@ -1,6 +1,6 @@
 // How a mark stays with its scene as the novelist rewrites.
 import ../prose/span { Span }
-import ./intents
+import ./excerpts { Excerpt, origins_of, quotations_touching, text_lines_in }
 import ./scene_marks { SceneMark }
 import ./scene_spans { SceneSpan, ends_of, scene_at, scenes_of }
 import ./splice { Splice }
@@ -72,7 +72,7 @@ fn nearest(traces: [Trace], at: Int, before: Str) -> Int? {
 }
 
 // `size` bytes of text that were at `from` are now at `to`.
-pub data Remnant { from: Int, to: Int, size: Int }
+type Remnant { from: Int, to: Int, size: Int }
 
 fn traces_of(
   before: Str,
@@ -82,7 +82,7 @@ fn traces_of(
   are: [SceneSpan],
 ) -> List<Trace> {
   spared = spared_by(splice, before, after, were)
-  repeated = intents.repeated(before, after, splice)
+  repeated = repeated_by(splice, before, after)
   heirs = heirs_of(spared + repeated, were, are)
   (spared + repeated.filter(it => heirs.has((scene_at(were, it.from), scene_at(are, it.to))))).map(
     it => Trace { scene: were[scene_at(were, it.from)].whole, from: it.from, to: it.to }
@@ -114,6 +114,19 @@ fn spared_by(splice: Splice, before: Str, after: Str, were: [SceneSpan]) -> List
   }
 
   found
+}
+
+// The quotations and the lines of text that an edit takes out and puts back.
+fn repeated_by(splice: Splice, before: Str, after: Str) -> List<Remnant> {
+  remnants_of(
+    quotations_touching(before, splice.removed),
+    quotations_touching(after, splice.inserted),
+  ) + remnants_of(text_lines_in(before, splice.removed), text_lines_in(after, splice.inserted))
+}
+
+fn remnants_of(were: [Excerpt], are: [Excerpt]) -> List<Remnant> {
+  origins = origins_of(were, are)
+  are.filter_map(now => Remnant { from: try origins.get(now.at), to: now.at, size: now.words.size })
 }
 
 // A new scene has to share one part in this many with an old one, of whichever is shorter.

@@ -1,12 +1,11 @@
 // Whom the novelist meant by each line, and how that stays with the line as she rewrites.
 import diff
 import json { Json }
-import ../prose/breaks { is_scene_break }
-import ../prose/dividing { paragraphs_of }
-import ../prose/quotations
 import ../prose/span { Span }
 import ./cast { CharacterId }
-import ./following { Remnant }
+import ./excerpts {
+  Excerpt, are_only_twins, are_twins_at, origins_of, quotations_touching, words_of,
+}
 import ./splice { Splice }
 
 // `no_one` is for a line that's anonymous on purpose, such as a voice in a crowd.
@@ -18,10 +17,6 @@ pub type Intents = Map<Int, Meant>
 
 // A quotation that an edit removed. If it's pasted back, its intent comes with it.
 pub data Cutting { words: Text, meant: Meant? }
-
-// A stub is an opening mark with no words of its own, though it may have run into the next line.
-// `words` has ' for every apostrophe and quotation mark, so that restyling them isn't a rewording.
-type Quoted { at: Int, words: Text, is_stub: Bool }
 
 // A cut line that's pasted over another has replaced its opening mark too, though the two look the
 // same. Any other words that are pasted there are taken for a rewording.
@@ -78,7 +73,10 @@ pub fn follow(
   // A cutting has the intent of a line that had words of its own.
   claim cuttings == old cuttings or every cutting in cuttings {
     any was in were {
-      not was.is_stub and cutting.words == was.words and cutting.meant == intents.get(was.at)
+      is_stub(was, before) returns _
+        and not is_stub(was, before)
+        and cutting.words == was.words
+        and cutting.meant == intents.get(was.at)
     }
   }
 
@@ -105,7 +103,9 @@ pub fn follow(
   // Every new line begins as a stub, so a stub's cutting would be restored to them all.
   cut = old_quotes
     .filter(
-      quote => splice.removed.has(quote.at) and not matched.has(quote.at) and not quote.is_stub
+      quote => splice.removed.has(quote.at)
+        and not matched.has(quote.at)
+        and not is_stub(quote, before)
     )
     .map(quote => Cutting { words: quote.words, meant: intents.get(quote.at) })
   if not cut.is_empty() { cuttings = cut }
@@ -178,31 +178,10 @@ pub spec fn accounts_for(
   }
 }
 
-// The quotations and the lines of text that an edit takes out and puts back.
-pub fn repeated(before: Str, after: Str, splice: Splice) -> List<Remnant> {
-  remnants_of(
-    quotations_touching(before, splice.removed),
-    quotations_touching(after, splice.inserted),
-  ) + remnants_of(text_lines_in(before, splice.removed), text_lines_in(after, splice.inserted))
-}
-
-fn remnants_of(were: [Quoted], are: [Quoted]) -> List<Remnant> {
-  origins = origins_of(were, are)
-  are.filter_map(now => Remnant { from: try origins.get(now.at), to: now.at, size: now.words.size })
-}
-
-fn text_lines_in(text: Str, edited: Span) -> List<Quoted> {
-  var found = List<Quoted>(), at = edited.start
-  for text_line in edited.cut_from(text).split('\n') {
-    if not text_line.is_blank() and not is_scene_break(text_line) {
-      indent = text_line.size - text_line.trim_start().size
-      found.push(Quoted { at: at + indent, words: straightened(text_line.trim()), is_stub: false })
-    }
-
-    at += text_line.size + 1
-  }
-
-  found
+// A stub is an opening mark with no words of its own, though it may have run into the next line.
+fn is_stub(quote: Excerpt, text: Str) -> Bool {
+  opening = text[quote.at..].first_chars(1)
+  quote.words.is_blank() or text[quote.at + opening.size..].trim_start().starts_with(opening)
 }
 
 fn openings_in(text: Str) -> List<Int> {
@@ -288,7 +267,7 @@ pub spec fn place_if_untouched(before: Str, after: Str, splice: Splice, at: Int)
 }
 
 // Whether the line's old words are now another line's, or its new words were another line's.
-spec fn has_rival(were: [Quoted], are: [Quoted], at: Int, moved: Int) -> Bool {
+spec fn has_rival(were: [Excerpt], are: [Excerpt], at: Int, moved: Int) -> Bool {
   any was in were {
     any now in are {
       was.words == now.words and (was.at == at) != (now.at == moved)
@@ -296,77 +275,7 @@ spec fn has_rival(were: [Quoted], are: [Quoted], at: Int, moved: Int) -> Bool {
   }
 }
 
-spec fn are_only_twins(were: [Quoted], are: [Quoted], was: Quoted, now: Quoted) -> Bool {
-  was.words == now.words and is_unique(were, was) and is_unique(are, now)
-}
-
-spec fn is_unique(quotes: [Quoted], quote: Quoted) -> Bool {
-  every other in quotes { (other.words == quote.words) == (other.at == quote.at) }
-}
-
-spec fn are_twins_at(were: [Quoted], are: [Quoted], from: Int, to: Int) -> Bool {
-  any was in were {
-    any now in are { was.at == from and now.at == to and was.words == now.words }
-  }
-}
-
-// For each new quotation that has an old one's words, where that one was.
-fn origins_of(old_quotes: [Quoted], new_quotes: [Quoted]) -> Map<Int, Int> {
-  claim every at, origin in result { are_twins_at(old_quotes, new_quotes, origin, at) }
-  claim every was in old_quotes {
-    every now in new_quotes {
-      if are_only_twins(old_quotes, new_quotes, was, now) { result.get(now.at) == was.at }
-    }
-  }
-
-  var origins = Map<Int, Int>()
-  for change in diff.items(words_of(old_quotes), words_of(new_quotes)) {
-    invariant every at, origin in origins { are_twins_at(old_quotes, new_quotes, origin, at) }
-
-    // A diff makes no claims, so its words are compared again.
-    if change is :same(from, to) and old_quotes[from].words == new_quotes[to].words {
-      origins[new_quotes[to].at] = old_quotes[from].at
-    }
-  }
-
-  // A diff finds only those that kept their order.
-  in_order = Set.of(origins.values())
-  var spare = Map<Text, Int>()
-  for index, quote in old_quotes {
-    invariant every words, at in spare {
-      any was in old_quotes { was.words == words and was.at == at }
-    }
-
-    invariant every done in 0..index {
-      in_order.has(old_quotes[done].at) or spare.has(old_quotes[done].words)
-    }
-
-    if not in_order.has(quote.at) and not spare.has(quote.words) { spare[quote.words] = quote.at }
-  }
-
-  for index, quote in new_quotes {
-    invariant every words, at in spare {
-      any was in old_quotes { was.words == words and was.at == at }
-    }
-
-    invariant every at, origin in origins { are_twins_at(old_quotes, new_quotes, origin, at) }
-    invariant every was in old_quotes {
-      every place, now in new_quotes {
-        if are_only_twins(old_quotes, new_quotes, was, now) {
-          origins.has(now.at) or (place >= index and spare.has(now.words))
-        }
-      }
-    }
-
-    if not origins.has(quote.at) and spare.swap_remove(quote.words) is some(origin) {
-      origins[quote.at] = origin
-    }
-  }
-
-  origins
-}
-
-fn restore(cuttings: [Cutting], pasted: [Quoted]) -> Intents {
+fn restore(cuttings: [Cutting], pasted: [Excerpt]) -> Intents {
   claim every at, meant in result {
     any quote in pasted {
       quote.at == at and cuttings.has(Cutting { words: quote.words, meant })
@@ -385,38 +294,4 @@ fn restore(cuttings: [Cutting], pasted: [Quoted]) -> Intents {
   }
 
   restored
-}
-
-fn straightened(words: Str) -> Text {
-  words.replace("‘", "'").replace("’", "'").replace("“", "'").replace("”", "'").replace("\"", "'")
-}
-
-fn words_of(quotes: [Quoted]) -> List<Text> { quotes.map(quote => quote.words) }
-
-fn quotations_touching(text: Str, edited: Span) -> List<Quoted> {
-  claim every quote in result {
-    quote.at < edited.end
-      and every between in quote.at..edited.start { text.bytes.get(between) != '\n' }
-  }
-
-  // An edit in a quotation's later lines of text leaves its opening mark, and so its intent, alone.
-  text_line_start = (text[..edited.start].bytes.find_last('\n') else -1) + 1
-  var found = List<Quoted>(), next = 0
-  for paragraph in paragraphs_of(text) {
-    start = next
-    next += paragraph.size + 1
-    if start > edited.end { break }
-    if next <= text_line_start { continue }
-    for quotation in quotations.find(paragraph) {
-      span = quotation.span.moved_by(start)
-      if text_line_start <= span.start < edited.end and edited.start < span.end {
-        words = quotation.words.cut_from(paragraph)
-        opening = paragraph[quotation.span.start..quotation.words.start]
-        is_stub = words.is_blank() or words.trim().starts_with(opening)
-        found.push(Quoted { at: span.start, words: straightened(words), is_stub })
-      }
-    }
-  }
-
-  found
 }
