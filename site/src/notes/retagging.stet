@@ -25,8 +25,8 @@ pub data Retagging {
 // The best come first. Only the name is changed, unless that would spoil the sentence.
 pub fn Retagging.of_tag(self, tag: Tag) -> List<Suggestion> {
   verb = @sentence.token_at(tag.verb_span.start) else return []
-  subject = @position(tag.subject_span.start)
-  after_subject = @position(tag.subject_span.end - 1) + 1
+  subject = @sentence.position_of(tag.subject_span.start)
+  after_subject = @sentence.position_of(tag.subject_span.end - 1) + 1
   (start, end) = (min(subject, verb), max(after_subject, verb + 1))
 
   // "Her" is someone else in "she told her", if "she" may be the one who's meant.
@@ -35,7 +35,7 @@ pub fn Retagging.of_tag(self, tag: Tag) -> List<Suggestion> {
     + @mentions(after_subject, @clause_end(end), counts_pronouns)
   listeners = mentions.filter(at => @is_spoken_to(at, start, end))
   tag_end = @tag_end(max(end, listeners.last() else end))
-  if tag.listener_start is some(byte) { return @plain(@position(byte), tag_end) }
+  if tag.listener_start is some(byte) { return @plain(@sentence.position_of(byte), tag_end) }
 
   // In "Ruth looked at Tom, who said", Tom is also looked at, so his name has to stay.
   is_own_subject = tag.has_verb_first() or verb_position(@sentence, after_subject) == verb
@@ -63,7 +63,8 @@ pub fn Retagging.of_tag(self, tag: Tag) -> List<Suggestion> {
 // A new name would spoil "Tom’s voice broke" and "they said together". And the page can make "I
 // say" into "Ruth says", but not "I sigh" or "I turn and say".
 fn Retagging.suits_new_subject(self, tag: Tag, is_own_subject: Bool) -> Bool {
-  (verb, last) = (@position(tag.verb_span.start), @position(tag.subject_span.end - 1))
+  (verb, last) =
+    (@sentence.position_of(tag.verb_span.start), @sentence.position_of(tag.subject_span.end - 1))
   phrase = @sentence.tokens[min(verb, last)..@sentence.phrase_end(max(verb, last))]
   is_plural = tag.subject == :several or @sentence.word(last) == "they"
   if is_plural and phrase.any(token => token.word is "all" | "both" | "together" | "unison") {
@@ -79,9 +80,9 @@ fn Retagging.suits_new_subject(self, tag: Tag, is_own_subject: Bool) -> Bool {
 
 // Whether the old subject's verbs may need another ending for the new one.
 fn Retagging.changes_verbs(self, tag: Tag) -> Bool {
-  verb = @sentence.word(@position(tag.verb_span.start))
+  verb = @sentence.word(@sentence.position_of(tag.verb_span.start))
   was_third = tag.subject != :several
-    and @sentence.word(@position(tag.subject_span.start)) is not "i" | "you" | "they"
+    and @sentence.word(@sentence.position_of(tag.subject_span.start)) is not "i" | "you" | "they"
   if was_third { return @phrasing.is_narrator and verb.ends_with("s") }
   not @phrasing.is_narrator and not verb.ends_with("ed") and verb is not "said" | "told" | "began"
 }
@@ -291,10 +292,6 @@ fn Retagging.clause_end(self, within: Int) -> Int {
   }
 
   @sentence.tokens.size
-}
-
-fn Retagging.position(self, byte: Int) -> Int {
-  @sentence.token_at(byte) else panic("a tag is in its own sentence")
 }
 
 fn is_joint(word: Str) -> Bool {

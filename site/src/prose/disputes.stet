@@ -83,8 +83,8 @@ fn is_recalled(sentence: Sentence, verb: Int) -> Bool {
 
 // The name nearest the verb isn't the speaker's in "It was Ida, not Tom, who said".
 pub fn heeding_contrast(sentence: Sentence, tag: Tag) -> Tag {
-  at = position(sentence, tag.subject_span.start)
-  last = position(sentence, tag.subject_span.end - 1)
+  at = sentence.position_of(tag.subject_span.start)
+  last = sentence.position_of(tag.subject_span.end - 1)
   is_denied = negations.has(sentence.word(at - 1))
     or sentence.word(at - 1) is "wasn't" | "isn't"
     or (sentence.word(at - 2), sentence.word(at - 1)) is ("rather", "than") | ("instead", "of")
@@ -129,8 +129,4 @@ fn is_perfect(sentence: Sentence, verb: Int) -> Bool {
 
 fn is_say(verb: Str) -> Bool { verb is "said" | "says" | "say" }
 
-fn verb_of(sentence: Sentence, tag: Tag) -> Int { position(sentence, tag.verb_span.start) }
-
-fn position(sentence: Sentence, byte: Int) -> Int {
-  sentence.token_at(byte) else panic("a tag is in its own sentence")
-}
+fn verb_of(sentence: Sentence, tag: Tag) -> Int { sentence.position_of(tag.verb_span.start) }

@@ -166,8 +166,8 @@ fn clause_end(sentence: Sentence, subject: Mention, is_main: Bool) -> Int {
 
 // As in "if Tom left" and "remembered when Tom left".
 fn is_supposed(sentence: Sentence, subject: Mention, seen: [Mention]) -> Bool {
-  sentence.word(sentence.phrase_start(start_of(subject, sentence)) - 1) is "if" | "unless"
-      | "before"
+  start = sentence.phrase_start(sentence.position_of(subject.span.start))
+  sentence.word(start - 1) is "if" | "unless" | "before"
     or (subject.subject is not :pronoun(_)
       and not seen.any(person => subject.span.has(person.span.start)))
 }
@@ -233,7 +233,7 @@ pub fn sole_group(sentence: Sentence, subject: Mention) -> List<Subject> {
 fn members_of(group: Mention, sentence: Sentence) -> List<Subject> {
   if group.subject != :several { return [group.subject] }
 
-  var members = List<Subject>(), at = start_of(group, sentence)
+  var members = List<Subject>(), at = sentence.position_of(group.span.start)
   while at < group.next {
     end = min(sentence.phrase_end(at), group.next)
     if sentence.up_to(end).mention_at(at) is some(member) { members.push(member.subject) }
@@ -241,10 +241,6 @@ fn members_of(group: Mention, sentence: Sentence) -> List<Subject> {
   }
 
   members
-}
-
-fn start_of(mention: Mention, sentence: Sentence) -> Int {
-  sentence.token_at(mention.span.start) else panic("a mention is in its own sentence")
 }
 
 // Where any of the phrases comes straight after the subject, or after a later "and" or "then".

@@ -41,6 +41,11 @@ pub fn Sentence.token_at(self, byte: Int) -> Int? {
   @tokens.find_where(token => token.span.has(byte))
 }
 
+// The same, for a byte of a tag or a mention that was found in this sentence.
+pub fn Sentence.position_of(self, byte: Int) -> Int {
+  @token_at(byte) else panic("a tag or a mention is in its own sentence")
+}
+
 pub fn Sentence.pauses_in(self, start: Int, end: Int) -> Bool {
   @tokens[start..end].any(token => token.is_punctuation())
 }
