@@ -1,5 +1,6 @@
 // The speakers whom the tags name and the cast doesn't, so that a pasted chapter can cast itself.
 import ../reader/reading { Line }
+import ../reader/verdict { unlisted_narrator }
 import ../story/cast { Character }
 
 // The busiest come first.
@@ -12,7 +13,7 @@ pub fn strangers_in(lines: [Line]) -> List<Text> {
   counts.keys().sorted_by(name => -counts[name])
 }
 
-pub fn is_narrator(stranger: Str) -> Bool { stranger == "I" }
+pub fn is_narrator(stranger: Str) -> Bool { stranger == unlisted_narrator }
 
 // The character, changed so that the stranger's lines are theirs.
 pub fn identified_with(character: Character, stranger: Str) -> Character {

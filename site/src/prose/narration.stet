@@ -1,5 +1,6 @@
 // What the narration between two quotations tells a reader about who might speak.
 import ../reader/clues { Event, Subject }
+import ../reader/verdict { unlisted_narrator }
 import ../story/cast { CharacterId }
 import ../story/scene_marks { Person }
 import ./movements { deeds_at, events_in, leaves, sole_group }
@@ -85,7 +86,7 @@ pub fn last_topic(sentences: [Sentence]) -> Topic? {
     person = main_person(sentence)
 
     // A narrator who isn't listed is nobody's "he" or "she".
-    if person is some(mention) and mention.subject is :stranger(name) and name != "I" {
+    if person is some(mention) and mention.subject is :stranger(name) and name != unlisted_narrator {
       return Topic { stranger: if leaves(sentence, mention) { none } else { name } }
     }
 

@@ -1,5 +1,6 @@
 // Works out whom some words of narration are about.
 import ../reader/clues { Subject }
+import ../reader/verdict { unlisted_narrator }
 import ../story/cast { Pronoun }
 import ./names { Names }
 import ./span { Span }
@@ -238,7 +239,7 @@ fn is_nameless(word: Str) -> Bool { word is "someone" | "somebody" | "you" }
 pub fn Sentence.by_pronoun(self, pronoun: Pronoun) -> Subject {
   fits = @names.going_by(pronoun)
   if pronoun != :narrator { return :pronoun(fits) }
-  if fits.size == 1 { :named(fits[0]) } else { :stranger("I") }
+  if fits.size == 1 { :named(fits[0]) } else { :stranger(unlisted_narrator) }
 }
 
 fn Sentence.body_part_end(self, at: Int) -> Int? {

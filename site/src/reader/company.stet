@@ -3,7 +3,7 @@ import ../prose/vocabulary { is_word_for_people }
 import ../story/scene_marks { Person }
 import ./clues { Clues, Event, Party, Subject }
 import ./leads { brings_in, goes_to, points_at, shows }
-import ./verdict { Verdict, Voice, someone_else }
+import ./verdict { Verdict, Voice, someone_else, unlisted_narrator }
 
 // What put someone there. A line is counted from its scene's first.
 pub type Cause = narration(Text) | call(line: Int) | speech(line: Int) | mark
@@ -180,7 +180,7 @@ fn Company.is_everyone(self, party: Party) -> Bool {
     :listed(subjects) => subjects.size >= there.size
       and there.all(voice => subjects.any(subject => @may_mean(subject, voice)))
     :we => true
-    :they(unless_there) => not there.has(:stranger("I"))
+    :they(unless_there) => not there.has(:stranger(unlisted_narrator))
       and not unless_there.any(character => there.has(:member(character)))
     :unknown => false
   }
@@ -318,7 +318,7 @@ fn Company.find(self, voice: Voice) -> Int? {
 // The first stranger whom the text names is the one whom a mark put there, unless that's a narrator
 // who isn't in the cast.
 fn Company.find_unnamed(self, voice: Voice) -> Int? {
-  if voice is :stranger(name) and name != "I" {
+  if voice is :stranger(name) and name != unlisted_narrator {
     @people.find_where(person => person.voice == someone_else)
   } else {
     none

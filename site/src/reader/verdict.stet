@@ -11,6 +11,9 @@ pub type Voice = member(CharacterId) | stranger(Text)
 // The stranger whom a mark puts in a scene, until the text has a name for them.
 pub const someone_else = Voice.stranger("someone else")
 
+// The name that a narrator goes by as a stranger, until one is in the cast.
+pub const unlisted_narrator = "I"
+
 pub fn Voice.person(self) -> Person {
   if self is :member(character) { :character(character) } else { :someone_else }
 }
