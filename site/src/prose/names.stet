@@ -1,7 +1,6 @@
 // Recognizes the cast by their names, and by the parts of a name that only one of them has.
 import ../story/cast { Character, CharacterId, Pronoun }
 import ../story/scene_marks { Person }
-import ./span { Span }
 import ./tokens { Token, tokenize_all }
 import ./vocabulary {
   hearing_verbs, is_link, may_be_verb, opens_clause, speech_verbs, takes_object, witness_verbs,
@@ -40,11 +39,13 @@ pub fn Names.going_by(self, pronoun: Pronoun) -> List<CharacterId> {
   @cast.filter(character => character.pronoun == pronoun).map(character => character.id)
 }
 
-// Joins the words of each name into one token that says whose it is. A title and a name that are
-// nobody's, as "Mr. Pell" is when only Mrs. Pell is listed, are left as they are.
+// Makes the two changes to plain tokens that depend on the cast. The words of each name become one
+// token that says whose it is. And outside those names, an initial gives back a period that ends
+// its sentence.
 pub fn Names.recognize(self, tokens: [Token]) -> List<Token> {
   var found = List<Token>(), at = 0
   while at < tokens.size {
+    // "Mr. Pell" is nobody's name when only Mrs. Pell is listed.
     follows_title =
       found.last() is some(last) and last.shape == :capitalized and is_title(last.word)
     if not follows_title and @leading_name(tokens[at..]) is some((owner, size)) {
@@ -52,14 +53,7 @@ pub fn Names.recognize(self, tokens: [Token]) -> List<Token> {
       found.push(Token { span, word: "", shape: :capitalized, character: owner })
       at += size
     } else if @hides_full_stop(tokens, at) {
-      span = tokens[at].span
-      found.push(Token { ..tokens[at], span: Span { ..span, end: span.end - 1 } })
-      found.push(Token {
-        span: Span { ..span, start: span.end - 1 },
-        word: ".",
-        shape: :punctuation,
-      })
-
+      found += tokens[at].parted_from_period()
       at += 1
     } else {
       found.push(tokens[at])
@@ -73,7 +67,7 @@ pub fn Names.recognize(self, tokens: [Token]) -> List<Token> {
 // Whether the period that was taken for an abbreviation's ends a sentence, as it does in "no plan
 // B. Ida said" and "Baker St. Ida said", but not in "J. Avery said" or "at St. Ida’s".
 fn Names.hides_full_stop(self, tokens: [Token], at: Int) -> Bool {
-  if at == 0 or not tokens[at].has_period() { return false }
+  if at == 0 or not tokens[at].has_period { return false }
   (previous, next) = (tokens[at - 1], tokens.get(at + 1) else return false)
   is_street = tokens[at].word == "st" and may_be_name(previous)
   if not is_street and not tokens[at].is_initial() { return false }

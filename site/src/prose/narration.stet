@@ -86,7 +86,9 @@ pub fn last_topic(sentences: [Sentence]) -> Topic? {
     person = main_person(sentence)
 
     // A narrator who isn't listed is nobody's "he" or "she".
-    if person is some(mention) and mention.subject is :stranger(name) and name != unlisted_narrator {
+    if person is some(mention)
+        and mention.subject is :stranger(name)
+        and name != unlisted_narrator {
       return Topic { stranger: if leaves(sentence, mention) { none } else { name } }
     }
 

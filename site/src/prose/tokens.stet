@@ -3,8 +3,17 @@ import unicode
 import ./span { Span }
 
 // `word` is in lower case, with straight apostrophes. Punctuation is left as it's written.
-// `character` is who the token names, which ./names fills in.
-pub data Token { span: Span, word: Text, shape: Shape, character: Int? = none }
+pub data Token {
+  span: Span,
+  word: Text,
+  shape: Shape,
+  // Whether it's a title or an initial that has taken in one period, as "Mr." and "J." do. The
+  // period is in its span, and not in its word.
+  has_period: Bool = false,
+  // Whom it names, which ./names fills in.
+  character: Int? = none,
+}
+
 pub type Shape = lower | capitalized | punctuation
 
 pub const possessive = "'s"
@@ -16,11 +25,17 @@ const abbreviations = [
 pub fn Token.is_punctuation(self) -> Bool { @shape == :punctuation }
 pub fn Token.ends_sentence(self) -> Bool { @word is "." | "!" | "?" | "…" }
 
-pub fn Token.is_initial(self) -> Bool { @has_period() and @word.size == 1 }
+pub fn Token.is_initial(self) -> Bool { @has_period and @word.size == 1 }
 
-// Whether it's a title or an initial that has taken in the period after it.
-pub fn Token.has_period(self) -> Bool {
-  @span.size() == @word.size + 1 and may_be_abbreviation(self)
+// The word and its period, as a token each.
+pub fn Token.parted_from_period(self) -> List<Token> {
+  require @has_period
+
+  period = Span { start: @span.end - 1, end: @span.end }
+  [
+    Token { ..self, span: Span { ..@span, end: period.start }, has_period: false },
+    Token { span: period, word: ".", shape: :punctuation },
+  ]
 }
 
 // The word at a position, or "" beyond either end.
@@ -44,6 +59,8 @@ pub fn tokenize(text: Str, within: Span) -> List<Token> {
     if is_word_char(char) {
       push_word(edit tokens, text, span, if unicode.is_lower(char) { :lower } else { :capitalized })
     } else if char == '.' and edit tokens.last() is some(last) and is_abbreviated(last, at) {
+      // A second period is taken in too, but "B..." trails off, and is no initial.
+      last.has_period = last.span.cut_from(text).equals_no_case_ascii(last.word)
       last.span.end = end
     } else if char is not ' ' | '\t' | '\n' | '\u{a0}' | '\u{202f}' | '*' | '_' {
       tokens.push(Token { span, word: span.cut_from(text), shape: :punctuation })
@@ -104,12 +121,10 @@ fn push_word(edit tokens: List<Token>, text: Str, span: Span, shape: Shape) {
   }
 }
 
-// Whether a period at this position belongs to a title or an initial, and so ends no sentence.
+// Whether a period at this position seems to belong to a title or an initial. It takes the cast's
+// names to see that it ends a sentence after all, so that's left to ./names.
 fn is_abbreviated(token: Token, period_at: Int) -> Bool {
-  token.span.end == period_at and may_be_abbreviation(token)
-}
-
-fn may_be_abbreviation(token: Token) -> Bool {
+  if token.span.end != period_at or token.shape != :capitalized { return false }
   is_letter = token.word.size == 1 and token.word[0] is 'a'..='z' and token.word != "i"
-  token.shape == :capitalized and (is_letter or abbreviations.has(token.word))
+  is_letter or abbreviations.has(token.word)
 }
