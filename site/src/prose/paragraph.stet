@@ -5,7 +5,7 @@ import ../reader/corrections { keeps_tag }
 import ../story/scene_marks { Person }
 import ./address
 import ./breaks { is_scene_break }
-import ./disputes { Setting }
+import ./disputes { PreviousSpeech }
 import ./later_names { later_names }
 import ./listeners { handovers_in }
 import ./names { Names }
@@ -93,8 +93,9 @@ pub fn Paragraph.new(text: Str, names: Names) -> Paragraph {
     words = quotation.words.cut_from(text)
     ending = tags.ending_of(words)
     following = if after.first() is some(sentence) { tags.after(sentence, ending) } else { none }
-    setting = Setting { previous: quotes.last()?.tag, is_resumed: starts_in_lower_case(words) }
-    nearby = tag_between(before, ending, following, setting)
+    previous = quotes.last()?.tag
+      .map(it => PreviousSpeech { tag: it, is_resumed: starts_in_lower_case(words) })
+    nearby = tag_between(before, ending, following, previous)
     is_doubtful = (nearby?.is_loose else true)
       or (awaits_noun(before) and (ending != :comma or following is none))
     is_phrase = is_doubtful and is_embedded(before, words, after)
@@ -211,16 +212,21 @@ pub fn sentences_of(gap: [tokens.Token], paragraph: Str, names: Names) -> List<S
 // A quotation can lie between two tags. A comma ties it to the one after, as in
 // “No,” said Ruth, “Yes,” spat Tom. Otherwise the one before has already claimed it, as in
 // Ruth said, “No,” kissed Tom, and left.
-fn tag_between(before: [Sentence], ending: Ending, following: Tag?, setting: Setting) -> Tag? {
+fn tag_between(
+  before: [Sentence],
+  ending: Ending,
+  following: Tag?,
+  previous: PreviousSpeech?,
+) -> Tag? {
   if ending == :comma and following is some(tag) and not tag.is_loose { return tag }
 
   leading = (if before.last() is some(sentence) {
-    tags.before(sentence, setting: setting)
+    tags.before(sentence, previous: previous)
   } else {
     none
   }) else return following
 
-  is_outbid = leading == setting.previous
+  is_outbid = leading == previous?.tag
     and ending == :comma
     and following is some(tag)
     and tag.has_verb_first()

@@ -1,6 +1,6 @@
 // Finds the speech tag that follows a quotation or leads into it.
 import ../reader/clues { Subject }
-import ./disputes { Setting, heeding_contrast, is_in_clause, is_overtaken, settled }
+import ./disputes { PreviousSpeech, heeding_contrast, is_in_clause, winner_of }
 import ./span { Span }
 import ./speakers {
   Overheard, is_listening, overheard, speaker_of, subject_in_phrase, verb_position,
@@ -119,51 +119,62 @@ fn with_long_subject(sentence: Sentence, ending: Ending) -> Tag? {
   none
 }
 
-pub fn before(sentence: Sentence, setting: Setting = Setting {}) -> Tag? {
+pub fn before(sentence: Sentence, previous: PreviousSpeech? = none) -> Tag? {
   last = try sentence.tokens.last()
   if last.is_punctuation() and last.word is not "," | ":" | "—" | "-" { return none }
 
+  found = candidates_in(sentence)
+  var rivals = found.filter(it => it.role != :passive).map(it => it.tag)
+  if rivals.is_empty() { return found.first()?.tag }
+
+  // Only the quotation before shows that "spat Ida" is a tag.
+  if found.last()?.role != :main
+      and previous?.tag is some(tag)
+      and tag.is_loose
+      and sentence.token_at(tag.verb_span.start) is not none {
+    rivals.push(tag)
+  }
+
+  winner_of(sentence, rivals, previous)
+}
+
+// A tag that could lead into the quotation, and the part that its verb has in the sentence.
+type Candidate { tag: Tag, role: Role }
+
+type Role =
+  | main       // No verb before it need be looked at.
+  | in_clause  // As in "when Tom shouted", which an earlier verb may outweigh.
+  | passive    // As in "said Ruth, who had been warned", which gives way to any other.
+
+// From the sentence's end, back as far as the first main one.
+fn candidates_in(sentence: Sentence) -> List<Candidate> {
   last_heard = last_overheard(sentence)
-  var in_passing: Tag? = none, in_clause: Tag? = none
+  var found = List<Candidate>()
   for verb in reverse 0..sentence.tokens.size {
     tag = if last_heard is some(heard) and heard.includes(sentence, verb) {
-      ending: Ending = if verb + 2 == sentence.tokens.size and last.is_punctuation() {
-        :comma
-      } else {
-        :open
-      }
-
-      overheard_tag(sentence, Overheard { ..heard, verb }, ending) else continue
+      overheard_tag(sentence, Overheard { ..heard, verb }, ending_after(sentence, verb))
+        else continue
     } else {
       if not leads_into_speech(sentence, verb) { continue }
       leading_tag(sentence, verb) else break
     }
 
-    // One such as "warned" in "said Ruth, who had been warned," gives way to any other.
-    if forms_of_be.has(sentence.word(sentence.before_adverbs(verb) - 1)) {
-      if in_passing is none { in_passing = tag }
-      continue
-    }
-
-    best = match in_clause {
-      some(later) => settled(sentence, tag, later, setting)
-      none => Tag { ..tag, is_disputed: tag.is_disputed or is_overtaken(sentence, tag, setting) }
-    }
-
-    if not is_in_clause(sentence, verb) { return best }
-    in_clause = best
+    role = role_of(sentence, verb)
+    found.push(Candidate { tag, role })
+    if role == :main { break }
   }
 
-  later = in_clause else return in_passing
+  found
+}
 
-  // Only the quotation before shows that "spat Ida" is a tag.
-  if setting.previous is some(loose)
-      and loose.is_loose
-      and sentence.token_at(loose.verb_span.start) is not none {
-    return settled(sentence, loose, later, setting)
-  }
+fn role_of(sentence: Sentence, verb: Int) -> Role {
+  if forms_of_be.has(sentence.word(sentence.before_adverbs(verb) - 1)) { return :passive }
+  if is_in_clause(sentence, verb) { :in_clause } else { :main }
+}
 
-  later
+// Punctuation that's all that follows a verb ties it to the quotation, as a comma would.
+fn ending_after(sentence: Sentence, verb: Int) -> Ending {
+  if verb + 2 == sentence.tokens.size and sentence.pauses_at(verb + 1) { :comma } else { :open }
 }
 
 fn last_overheard(sentence: Sentence) -> Overheard? {

@@ -103,6 +103,23 @@ test "a line is for whoever says it, though someone else opens its sentence or i
   expect heard(text).speakers() == speakers
 }
 
+test "each way that two people's verbs can stand gives the line to one of them, or to neither" {
+  (sentence, speakers) = each(
+    ("Ida screamed when Tom shouted,", "Tom"),
+    ("Ida screamed, when Tom shouted,", "?"),
+    ("Ida screamed when Tom shouted the news,", "?"),
+    ("Ida replied, when Tom asked,", "Ida"),
+    ("Ida whispered as Tom continued,", "Ida"),
+    ("Ida whispered as Tom shouted,", "Tom"),
+    ("Ida whispered, as Tom shouted,", "?"),
+    ("Ida said when Tom shouted,", "?"),
+    ("Ida said, as Tom shouted,", "Ida"),
+    ("“Yes,” said Ida, just as Tom shouted,", "Ida Tom"),
+    ("“Yes,” said Ida when Tom asked,", "Ida ?"),
+  )
+  expect heard("{sentence} “No.”").speakers() == speakers
+}
+
 test "in a sentence with two people, a tag is for whoever does the saying, or its line is unclear" {
   verb = each("shouted", "whispered", "asked", "said", "called")
   for (speaker, other) in [
