@@ -1,23 +1,20 @@
 // Gathers the clues that one paragraph holds, without looking at any other.
-import unicode
 import ../reader/clues { Clues, Handover, Subject }
 import ../reader/corrections { keeps_tag }
 import ../story/scene_marks { Person }
 import ./address
 import ./breaks { is_scene_break }
-import ./disputes { PreviousSpeech }
 import ./later_names { later_names }
 import ./listeners { handovers_in }
 import ./names { Names }
 import ./narration { Narration, Topic, first_named, last_topic, subjects_of }
-import ./people { has_rival_subjects }
 import ./quotations { Quotation }
 import ./sightings { people_seen }
 import ./span { Span }
 import ./subjects { Sentence }
-import ./tags { Ending, Tag }
+import ./tagging { Tagging }
+import ./tags { Tag }
 import ./tokens
-import ./vocabulary { determiners, speech_verbs }
 
 // `ending` is the narration after the last quotation, which is all of it if there's none.
 // `last_topic` is what the last sentence of that is about. `subjects` are those whom any of its
@@ -40,7 +37,7 @@ pub data Quote {
   clues: Clues,
   actors: List<Subject>,
   topic: Topic?,
-  is_lone_call: Bool,
+  is_lone_call: Bool = false,
 }
 
 pub fn Paragraph.has_speech(self) -> Bool { @quotes.any(quote => quote.clues.place != :phrase) }
@@ -77,93 +74,102 @@ pub fn Paragraph.new(text: Str, names: Names) -> Paragraph {
   claim every at, quote in result.quotes { is_shared_with(result.quotes, at, quote.clues) }
 
   found = quotations.find(text)
-  gaps = gaps_around(found, text.size).map(gap => names.recognize(tokens.tokenize(text, gap)))
+  words = gaps_around(found, text.size).map(gap => names.recognize(tokens.tokenize(text, gap)))
+  gaps = words.map(gap => sentences_of(gap, text, names))
+  outline = Outline(text, names, found, gaps)
 
-  var quotes = List<Quote>()
-  var before = sentences_of(gaps[0], text, names)
-  var narration = Narration.of(before, none, none)
-  var topic = last_topic(before), is_in_tagged_sentence = false
-  for index, quotation in found {
-    invariant quotes.size == index
-    invariant every at, quote in quotes {
-      quote.quotation == found[at] and quote.clues.tag == quote.tag?.subject
-    }
-
-    after = sentences_of(gaps[index + 1], text, names)
-    words = quotation.words.cut_from(text)
-    ending = tags.ending_of(words)
-    following = if after.first() is some(sentence) { tags.after(sentence, ending) } else { none }
-    previous = quotes.last()?.tag
-      .map(it => PreviousSpeech { tag: it, is_resumed: starts_in_lower_case(words) })
-    nearby = tag_between(before, ending, following, previous)
-    is_doubtful = (nearby?.is_loose else true)
-      or (awaits_noun(before) and (ending != :comma or following is none))
-    is_phrase = is_doubtful and is_embedded(before, words, after)
-    is_disputed = nearby?.is_disputed else false
-    tag = if is_phrase or is_disputed { none } else { nearby }
-    next_narration = Narration.of(after, narration.antecedent, tag)
-
-    var clues = Clues { mentioned: narration.mentioned, events: narration.events }
-
-    var is_lone_call = false
-    if is_phrase {
-      clues.place = :phrase
-    } else {
-      clues.tag = tag?.subject
-      if tag is some(joint) and joint.subject == :several {
-        clues.joint_speakers = joint_speakers(joint, text, names)
-      }
-
-      clues.has_unread_tag = following is none
-        and after.first() is some(sentence)
-        and tags.may_hide_speaker(sentence, ending)
-      clues.has_rival_subjects =
-        is_disputed or (tag is none and not is_in_tagged_sentence and is_led_by_rivals(before))
-      clues.action = if narration.last_actor is not none {
-        narration.last_actor
-      } else if clues.has_unread_tag and tags.passes_for_tag(after[0], ending) {
-        // Tom isn't the speaker in: “No,” the waiter spat, and Tom flinched.
-        Narration.of(after[1..], narration.antecedent, none).first_actor
-      } else {
-        next_narration.first_actor
-      }
-
-      is_tag_next =
-        following is not none or (clues.has_unread_tag and tags.passes_for_tag(after[0], ending))
-      clues.named_after = first_named(after[if is_tag_next { 1 } else { 0 }..])
-
-      speech = names.recognize(tokens.tokenize(text, quotation.words))
-      clues.addressed = address.addressed(speech)
-      clues.own_calls = clues.addressed
-
-      // The name isn't the whole line in: “Tom,” said Ruth, “come here.”
-      is_split = index + 1 < found.size and after is [only] and only.ends_in_comma()
-      is_lone_call = not is_split and address.is_lone_call(speech)
-    }
-
-    quotes.push(Quote { quotation, tag, clues, actors: narration.actors, topic, is_lone_call })
-
-    // The rest of a quotation's own sentence isn't a sentence of narration.
-    has_tail = after.first() is some(rest) and (following is not none or tags.goes_on(rest, ending))
-    topic = last_topic(after[if has_tail { 1 } else { 0 }..])
-    is_in_tagged_sentence =
-      has_tail and after.size == 1 and (tag is not none or is_in_tagged_sentence)
-    (before, narration) = (after, next_narration)
-  }
-
+  var quotes = List.filled_by(found.size, index => outline.quote_at(index))
   subjects = quotes.filter_map(quote => quote.clues.tag)
   is_one_turn = subjects.all(subject => subject == subjects[0])
-  handovers = handovers_of(quotes, gaps, text, names, is_one_turn)
+  handovers = handovers_of(quotes, gaps, text, is_one_turn)
   share_clues(edit quotes, is_one_turn, handovers)
   Paragraph {
     text,
     is_break: is_scene_break(text),
     quotes,
-    ending: narration,
-    last_topic: topic,
+    ending: outline.narrations[found.size],
+    last_topic: outline.topic_of_gap(found.size),
     is_one_turn,
-    subjects: gaps.flat_map(gap => subjects_of(sentences_of(gap, text, names))),
+    subjects: gaps.flat_map(gap => subjects_of(gap)),
   }
+}
+
+// A paragraph's parts. The quotation at an index lies between the gap at that index and the next.
+// There's a tagging for each quotation, and a narration for each gap.
+type Outline {
+  text: Str,
+  names: read Names,
+  found: [Quotation],
+  gaps: [List<Sentence>],
+  taggings: List<Tagging>,
+  narrations: List<Narration>,
+}
+
+fn Outline.new(text: Str, names: Names, found: [Quotation], gaps: [List<Sentence>]) -> Outline {
+  var taggings = List<Tagging>(), narrations: List<Narration> = [Narration.of(gaps[0], none, none)]
+  for index, quotation in found {
+    (before, after) = (gaps[index], gaps[index + 1])
+    tagging = Tagging(before, quotation.words.cut_from(text), after, taggings.last())
+    narrations.push(Narration.of(after, narrations[index].antecedent, tagging.tag()))
+    taggings.push(tagging)
+  }
+
+  Outline { text, names, found, gaps, taggings, narrations }
+}
+
+// It has just its own clues, until `share_clues` adds those of the paragraph's other quotations.
+fn Outline.quote_at(self, index: Int) -> Quote {
+  (quotation, tagging, narration) = (@found[index], @taggings[index], @narrations[index])
+  var quote = Quote {
+    quotation,
+    tag: tagging.tag(),
+    clues: Clues { mentioned: narration.mentioned, events: narration.events },
+    actors: narration.actors,
+    topic: @topic_of_gap(index),
+  }
+
+  if tagging.finding == :phrase {
+    quote.clues.place = :phrase
+    return quote
+  }
+
+  speech = @names.recognize(tokens.tokenize(@text, quotation.words))
+  called = address.addressed(speech)
+  quote.is_lone_call = not @is_split(index) and address.is_lone_call(speech)
+  quote.clues = Clues {
+    ..take quote.clues,
+    tag: quote.tag?.subject,
+    joint_speakers: joint_speakers(quote.tag, @text, @names),
+    has_unread_tag: tagging.tail.may_hide_speaker,
+    has_disputed_speaker: tagging.finding == :disputed,
+    action: @action_near(index),
+    named_after: first_named(@gaps[index + 1][if tagging.tail.is_tag { 1 } else { 0 }..]),
+    addressed: called,
+    own_calls: called,
+  }
+
+  quote
+}
+
+// The last to act before a quotation, or else the first to act after it.
+fn Outline.action_near(self, index: Int) -> Subject? {
+  before = @narrations[index]
+  if before.last_actor is not none { return before.last_actor }
+  if @taggings[index].tail != :unread_tag { return @narrations[index + 1].first_actor }
+
+  // Tom isn't the speaker in: “No,” the waiter spat, and Tom flinched.
+  Narration.of(@gaps[index + 1][1..], before.antecedent, none).first_actor
+}
+
+// The rest of a quotation's own sentence isn't a sentence of narration.
+fn Outline.topic_of_gap(self, index: Int) -> Topic? {
+  has_tail = index > 0 and @taggings[index - 1].tail != :ended
+  last_topic(@gaps[index][if has_tail { 1 } else { 0 }..])
+}
+
+// Whether a speech goes on after its tag, as in: “Tom,” said Ruth, “come here.”
+fn Outline.is_split(self, index: Int) -> Bool {
+  index + 1 < @found.size and @gaps[index + 1] is [only] and only.ends_in_comma()
 }
 
 // Reads its narration again with other names, and keeps its quotations and their tags.
@@ -176,7 +182,7 @@ pub fn Paragraph.reread(self, names: Names) -> Paragraph {
     (quote, fresh) = (@quotes[index], again.quotes[index])
     clues = Clues {
       ..quote.clues,
-      has_rival_subjects: quote.clues.has_rival_subjects and fresh.clues.has_rival_subjects,
+      has_disputed_speaker: quote.clues.has_disputed_speaker and fresh.clues.has_disputed_speaker,
       action: fresh.clues.action,
       named_after: fresh.clues.named_after,
       handovers: fresh.clues.handovers.filter(
@@ -209,71 +215,19 @@ pub fn sentences_of(gap: [tokens.Token], paragraph: Str, names: Names) -> List<S
   tokens.sentences(gap).map(words => Sentence { tokens: words, paragraph, names })
 }
 
-// A quotation can lie between two tags. A comma ties it to the one after, as in
-// “No,” said Ruth, “Yes,” spat Tom. Otherwise the one before has already claimed it, as in
-// Ruth said, “No,” kissed Tom, and left.
-fn tag_between(
-  before: [Sentence],
-  ending: Ending,
-  following: Tag?,
-  previous: PreviousSpeech?,
-) -> Tag? {
-  if ending == :comma and following is some(tag) and not tag.is_loose { return tag }
-
-  leading = (if before.last() is some(sentence) {
-    tags.before(sentence, previous: previous)
-  } else {
-    none
-  }) else return following
-
-  is_outbid = leading == previous?.tag
-    and ending == :comma
-    and following is some(tag)
-    and tag.has_verb_first()
-  if is_outbid { following } else { leading }
-}
-
-fn joint_speakers(tag: Tag, paragraph: Str, names: Names) -> List<Person> {
-  words = names.recognize(tokens.tokenize(paragraph, tag.subject_span))
+fn joint_speakers(tag: Tag?, paragraph: Str, names: Names) -> List<Person> {
+  some(Tag { subject: :several, subject_span, .. }) = tag else return []
+  words = names.recognize(tokens.tokenize(paragraph, subject_span))
   people_seen(Sentence { tokens: words, paragraph, names })
     .filter_map(speaker => speaker.subject.voice()?.person())
-}
-
-fn is_led_by_rivals(before: [Sentence]) -> Bool {
-  before.last() is some(sentence) and sentence.ends_in_comma() and has_rival_subjects(sentence)
-}
-
-// Whether quoted words are part of the narrator's own sentence, as a title or a sneer is.
-fn is_embedded(before: [Sentence], words: Str, after: [Sentence]) -> Bool {
-  var rest = words
-  ends_bare = rest.next_back() is some(last) and unicode.is_letter(last)
-  follows_word =
-    before.last() is some(sentence) and not sentence.pauses_at(sentence.tokens.size - 1)
-  leads_on = after.first() is some(sentence) and sentence.tokens[0].shape == :lower
-  (follows_word and (starts_in_lower_case(words) or ends_bare)) or (ends_bare and leads_on)
-}
-
-fn starts_in_lower_case(words: Str) -> Bool {
-  var rest = words
-  rest.next_char() is some(first) and unicode.is_lower(first)
-}
-
-// "Asked about the" awaits one, but "whispered a" leads into speech, and so may "said to her".
-fn awaits_noun(before: [Sentence]) -> Bool {
-  sentence = before.last() else return false
-  last = sentence.tokens.size - 1
-  word = sentence.word(last)
-  ((determiners.has(word) and word != "her") or word == "so-called" or word == tokens.possessive)
-    and not speech_verbs.has(sentence.word(last - 1))
 }
 
 // For each quotation, those anywhere in its paragraph. A look counts only if its turn has a
 // question.
 fn handovers_of(
   quotes: [Quote],
-  gaps: [List<tokens.Token>],
+  gaps: [List<Sentence>],
   text: Str,
-  names: Names,
   is_one_turn: Bool,
 ) -> List<List<Handover>> {
   if quotes.is_empty() { return [] }
@@ -282,7 +236,7 @@ fn handovers_of(
   var found = List<Handover>()
   for index, gap in gaps {
     beside = quotes[max(index - 1, 0)..min(index + 1, quotes.size)].filter_map(quote => quote.tag)
-    for handover in handovers_in(sentences_of(gap, text, names), beside) {
+    for handover in handovers_in(gap, beside) {
       latest = Handover { ..handover, follows_calls: last_call < index < quotes.size }
       found.retain(earlier => earlier != latest)
       found.push(latest)

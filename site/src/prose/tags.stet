@@ -45,7 +45,7 @@ fn follows_comma(sentence: Sentence, ending: Ending) -> Bool {
 }
 
 // Whether these words are the rest of the quotation's own sentence.
-pub fn goes_on(sentence: Sentence, ending: Ending) -> Bool {
+fn goes_on(sentence: Sentence, ending: Ending) -> Bool {
   follows_comma(sentence, ending) or sentence.tokens.get(sentence.first_word_at())?.shape == :lower
 }
 
@@ -59,10 +59,25 @@ pub fn passes_for_tag(sentence: Sentence, ending: Ending) -> Bool {
     or not (is_link(phrase[0].word) or phrase[0].word.ends_with("ing"))
 }
 
-// Whether words that `after` couldn't read may name the speaker. An aside between dashes doesn't.
-pub fn may_hide_speaker(sentence: Sentence, ending: Ending) -> Bool {
-  follows_comma(sentence, ending)
-    or (passes_for_tag(sentence, ending) and not sentence.pauses_at(0))
+// The rest of a quotation's own sentence.
+pub table Tail | is_tag: Bool | may_hide_speaker: Bool {
+  read_tag     | true         | false  // “No,” said Ruth.
+  unread_tag   | true         | true   // “No,” the waiter spat.
+  tied_words   | false        | true   // “Here,” and a key fell.
+  aside        | false        | false  // “Wait”—a long pause—
+  ended        | false        | false  // “No.” A door slammed.
+}
+
+// For words that `after` couldn't read.
+pub fn unread_tail(sentence: Sentence, ending: Ending) -> Tail {
+  if not goes_on(sentence, ending) { return :ended }
+
+  is_tied = follows_comma(sentence, ending)
+  if (is_tied or not sentence.pauses_at(0)) and passes_for_tag(sentence, ending) {
+    return :unread_tag
+  }
+
+  if is_tied { :tied_words } else { :aside }
 }
 
 pub fn after(sentence: Sentence, ending: Ending) -> Tag? {

@@ -77,8 +77,10 @@ pub data Clues {
   // Whether the sentence of a quotation in its paragraph goes on, in words that couldn't be read as
   // a tag.
   has_unread_tag: Bool = false,
-  // Whether a sentence about different people leads into it by a comma, with no tag that was read.
-  has_rival_subjects: Bool = false,
+  // Whether the sentence that leads into it leaves open who does the saying. It may have a tag
+  // that's disputed, as in "It wasn’t Tom who said", or no tag and two people, as in "Ruth sat, and
+  // Tom spat,".
+  has_disputed_speaker: Bool = false,
   // Who acts nearest to it in its own paragraph.
   action: Subject? = none,
   // Who acts, or keeps silent, at the end of the narration just before its paragraph.
@@ -146,7 +148,7 @@ pub fn Clues.points_to(self, stranger: Str) -> Bool {
   @action == :stranger(stranger) or @lead_in == :stranger(stranger)
 }
 
-fn Clues.hides_tag(self) -> Bool { @has_unread_tag or @has_rival_subjects }
+fn Clues.hides_tag(self) -> Bool { @has_unread_tag or @has_disputed_speaker }
 
 // A name that answers a question calls nobody, unless it's the asker's. `earlier` has the verdicts
 // on the scene's lines before this one.

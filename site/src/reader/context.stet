@@ -70,7 +70,7 @@ spec fn keeps_clues(own: Clues, given: Clues) -> Bool {
     and given.later_tag == own.later_tag
     and given.later_name == own.later_name
     and (own.nearest_tag() is none or given.covering_tag == own.covering_tag)
-    and given.has_rival_subjects == own.has_rival_subjects
+    and given.has_disputed_speaker == own.has_disputed_speaker
     and given.has_unread_tag == own.has_unread_tag
     and given.action == own.action
     and given.addressed == own.addressed

@@ -66,7 +66,7 @@ fn reread_without(
 fn tells_of(paragraph: Paragraph, people: [Person]) -> Bool {
   if people.is_empty() { return false }
   paragraph.subjects.any(person => people.has(person))
-    or paragraph.quotes.any(quote => quote.clues.has_rival_subjects)
+    or paragraph.quotes.any(quote => quote.clues.has_disputed_speaker)
 }
 
 fn corrected(scene: [Clues], corrections: Corrections) -> List<Clues> {

@@ -187,7 +187,7 @@ pub fn Memory.judge(self, clues: Clues) -> Verdict {
     }
   }
 
-  if clues.has_rival_subjects and clues.nearest_tag() is none { return :unclear(:unread_tag) }
+  if clues.has_disputed_speaker and clues.nearest_tag() is none { return :unclear(:unread_tag) }
 
   verdict = @by_tag_or_guess(clues)
   name = clues.stranger_before else return verdict
@@ -270,7 +270,7 @@ fn Memory.only_fit(self, fits: [CharacterId], clues: Clues) -> CharacterId? {
 
 // The guesses, from the strongest to the weakest.
 fn Memory.guess(self, clues: Clues) -> Verdict {
-  if clues.has_rival_subjects { return :unclear(:unread_tag) }
+  if clues.has_disputed_speaker { return :unclear(:unread_tag) }
 
   match clues.place {
     :phrase => return :unclear(:phrase)

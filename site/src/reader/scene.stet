@@ -233,7 +233,7 @@ pub spec fn obeys_tag_with(clues: Clues, later_name: CharacterId?, verdict: Verd
 
 spec fn ruling_tag(clues: Clues) -> Subject? {
   if clues.tag is not none { return clues.tag }
-  if clues.later_tag is none and not clues.has_unread_tag and not clues.has_rival_subjects {
+  if clues.later_tag is none and not clues.has_unread_tag and not clues.has_disputed_speaker {
     clues.covering_tag
   } else {
     clues.later_tag
@@ -265,7 +265,7 @@ spec fn is_named_later(clues: Clues, fits: [CharacterId]) -> Bool {
 }
 
 // With no tag of its own, a line goes on from the one before it in its paragraph, unless a stranger
-// or an unread tag for one of two people has come between them.
+// or a sentence that puts the speaker in dispute has come between them.
 spec fn stays_in_turn(scene: [Clues], earlier: [Verdict], verdict: Verdict) -> Bool {
   opaque
   clues = scene.get(earlier.size) else return true
@@ -273,17 +273,17 @@ spec fn stays_in_turn(scene: [Clues], earlier: [Verdict], verdict: Verdict) -> B
   clues.place != :same_paragraph
     or ruling_tag(clues) is not none
     or clues.stranger_before is not none
-    or clues.has_rival_subjects
+    or clues.has_disputed_speaker
     or previous.voice() is none
     or verdict.voice() == previous.voice()
 }
 
 pub spec fn heeds_unread_tag(clues: Clues, verdict: Verdict) -> Bool {
-  if clues.has_rival_subjects and ruling_tag(clues) is none {
+  if clues.has_disputed_speaker and ruling_tag(clues) is none {
     return verdict == :unclear(:unread_tag)
   }
 
-  if not clues.has_unread_tag and not clues.has_rival_subjects {
+  if not clues.has_unread_tag and not clues.has_disputed_speaker {
     return verdict != :unclear(:unread_tag)
   }
 
@@ -306,7 +306,7 @@ spec fn heeds_stranger(clues: Clues, verdict: Verdict) -> Bool {
     if clues.named_after is some(actor) and not fits.has(actor) { return verdict is :unclear(_) }
   }
 
-  if ruling_tag(clues) is none and clues.has_rival_subjects { return verdict is :unclear(_) }
+  if ruling_tag(clues) is none and clues.has_disputed_speaker { return verdict is :unclear(_) }
   match clues.named_after {
     some(actor) if not clues.addressed.has(actor) => verdict == :heard(actor, :action)
     else => verdict is :unclear(_)
