@@ -1,8 +1,7 @@
 // All that the reader is told about a quotation. What the novelist meant isn't among it.
 import ../story/cast { CharacterId }
 import ../story/scene_marks { Person }
-import ./settling { called_by }
-import ./verdict { Verdict, Voice }
+import ./verdict { Voice }
 
 // Whom a tag or a sentence is about.
 pub type Subject =
@@ -96,8 +95,6 @@ pub data Clues {
   own_calls: List<CharacterId> = [],
   // Its paragraph's, whoever makes them.
   handovers: List<Handover> = [],
-  // Whether the last of those addressed is there by a handover, which ./handovers works out.
-  is_handed_over: Bool = false,
   // How many lines back the question is, if the first of those names is a whole line just after
   // one.
   lines_since_question: Size? = none,
@@ -106,14 +103,36 @@ pub data Clues {
   events: List<Event> = [],
   // Whom the novelist has marked as there from the start, if this is its scene's first line.
   there_by_mark: List<Voice> = [],
-  // The rest depend on who's there, so ./company fills them in from those events. First, who has
-  // left, and everyone whom another exit could be about, as in "she left" or "the porter left".
+}
+
+// A line's clues once the reader has reached it, with all that depends on the lines before.
+// ./settling makes it.
+pub data Settled {
+  // An answer is no longer among those addressed, and a handover's listener is.
+  clues: Clues,
+  // Whether the last of those addressed is there by a handover.
+  is_handed_over: Bool = false,
+  changes: Changes,
+  pair: Pair?,
+}
+
+// The two who are there, if there's surely nobody else.
+pub type Pair = (Voice, Voice)
+
+// Who has come and gone since the line before.
+pub data Changes {
   departed: List<Voice> = [],
+  // Everyone whom another exit could be about, as in "she left" or "the porter left".
   may_have_left: List<Voice> = [],
   // Who has come in or come back, and so is clear of any exit before that.
   entered: List<Voice> = [],
-  // The two who are there, if there's surely nobody else.
-  pair: (Voice, Voice)? = none,
+}
+
+// Someone who's back before the next line has missed none of the talk.
+pub fn Changes.admit(edit self, voice: Voice) {
+  @departed.retain(other => other != voice)
+  @may_have_left.retain(other => other != voice)
+  @entered.push(voice)
 }
 
 // A tag that couldn't be read is still nearer than another paragraph's.
@@ -149,15 +168,3 @@ pub fn Clues.points_to(self, stranger: Str) -> Bool {
 }
 
 fn Clues.hides_tag(self) -> Bool { @has_unread_tag or @has_disputed_speaker }
-
-// A name that answers a question calls nobody, unless it's the asker's. `earlier` has the verdicts
-// on the scene's lines before this one.
-pub fn Clues.drop_answer(edit self, earlier: [Verdict]) {
-  claim @addressed == called_by(old self, earlier)
-  claim identical(self, Clues { ..old self, addressed: @addressed })
-
-  back = @lines_since_question else return
-  if not @addressed.is_empty() and earlier.get(earlier.size - back)?.speaker() != @addressed[0] {
-    _ = @addressed.remove(0)
-  }
-}

@@ -1,7 +1,7 @@
 // Who is in a scene, as a reader would have it at one of its lines.
 import ../prose/vocabulary { is_word_for_people }
 import ../story/scene_marks { Person }
-import ./clues { Clues, Event, Party, Subject }
+import ./clues { Changes, Clues, Event, Pair, Party, Subject }
 import ./leads { brings_in, goes_to, points_at, shows }
 import ./verdict { Verdict, Voice, someone_else, unlisted_narrator }
 
@@ -27,29 +27,16 @@ pub type Company {
 
 pub fn Company.new() -> Company { Company { people: Frozen.of(List<Attendee>()) } }
 
-// Takes in the narration before a line and whom the line calls, and adds to its clues who has come
-// and gone.
-pub fn Company.notice(edit self, edit clues: Clues, line: Int) {
-  claim clues == Clues {
-    ..old clues,
-    departed: clues.departed,
-    may_have_left: clues.may_have_left,
-    entered: clues.entered,
-    pair: clues.pair,
-  }
-
-  claim if clues.pair is some((one, other)) { shows_just(@people.value, one, other) }
-  claim every event in clues.events {
-    heeds_exit(event, clues.departed, clues.may_have_left, clues.entered)
-  }
-
+// Takes in the narration before a line and whom the line calls.
+pub fn Company.notice(edit self, clues: Clues, line: Int) -> Changes {
+  claim every event in clues.events { heeds_exit(event, result) }
   claim every person: Person {
     if @has(person) {
-      (old self).has(person) or brings_in(old clues, person) or points_at(old clues, person)
+      (old self).has(person) or brings_in(clues, person) or points_at(clues, person)
     }
   }
 
-  var changes = Changes { departed: clues.departed, may_have_left: clues.may_have_left }
+  var changes = Changes {}
   if @former_name.take() is some(voice) { changes.departed.push(voice) }
   for voice in clues.there_by_mark {
     if @meet(voice, :mark) { changes.admit(voice) }
@@ -62,9 +49,7 @@ pub fn Company.notice(edit self, edit clues: Clues, line: Int) {
     }
   }
 
-  Changes { departed, may_have_left, entered } = take changes
-  (clues.departed, clues.may_have_left, clues.entered) = (departed, may_have_left, entered)
-  clues.pair = @pair()
+  changes
 }
 
 pub spec fn Company.has(self, person: Person) -> Bool {
@@ -85,22 +70,18 @@ fn is_there(people: [Attendee], voice: Voice) -> Bool {
 
 // An exit is passed on for everyone it could mean who hasn't come in since, unless it's that of
 // several people, whom the scene may go with.
-pub spec fn heeds_exit(
-  event: Event,
-  departed: [Voice],
-  may_have_left: [Voice],
-  entered: [Voice],
-) -> Bool {
+pub spec fn heeds_exit(event: Event, changes: Changes) -> Bool {
   match event.move {
-    :departs(character, []) => departed.has(:member(character)) or entered.has(:member(character))
+    :departs(character, []) =>
+      changes.departed.has(:member(character)) or changes.entered.has(:member(character))
     :exits(:unknown | :listed([_]), could_be) => every voice in could_be {
-      may_have_left.has(voice) or entered.has(voice)
+      changes.may_have_left.has(voice) or changes.entered.has(voice)
     }
     else => true
   }
 }
 
-fn Company.pair(self) -> (Voice, Voice)? {
+pub fn Company.pair(self) -> Pair? {
   claim if result is some((one, other)) { shows_just(@people.value, one, other) }
 
   if @people.any(person => person.whereabouts is :may_have_left(_)) { return none }
@@ -114,12 +95,9 @@ fn is_several(voice: Voice) -> Bool {
     and not name.starts_with("one of")
 }
 
-// These are as in Clues.
-type Changes { departed: List<Voice>, may_have_left: List<Voice>, entered: List<Voice> = [] }
-
 fn Company.take_in(edit self, event: Event, edit changes: Changes) {
-  claim heeds_exit(event, changes.departed, changes.may_have_left, changes.entered)
-  claim changes.keeps(old changes)
+  claim heeds_exit(event, changes)
+  claim keeps_changes(old changes, changes)
 
   // Several people's exit counts too, unless they're all who are there. And no exit lets anyone in.
   claim if event.move is :exits(party, could_be) and not (old self).is_everyone(party) {
@@ -157,20 +135,13 @@ fn Company.take_in(edit self, event: Event, edit changes: Changes) {
   }
 }
 
-spec fn Changes.keeps(self, earlier: Changes) -> Bool {
+spec fn keeps_changes(earlier: Changes, later: Changes) -> Bool {
   every voice: Voice {
-    @entered.has(voice)
+    later.entered.has(voice)
       or (not earlier.entered.has(voice)
-        and (@departed.has(voice) or not earlier.departed.has(voice))
-        and (@may_have_left.has(voice) or not earlier.may_have_left.has(voice)))
+        and (later.departed.has(voice) or not earlier.departed.has(voice))
+        and (later.may_have_left.has(voice) or not earlier.may_have_left.has(voice)))
   }
-}
-
-// Someone who's back before the next line has missed none of the talk.
-fn Changes.admit(edit self, voice: Voice) {
-  @departed.retain(other => other != voice)
-  @may_have_left.retain(other => other != voice)
-  @entered.push(voice)
 }
 
 // Whether a party is all who are there, and they're two or more.

@@ -1,15 +1,15 @@
 // Works out whom a line's speaker hands over to, as in: Ruth turned to Tom. “Your turn.”
 import ../story/cast { CharacterId }
-import ./clues { Clues, Handover }
+import ./clues { Clues, Handover, Settled }
 import ./company { Attendee }
 import ./memory { Memory }
 import ./verdict { Verdict, Voice }
 
 // A handover works like a call, and so may itself show who "she" is. So each is tried as one, and
 // counts if the line then goes to whoever made it.
-pub fn listener_of(clues: Clues, before: Memory, people: [Attendee]) -> CharacterId? {
+pub fn listener_of(line: Settled, before: Memory, people: [Attendee]) -> CharacterId? {
   claim if result is some(listener) {
-    any handover in clues.handovers {
+    any handover in line.clues.handovers {
       handover.to == :named(listener)
         or (handover.to.may_be(:member(listener)) and any person in people {
           person.voice == :member(listener) and person.whereabouts == :there
@@ -17,14 +17,15 @@ pub fn listener_of(clues: Clues, before: Memory, people: [Attendee]) -> Characte
     }
   }
 
+  clues = line.clues
   if clues.handovers.is_empty() { return none }
 
   var memory = copy before
-  memory.notice(clues)
+  memory.notice(line)
   for handover in reverse clues.handovers {
     if not clues.addressed.is_empty() and not handover.follows_calls { continue }
     speaker: Voice? = if handover.by is :pronoun(_) {
-      memory.judge(clues).voice()
+      memory.judge(clues, line.pair).voice()
     } else {
       handover.by.voice()
     }
@@ -32,7 +33,7 @@ pub fn listener_of(clues: Clues, before: Memory, people: [Attendee]) -> Characte
     listener = one_meant(handover, speaker, people) else continue
     var tried = copy clues
     tried.addressed.push(listener)
-    verdict = memory.judge(tried)
+    verdict = memory.judge(tried, line.pair)
     if verdict.speaker() != listener and is_speakers(handover, clues, verdict) { return listener }
   }
 

@@ -1,7 +1,7 @@
 // Everything that could give a person a line. The claims about marks show that there's nothing
 // else.
 import ../story/scene_marks { Person }
-import ./clues { Clues, Event, Subject }
+import ./clues { Clues, Event, Pair, Subject }
 import ./verdict { Verdict, Voice }
 
 pub spec fn leads_to(clues: Clues, person: Person) -> Bool {
@@ -40,8 +40,8 @@ pub spec fn may_mean(subject: Subject?, person: Person) -> Bool {
   }
 }
 
-pub spec fn is_in_pair(clues: Clues, person: Person) -> Bool {
-  clues.pair is some((one, other)) and (one.person() == person or other.person() == person)
+pub spec fn is_in_pair(pair: Pair?, person: Person) -> Bool {
+  pair is some((one, other)) and (one.person() == person or other.person() == person)
 }
 
 pub spec fn goes_to(verdict: Verdict, person: Person) -> Bool { is_person(verdict.voice(), person) }

@@ -1,7 +1,7 @@
 // What a reader keeps in mind during one scene, and how that decides the next quotation.
 import ../story/cast { CharacterId }
 import ../story/scene_marks { Person }
-import ./clues { Clues, Subject }
+import ./clues { Clues, Pair, Settled, Subject }
 import ./leads { goes_to, is_in_pair, is_person, points_at }
 import ./scene { heeds_unread_tag, is_bare, obeys_tag }
 import ./talking { is_pair }
@@ -30,45 +30,46 @@ pub data Memory {
 }
 
 // Takes in the narration that comes before a quotation.
-pub fn Memory.notice(edit self, clues: Clues) {
+pub fn Memory.notice(edit self, line: Settled) {
   claim @turns == old @turns and @last_placed == old @last_placed
   claim @nameless_at == old @nameless_at and identical(@unclear_at, old @unclear_at)
   claim @last == old @last and (@asked is none or @asked == old @asked)
   claim every voice: Voice {
     @heard_at.get(voice)
-      == if clues.departed.has(voice) { none } else { (old @heard_at).get(voice) }
+      == if line.changes.departed.has(voice) { none } else { (old @heard_at).get(voice) }
   }
 
   claim every voice: Voice {
     @missing.has(voice)
-      == (((old @missing).has(voice) and not clues.entered.has(voice))
-        or clues.may_have_left.has(voice))
+      == (((old @missing).has(voice) and not line.changes.entered.has(voice))
+        or line.changes.may_have_left.has(voice))
   }
 
   claim every person: Person { not @knows(person) or (old self).knows(person) }
 
-  for voice in clues.entered { _ = @missing.swap_remove(voice) }
-  for voice in clues.may_have_left { @missing.add(voice) }
-  for character in clues.mentioned { @present.add(character) }
-  for voice in clues.entered {
+  changes = line.changes
+  for voice in changes.entered { _ = @missing.swap_remove(voice) }
+  for voice in changes.may_have_left { @missing.add(voice) }
+  for character in line.clues.mentioned { @present.add(character) }
+  for voice in changes.entered {
     if voice is :member(character) { @present.add(character) }
   }
 
-  for voice in clues.departed {
+  for voice in changes.departed {
     if voice is :member(character) { _ = @present.swap_remove(character) }
   }
 
-  @heard_at.retain((voice, _) => not clues.departed.has(voice))
+  @heard_at.retain((voice, _) => not changes.departed.has(voice))
   if @asked is some(asked)
-      and (clues.departed.has(:member(asked)) or clues.may_have_left.has(:member(asked))) {
+      and (changes.departed.has(:member(asked)) or changes.may_have_left.has(:member(asked))) {
     @asked = none
   }
 }
 
-pub fn Memory.remember(edit self, clues: Clues, verdict: Verdict) {
+pub fn Memory.remember(edit self, line: Settled, verdict: Verdict) {
   claim if verdict.voice() is some(speaking) {
     @last == speaking
-      and @asked == clues.addressed.last()
+      and @asked == line.clues.addressed.last()
       and @last_placed == speaking
       and @turns == old @turns + (if old @last_placed == speaking { 0 } else { 1 })
       and @heard_at.get(speaking) == @turns
@@ -89,7 +90,7 @@ pub fn Memory.remember(edit self, clues: Clues, verdict: Verdict) {
 
   claim every tag: Subject {
     @unclear_at.get(tag)
-      == if verdict is :unclear(_) and tag is :pronoun(_) and clues.tag == tag {
+      == if verdict is :unclear(_) and tag is :pronoun(_) and line.clues.tag == tag {
         some(@turns)
       } else {
         (old @unclear_at).get(tag)
@@ -98,22 +99,22 @@ pub fn Memory.remember(edit self, clues: Clues, verdict: Verdict) {
 
   claim every person: Person {
     if @knows(person) {
-      (old self).knows(person) or goes_to(verdict, person) or points_at(clues, person)
+      (old self).knows(person) or goes_to(verdict, person) or points_at(line.clues, person)
     }
   }
 
-  if verdict is not :unclear(:phrase) { @hear(clues, verdict) }
+  if verdict is not :unclear(:phrase) { @hear(line, verdict) }
   if verdict is :unclear(:unread_tag | :several) { @nameless_at = @turns }
-  if verdict is :unclear(_) and clues.tag is some(tag) and tag is :pronoun(_) {
+  if verdict is :unclear(_) and line.clues.tag is some(tag) and tag is :pronoun(_) {
     @unclear_at[tag] = @turns
   }
 }
 
-fn Memory.hear(edit self, clues: Clues, verdict: Verdict) {
+fn Memory.hear(edit self, line: Settled, verdict: Verdict) {
   @last = verdict.voice()
-  @asked = clues.addressed.last()
-  @was_handed_over = clues.is_handed_over
-  for character in clues.addressed { @present.add(character) }
+  @asked = line.clues.addressed.last()
+  @was_handed_over = line.is_handed_over
+  for character in line.clues.addressed { @present.add(character) }
   if verdict.speaker() is some(speaker) { @present.add(speaker) }
 
   voice = verdict.voice() else return
@@ -123,7 +124,7 @@ fn Memory.hear(edit self, clues: Clues, verdict: Verdict) {
   _ = @missing.swap_remove(voice)
 }
 
-pub fn Memory.judge(self, clues: Clues) -> Verdict {
+pub fn Memory.judge(self, clues: Clues, pair: Pair?) -> Verdict {
   claim obeys_tag(clues, result)
   claim heeds_unread_tag(clues, result)
   claim if result is :heard(speaker, reason) and clues.addressed.has(speaker) {
@@ -132,7 +133,7 @@ pub fn Memory.judge(self, clues: Clues) -> Verdict {
 
   claim if clues.stranger_before is none
       and clues.resolved_tag() is some(:pronoun(fits))
-      and @only_fit(fits, clues) is some(speaker) {
+      and @only_fit(fits, clues, pair) is some(speaker) {
     result == :heard(speaker, :pronoun)
   }
 
@@ -143,7 +144,7 @@ pub fn Memory.judge(self, clues: Clues) -> Verdict {
 
   claim if result is :heard(_, :turn_taking(_) | :two_alone(_) | :address) { not @may_have_third() }
   claim if result is :heard(speaker, :two_alone(partner)) {
-    @are_alone(clues, partner, :member(speaker))
+    @are_alone(pair, partner, :member(speaker))
       and not @has_third_pronoun(:member(speaker), partner)
   }
 
@@ -155,8 +156,8 @@ pub fn Memory.judge(self, clues: Clues) -> Verdict {
   claim if result is :heard(speaker, :address) {
     any partner: Voice {
       @are_only_talkers(:member(speaker), partner)
-        or @are_alone(clues, partner, :member(speaker))
-        or @are_alone(clues, :member(speaker), partner)
+        or @are_alone(pair, partner, :member(speaker))
+        or @are_alone(pair, :member(speaker), partner)
     }
   }
 
@@ -175,7 +176,7 @@ pub fn Memory.judge(self, clues: Clues) -> Verdict {
     if is_bare(clues)
         and @asked is none
         and @last is some(last)
-        and @are_alone(clues, last, :member(next))
+        and @are_alone(pair, last, :member(next))
         and not (@may_have_third() or @has_third_pronoun(:member(next), last)) {
       result == :heard(next, :two_alone(last))
     }
@@ -183,13 +184,13 @@ pub fn Memory.judge(self, clues: Clues) -> Verdict {
 
   claim every person: Person {
     if goes_to(result, person) {
-      @knows(person) or points_at(clues, person) or is_in_pair(clues, person)
+      @knows(person) or points_at(clues, person) or is_in_pair(pair, person)
     }
   }
 
   if clues.has_disputed_speaker and clues.nearest_tag() is none { return :unclear(:unread_tag) }
 
-  verdict = @by_tag_or_guess(clues)
+  verdict = @by_tag_or_guess(clues, pair)
   name = clues.stranger_before else return verdict
   @after_stranger(:stranger(name), verdict, clues)
 }
@@ -216,35 +217,34 @@ fn Memory.after_stranger(self, stranger: Voice, usual: Verdict, clues: Clues) ->
   if usual is :heard(expected, _) { :unclear(:torn(stranger, :member(expected))) } else { usual }
 }
 
-fn Memory.by_tag_or_guess(self, clues: Clues) -> Verdict {
-  if clues.tag is some(subject) { return @by_tag(subject, :tag, clues) }
-  if clues.later_tag is some(subject) { return @by_tag(subject, :same_paragraph, clues) }
-  if clues.nearest_tag() is some(subject) { return @by_tag(subject, :runs_into_tag, clues) }
-  @guess(clues)
+fn Memory.by_tag_or_guess(self, clues: Clues, pair: Pair?) -> Verdict {
+  if clues.tag is some(subject) { return @by_tag(subject, :tag, clues, pair) }
+  if clues.later_tag is some(subject) { return @by_tag(subject, :same_paragraph, clues, pair) }
+  if clues.nearest_tag() is some(subject) { return @by_tag(subject, :runs_into_tag, clues, pair) }
+  @guess(clues, pair)
 }
 
-fn Memory.by_tag(self, subject: Subject, reason: Reason, clues: Clues) -> Verdict {
+fn Memory.by_tag(self, subject: Subject, reason: Reason, clues: Clues, pair: Pair?) -> Verdict {
   match subject {
     :named(speaker) => :heard(speaker, reason)
     :stranger(name) => :unclear(:stranger(name))
     :several => :unclear(:several)
-    :pronoun(fits) => @by_pronoun(fits, clues)
+    :pronoun(fits) => @by_pronoun(fits, clues, pair)
   }
 }
 
 // A guess may choose among the people whom "she" could be, and no others.
-fn Memory.by_pronoun(self, fits: [CharacterId], clues: Clues) -> Verdict {
+fn Memory.by_pronoun(self, fits: [CharacterId], clues: Clues, pair: Pair?) -> Verdict {
   if clues.resolved_tag() is some(:named(named)) { return :heard(named, :same_paragraph) }
-  if @only_fit(fits, clues) is some(speaker) { return :heard(speaker, :pronoun) }
+  if @only_fit(fits, clues, pair) is some(speaker) { return :heard(speaker, :pronoun) }
 
-  guess = @guess(clues)
+  guess = @guess(clues, pair)
   match guess {
     :heard(speaker, _) if fits.has(speaker) => guess
     // A stranger's first turn is no reason to take a pronoun from those whom it's known to fit.
     :unclear(:stranger(name))
-      if @companion(clues) == :stranger(name)
-        and @has_in_mind(fits)
-        and not clues.points_to(name) => :unclear(:pronoun)
+      if @companion(pair) == :stranger(name) and @has_in_mind(fits) and not clues.points_to(name) =>
+        :unclear(:pronoun)
     :unclear(:stranger(_)) | :unclear(:follows_unclear) | :unclear(:unread_tag) => guess
     else => :unclear(:pronoun)
   }
@@ -254,22 +254,18 @@ fn Memory.has_in_mind(self, fits: [CharacterId]) -> Bool {
   fits.any(character => @present.has(character))
 }
 
-fn Memory.only_fit(self, fits: [CharacterId], clues: Clues) -> CharacterId? {
+fn Memory.only_fit(self, fits: [CharacterId], clues: Clues, pair: Pair?) -> CharacterId? {
   // Nothing says what a stranger's pronoun is, so it could be this one.
   if @talkers().any(voice => voice is :stranger(_)) { return none }
 
   possible = fits.filter(character => not clues.addressed.has(character))
   here = possible.filter(character => @present.has(character))
   if here.size == 1 { return here[0] }
-  if possible.size == 1 and @companion(clues) is not some(:stranger(_)) {
-    possible[0]
-  } else {
-    none
-  }
+  if possible.size == 1 and @companion(pair) is not some(:stranger(_)) { possible[0] } else { none }
 }
 
 // The guesses, from the strongest to the weakest.
-fn Memory.guess(self, clues: Clues) -> Verdict {
+fn Memory.guess(self, clues: Clues, pair: Pair?) -> Verdict {
   if clues.has_disputed_speaker { return :unclear(:unread_tag) }
 
   match clues.place {
@@ -280,14 +276,14 @@ fn Memory.guess(self, clues: Clues) -> Verdict {
     :runs_on | :new_turn => {}
   }
 
-  if @identify(clues.action, clues) is some(actor) { return actor.because(:action) }
+  if @identify(clues.action, clues, pair) is some(actor) { return actor.because(:action) }
 
   // The rest look outside the paragraph, and the tag that wasn't read may well say otherwise.
   if clues.has_unread_tag { return :unclear(:unread_tag) }
   if @is_unanswered(clues) { return @same_speaker(:presses_on) }
 
-  expected = @by_conversation(clues)
-  actor = @identify(clues.lead_in, clues) else return expected
+  expected = @by_conversation(clues, pair)
+  actor = @identify(clues.lead_in, clues, pair) else return expected
 
   // A newcomer's entrance takes the floor. Anyone else may only be reacting to the last line.
   is_entrance = not @is_talking(actor) and @asked is none
@@ -304,10 +300,10 @@ fn Memory.same_speaker(self, reason: Reason) -> Verdict {
 }
 
 // Who a sentence's subject is, if they could be the speaker. Nobody calls themselves by name.
-fn Memory.identify(self, subject: Subject?, clues: Clues) -> Voice? {
+fn Memory.identify(self, subject: Subject?, clues: Clues, pair: Pair?) -> Voice? {
   match try subject {
     :named(character) => if clues.addressed.has(character) { none } else { :member(character) }
-    :pronoun(fits) => :member(try @only_fit(fits, clues))
+    :pronoun(fits) => :member(try @only_fit(fits, clues, pair))
     :stranger(name) => :stranger(name)
     :several => none
   }
@@ -315,7 +311,7 @@ fn Memory.identify(self, subject: Subject?, clues: Clues) -> Voice? {
 
 // Whether the only person who might have answered the last line has kept silent.
 fn Memory.is_unanswered(self, clues: Clues) -> Bool {
-  silent = @identify(clues.silent, Clues {}) else return false
+  silent = @identify(clues.silent, Clues {}, none) else return false
   last = @last else return false
   if not @is_talking(last) or @missing.has(last) or @may_have_third() { return false }
   if @has_third_pronoun(last, silent) { return false }
@@ -323,12 +319,12 @@ fn Memory.is_unanswered(self, clues: Clues) -> Bool {
   @talkers().all(voice => voice == last or voice == silent)
 }
 
-fn Memory.by_conversation(self, clues: Clues) -> Verdict {
+fn Memory.by_conversation(self, clues: Clues, pair: Pair?) -> Verdict {
   claim if result is :heard(speaker, :address) {
     any partner: Voice {
       @are_only_talkers(:member(speaker), partner)
-        or @are_alone(clues, partner, :member(speaker))
-        or @are_alone(clues, :member(speaker), partner)
+        or @are_alone(pair, partner, :member(speaker))
+        or @are_alone(pair, :member(speaker), partner)
     }
   }
 
@@ -341,7 +337,7 @@ fn Memory.by_conversation(self, clues: Clues) -> Verdict {
   talkers = @talkers()
   match talkers.size {
     0 => :unclear(:no_one_yet)
-    1 => match @companion(clues) {
+    1 => match @companion(pair) {
       some(other) => @between(talkers[0], other, clues)
       none => :unclear(:alone(talkers[0]))
     }
@@ -351,12 +347,12 @@ fn Memory.by_conversation(self, clues: Clues) -> Verdict {
 }
 
 // Whoever is alone with the scene's one talker, and so is talking too.
-fn Memory.companion(self, clues: Clues) -> Voice? {
+fn Memory.companion(self, pair: Pair?) -> Voice? {
   claim if result is some(voice) {
-    is_in_pair(clues, voice.person()) and any first: Voice { @is_talking(first) }
+    is_in_pair(pair, voice.person()) and any first: Voice { @is_talking(first) }
   }
 
-  (one, other) = try clues.pair
+  (one, other) = try pair
   [talker] = @talkers() else return none
   if one == other {
     none
@@ -439,9 +435,9 @@ spec fn Memory.is_only_talker(self, one: Voice) -> Bool {
   every voice: Voice { @is_talking(voice) == (voice == one) }
 }
 
-pub spec fn Memory.are_alone(self, clues: Clues, talker: Voice, other: Voice) -> Bool {
+pub spec fn Memory.are_alone(self, pair: Pair?, talker: Voice, other: Voice) -> Bool {
   talker != other
-    and is_pair(clues, talker, other)
+    and is_pair(pair, talker, other)
     and @is_only_talker(talker)
     and not @missing.has(talker)
     and not @missing.has(other)

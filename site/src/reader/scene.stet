@@ -1,5 +1,5 @@
 // The rules of the brief, as claims about a whole scene.
-import ./clues { Clues, Subject }
+import ./clues { Clues, Pair, Settled, Subject }
 import ./company { Attendee, Attendees, Company, shows_just }
 import ./leads { goes_to, is_in_pair, leads_to, points_at }
 import ./memory { Memory }
@@ -13,8 +13,12 @@ import ./verdict { Reason, Verdict, Voice }
 import ../story/cast { CharacterId }
 import ../story/scene_marks { Person }
 
-// For each line, its clues once it's known who's there, the verdict, and who's there.
-pub data SceneReading { clues: List<Clues>, verdicts: List<Verdict>, companies: List<Attendees> }
+// For each line, its settled clues, the verdict, and who's there.
+pub data SceneReading {
+  settled: List<Settled>,
+  verdicts: List<Verdict>,
+  companies: List<Attendees>,
+}
 
 // Each scene is read by a call of its own, with an empty memory, so nothing crosses a break.
 pub fn read(scene: [Clues]) -> SceneReading {
@@ -22,62 +26,66 @@ pub fn read(scene: [Clues]) -> SceneReading {
   claim result.verdicts.size == scene.size and result.companies.size == scene.size
 
   // The rest are about the clues that were found, with what depends on who's there filled in.
-  claim result.clues.size == scene.size
+  claim result.settled.size == scene.size
   claim every at in 0..scene.size {
-    is_settled(scene[at], result.verdicts[..at], result.clues[at])
+    is_settled(scene[at], result.verdicts[..at], result.settled[at])
   }
 
   // A speech tag outranks every guess.
-  claim every at in 0..scene.size { obeys_tag(result.clues[at], result.verdicts[at]) }
+  claim every at in 0..scene.size { obeys_tag(result.settled[at].clues, result.verdicts[at]) }
 
   // A pronoun that fits just one person is as good as their name.
   claim every at in 0..scene.size {
-    settles_pronoun(result.clues[..at + 1], result.verdicts[..at], result.verdicts[at])
+    settles_pronoun(result.settled[..at + 1], result.verdicts[..at], result.verdicts[at])
   }
 
   // A paragraph is one person's turn, unless its tags say otherwise.
   claim every at in 0..scene.size {
-    stays_in_turn(result.clues[..at + 1], result.verdicts[..at], result.verdicts[at])
+    stays_in_turn(result.settled[..at + 1], result.verdicts[..at], result.verdicts[at])
   }
 
   // Where a tag couldn't be read, only the line's own paragraph can give it a speaker.
   claim every at in 0..scene.size { heeds_unread_tag(scene[at], result.verdicts[at]) }
 
   // After a sentence about a stranger, only a name gives a line to one of the cast.
-  claim every at in 0..scene.size { heeds_stranger(result.clues[at], result.verdicts[at]) }
+  claim every at in 0..scene.size {
+    heeds_stranger(result.settled[at].clues, result.verdicts[at])
+  }
 
   // Turn-taking is assumed only while exactly two people are talking.
   claim every at in 0..scene.size {
-    takes_turn_only_of_two(result.clues[..at + 1], result.verdicts[..at], result.verdicts[at])
+    takes_turn_only_of_two(result.settled[..at + 1], result.verdicts[..at], result.verdicts[at])
   }
 
   // Whatever talking may mean, neither of the two is yet to speak or has been seen to leave.
   claim every at in 0..scene.size {
-    takes_turn_only_if_here(result.clues[..at + 1], result.verdicts[..at], result.verdicts[at])
+    takes_turn_only_if_here(result.settled[..at + 1], result.verdicts[..at], result.verdicts[at])
   }
 
   // Nor have they been joined, within four turns, by an unclear "he" or "she" that's neither of
   // them.
   claim every at in 0..scene.size {
-    heeds_third_pronoun(result.clues[..at + 1], result.verdicts[..at], result.verdicts[at])
+    heeds_third_pronoun(result.settled[..at + 1], result.verdicts[..at], result.verdicts[at])
   }
 
   // While just two are talking, a bare line does take its turn.
   claim every at in 0..scene.size {
-    takes_turn_if_due(result.clues[..at + 1], result.verdicts[..at], result.verdicts[at])
+    takes_turn_if_due(result.settled[..at + 1], result.verdicts[..at], result.verdicts[at])
   }
 
   // So does the first reply of two who are alone.
   claim every at in 0..scene.size {
-    replies_if_alone(result.clues[..at + 1], result.verdicts[..at], result.verdicts[at])
+    replies_if_alone(result.settled[..at + 1], result.verdicts[..at], result.verdicts[at])
   }
 
   // No guess at a new turn has the speaker calling themselves by name.
-  claim every at in 0..scene.size { not addresses_itself(result.clues[at], result.verdicts[at]) }
+  claim every at in 0..scene.size {
+    not addresses_itself(result.settled[at].clues, result.verdicts[at])
+  }
 
   // Nobody gets a line for being called, if their name was only an answer.
   claim every at in 0..scene.size {
-    answers_only_if_called(result.clues[..at + 1], result.verdicts[..at], result.verdicts[at])
+    answers_only_if_called(result.settled[..at + 1], result.verdicts[..at], result.verdicts[at])
   }
 
   // A turn goes to someone who's yet to speak only if they're one of exactly two who are shown
@@ -102,7 +110,7 @@ pub fn read(scene: [Clues]) -> SceneReading {
   }
 
   var memory = Memory {}, company = Company()
-  var settled = List<Clues>(), verdicts = List<Verdict>(), companies = List<Attendees>()
+  var settled = List<Settled>(), verdicts = List<Verdict>(), companies = List<Attendees>()
   for at in 0..scene.size {
     invariant verdicts.size == at and settled.size == at and companies.size == at
     invariant recalls(memory, settled, verdicts)
@@ -117,29 +125,29 @@ pub fn read(scene: [Clues]) -> SceneReading {
     invariant every done in 0..at { heeds_unread_tag(scene[done], verdicts[done]) }
     invariant every done in 0..at { is_shown_if_alone(verdicts[done], companies[done].value) }
 
-    clues = settle(scene[at], verdicts, memory, edit company)
+    line = settle(scene[at], verdicts, memory, edit company)
 
     // The memory is still a true summary once the list has this line's clues too.
-    proof looks_only_back(settled, clues, verdicts)
-    settled.push(clues)
+    proof looks_only_back(settled, line, verdicts)
+    settled.push(line)
     verdict = read_next(edit memory, settled, verdicts)
-    company.hear(settled[at], verdict, at)
+    company.hear(settled[at].clues, verdict, at)
     verdicts.push(verdict)
     companies.push(company.people)
   }
 
-  SceneReading { clues: settled, verdicts, companies }
+  SceneReading { settled, verdicts, companies }
 }
 
-fn read_next(edit memory: Memory, scene: [Clues], earlier: [Verdict]) -> Verdict {
+fn read_next(edit memory: Memory, scene: [Settled], earlier: [Verdict]) -> Verdict {
   proved require earlier.size < scene.size and recalls(memory, scene, earlier)
   claim recalls(memory, scene, earlier + [result])
-  claim obeys_tag(scene[earlier.size], result)
+  claim obeys_tag(scene[earlier.size].clues, result)
   claim settles_pronoun(scene, earlier, result)
   claim stays_in_turn(scene, earlier, result)
-  claim heeds_unread_tag(scene[earlier.size], result)
-  claim heeds_stranger(scene[earlier.size], result)
-  claim not addresses_itself(scene[earlier.size], result)
+  claim heeds_unread_tag(scene[earlier.size].clues, result)
+  claim heeds_stranger(scene[earlier.size].clues, result)
+  claim not addresses_itself(scene[earlier.size].clues, result)
   claim answers_only_if_called(scene, earlier, result)
   claim takes_turn_only_of_two(scene, earlier, result)
   claim takes_turn_only_if_here(scene, earlier, result)
@@ -147,17 +155,17 @@ fn read_next(edit memory: Memory, scene: [Clues], earlier: [Verdict]) -> Verdict
   claim takes_turn_if_due(scene, earlier, result)
 
   claim replies_if_alone(scene, earlier, result)
-  claim takes_first_turn_only_by_pair(scene[earlier.size], earlier, result)
+  claim takes_first_turn_only_by_pair(scene[earlier.size].pair, earlier, result)
   claim every person: Person {
     if memory.knows(person) or goes_to(result, person) {
       (old memory).knows(person)
-        or points_at(scene[earlier.size], person)
-        or is_in_pair(scene[earlier.size], person)
+        or points_at(scene[earlier.size].clues, person)
+        or is_in_pair(scene[earlier.size].pair, person)
     }
   }
 
-  clues = scene[earlier.size]
-  memory.notice(clues)
+  line = scene[earlier.size]
+  memory.notice(line)
   prove every voice: Voice {
     memory.is_talking(voice) == is_talking(scene, earlier, voice)
   }
@@ -168,14 +176,14 @@ fn read_next(edit memory: Memory, scene: [Clues], earlier: [Verdict]) -> Verdict
     }
   }
 
-  verdict = memory.judge(clues)
-  memory.remember(clues, verdict)
+  verdict = memory.judge(line.clues, line.pair)
+  memory.remember(line, verdict)
   prove (earlier + [verdict])[..earlier.size] == earlier
   verdict
 }
 
 // The memory is a true summary of the lines so far.
-spec fn recalls(memory: Memory, scene: [Clues], earlier: [Verdict]) -> Bool {
+spec fn recalls(memory: Memory, scene: [Settled], earlier: [Verdict]) -> Bool {
   memory.turns == turns_in(earlier)
     and memory.last_placed == latest_voice(earlier)
     and (match memory.nameless_at {
@@ -199,7 +207,7 @@ spec fn recalls(memory: Memory, scene: [Clues], earlier: [Verdict]) -> Bool {
     })
     and if earlier.last() is some(last) and last.voice() is some(voice) {
       memory.last == voice
-        and scene.get(earlier.size - 1) is some(clues)
+        and scene.get(earlier.size - 1)?.clues is some(clues)
         and memory.asked == clues.addressed.last()
     } else {
       true
@@ -248,16 +256,16 @@ spec fn reason_for_tag(clues: Clues) -> Reason {
 // "He said" is Tom's if it fits nobody else, apart from those whom the line calls by name. That's
 // unless a later tag has a name, or a stranger is talking, is one of two alone or comes just before
 // it, since any pronoun may be a stranger's.
-spec fn settles_pronoun(scene: [Clues], earlier: [Verdict], verdict: Verdict) -> Bool {
+spec fn settles_pronoun(scene: [Settled], earlier: [Verdict], verdict: Verdict) -> Bool {
   opaque
-  clues = scene.get(earlier.size) else return true
+  Settled { clues, pair, .. } = scene.get(earlier.size) else return true
   some(:pronoun(fits)) = ruling_tag(clues) else return true
   if is_named_later(clues, fits) { return true }
   if clues.stranger_before is not none { return true }
   [only] = fits.filter(character => not clues.addressed.has(character)) else return true
   verdict == :heard(only, :pronoun)
     or any voice: Voice { voice is :stranger(_) and is_talking(scene, earlier, voice) }
-    or (is_in_pair(clues, :someone_else) and any voice: Voice { is_talking(scene, earlier, voice) })
+    or (is_in_pair(pair, :someone_else) and any voice: Voice { is_talking(scene, earlier, voice) })
 }
 
 spec fn is_named_later(clues: Clues, fits: [CharacterId]) -> Bool {
@@ -266,9 +274,9 @@ spec fn is_named_later(clues: Clues, fits: [CharacterId]) -> Bool {
 
 // With no tag of its own, a line goes on from the one before it in its paragraph, unless a stranger
 // or a sentence that puts the speaker in dispute has come between them.
-spec fn stays_in_turn(scene: [Clues], earlier: [Verdict], verdict: Verdict) -> Bool {
+spec fn stays_in_turn(scene: [Settled], earlier: [Verdict], verdict: Verdict) -> Bool {
   opaque
-  clues = scene.get(earlier.size) else return true
+  clues = scene.get(earlier.size)?.clues else return true
   previous = earlier.last() else return true
   clues.place != :same_paragraph
     or ruling_tag(clues) is not none
@@ -313,12 +321,12 @@ spec fn heeds_stranger(clues: Clues, verdict: Verdict) -> Bool {
   }
 }
 
-spec fn answers_only_if_called(scene: [Clues], earlier: [Verdict], verdict: Verdict) -> Bool {
+spec fn answers_only_if_called(scene: [Settled], earlier: [Verdict], verdict: Verdict) -> Bool {
   opaque
   :heard(speaker, :answer | :handed_over) = verdict else return true
   last = earlier.size - 1
   if earlier.last()?.voice() is none { return true }
-  scene.get(last) is some(clues) and clues.addressed.has(speaker)
+  scene.get(last)?.clues is some(clues) and clues.addressed.has(speaker)
 }
 
 spec fn addresses_itself(clues: Clues, verdict: Verdict) -> Bool {
@@ -330,7 +338,7 @@ spec fn addresses_itself(clues: Clues, verdict: Verdict) -> Bool {
 // The speaker and their partner are both still talking, and nobody else is. That also goes for a
 // line that's given to someone because it names the other. One who goes on after getting no answer
 // has to be still talking too.
-spec fn takes_turn_only_of_two(scene: [Clues], earlier: [Verdict], verdict: Verdict) -> Bool {
+spec fn takes_turn_only_of_two(scene: [Settled], earlier: [Verdict], verdict: Verdict) -> Bool {
   opaque
   match verdict {
     :heard(speaker, :turn_taking(partner)) =>
@@ -347,13 +355,13 @@ spec fn takes_turn_only_of_two(scene: [Clues], earlier: [Verdict], verdict: Verd
   }
 }
 
-spec fn takes_turn_only_if_here(scene: [Clues], earlier: [Verdict], verdict: Verdict) -> Bool {
+spec fn takes_turn_only_if_here(scene: [Settled], earlier: [Verdict], verdict: Verdict) -> Bool {
   :heard(speaker, :turn_taking(partner)) = verdict else return true
   has_spoken_and_stayed(scene, earlier, :member(speaker))
     and has_spoken_and_stayed(scene, earlier, partner)
 }
 
-spec fn heeds_third_pronoun(scene: [Clues], earlier: [Verdict], verdict: Verdict) -> Bool {
+spec fn heeds_third_pronoun(scene: [Settled], earlier: [Verdict], verdict: Verdict) -> Bool {
   opaque
   :heard(speaker, :turn_taking(partner) | :two_alone(partner)) = verdict else return true
   not has_third_pronoun(scene, earlier, :member(speaker), partner)
@@ -361,14 +369,14 @@ spec fn heeds_third_pronoun(scene: [Clues], earlier: [Verdict], verdict: Verdict
 
 // A turn is due when one of the two has just spoken and named nobody, and this line has no clue.
 // A mention isn't one, since even the "said Tom" of the line before mentions Tom.
-spec fn takes_turn_if_due(scene: [Clues], earlier: [Verdict], verdict: Verdict) -> Bool {
+spec fn takes_turn_if_due(scene: [Settled], earlier: [Verdict], verdict: Verdict) -> Bool {
   opaque
   at = earlier.size
   if not (0 < at < scene.size) { return true }
   last = earlier[at - 1].voice() else return true
   every next: CharacterId {
-    if is_bare(scene[at])
-        and scene[at - 1].addressed.is_empty()
+    if is_bare(scene[at].clues)
+        and scene[at - 1].clues.addressed.is_empty()
         and are_only_talkers(scene, earlier, :member(next), last)
         and not has_third_pronoun(scene, earlier, :member(next), last) {
       verdict == :heard(next, :turn_taking(last))
@@ -376,14 +384,14 @@ spec fn takes_turn_if_due(scene: [Clues], earlier: [Verdict], verdict: Verdict) 
   }
 }
 
-spec fn replies_if_alone(scene: [Clues], earlier: [Verdict], verdict: Verdict) -> Bool {
+spec fn replies_if_alone(scene: [Settled], earlier: [Verdict], verdict: Verdict) -> Bool {
   opaque
   at = earlier.size
   if not (0 < at < scene.size) { return true }
   last = earlier[at - 1].voice() else return true
   every next: CharacterId {
-    if is_bare(scene[at])
-        and scene[at - 1].addressed.is_empty()
+    if is_bare(scene[at].clues)
+        and scene[at - 1].clues.addressed.is_empty()
         and are_alone(scene, earlier, last, :member(next))
         and not has_third_pronoun(scene, earlier, :member(next), last) {
       verdict == :heard(next, :two_alone(last))
@@ -392,12 +400,7 @@ spec fn replies_if_alone(scene: [Clues], earlier: [Verdict], verdict: Verdict) -
 }
 
 pub spec fn is_bare(clues: Clues) -> Bool {
-  clues == Clues {
-    mentioned: clues.mentioned,
-    events: clues.events,
-    entered: clues.entered,
-    pair: clues.pair,
-  }
+  clues == Clues { mentioned: clues.mentioned, events: clues.events }
 }
 
 spec fn takes_first_turn_only_of_pair(
@@ -410,14 +413,14 @@ spec fn takes_first_turn_only_of_pair(
     or any partner: Voice { shows_just(shown, :member(speaker), partner) }
 }
 
-spec fn takes_first_turn_only_by_pair(clues: Clues, earlier: [Verdict], verdict: Verdict) -> Bool {
+spec fn takes_first_turn_only_by_pair(pair: Pair?, earlier: [Verdict], verdict: Verdict) -> Bool {
   if verdict is :heard(speaker, :two_alone(partner)) {
-    return is_pair(clues, :member(speaker), partner)
+    return is_pair(pair, :member(speaker), partner)
   }
 
   :heard(speaker, :turn_taking(_) | :address) = verdict else return true
   (any line in earlier { line.voice() == :member(speaker) })
-    or any partner: Voice { is_pair(clues, :member(speaker), partner) }
+    or any partner: Voice { is_pair(pair, :member(speaker), partner) }
 }
 
 pub spec fn is_shown_if_alone(verdict: Verdict, shown: [Attendee]) -> Bool {

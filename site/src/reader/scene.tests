@@ -1,3 +1,5 @@
+import ./clues { Event }
+
 const ruth = 1
 const tom = 2
 const ida = 3
@@ -5,6 +7,8 @@ const bare = Clues {}
 const she_said = Clues { tag: :pronoun([ruth, ida]) }
 
 fn said(speaker: Int) -> Clues { Clues { tag: :named(speaker) } }
+
+fn leaves(leaver: Int) -> Event { Event { move: :departs(leaver, []), words: "Gone." } }
 
 // An unclear line is 0.
 fn speakers(scene: [Clues]) -> List<Int> {
@@ -40,13 +44,13 @@ test "so does a tag that can't be read, or is for several people" {
 }
 
 test "someone who leaves and calls back hasn't taken a second turn" {
-  calls_back = Clues { ..said(ruth), departed: [:member(ruth)] }
+  calls_back = Clues { ..said(ruth), events: [leaves(ruth)] }
   expect last_of([said(ida), said(ruth), said(tom), said(ruth), calls_back, bare])
     is :unclear(:crowd(_))
 }
 
 test "turn-taking resumes when the third person leaves" {
-  after_ida = Clues { departed: [:member(ida)] }
+  after_ida = Clues { events: [leaves(ida)] }
   expect last_of([said(ruth), said(ida), said(tom), after_ida]).speaker() == ruth
   expect last_of([said(ruth), said(tom), said(ida), after_ida]) == :unclear(:open_floor)
 }

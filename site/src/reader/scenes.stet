@@ -119,7 +119,7 @@ fn read_alone(
   claim every person, presence in corrections {
     every at, verdict in result.verdicts {
       if presence == :absent and goes_to(verdict, person) {
-        is_tagged_by(result.clues, at + 1, person)
+        is_tagged_by(result.settled.map(line => line.clues), at + 1, person)
       }
     }
   }

@@ -1,11 +1,16 @@
 // Who is talking, as the rules define it. This looks back over the scene and knows nothing of the
 // reader's memory, so that the claims in scene.stet can hold the one to the other.
-import ./clues { Clues, Subject }
+import ./clues { Pair, Settled, Subject }
 import ./verdict { Verdict, Voice }
 
 // Throughout, `earlier` has the verdicts on the scene's first lines, and the question is about the
 // line that comes next.
-pub spec fn are_only_talkers(scene: [Clues], earlier: [Verdict], one: Voice, other: Voice) -> Bool {
+pub spec fn are_only_talkers(
+  scene: [Settled],
+  earlier: [Verdict],
+  one: Voice,
+  other: Voice,
+) -> Bool {
   one != other
     and not may_have_third(earlier)
     and not may_be_gone(scene, earlier, one)
@@ -16,22 +21,22 @@ pub spec fn are_only_talkers(scene: [Clues], earlier: [Verdict], one: Voice, oth
 }
 
 // Of two who are alone, one is talking, and that makes both.
-pub spec fn are_alone(scene: [Clues], earlier: [Verdict], talker: Voice, other: Voice) -> Bool {
+pub spec fn are_alone(scene: [Settled], earlier: [Verdict], talker: Voice, other: Voice) -> Bool {
   talker != other
-    and scene.get(earlier.size) is some(clues)
-    and is_pair(clues, talker, other)
+    and scene.get(earlier.size) is some(line)
+    and is_pair(line.pair, talker, other)
     and not may_have_third(earlier)
     and not may_be_gone(scene, earlier, talker)
     and not may_be_gone(scene, earlier, other)
     and every voice: Voice { is_talking(scene, earlier, voice) == (voice == talker) }
 }
 
-pub spec fn is_pair(clues: Clues, one: Voice, other: Voice) -> Bool {
-  clues.pair == (one, other) or clues.pair == (other, one)
+pub spec fn is_pair(pair: Pair?, one: Voice, other: Voice) -> Bool {
+  pair == (one, other) or pair == (other, one)
 }
 
 // What's known of the earlier lines doesn't depend on the clues of a later one.
-pub proof fn looks_only_back(scene: [Clues], next: Clues, earlier: [Verdict]) {
+pub proof fn looks_only_back(scene: [Settled], next: Settled, earlier: [Verdict]) {
   require earlier.size <= scene.size
   claim every voice: Voice {
     latest_turn(scene + [next], earlier, voice) == latest_turn(scene, earlier, voice)
@@ -49,7 +54,7 @@ pub proof fn looks_only_back(scene: [Clues], next: Clues, earlier: [Verdict]) {
 }
 
 // Someone is talking from their first line until they leave, or others have taken four turns.
-pub spec fn is_talking(scene: [Clues], earlier: [Verdict], voice: Voice) -> Bool {
+pub spec fn is_talking(scene: [Settled], earlier: [Verdict], voice: Voice) -> Bool {
   latest_turn(scene, earlier, voice) > 0
     and turns_in(earlier) - latest_turn(scene, earlier, voice) < 4
     and not leaves_before(scene, earlier.size, voice)
@@ -70,7 +75,7 @@ pub spec fn turns_since_nameless(earlier: [Verdict]) -> Int? {
 
 // Whether a line in the last four turns was unclear, and its tag's pronoun fits neither of the two.
 pub spec fn has_third_pronoun(
-  scene: [Clues],
+  scene: [Settled],
   earlier: [Verdict],
   one: Voice,
   other: Voice,
@@ -89,14 +94,17 @@ spec fn rules_out(tag: Subject, voice: Voice) -> Bool {
 }
 
 // How many turns have been taken since the latest unclear line that had this pronoun in its tag.
-pub spec fn turns_since_unclear(scene: [Clues], earlier: [Verdict], tag: Subject) -> Int? {
+pub spec fn turns_since_unclear(scene: [Settled], earlier: [Verdict], tag: Subject) -> Int? {
   last = try earlier.last()
   before = earlier[..earlier.size - 1]
-  if last is :unclear(_) and tag is :pronoun(_) and scene.get(before.size)?.tag == tag { return 0 }
+  if last is :unclear(_) and tag is :pronoun(_) and scene.get(before.size)?.clues.tag == tag {
+    return 0
+  }
+
   (try turns_since_unclear(scene, before, tag)) + turns_in(earlier) - turns_in(before)
 }
 
-pub spec fn has_spoken_and_stayed(scene: [Clues], earlier: [Verdict], voice: Voice) -> Bool {
+pub spec fn has_spoken_and_stayed(scene: [Settled], earlier: [Verdict], voice: Voice) -> Bool {
   any spoke in 0..earlier.size {
     earlier[spoke].voice() == voice
       and every at in spoke + 1..=earlier.size { not leaves_before(scene, at, voice) }
@@ -105,11 +113,11 @@ pub spec fn has_spoken_and_stayed(scene: [Clues], earlier: [Verdict], voice: Voi
 
 // Whether an exit since a voice's latest line could have been theirs, and they haven't come in
 // since.
-pub spec fn may_be_gone(scene: [Clues], earlier: [Verdict], voice: Voice) -> Bool {
+pub spec fn may_be_gone(scene: [Settled], earlier: [Verdict], voice: Voice) -> Bool {
   is_missing_at(scene, earlier.size, voice, was_missing(scene, earlier, voice))
 }
 
-pub spec fn was_missing(scene: [Clues], earlier: [Verdict], voice: Voice) -> Bool {
+pub spec fn was_missing(scene: [Settled], earlier: [Verdict], voice: Voice) -> Bool {
   last = earlier.last() else return false
   before = earlier[..earlier.size - 1]
   last.voice() != voice
@@ -117,7 +125,7 @@ pub spec fn was_missing(scene: [Clues], earlier: [Verdict], voice: Voice) -> Boo
 }
 
 // Which turn was a voice's latest, counting from 1. It's 0 if they've had none, or have left since.
-pub spec fn latest_turn(scene: [Clues], earlier: [Verdict], voice: Voice) -> Int {
+pub spec fn latest_turn(scene: [Settled], earlier: [Verdict], voice: Voice) -> Int {
   claim result == 0 or any spoke in 0..earlier.size {
     earlier[spoke].voice() == voice
       and every at in spoke + 1..earlier.size { not leaves_before(scene, at, voice) }
@@ -144,11 +152,11 @@ pub spec fn latest_voice(earlier: [Verdict]) -> Voice? {
   if last.voice() is none { latest_voice(earlier[..earlier.size - 1]) } else { last.voice() }
 }
 
-spec fn leaves_before(scene: [Clues], at: Int, voice: Voice) -> Bool {
-  scene.get(at) is some(clues) and clues.departed.has(voice)
+spec fn leaves_before(scene: [Settled], at: Int, voice: Voice) -> Bool {
+  scene.get(at) is some(line) and line.changes.departed.has(voice)
 }
 
-spec fn is_missing_at(scene: [Clues], at: Int, voice: Voice, was_already: Bool) -> Bool {
-  clues = scene.get(at) else return was_already
-  clues.may_have_left.has(voice) or (was_already and not clues.entered.has(voice))
+spec fn is_missing_at(scene: [Settled], at: Int, voice: Voice, was_already: Bool) -> Bool {
+  changes = scene.get(at)?.changes else return was_already
+  changes.may_have_left.has(voice) or (was_already and not changes.entered.has(voice))
 }
