@@ -1,6 +1,6 @@
 // Gathers the clues that one paragraph holds, without looking at any other.
-import ../reader/clues { Clues, Handover, Subject }
-import ../reader/corrections { keeps_tag }
+import ../reader/clues { Handover, OwnClues, Subject }
+import ../reader/corrections { keeps_own_tag }
 import ../story/scene_marks { Person }
 import ./address
 import ./breaks { is_scene_break }
@@ -34,7 +34,7 @@ pub data Paragraph {
 pub data Quote {
   quotation: Quotation,
   tag: Tag?,
-  clues: Clues,
+  clues: OwnClues,
   actors: List<Subject>,
   topic: Topic?,
   is_lone_call: Bool = false,
@@ -123,7 +123,7 @@ fn Outline.quote_at(self, index: Int) -> Quote {
   var quote = Quote {
     quotation,
     tag: tagging.tag(),
-    clues: Clues { mentioned: narration.mentioned, events: narration.events },
+    clues: OwnClues { mentioned: narration.mentioned, events: narration.events },
     actors: narration.actors,
     topic: @topic_of_gap(index),
   }
@@ -136,7 +136,7 @@ fn Outline.quote_at(self, index: Int) -> Quote {
   speech = @names.recognize(tokens.tokenize(@text, quotation.words))
   called = address.addressed(speech)
   quote.is_lone_call = not @is_split(index) and address.is_lone_call(speech)
-  quote.clues = Clues {
+  quote.clues = OwnClues {
     ..take quote.clues,
     tag: quote.tag?.subject,
     joint_speakers: joint_speakers(quote.tag, @text, @names),
@@ -145,7 +145,7 @@ fn Outline.quote_at(self, index: Int) -> Quote {
     action: @action_near(index),
     named_after: first_named(@gaps[index + 1][if tagging.tail.is_tag { 1 } else { 0 }..]),
     addressed: called,
-    own_calls: called,
+    called_here: called,
   }
 
   quote
@@ -175,12 +175,12 @@ fn Outline.is_split(self, index: Int) -> Bool {
 // Reads its narration again with other names, and keeps its quotations and their tags.
 pub fn Paragraph.reread(self, names: Names) -> Paragraph {
   claim result.quotes.size == @quotes.size
-  claim every index, quote in @quotes { keeps_tag(quote.clues, result.quotes[index].clues, []) }
+  claim every index, quote in @quotes { keeps_own_tag(quote.clues, result.quotes[index].clues) }
 
   again = Paragraph(@text, names)
   quotes = List.filled_by(@quotes.size, index => {
     (quote, fresh) = (@quotes[index], again.quotes[index])
-    clues = Clues {
+    clues = OwnClues {
       ..quote.clues,
       has_disputed_speaker: quote.clues.has_disputed_speaker and fresh.clues.has_disputed_speaker,
       action: fresh.clues.action,
@@ -232,7 +232,7 @@ fn handovers_of(
 ) -> List<List<Handover>> {
   if quotes.is_empty() { return [] }
 
-  last_call = quotes.find_last_where(quote => not quote.clues.own_calls.is_empty()) else -1
+  last_call = quotes.find_last_where(quote => not quote.clues.called_here.is_empty()) else -1
   var found = List<Handover>()
   for index, gap in gaps {
     beside = quotes[max(index - 1, 0)..min(index + 1, quotes.size)].filter_map(quote => quote.tag)
@@ -284,7 +284,7 @@ fn share_clues(edit quotes: List<Quote>, is_one_turn: Bool, handovers: [List<Han
 
 // A paragraph's first speech goes by the paragraph's first tag, if it has none of its own. The rest
 // are marked as going on from it.
-spec fn is_shared_with(quotes: [Quote], at: Int, clues: Clues) -> Bool {
+spec fn is_shared_with(quotes: [Quote], at: Int, clues: OwnClues) -> Bool {
   require 0 <= at < quotes.size
 
   if clues.place == :phrase { return true }

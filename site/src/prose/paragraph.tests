@@ -2,7 +2,7 @@ import ../fixtures { describe, first_name, players }
 import ./vocabulary
 
 fn parse(text: Str) -> Paragraph { Paragraph(text, Names(players)) }
-fn clues_in(text: Str) -> List<Clues> { parse(text).quotes.map(quote => quote.clues) }
+fn clues_in(text: Str) -> List<OwnClues> { parse(text).quotes.map(quote => quote.clues) }
 fn tags_in(text: Str) -> List<Text> { clues_in(text).map(clues => describe(clues.tag)) }
 fn actor_in(text: Str) -> Text { describe(clues_in(text)[0].action) }
 fn called_in(text: Str) -> List<Text> { clues_in(text)[0].addressed.map(first_name) }

@@ -1,4 +1,11 @@
 // All that the reader is told about a quotation. What the novelist meant isn't among it.
+//
+// It's gathered in stages. Each has a type that holds the one before, so a field that a function
+// can reach has always been filled in.
+//
+//   OwnClues  from the quotation's paragraph, by ../prose/paragraph
+//   Clues     from the rest of its scene, by ./context, and from her marks, by ./corrections
+//   Settled   from the reading of the lines before it, by ./settling
 import ../story/cast { CharacterId }
 import ../story/scene_marks { Person }
 import ./verdict { Voice }
@@ -62,45 +69,52 @@ pub data Handover {
   follows_calls: Bool = false,
 }
 
-pub data Clues {
+// What a quotation's own paragraph shows.
+pub data OwnClues {
   place: Place = :new_turn,
   tag: Subject? = none,
   // Whom that names, if it's for several people.
   joint_speakers: List<Person> = [],
   // The tag of a later quotation in the same paragraph.
   later_tag: Subject? = none,
-  // The tag of a later paragraph that its speech runs on into, if its own has no tag or action.
-  covering_tag: Subject? = none,
   // Whom a later tag in its paragraph shows its "he" or "she" to be.
   later_name: CharacterId? = none,
   // Whether the sentence of a quotation in its paragraph goes on, in words that couldn't be read as
   // a tag.
   has_unread_tag: Bool = false,
-  // Whether the sentence that leads into it leaves open who does the saying. It may have a tag
-  // that's disputed, as in "It wasn’t Tom who said", or no tag and two people, as in "Ruth sat, and
-  // Tom spat,".
+  // Whether the sentence that leads into it leaves open who does the saying. It may have a disputed
+  // tag, as in "It wasn’t Tom who said", or two people and no tag, as in "Ruth sat, and Tom spat,".
   has_disputed_speaker: Bool = false,
-  // Who acts nearest to it in its own paragraph.
+  // Who acts nearest to it.
   action: Subject? = none,
+  // Whom the first action after it names.
+  named_after: CharacterId? = none,
+  // Whom the speaker calls by name.
+  addressed: List<CharacterId> = [],
+  // Those of them who are called in this very quotation, and not just in its turn.
+  called_here: List<CharacterId> = [],
+  // Its paragraph's, whoever makes them.
+  handovers: List<Handover> = [],
+  // Whom the narration has named since the quotation before, and what it has said of who's there.
+  mentioned: List<CharacterId> = [],
+  events: List<Event> = [],
+}
+
+// What its whole scene shows, apart from anyone who's marked as not in it.
+pub data Clues {
+  // For a paragraph's first quotation, `place`, `mentioned` and `events` now take in the paragraphs
+  // before it too.
+  own: OwnClues = OwnClues {},
+  // The tag of a later paragraph that its speech runs on into, if its own has no tag or action.
+  covering_tag: Subject? = none,
   // Who acts, or keeps silent, at the end of the narration just before its paragraph.
   lead_in: Subject? = none,
   silent: Subject? = none,
   // Someone outside the cast whom the sentence of narration just before it is about.
   stranger_before: Text? = none,
-  // Whom the first action after it in its paragraph names.
-  named_after: CharacterId? = none,
-  // Whom the speaker calls by name.
-  addressed: List<CharacterId> = [],
-  // Those of them who are called in this very quotation, and not just in its turn.
-  own_calls: List<CharacterId> = [],
-  // Its paragraph's, whoever makes them.
-  handovers: List<Handover> = [],
-  // How many lines back the question is, if the first of those names is a whole line just after
+  // How many lines back the question is, if the first of those addressed is a whole line just after
   // one.
   lines_since_question: Size? = none,
-  // Whom the narration has named since the quotation before, and what it has said of who's there.
-  mentioned: List<CharacterId> = [],
-  events: List<Event> = [],
   // Whom the novelist has marked as there from the start, if this is its scene's first line.
   there_by_mark: List<Voice> = [],
 }
@@ -128,22 +142,19 @@ pub data Changes {
   entered: List<Voice> = [],
 }
 
-// Someone who's back before the next line has missed none of the talk.
-pub fn Changes.admit(edit self, voice: Voice) {
-  @departed.retain(other => other != voice)
-  @may_have_left.retain(other => other != voice)
-  @entered.push(voice)
+pub fn OwnClues.nearest_tag(self) -> Subject? {
+  if @tag is not none { @tag } else { @later_tag }
 }
 
-// A tag that couldn't be read is still nearer than another paragraph's.
-pub fn Clues.nearest_tag(self) -> Subject? {
-  if @tag is not none { return @tag }
-  if @later_tag is not none or @hides_tag() { @later_tag } else { @covering_tag }
+// Whether its paragraph has a tag for it, even one that couldn't be read.
+pub fn OwnClues.has_any_tag(self) -> Bool {
+  @has_unread_tag or @has_disputed_speaker or @nearest_tag() is not none
 }
 
-// The nearest tag, with a name for its pronoun if a later tag gives one.
-pub fn Clues.resolved_tag(self) -> Subject? {
-  tag = @nearest_tag()
+pub fn OwnClues.resolved_tag(self) -> Subject? { @resolve(@nearest_tag()) }
+
+// Puts a name in place of a tag's pronoun, if a later tag gives one.
+fn OwnClues.resolve(self, tag: Subject?) -> Subject? {
   if @later_name is some(named)
       and tag is some(:pronoun(fits))
       and fits.has(named)
@@ -154,17 +165,32 @@ pub fn Clues.resolved_tag(self) -> Subject? {
   }
 }
 
-// Whether the tag that it goes by names a person, alone or with others.
-pub fn Clues.tags(self, person: Person) -> Bool {
-  (@nearest_tag()?.voice() is some(voice) and voice.person() == person)
-    or @joint_speakers.has(person)
+// Whether its paragraph's tag for it names a person, alone or with others.
+pub fn OwnClues.tags(self, person: Person) -> Bool {
+  @nearest_tag()?.voice()?.person() == person or @joint_speakers.has(person)
 }
 
-pub fn Clues.has_any_tag(self) -> Bool { @hides_tag() or @nearest_tag() is not none }
+// A tag that couldn't be read is still nearer than another paragraph's.
+pub fn Clues.nearest_tag(self) -> Subject? {
+  if @own.has_any_tag() { @own.nearest_tag() } else { @covering_tag }
+}
+
+pub fn Clues.has_any_tag(self) -> Bool { @own.has_any_tag() or @covering_tag is not none }
+
+pub fn Clues.resolved_tag(self) -> Subject? { @own.resolve(@nearest_tag()) }
+
+pub fn Clues.tags(self, person: Person) -> Bool {
+  @own.tags(person) or @nearest_tag()?.voice()?.person() == person
+}
 
 // Whether a stranger acts in the line's paragraph, or just before it.
 pub fn Clues.points_to(self, stranger: Str) -> Bool {
-  @action == :stranger(stranger) or @lead_in == :stranger(stranger)
+  @own.action == :stranger(stranger) or @lead_in == :stranger(stranger)
 }
 
-fn Clues.hides_tag(self) -> Bool { @has_unread_tag or @has_disputed_speaker }
+// Someone who's back before the next line has missed none of the talk.
+pub fn Changes.admit(edit self, voice: Voice) {
+  @departed.retain(other => other != voice)
+  @may_have_left.retain(other => other != voice)
+  @entered.push(voice)
+}

@@ -29,7 +29,7 @@ pub fn Company.new() -> Company { Company { people: Frozen.of(List<Attendee>()) 
 
 // Takes in the narration before a line and whom the line calls.
 pub fn Company.notice(edit self, clues: Clues, line: Int) -> Changes {
-  claim every event in clues.events { heeds_exit(event, result) }
+  claim every event in clues.own.events { heeds_exit(event, result) }
   claim every person: Person {
     if @has(person) {
       (old self).has(person) or brings_in(clues, person) or points_at(clues, person)
@@ -42,9 +42,9 @@ pub fn Company.notice(edit self, clues: Clues, line: Int) -> Changes {
     if @meet(voice, :mark) { changes.admit(voice) }
   }
 
-  for event in clues.events { @take_in(event, edit changes) }
-  for called in clues.own_calls {
-    if clues.addressed.has(called) and @meet(:member(called), :call(line)) {
+  for event in clues.own.events { @take_in(event, edit changes) }
+  for called in clues.own.called_here {
+    if clues.own.addressed.has(called) and @meet(:member(called), :call(line)) {
       changes.entered.push(:member(called))
     }
   }

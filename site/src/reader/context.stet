@@ -3,7 +3,7 @@ import ../prose/narration { Narration }
 import ../prose/paragraph { Paragraph, Quote }
 import ./answers { lines_since_question }
 import ./bystanders { strangers_before }
-import ./clues { Clues, Event, Subject }
+import ./clues { Clues, Event, OwnClues, Subject }
 import ./run_on { covering_tags }
 
 pub fn clues_in(scene: [Frozen<Paragraph>]) -> List<Clues> {
@@ -15,7 +15,7 @@ pub fn clues_in(scene: [Frozen<Paragraph>]) -> List<Clues> {
   // An arrival or an exit reaches the next quotation, however many paragraphs lie between.
   claim every number in 0..scene.size {
     if result.get(quotes_before(scene, number + 1)) is some(next) {
-      has_events_of(scene[number], next.events)
+      has_events_of(scene[number], next.own.events)
     }
   }
 
@@ -30,7 +30,7 @@ pub fn clues_in(scene: [Frozen<Paragraph>]) -> List<Clues> {
     invariant every done in 0..number {
       next = quotes_before(scene, done + 1)
       if next < found.size {
-        has_events_of(scene[done], found[next].events)
+        has_events_of(scene[done], found[next].own.events)
       } else {
         next == found.size and has_events_of(scene[done], context.narration.events)
       }
@@ -65,18 +65,18 @@ spec fn are_passed_on(quotes: [Quote], found: [Clues], first: Int) -> Bool {
     and every index, quote in quotes { keeps_clues(quote.clues, found[first + index]) }
 }
 
-spec fn keeps_clues(own: Clues, given: Clues) -> Bool {
-  given.tag == own.tag
-    and given.later_tag == own.later_tag
-    and given.later_name == own.later_name
-    and (own.nearest_tag() is none or given.covering_tag == own.covering_tag)
-    and given.has_disputed_speaker == own.has_disputed_speaker
-    and given.has_unread_tag == own.has_unread_tag
-    and given.action == own.action
-    and given.addressed == own.addressed
-    and given.handovers == own.handovers
-    and (given.place == own.place or (given.place == :runs_on and own.place == :new_turn))
-    and every event in own.events { given.events.has(event) }
+spec fn keeps_clues(own: OwnClues, given: Clues) -> Bool {
+  given.own.tag == own.tag
+    and given.own.later_tag == own.later_tag
+    and given.own.later_name == own.later_name
+    and (own.nearest_tag() is none or given.covering_tag is none)
+    and given.own.has_disputed_speaker == own.has_disputed_speaker
+    and given.own.has_unread_tag == own.has_unread_tag
+    and given.own.action == own.action
+    and given.own.addressed == own.addressed
+    and given.own.handovers == own.handovers
+    and (given.own.place == own.place or (given.own.place == :runs_on and own.place == :new_turn))
+    and every event in own.events { given.own.events.has(event) }
 }
 
 spec fn has_events_of(paragraph: Paragraph, events: [Event]) -> Bool {
@@ -113,13 +113,13 @@ fn Context.clues_of(
 
   List.filled_by(paragraph.quotes.size, index => {
     quote = paragraph.quotes[index]
-    var clues = if index == 0 { @lead_into(quote, paragraph) } else { quote.clues }
-    if quote.clues.place == :new_turn and clues.nearest_tag() is none {
+    var clues = if index == 0 { @lead_into(quote, paragraph) } else { Clues { own: quote.clues } }
+    if quote.clues.place == :new_turn and quote.clues.nearest_tag() is none {
       clues.covering_tag = covering_tag
     }
 
     clues.stranger_before = strangers[index]
-    if not clues.addressed.is_empty() {
+    if not quote.clues.addressed.is_empty() {
       clues.lines_since_question = lines_since_question(paragraph, index, @follows_question)
     }
 
@@ -129,12 +129,12 @@ fn Context.clues_of(
 
 fn Context.lead_into(self, quote: Quote, paragraph: Paragraph) -> Clues {
   runs_on = @is_speech_open and paragraph.opens_with_speech()
-  Clues {
+  own = OwnClues {
     ..quote.clues,
     place: if runs_on { :runs_on } else { quote.clues.place },
-    lead_in: @narration.last_actor,
-    silent: @narration.silent,
     mentioned: @narration.mentioned + quote.clues.mentioned,
     events: @narration.events + quote.clues.events,
   }
+
+  Clues { own, lead_in: @narration.last_actor, silent: @narration.silent }
 }

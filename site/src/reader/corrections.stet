@@ -3,7 +3,7 @@ import ../prose/names { Names }
 import ../prose/paragraph { Paragraph }
 import ../story/cast { Character, CharacterId }
 import ../story/scene_marks { Corrections, Person, Presence }
-import ./clues { Clues, Event, Move, Party, Subject }
+import ./clues { Clues, Event, Move, OwnClues, Party, Subject }
 import ./context { clues_in, quotes_before }
 import ./leads { leads_to }
 import ./verdict { Voice, someone_else }
@@ -17,7 +17,7 @@ pub fn corrected_clues(
   claim every number, paragraph in paragraphs {
     first = quotes_before(paragraphs, number)
     first + paragraph.quotes.size <= result.size and every index, quote in paragraph.quotes {
-      keeps_tag(quote.clues, result[first + index], corrections.keys())
+      keeps_tag(Clues { own: quote.clues }, result[first + index], corrections.keys())
     }
   }
 
@@ -109,27 +109,33 @@ fn without(clues: Clues, absent: [Person]) -> Clues {
   claim keeps_tag(clues, result, absent)
   claim every person in absent { result.tags(person) or not leads_to(result, person) }
 
-  hides_answer = clues.addressed.first() is some(name) and absent.has(:character(name))
+  hides_answer = clues.own.addressed.first() is some(name) and absent.has(:character(name))
   Clues {
-    ..copy clues,
-    tag: clues.tag.map(tag => narrowed(tag, absent)),
-    later_tag: clues.later_tag.map(tag => narrowed(tag, absent)),
+    own: own_without(clues.own, absent),
     covering_tag: clues.covering_tag.map(tag => narrowed(tag, absent)),
-    action: subject_without(clues.action, absent),
     lead_in: subject_without(clues.lead_in, absent),
     silent: subject_without(clues.silent, absent),
     stranger_before: if absent.has(:someone_else) { none } else { clues.stranger_before },
-    named_after: if clues.named_after is some(id) and absent.has(:character(id)) {
+    lines_since_question: if hides_answer { none } else { clues.lines_since_question },
+    there_by_mark: clues.there_by_mark.filter(voice => not absent.has(voice.person())),
+  }
+}
+
+fn own_without(own: OwnClues, absent: [Person]) -> OwnClues {
+  OwnClues {
+    ..copy own,
+    tag: own.tag.map(tag => narrowed(tag, absent)),
+    later_tag: own.later_tag.map(tag => narrowed(tag, absent)),
+    action: subject_without(own.action, absent),
+    named_after: if own.named_after is some(id) and absent.has(:character(id)) {
       none
     } else {
-      clues.named_after
+      own.named_after
     },
-    addressed: others(clues.addressed, absent),
-    lines_since_question: if hides_answer { none } else { clues.lines_since_question },
-    handovers: clues.handovers.filter(handover => not handover.to.is_among(absent)),
-    there_by_mark: clues.there_by_mark.filter(voice => not absent.has(voice.person())),
-    mentioned: others(clues.mentioned, absent),
-    events: clues.events.filter_map(event => Event {
+    addressed: others(own.addressed, absent),
+    handovers: own.handovers.filter(handover => not handover.to.is_among(absent)),
+    mentioned: others(own.mentioned, absent),
+    events: own.events.filter_map(event => Event {
       move: try move_without(event.move, absent),
       words: event.words,
     }),
@@ -179,20 +185,24 @@ pub spec fn is_tagged_by(scene: [Clues], end: Int, person: Person) -> Bool {
 
 spec fn has_same_tags(own: Paragraph, given: Paragraph) -> Bool {
   own.quotes.size == given.quotes.size
-    and every index, quote in own.quotes { keeps_tag(quote.clues, given.quotes[index].clues, []) }
+    and every index, quote in own.quotes { keeps_own_tag(quote.clues, given.quotes[index].clues) }
+}
+
+pub spec fn keeps_own_tag(found: OwnClues, given: OwnClues) -> Bool {
+  keeps_tag(Clues { own: found }, Clues { own: given }, [])
 }
 
 // The line goes by the same tag, though its pronoun may no longer fit those who are marked, and it
 // speaks to nobody new.
-pub spec fn keeps_tag(own: Clues, given: Clues, marked: [Person]) -> Bool {
-  (own.tag is none) == (given.tag is none)
-    and (own.later_tag is none) == (given.later_tag is none)
-    and own.later_name == given.later_name
-    and (every id in given.addressed { own.addressed.has(id) })
-    and (every handover in given.handovers {
-      any it in own.handovers { it.to == handover.to }
+spec fn keeps_tag(found: Clues, given: Clues, marked: [Person]) -> Bool {
+  (found.own.tag is none) == (given.own.tag is none)
+    and (found.own.later_tag is none) == (given.own.later_tag is none)
+    and found.own.later_name == given.own.later_name
+    and (every id in given.own.addressed { found.own.addressed.has(id) })
+    and (every handover in given.own.handovers {
+      any it in found.own.handovers { it.to == handover.to }
     })
-    and match own.nearest_tag() {
+    and match found.nearest_tag() {
       some(:pronoun(fits)) => given.nearest_tag() is some(:pronoun(kept))
         and (every id in kept { fits.has(id) })
         and every id in fits { kept.has(id) or marked.has(:character(id)) }

@@ -9,7 +9,7 @@ import ./verdict { Verdict, Voice }
 // counts if the line then goes to whoever made it.
 pub fn listener_of(line: Settled, before: Memory, people: [Attendee]) -> CharacterId? {
   claim if result is some(listener) {
-    any handover in line.clues.handovers {
+    any handover in line.clues.own.handovers {
       handover.to == :named(listener)
         or (handover.to.may_be(:member(listener)) and any person in people {
           person.voice == :member(listener) and person.whereabouts == :there
@@ -18,12 +18,12 @@ pub fn listener_of(line: Settled, before: Memory, people: [Attendee]) -> Charact
   }
 
   clues = line.clues
-  if clues.handovers.is_empty() { return none }
+  if clues.own.handovers.is_empty() { return none }
 
   var memory = copy before
   memory.notice(line)
-  for handover in reverse clues.handovers {
-    if not clues.addressed.is_empty() and not handover.follows_calls { continue }
+  for handover in reverse clues.own.handovers {
+    if not clues.own.addressed.is_empty() and not handover.follows_calls { continue }
     speaker: Voice? = if handover.by is :pronoun(_) {
       memory.judge(clues, line.pair).voice()
     } else {
@@ -32,7 +32,7 @@ pub fn listener_of(line: Settled, before: Memory, people: [Attendee]) -> Charact
 
     listener = one_meant(handover, speaker, people) else continue
     var tried = copy clues
-    tried.addressed.push(listener)
+    tried.own.addressed.push(listener)
     verdict = memory.judge(tried, line.pair)
     if verdict.speaker() != listener and is_speakers(handover, clues, verdict) { return listener }
   }
@@ -41,7 +41,7 @@ pub fn listener_of(line: Settled, before: Memory, people: [Attendee]) -> Charact
 }
 
 pub spec fn may_hand_over_to(clues: Clues, listener: CharacterId) -> Bool {
-  any handover in clues.handovers { handover.to.may_be(:member(listener)) }
+  any handover in clues.own.handovers { handover.to.may_be(:member(listener)) }
 }
 
 // "Him" or "her" has to fit just one other person who's there, and nobody who still may be.
@@ -60,5 +60,5 @@ fn one_meant(handover: Handover, speaker: Voice?, people: [Attendee]) -> Charact
 fn is_speakers(handover: Handover, clues: Clues, verdict: Verdict) -> Bool {
   if verdict.voice() is some(voice) { return handover.by.may_be(voice) }
   if clues.has_any_tag() { return clues.nearest_tag() == handover.by }
-  clues.action == handover.by and clues.stranger_before is none
+  clues.own.action == handover.by and clues.stranger_before is none
 }

@@ -7,23 +7,23 @@ import ./verdict { Verdict, Voice }
 pub spec fn leads_to(clues: Clues, person: Person) -> Bool {
   points_at(clues, person)
     or brings_in(clues, person)
-    or any handover in clues.handovers { is_person(handover.to.voice(), person) }
+    or any handover in clues.own.handovers { is_person(handover.to.voice(), person) }
 }
 
 // As the speaker of this line, or of the next.
 pub spec fn points_at(clues: Clues, person: Person) -> Bool {
   may_mean(clues.nearest_tag(), person)
-    or may_mean(clues.action, person)
+    or may_mean(clues.own.action, person)
     or may_mean(clues.lead_in, person)
     or match person {
-      :character(id) => clues.named_after == id or clues.addressed.has(id)
+      :character(id) => clues.own.named_after == id or clues.own.addressed.has(id)
       :someone_else => clues.stranger_before is not none
     }
 }
 
 pub spec fn brings_in(clues: Clues, person: Person) -> Bool {
   (any voice in clues.there_by_mark { voice.person() == person })
-    or any event in clues.events { shows(event, person) }
+    or any event in clues.own.events { shows(event, person) }
 }
 
 pub spec fn shows(event: Event, person: Person) -> Bool {

@@ -50,7 +50,7 @@ pub fn Memory.notice(edit self, line: Settled) {
   changes = line.changes
   for voice in changes.entered { _ = @missing.swap_remove(voice) }
   for voice in changes.may_have_left { @missing.add(voice) }
-  for character in line.clues.mentioned { @present.add(character) }
+  for character in line.clues.own.mentioned { @present.add(character) }
   for voice in changes.entered {
     if voice is :member(character) { @present.add(character) }
   }
@@ -69,7 +69,7 @@ pub fn Memory.notice(edit self, line: Settled) {
 pub fn Memory.remember(edit self, line: Settled, verdict: Verdict) {
   claim if verdict.voice() is some(speaking) {
     @last == speaking
-      and @asked == line.clues.addressed.last()
+      and @asked == line.clues.own.addressed.last()
       and @last_placed == speaking
       and @turns == old @turns + (if old @last_placed == speaking { 0 } else { 1 })
       and @heard_at.get(speaking) == @turns
@@ -90,7 +90,7 @@ pub fn Memory.remember(edit self, line: Settled, verdict: Verdict) {
 
   claim every tag: Subject {
     @unclear_at.get(tag)
-      == if verdict is :unclear(_) and tag is :pronoun(_) and line.clues.tag == tag {
+      == if verdict is :unclear(_) and tag is :pronoun(_) and line.clues.own.tag == tag {
         some(@turns)
       } else {
         (old @unclear_at).get(tag)
@@ -105,16 +105,16 @@ pub fn Memory.remember(edit self, line: Settled, verdict: Verdict) {
 
   if verdict is not :unclear(:phrase) { @hear(line, verdict) }
   if verdict is :unclear(:unread_tag | :several) { @nameless_at = @turns }
-  if verdict is :unclear(_) and line.clues.tag is some(tag) and tag is :pronoun(_) {
+  if verdict is :unclear(_) and line.clues.own.tag is some(tag) and tag is :pronoun(_) {
     @unclear_at[tag] = @turns
   }
 }
 
 fn Memory.hear(edit self, line: Settled, verdict: Verdict) {
   @last = verdict.voice()
-  @asked = line.clues.addressed.last()
+  @asked = line.clues.own.addressed.last()
   @was_handed_over = line.is_handed_over
-  for character in line.clues.addressed { @present.add(character) }
+  for character in line.clues.own.addressed { @present.add(character) }
   if verdict.speaker() is some(speaker) { @present.add(speaker) }
 
   voice = verdict.voice() else return
@@ -127,7 +127,7 @@ fn Memory.hear(edit self, line: Settled, verdict: Verdict) {
 pub fn Memory.judge(self, clues: Clues, pair: Pair?) -> Verdict {
   claim obeys_tag(clues, result)
   claim heeds_unread_tag(clues, result)
-  claim if result is :heard(speaker, reason) and clues.addressed.has(speaker) {
+  claim if result is :heard(speaker, reason) and clues.own.addressed.has(speaker) {
     reason is :tag | :same_paragraph | :runs_on | :runs_into_tag
   }
 
@@ -188,7 +188,7 @@ pub fn Memory.judge(self, clues: Clues, pair: Pair?) -> Verdict {
     }
   }
 
-  if clues.has_disputed_speaker and clues.nearest_tag() is none { return :unclear(:unread_tag) }
+  if clues.own.has_disputed_speaker and clues.nearest_tag() is none { return :unclear(:unread_tag) }
 
   verdict = @by_tag_or_guess(clues, pair)
   name = clues.stranger_before else return verdict
@@ -199,9 +199,9 @@ pub fn Memory.judge(self, clues: Clues, pair: Pair?) -> Verdict {
 // the verdict that the line would have had.
 fn Memory.after_stranger(self, stranger: Voice, usual: Verdict, clues: Clues) -> Verdict {
   tag = clues.resolved_tag()
-  if clues.place == :phrase or tag is some(:named(_) | :stranger(_) | :several) { return usual }
+  if clues.own.place == :phrase or tag is some(:named(_) | :stranger(_) | :several) { return usual }
 
-  if clues.named_after is some(actor) and not clues.addressed.has(actor) {
+  if clues.own.named_after is some(actor) and not clues.own.addressed.has(actor) {
     is_unfit = tag is some(:pronoun(fits)) and not fits.has(actor)
     if not is_unfit { return :heard(actor, :action) }
   }
@@ -209,8 +209,8 @@ fn Memory.after_stranger(self, stranger: Voice, usual: Verdict, clues: Clues) ->
   // A newcomer takes the floor, unless one of the cast has as good a claim. To count the line as
   // the stranger's then would give the next turn to the wrong person.
   has_rival = @asked is not none or (tag is some(:pronoun(fits)) and @has_in_mind(fits))
-  is_entrance = clues.place == :new_turn and not @is_talking(stranger)
-  if is_entrance and not has_rival and not clues.has_unread_tag {
+  is_entrance = clues.own.place == :new_turn and not @is_talking(stranger)
+  if is_entrance and not has_rival and not clues.own.has_unread_tag {
     return stranger.because(:lead_in)
   }
 
@@ -218,8 +218,8 @@ fn Memory.after_stranger(self, stranger: Voice, usual: Verdict, clues: Clues) ->
 }
 
 fn Memory.by_tag_or_guess(self, clues: Clues, pair: Pair?) -> Verdict {
-  if clues.tag is some(subject) { return @by_tag(subject, :tag, clues, pair) }
-  if clues.later_tag is some(subject) { return @by_tag(subject, :same_paragraph, clues, pair) }
+  if clues.own.tag is some(subject) { return @by_tag(subject, :tag, clues, pair) }
+  if clues.own.later_tag is some(subject) { return @by_tag(subject, :same_paragraph, clues, pair) }
   if clues.nearest_tag() is some(subject) { return @by_tag(subject, :runs_into_tag, clues, pair) }
   @guess(clues, pair)
 }
@@ -258,7 +258,7 @@ fn Memory.only_fit(self, fits: [CharacterId], clues: Clues, pair: Pair?) -> Char
   // Nothing says what a stranger's pronoun is, so it could be this one.
   if @talkers().any(voice => voice is :stranger(_)) { return none }
 
-  possible = fits.filter(character => not clues.addressed.has(character))
+  possible = fits.filter(character => not clues.own.addressed.has(character))
   here = possible.filter(character => @present.has(character))
   if here.size == 1 { return here[0] }
   if possible.size == 1 and @companion(pair) is not some(:stranger(_)) { possible[0] } else { none }
@@ -266,20 +266,20 @@ fn Memory.only_fit(self, fits: [CharacterId], clues: Clues, pair: Pair?) -> Char
 
 // The guesses, from the strongest to the weakest.
 fn Memory.guess(self, clues: Clues, pair: Pair?) -> Verdict {
-  if clues.has_disputed_speaker { return :unclear(:unread_tag) }
+  if clues.own.has_disputed_speaker { return :unclear(:unread_tag) }
 
-  match clues.place {
+  match clues.own.place {
     :phrase => return :unclear(:phrase)
-    :same_paragraph if clues.has_unread_tag and @last is none => return :unclear(:unread_tag)
+    :same_paragraph if clues.own.has_unread_tag and @last is none => return :unclear(:unread_tag)
     :same_paragraph => return @same_speaker(:same_paragraph)
-    :runs_on if not clues.has_unread_tag => return @same_speaker(:runs_on)
+    :runs_on if not clues.own.has_unread_tag => return @same_speaker(:runs_on)
     :runs_on | :new_turn => {}
   }
 
-  if @identify(clues.action, clues, pair) is some(actor) { return actor.because(:action) }
+  if @identify(clues.own.action, clues, pair) is some(actor) { return actor.because(:action) }
 
   // The rest look outside the paragraph, and the tag that wasn't read may well say otherwise.
-  if clues.has_unread_tag { return :unclear(:unread_tag) }
+  if clues.own.has_unread_tag { return :unclear(:unread_tag) }
   if @is_unanswered(clues) { return @same_speaker(:presses_on) }
 
   expected = @by_conversation(clues, pair)
@@ -302,7 +302,7 @@ fn Memory.same_speaker(self, reason: Reason) -> Verdict {
 // Who a sentence's subject is, if they could be the speaker. Nobody calls themselves by name.
 fn Memory.identify(self, subject: Subject?, clues: Clues, pair: Pair?) -> Voice? {
   match try subject {
-    :named(character) => if clues.addressed.has(character) { none } else { :member(character) }
+    :named(character) => if clues.own.addressed.has(character) { none } else { :member(character) }
     :pronoun(fits) => :member(try @only_fit(fits, clues, pair))
     :stranger(name) => :stranger(name)
     :several => none
@@ -315,7 +315,7 @@ fn Memory.is_unanswered(self, clues: Clues) -> Bool {
   last = @last else return false
   if not @is_talking(last) or @missing.has(last) or @may_have_third() { return false }
   if @has_third_pronoun(last, silent) { return false }
-  if silent == last or is_among(last, clues.addressed) { return false }
+  if silent == last or is_among(last, clues.own.addressed) { return false }
   @talkers().all(voice => voice == last or voice == silent)
 }
 
@@ -330,7 +330,7 @@ fn Memory.by_conversation(self, clues: Clues, pair: Pair?) -> Verdict {
 
   // Whoever has just kept silent has let their turn go by.
   if clues.silent is not none { return :unclear(:open_floor) }
-  if @asked is some(asked) and not clues.addressed.has(asked) {
+  if @asked is some(asked) and not clues.own.addressed.has(asked) {
     return :heard(asked, if @was_handed_over { :handed_over } else { :answer })
   }
 
@@ -372,7 +372,7 @@ fn Memory.between(self, one: Voice, other: Voice, clues: Clues) -> Verdict {
   if @last == other { return @take_turn(one, other, clues) }
 
   // A reader who has lost the count gets it back when one of the two names the other.
-  match (is_among(one, clues.addressed), is_among(other, clues.addressed)) {
+  match (is_among(one, clues.own.addressed), is_among(other, clues.own.addressed)) {
     (true, false) => other.because(:address)
     (false, true) => one.because(:address)
     else => :unclear(if @last is none { :follows_unclear } else { :open_floor })
@@ -380,7 +380,7 @@ fn Memory.between(self, one: Voice, other: Voice, clues: Clues) -> Verdict {
 }
 
 fn Memory.take_turn(self, next: Voice, last: Voice, clues: Clues) -> Verdict {
-  if next is :member(character) and clues.addressed.has(character) {
+  if next is :member(character) and clues.own.addressed.has(character) {
     return :unclear(:out_of_turn(character))
   }
 

@@ -1,5 +1,5 @@
 // The rules of the brief, as claims about a whole scene.
-import ./clues { Clues, Pair, Settled, Subject }
+import ./clues { Clues, OwnClues, Pair, Settled, Subject }
 import ./company { Attendee, Attendees, Company, shows_just }
 import ./leads { goes_to, is_in_pair, leads_to, points_at }
 import ./memory { Memory }
@@ -208,7 +208,7 @@ spec fn recalls(memory: Memory, scene: [Settled], earlier: [Verdict]) -> Bool {
     and if earlier.last() is some(last) and last.voice() is some(voice) {
       memory.last == voice
         and scene.get(earlier.size - 1)?.clues is some(clues)
-        and memory.asked == clues.addressed.last()
+        and memory.asked == clues.own.addressed.last()
     } else {
       true
     }
@@ -217,16 +217,16 @@ spec fn recalls(memory: Memory, scene: [Settled], earlier: [Verdict]) -> Bool {
 // A line's own tag comes first, then one that's later in its paragraph, and then one that its
 // speech runs on into.
 pub spec fn obeys_tag(clues: Clues, verdict: Verdict) -> Bool {
-  obeys_tag_with(clues, clues.later_name, verdict)
+  obeys_tag_with(clues, clues.own.later_name, verdict)
 }
 
 pub spec fn obeys_tag_with(clues: Clues, later_name: CharacterId?, verdict: Verdict) -> Bool {
-  if clues.tag is none and verdict is :heard(_, :tag) { return false }
+  if clues.own.tag is none and verdict is :heard(_, :tag) { return false }
   match ruling_tag(clues) {
     some(:named(speaker)) => verdict == :heard(speaker, reason_for_tag(clues))
     some(:pronoun(fits)) => if later_name is some(named)
         and fits.has(named)
-        and not clues.addressed.has(named) {
+        and not clues.own.addressed.has(named) {
       verdict == :heard(named, :same_paragraph)
     } else if verdict is :heard(speaker, _) {
       fits.has(speaker)
@@ -240,17 +240,19 @@ pub spec fn obeys_tag_with(clues: Clues, later_name: CharacterId?, verdict: Verd
 }
 
 spec fn ruling_tag(clues: Clues) -> Subject? {
-  if clues.tag is not none { return clues.tag }
-  if clues.later_tag is none and not clues.has_unread_tag and not clues.has_disputed_speaker {
+  if clues.own.tag is not none { return clues.own.tag }
+  if clues.own.later_tag is none
+      and not clues.own.has_unread_tag
+      and not clues.own.has_disputed_speaker {
     clues.covering_tag
   } else {
-    clues.later_tag
+    clues.own.later_tag
   }
 }
 
 spec fn reason_for_tag(clues: Clues) -> Reason {
-  if clues.tag is not none { return :tag }
-  if clues.later_tag is none { :runs_into_tag } else { :same_paragraph }
+  if clues.own.tag is not none { return :tag }
+  if clues.own.later_tag is none { :runs_into_tag } else { :same_paragraph }
 }
 
 // "He said" is Tom's if it fits nobody else, apart from those whom the line calls by name. That's
@@ -262,14 +264,14 @@ spec fn settles_pronoun(scene: [Settled], earlier: [Verdict], verdict: Verdict) 
   some(:pronoun(fits)) = ruling_tag(clues) else return true
   if is_named_later(clues, fits) { return true }
   if clues.stranger_before is not none { return true }
-  [only] = fits.filter(character => not clues.addressed.has(character)) else return true
+  [only] = fits.filter(character => not clues.own.addressed.has(character)) else return true
   verdict == :heard(only, :pronoun)
     or any voice: Voice { voice is :stranger(_) and is_talking(scene, earlier, voice) }
     or (is_in_pair(pair, :someone_else) and any voice: Voice { is_talking(scene, earlier, voice) })
 }
 
 spec fn is_named_later(clues: Clues, fits: [CharacterId]) -> Bool {
-  clues.later_name is some(named) and fits.has(named) and not clues.addressed.has(named)
+  clues.own.later_name is some(named) and fits.has(named) and not clues.own.addressed.has(named)
 }
 
 // With no tag of its own, a line goes on from the one before it in its paragraph, unless a stranger
@@ -278,27 +280,27 @@ spec fn stays_in_turn(scene: [Settled], earlier: [Verdict], verdict: Verdict) ->
   opaque
   clues = scene.get(earlier.size)?.clues else return true
   previous = earlier.last() else return true
-  clues.place != :same_paragraph
+  clues.own.place != :same_paragraph
     or ruling_tag(clues) is not none
     or clues.stranger_before is not none
-    or clues.has_disputed_speaker
+    or clues.own.has_disputed_speaker
     or previous.voice() is none
     or verdict.voice() == previous.voice()
 }
 
 pub spec fn heeds_unread_tag(clues: Clues, verdict: Verdict) -> Bool {
-  if clues.has_disputed_speaker and ruling_tag(clues) is none {
+  if clues.own.has_disputed_speaker and ruling_tag(clues) is none {
     return verdict == :unclear(:unread_tag)
   }
 
-  if not clues.has_unread_tag and not clues.has_disputed_speaker {
+  if not clues.own.has_unread_tag and not clues.own.has_disputed_speaker {
     return verdict != :unclear(:unread_tag)
   }
 
   if ruling_tag(clues) is none
-      and clues.action is none
-      and clues.named_after is none
-      and clues.place is :new_turn | :runs_on {
+      and clues.own.action is none
+      and clues.own.named_after is none
+      and clues.own.place is :new_turn | :runs_on {
     return verdict == :unclear(:unread_tag)
   }
 
@@ -307,16 +309,18 @@ pub spec fn heeds_unread_tag(clues: Clues, verdict: Verdict) -> Bool {
 
 // A name in a tag is left to `obeys_tag`. One in an action after the line has to suit the line.
 spec fn heeds_stranger(clues: Clues, verdict: Verdict) -> Bool {
-  if clues.stranger_before is none or clues.place == :phrase { return true }
+  if clues.stranger_before is none or clues.own.place == :phrase { return true }
   if ruling_tag(clues) is some(tag) {
     :pronoun(fits) = tag else return true
     if is_named_later(clues, fits) { return true }
-    if clues.named_after is some(actor) and not fits.has(actor) { return verdict is :unclear(_) }
+    if clues.own.named_after is some(actor) and not fits.has(actor) {
+      return verdict is :unclear(_)
+    }
   }
 
-  if ruling_tag(clues) is none and clues.has_disputed_speaker { return verdict is :unclear(_) }
-  match clues.named_after {
-    some(actor) if not clues.addressed.has(actor) => verdict == :heard(actor, :action)
+  if ruling_tag(clues) is none and clues.own.has_disputed_speaker { return verdict is :unclear(_) }
+  match clues.own.named_after {
+    some(actor) if not clues.own.addressed.has(actor) => verdict == :heard(actor, :action)
     else => verdict is :unclear(_)
   }
 }
@@ -326,13 +330,13 @@ spec fn answers_only_if_called(scene: [Settled], earlier: [Verdict], verdict: Ve
   :heard(speaker, :answer | :handed_over) = verdict else return true
   last = earlier.size - 1
   if earlier.last()?.voice() is none { return true }
-  scene.get(last)?.clues is some(clues) and clues.addressed.has(speaker)
+  scene.get(last)?.clues is some(clues) and clues.own.addressed.has(speaker)
 }
 
 spec fn addresses_itself(clues: Clues, verdict: Verdict) -> Bool {
   verdict is :heard(speaker, reason)
     and reason is not :tag | :same_paragraph | :runs_on | :runs_into_tag
-    and clues.addressed.has(speaker)
+    and clues.own.addressed.has(speaker)
 }
 
 // The speaker and their partner are both still talking, and nobody else is. That also goes for a
@@ -376,7 +380,7 @@ spec fn takes_turn_if_due(scene: [Settled], earlier: [Verdict], verdict: Verdict
   last = earlier[at - 1].voice() else return true
   every next: CharacterId {
     if is_bare(scene[at].clues)
-        and scene[at - 1].clues.addressed.is_empty()
+        and scene[at - 1].clues.own.addressed.is_empty()
         and are_only_talkers(scene, earlier, :member(next), last)
         and not has_third_pronoun(scene, earlier, :member(next), last) {
       verdict == :heard(next, :turn_taking(last))
@@ -391,7 +395,7 @@ spec fn replies_if_alone(scene: [Settled], earlier: [Verdict], verdict: Verdict)
   last = earlier[at - 1].voice() else return true
   every next: CharacterId {
     if is_bare(scene[at].clues)
-        and scene[at - 1].clues.addressed.is_empty()
+        and scene[at - 1].clues.own.addressed.is_empty()
         and are_alone(scene, earlier, last, :member(next))
         and not has_third_pronoun(scene, earlier, :member(next), last) {
       verdict == :heard(next, :two_alone(last))
@@ -400,7 +404,7 @@ spec fn replies_if_alone(scene: [Settled], earlier: [Verdict], verdict: Verdict)
 }
 
 pub spec fn is_bare(clues: Clues) -> Bool {
-  clues == Clues { mentioned: clues.mentioned, events: clues.events }
+  clues == Clues { own: OwnClues { mentioned: clues.own.mentioned, events: clues.own.events } }
 }
 
 spec fn takes_first_turn_only_of_pair(

@@ -4,9 +4,11 @@ const ruth = 1
 const tom = 2
 const ida = 3
 const bare = Clues {}
-const she_said = Clues { tag: :pronoun([ruth, ida]) }
+const she_said = tagged(:pronoun([ruth, ida]))
 
-fn said(speaker: Int) -> Clues { Clues { tag: :named(speaker) } }
+fn tagged(tag: Subject) -> Clues { Clues { own: OwnClues { tag } } }
+fn said(speaker: Int) -> Clues { tagged(:named(speaker)) }
+fn calling(listener: Int) -> Clues { Clues { own: OwnClues { addressed: [listener] } } }
 
 fn leaves(leaver: Int) -> Event { Event { move: :departs(leaver, []), words: "Gone." } }
 
@@ -24,7 +26,7 @@ test "two people take turns, once both have spoken" {
 }
 
 test "a tag outranks the turn, an action and a name in address" {
-  against = Clues { tag: :named(tom), action: :named(ruth), addressed: [tom] }
+  against = Clues { own: OwnClues { tag: :named(tom), action: :named(ruth), addressed: [tom] } }
   expect speakers([said(ruth), said(tom), against]) == [ruth, tom, tom]
 }
 
@@ -36,7 +38,7 @@ test "a third voice stops turn-taking until four turns have passed without it" {
 }
 
 test "so does a tag that can't be read, or is for several people" {
-  nameless = each(Clues { has_unread_tag: true }, Clues { tag: :several })
+  nameless = each(Clues { own: OwnClues { has_unread_tag: true } }, tagged(:several))
   three = [said(ruth), said(tom), nameless, said(ruth), said(tom), said(ruth)]
   expect last_of(three + [bare]) == :unclear(:third_voice)
   expect last_of(three + [Clues { silent: :named(tom) }]) == :unclear(:open_floor)
@@ -44,32 +46,31 @@ test "so does a tag that can't be read, or is for several people" {
 }
 
 test "someone who leaves and calls back hasn't taken a second turn" {
-  calls_back = Clues { ..said(ruth), events: [leaves(ruth)] }
+  calls_back = Clues { own: OwnClues { tag: :named(ruth), events: [leaves(ruth)] } }
   expect last_of([said(ida), said(ruth), said(tom), said(ruth), calls_back, bare])
     is :unclear(:crowd(_))
 }
 
 test "turn-taking resumes when the third person leaves" {
-  after_ida = Clues { events: [leaves(ida)] }
+  after_ida = Clues { own: OwnClues { events: [leaves(ida)] } }
   expect last_of([said(ruth), said(ida), said(tom), after_ida]).speaker() == ruth
   expect last_of([said(ruth), said(tom), said(ida), after_ida]) == :unclear(:open_floor)
 }
 
 test "a stranger counts as someone talking" {
-  porter = Clues { tag: :stranger("the porter") }
+  porter = tagged(:stranger("the porter"))
   expect speakers([said(ruth), porter, bare, bare]) == [ruth, 0, ruth, 0]
   expect last_of([said(ruth), porter, said(tom), bare]) is :unclear(:crowd(_))
-  expect last_of([porter, said(tom), Clues { tag: :pronoun([tom]) }])
-    == :unclear(:stranger("the porter"))
+  expect last_of([porter, said(tom), tagged(:pronoun([tom]))]) == :unclear(:stranger("the porter"))
 }
 
 test "whoever is called by name answers, even in a crowd" {
-  asks_ida = Clues { ..said(tom), addressed: [ida] }
+  asks_ida = Clues { own: OwnClues { tag: :named(tom), addressed: [ida] } }
   expect last_of([said(ida), said(ruth), asks_ida, bare]) == :heard(ida, :answer)
 }
 
 test "a line that's addressed to the one whose turn it is loses the count, until a name restores it" {
-  (to_ruth, to_tom) = (Clues { addressed: [ruth] }, Clues { addressed: [tom] })
+  (to_ruth, to_tom) = (calling(ruth), calling(tom))
   expect last_of([said(ruth), said(tom), to_ruth]) == :unclear(:out_of_turn(ruth))
 
   lost = [said(ruth), said(tom), Clues { lead_in: :named(tom) }]
@@ -80,13 +81,14 @@ test "a line that's addressed to the one whose turn it is loses the count, until
 test "a pronoun names the only one there whom it fits, and otherwise limits the guess" {
   expect last_of([said(tom), said(ruth), she_said]) == :heard(ruth, :pronoun)
   expect last_of([said(ida), said(ruth), she_said]).speaker() == ida
-  expect last_of([said(tom), said(ruth), Clues { ..she_said, mentioned: [ida] }])
-    == :unclear(:pronoun)
+
+  after_mention = Clues { own: OwnClues { ..she_said.own, mentioned: [ida] } }
+  expect last_of([said(tom), said(ruth), after_mention]) == :unclear(:pronoun)
 }
 
 test "an action in the paragraph outranks the turn, and one before it only casts doubt" {
   talk = [said(ruth), said(tom)]
-  expect last_of(talk + [Clues { action: :named(tom) }]) == :heard(tom, :action)
+  expect last_of(talk + [Clues { own: OwnClues { action: :named(tom) } }]) == :heard(tom, :action)
   expect last_of(talk + [Clues { lead_in: :named(tom) }])
     == :unclear(:torn(:member(tom), :member(ruth)))
   expect last_of(talk + [Clues { lead_in: :named(ida) }]) == :heard(ida, :lead_in)
@@ -96,12 +98,12 @@ test "an action in the paragraph outranks the turn, and one before it only casts
 test "a speaker who gets no answer goes on, unless someone else might have spoken up" {
   unanswered = Clues { silent: :named(tom) }
   expect last_of([said(tom), said(ruth), unanswered]) == :heard(ruth, :presses_on)
-  expect last_of([said(ruth), Clues { ..unanswered, addressed: [ruth] }]) is :unclear(_)
+  expect last_of([said(ruth), Clues { ..calling(ruth), silent: :named(tom) }]) is :unclear(_)
   expect last_of([said(ida), said(ruth), unanswered]) == :unclear(:open_floor)
 }
 
 test "an unclear pronoun that fits neither of the two stops their turns until four have passed" {
-  he_said = Clues { tag: :pronoun(each(List<Int>(), [tom, 5])) }
+  he_said = tagged(:pronoun(each(List<Int>(), [tom, 5])))
   three = [said(ruth), said(ida), he_said, said(ruth), said(ida), said(ruth)]
   expect last_of(three + [bare]) == :unclear(:third_voice)
   expect last_of(three + [she_said, said(ruth), bare]) == :unclear(:third_voice)

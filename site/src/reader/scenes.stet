@@ -138,16 +138,16 @@ pub spec fn starts_over(verdicts: [Verdict], first: Int) -> Bool {
 }
 
 pub spec fn obey_tags(quotes: [Quote], verdicts: [Verdict], first: Int, marked: [Person]) -> Bool {
-  0 <= first
-    and first + quotes.size <= verdicts.size
-    and every index, quote in quotes { obeys_own_tag(quote.clues, verdicts[first + index], marked) }
+  0 <= first and first + quotes.size <= verdicts.size and every index, quote in quotes {
+    obeys_own_tag(Clues { own: quote.clues }, verdicts[first + index], marked)
+  }
 }
 
 // "She" needn't be the one whom a later tag names, if that one is marked or may be spoken to.
 spec fn obeys_own_tag(clues: Clues, verdict: Verdict, marked: [Person]) -> Bool {
   obeys_tag(clues, verdict)
     or (obeys_tag_with(clues, none, verdict)
-      and clues.later_name is some(named)
+      and clues.own.later_name is some(named)
       and (marked.has(:character(named)) or may_hand_over_to(clues, named)))
 }
 

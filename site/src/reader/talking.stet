@@ -97,7 +97,7 @@ spec fn rules_out(tag: Subject, voice: Voice) -> Bool {
 pub spec fn turns_since_unclear(scene: [Settled], earlier: [Verdict], tag: Subject) -> Int? {
   last = try earlier.last()
   before = earlier[..earlier.size - 1]
-  if last is :unclear(_) and tag is :pronoun(_) and scene.get(before.size)?.clues.tag == tag {
+  if last is :unclear(_) and tag is :pronoun(_) and scene.get(before.size)?.clues.own.tag == tag {
     return 0
   }
 
