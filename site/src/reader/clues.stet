@@ -148,7 +148,7 @@ pub fn OwnClues.nearest_tag(self) -> Subject? {
 
 // Whether its paragraph has a tag for it, even one that couldn't be read.
 pub fn OwnClues.has_any_tag(self) -> Bool {
-  @has_unread_tag or @has_disputed_speaker or @nearest_tag() is not none
+  @tag is not none or @later_tag is not none or @has_unread_tag or @has_disputed_speaker
 }
 
 pub fn OwnClues.resolved_tag(self) -> Subject? { @resolve(@nearest_tag()) }
