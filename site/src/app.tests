@@ -1,6 +1,36 @@
 import test_tabs { css, open_tab, role }
+import ./page_steps { choose, cues }
 
 with test_tabs
+
+test "the README's example runs as it's shown" {
+  passage = """
+    “You’re late,” said Ruth.
+    “The van broke down,” said Tom.
+    “Again?”
+    “Tea, anyone?” asked Ida.
+    “Yes, please.”
+    """
+  tab = open_tab("/")
+  choose(tab, "New manuscript")
+  for (name, pronoun) in [("Ruth", "she"), ("Ida", "she"), ("Tom", "he")] {
+    tab.type("New character", name)
+    tab.type("New character’s pronoun", pronoun)
+    tab.click("Add to the cast")
+  }
+
+  tab.paste("Manuscript", passage)
+  expect cues(tab) == "Ruth Tom Ruth Ida Unclear"
+  expect tab.count(css(".cue .flag")) == 1 and tab.count(css("#passage-4 .cue .flag")) == 1
+  expect tab.is_visible("Ruth, Tom and Ida are all talking, so a reader can’t go by turns.")
+
+  tab.click("I meant Tom")
+  suggestions = tab.texts(css(".suggestion"))
+  expect suggestions.size == 3 and suggestions[0] == "“Yes, please,” said Tom."
+  tab.click(css(".suggestion", text: suggestions[0]))
+  expect tab.value("Manuscript") == passage.replace("please.”", "please,” said Tom.")
+  expect cues(tab) == "Ruth Tom Ruth Ida Tom" and tab.count(css(".cue .flag")) == 0
+}
 
 test "the guide opens and closes" {
   tab = open_tab("/")

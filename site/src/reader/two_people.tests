@@ -103,18 +103,28 @@ test "a line is for whoever says it, though someone else opens its sentence or i
   expect heard(text).speakers() == speakers
 }
 
+// README.md has a table of these.
 test "each way that two people's verbs can stand gives the line to one of them, or to neither" {
   (sentence, speakers) = each(
+    ("Ida heard Tom say,", "Tom"),
+    ("Ida looked at Tom, who said,", "Tom"),
+    ("Ida waited until Tom said,", "Tom"),
+    ("Ida smiled as Tom came in and said,", "Ida"),
+    ("It was Ida, not Tom, who said,", "Ida"),
+    ("It wasn’t Tom who said,", "?"),
     ("Ida screamed when Tom shouted,", "Tom"),
     ("Ida screamed, when Tom shouted,", "?"),
-    ("Ida screamed when Tom shouted the news,", "?"),
-    ("Ida replied, when Tom asked,", "Ida"),
-    ("Ida whispered as Tom continued,", "Ida"),
+    ("Ida screamed when Tom spat,", "?"),
     ("Ida whispered as Tom shouted,", "Tom"),
     ("Ida whispered, as Tom shouted,", "?"),
-    ("Ida said when Tom shouted,", "?"),
+    ("Ida whispered as Tom continued,", "Ida"),
+    ("Ida replied, when Tom asked,", "Ida"),
     ("Ida said, as Tom shouted,", "Ida"),
+    ("Ida said when Tom shouted,", "?"),
     ("“Yes,” said Ida, just as Tom shouted,", "Ida Tom"),
+    ("“Yes,” said Ida when Tom shouted,", "Ida ?"),
+    ("Ida looked up, and Tom spat,", "?"),
+    ("Ida screamed when Tom shouted the news,", "?"),
     ("“Yes,” said Ida when Tom asked,", "Ida ?"),
   )
   expect heard("{sentence} “No.”").speakers() == speakers
