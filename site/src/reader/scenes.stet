@@ -77,7 +77,9 @@ pub fn verdicts_on(
     end = at + 1
     span.end += paragraphs[at].text.size + 1
     if end == paragraphs.size or paragraphs[end].is_break {
-      account = read_alone(paragraphs[start..end], cast, corrections_in(marks, span))
+      corrections = corrections_in(marks, span)
+      account = read_alone(paragraphs[start..end], cast, corrections)
+      prove every person in corrections.keys() { marks.map(mark => mark.person).has(person) }
       prove every number in 0..end - start {
         obey_tags(
           paragraphs[start..end][number].quotes,
